@@ -1,17 +1,21 @@
-// The routes that register machines.
+// The routes that register and list machines.
 import error
 import json { Json }
-import server/http { Request, Response, Staff }
+import server/http { Request, Response, SignedIn, Staff }
 import server/verbs { Verbs }
+import ./access
 import ./names { Name }
 import ./state { database, Machine, ResolutionMs }
 
 pub fn add_routes(edit router: http.Router<Text>) {
   router.write("PUT /machines/:serial", register)
+  router.read("GET /machines", list)
+  router.read("GET /machines/:serial", show)
 }
 
 data Registration is Json { customer: Name, model: Name, resolution_ms: ResolutionMs }
 data MachineReply is Json { serial: Text, customer: Text, model: Text, resolution_ms: Int }
+data MachinesReply is Json { machines: List<MachineReply> }
 
 fn reply_for(serial: Str, machine: Machine) -> MachineReply {
   Machine { customer, model, resolution_ms } = machine
@@ -35,5 +39,18 @@ fn register(caller: Staff<Text>, request: Request, serial: Name, sent: Registrat
     status: u16 = if known is none { 201 } else { 200 }
     state.machines.put(serial, machine)
     http.json_of(status, reply_for(serial, machine))
+  })
+}
+
+fn list(caller: SignedIn<Text>, request: Request) -> MachinesReply {
+  database.read(request, state => {
+    visible = access.viewer_for(state, caller).machines(state)
+    MachinesReply { machines: visible.map(seen => reply_for(seen.serial, seen.machine)) }
+  })
+}
+
+fn show(caller: SignedIn<Text>, request: Request, serial: Name) -> MachineReply {
+  database.read(request, state => {
+    reply_for(serial, access.viewer_for(state, caller).machine(state, serial).machine)
   })
 }

@@ -1,6 +1,7 @@
 // First Alarm in the Flood: condenses machine alarms into stoppages, and ranks their likely first
 // causes by lost time. NOTES.md has the rules that must always hold.
 
+import codec
 import cores
 import settings
 import system
@@ -8,16 +9,26 @@ import server/auth
 import server/config
 import server/http
 import server/saved_state
+import ./api_keys
 import ./machines
 import ./state { admin_role, database }
 
 fn add_routes(edit router: http.Router<Text>) {
   machines.add_routes(edit router)
+  api_keys.add_routes(edit router)
   router.health("/healthz", () => true)
 }
 
+// An administrator is known by name, and anyone else by the id of their key.
 fn sign_in(admins: config.Tokens, request: http.SignInRequest) -> auth.SignIn<Text> {
-  auth.by_proof(auth.verify_token(request.bearer(), admins), admin_role)
+  if auth.verify_token(request.bearer(), admins) is some(proof) {
+    return auth.by_proof(proof, admin_role)
+  }
+
+  auth.by_hash(request.bearer(), hash => {
+    (id, _) = database.state().keys.find(it => it.hash, codec.hex(hash)) else return :unknown
+    :found(id, 0)
+  })
 }
 
 fn main() {
@@ -25,7 +36,11 @@ fn main() {
   host = settings.host("HOST") else "127.0.0.1"
   port = settings.port("PORT") else 8080
   admins = config.tokens_from_env("ADMIN_TOKENS")
-  http_config = http.Config { max_body: 65_536, staff_role: admin_role, logged_params: ["serial"] }
+  http_config = http.Config {
+    max_body: 65_536,
+    staff_role: admin_role,
+    logged_params: ["serial", "id"],
+  }
 
   // Check the settings first, since opening the data may upgrade it, and that can't be undone.
   http_config.validate(host)

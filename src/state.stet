@@ -1,4 +1,5 @@
 // The stored data, and the rules that every change to it has to pass.
+import error
 import server/saved_state { Tx }
 import server/store
 import ./names { Name }
@@ -8,8 +9,22 @@ pub type ResolutionMs = Int where 1 <= it <= 60_000
 
 pub data Machine { customer: Name, model: Name, resolution_ms: ResolutionMs }
 
+// Whom a key was issued to: a service engineer, a customer, or the machine with a serial number.
+pub type Holder = engineer | customer(Name) | machine(Name)
+
+pub type Label = Text where 1 <= it.size <= 200
+
+// The token itself is never stored, only its hash.
+pub data ApiKey { hash: Text, holder: Holder, label: Label }
+pub data KeyIndexes { hash: store.Index<Text> }
+
+pub KeyIndexes is store.Indexes<Text, ApiKey> {
+  fn add_keys(edit self, _id: Text, key: ApiKey) { @hash.add_unique(key.hash) }
+}
+
 pub type State {
   pub machines: store.Table<Text, Machine> = store.Table(),  // by serial number
+  pub keys: store.Table<Text, ApiKey, store.InMemory, KeyIndexes> = store.Table(),  // by id
 }
 
 pub State is store.Tables
@@ -20,12 +35,20 @@ pub const database = saved_state.Database<State>.new()
 pub const admin_role = 1
 
 pub State is saved_state.Stored {
+  // A key may be revoked while a request that used it is still running.
+  fn check_caller(self, user: saved_state.AppUser, _now: Moment) {
+    if user.key_hash is not none and not @keys.has(user.id) {
+      fail error.new(401, code: "key_revoked")
+    }
+  }
+
   fn rules(before: State, after: State, edit tx: Tx) {
     // A new table won't compile until it's listed here.
-    State { machines } = after
+    State { machines, keys } = after
 
     by_admin = machines.all_changes(before.machines, (_, _, _) => tx.role >= admin_role)
-    tx.guard_rule("only an administrator changes machines", by_admin)
+      and keys.all_changes(before.keys, (_, _, _) => tx.role >= admin_role)
+    tx.guard_rule("only an administrator changes machines and keys", by_admin)
 
     // Otherwise a machine's history would pass to another customer.
     same_customer = machines.all_changes(before.machines, (_, was, now) => {
