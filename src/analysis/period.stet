@@ -1,0 +1,26 @@
+// Times, as the analysis counts them.
+
+// Milliseconds since 1970, in a range that holds every Moment.
+pub type Millis = Int where -(1 << 50) <= it <= 1 << 50
+
+// It includes `from` and excludes `to`, so that periods laid end to end share no time.
+pub data Period { from: Millis, to: Millis } where from <= to
+
+pub fn Period.has(self, at: Int) -> Bool { @from <= at < @to }
+
+// How much of the time from `start` up to `end` lies in this period. With no end, it goes on.
+pub fn Period.overlap_ms(self, start: Millis, end: Millis?) -> Size {
+  max(min(end else @to, @to) - max(start, @from), 0)
+}
+
+// Cutting a period in two neither loses time nor counts any twice.
+pub proof fn overlaps_add_up(whole: Period, cut: Millis, start: Millis, end: Millis?) {
+  require whole.from <= cut <= whole.to
+  claim whole.overlap_ms(start, end)
+    == Period { from: whole.from, to: cut }.overlap_ms(start, end)
+      + Period { from: cut, to: whole.to }.overlap_ms(start, end)
+}
+
+expect Period { from: 10, to: 20 }.overlap_ms(5, 12) == 2
+expect Period { from: 10, to: 20 }.overlap_ms(15, none) == 5
+expect Period { from: 10, to: 20 }.overlap_ms(25, 30) == 0

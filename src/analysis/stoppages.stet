@@ -1,0 +1,116 @@
+// Cuts a machine's time into stoppages. Only production's starts and stops decide that, so no
+// number of alarms can split a stoppage or count it twice.
+import ./period { Millis, Period }
+
+// A machine takes a moment to halt, so the end of a run isn't normal production.
+pub const halt_ms = 5_000
+
+// Production stopped, or else started.
+pub data Switch { at: Millis, is_stop: Bool }
+
+pub data Stoppage {
+  start: Millis,
+  end: Millis?,  // none while the machine is still stopped
+
+  // When the machine may have begun to halt: `halt_ms` before the stop, or at the start of a run
+  // that was shorter than that.
+  halt_start: Int,
+
+  // When normal production last ended. That's `halt_start`, unless a restart failed at once. Then
+  // it's the same as for the stoppage before.
+  normal_until: Int,
+}
+
+pub fn Stoppage.covers(self, at: Int) -> Bool {
+  @start <= at and (@end is none or @end is some(end) and at < end)
+}
+
+pub fn Stoppage.lost_ms(self, period: Period) -> Size { period.overlap_ms(@start, @end) }
+
+// A stoppage that's too short for the clock to measure is in the period that it starts in.
+pub fn Stoppage.is_in(self, period: Period) -> Bool { period.has(@start) or @lost_ms(period) > 0 }
+
+// The machine's last word, up to this time, was that it had stopped.
+spec fn is_stopped(switches: [Switch], at: Int) -> Bool {
+  last = switches.last() else return false
+  if last.at <= at { last.is_stop } else { is_stopped(switches[..switches.size - 1], at) }
+}
+
+spec fn is_about_to_stop(switches: [Switch], at: Int) -> Bool {
+  any switch in switches { switch.is_stop and at <= switch.at <= at + halt_ms }
+}
+
+// There's no normal production from `from` up to `to`.
+spec fn is_abnormal(switches: [Switch], from: Int, to: Int) -> Bool {
+  every at in from..to { is_stopped(switches, at) or is_about_to_stop(switches, at) }
+}
+
+proof fn stays_abnormal(switches: [Switch], done: Int, from: Int, to: Int) {
+  require 0 <= done < switches.size and to <= switches[done].at
+  require is_abnormal(switches[..done], from, to)
+  claim is_abnormal(switches[..done + 1], from, to)
+}
+
+// A repeated stop or start changes nothing.
+pub fn stoppages_of(switches: [Switch]) -> List<Stoppage> {
+  require every i in 1..switches.size { switches[i - 1].at <= switches[i].at }
+
+  // Every stopped millisecond is in exactly one stoppage, and no other is in any.
+  claim every at: Int {
+    result.count(stoppage => stoppage.covers(at)) == if is_stopped(switches, at) { 1 } else { 0 }
+  }
+
+  // There's no normal production between `normal_until` and the stop.
+  claim every stoppage in result { is_abnormal(switches, stoppage.normal_until, stoppage.start) }
+
+  var ended = List<Stoppage>(), open: Stoppage? = none, run_start: Millis? = none
+  for done, switch in switches {
+    invariant every i in 0..done { switches[i].at <= switches[done - 1].at }
+    invariant (open is not none) == (done > 0 and switches[done - 1].is_stop)
+    invariant if open is some(it) { it.end is none and it.start <= switches[done - 1].at }
+    invariant every it in ended {
+      done > 0 and it.end is some(end) and it.start <= end <= switches[done - 1].at
+    }
+
+    invariant every at: Int {
+      ended.count(it => it.covers(at)) + (if open is some(it) and it.covers(at) { 1 } else { 0 })
+        == if is_stopped(switches[..done], at) { 1 } else { 0 }
+    }
+
+    invariant every it in ended { is_abnormal(switches[..done], it.normal_until, it.start) }
+    invariant if open is some(it) { is_abnormal(switches[..done], it.normal_until, it.start) }
+    invariant if open is none and ended.last() is some(it) { it.end == run_start }
+
+    prove every it in ended { is_abnormal(switches[..done + 1], it.normal_until, it.start) } by {
+      stays_abnormal(switches, done, it.normal_until, it.start)
+    }
+
+    if open is some(stoppage) {
+      proof stays_abnormal(switches, done, stoppage.normal_until, stoppage.start)
+      if switch.is_stop { continue }
+      ended.push(Stoppage { ..stoppage, end: switch.at })
+      open = none
+      run_start = switch.at
+    } else if switch.is_stop {
+      open = begin(switch.at, run_start, ended.last()?.normal_until)
+    } else if run_start is none {
+      run_start = switch.at
+    }
+  }
+
+  if open is some(stoppage) { ended.push(stoppage) }
+  ended
+}
+
+fn begin(start: Millis, run_start: Millis?, normal_until_before: Int?) -> Stoppage {
+  if run_start is some(restart) and start - restart <= halt_ms {
+    return Stoppage {
+      start,
+      end: none,
+      halt_start: restart,
+      normal_until: normal_until_before else restart,
+    }
+  }
+
+  Stoppage { start, end: none, halt_start: start - halt_ms, normal_until: start - halt_ms }
+}
