@@ -4,8 +4,9 @@ import json { Json }
 import server/http { Request, Response, SignedIn, Staff }
 import server/verbs { Verbs }
 import ./access
+import ./analysis/period { ResolutionMs }
 import ./names { Name }
-import ./state { database, Machine, ResolutionMs }
+import ./state { database, Machine }
 
 pub fn add_routes(edit router: http.Router<Text>) {
   router.write("PUT /machines/:serial", register)

@@ -2,10 +2,8 @@
 import error
 import server/saved_state { Tx }
 import server/store
+import ./analysis/period { ResolutionMs }
 import ./names { Name }
-
-// The tick of a machine's clock. Two timestamps that are less than a tick apart can't be ordered.
-pub type ResolutionMs = Int where 1 <= it <= 60_000
 
 pub data Machine { customer: Name, model: Name, resolution_ms: ResolutionMs }
 

@@ -3,6 +3,9 @@
 // Milliseconds since 1970, in a range that holds every Moment.
 pub type Millis = Int where -(1 << 50) <= it <= 1 << 50
 
+// The tick of a machine's clock. Two timestamps that are less than a tick apart can't be ordered.
+pub type ResolutionMs = Int where 1 <= it <= 60_000
+
 // It includes `from` and excludes `to`, so that periods laid end to end share no time.
 pub data Period { from: Millis, to: Millis } where from <= to
 

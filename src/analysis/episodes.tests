@@ -1,0 +1,35 @@
+fn pulses(resolution_ms: ResolutionMs, spans: [(Millis, Millis)]) -> Alarms {
+  var alarms = Alarms(resolution_ms)
+  for (raised, cleared) in spans {
+    alarms.raise("A", raised)
+    alarms.clear("A", cleared)
+  }
+
+  alarms
+}
+
+test "an alarm that's back within ten seconds is the same episode" {
+  alarms = pulses(1, [(0, 100), (200, 300), (10_300, 10_400), (20_401, 20_500)])
+  expect alarms.episodes.map(it => (it.start, it.raises)) == [(0, 3), (20_401, 1)]
+  expect alarms.episodes[0].cleared == 10_400
+  expect alarms.raises_between(200, 20_401).map(it => it.at) == [200, 10_300]
+}
+
+test "on a coarse clock, the next tick may be a moment later" {
+  expect pulses(60_000, [(0, 0), (60_000, 60_000), (180_000, 180_000)]).episodes.size == 2
+}
+
+test "raising an alarm that's up changes nothing, however much later" {
+  var alarms = Alarms(1)
+  alarms.raise("A", 0)
+  alarms.raise("B", 5)
+  alarms.raise("A", 3_600_000)
+  expect alarms.episodes.map(it => (it.code, it.raises)) == [("A", 1), ("B", 1)]
+}
+
+test "an alarm whose raising was never heard has no known start, even once it flickers" {
+  var alarms = Alarms(1)
+  alarms.clear("A", 0)
+  alarms.raise("A", 50)
+  expect alarms.episodes is [Episode { is_start_known: false, cleared: none, .. }]
+}
