@@ -1,0 +1,53 @@
+import ./stoppages { stoppages_of, Switch }
+
+// Reads a story such as "0 start, 59000 +A, 59100 -A, 60000 stop", and returns the candidates for
+// its last stoppage.
+fn named(story: Str, resolution_ms: ResolutionMs = 1) -> Text {
+  var alarms = Alarms(resolution_ms), switches = List<Switch>()
+  for step in story.split_text(", ") {
+    [time, what] = step.words().list() else panic("a step is a time and what happened")
+    at = time.to_int() else panic("a time is a number")
+    if what.strip_prefix("+") is some(code) {
+      alarms.raise(code, at)
+    } else if what.strip_prefix("-") is some(code) {
+      alarms.clear(code, at)
+    } else {
+      switches.push(Switch { at, is_stop: what == "stop" })
+    }
+  }
+
+  found = stoppages_of(switches)
+  candidates_for(found[found.size - 1], alarms).join(" ")
+}
+
+test "the first new alarm is named" {
+  expect named("0 start, 59000 +B, 59001 +A, 60000 stop") == "B"
+  expect named("0 start, 55000 +A, 55010 -A, 59000 +B, 60000 stop") == "A"
+}
+
+test "an alarm that stood during normal production is never named" {
+  expect named("0 start, 54999 +W, 59000 +A, 60000 stop") == "A"
+  expect named("0 start, 100 +W, 60000 stop") == ""
+  expect named("0 start, 100 +W, 58000 -W, 58500 +W, 59000 +A, 60000 stop") == "A"
+  expect named("0 start, 100 +W, 58500 +W, 59000 +A, 60000 stop") == "A"
+  expect named("0 start, 58000 -W, 58500 +W, 59000 +A, 60000 stop") == "A"
+}
+
+test "alarms that the clock can't order are all named" {
+  expect named("0 start, 59000 +C, 59000 +A, 59000 +B, 60000 +D, 60000 stop", 1000) == "A B C"
+  expect named("0 start, 59000 +B, 59099 +A, 59100 +C, 60000 stop", 100) == "A B"
+  expect named("0 start, 59000 +A, 59000 -A, 59000 +A, 60000 stop", 1000) == "A"
+}
+
+test "the reason may be logged just after the stop, but not after the restart" {
+  expect named("0 start, 60000 stop, 62000 +A") == "A"
+  expect named("0 start, 60000 stop, 62001 +A") == ""
+  expect named("0 start, 60000 stop, 69999 +A", 10_000) == "A"
+  expect named("0 start, 60000 stop, 61000 start, 61000 +A") == ""
+  expect named("0 start, 60000 +A, 60000 stop, 60000 start", 1000) == "A"
+}
+
+test "a fault that comes straight back after a restart is named again" {
+  first = "0 start, 100 +W, 59000 +A, 60000 stop, 70000 +DOOR, 90000 -A, 90000 -DOOR, 90000 -W"
+  expect named("{first}, 91000 start, 91500 +W, 92000 +A, 92500 +B, 93000 stop") == "A"
+}
