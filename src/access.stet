@@ -1,6 +1,7 @@
-// Who may see which machine. Every test of a caller's key is here.
+// Who may see which machine, and who may report for it. Every test of a caller's key is here.
 import error
 import server/http { SignedIn }
+import server/saved_state { Tx }
 import ./state { admin_role, Holder, Machine, State }
 
 // Whose eyes a request reads with. An administrator reads as an engineer does.
@@ -48,4 +49,19 @@ pub fn Viewer.machines(self, state: State) -> List<Visible> {
   }
 
   seen
+}
+
+// Leave to add events for one machine.
+pub check Reporter { pub readonly serial: Text }
+
+pub fn reporter_for(state: State, tx: Tx, serial: Str) -> Reporter {
+  claim succeeds
+    == (state.keys.get(tx.user_id) is some(key) and key.holder is :machine(own) and own == serial)
+  claim if succeeds { result.serial == serial }
+
+  if not (state.machine_of_key(tx.user_id) is some(own) and own == serial) {
+    fail error.forbidden("Only the machine's own key reports for it.")
+  }
+
+  Reporter { serial }
 }

@@ -1,5 +1,6 @@
 // These tests run the real server on a simulated network, disk and clock.
 import json
+import tasks
 import server/scenarios { Reply, TestClient, anonymous, as_user, kill, start }
 
 const admin_token = "an-admin-token-for-tests"
@@ -37,6 +38,37 @@ fn customer(name: Str) -> TestClient {
 fn install(serial: Str, owner: Str, model: Str = "FZ-500", resolution_ms: Int = 1) -> TestClient {
   expect register(serial, owner, model, resolution_ms).status() == 201
   with_token(serial, issue_key("machine", serial).text_at("token"))
+}
+
+// Scenes begin on 1 March 2027, and stories on the day before.
+const story_start = Moment.from_seconds(1_803_772_800)
+
+fn at(seconds: F64) -> Moment {
+  story_start + Duration.from_ms((seconds * 1000.0).round().to_int() else panic("too late"))
+}
+
+// Turns a story such as "0 start, 59.5 +A, 60 stop, 70 -A" into a batch. Its times are in seconds.
+fn batch(story: Str) -> Text {
+  var events = List<Text>()
+  for seq, step in story.split_text(", ").list() {
+    [seconds, what] = step.words().list() else panic("a step is a time and what happened")
+    event =
+      json.object().put("at", "{at(seconds.to_float() else panic("not a time"))}").put("seq", seq)
+    events.push(match what[0] {
+      '+' => event.put("kind", "alarm_raised").put("code", what[1..]).finish()
+      '-' => event.put("kind", "alarm_cleared").put("code", what[1..]).finish()
+      else => event.put(
+        "kind",
+        if what == "stop" { "production_stopped" } else { "production_started" },
+      ).finish()
+    })
+  }
+
+  `{"events":[` + events.join(",") + "]}"
+}
+
+fn tell(machine: TestClient, story: Str) -> Reply {
+  machine.post("/machines/{machine.name}/events", batch(story))
 }
 
 test "a machine can be corrected, but stays with its customer" with scenarios {
@@ -103,5 +135,55 @@ test "a key is shown once, and stops working when it's revoked" with scenarios {
     expect adler.get("/machines").status() == 200
     expect admin().delete("/keys/{id}").status() == 204
     expect adler.get("/machines").status() == 401
+  })
+}
+
+test "only a machine's own key reports for it" with scenarios {
+  with_server(() => {
+    m1 = install("m1", "adler")
+    for other in [install("m2", "adler"), customer("adler"), engineer(), admin()] {
+      expect other.post("/machines/m1/events", batch("0 stop")).status() == 403
+    }
+
+    expect tell(m1, "0 stop").int_at("added") == 1
+  })
+}
+
+test "an event that's sent again is known, and a batch with a bad event saves nothing"
+    with scenarios {
+  with_server(() => {
+    m1 = install("m1", "adler")
+    expect tell(m1, "0 start, 59 +A").body == `{"added":2,"already_known":0}`
+    expect tell(m1, "1 stop, 59 +B").text_at("error") == "event_differs"
+    expect tell(m1, "1 stop, 300000 start").text_at("error") == "clock_ahead"
+    expect tell(m1, "1 stop, 2 +").status() == 400
+    for event in [`"kind":"alarm_raised"`, `"kind":"production_stopped","code":"A"`] {
+      body = `{"events":[{"at":"2027-02-28T00:00:00Z","seq":1,` + event + "}]}"
+      expect m1.post("/machines/m1/events", body).status() == 400
+    }
+
+    expect tell(m1, "1 stop, 59 +A").body == `{"added":1,"already_known":1}`
+  })
+}
+
+test "when a batch is sent twice at once, it's added once" with scenarios {
+  with_server(() => {
+    m1 = install("m1", "adler")
+    added =
+      simulate(only: [], () => tasks.map_index(2, _ => tell(m1, "59 +A, 60 stop").int_at("added")))
+    expect added.sorted() == [0, 2]
+  })
+}
+
+test "whatever fails, a batch is kept whole or not at all, and kept if it was acknowledged"
+    with scenarios {
+  with_server(() => {
+    m1 = install("m1", "adler")
+    stories = ["59 +A, 60 stop", "90 -A, 100 start"]
+    replies = simulate(() => tasks.map_index(2, i => tell(m1, stories[i])))
+    for i, reply in replies {
+      known = tell(m1, stories[i]).int_at("already_known")
+      expect known == 2 or (known == 0 and reply.end is not :status(200))
+    }
   })
 }

@@ -12,3 +12,10 @@ fn is_name(text: Str) -> Bool {
 
 expect ["FZ-500", "4711", "mueller_gmbh.2"].all(text => is_name(text))
 expect not ["", "..", "a/b", "a b", "müller", "a".repeat(65)].any(text => is_name(text))
+
+// An alarm's code as its controller spells it, such as "700012" or "SV0401".
+pub type Code = Text where is_code(it), "must be 1 to 64 bytes, with no control characters"
+
+fn is_code(text: Str) -> Bool {
+  1 <= text.size <= 64 and text.bytes.all(c => c >= ' ' and c != 127)
+}

@@ -3,6 +3,7 @@ import error
 import server/saved_state { Tx }
 import server/store
 import ./analysis/period { ResolutionMs }
+import ./event_log { EventLog }
 import ./names { Name }
 
 pub data Machine { customer: Name, model: Name, resolution_ms: ResolutionMs }
@@ -23,9 +24,15 @@ pub KeyIndexes is store.Indexes<Text, ApiKey> {
 pub type State {
   pub machines: store.Table<Text, Machine> = store.Table(),  // by serial number
   pub keys: store.Table<Text, ApiKey, store.InMemory, KeyIndexes> = store.Table(),  // by id
+  pub log: EventLog = EventLog(),
 }
 
 pub State is store.Tables
+
+// The serial number of the machine that holds this key, if a machine does.
+pub fn State.machine_of_key(self, id: Str) -> Text? {
+  if @keys.get(id)?.holder is some(:machine(serial)) { serial } else { none }
+}
 
 pub const database = saved_state.Database<State>.new()
 
@@ -42,7 +49,7 @@ pub State is saved_state.Stored {
 
   fn rules(before: State, after: State, edit tx: Tx) {
     // A new table won't compile until it's listed here.
-    State { machines, keys } = after
+    State { machines, keys, log } = after
 
     by_admin = machines.all_changes(before.machines, (_, _, _) => tx.role >= admin_role)
       and keys.all_changes(before.keys, (_, _, _) => tx.role >= admin_role)
@@ -54,5 +61,7 @@ pub State is saved_state.Stored {
     })
 
     tx.guard_rule("a machine stays with its customer", same_customer)
+
+    log.guard_rules(before.log, before.machine_of_key(tx.user_id), edit tx)
   }
 }
