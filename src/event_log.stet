@@ -3,8 +3,11 @@
 import error
 import server/saved_state { Tx }
 import server/store
-import ./access { Reporter }
-import ./analysis/period { Millis }
+import ./access { Reporter, Visible }
+import ./analysis/episodes { Alarms, flicker_ms }
+import ./analysis/history { History }
+import ./analysis/period { Millis, Period }
+import ./analysis/stoppages { halt_ms, stoppages_of, Switch }
 import ./names { Code }
 
 // These keep one broken machine from filling the disk, or from slowing every report on its model.
@@ -99,6 +102,78 @@ fn EventLog.count_intake(edit self, serial: Str, added: Int, now: Moment) {
   }
 
   @intake.put(serial, Intake { day, events: so_far + added })
+}
+
+// Reads only as much of the log as bears on the period. Nothing that's worked out is ever stored,
+// so an event that arrives late counts just as if it had been on time.
+pub fn EventLog.history(self, visible: Visible, period: Period) -> History {
+  serial = visible.serial
+  stoppages = stoppages_of(@switches_before(serial, period.from) + @switches_from(serial, period))
+  from = min(stoppages.first()?.start else period.from, period.from) - halt_ms
+
+  var alarms = Alarms(visible.machine.resolution_ms)
+  for event in @last_of_each_code(serial, before: from) {
+    record(edit alarms, event.at, event.what)
+  }
+
+  var rows = @events.all().under(serial).from((serial, from))
+  last_end = if stoppages.last() is some(last) { last.end } else { some(period.to) }
+  if last_end is some(end) {
+    // An alarm that has just cleared may turn out to be flickering.
+    rows = rows.before((serial, max(end, period.to) + flicker_ms + alarms.resolution_ms))
+  }
+
+  for row in take rows { record(edit alarms, row.key().1, row.value()) }
+  History { period, stoppages, alarms }
+}
+
+fn record(edit alarms: Alarms, at: Millis, what: Happening) {
+  match what {
+    :raised(code) => alarms.raise(code, at)
+    :cleared(code) => alarms.clear(code, at)
+    :stopped | :started => {}
+  }
+}
+
+// The starts and stops before `from`, back to the last run that had normal production.
+fn EventLog.switches_before(self, serial: Str, from: Millis) -> List<Switch> {
+  var switches = List<Switch>(), run_end = from
+  for row in @events.all_by(it => it.switches).under(serial).before((serial, from)).reversed() {
+    switch = Switch { at: row.key().1, is_stop: row.value() is :stopped }
+    switches.push(switch)
+    if switch.is_stop { run_end = switch.at } else if run_end - switch.at > halt_ms { break }
+  }
+
+  switches.reversed()
+}
+
+// The starts and stops in the period, and on to the next start. A stop that's soon after the period
+// is among them, since its halt began inside it.
+fn EventLog.switches_from(self, serial: Str, period: Period) -> List<Switch> {
+  var switches = List<Switch>()
+  for row in @events.all_by(it => it.switches).under(serial).from((serial, period.from)) {
+    switch = Switch { at: row.key().1, is_stop: row.value() is :stopped }
+    is_late = switch.at >= period.to + halt_ms
+    if is_late and switch.is_stop { continue }
+    switches.push(switch)
+    if is_late { break }
+  }
+
+  switches
+}
+
+// This says which alarms were up at that time, or had just cleared, however long ago they began.
+fn EventLog.last_of_each_code(self, serial: Str, before: Int) -> List<Event> {
+  var events = List<Event>()
+  for (_, code) in @codes.all().under(serial).keys() {
+    earlier = @events.all_by(it => it.by_code).under((serial, code)).before((serial, code, before))
+    for row in earlier.reversed().limit(1) {
+      (_, at, seq) = row.key()
+      events.push(Event { at, seq, what: row.value() })
+    }
+  }
+
+  events.sorted_by(event => event.at)
 }
 
 // The log's part of `State.rules`. `reporting` is the machine whose key made the change, if any.

@@ -12,6 +12,7 @@ import server/saved_state
 import server/saved_state_disk
 import ./api_keys
 import ./events
+import ./machine_reports
 import ./machines
 import ./state { admin_role, database }
 
@@ -19,6 +20,12 @@ fn add_routes(edit router: http.Router<Text>) {
   machines.add_routes(edit router)
   api_keys.add_routes(edit router)
   events.add_routes(edit router)
+
+  // A report reads many events, and does so off the cores that serve other requests.
+  router.with(http.Options { cpu: 60s, time_limit: 120s, memory: 1 << 30 }, reports => {
+    machine_reports.add_routes(edit reports)
+  })
+
   router.health("/healthz", () => true)
 }
 

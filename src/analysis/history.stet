@@ -1,0 +1,59 @@
+// One machine's stoppages and alarms around a period. Every report is worked out from these.
+import ./candidates { candidates_for }
+import ./episodes { Alarms }
+import ./period { Millis, Period }
+import ./stoppages { Stoppage }
+
+// It has each stoppage of the period in full, and perhaps a few more on either side.
+pub data History { period: Period, stoppages: List<Stoppage>, alarms: Alarms }
+
+pub data RaisedCode { code: Text, first_at: Millis, raises: Int }
+
+pub data Diagnosis {
+  stoppage: Stoppage,
+  candidates: List<Text>,
+  standing: List<Text>,      // up as the machine halted, but ruled out as older than that
+  raised: List<RaisedCode>,  // from the halt until the restart, in the order that they first came
+}
+
+// The stoppages that are in the period, oldest first.
+pub fn History.diagnoses(self) -> List<Diagnosis> {
+  episodes = @alarms.episodes
+  var found = List<Diagnosis>()
+  var up = List<Size>(), begun = 0  // The episodes that are up, among the first `begun`.
+  for stoppage in @stoppages {
+    if not stoppage.is_in(@period) { continue }
+    while begun < episodes.size and episodes[begun].start <= stoppage.start {
+      up.push(begun)
+      begun += 1
+    }
+
+    up.retain(i => not (episodes[i].cleared is some(cleared) and cleared < stoppage.halt_start))
+    standing =
+      up.filter(i => not episodes[i].is_start_known or episodes[i].start < stoppage.normal_until)
+    found.push(Diagnosis {
+      stoppage,
+      candidates: candidates_for(stoppage, @alarms),
+      standing: standing.map(i => episodes[i].code).sorted(),
+      raised: @raised_in(stoppage),
+    })
+  }
+
+  found
+}
+
+fn History.raised_in(self, stoppage: Stoppage) -> List<RaisedCode> {
+  // A stoppage that's too short for the clock to measure still has the alarms of its own tick.
+  until = if stoppage.end is some(end) { max(end, stoppage.start + 1) } else { Int.max_value() }
+  var by_code = Map<Text, RaisedCode>()
+  for raise in @alarms.raises_between(stoppage.halt_start, until) {
+    code = @alarms.episodes[raise.episode].code
+    by_code.get_or_insert_by(code, () => RaisedCode {
+      code,
+      first_at: raise.at,
+      raises: 0,
+    }).raises += 1
+  }
+
+  by_code.values()
+}

@@ -1,0 +1,70 @@
+// The reports on one machine.
+import json { Json }
+import server/http { Request, SignedIn }
+import server/verbs { Verbs }
+import ./access
+import ./analysis/history { Diagnosis }
+import ./analysis/period { Period }
+import ./names { Name }
+import ./report_period { Asked }
+import ./state { database }
+
+pub fn add_routes(edit router: http.Router<Text>) {
+  router.read("GET /machines/:serial/stoppages", list_stoppages)
+}
+
+data RaisedReply { code: Text, first_raised_at: Moment, raises: Int }
+
+data StoppageReply {
+  start: Moment,
+  end: Moment?,
+  lost_ms: Int,
+  candidates: List<Text>,
+  standing: List<Text>,
+  alarms: List<RaisedReply>,
+}
+
+StoppageReply is Json { writes_null = true }
+
+data StoppagesReply is Json {
+  from: Moment,
+  to: Moment,
+  lost_ms: Int,
+  stoppages: List<StoppageReply>,
+}
+
+fn stoppage_reply(diagnosis: Diagnosis, period: Period) -> StoppageReply {
+  Diagnosis { stoppage, candidates, standing, raised } = diagnosis
+  StoppageReply {
+    start: Moment.from_ms(stoppage.start),
+    end: stoppage.end.map(end => Moment.from_ms(end)),
+    lost_ms: stoppage.lost_ms(period),
+    candidates,
+    standing,
+    alarms: raised.map(it => RaisedReply {
+      code: it.code,
+      first_raised_at: Moment.from_ms(it.first_at),
+      raises: it.raises,
+    }),
+  }
+}
+
+fn list_stoppages(
+  caller: SignedIn<Text>,
+  request: Request,
+  serial: Name,
+  asked: Asked,
+) -> StoppagesReply {
+  period = asked.period(Clock.now())
+  database.read(request, state => {
+    machine = access.viewer_for(state, caller).machine(state, serial)
+    diagnoses = state.log.history(machine, period).diagnoses()
+    stoppages = diagnoses.map(it => stoppage_reply(it, period))
+    StoppagesReply {
+      from: Moment.from_ms(period.from),
+      to: Moment.from_ms(period.to),
+      lost_ms: stoppages.sum(it => it.lost_ms),
+      stoppages,
+    }
+  })
+}
