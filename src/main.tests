@@ -1,7 +1,9 @@
 // These tests run the real server on a simulated network, disk and clock.
 import json
+import random
 import tasks
 import server/scenarios { Reply, TestClient, anonymous, as_user, kill, start }
+import ./slow_model
 
 const admin_token = "an-admin-token-for-tests"
 
@@ -47,8 +49,8 @@ fn at(seconds: F64) -> Moment {
   story_start + Duration.from_ms((seconds * 1000.0).round().to_int() else panic("too late"))
 }
 
-// Turns a story such as "0 start, 59.5 +A, 60 stop, 70 -A" into a batch. Its times are in seconds.
-fn batch(story: Str) -> Text {
+// Turns a story such as "0 start, 59.5 +A, 60 stop, 70 -A" into events. Its times are in seconds.
+fn events_of(story: Str) -> List<Text> {
   var events = List<Text>()
   for seq, step in story.split_text(", ").list() {
     [seconds, what] = step.words().list() else panic("a step is a time and what happened")
@@ -64,8 +66,12 @@ fn batch(story: Str) -> Text {
     })
   }
 
-  `{"events":[` + events.join(",") + "]}"
+  events
 }
+
+fn batch_of(events: [Text]) -> Text { `{"events":[` + events.join(",") + "]}" }
+
+fn batch(story: Str) -> Text { batch_of(events_of(story)) }
 
 fn tell(machine: TestClient, story: Str) -> Reply {
   machine.post("/machines/{machine.name}/events", batch(story))
@@ -237,5 +243,31 @@ test "a period counts its own part of a stoppage, and none of the future" with s
     expect eva.get("/machines/m1/stoppages?from=2099-01-01T00:00:00Z").int_at("lost_ms") == 0
     expect eva.get("/machines/m1/stoppages?{between(2.0, 1.0)}").status() == 400
     expect eva.get("/machines/m1/stoppages?from=2020-01-01T00:00:00Z").status() == 400
+  })
+}
+
+test "in any period, and however events arrive, the stoppages are those of a slow model" (seed: u64)
+    with scenarios {
+  with_server(() => {
+    var rng = random.new(seed)
+    eva = engineer()
+    for resolution_ms in [1, 1000, 2000, 4000] {
+      log = slow_model.Log { steps: slow_model.random_steps(edit rng), resolution_ms }
+      last = log.steps.last() else continue
+      machine = install("m{resolution_ms}", "adler", resolution_ms: resolution_ms)
+      var events = events_of(log.steps.map(it => "{it.second} {it.what}").join(", "))
+      events.append(copy events[..rng.below(events.size)])
+      rng.shuffle(edit events)
+      for chunk in events.chunks(40) {
+        expect machine.post("/machines/{machine.name}/events", batch_of(chunk)).status() == 200
+      }
+
+      for _ in 0..4 {
+        from = rng.below(last.second + 20) - 10
+        to = from + rng.below(last.second + 20)
+        reply = eva.get("/machines/{machine.name}/stoppages?{between(F64(from), F64(to))}")
+        expect json.decode<slow_model.Report>(reply.body) == log.report(from, to)
+      }
+    }
   })
 }
