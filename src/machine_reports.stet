@@ -3,6 +3,8 @@ import json { Json }
 import server/http { Request, SignedIn }
 import server/verbs { Verbs }
 import ./access
+import ./analysis/episodes { Episode }
+import ./analysis/floods { floods_in }
 import ./analysis/history { Diagnosis }
 import ./analysis/period { Period }
 import ./names { Name }
@@ -11,6 +13,7 @@ import ./state { database }
 
 pub fn add_routes(edit router: http.Router<Text>) {
   router.read("GET /machines/:serial/stoppages", list_stoppages)
+  router.read("GET /machines/:serial/floods", list_floods)
 }
 
 data RaisedReply { code: Text, first_raised_at: Moment, raises: Int }
@@ -66,5 +69,43 @@ fn list_stoppages(
       lost_ms: stoppages.sum(it => it.lost_ms),
       stoppages,
     }
+  })
+}
+
+data EpisodeReply { code: Text, raised_at: Moment, cleared_at: Moment?, raises: Int }
+EpisodeReply is Json { writes_null = true }
+
+data FloodReply { alarms: List<EpisodeReply> }
+data FloodsReply is Json { from: Moment, to: Moment, floods: List<FloodReply> }
+
+// An episode as it was at the end of the period.
+fn episode_reply(episode: Episode, raises: Int, period: Period) -> EpisodeReply {
+  cleared_at: Moment? = if episode.cleared is some(at) and at < period.to {
+    Moment.from_ms(at)
+  } else {
+    none
+  }
+
+  EpisodeReply { code: episode.code, raised_at: Moment.from_ms(episode.start), cleared_at, raises }
+}
+
+fn list_floods(
+  caller: SignedIn<Text>,
+  request: Request,
+  serial: Name,
+  asked: Asked,
+) -> FloodsReply {
+  period = asked.period(Clock.now())
+  database.read(request, state => {
+    machine = access.viewer_for(state, caller).machine(state, serial)
+    alarms = state.log.history(machine, period).alarms
+    raises = alarms.raise_counts(period)
+    floods = floods_in(alarms, period).map(flood => {
+      FloodReply {
+        alarms: flood.episodes.map(i => episode_reply(alarms.episodes[i], raises[i], period)),
+      }
+    })
+
+    FloodsReply { from: Moment.from_ms(period.from), to: Moment.from_ms(period.to), floods }
   })
 }

@@ -271,3 +271,18 @@ test "in any period, and however events arrive, the stoppages are those of a slo
     }
   })
 }
+
+test "floods list each flickering alarm once, as it was at the end of the period" with scenarios {
+  with_server(() => {
+    _ = tell(
+      install("m1", "adler"),
+      "0 +W, 1 -W, 8 +W, 59 +A, 60 -A, 61 +A, 62 +B, 63 -A, 70 -B, 75 +B, 80 +C",
+    )
+    report = engineer().get("/machines/m1/floods?{between(5.0, 72.0)}")
+    expect report.int_at("floods.size") == 1
+    expect report.json_at("floods.0.alarms")
+      == `[{"code":"A","raised_at":"2027-02-28T00:00:59.000Z","cleared_at":"2027-02-28T00:01:03.000Z","raises":2},`
+        + `{"code":"B","raised_at":"2027-02-28T00:01:02.000Z","cleared_at":null,"raises":1}]`
+    expect customer("biber").get("/machines/m1/floods").status() == 404
+  })
+}

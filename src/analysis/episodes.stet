@@ -1,5 +1,5 @@
 // Collapses flickering alarms. An alarm that comes back soon after it cleared never really left.
-import ./period { Millis, ResolutionMs }
+import ./period { Millis, Period, ResolutionMs }
 
 pub const flicker_ms = 10_000
 
@@ -13,7 +13,6 @@ pub data Episode {
   is_start_known: Bool,
 
   cleared: Millis?,  // none while it's up
-  raises: Int,
 }
 
 // A time when an alarm went from off to on. `episode` is a position in `Alarms.episodes`.
@@ -37,7 +36,6 @@ pub fn Alarms.raise(edit self, code: Str, at: Millis) {
   }
 
   @episodes[episode].cleared = none
-  @episodes[episode].raises += 1
   @raises.push(Raise { at, episode })
 }
 
@@ -52,6 +50,13 @@ pub fn Alarms.raises_between(self, from: Int, to: Int) -> [Raise] {
   later[..later.partition_point(raise => raise.at < to)]
 }
 
+// How often each episode was raised in the period, by its position.
+pub fn Alarms.raise_counts(self, period: Period) -> List<Int> {
+  var counts = List.filled(@episodes.size, 0)
+  for raise in @raises_between(period.from, period.to) { counts[raise.episode] += 1 }
+  counts
+}
+
 // The code's episode that's still up, or may have cleared within `flicker_ms`, for all that the
 // machine's clock can tell.
 fn Alarms.ongoing(self, code: Str, at: Millis) -> Size? {
@@ -62,7 +67,7 @@ fn Alarms.ongoing(self, code: Str, at: Millis) -> Size? {
 
 fn Alarms.begin(edit self, code: Str, start: Millis, is_start_known: Bool) -> Size {
   episode = @episodes.size
-  @episodes.push(Episode { code, start, is_start_known, cleared: none, raises: 0 })
+  @episodes.push(Episode { code, start, is_start_known, cleared: none })
   @latest_episode[code] = episode
   episode
 }

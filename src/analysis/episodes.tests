@@ -10,7 +10,8 @@ fn pulses(resolution_ms: ResolutionMs, spans: [(Millis, Millis)]) -> Alarms {
 
 test "an alarm that's back within ten seconds is the same episode" {
   alarms = pulses(1, [(0, 100), (200, 300), (10_300, 10_400), (20_401, 20_500)])
-  expect alarms.episodes.map(it => (it.start, it.raises)) == [(0, 3), (20_401, 1)]
+  expect alarms.episodes.map(it => it.start) == [0, 20_401]
+  expect alarms.raise_counts(Period { from: 0, to: 30_000 }) == [3, 1]
   expect alarms.episodes[0].cleared == 10_400
   expect alarms.raises_between(200, 20_401).map(it => it.at) == [200, 10_300]
 }
@@ -24,7 +25,8 @@ test "raising an alarm that's up changes nothing, however much later" {
   alarms.raise("A", 0)
   alarms.raise("B", 5)
   alarms.raise("A", 3_600_000)
-  expect alarms.episodes.map(it => (it.code, it.raises)) == [("A", 1), ("B", 1)]
+  expect alarms.episodes.map(it => it.code) == ["A", "B"]
+  expect alarms.raise_counts(Period { from: 0, to: 4_000_000 }) == [1, 1]
 }
 
 test "an alarm whose raising was never heard has no known start, even once it flickers" {
