@@ -51,7 +51,15 @@ pub fn Viewer.machines(self, state: State) -> List<Visible> {
   seen
 }
 
-// Leave to add events for one machine.
+// Those of one model. A model that only other customers have gets 404.
+pub fn Viewer.machines_of(self, state: State, model: Str) -> List<Visible> {
+  var machines = @machines(state)
+  machines.retain(seen => seen.machine.model == model)
+  if machines.is_empty() { fail error.not_found() }
+  machines
+}
+
+// Permission to add events for one machine.
 pub check Reporter { pub readonly serial: Text }
 
 pub fn reporter_for(state: State, tx: Tx, serial: Str) -> Reporter {

@@ -14,6 +14,7 @@ import ./api_keys
 import ./events
 import ./machine_reports
 import ./machines
+import ./model_reports
 import ./state { admin_role, database }
 
 fn add_routes(edit router: http.Router<Text>) {
@@ -24,6 +25,7 @@ fn add_routes(edit router: http.Router<Text>) {
   // A report reads many events, and does so off the cores that serve other requests.
   router.with(http.Options { cpu: 60s, time_limit: 120s, memory: 1 << 30 }, reports => {
     machine_reports.add_routes(edit reports)
+    model_reports.add_routes(edit reports)
   })
 
   router.health("/healthz", () => true)

@@ -286,3 +286,26 @@ test "floods list each flickering alarm once, as it was at the end of the period
     expect customer("biber").get("/machines/m1/floods").status() == 404
   })
 }
+
+// Five times, PUMP is followed by FLOW and stops the machine for a minute.
+fn teach(machine: TestClient) {
+  stops = [1000, 2000, 3000, 4000, 5000].map(t => {
+    "{t} +PUMP, {t}.2 +FLOW, {t + 1} stop, {t + 30} -PUMP, {t + 30} -FLOW, {t + 61} start"
+  })
+
+  expect tell(machine, stops.join(", ")).status() == 200
+}
+
+test "followers are learned for each model, from the machines that the caller sees" with scenarios {
+  with_server(() => {
+    teach(install("m1", "adler"))
+    _ = install("m2", "biber")
+    _ = install("m3", "adler", "FZ-800")
+    (eva, biber) = (engineer(), customer("biber"))
+    expect eva.get("/models/FZ-500/followers").json_at("links")
+      == `[{"leader":"PUMP","follower":"FLOW","leader_floods":5,"after":5,"tied":0,"before":0}]`
+    expect eva.get("/models/FZ-800/followers").int_at("links.size") == 0
+    expect biber.get("/models/FZ-500/followers").int_at("links.size") == 0
+    expect biber.get("/models/FZ-800/followers").status() == 404
+  })
+}
