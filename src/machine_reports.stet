@@ -6,7 +6,9 @@ import ./access
 import ./analysis/episodes { Episode }
 import ./analysis/floods { floods_in }
 import ./analysis/history { Diagnosis }
+import ./analysis/lessons { Lessons }
 import ./analysis/period { Period }
+import ./learning { lessons_for }
 import ./names { Name }
 import ./report_period { Asked }
 import ./state { database }
@@ -23,6 +25,7 @@ data StoppageReply {
   end: Moment?,
   lost_ms: Int,
   candidates: List<Text>,
+  likely: List<Text>,
   standing: List<Text>,
   alarms: List<RaisedReply>,
 }
@@ -36,13 +39,14 @@ data StoppagesReply is Json {
   stoppages: List<StoppageReply>,
 }
 
-fn stoppage_reply(diagnosis: Diagnosis, period: Period) -> StoppageReply {
+fn stoppage_reply(diagnosis: Diagnosis, lessons: Lessons, period: Period) -> StoppageReply {
   Diagnosis { stoppage, candidates, standing, raised } = diagnosis
   StoppageReply {
     start: Moment.from_ms(stoppage.start),
     end: stoppage.end.map(end => Moment.from_ms(end)),
     lost_ms: stoppage.lost_ms(period),
     candidates,
+    likely: lessons.likely(candidates),
     standing,
     alarms: raised.map(it => RaisedReply {
       code: it.code,
@@ -60,9 +64,12 @@ fn list_stoppages(
 ) -> StoppagesReply {
   period = asked.period(Clock.now())
   database.read(request, state => {
-    machine = access.viewer_for(state, caller).machine(state, serial)
+    viewer = access.viewer_for(state, caller)
+    machine = viewer.machine(state, serial)
     diagnoses = state.log.history(machine, period).diagnoses()
-    stoppages = diagnoses.map(it => stoppage_reply(it, period))
+    has_ties = diagnoses.any(it => it.candidates.size > 1)
+    lessons = lessons_for(state, viewer.machines_of(state, machine.machine.model), period, has_ties)
+    stoppages = diagnoses.map(it => stoppage_reply(it, lessons, period))
     StoppagesReply {
       from: Moment.from_ms(period.from),
       to: Moment.from_ms(period.to),

@@ -309,3 +309,18 @@ test "followers are learned for each model, from the machines that the caller se
     expect biber.get("/models/FZ-800/followers").status() == 404
   })
 }
+
+test "a fine clock teaches which tied candidate is likely, and all are still shown" with scenarios {
+  with_server(() => {
+    teach(install("m1", "adler"))
+    _ = tell(install("m2", "biber", resolution_ms: 1000), "9000 +FLOW, 9000 +PUMP, 9001 stop")
+    path = "/machines/m2/stoppages?{between(8000.0, 9500.0)}"
+    (for_engineer, for_customer) = (engineer().get(path), customer("biber").get(path))
+    for report in [for_engineer, for_customer] {
+      expect report.json_at("stoppages.0.candidates") == `["FLOW","PUMP"]`
+    }
+
+    expect for_engineer.json_at("stoppages.0.likely") == `["PUMP"]`
+    expect for_customer.json_at("stoppages.0.likely") == `["FLOW","PUMP"]`
+  })
+}

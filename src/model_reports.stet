@@ -3,25 +3,15 @@
 import json { Json }
 import server/http { Request, SignedIn }
 import server/verbs { Verbs }
-import ./access { Visible }
-import ./analysis/followers { Evidence, Link }
-import ./analysis/period { Period }
+import ./access
+import ./analysis/followers { Link }
+import ./learning { learn_links }
 import ./names { Name }
 import ./report_period { Asked }
-import ./state { database, State }
+import ./state { database }
 
 pub fn add_routes(edit router: http.Router<Text>) {
   router.read("GET /models/:model/followers", list_followers)
-}
-
-// Only one machine's history is in memory at a time.
-fn learn_links(state: State, machines: [Visible], period: Period) -> List<Link> {
-  var evidence = Evidence()
-  for machine in machines {
-    evidence.add(state.log.history(machine, period).alarms, period)
-  }
-
-  evidence.links()
 }
 
 data LinkReply {
