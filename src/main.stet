@@ -11,6 +11,7 @@ import server/http
 import server/saved_state
 import server/saved_state_disk
 import ./api_keys
+import ./cause_reports
 import ./events
 import ./machine_reports
 import ./machines
@@ -25,6 +26,7 @@ fn add_routes(edit router: http.Router<Text>) {
   // A report reads many events, and does so off the cores that serve other requests.
   router.with(http.Options { cpu: 60s, time_limit: 120s, memory: 1 << 30 }, reports => {
     machine_reports.add_routes(edit reports)
+    cause_reports.add_routes(edit reports)
     model_reports.add_routes(edit reports)
   })
 

@@ -265,8 +265,13 @@ test "in any period, and however events arrive, the stoppages are those of a slo
       for _ in 0..4 {
         from = rng.below(last.second + 20) - 10
         to = from + rng.below(last.second + 20)
-        reply = eva.get("/machines/{machine.name}/stoppages?{between(F64(from), F64(to))}")
-        expect json.decode<slow_model.Report>(reply.body) == log.report(from, to)
+        (query, expected) = (between(F64(from), F64(to)), log.report(from, to))
+        reply = eva.get("/machines/{machine.name}/stoppages?{query}")
+        expect json.decode<slow_model.Report>(reply.body) == expected
+        ranking = eva.get("/machines/{machine.name}/causes?{query}")
+        expect ranking.int_at("lost_ms") == expected.lost_ms
+        expect ranking.int_at("unexplained.stoppages")
+          == expected.stoppages.count(it => it.candidates.is_empty())
       }
     }
   })
@@ -322,5 +327,30 @@ test "a fine clock teaches which tied candidate is likely, and all are still sho
 
     expect for_engineer.json_at("stoppages.0.likely") == `["PUMP"]`
     expect for_customer.json_at("stoppages.0.likely") == `["FLOW","PUMP"]`
+  })
+}
+
+test "causes are ranked by lost time, over the machines that the caller sees" with scenarios {
+  with_server(() => {
+    teach(install("m1", "adler"))
+    _ = tell(
+      install("m2", "biber", resolution_ms: 1000),
+      "100 +TOOL, 101 stop, 150 -TOOL, 451 start, 600 stop, 607 start, 900 +FLOW, 900 +PUMP, 901 stop, 1001 start",
+    )
+
+    (eva, biber) = (engineer(), customer("biber"))
+    all = eva.get("/models/FZ-500/causes")
+    expect all.int_at("lost_ms") == 757_000
+    expect all.json_at("unexplained") == `{"lost_ms":7000,"stoppages":1}`
+    expect all.json_at("causes")
+      == `[{"codes":["PUMP"],"tied_followers":["FLOW"],"lost_ms":400000,"stoppages":6,"machines":["m1","m2"]},`
+        + `{"codes":["TOOL"],"tied_followers":[],"lost_ms":350000,"stoppages":1,"machines":["m2"]}]`
+
+    one = eva.get("/machines/m2/causes")
+    expect one.int_at("lost_ms") == 457_000 and one.json_at("causes.1.codes") == `["PUMP"]`
+
+    own = biber.get("/models/FZ-500/causes")
+    expect own.int_at("lost_ms") == 457_000 and own.json_at("causes.1.codes") == `["FLOW","PUMP"]`
+    expect biber.get("/machines/m1/causes").status() == 404
   })
 }

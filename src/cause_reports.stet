@@ -1,0 +1,99 @@
+// The rankings of likely first causes, for a model or for one machine.
+import json { Json }
+import server/http { Request, SignedIn }
+import server/verbs { Verbs }
+import ./access { Visible }
+import ./analysis/candidates { candidates_for }
+import ./analysis/period { Period }
+import ./analysis/ranking { Cause, Loss, rank }
+import ./learning { lessons_for }
+import ./names { Name }
+import ./report_period { Asked }
+import ./state { database, State }
+
+pub fn add_routes(edit router: http.Router<Text>) {
+  router.read("GET /models/:model/causes", rank_for_model)
+  router.read("GET /machines/:serial/causes", rank_for_machine)
+}
+
+data CauseReply {
+  codes: List<Text>,
+  tied_followers: List<Text>,
+  lost_ms: Int,
+  stoppages: Int,
+  machines: List<Text>,
+}
+
+data Unexplained { lost_ms: Int, stoppages: Int }
+
+data CausesReply is Json {
+  from: Moment,
+  to: Moment,
+  lost_ms: Int,
+  causes: List<CauseReply>,
+  unexplained: Unexplained,
+}
+
+fn cause_reply(cause: Cause) -> CauseReply {
+  CauseReply {
+    codes: cause.codes,
+    tied_followers: cause.tied_followers.keys().sorted(),
+    lost_ms: cause.lost_ms,
+    stoppages: cause.stoppages,
+    machines: cause.machines.keys().sorted(),
+  }
+}
+
+// Ranks the stoppages of `machines`, by what `teachers` have taught.
+fn ranked(state: State, machines: [Visible], teachers: [Visible], period: Period) -> CausesReply {
+  var losses = List<Loss>()
+  for machine in machines {
+    history = state.log.history(machine, period)
+    for stoppage in history.stoppages {
+      if not stoppage.is_in(period) { continue }
+      candidates = candidates_for(stoppage, history.alarms)
+      losses.push(Loss { serial: machine.serial, candidates, lost_ms: stoppage.lost_ms(period) })
+    }
+  }
+
+  has_ties = losses.any(it => it.candidates.size > 1)
+  ranking = rank(losses, lessons_for(state, teachers, period, has_ties))
+  CausesReply {
+    from: Moment.from_ms(period.from),
+    to: Moment.from_ms(period.to),
+    lost_ms: losses.sum(it => it.lost_ms),
+    causes: ranking.causes.map(cause => cause_reply(cause)),
+    unexplained: Unexplained {
+      lost_ms: ranking.unexplained_ms,
+      stoppages: ranking.unexplained_stoppages,
+    },
+  }
+}
+
+fn rank_for_model(
+  caller: SignedIn<Text>,
+  request: Request,
+  model: Name,
+  asked: Asked,
+) -> CausesReply {
+  period = asked.period(Clock.now())
+  database.read(request, state => {
+    machines = access.viewer_for(state, caller).machines_of(state, model)
+    ranked(state, machines, teachers: machines, period)
+  })
+}
+
+fn rank_for_machine(
+  caller: SignedIn<Text>,
+  request: Request,
+  serial: Name,
+  asked: Asked,
+) -> CausesReply {
+  period = asked.period(Clock.now())
+  database.read(request, state => {
+    viewer = access.viewer_for(state, caller)
+    machine = viewer.machine(state, serial)
+    teachers = viewer.machines_of(state, machine.machine.model)
+    ranked(state, [machine], teachers, period)
+  })
+}
