@@ -354,3 +354,22 @@ test "causes are ranked by lost time, over the machines that the caller sees" wi
     expect biber.get("/machines/m1/causes").status() == 404
   })
 }
+
+test "nuisance codes are listed, even one that has said nothing for a year" with scenarios {
+  with_server(() => {
+    m1 = install("m1", "adler")
+    teach(m1)
+    _ = tell(m1, List.filled_by(20, i => "{100 + i} +DOOR, {100 + i}.5 -DOOR").join(", "))
+    _ = tell(install("m2", "biber"), "-31536000 start, -31536000 +BATTERY")
+
+    path = "/models/FZ-500/nuisances?{between(0.0, 7200.0)}"
+    expect engineer().get(path).json_at("nuisances")
+      == `[{"code":"DOOR","reasons":["flickering"],"raises":20,"occurrences":1,`
+        + `"in_normal_production":1,"longest_standing_ms":19500,"machines":["m1"]},`
+        + `{"code":"BATTERY","reasons":["standing"],"raises":0,"occurrences":0,`
+        + `"in_normal_production":0,"longest_standing_ms":7200000,"machines":["m2"]}]`
+
+    own = customer("biber").get(path)
+    expect own.int_at("nuisances.size") == 1 and own.text_at("nuisances.0.code") == "BATTERY"
+  })
+}

@@ -5,6 +5,7 @@ import server/http { Request, SignedIn }
 import server/verbs { Verbs }
 import ./access
 import ./analysis/followers { Link }
+import ./analysis/nuisances { Nuisance, Reason, Survey }
 import ./learning { learn_links }
 import ./names { Name }
 import ./report_period { Asked }
@@ -12,6 +13,7 @@ import ./state { database }
 
 pub fn add_routes(edit router: http.Router<Text>) {
   router.read("GET /models/:model/followers", list_followers)
+  router.read("GET /models/:model/nuisances", list_nuisances)
 }
 
 data LinkReply {
@@ -47,5 +49,48 @@ fn list_followers(
     })
 
     FollowersReply { from: Moment.from_ms(period.from), to: Moment.from_ms(period.to), links }
+  })
+}
+
+data NuisanceReply {
+  code: Text,
+  reasons: List<Reason>,
+  raises: Int,
+  occurrences: Int,
+  in_normal_production: Int,
+  longest_standing_ms: Int,
+  machines: List<Text>,
+}
+
+data NuisancesReply is Json { from: Moment, to: Moment, nuisances: List<NuisanceReply> }
+
+fn nuisance_reply(nuisance: Nuisance) -> NuisanceReply {
+  Nuisance { code, reasons, conduct } = nuisance
+  NuisanceReply {
+    code,
+    reasons,
+    raises: conduct.raises,
+    occurrences: conduct.occurrences,
+    in_normal_production: conduct.in_normal_production,
+    longest_standing_ms: conduct.longest_standing_ms,
+    machines: conduct.machines.keys(),
+  }
+}
+
+fn list_nuisances(
+  caller: SignedIn<Text>,
+  request: Request,
+  model: Name,
+  asked: Asked,
+) -> NuisancesReply {
+  period = asked.period(Clock.now())
+  database.read(request, state => {
+    var survey = Survey()
+    for machine in access.viewer_for(state, caller).machines_of(state, model) {
+      survey.add(machine.serial, state.log.history(machine, period))
+    }
+
+    nuisances = survey.nuisances().map(it => nuisance_reply(it))
+    NuisancesReply { from: Moment.from_ms(period.from), to: Moment.from_ms(period.to), nuisances }
   })
 }

@@ -1,0 +1,97 @@
+// Finds the codes that make noise without telling anyone much.
+import ./history { History }
+import ./period { Millis, Period }
+
+// Fewer repeats or harmless occurrences than this may be chance.
+const min_count = 10
+const long_standing_ms = 3_600_000
+
+pub type Reason = flickering | harmless | standing
+
+// How a code behaved in a period, on all the machines that were surveyed.
+pub data Conduct {
+  raises: Int = 0,
+  occurrences: Int = 0,           // The rest of its raises are flicker.
+  in_normal_production: Int = 0,  // Of the occurrences, those that production carried on after.
+  longest_standing_ms: Int = 0,   // The most production that one occurrence stood through.
+  machines: Set<Text> = Set(),
+}
+
+fn Conduct.shows(self, reason: Reason) -> Bool {
+  match reason {
+    :flickering => @raises - @occurrences >= max(min_count, @occurrences)
+    :harmless =>
+      @in_normal_production >= min_count and @in_normal_production * 10 >= @occurrences * 9
+    :standing => @longest_standing_ms >= long_standing_ms
+  }
+}
+
+pub data Nuisance { code: Text, reasons: List<Reason>, conduct: Conduct }
+
+pub type Survey { by_code: Map<Text, Conduct> = Map() }
+
+pub fn Survey.new() -> Survey { Survey {} }
+
+pub fn Survey.add(edit self, serial: Str, history: History) {
+  period = history.period
+  raise_counts = history.alarms.raise_counts(period)
+  meter = ProductionMeter(history)
+  for position, episode in history.alarms.episodes {
+    raises = raise_counts[position]
+    standing_ms = meter.reading(episode.cleared else period.to) - meter.reading(episode.start)
+    if raises == 0 and standing_ms == 0 { continue }
+
+    edit conduct = @by_code.get_or_insert(episode.code, Conduct {})
+    conduct.raises += raises
+    conduct.longest_standing_ms = max(conduct.longest_standing_ms, standing_ms)
+    conduct.machines.add(serial)
+    if episode.is_start_known and period.has(episode.start) {
+      conduct.occurrences += 1
+      if is_normal_production(history, episode.start) { conduct.in_normal_production += 1 }
+    }
+  }
+}
+
+// The most often raised come first.
+pub fn Survey.nuisances(self) -> List<Nuisance> {
+  var found = @by_code.filter_map((code, conduct) => {
+    reasons = Reason.all.filter(reason => conduct.shows(reason))
+    if reasons.is_empty() { none } else { Nuisance { code, reasons, conduct } }
+  })
+
+  found.sort_by(it => (-it.conduct.raises, it.code[..]))
+  found
+}
+
+fn is_normal_production(history: History, at: Millis) -> Bool {
+  begun = history.stoppages.partition_point(it => it.halt_start <= at)
+  latest = history.stoppages[..begun].last() else return true
+  latest.end is some(end) and end <= at
+}
+
+// Counts a period's production time, as an hour meter does.
+type ProductionMeter { history: read History, lost_before: List<Int> }  // for each stoppage
+
+fn ProductionMeter.new(history: History) -> ProductionMeter {
+  var lost_before = List<Int>(), lost = 0
+  for stoppage in history.stoppages {
+    lost_before.push(lost)
+    lost += stoppage.lost_ms(history.period)
+  }
+
+  ProductionMeter { history, lost_before }
+}
+
+// The meter stands still outside the period.
+fn ProductionMeter.reading(self, at: Millis) -> Int {
+  period = @history.period
+  so_far = Period { from: period.from, to: at.clamp(period.from, period.to) }
+  begun = @history.stoppages.partition_point(it => it.start < so_far.to)
+  lost = if begun == 0 {
+    0
+  } else {
+    @lost_before[begun - 1] + @history.stoppages[begun - 1].lost_ms(so_far)
+  }
+
+  so_far.to - so_far.from - lost
+}
