@@ -2,7 +2,10 @@
 import json
 import random
 import tasks
+import server/access_test { Customer }
+import server/request_search
 import server/scenarios { Reply, TestClient, anonymous, as_user, kill, start }
+import server/two_worlds
 import ./slow_model
 
 const admin_token = "an-admin-token-for-tests"
@@ -293,17 +296,19 @@ test "floods list each flickering alarm once, as it was at the end of the period
 }
 
 // Five times, PUMP is followed by FLOW and stops the machine for a minute.
-fn teach(machine: TestClient) {
+fn teach(machine: TestClient) -> Reply {
   stops = [1000, 2000, 3000, 4000, 5000].map(t => {
     "{t} +PUMP, {t}.2 +FLOW, {t + 1} stop, {t + 30} -PUMP, {t + 30} -FLOW, {t + 61} start"
   })
 
-  expect tell(machine, stops.join(", ")).status() == 200
+  reply = tell(machine, stops.join(", "))
+  expect reply.status() == 200
+  reply
 }
 
 test "followers are learned for each model, from the machines that the caller sees" with scenarios {
   with_server(() => {
-    teach(install("m1", "adler"))
+    _ = teach(install("m1", "adler"))
     _ = install("m2", "biber")
     _ = install("m3", "adler", "FZ-800")
     (eva, biber) = (engineer(), customer("biber"))
@@ -317,7 +322,7 @@ test "followers are learned for each model, from the machines that the caller se
 
 test "a fine clock teaches which tied candidate is likely, and all are still shown" with scenarios {
   with_server(() => {
-    teach(install("m1", "adler"))
+    _ = teach(install("m1", "adler"))
     _ = tell(install("m2", "biber", resolution_ms: 1000), "9000 +FLOW, 9000 +PUMP, 9001 stop")
     path = "/machines/m2/stoppages?{between(8000.0, 9500.0)}"
     (for_engineer, for_customer) = (engineer().get(path), customer("biber").get(path))
@@ -332,7 +337,7 @@ test "a fine clock teaches which tied candidate is likely, and all are still sho
 
 test "causes are ranked by lost time, over the machines that the caller sees" with scenarios {
   with_server(() => {
-    teach(install("m1", "adler"))
+    _ = teach(install("m1", "adler"))
     _ = tell(
       install("m2", "biber", resolution_ms: 1000),
       "100 +TOOL, 101 stop, 150 -TOOL, 451 start, 600 stop, 607 start, 900 +FLOW, 900 +PUMP, 901 stop, 1001 start",
@@ -358,7 +363,7 @@ test "causes are ranked by lost time, over the machines that the caller sees" wi
 test "nuisance codes are listed, even one that has said nothing for a year" with scenarios {
   with_server(() => {
     m1 = install("m1", "adler")
-    teach(m1)
+    _ = teach(m1)
     _ = tell(m1, List.filled_by(20, i => "{100 + i} +DOOR, {100 + i}.5 -DOOR").join(", "))
     _ = tell(install("m2", "biber"), "-31536000 start, -31536000 +BATTERY")
 
@@ -371,5 +376,48 @@ test "nuisance codes are listed, even one that has said nothing for a year" with
 
     own = customer("biber").get(path)
     expect own.int_at("nuisances.size") == 1 and own.text_at("nuisances.0.code") == "BATTERY"
+  })
+}
+
+// Each customer has a machine of the same model, with something to show in every report.
+fn set_up_customer(name: Str) -> Customer {
+  machine = install("{name}-mill", name)
+  floods = [1000, 2000, 3000, 4000, 5000].map(t => {
+    "{t} +{name}-fault, {t}.2 +FLOW, {t + 30} -{name}-fault, {t + 30} -FLOW"
+  })
+
+  // The access test restarts the server for variations on each request, and takes many minutes if
+  // one has more than a few events.
+  for event in events_of("1 +{name}-warning, 1001 stop, 1100 start, {floods.join(", ")}") {
+    expect machine.post("/machines/{name}-mill/events", batch_of([event])).status() == 200
+  }
+
+  spare = issue_key("customer", name)
+  revocation = admin().new_request("DELETE", "/keys/{spare.text_at("id")}", "")
+  Customer {
+    people: [customer(name), machine],
+    staff: [admin()],
+    staff_only: ["PUT /machines/:serial", "/keys/*"],
+    leavers: [(with_token("{name}-spare", spare.text_at("token")), revocation)],
+  }
+}
+
+// This finds each route by itself, including any that's added later.
+test "each route keeps customers apart" with scenarios {
+  set_time_limit(5m)
+  access_test.run(with_server, set_up_customer)
+}
+
+test "no sequence of requests breaks a rule or panics" (seed: request_search.Seed) with scenarios {
+  request_search.run(with_server, seed, set_up_customer)
+}
+
+// Biber's tie is one that Adler's floods could settle.
+test "a customer can't tell whether another's machine has reported" with scenarios {
+  two_worlds.run(with_server, worlds => {
+    (m1, m2) = (install("m1", "adler"), install("m2", "biber", resolution_ms: 1000))
+    _ = tell(m2, "9000 +FLOW, 9000 +PUMP, 9001 stop, 9100 start")
+    outsiders = [customer("biber"), m2, anonymous()]
+    _ = worlds.secretly(owner: customer("adler"), outsiders, () => teach(m1))
   })
 }
