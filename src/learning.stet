@@ -5,8 +5,10 @@ import ./analysis/lessons { Lessons }
 import ./analysis/period { Period }
 import ./state { State }
 
-// A report on one shift would otherwise have too few floods to learn from.
-const min_learning_ms = 30 * 24 * 3_600_000
+// One shift has too few floods to learn from, and a large model's year has too many for memory.
+const day_ms = 24 * 3_600_000
+const min_learning_ms = 30 * day_ms
+const max_learning_ms = 90 * day_ms
 
 // Only one machine's history is in memory at a time.
 pub fn learn_links(state: State, machines: [Visible], period: Period) -> List<Link> {
@@ -22,6 +24,6 @@ pub fn learn_links(state: State, machines: [Visible], period: Period) -> List<Li
 // ever settles ties, so it's skipped if the report has none.
 pub fn lessons_for(state: State, machines: [Visible], period: Period, has_ties: Bool) -> Lessons {
   if not has_ties { return Lessons.of([]) }
-  widened = Period { from: min(period.from, period.to - min_learning_ms), to: period.to }
-  Lessons.of(learn_links(state, machines, widened))
+  length = (period.to - period.from).clamp(min_learning_ms, max_learning_ms)
+  Lessons.of(learn_links(state, machines, Period { from: period.to - length, to: period.to }))
 }

@@ -23,8 +23,10 @@ fn add_routes(edit router: http.Router<Text>) {
   api_keys.add_routes(edit router)
   events.add_routes(edit router)
 
-  // A report reads many events, and does so off the cores that serve other requests.
-  router.with(http.Options { cpu: 60s, time_limit: 120s, memory: 1 << 30 }, reports => {
+  // A report may read millions of events. `cpu` only limits how long it holds up other requests,
+  // as it does to write its JSON, and under load it gives way to the machines' posts.
+  limits = http.Options { cpu: 2s, time_limit: 5m, memory: 1 << 30, priority: :low }
+  router.with(limits, reports => {
     machine_reports.add_routes(edit reports)
     cause_reports.add_routes(edit reports)
     model_reports.add_routes(edit reports)

@@ -4,7 +4,7 @@ import random
 import tasks
 import server/access_test { Customer }
 import server/request_search
-import server/scenarios { Reply, TestClient, anonymous, as_user, kill, start }
+import server/scenarios { Reply, TestClient, anonymous, as_user, kill, start, wait }
 import server/two_worlds
 import ./slow_model
 
@@ -332,6 +332,19 @@ test "a fine clock teaches which tied candidate is likely, and all are still sho
 
     expect for_engineer.json_at("stoppages.0.likely") == `["PUMP"]`
     expect for_customer.json_at("stoppages.0.likely") == `["FLOW","PUMP"]`
+  })
+}
+
+test "ties are settled by the last 30 days, or by up to 90 of a longer report" with scenarios {
+  with_server(() => {
+    _ = teach(install("m1", "adler"))
+    _ = tell(install("m2", "biber", resolution_ms: 1000), "9000 +FLOW, 9000 +PUMP, 9001 stop")
+    eva = engineer()
+    wait(24h * 92)
+    for (from_day, to_day, likely) in [(29, 30, 1), (30, 31, 2), (0, 90, 1), (0, 91, 2)] {
+      query = between(F64(from_day * 86_400), F64(to_day * 86_400))
+      expect eva.get("/machines/m2/stoppages?{query}").int_at("stoppages.0.likely.size") == likely
+    }
   })
 }
 

@@ -1,0 +1,126 @@
+// Runs the built server on real sockets and files: a month of a small fleet, posted in the largest
+// batches that are allowed, and then a kill and every report.
+import exec
+import json { Json }
+import settings
+import web
+
+data Registration is Json { customer: Text, model: Text, resolution_ms: Int }
+data NewKey is Json { role: Text, name: Text, label: Text }
+data Issued is Json { token: Text }
+data Event { at: Moment, seq: Int, kind: Text, code: Text? }
+data Batch is Json { events: List<Event> }
+data Receipt is Json { added: Int }
+data Cause { codes: List<Text>, lost_ms: Int }
+data Ranking is Json { lost_ms: Int, causes: List<Cause> }
+
+const admin_token = "an-admin-token-for-the-script"
+const machine_count = 10
+const stoppages_each = 300
+const lost_ms_each = 600_000
+const largest_batch = 5_000
+
+// Starts the server, and waits until it says that it's ready.
+fn start() -> exec.Child {
+  program = settings.program("PROGRAM") else panic("PROGRAM isn't set")
+  options = exec.Start {
+    output: :pipe,
+    error: :inherit,
+    env: [exec.Variable { name: "ADMIN_TOKENS", value: "root:{admin_token}" }],
+    overrides: exec.any_environment(),
+  }
+
+  :started(server) = exec.start(program, options) else panic("the server didn't start")
+  if Exec.stream(server, :output)?.next() is none { panic("the server didn't start") }
+  server
+}
+
+// The longest that a code may be.
+fn code(number: Int) -> Text { number.zero_pad(64) }
+
+// Every two hours, fifty alarms come in two seconds and stop the machine. Code 0 is always first.
+fn month_of_events(resolution_ms: Int) -> List<Event> {
+  var events = List<Event>()
+  first = Clock.now().round_down(1h) - 24h * 28
+  for stoppage in 0..stoppages_each {
+    begins = first + 2h * stoppage
+    for number in 0..50 {
+      at = (begins + 40ms * number).round_down(Duration.from_ms(resolution_ms))
+      events.push(Event { at, seq: events.size, kind: "alarm_raised", code: code(number) })
+      events.push(Event {
+        at: begins + 5m,
+        seq: events.size,
+        kind: "alarm_cleared",
+        code: code(number),
+      })
+    }
+
+    (stop, restart) = (begins + 1s, begins + 1s + Duration.from_ms(lost_ms_each))
+    events.push(Event { at: stop, seq: events.size, kind: "production_stopped", code: none })
+    events.push(Event { at: restart, seq: events.size, kind: "production_started", code: none })
+  }
+
+  events
+}
+
+fn main() {
+  url = settings.url("URL") else panic("URL isn't set")
+  admin = web.Client {
+    site: web.site(url),
+    auth: web.bearer_from_secret(Text(admin_token), url),
+    timeout: 60s,
+  }
+
+  var server = start()
+  for number in 0..machine_count {
+    resolution_ms = if number % 2 == 0 { 1 } else { 1000 }
+    registration = json.encode(Registration { customer: "adler", model: "FZ-500", resolution_ms })
+    _ = admin.request("/machines/m{number}", web.Request {
+      method: "PUT",
+      body: :json(registration),
+    })
+
+    key = NewKey { role: "machine", name: "m{number}", label: "for the script" }
+    token = admin.post_json<Issued>("/keys", json.encode(key)).token
+    machine = web.Client {
+      site: web.site(url),
+      auth: web.bearer_from_secret(copy token, url),
+      timeout: 60s,
+    }
+
+    for events in month_of_events(resolution_ms).chunks(largest_batch) {
+      receipt =
+        machine.post_json<Receipt>("/machines/m{number}/events", json.encode(Batch { events }))
+      if receipt.added != events.size { panic("a batch wasn't added") }
+    }
+  }
+
+  // The events are really on the disk.
+  _ = exec.stop(server, :kill, 0s)
+  server = start()
+
+  // The fine clocks settle the coarse ones' ties, so all the time goes to code 0.
+  lost_ms = machine_count * stoppages_each * lost_ms_each
+  expected = Ranking { lost_ms, causes: [Cause { codes: [code(0)], lost_ms }] }
+  if admin.get_json<Ranking>("/models/FZ-500/causes") != expected { panic("the ranking is wrong") }
+
+  if count(admin.get("/machines/m1/stoppages"), "stoppages") != stoppages_each {
+    panic("the stoppages are wrong")
+  }
+
+  if count(admin.get("/machines/m1/floods"), "floods") != stoppages_each {
+    panic("the floods are wrong")
+  }
+
+  if count(admin.get("/models/FZ-500/followers"), "links") != 50 * 49 / 2 {
+    panic("the followers are wrong")
+  }
+
+  if count(admin.get("/models/FZ-500/nuisances"), "nuisances") != 0 {
+    panic("the nuisances are wrong")
+  }
+
+  if exec.stop(server, :term, 10s) is not :exited(0) { panic("the server didn't stop cleanly") }
+}
+
+fn count(reply: web.Response, list: Str) -> Int { json.parse(reply.body).at(list).items().count() }
