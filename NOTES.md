@@ -23,3 +23,35 @@
 4. A customer sees only its own machines, and only a machine's own key reports for it.
 5. An event that was acknowledged is never lost or changed. Sending it twice, late or out of order
    gives the same reports as sending it once and on time.
+
+## Other rules
+- A stoppage lasts from a stop to the next start. A repeated stop or start changes nothing. A report
+  counts only the part that's in its period, which ends now at the latest, but describes all of it.
+- An alarm that's raised again within 10 seconds of clearing is the same occurrence. After a longer
+  gap it's a new one, and can be named even if its code is a nuisance.
+- Raising an alarm that's up changes nothing, so one whose clearing was lost stands until its next.
+  One that's cleared without having been raised counts as having stood until then.
+- A candidate is raised between 5 seconds before the stop and 2 seconds after it, but not before the
+  run began or once the machine has restarted. A run of 5 seconds or less isn't normal production,
+  so a fault that comes straight back after a restart is named again.
+- Timestamps are kept to the millisecond, and taken at their word. Two that are less than the
+  machine's `resolution_ms` (1 to 60,000) apart are tied. `seq` never breaks such a tie: it only
+  orders one alarm's raising and clearing, or a stop and a start, that have the same timestamp.
+- A coarse clock stretches the gaps for flicker and floods by up to a tick, and the 2 seconds to a tick.
+- Correcting a machine's model or resolution applies to its whole history.
+- A flood ends after 5 seconds with no new occurrence, or at the period's edge. A lone alarm is a
+  flood of one.
+- B follows A if it clearly came after A in at least 5 floods, came after or tied in 80% of A's
+  floods, and was the later one in 90% of those where the clock could tell. Only a flood's first 200
+  codes count.
+- A tied candidate isn't likely if it follows a candidate that follows no other. That's learned from
+  the report's period, stretched back to 30 days or cut to its last 90.
+- Codes that are still tied share one place in the ranking, apart from their places alone.
+- A code is a nuisance if, over the period and the model, it's *flickering* (it came straight back at
+  least 10 times, and at least as often as it occurred), *harmless* (at least 10 occurrences, and
+  90% of them, began in normal production) or *standing* (one stayed up through an hour of production).
+- A batch is refused whole if an event is more than a day in the future (400), or has the time and
+  `seq` of a different one (409). A machine may use 10,000 codes (409) and add a million events a
+  day (429).
+- A machine's key reads nothing. Machines and events are never deleted, and a machine that's sold
+  on is registered under a new name, so that its history stays with the old customer.

@@ -2,3 +2,87 @@
 
 An HTTP service that condenses machine alarms into stoppages, learns which alarms merely follow
 others, and ranks the likely first causes by lost time.
+
+## Running it
+
+    stet build
+    ADMIN_TOKENS=root:[REDACTED] tmp/main
+
+It listens on `HOST` and `PORT` (127.0.0.1:8080), and keeps its data in the folder `DATA` (data/).
+`ADMIN_TOKENS` is a comma-separated list of `name:token`. Put a proxy that ends TLS in front of it,
+and list the names that it's called by in `HOSTS`.
+
+Register a machine whose clock ticks in whole seconds, give it a key, and report a stoppage:
+
+    url=http://127.0.0.1:8080
+    admin='Authorization: Bearer [REDACTED]'
+    curl -X PUT $url/machines/4711 -H "$admin" \
+      --json '{"customer": "adler", "model": "FZ-500", "resolution_ms": 1000}'
+    token=$(curl -s $url/keys -H "$admin" \
+      --json '{"role": "machine", "name": "4711", "label": "Hall 2"}' | sed 's/.*"token":"\([^"]*\)".*/\1/')
+    curl $url/machines/4711/events -H "Authorization: Bearer $token" --json '{"events": [
+      {"at": "2027-01-04T06:00:00Z", "seq": 1, "kind": "production_started"},
+      {"at": "2027-01-04T06:10:00Z", "seq": 2, "kind": "alarm_raised", "code": "OIL"},
+      {"at": "2027-01-04T07:00:00Z", "seq": 3, "kind": "alarm_raised", "code": "PUMP"},
+      {"at": "2027-01-04T07:00:00Z", "seq": 4, "kind": "alarm_raised", "code": "FLOW"},
+      {"at": "2027-01-04T07:00:01Z", "seq": 5, "kind": "production_stopped"},
+      {"at": "2027-01-04T07:20:01Z", "seq": 6, "kind": "production_started"}]}'
+    curl "$url/models/FZ-500/causes?to=2027-01-05T00:00:00Z" -H "$admin"
+
+OIL was standing, and the clock can't order the other two, so the ranking is:
+
+    {"from":"2026-12-06T00:00:00.000Z","to":"2027-01-05T00:00:00.000Z","lost_ms":1200000,
+     "causes":[{"codes":["FLOW","PUMP"],"tied_followers":[],"lost_ms":1200000,"stoppages":1,"machines":["4711"]}],
+     "unexplained":{"lost_ms":0,"stoppages":0}}
+
+Once the model's machines have shown that FLOW follows PUMP, this time goes to PUMP, and FLOW is
+shown under `tied_followers`.
+
+## Routes
+
+Every route but `GET /healthz` takes a bearer token. Engineers and administrators see every machine,
+and a customer sees only its own. An error is `{"error": code, "message": text}`.
+
+| Route | Who | What it does |
+|-|-|-|
+| `PUT /machines/:serial` | administrator | Registers a machine, or corrects its model or its clock's resolution |
+| `POST /keys` | administrator | Issues a key, whose `token` is shown once. `role` is `engineer`, `customer` or `machine`, and the last two need a `name` |
+| `GET /keys`, `DELETE /keys/:id` | administrator | Lists and revokes keys |
+| `POST /machines/:serial/events` | that machine | Saves up to 5,000 events in 1 MiB, all or none. They may be late, repeated or in any order |
+| `GET /machines`, `GET /machines/:serial` | engineer, customer | The machines |
+| `GET /machines/:serial/stoppages` | engineer, customer | Each stoppage, with its `candidates`, those of them that are `likely`, the `standing` alarms that were ruled out, and the `alarms` that were raised in it |
+| `GET /machines/:serial/floods` | engineer, customer | Alarms in floods, with their flicker collapsed |
+| `GET /machines/:serial/causes`, `GET /models/:model/causes` | engineer, customer | Likely first causes, by lost time |
+| `GET /models/:model/followers` | engineer, customer | Which code follows which, with the counts behind that |
+| `GET /models/:model/nuisances` | engineer, customer | Codes that are `flickering`, `harmless` or `standing` |
+
+An event's `kind` is `alarm_raised` or `alarm_cleared`, with a `code`, or `production_stopped` or
+`production_started`. `seq` is its number in the machine's own log.
+
+A report takes `from` and `to` (RFC 3339), and covers the last 30 days by default and 366 at most.
+[NOTES.md](NOTES.md) has the thresholds. Reports are worked out from the events on each request. For
+300 machines with 9 million events in the month, a model's ranking took 8 seconds on four cores, and
+one machine's stoppages took 10 ms, or 5 seconds if they had a tie to settle. A report that needs
+over 1 GiB or five minutes is refused, and then needs a shorter period.
+
+## What's proved, and what's tested
+
+Proved, for every input:
+- Given a machine's starts and stops, every stopped millisecond is in exactly one stoppage, and no
+  other is in any. Cutting a period in two neither loses any of a stoppage's time nor counts it twice.
+- A ranking's causes and its unexplained time add up to the time of the stoppages that it's given,
+  and the costliest cause comes first.
+- Of the alarms found around a stop, none is named that began before normal production last ended, or
+  at an unknown time. Every other one is named unless another of those came a whole tick before it.
+  Finding those alarms, and when a flickering one began, is only tested.
+- A candidate is only left out of `likely` in favor of one that it was learned to follow. The test
+  for a follower never holds both ways, or on ties alone. Counting the floods is only tested.
+- The check that reading a machine's events needs lets a customer's key through for just that
+  customer's machines, and the check that adding events needs lets through just the machine's own key.
+
+Checked on every change: events are never edited or removed, only a machine's key adds its events,
+only administrators change machines and keys, and a machine stays with its customer.
+
+Only tested: the stoppage report as a whole, against a slow model, with events shuffled and repeated;
+floods, learning and nuisances, by examples; that no route shows one customer anything of another's;
+and that acknowledged events survive crashes, power cuts and disk faults.
