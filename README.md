@@ -61,7 +61,7 @@ An event's `kind` is `alarm_raised` or `alarm_cleared`, with a `code`, or `produ
 
 A report takes `from` and `to` (RFC 3339), and covers the last 30 days by default and 366 at most.
 [NOTES.md](NOTES.md) has the thresholds. Reports are worked out from the events on each request. For
-300 machines with 9 million events in the month, a model's ranking took 8 seconds on four cores, and
+300 machines with 9 million events in the month, a model's ranking took 8 to 10 seconds on four cores, and
 one machine's stoppages took 10 ms, or 5 seconds if they had a tie to settle. A report that needs
 over 1 GiB or five minutes is refused, and then needs a shorter period.
 
