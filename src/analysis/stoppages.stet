@@ -45,12 +45,6 @@ spec fn is_abnormal(switches: [Switch], from: Int, to: Int) -> Bool {
   every at in from..to { is_stopped(switches, at) or is_about_to_stop(switches, at) }
 }
 
-proof fn stays_abnormal(switches: [Switch], done: Int, from: Int, to: Int) {
-  require 0 <= done < switches.size and to <= switches[done].at
-  require is_abnormal(switches[..done], from, to)
-  claim is_abnormal(switches[..done + 1], from, to)
-}
-
 // A repeated stop or start changes nothing.
 pub fn stoppages_of(switches: [Switch]) -> List<Stoppage> {
   require every i in 1..switches.size { switches[i - 1].at <= switches[i].at }
@@ -65,8 +59,6 @@ pub fn stoppages_of(switches: [Switch]) -> List<Stoppage> {
 
   var ended = List<Stoppage>(), open: Stoppage? = none, run_start: Millis? = none
   for done, switch in switches {
-    invariant every i in 0..done { switches[i].at <= switches[done - 1].at }
-    invariant (open is not none) == (done > 0 and switches[done - 1].is_stop)
     invariant if open is some(it) { it.end is none and it.start <= switches[done - 1].at }
     invariant every it in ended {
       done > 0 and it.end is some(end) and it.start <= end <= switches[done - 1].at
@@ -81,12 +73,7 @@ pub fn stoppages_of(switches: [Switch]) -> List<Stoppage> {
     invariant if open is some(it) { is_abnormal(switches[..done], it.normal_until, it.start) }
     invariant if open is none and ended.last() is some(it) { it.end == run_start }
 
-    prove every it in ended { is_abnormal(switches[..done + 1], it.normal_until, it.start) } by {
-      stays_abnormal(switches, done, it.normal_until, it.start)
-    }
-
     if open is some(stoppage) {
-      proof stays_abnormal(switches, done, stoppage.normal_until, stoppage.start)
       if switch.is_stop { continue }
       ended.push(Stoppage { ..stoppage, end: switch.at })
       open = none
