@@ -427,6 +427,7 @@ test "no sequence of requests breaks a rule or panics" (seed: request_search.See
 
 // Biber's tie is one that Adler's floods could settle.
 test "a customer can't tell whether another's machine has reported" with scenarios {
+  set_time_limit(5m)
   two_worlds.run(with_server, worlds => {
     (m1, m2) = (install("m1", "adler"), install("m2", "biber", resolution_ms: 1000))
     _ = tell(m2, "9000 +FLOW, 9000 +PUMP, 9001 stop, 9100 start")
