@@ -6,7 +6,8 @@ import server/access_test { Customer }
 import server/request_search
 import server/scenarios { Reply, TestClient, anonymous, as_user, kill, start, wait }
 import server/two_worlds
-import ./slow_model
+import ./random_logs
+import ./slow_model { Log, Span }
 
 const admin_token = "an-admin-token-for-tests"
 
@@ -52,21 +53,25 @@ fn at(seconds: F64) -> Moment {
   story_start + Duration.from_ms((seconds * 1000.0).round().to_int() else panic("too late"))
 }
 
+// `what` is "start", "stop", or a code after "+" or "-".
+fn event_of(time: Moment, seq: Int, what: Str) -> Text {
+  event = json.object().put("at", "{time}").put("seq", seq)
+  match what[0] {
+    '+' => event.put("kind", "alarm_raised").put("code", what[1..]).finish()
+    '-' => event.put("kind", "alarm_cleared").put("code", what[1..]).finish()
+    else => event.put(
+      "kind",
+      if what == "stop" { "production_stopped" } else { "production_started" },
+    ).finish()
+  }
+}
+
 // Turns a story such as "0 start, 59.5 +A, 60 stop, 70 -A" into events. Its times are in seconds.
 fn events_of(story: Str) -> List<Text> {
   var events = List<Text>()
   for seq, step in story.split_text(", ").list() {
     [seconds, what] = step.words().list() else panic("a step is a time and what happened")
-    event =
-      json.object().put("at", "{at(seconds.to_float() else panic("not a time"))}").put("seq", seq)
-    events.push(match what[0] {
-      '+' => event.put("kind", "alarm_raised").put("code", what[1..]).finish()
-      '-' => event.put("kind", "alarm_cleared").put("code", what[1..]).finish()
-      else => event.put(
-        "kind",
-        if what == "stop" { "production_stopped" } else { "production_started" },
-      ).finish()
-    })
+    events.push(event_of(at(seconds.to_float() else panic("not a time")), seq, what))
   }
 
   events
@@ -239,6 +244,7 @@ test "a period counts its own part of a stoppage, and none of the future" with s
     part = eva.get("/machines/m1/stoppages?{between(1000.0, 1030.0)}")
     expect part.int_at("lost_ms") == 30_000 and part.json_at("stoppages.0.end") == "null"
     expect part.json_at("stoppages.0.candidates") == `["A"]`
+    expect part.text_at("stoppages.0.start") == "2027-02-28T00:01:00.000Z"
 
     so_far = eva.get("/machines/m1/stoppages?to=2099-01-01T00:00:00Z")
     expect so_far.text_at("to").starts_with("2027-03-01T09:00")
@@ -249,28 +255,38 @@ test "a period counts its own part of a stoppage, and none of the future" with s
   })
 }
 
+// Posts the log's events out of order, and some of them twice.
+fn post_shuffled(edit rng: random.Rng, machine: TestClient, log: Log) {
+  var events = List<Text>()
+  for seq, step in log.steps {
+    events.push(event_of(Moment.from_ms(step.at), seq, step.what))
+  }
+
+  events.append(copy events[..rng.below(events.size)])
+  rng.shuffle(edit events)
+  for chunk in events.chunks(40) {
+    expect machine.post("/machines/{machine.name}/events", batch_of(chunk)).status() == 200
+  }
+}
+
+fn query_for(period: Span) -> Text {
+  "from={Moment.from_ms(period.from)}&to={Moment.from_ms(period.to)}"
+}
+
 test "in any period, and however events arrive, the stoppages are those of a slow model" (seed: u64)
     with scenarios {
   with_server(() => {
     var rng = random.new(seed)
     eva = engineer()
-    for resolution_ms in [1, 1000, 2000, 4000] {
-      log = slow_model.Log { steps: slow_model.random_steps(edit rng), resolution_ms }
-      last = log.steps.last() else continue
+    for resolution_ms in random_logs.resolutions(edit rng) {
+      log = random_logs.random_log(edit rng, story_start, resolution_ms)
       machine = install("m{resolution_ms}", "adler", resolution_ms: resolution_ms)
-      var events = events_of(log.steps.map(it => "{it.second} {it.what}").join(", "))
-      events.append(copy events[..rng.below(events.size)])
-      rng.shuffle(edit events)
-      for chunk in events.chunks(40) {
-        expect machine.post("/machines/{machine.name}/events", batch_of(chunk)).status() == 200
-      }
-
-      for _ in 0..4 {
-        from = rng.below(last.second + 20) - 10
-        to = from + rng.below(last.second + 20)
-        (query, expected) = (between(F64(from), F64(to)), log.report(from, to))
+      post_shuffled(edit rng, machine, log)
+      for _ in 0..6 {
+        period = random_logs.random_span(edit rng, log)
+        (query, expected) = (query_for(period), log.stoppages(period))
         reply = eva.get("/machines/{machine.name}/stoppages?{query}")
-        expect json.decode<slow_model.Report>(reply.body) == expected
+        expect json.decode<slow_model.Stoppages>(reply.body) == expected
         ranking = eva.get("/machines/{machine.name}/causes?{query}")
         expect ranking.int_at("lost_ms") == expected.lost_ms
         expect ranking.int_at("unexplained.stoppages")

@@ -1,132 +1,154 @@
-// A slow, plain reading of the rules, to compare the server with. It looks at the whole log, second
-// by second, and shares no code with the server.
+// A slow, plain reading of NOTES.md, to compare the server with. It looks at a machine's whole log,
+// whatever the period, and shares no code or constant with the server. Times are in milliseconds.
 import json { Json }
-import random
 
 // `what` is "start", "stop", or a code after "+" or "-".
-pub data Step { second: Int, what: Text }
+pub data Step { at: Int, what: Text }
 
-// The gaps lie on both sides of each threshold, and several steps often share a second.
-pub fn random_steps(edit rng: random.Rng) -> List<Step> {
-  gaps = [0, 0, 0, 0, 1, 1, 1, 2, 2, 3, 4, 5, 6, 10, 11, 30]
-  whats = ["start", "start", "stop", "stop", "+A", "-A", "+B", "-B", "+C", "-C"]
-  var steps = List<Step>(), second = 0
-  for _ in 0..rng.below(60) {
-    second += gaps[rng.below(gaps.size)]
-    steps.push(Step { second, what: whats[rng.below(whats.size)] })
-  }
+// The steps are in the order that they happened.
+pub data Log { steps: List<Step>, resolution_ms: Int }
 
-  steps
+pub data Span { from: Int, to: Int }
+
+fn Span.has(self, at: Int) -> Bool { @from <= at < @to }
+
+const never_ends = Int.max_value()
+
+fn Step.is_switch(self) -> Bool { @what == "start" or @what == "stop" }
+fn Step.is_on(self) -> Bool { @what.starts_with("+") }
+
+// The starts and stops, less those that repeat the one before.
+fn Log.switches(self) -> List<Step> {
+  var switches = @steps.filter(it => it.is_switch())
+  switches.dedup_by(it => it.what == "stop")
+  switches
 }
 
-// What's compared of each stoppage in a reply.
-pub data Summary is Json {
+fn is_stopped(switches: [Step], at: Int) -> Bool {
+  switches.last_where(it => it.at <= at)?.what == "stop"
+}
+
+// Nothing is known of the time before a log's first start, so that passes for normal production.
+fn is_normal(switches: [Step], at: Int) -> Bool {
+  if switches.first() is some(first) and first.what == "start" and at < first.at { return true }
+  not is_stopped(switches, at)
+    and not switches.any(it => it.what == "stop" and at < it.at <= at + 5000)
+}
+
+// Normal production can only begin at a start, so those are the only later times to try.
+fn has_normal(switches: [Step], span: Span) -> Bool {
+  span.from < span.to
+    and (is_normal(switches, span.from)
+      or switches.any(it => span.has(it.at) and is_normal(switches, it.at)))
+}
+
+fn stopped_ms(switches: [Step], span: Span) -> Int {
+  if span.to <= span.from { return 0 }
+  cuts = [span.from] + switches.map(it => it.at).filter(at => span.has(at)) + [span.to]
+  var total = 0
+  for i in 1..cuts.size {
+    if is_stopped(switches, cuts[i - 1]) { total += cuts[i] - cuts[i - 1] }
+  }
+
+  total
+}
+
+// One code's raisings and clearings, up to a gap that's too long for flicker. Each has its
+// position in the log.
+data Occurrence { code: Text, steps: List<(Int, Step)> }
+
+fn Occurrence.first(self) -> Step { @steps[0].1 }
+fn Occurrence.last(self) -> Step { @steps[@steps.size - 1].1 }
+
+// When it was finally cleared.
+fn Occurrence.end(self) -> Int {
+  if @last().is_on() { never_ends } else { @last().at }
+}
+
+// The times that it went from off to on, each with its position in the log.
+fn Occurrence.raises(self) -> List<(Int, Step)> {
+  var changes = copy @steps
+  changes.dedup_by(it => it.1.is_on())
+  changes.filter(it => it.1.is_on())
+}
+
+// Whether it was up during normal production, at some time before this one.
+fn Occurrence.stood(self, switches: [Step], before: Int) -> Bool {
+  not @first().is_on() or has_normal(switches, Span { from: @first().at, to: before })
+}
+
+// In the order that they began.
+fn Log.occurrences(self) -> List<Occurrence> {
+  var found = List<Occurrence>()
+  for position, step in @steps {
+    if step.is_switch() { continue }
+    code = step.what[1..]
+    if found.find_last_where(it => it.code == code) is some(i)
+        and found[i].end() > step.at - @resolution_ms - 10_000 {
+      found[i].steps.push((position, step))
+    } else {
+      found.push(Occurrence { code, steps: [(position, step)] })
+    }
+  }
+
+  found
+}
+
+pub data Raised { code: Text, first_raised_at: Moment, raises: Int }
+
+pub data Stoppage {
+  start: Moment,
+  end: Moment?,
   lost_ms: Int,
   candidates: List<Text>,
   standing: List<Text>,
-  alarms: List<Counted>,
+  alarms: List<Raised>,
 }
 
-pub data Counted { code: Text, raises: Int }
-pub data Report is Json { lost_ms: Int, stoppages: List<Summary> }
+pub data Stoppages is Json { lost_ms: Int, stoppages: List<Stoppage> }
 
-pub data Log { steps: List<Step>, resolution_ms: Int }
+data Raise { position: Int, at: Int, code: Text, is_new: Bool }
 
-fn Step.is_switch(self) -> Bool { @what == "start" or @what == "stop" }
+fn distinct(codes: [Text]) -> List<Text> { Set.of(codes).keys() }
 
-// The last start or stop among the first `count` steps.
-fn Log.last_switch(self, count: Int) -> Text? {
-  @steps[..count].last_where(it => it.is_switch())?.what
-}
+pub fn Log.stoppages(self, period: Span) -> Stoppages {
+  (switches, occurrences, tick) = (@switches(), @occurrences(), @resolution_ms)
+  var stoppages = List<Stoppage>()
+  for i, stop in switches {
+    if stop.what != "stop" { continue }
+    (start, end) = (stop.at, switches.get(i + 1)?.at else never_ends)
+    lost_ms = stopped_ms(switches, Span { from: max(start, period.from), to: min(end, period.to) })
+    if lost_ms == 0 and not period.has(start) { continue }
 
-// These two are about the time from `second` to the next.
-fn Log.is_stopped(self, second: Int) -> Bool {
-  @last_switch(@steps.count(it => it.second <= second)) == "stop"
-}
+    halt = if i == 0 { start - 5000 } else { max(start - 5000, switches[i - 1].at) }
+    var raises = List<Raise>()
+    for occurrence in occurrences {
+      for (position, step) in occurrence.raises() {
+        if step.at < halt or (step.at >= end and step.at > start) { continue }
+        is_new = not occurrence.stood(switches, step.at)
+        raises.push(Raise { position, at: step.at, code: occurrence.code, is_new })
+      }
+    }
 
-fn Log.is_normal(self, second: Int) -> Bool {
-  if @steps.first_where(it => it.is_switch()) is some(first)
-      and first.what == "start"
-      and second < first.second {
-    return true
+    raises.sort_by(it => it.position)
+    new = raises.filter(it => it.is_new and (it.at - start <= 2000 or it.at - start < tick))
+    first = new.filter(it => not new.any(other => it.at - other.at >= tick))
+    standing = occurrences.filter(
+      it => it.first().at <= start and it.end() >= halt and it.stood(switches, start)
+    )
+
+    stoppages.push(Stoppage {
+      start: Moment.from_ms(start),
+      end: if end == never_ends { none } else { Moment.from_ms(end) },
+      lost_ms,
+      candidates: distinct(first.map(it => it.code)).sorted(),
+      standing: standing.map(it => it.code).sorted(),
+      alarms: distinct(raises.map(it => it.code)).map(code => {
+        own = raises.filter(it => it.code == code)
+        Raised { code, first_raised_at: Moment.from_ms(own[0].at), raises: own.size }
+      }),
+    })
   }
 
-  not @is_stopped(second)
-    and not @steps.any(it => it.what == "stop" and second < it.second <= second + 5)
-}
-
-// The position of the step before this one that has the same code.
-fn Log.previous(self, i: Int) -> Int? {
-  @steps[..i].find_last_where(it => not it.is_switch() and it.what[1..] == @steps[i].what[1..])
-}
-
-fn Log.is_raise(self, i: Int) -> Bool {
-  @steps[i].what.starts_with("+")
-    and not (@previous(i) is some(j) and @steps[j].what.starts_with("+"))
-}
-
-// The first step of the occurrence that this step belongs to.
-fn Log.origin(self, i: Int) -> Int {
-  j = @previous(i) else return i
-  was_off_ms = (@steps[i].second - @steps[j].second) * 1000 - @resolution_ms
-  if @steps[j].what.starts_with("+") or was_off_ms < 10_000 { @origin(j) } else { i }
-}
-
-// Whether this step's occurrence was up during normal production, at some time before `second`.
-fn Log.stood(self, i: Int, second: Int) -> Bool {
-  origin = @steps[@origin(i)]
-  origin.what.starts_with("-") or positions(origin.second, second).any(it => @is_normal(it))
-}
-
-fn positions(from: Int, to: Int) -> List<Int> { List.filled_by(max(to - from, 0), i => from + i) }
-
-fn Log.summary(self, stop: Int, end: Int, from: Int, to: Int) -> Summary {
-  all = positions(0, @steps.size)
-  start = @steps[stop].second
-  restart =
-    all.last_where(i => i < stop and @steps[i].what == "start" and @last_switch(i) != "start")
-  halt = if restart is some(i) { max(start - 5, @steps[i].second) } else { start - 5 }
-
-  raises = all.filter(
-    i => @is_raise(i)
-      and halt <= @steps[i].second
-      and (@steps[i].second < end or @steps[i].second <= start)
-  )
-  new = raises.filter(i => {
-    late_ms = (@steps[i].second - start) * 1000
-    (late_ms <= 2000 or late_ms < @resolution_ms) and not @stood(i, @steps[i].second)
-  })
-
-  first = new.filter(
-    i => not new.any(j => (@steps[i].second - @steps[j].second) * 1000 >= @resolution_ms)
-  )
-
-  standing = all.filter(i => {
-    if @steps[i].is_switch() or @origin(i) != i or @steps[i].second > start { return false }
-    last = @steps[all.last_where(j => not @steps[j].is_switch() and @origin(j) == i) else i]
-    (last.what.starts_with("+") or last.second >= halt) and @stood(i, start)
-  })
-
-  codes = raises.map(i => Text(@steps[i].what[1..]))
-  Summary {
-    lost_ms: positions(from, to).count(second => start <= second < end and @is_stopped(second))
-      * 1000,
-    candidates: Set.of(first.map(i => Text(@steps[i].what[1..]))).keys().sorted(),
-    standing: standing.map(i => Text(@steps[i].what[1..])).sorted(),
-    alarms: Set.of(codes)
-      .keys()
-      .map(code => Counted { code, raises: codes.count(it => it == code) }),
-  }
-}
-
-pub fn Log.report(self, from: Int, to: Int) -> Report {
-  var stoppages = List<Summary>()
-  for i, step in @steps {
-    if step.what != "stop" or @last_switch(i) == "stop" { continue }
-    end = @steps[i..].first_where(it => it.what == "start")?.second else Int.max_value()
-    summary = @summary(i, end, from, to)
-    if summary.lost_ms > 0 or from <= step.second < to { stoppages.push(summary) }
-  }
-
-  Report { lost_ms: positions(from, to).count(second => @is_stopped(second)) * 1000, stoppages }
+  Stoppages { lost_ms: stopped_ms(switches, period), stoppages }
 }
