@@ -273,7 +273,7 @@ fn query_for(period: Span) -> Text {
   "from={Moment.from_ms(period.from)}&to={Moment.from_ms(period.to)}"
 }
 
-test "in any period, and however events arrive, the stoppages are those of a slow model" (seed: u64)
+test "in any period, and however events arrive, stoppages and floods are a slow model's" (seed: u64)
     with scenarios {
   with_server(() => {
     var rng = random.new(seed)
@@ -287,6 +287,8 @@ test "in any period, and however events arrive, the stoppages are those of a slo
         (query, expected) = (query_for(period), log.stoppages(period))
         reply = eva.get("/machines/{machine.name}/stoppages?{query}")
         expect json.decode<slow_model.Stoppages>(reply.body) == expected
+        floods = eva.get("/machines/{machine.name}/floods?{query}")
+        expect json.decode<slow_model.Floods>(floods.body) == log.floods(period)
         ranking = eva.get("/machines/{machine.name}/causes?{query}")
         expect ranking.int_at("lost_ms") == expected.lost_ms
         expect ranking.int_at("unexplained.stoppages")

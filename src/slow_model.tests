@@ -152,3 +152,37 @@ pub fn Log.stoppages(self, period: Span) -> Stoppages {
 
   Stoppages { lost_ms: stopped_ms(switches, period), stoppages }
 }
+
+pub data FloodAlarm { code: Text, raised_at: Moment, cleared_at: Moment?, raises: Int }
+pub data Flood { alarms: List<FloodAlarm> }
+pub data Floods is Json { floods: List<Flood> }
+
+fn Occurrence.is_raised_in(self, period: Span) -> Bool {
+  @first().is_on() and period.has(@first().at)
+}
+
+fn Occurrence.raises_in(self, period: Span) -> Int { @raises().count(it => period.has(it.1.at)) }
+
+pub fn Log.floods(self, period: Span) -> Floods {
+  raised = @occurrences().filter(it => it.is_raised_in(period))
+  var floods = List<Flood>()
+  for i, occurrence in raised {
+    at = occurrence.first().at
+    if raised[..i].all(it => at - it.first().at - @resolution_ms >= 5000) {
+      floods.push(Flood { alarms: [] })
+    }
+
+    floods[floods.size - 1].alarms.push(FloodAlarm {
+      code: occurrence.code,
+      raised_at: Moment.from_ms(at),
+      cleared_at: if occurrence.end() < period.to {
+        Moment.from_ms(occurrence.end())
+      } else {
+        none
+      },
+      raises: occurrence.raises_in(period),
+    })
+  }
+
+  Floods { floods }
+}

@@ -26,3 +26,17 @@ test "a flickering alarm doesn't join two floods" {
 
   expect grouped(alarms) == ["W", "A", "B"]
 }
+
+test "on a coarse clock, a flood goes on for up to a tick longer" {
+  var alarms = Alarms(60_000)
+  for (code, at) in [("A", 0), ("B", 64_999), ("C", 129_999)] { alarms.raise(code, at) }
+  expect grouped(alarms, to: 200_000) == ["AB", "C"]
+}
+
+test "a clearing with no raising is in no flood, and holds none open" {
+  var alarms = Alarms(1)
+  alarms.raise("A", 0)
+  alarms.clear("W", 4_000)
+  alarms.raise("B", 8_000)
+  expect grouped(alarms) == ["A", "B"]
+}
