@@ -298,6 +298,34 @@ test "in any period, and however events arrive, stoppages and floods are a slow 
   })
 }
 
+// Each machine is registered wrongly, and corrected once it has posted its events.
+fn install_fleet(edit rng: random.Rng, fleet: [slow_model.Machine]) {
+  for machine in fleet {
+    post_shuffled(edit rng, install(machine.serial, machine.customer, "X", 3), machine.log)
+    corrected = register(machine.serial, machine.customer, machine.model, machine.log.resolution_ms)
+    expect corrected.status() == 200
+  }
+}
+
+test "whoever asks, the reports on a model are a slow model's" (seed: u64) with scenarios {
+  with_server(() => {
+    var rng = random.new(seed)
+    fleet = random_logs.random_fleet(edit rng, story_start)
+    install_fleet(edit rng, fleet)
+    viewers: [Str?; 4] = [none, none, "adler", "adler-2"]
+    for viewer in viewers {
+      client = if viewer is some(name) { customer(name) } else { engineer() }
+      machines = slow_model.machines_of(fleet, viewer, "FZ-50")
+      period = random_logs.random_fleet_span(edit rng, machines)
+      query = query_for(period)
+
+      nuisances = client.get("/models/FZ-50/nuisances?{query}")
+      expect json.decode<slow_model.Nuisances>(nuisances.body)
+        == slow_model.nuisances(machines, period)
+    }
+  })
+}
+
 test "floods list each flickering alarm once, as it was at the end of the period" with scenarios {
   with_server(() => {
     _ = tell(
@@ -335,6 +363,16 @@ test "followers are learned for each model, from the machines that the caller se
     expect eva.get("/models/FZ-800/followers").int_at("links.size") == 0
     expect biber.get("/models/FZ-500/followers").int_at("links.size") == 0
     expect biber.get("/models/FZ-800/followers").status() == 404
+  })
+}
+
+test "a model is known by its whole name" with scenarios {
+  with_server(() => {
+    _ = teach(install("m1", "adler", "FZ-500"))
+    eva = engineer()
+    expect eva.get("/models/FZ-50/causes").status() == 404
+    _ = install("m2", "adler", "FZ-50")
+    expect eva.get("/models/FZ-50/causes").int_at("lost_ms") == 0
   })
 }
 
@@ -407,6 +445,16 @@ test "nuisance codes are listed, even one that has said nothing for a year" with
 
     own = customer("biber").get(path)
     expect own.int_at("nuisances.size") == 1 and own.text_at("nuisances.0.code") == "BATTERY"
+  })
+}
+
+test "an alarm in the halt isn't harmless, though the stop comes after the period" with scenarios {
+  with_server(() => {
+    pulses = List.filled_by(10, i => "{60 * i + 10} +A, {60 * i + 11} -A").join(", ")
+    _ = tell(install("m1", "adler"), "0 start, {pulses}, 700 +A, 705 stop")
+    report = engineer().get("/models/FZ-500/nuisances?{between(0.0, 700.001)}")
+    expect report.int_at("nuisances.0.occurrences") == 11
+    expect report.int_at("nuisances.0.in_normal_production") == 10
   })
 }
 

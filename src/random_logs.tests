@@ -1,7 +1,7 @@
-// Draws machines' logs and periods for the slow model. Most of their times lie on one of the rules'
+// Draws logs, fleets and periods for the slow model. Most of their times lie on one of the rules'
 // thresholds, or a millisecond to either side of it.
 import random { Rng }
-import ./slow_model { Log, Span, Step }
+import ./slow_model { Log, Machine, Span, Step }
 
 fn pick<T: Copy>(edit rng: Rng, choices: [T]) -> T { choices[rng.below(choices.size)] }
 
@@ -29,17 +29,80 @@ fn add_any_step(edit rng: Rng, edit steps: List<Step>, tick: Int) {
   steps.push(Step { at, what: pick(edit rng, whats) })
 }
 
-pub fn random_log(edit rng: Rng, start: Moment, resolution_ms: Int) -> Log {
+fn first_steps(edit rng: Rng, start: Moment) -> List<Step> {
   firsts: List<Text> = ["start", "stop", "+A", "-A"]
-  var steps: List<Step> = [Step { at: start.ms(), what: pick(edit rng, firsts) }]
-  for _ in 0..rng.below(60) { add_any_step(edit rng, edit steps, resolution_ms) }
+  [Step { at: start.ms(), what: pick(edit rng, firsts) }]
+}
 
-  // Some clocks give whole ticks, and others only can't be trusted to less than one.
-  if rng.below(3) == 0 {
-    for edit step in steps { step.at -= step.at % resolution_ms }
+// Some clocks give whole ticks, and others only can't be trusted to less than one.
+fn logged(edit rng: Rng, take steps: List<Step>, resolution_ms: Int) -> Log {
+  unit = pick(edit rng, [1, 1, resolution_ms])
+  Log { steps: steps.map(it => Step { ..it, at: it.at - it.at % unit }), resolution_ms }
+}
+
+pub fn random_log(edit rng: Rng, start: Moment, resolution_ms: Int) -> Log {
+  var steps = first_steps(edit rng, start)
+  for _ in 0..rng.below(60) { add_any_step(edit rng, edit steps, resolution_ms) }
+  logged(edit rng, steps, resolution_ms)
+}
+
+fn add(edit steps: List<Step>, after_ms: Int, what: Str) {
+  steps.push(Step { at: steps[steps.size - 1].at + after_ms, what })
+}
+
+// The codes come in their usual order, though now and then one is missing or two are swapped.
+fn add_flood(edit rng: Rng, edit steps: List<Step>, tick: Int, usual: [Text], stops: Bool) {
+  var codes = usual.filter(_ => rng.below(12) > 0)
+  if rng.below(12) == 0 { codes.reverse() }
+  add(edit steps, rng.below(1000), "start")
+  for i, code in codes {
+    after_ms = if i == 0 { 20_000 + tick } else { pick(edit rng, [0, tick - 1, tick, tick, 300]) }
+    add(edit steps, after_ms, "+{code}")
   }
 
-  Log { steps, resolution_ms }
+  if stops { add(edit steps, rng.below(2000), "stop") }
+  for code in codes { add(edit steps, rng.below(2000), "-{code}") }
+}
+
+// A log with enough repetition to teach followers and to make nuisances.
+fn log_with_habits(edit rng: Rng, start: Moment, tick: Int, usual: [Text], stops: Bool) -> Log {
+  var steps = first_steps(edit rng, start)
+  for _ in 0..rng.between(4, 14) {
+    match rng.below(10) {
+      0..=5 => add_flood(edit rng, edit steps, tick, usual, stops)
+      6 => for _ in 0..rng.between(4, 12) {
+        add(edit steps, pick(edit rng, [0, 500, 9999 + tick]), "+C")
+        add(edit steps, rng.below(100), "-C")
+      }
+      7 => {
+        code = pick(edit rng, ["A", "B", "C"])
+        add(edit steps, 0, "+{code}")
+        add(edit steps, 3_600_000 + rng.between(-1, 1), "-{code}")
+      }
+      else => for _ in 0..rng.below(10) { add_any_step(edit rng, edit steps, tick) }
+    }
+  }
+
+  logged(edit rng, steps, tick)
+}
+
+// Some serial numbers, customers and models are the beginnings of others.
+pub fn random_fleet(edit rng: Rng, start: Moment) -> List<Machine> {
+  codes: List<Text> = ["A", "B", "D", "E"]
+  (usual, stops) = (rng.sample(codes, rng.between(2, 4)), rng.below(4) > 0)
+  var ticks = resolutions(edit rng) + [1], fleet = List<Machine>()
+  rng.shuffle(edit ticks[..3])
+  for i, (serial, customer, model) in [
+    ("m1", "adler", "FZ-50"),
+    ("m10", "adler-2", "FZ-50"),
+    ("m11", "adler", "FZ-50"),
+    ("m2", "adler", "FZ-500"),
+  ] {
+    log = log_with_habits(edit rng, start, ticks[i], usual, stops)
+    fleet.push(Machine { serial, customer, model, log })
+  }
+
+  fleet
 }
 
 fn edge(edit rng: Rng, log: Log) -> Int {
@@ -50,4 +113,14 @@ fn edge(edit rng: Rng, log: Log) -> Int {
 pub fn random_span(edit rng: Rng, log: Log) -> Span {
   (one, other) = (edge(edit rng, log), edge(edit rng, log))
   Span { from: min(one, other), to: max(one, other) }
+}
+
+// A report on a model has the most to show if its period is long, so half of its edges are far out.
+pub fn random_fleet_span(edit rng: Rng, fleet: [Machine]) -> Span {
+  times = fleet.flat_map(it => it.log.steps.map(step => step.at))
+  near = random_span(edit rng, pick(edit rng, fleet).log)
+  Span {
+    from: pick(edit rng, [near.from, min(near.from, times.min() else 0)]),
+    to: pick(edit rng, [near.to, max(near.to, times.max() else 0)]),
+  }
 }

@@ -186,3 +186,80 @@ pub fn Log.floods(self, period: Span) -> Floods {
 
   Floods { floods }
 }
+
+pub data Machine { serial: Text, customer: Text, model: Text, log: Log }
+
+// Those of a model that a customer sees, or with none an engineer.
+pub fn machines_of(fleet: [Machine], customer: Str?, model: Str) -> List<Machine> {
+  fleet.filter(it => it.model == model and (customer is none or customer == it.customer[..]))
+}
+
+pub data Nuisance {
+  code: Text,
+  reasons: List<Text>,
+  raises: Int,
+  occurrences: Int,
+  in_normal_production: Int,
+  longest_standing_ms: Int,
+  machines: List<Text>,
+}
+
+pub data Nuisances is Json { nuisances: List<Nuisance> }
+
+// What one occurrence did in a period.
+data Appearance {
+  serial: Text,
+  code: Text,
+  raises: Int,
+  began: Bool,
+  is_normal: Bool,
+  stood_ms: Int,
+}
+
+fn Machine.appearances(self, period: Span) -> List<Appearance> {
+  switches = @log.switches()
+  all = @log.occurrences().map(it => {
+    up = Span { from: max(it.first().at, period.from), to: min(it.end(), period.to) }
+    Appearance {
+      serial: @serial,
+      code: it.code,
+      raises: it.raises_in(period),
+      began: it.is_raised_in(period),
+      is_normal: is_normal(switches, it.first().at),
+      stood_ms: max(up.to - up.from, 0) - stopped_ms(switches, up),
+    }
+  })
+
+  all.filter(it => it.raises > 0 or it.stood_ms > 0)
+}
+
+pub fn nuisances(machines: [Machine], period: Span) -> Nuisances {
+  all = machines.flat_map(it => it.appearances(period))
+  var found = List<Nuisance>()
+  for code in distinct(all.map(it => it.code)).sorted() {
+    own = all.filter(it => it.code == code)
+    (raises, occurrences) = (own.sum(it => it.raises), own.count(it => it.began))
+    in_normal_production = own.count(it => it.began and it.is_normal)
+    longest_standing_ms = own.map(it => it.stood_ms).max() else 0
+
+    var reasons = List<Text>()
+    if raises >= occurrences + 10 and raises >= 2 * occurrences { reasons.push("flickering") }
+    if in_normal_production >= 10 and 100 * in_normal_production / occurrences >= 90 {
+      reasons.push("harmless")
+    }
+
+    if longest_standing_ms >= 60 * 60 * 1000 { reasons.push("standing") }
+    if reasons.is_empty() { continue }
+    found.push(Nuisance {
+      code,
+      reasons,
+      raises,
+      occurrences,
+      in_normal_production,
+      longest_standing_ms,
+      machines: distinct(own.map(it => it.serial)).sorted(),
+    })
+  }
+
+  Nuisances { nuisances: found.sorted_by(it => -it.raises) }
+}

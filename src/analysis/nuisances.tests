@@ -54,3 +54,12 @@ test "a code is standing if it stayed up through an hour of the period's product
   expect reasons([(0, 3 * hour)], stopped: [(-hour, hour), (2 * hour, 5 * hour)]) == [:standing]
   expect reasons([(0, 3 * hour)], stopped: [(-hour, hour + 1), (2 * hour, 5 * hour)]) == []
 }
+
+test "a clearing with no raising is no occurrence" {
+  var alarms = Alarms(1), survey = Survey()
+  alarms.clear("A", 1_000)
+  alarms.raise("A", 2_000)
+  survey.add("m1", History { period: Period { from: 0, to: hour }, stoppages: [], alarms })
+  expect survey.by_code.values()
+    is [Conduct { raises: 1, occurrences: 0, in_normal_production: 0, .. }]
+}
