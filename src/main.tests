@@ -322,6 +322,9 @@ test "whoever asks, the reports on a model are a slow model's" (seed: u64) with 
       nuisances = client.get("/models/FZ-50/nuisances?{query}")
       expect json.decode<slow_model.Nuisances>(nuisances.body)
         == slow_model.nuisances(machines, period)
+      followers = client.get("/models/FZ-50/followers?{query}")
+      expect json.decode<slow_model.Followers>(followers.body)
+        == slow_model.followers(machines, period)
     }
   })
 }

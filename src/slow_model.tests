@@ -263,3 +263,52 @@ pub fn nuisances(machines: [Machine], period: Span) -> Nuisances {
 
   Nuisances { nuisances: found.sorted_by(it => -it.raises) }
 }
+
+pub data Link {
+  leader: Text,
+  follower: Text,
+  leader_floods: Int,
+  after: Int,
+  tied: Int,
+  before: Int,
+}
+
+pub data Followers is Json { links: List<Link> }
+
+// No drawn flood comes near 200 codes, so that limit is left to followers.tests.
+fn Flood.onset(self, code: Str) -> Int? {
+  alarm = try @alarms.first_where(it => it.code == code)
+  alarm.raised_at.ms()
+}
+
+pub fn followers(machines: [Machine], period: Span) -> Followers {
+  floods = machines.flat_map(
+    it => it.log.floods(period).floods.map(flood => (flood, it.log.resolution_ms))
+  )
+  codes = distinct(floods.flat_map(it => it.0.alarms.map(alarm => alarm.code))).sorted()
+  var links = List<Link>()
+  for leader in codes {
+    for follower in codes {
+      // In each flood that has both, by how many whole ticks the follower came later.
+      lags = floods.filter_map(
+        ((flood, tick)) => some(((try flood.onset(follower)) - (try flood.onset(leader))) / tick)
+      )
+      link = Link {
+        leader,
+        follower,
+        leader_floods: floods.count(it => it.0.onset(leader) is not none),
+        after: lags.count(it => it > 0),
+        tied: lags.count(it => it == 0),
+        before: lags.count(it => it < 0),
+      }
+
+      if link.after >= 5
+          and 100 * (link.after + link.tied) / link.leader_floods >= 80
+          and 100 * link.after / (link.after + link.before) >= 90 {
+        links.push(link)
+      }
+    }
+  }
+
+  Followers { links }
+}
