@@ -325,6 +325,22 @@ test "whoever asks, the reports on a model are a slow model's" (seed: u64) with 
       followers = client.get("/models/FZ-50/followers?{query}")
       expect json.decode<slow_model.Followers>(followers.body)
         == slow_model.followers(machines, period)
+
+      links = slow_model.learned(machines, period)
+      causes = client.get("/models/FZ-50/causes?{query}")
+      expect json.decode<slow_model.Causes>(causes.body)
+        == slow_model.causes(machines, links, period)
+
+      // One machine's ties are settled by what they all teach.
+      one = machines[rng.below(machines.size)]
+      own_causes = client.get("/machines/{one.serial}/causes?{query}")
+      expect json.decode<slow_model.Causes>(own_causes.body)
+        == slow_model.causes([one], links, period)
+      stoppages = client.get("/machines/{one.serial}/stoppages?{query}")
+      for i, stoppage in one.log.stoppages(period).stoppages {
+        expect stoppages.json_at("stoppages.{i}.likely")
+          == json.encode(slow_model.likely(stoppage.candidates, links))
+      }
     }
   })
 }

@@ -124,3 +124,21 @@ pub fn random_fleet_span(edit rng: Rng, fleet: [Machine]) -> Span {
     to: pick(edit rng, [near.to, max(near.to, times.max() else 0)]),
   }
 }
+
+// Empty reports would agree with any server's.
+test "a good share of the drawn fleets have something to show in each part of the reports" {
+  var shown = Map<Text, Int>()
+  for seed in 0..40 {
+    var rng = random.new(u64(seed))
+    machines = slow_model.machines_of(random_fleet(edit rng, Moment.epoch()), none, "FZ-50")
+    period = random_fleet_span(edit rng, machines)
+    causes = slow_model.causes(machines, slow_model.learned(machines, period), period).causes
+    var parts = Set.of(slow_model.nuisances(machines, period).nuisances.flat_map(it => it.reasons))
+    if not slow_model.followers(machines, period).links.is_empty() { parts.add("links") }
+    if causes.any(it => it.codes.size > 1) { parts.add("ties") }
+    if causes.any(it => not it.tied_followers.is_empty()) { parts.add("tied followers") }
+    for part in parts { shown.increment(part) }
+  }
+
+  expect shown.size == 6 and shown.all((_, fleets) => fleets >= 4)
+}

@@ -312,3 +312,61 @@ pub fn followers(machines: [Machine], period: Span) -> Followers {
 
   Followers { links }
 }
+
+// What these machines teach for a report on the period.
+pub fn learned(machines: [Machine], period: Span) -> List<Link> {
+  day = 24 * 60 * 60 * 1000
+  from = max(min(period.from, period.to - 30 * day), period.to - 90 * day)
+  followers(machines, Span { from, to: period.to }).links
+}
+
+pub fn likely(candidates: [Text], links: [Link]) -> List<Text> {
+  among = links.filter(it => candidates.has(it.leader))
+  candidates.filter(code => {
+    not among.any(link => link.follower == code and among.all(it => it.follower != link.leader))
+  })
+}
+
+pub data Cause {
+  codes: List<Text>,
+  tied_followers: List<Text>,
+  lost_ms: Int,
+  stoppages: Int,
+  machines: List<Text>,
+}
+
+pub data Unexplained { lost_ms: Int, stoppages: Int }
+pub data Causes is Json { lost_ms: Int, causes: List<Cause>, unexplained: Unexplained }
+
+data Blamed { serial: Text, stoppage: Stoppage, codes: List<Text> }
+
+pub fn causes(machines: [Machine], links: [Link], period: Span) -> Causes {
+  all = machines.flat_map(machine => {
+    machine.log.stoppages(period).stoppages.map(stoppage => {
+      Blamed { serial: machine.serial, stoppage, codes: likely(stoppage.candidates, links) }
+    })
+  })
+
+  places = Set.of(all.map(it => it.codes).filter(it => not it.is_empty())).keys().sorted()
+  found = places.map(codes => {
+    own = all.filter(it => it.codes == codes)
+    candidates = distinct(own.flat_map(it => it.stoppage.candidates))
+    Cause {
+      codes,
+      tied_followers: candidates.filter(it => not codes.has(it)).sorted(),
+      lost_ms: own.sum(it => it.stoppage.lost_ms),
+      stoppages: own.size,
+      machines: distinct(own.map(it => it.serial)).sorted(),
+    }
+  })
+
+  unexplained = all.filter(it => it.stoppage.candidates.is_empty())
+  Causes {
+    lost_ms: machines.sum(it => stopped_ms(it.log.switches(), period)),
+    causes: found.sorted_by(it => -it.lost_ms),
+    unexplained: Unexplained {
+      lost_ms: unexplained.sum(it => it.stoppage.lost_ms),
+      stoppages: unexplained.size,
+    },
+  }
+}

@@ -17,3 +17,11 @@ test "a tie with a follower counts for its leader, and the follower is still sho
   [cause] = rank([loss("A", 1), loss("A B", 9)], lessons).causes else panic("it's one cause")
   expect cause.codes == ["A"] and cause.lost_ms == 10 and cause.tied_followers.keys() == ["B"]
 }
+
+test "a cause shows the tied followers of all its stoppages" {
+  links =
+    ["B", "C"].map(follower => Link { leader: "A", follower, leader_floods: 0, tally: Tally {} })
+  [cause] = rank([loss("A B", 1), loss("A C", 2), loss("A", 4)], Lessons.of(links)).causes
+    else panic("it's one cause")
+  expect cause.lost_ms == 7 and cause.tied_followers.keys().sorted() == ["B", "C"]
+}
