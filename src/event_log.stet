@@ -178,11 +178,11 @@ fn EventLog.last_of_each_code(self, serial: Str, before: Int) -> List<Event> {
 
 // The log's part of `State.rules`. `reporting` is the machine whose key made the change, if any.
 pub fn EventLog.guard_rules(self, before: EventLog, reporting: Str?, edit tx: Tx) {
-  tx.guard_rule(
-    "an event is never changed or removed",
-    @events.all_old_rows(before.events, _ => false),
-  )
+  only_added = @events.all_old_rows(before.events, _ => false)
+  kept_only_added = tx.keeps_rule("an event is never changed or removed", only_added)
+  proved require kept_only_added
 
   own_events = @events.all_changes(before.events, (key, _, _) => reporting == key.0[..])
-  tx.guard_rule("only a machine's own key reports for it", own_events)
+  kept_own_events = tx.keeps_rule("only a machine's own key reports for it", own_events)
+  proved require kept_own_events
 }

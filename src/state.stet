@@ -53,14 +53,16 @@ pub State is saved_state.Stored {
 
     by_admin = machines.all_changes(before.machines, (_, _, _) => tx.role >= admin_role)
       and keys.all_changes(before.keys, (_, _, _) => tx.role >= admin_role)
-    tx.guard_rule("only an administrator changes machines and keys", by_admin)
+    kept_by_admin = tx.keeps_rule("only an administrator changes machines and keys", by_admin)
+    proved require kept_by_admin
 
     // Otherwise a machine's history would pass to another customer.
     same_customer = machines.all_changes(before.machines, (_, was, now) => {
       was is none or was?.customer == now?.customer
     })
 
-    tx.guard_rule("a machine stays with its customer", same_customer)
+    kept_same_customer = tx.keeps_rule("a machine stays with its customer", same_customer)
+    proved require kept_same_customer
 
     log.guard_rules(before.log, before.machine_of_key(tx.user_id), edit tx)
   }
