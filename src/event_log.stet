@@ -60,6 +60,28 @@ pub fn EventLog.new() -> EventLog { EventLog {} }
 // Saves the events that aren't saved yet, and returns how many those were. Call it in a change, so
 // that a refusal saves none.
 pub fn EventLog.add(edit self, reporter: Reporter, batch: [Event], now: Moment) -> Int {
+  // Afterward the log has what it had and the batch, and nothing else. So it makes no difference to
+  // what's saved how often events are sent, or in what order.
+  claim if succeeds {
+    every event in batch {
+      @events.row((reporter.serial, event.at, event.seq)) == event.what
+    }
+  }
+
+  claim every key: EventKey {
+    identical(@events.row(key), (old @events).row(key))
+      or ((old @events).row(key) is none
+        and key.0 == reporter.serial
+        and any event in batch { key.1 == event.at and key.2 == event.seq })
+  }
+
+  // A batch that's sent again is accepted, even from a machine that's at its limits.
+  claim if every event in batch {
+    (old @events).row((reporter.serial, event.at, event.seq)) == event.what
+  } {
+    succeeds and result == 0
+  }
+
   serial = reporter.serial
   var added = 0
   for position, event in batch {
