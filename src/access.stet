@@ -12,6 +12,9 @@ pub fn viewer_for(state: State, caller: SignedIn<Text>) -> Viewer {
     state.keys.get(caller.id) is some(key) and key.holder == result.holder
   }
 
+  claim succeeds == (caller.role >= admin_role or state.keys.get(caller.id) is not none)
+  claim if succeeds and caller.role >= admin_role { result.holder is :engineer }
+
   if caller.role >= admin_role { return Viewer { holder: :engineer } }
   key = state.keys.get(caller.id) else fail error.new(401, code: "key_revoked")
   Viewer { holder: key.holder }
@@ -19,6 +22,10 @@ pub fn viewer_for(state: State, caller: SignedIn<Text>) -> Viewer {
 
 // A machine that the viewer may see. Only `Viewer.sees` makes one.
 pub check Visible { pub readonly serial: Text, pub readonly machine: Machine }
+
+spec fn Viewer.is_entitled_to(self, machine: Machine) -> Bool {
+  @holder is :engineer or (@holder is :customer(name) and machine.customer == name)
+}
 
 pub fn Viewer.sees(self, serial: Str, machine: Machine) -> Visible? {
   claim if result is some(seen) { seen.serial == serial and seen.machine == machine }
@@ -38,11 +45,26 @@ pub fn Viewer.sees(self, serial: Str, machine: Machine) -> Visible? {
 
 // Another customer's machine gets 404, as if it didn't exist.
 pub fn Viewer.machine(self, state: State, serial: Str) -> Visible {
+  claim succeeds == (state.machines.row(serial) is some(machine) and @is_entitled_to(machine))
+  claim if succeeds {
+    result.serial == serial and state.machines.row(serial) == result.machine
+  }
+
   error.found(@sees(serial, error.found(state.machines.get(serial))))
 }
 
 // Every machine that the viewer may see, in the order of their serial numbers.
 pub fn Viewer.machines(self, state: State) -> List<Visible> {
+  claim every it in result {
+    state.machines.row(it.serial) == it.machine and @is_entitled_to(it.machine)
+  }
+
+  claim every serial: Text {
+    if state.machines.row(serial) is some(machine) and @is_entitled_to(machine) {
+      any it in result { it.serial == serial }
+    }
+  }
+
   var seen = List<Visible>()
   for row in state.machines.all() {
     if @sees(row.key(), row.value()) is some(machine) { seen.push(machine) }
@@ -53,10 +75,50 @@ pub fn Viewer.machines(self, state: State) -> List<Visible> {
 
 // Those of one model. A model that only other customers have gets 404.
 pub fn Viewer.machines_of(self, state: State, model: Str) -> List<Visible> {
+  claim if succeeds {
+    not result.is_empty() and every it in result {
+      state.machines.row(it.serial) == it.machine
+        and @is_entitled_to(it.machine)
+        and it.machine.model == model
+    }
+  }
+
+  claim every serial: Text {
+    if state.machines.row(serial) is some(machine)
+        and @is_entitled_to(machine)
+        and machine.model == model {
+      succeeds and any it in result { it.serial == serial }
+    }
+  }
+
   var machines = @machines(state)
   machines.retain(seen => seen.machine.model == model)
   if machines.is_empty() { fail error.not_found() }
   machines
+}
+
+type Lookup = found(Visible) | refused(error.Error)
+
+fn Viewer.look_up(self, state: State, serial: Str) -> Lookup {
+  :found(@machine(state, serial) catch refusal { return :refused(refusal) })
+}
+
+// Whether another customer has a machine makes no difference to looking one up, even to the words
+// of a refusal. Nothing calls this: it's here to be proved.
+pub fn hidden_machine_changes_no_lookup(
+  edit state: State,
+  viewer: Viewer,
+  asked: Str,
+  hidden: Str,
+) -> ProofOnly<Bool> fails nothing {
+  claim result
+
+  :customer(name) = viewer.holder else return proof_only(true)
+  if state.machines.get(hidden)?.customer == name { return proof_only(true) }
+  before = viewer.look_up(state, asked)
+  state.machines.remove(hidden)
+  after = viewer.look_up(state, asked)
+  proof_only(identical(before, after))
 }
 
 // Permission to add events for one machine.

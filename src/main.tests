@@ -520,3 +520,18 @@ test "a customer can't tell whether another's machine has reported" with scenari
     _ = worlds.secretly(owner: customer("adler"), outsiders, () => teach(m1))
   })
 }
+
+test "a customer can't tell whether another has a machine, or of what model" with scenarios {
+  set_time_limit(5m)
+  two_worlds.run(with_server, worlds => {
+    m2 = install("m2", "biber")
+    _ = tell(m2, "9000 +PUMP, 9001 stop, 9100 start")
+    outsiders = [customer("biber"), m2, anonymous()]
+    _ = worlds.secretly(
+      owner: customer("adler"),
+      outsiders,
+      () => register("m1", "adler", "FZ-800"),
+    )
+    worlds.also_get(["/machines/m1", "/machines/m1/causes", "/models/FZ-800/causes"])
+  })
+}
