@@ -35,6 +35,11 @@ data CausesReply is Json {
 }
 
 fn cause_reply(cause: Cause) -> CauseReply {
+  claim result.codes == cause.codes and result.lost_ms == cause.lost_ms
+  claim every code: Text {
+    result.tied_followers.has(code) == cause.tied_followers.has(code)
+  }
+
   CauseReply {
     codes: cause.codes,
     tied_followers: cause.tied_followers.keys().sorted(),

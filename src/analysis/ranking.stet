@@ -16,11 +16,56 @@ pub data Cause {
 
 pub data Ranking { causes: List<Cause>, unexplained_stoppages: Int, unexplained_ms: Int }
 
+// A stoppage counts for the cause that's made up of just its likely candidates.
+spec fn counts_for(loss: Loss, codes: [Text], lessons: Lessons) -> Bool {
+  not loss.candidates.is_empty() and lessons.likely_among(loss.candidates) == codes
+}
+
+spec fn Cause.shows(self, loss: Loss) -> Bool {
+  @machines.has(loss.serial)
+    and every code in loss.candidates { @codes.has(code) or @tied_followers.has(code) }
+}
+
+spec fn is_candidate(code: Text, losses: [Loss]) -> Bool {
+  any loss in losses { loss.candidates.has(code) }
+}
+
+spec fn Cause.shows_only_candidates(self, losses: [Loss]) -> Bool {
+  every code: Text {
+    if @codes.has(code) or @tied_followers.has(code) { is_candidate(code, losses) }
+  }
+}
+
+spec fn ms_for(losses: [Loss], codes: [Text], lessons: Lessons) -> Int {
+  losses.sum(it => if counts_for(it, codes, lessons) { it.lost_ms } else { 0 })
+}
+
+spec fn stoppages_for(losses: [Loss], codes: [Text], lessons: Lessons) -> Int {
+  losses.count(it => counts_for(it, codes, lessons))
+}
+
 pub fn rank(losses: [Loss], lessons: Lessons) -> Ranking {
   // Each stoppage's time is counted exactly once.
   claim result.causes.sum(it => it.lost_ms) + result.unexplained_ms == losses.sum(it => it.lost_ms)
   claim result.unexplained_ms
     == losses.sum(it => if it.candidates.is_empty() { it.lost_ms } else { 0 })
+  claim result.unexplained_stoppages == losses.count(it => it.candidates.is_empty())
+
+  // A cause has the stoppages that count for it, and no others.
+  claim every cause in result.causes {
+    cause.lost_ms == ms_for(losses, cause.codes, lessons)
+      and cause.stoppages == stoppages_for(losses, cause.codes, lessons)
+      and cause.stoppages > 0
+  }
+
+  // Every candidate of a stoppage is shown in the cause that has its time.
+  claim every loss in losses {
+    loss.candidates.is_empty()
+      or any cause in result.causes { counts_for(loss, cause.codes, lessons) and cause.shows(loss) }
+  }
+
+  // Nothing is shown that wasn't a candidate.
+  claim every cause in result.causes { cause.shows_only_candidates(losses) }
 
   // The costliest cause comes first.
   claim every i in 1..result.causes.size {
@@ -28,7 +73,27 @@ pub fn rank(losses: [Loss], lessons: Lessons) -> Ranking {
   }
 
   var by_codes = Map<List<Text>, Cause>(), unexplained_stoppages = 0, unexplained_ms = 0
-  for loss in losses {
+  for done, loss in losses {
+    invariant by_codes.values().sum(it => it.lost_ms) + unexplained_ms
+      == losses[..done].sum(it => it.lost_ms)
+    invariant unexplained_ms
+      == losses[..done].sum(it => if it.candidates.is_empty() { it.lost_ms } else { 0 })
+    invariant unexplained_stoppages == losses[..done].count(it => it.candidates.is_empty())
+    invariant every codes, cause in by_codes { cause.codes == codes and cause.stoppages > 0 }
+    invariant every codes: List<Text> {
+      (by_codes.get(codes)?.lost_ms else 0) == ms_for(losses[..done], codes, lessons)
+    }
+
+    invariant every codes: List<Text> {
+      (by_codes.get(codes)?.stoppages else 0) == stoppages_for(losses[..done], codes, lessons)
+    }
+
+    invariant every _, cause in by_codes { cause.shows_only_candidates(losses) }
+    invariant every it in losses[..done] {
+      it.candidates.is_empty()
+        or by_codes.get(lessons.likely_among(it.candidates)) is some(cause) and cause.shows(it)
+    }
+
     if loss.candidates.is_empty() {
       unexplained_stoppages += 1
       unexplained_ms += loss.lost_ms
@@ -45,6 +110,18 @@ pub fn rank(losses: [Loss], lessons: Lessons) -> Ranking {
 }
 
 fn Cause.add(edit self, loss: Loss) {
+  claim @codes == old @codes
+    and @stoppages == old @stoppages + 1
+    and @lost_ms == old @lost_ms + loss.lost_ms
+  claim every serial: Text {
+    @machines.has(serial) == ((old @machines).has(serial) or serial == loss.serial)
+  }
+
+  claim every code: Text {
+    @tied_followers.has(code)
+      == ((old @tied_followers).has(code) or loss.candidates.has(code) and not @codes.has(code))
+  }
+
   @tied_followers.add_all(Set.of(loss.candidates).difference(Set.of(@codes)))
   @machines.add(loss.serial)
   @stoppages += 1
