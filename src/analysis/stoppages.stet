@@ -36,13 +36,36 @@ spec fn is_stopped(switches: [Switch], at: Int) -> Bool {
   if last.at <= at { last.is_stop } else { is_stopped(switches[..switches.size - 1], at) }
 }
 
+// The claims give the 5 seconds as NOTES.md does, so that they'd notice a change to `halt_ms`.
 spec fn is_about_to_stop(switches: [Switch], at: Int) -> Bool {
-  any switch in switches { switch.is_stop and at <= switch.at <= at + halt_ms }
+  any switch in switches { switch.is_stop and at < switch.at <= at + 5_000 }
+}
+
+pub spec fn is_normal(switches: [Switch], at: Int) -> Bool {
+  not is_stopped(switches, at) and not is_about_to_stop(switches, at)
 }
 
 // There's no normal production from `from` up to `to`.
-spec fn is_abnormal(switches: [Switch], from: Int, to: Int) -> Bool {
-  every at in from..to { is_stopped(switches, at) or is_about_to_stop(switches, at) }
+pub spec fn is_abnormal(switches: [Switch], from: Int, to: Int) -> Bool {
+  every at in from..to { not is_normal(switches, at) }
+}
+
+// Normal production went on right up to `normal_until`, unless nothing is known of the time before.
+spec fn Stoppage.was_normal_until(self, switches: [Switch]) -> Bool {
+  switches.first()?.at == @normal_until
+    or (@normal_until + 5_000 <= @start and is_normal(switches, @normal_until - 1))
+}
+
+// The halt is the last 5 seconds of the run that began at `run_start`, or all of a shorter one.
+spec fn Stoppage.ends_run(self, run_start: Millis?) -> Bool {
+  @halt_start == if run_start is some(at) { max(at, @start - 5_000) } else { @start - 5_000 }
+    and @normal_until <= @halt_start <= @start
+}
+
+// When the run began that comes before the stoppage at this position, if that's known.
+spec fn run_start_before(stoppages: [Stoppage], position: Int, switches: [Switch]) -> Millis? {
+  if stoppages.get(position - 1) is some(before) { return before.end }
+  if switches.first() is some(first) and not first.is_stop { first.at } else { none }
 }
 
 // A repeated stop or start changes nothing.
@@ -56,6 +79,8 @@ pub fn stoppages_of(switches: [Switch]) -> List<Stoppage> {
 
   // There's no normal production between `normal_until` and the stop.
   claim every stoppage in result { is_abnormal(switches, stoppage.normal_until, stoppage.start) }
+  claim every stoppage in result { stoppage.was_normal_until(switches) }
+  claim every i, stoppage in result { stoppage.ends_run(run_start_before(result, i, switches)) }
 
   var ended = List<Stoppage>(), open: Stoppage? = none, run_start: Millis? = none
   for done, switch in switches {
@@ -72,6 +97,20 @@ pub fn stoppages_of(switches: [Switch]) -> List<Stoppage> {
     invariant every it in ended { is_abnormal(switches[..done], it.normal_until, it.start) }
     invariant if open is some(it) { is_abnormal(switches[..done], it.normal_until, it.start) }
     invariant if open is none and ended.last() is some(it) { it.end == run_start }
+
+    invariant every it in ended { it.was_normal_until(switches[..done]) }
+    invariant if open is some(it) { it.was_normal_until(switches[..done]) }
+    invariant if open is none {
+      every it in switches[..done] {
+        if it.is_stop { run_start is some(at) and it.at <= at }
+      }
+    }
+
+    invariant (done == 0) == (open is none and run_start is none)
+    invariant if run_start is some(at) { at <= switches[done - 1].at }
+    invariant if done > 0 { run_start == run_start_before(ended, ended.size, switches) }
+    invariant every i, it in ended { it.ends_run(run_start_before(ended, i, switches)) }
+    invariant if open is some(it) { it.ends_run(run_start) }
 
     if open is some(stoppage) {
       if switch.is_stop { continue }
