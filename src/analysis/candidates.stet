@@ -1,23 +1,15 @@
 // Finds the alarms that could have started a stoppage.
 import ./episodes { Alarms }
 import ./period { Millis, ResolutionMs }
+import ./signals { TracedRaise }
 import ./stoppages { Stoppage }
 
 // A controller may log the stop first, and its reason a moment later.
 const reason_ms = 2_000
 
-// An alarm that was raised at `at`. Its episode began at `since`, or nobody knows when.
-data Suspect { code: Text, at: Millis, since: Millis? }
-
 // The codes that may have come first, sorted, or none if nothing explains the stop.
 pub fn candidates_for(stoppage: Stoppage, alarms: Alarms) -> List<Text> {
-  raises = alarms.raises_between(stoppage.halt_start, deadline(stoppage, alarms.resolution_ms))
-  suspects = raises.map(raise => {
-    episode = alarms.episodes[raise.episode]
-    since: Millis? = if episode.is_start_known { episode.start } else { none }
-    Suspect { code: episode.code, at: raise.at, since }
-  })
-
+  suspects = alarms.traced_between(stoppage.halt_start, deadline(stoppage, alarms.resolution_ms))
   first_of(suspects, stoppage.normal_until, alarms.resolution_ms)
 }
 
@@ -29,18 +21,23 @@ fn deadline(stoppage: Stoppage, resolution_ms: ResolutionMs) -> Int {
   min(latest, max(end, stoppage.start + 1))
 }
 
-spec fn was_standing(suspect: Suspect, normal_until: Int) -> Bool {
+spec fn was_standing(suspect: TracedRaise, normal_until: Int) -> Bool {
   suspect.since is none or suspect.since is some(since) and since < normal_until
 }
 
 // No alarm that's new came a whole tick of the clock before this one.
-spec fn may_be_first(suspect: Suspect, suspects: [Suspect], normal_until: Int, tick: Int) -> Bool {
+spec fn may_be_first(
+  suspect: TracedRaise,
+  suspects: [TracedRaise],
+  normal_until: Int,
+  tick: Int,
+) -> Bool {
   every other in suspects {
     was_standing(other, normal_until) or other.at + tick > suspect.at
   }
 }
 
-fn first_of(suspects: [Suspect], normal_until: Int, tick: ResolutionMs) -> List<Text> {
+fn first_of(suspects: [TracedRaise], normal_until: Int, tick: ResolutionMs) -> List<Text> {
   // Whatever is named is new, and wasn't clearly beaten by another new alarm.
   claim every code in result {
     any suspect in suspects {

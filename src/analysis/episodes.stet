@@ -1,5 +1,6 @@
 // Collapses flickering alarms. An alarm that comes back soon after it cleared never really left.
 import ./period { Millis, Period, ResolutionMs }
+import ./signals { goes_on, last_of, Signal, since, traced_raises, TracedRaise }
 
 pub const flicker_ms = 10_000
 
@@ -15,6 +16,10 @@ pub data Episode {
   cleared: Millis?,  // none while it's up
 }
 
+fn Episode.since(self) -> Millis? {
+  if @is_start_known { @start } else { none }
+}
+
 // A time when an alarm went from off to on. `episode` is a position in `Alarms.episodes`.
 pub data Raise { at: Millis, episode: Size }
 
@@ -24,30 +29,96 @@ pub type Alarms {
   pub readonly episodes: List<Episode> = [],  // in the order of their starts
   pub readonly raises: List<Raise> = [],      // in the order of their times
   latest_episode: Map<Text, Size> = Map(),
+  fed_until: Millis = -(1 << 50),
+
+  // All that it has been fed. Only claims can read this, and it takes no memory.
+  pub readonly signals: ProofOnly<List<Signal>> = proof_only([]),
+}
+  claim every it in @signals { it.at <= @fed_until }
+  claim every j in 0..@signals.size {
+    every i in 0..j { @signals[i].at <= @signals[j].at }
+  }
+  claim every it in @raises { it.at <= @fed_until }
+  claim every j in 0..@raises.size {
+    every i in 0..j { @raises[i].at <= @raises[j].at }
+  }
+
+  // A code's latest episode is its latest occurrence.
+  claim every code: Text {
+    match (@latest_episode.get(code), last_of(@signals, code)) {
+      (some(latest), some(last)) => latest < @episodes.size
+        and @episodes[latest].code == code
+        and @episodes[latest].since() == since(@signals, code, @resolution_ms)
+        and @episodes[latest].cleared == if last.is_on { none } else { some(last.at) }
+      (latest, last) => latest is none and last is none
+    }
+  }
+
+  // It has every raise, each in its own occurrence's episode.
+  claim @raises.size == traced_raises(@signals, @resolution_ms).size
+  claim every i, raise in @raises {
+    raise.episode < @episodes.size
+      and traced_raises(@signals, @resolution_ms).get(i) == raise.traced(@episodes[raise.episode])
+  }
+
+fn Raise.traced(self, episode: Episode) -> TracedRaise {
+  TracedRaise { code: episode.code, at: @at, since: episode.since() }
 }
 
-pub fn Alarms.new(resolution_ms: ResolutionMs) -> Alarms { Alarms { resolution_ms } }
+pub fn Alarms.new(resolution_ms: ResolutionMs) -> Alarms {
+  claim result.resolution_ms == resolution_ms and result.signals.is_empty()
+
+  Alarms { resolution_ms }
+}
 
 // Raising an alarm that's already up changes nothing.
 pub fn Alarms.raise(edit self, code: Str, at: Millis) {
-  episode = match @ongoing(code, at) {
-    some(ongoing) => if @episodes[ongoing].cleared is none { return } else { ongoing }
-    none => @begin(code, at, is_start_known: true)
-  }
+  require at >= @fed_until
+  claim @signals == old @signals + [Signal { code, at, is_on: true }]
 
+  ongoing = @ongoing(code, at)
+  @fed_until = at
+  @signals = proof_only(@signals + [Signal { code, at, is_on: true }])
+  if ongoing is some(latest) and @episodes[latest].cleared is none { return }
+
+  episode = ongoing else begin(edit @episodes, edit @latest_episode, code, at, is_start_known: true)
   @episodes[episode].cleared = none
   @raises.push(Raise { at, episode })
 }
 
 pub fn Alarms.clear(edit self, code: Str, at: Millis) {
-  episode = @ongoing(code, at) else @begin(code, at, is_start_known: false)
+  require at >= @fed_until
+  claim @signals == old @signals + [Signal { code, at, is_on: false }]
+
+  episode = @ongoing(code, at)
+    else begin(edit @episodes, edit @latest_episode, code, at, is_start_known: false)
   @episodes[episode].cleared = at
+  @fed_until = at
+  @signals = proof_only(@signals + [Signal { code, at, is_on: false }])
 }
 
 // The raises from `from` up to `to`, which is left out.
 pub fn Alarms.raises_between(self, from: Int, to: Int) -> [Raise] {
+  claim every raise in result { @raises.has(raise) and from <= raise.at < to }
+  claim every raise in @raises {
+    if from <= raise.at < to { result.has(raise) }
+  }
+
   later = @raises[@raises.partition_point(raise => raise.at < from)..]
   later[..later.partition_point(raise => raise.at < to)]
+}
+
+// The same, each with its code and the start of its occurrence.
+pub fn Alarms.traced_between(self, from: Int, to: Int) -> List<TracedRaise> {
+  claim every raise in result {
+    traced_raises(@signals, @resolution_ms).has(raise) and from <= raise.at < to
+  }
+
+  claim every raise in traced_raises(@signals, @resolution_ms) {
+    if from <= raise.at < to { result.has(raise) }
+  }
+
+  @raises_between(from, to).map(raise => raise.traced(@episodes[raise.episode]))
 }
 
 // How often each episode was raised in the period, by its position.
@@ -60,14 +131,23 @@ pub fn Alarms.raise_counts(self, period: Period) -> List<Int> {
 // The code's episode that's still up, or may have cleared within `flicker_ms`, for all that the
 // machine's clock can tell.
 fn Alarms.ongoing(self, code: Str, at: Millis) -> Size? {
+  claim result
+    == if goes_on(@signals, code, at, @resolution_ms) { @latest_episode.get(code) } else { none }
+
   latest = try @latest_episode.get(code)
   cleared = @episodes[latest].cleared else return latest
   if at - cleared < flicker_ms + @resolution_ms { latest } else { none }
 }
 
-fn Alarms.begin(edit self, code: Str, start: Millis, is_start_known: Bool) -> Size {
-  episode = @episodes.size
-  @episodes.push(Episode { code, start, is_start_known, cleared: none })
-  @latest_episode[code] = episode
+fn begin(
+  edit episodes: List<Episode>,
+  edit latest_episode: Map<Text, Size>,
+  code: Str,
+  start: Millis,
+  is_start_known: Bool,
+) -> Size {
+  episode = episodes.size
+  episodes.push(Episode { code, start, is_start_known, cleared: none })
+  latest_episode[code] = episode
   episode
 }

@@ -35,3 +35,8 @@ test "an alarm whose raising was never heard has no known start, even once it fl
   alarms.raise("A", 50)
   expect alarms.episodes is [Episode { is_start_known: false, cleared: none, .. }]
 }
+
+test "a raise is traced back through its flicker" {
+  traced = pulses(1, [(0, 100), (10_100, 10_200), (20_201, 20_300)]).traced_between(1, 30_000)
+  expect traced.map(it => (it.at, it.since)) == [(10_100, 0), (20_201, 20_201)]
+}
