@@ -1,15 +1,49 @@
 // Finds the alarms that could have started a stoppage.
+part candidates_proofs
+
 import ./episodes { Alarms }
 import ./period { Millis, ResolutionMs }
-import ./signals { TracedRaise }
+import ./signals { traced_raises, TracedRaise }
 import ./stoppages { Stoppage }
 
 // A controller may log the stop first, and its reason a moment later.
 const reason_ms = 2_000
 
+// It came in the halt, or up to 2 seconds after the stop, or within a tick of the stop, but not
+// once the machine had restarted.
+spec fn is_near(raise: TracedRaise, stoppage: Stoppage, tick: Int) -> Bool {
+  stoppage.halt_start <= raise.at
+    and (raise.at <= stoppage.start
+      or (stoppage.covers(raise.at)
+        and (raise.at - stoppage.start <= 2_000 or raise.at - stoppage.start < tick)))
+}
+
+spec fn raises_near(stoppage: Stoppage, alarms: Alarms) -> [TracedRaise] {
+  traced_raises(alarms.signals, alarms.resolution_ms)
+    .filter(it => is_near(it, stoppage, alarms.resolution_ms))
+}
+
 // The codes that may have come first, sorted, or none if nothing explains the stop.
 pub fn candidates_for(stoppage: Stoppage, alarms: Alarms) -> List<Text> {
+  spec near = raises_near(stoppage, alarms)
+  claim every code in result {
+    any raise in near {
+      raise.code == code
+        and not was_standing(raise, stoppage.normal_until)
+        and may_be_first(raise, near, stoppage.normal_until, alarms.resolution_ms)
+    }
+  }
+
+  claim every raise in near {
+    if not was_standing(raise, stoppage.normal_until)
+        and may_be_first(raise, near, stoppage.normal_until, alarms.resolution_ms) {
+      result.has(raise.code)
+    }
+  }
+
   suspects = alarms.traced_between(stoppage.halt_start, deadline(stoppage, alarms.resolution_ms))
+  prove every it in suspects { near.has(it) }
+  prove every it in near { suspects.has(it) }
   first_of(suspects, stoppage.normal_until, alarms.resolution_ms)
 }
 

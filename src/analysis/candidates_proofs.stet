@@ -1,0 +1,45 @@
+// Rules 2 and 3 of NOTES.md, from a machine's starts, stops, raisings and clearings to the codes
+// that are named. They speak of normal production itself, and not of `normal_until`.
+part of candidates
+
+import ./stoppages { is_abnormal, is_normal, stoppages_of, Switch }
+
+// The start of its occurrence is known, and there was no normal production from then to the stop.
+spec fn is_new(raise: TracedRaise, stoppage: Stoppage, switches: [Switch]) -> Bool {
+  raise.since is some(since) and is_abnormal(switches, since, stoppage.start)
+}
+
+pub proof fn only_new_alarms_are_named(switches: [Switch], alarms: Alarms, stoppage: Stoppage) {
+  require every i in 1..switches.size { switches[i - 1].at <= switches[i].at }
+  claim if stoppages_of(switches) returns all
+      and all.has(stoppage)
+      and candidates_for(stoppage, alarms) returns named {
+    every code in named {
+      any raise in raises_near(stoppage, alarms) {
+        raise.code == code and is_new(raise, stoppage, switches)
+      }
+    }
+  }
+}
+
+// A new alarm is named unless another came a whole tick before it. It has to be new since the
+// first start or stop, as nobody knows what the machine did before that.
+pub proof fn every_tied_alarm_is_named(
+  switches: [Switch],
+  alarms: Alarms,
+  stoppage: Stoppage,
+  raise: TracedRaise,
+) {
+  require every i in 1..switches.size { switches[i - 1].at <= switches[i].at }
+  require raises_near(stoppage, alarms).has(raise) and is_new(raise, stoppage, switches)
+  require raise.since is some(since) and switches.first() is some(first) and first.at <= since
+  require every other in raises_near(stoppage, alarms) {
+    if is_new(other, stoppage, switches) { raise.at - other.at < alarms.resolution_ms }
+  }
+
+  claim if stoppages_of(switches) returns all
+      and all.has(stoppage)
+      and candidates_for(stoppage, alarms) returns named {
+    named.has(raise.code)
+  }
+}
