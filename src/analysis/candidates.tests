@@ -51,3 +51,9 @@ test "a fault that comes straight back after a restart is named again" {
   first = "0 start, 100 +W, 59000 +A, 60000 stop, 70000 +DOOR, 90000 -A, 90000 -DOOR, 90000 -W"
   expect named("{first}, 91000 start, 91500 +W, 92000 +A, 92500 +B, 93000 stop") == "A"
 }
+
+test "on a clock that ticks in minutes, timestamps are still taken at their word" {
+  expect named("0 start, 120000 +B, 120000 +A, 120000 stop, 180000 +C", 60_000) == "A B"
+  expect named("0 start, 60000 +W, 120000 stop", 60_000) == ""
+  expect named("0 start, 60000 +W, 60000 -W, 120000 +W, 120000 +A, 120000 stop", 60_000) == "A"
+}

@@ -2,6 +2,7 @@
 // that are named. They speak of normal production itself, and not of `normal_until`.
 part of candidates
 
+import ./signals { was_off_before_occurrence, was_up }
 import ./stoppages { is_abnormal, is_normal, stoppages_of, Switch }
 
 // The start of its occurrence is known, and there was no normal production from then to the stop.
@@ -41,5 +42,30 @@ pub proof fn every_tied_alarm_is_named(
       and all.has(stoppage)
       and candidates_for(stoppage, alarms) returns named {
     named.has(raise.code)
+  }
+}
+
+// The harm that rule 2 is there to prevent, with no word of occurrences: if an alarm was up at a
+// moment of normal production shortly before the stop, it isn't named, whatever it does afterward.
+pub proof fn alarm_up_in_production_is_never_named(
+  switches: [Switch],
+  alarms: Alarms,
+  stoppage: Stoppage,
+  code: Text,
+  at: Int,
+) {
+  require every i in 1..switches.size { switches[i - 1].at <= switches[i].at }
+  require stoppage.start - 8_000 <= at < stoppage.start
+  require is_normal(switches, at) and was_up(alarms.signals, code, at)
+  claim if stoppages_of(switches) returns all
+      and all.has(stoppage)
+      and candidates_for(stoppage, alarms) returns named {
+    not named.has(code)
+  }
+
+  prove every raise in raises_near(stoppage, alarms) {
+    not (raise.code == code and is_new(raise, stoppage, switches))
+  } by {
+    was_off_before_occurrence(alarms.signals, alarms.resolution_ms, raise, at)
   }
 }

@@ -1,6 +1,6 @@
 // Collapses flickering alarms. An alarm that comes back soon after it cleared never really left.
 import ./period { Millis, Period, ResolutionMs }
-import ./signals { goes_on, last_of, Signal, since, traced_raises, TracedRaise }
+import ./signals { goes_on, is_in_order, last_of, Signal, since, traced_raises, TracedRaise }
 
 pub const flicker_ms = 10_000
 
@@ -35,9 +35,7 @@ pub type Alarms {
   pub readonly signals: ProofOnly<List<Signal>> = proof_only([]),
 }
   claim every it in @signals { it.at <= @fed_until }
-  claim every j in 0..@signals.size {
-    every i in 0..j { @signals[i].at <= @signals[j].at }
-  }
+  claim is_in_order(@signals)
   claim every it in @raises { it.at <= @fed_until }
   claim every j in 0..@raises.size {
     every i in 0..j { @raises[i].at <= @raises[j].at }

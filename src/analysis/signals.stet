@@ -40,3 +40,57 @@ pub spec fn traced_raises(signals: [Signal], tick: Int) -> [TracedRaise] {
   traced_raises(earlier, tick)
     + [TracedRaise { code: last.code, at: last.at, since: since(signals, last.code, tick) }]
 }
+
+// The alarm's last word, up to this time, was that it had been raised.
+pub spec fn was_up(signals: [Signal], code: Text, at: Int) -> Bool {
+  last = signals.last() else return false
+  if last.code == code and last.at <= at {
+    last.is_on
+  } else {
+    was_up(signals[..signals.size - 1], code, at)
+  }
+}
+
+pub spec fn is_in_order(signals: [Signal]) -> Bool {
+  every j in 0..signals.size {
+    every i in 0..j { signals[i].at <= signals[j].at }
+  }
+}
+
+proof fn stays_off(signals: [Signal], code: Text, at: Int) {
+  claim if last_of(signals, code) is some(last) {
+    if last.at <= at { was_up(signals, code, at) == last.is_on }
+  } else {
+    not was_up(signals, code, at)
+  }
+}
+
+proof fn was_off_before_since(signals: [Signal], code: Text, tick: Int, at: Int) {
+  require is_in_order(signals)
+  claim if since(signals, code, tick) is some(start) {
+    signals.size > 0
+      and start <= signals[signals.size - 1].at
+      and if start - 10_000 - tick <= at < start { not was_up(signals, code, at) }
+  }
+
+  if signals.size > 0 {
+    was_off_before_since(signals[..signals.size - 1], code, tick, at)
+    stays_off(signals[..signals.size - 1], code, at)
+  }
+}
+
+// An occurrence only begins once its alarm has been off for 10 seconds and a tick.
+pub proof fn was_off_before_occurrence(signals: [Signal], tick: Int, raise: TracedRaise, at: Int) {
+  require is_in_order(signals) and traced_raises(signals, tick).has(raise)
+  claim signals.size > 0 and raise.at <= signals[signals.size - 1].at
+  claim if raise.since is some(start) {
+    start <= raise.at
+      and if start - 10_000 - tick <= at < start { not was_up(signals, raise.code, at) }
+  }
+
+  if signals.size > 0 and traced_raises(signals[..signals.size - 1], tick).has(raise) {
+    was_off_before_occurrence(signals[..signals.size - 1], tick, raise, at)
+  } else {
+    was_off_before_since(signals, raise.code, tick, at)
+  }
+}
