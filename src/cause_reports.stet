@@ -4,6 +4,7 @@ import server/http { Request, SignedIn }
 import server/verbs { Verbs }
 import ./access { Visible }
 import ./analysis/candidates { candidates_for }
+import ./analysis/history { History }
 import ./analysis/period { Period }
 import ./analysis/ranking { Cause, Loss, rank }
 import ./learning { lessons_for }
@@ -49,16 +50,32 @@ fn cause_reply(cause: Cause) -> CauseReply {
   }
 }
 
+fn losses_in(serial: Str, history: History) -> List<Loss> {
+  claim result.sum(it => it.lost_ms) == history.stoppages.sum(it => it.lost_ms(history.period))
+  claim every loss in result {
+    any stoppage in history.stoppages {
+      loss.lost_ms == stoppage.lost_ms(history.period)
+        and loss.candidates == candidates_for(stoppage, history.alarms)
+    }
+  }
+
+  var losses = List<Loss>()
+  for stoppage in history.stoppages {
+    if not stoppage.is_in(history.period) { continue }
+    candidates = candidates_for(stoppage, history.alarms)
+    losses.push(Loss { serial, candidates, lost_ms: stoppage.lost_ms(history.period) })
+  }
+
+  losses
+}
+
 // Ranks the stoppages of `machines`, by what `teachers` have taught.
 fn ranked(state: State, machines: [Visible], teachers: [Visible], period: Period) -> CausesReply {
+  claim result.causes.sum(it => it.lost_ms) + result.unexplained.lost_ms == result.lost_ms
+
   var losses = List<Loss>()
   for machine in machines {
-    history = state.log.history(machine, period)
-    for stoppage in history.stoppages {
-      if not stoppage.is_in(period) { continue }
-      candidates = candidates_for(stoppage, history.alarms)
-      losses.push(Loss { serial: machine.serial, candidates, lost_ms: stoppage.lost_ms(period) })
-    }
+    losses.append(losses_in(machine.serial, state.log.history(machine, period)))
   }
 
   has_ties = losses.any(it => it.candidates.size > 1)

@@ -40,6 +40,13 @@ data StoppagesReply is Json {
 }
 
 fn stoppage_reply(diagnosis: Diagnosis, lessons: Lessons, period: Period) -> StoppageReply {
+  // It describes all of the stoppage, whatever the period, and hides no candidate.
+  claim result.start.ms() == diagnosis.stoppage.start
+  claim result.end.map(end => end.ms()) == diagnosis.stoppage.end
+  claim result.lost_ms == diagnosis.stoppage.lost_ms(period)
+  claim result.candidates == diagnosis.candidates
+  claim result.likely == lessons.likely_among(diagnosis.candidates)
+
   Diagnosis { stoppage, candidates, standing, raised } = diagnosis
   StoppageReply {
     start: Moment.from_ms(stoppage.start),

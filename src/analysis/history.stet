@@ -18,6 +18,9 @@ pub data Diagnosis {
 
 // The stoppages that are in the period, oldest first.
 pub fn History.diagnoses(self) -> List<Diagnosis> {
+  claim result.map(it => it.stoppage) == @stoppages.filter(it => it.is_in(@period))
+  claim every it in result { it.candidates == candidates_for(it.stoppage, @alarms) }
+
   episodes = @alarms.episodes
   var found = List<Diagnosis>()
   var up = List<Size>(), begun = 0  // The episodes that are up, among the first `begun`.

@@ -140,3 +140,25 @@ fn begin(start: Millis, run_start: Millis?, normal_until_before: Int?) -> Stoppa
 
   Stoppage { start, end: none, halt_start: start - halt_ms, normal_until: start - halt_ms }
 }
+
+// A period's stoppages have lost exactly as much time as the machine was stopped in it.
+pub proof fn lost_time_is_stopped_time(switches: [Switch], period: Period) {
+  require every i in 1..switches.size { switches[i - 1].at <= switches[i].at }
+  decreases period.to - period.from
+  claim if stoppages_of(switches) returns all {
+    all.sum(it => it.lost_ms(period))
+      == range_list(period.from, period.to).count(at => is_stopped(switches, at))
+  }
+
+  if period.from < period.to {
+    shorter = Period { from: period.from, to: period.to - 1 }
+    lost_time_is_stopped_time(switches, shorter)
+    if stoppages_of(switches) returns all { one_ms_longer(all, shorter, period) }
+  }
+}
+
+proof fn one_ms_longer(all: [Stoppage], shorter: Period, period: Period) {
+  require shorter.from == period.from and shorter.to + 1 == period.to
+  claim all.sum(it => it.lost_ms(period))
+    == all.sum(it => it.lost_ms(shorter)) + all.count(it => it.covers(shorter.to))
+}
