@@ -1,12 +1,13 @@
 import ./access
+import ./names { Name }
 import ./state { ApiKey, State }
 
-// Adds events as the machine m1, on this day since 1970.
-fn post(edit log: EventLog, batch: [Event], day: Int = 0) -> Int {
+// Adds events as this machine, on this day since 1970.
+fn post(edit log: EventLog, batch: [Event], day: Int = 0, serial: Name = "m1") -> Int {
   var state = State {}
-  state.keys.insert("k1", ApiKey { hash: "", holder: :machine("m1"), label: "m1" })
+  state.keys.insert("k1", ApiKey { hash: "", holder: :machine(serial), label: "a key" })
   tx = saved_state.fake_tx("k1", Moment.epoch() + 24h * day)
-  log.add(access.reporter_for(state, tx, "m1"), batch, tx.now)
+  log.add(access.reporter_for(state, tx, serial), batch, tx.now)
 }
 
 fn raised(code: Code, at: Millis) -> Event { Event { at, seq: 0, what: :raised(code) } }
@@ -16,6 +17,9 @@ test "a machine may use 10,000 codes, and go on using those" {
   expect post(edit log, List.filled_by(10_000, i => raised("{i}", i))) == 10_000
   expect post(edit log, [raised("7", 10_000)]) == 1
   expect post(edit log, [raised("new", 10_001)]) fails error.Error { status: 409, .. }
+
+  // The limit is each machine's own, or it would tell one customer of another's alarms.
+  expect post(edit log, [raised("new", 10_001)], serial: "m") == 1
 }
 
 test "a machine may add a million events a day, not counting repeats" {
@@ -24,6 +28,7 @@ test "a machine may add a million events a day, not counting repeats" {
   expect post(edit log, [raised("A", 1)]) == 1
   expect post(edit log, [raised("A", 1)]) == 0
   expect post(edit log, [raised("A", 2)]) fails error.Error { status: 429, .. }
+  expect post(edit log, [raised("A", 2)], serial: "m") == 1
   expect post(edit log, [raised("A", 3)], day: 1) == 1
 }
 

@@ -7,7 +7,7 @@ import server/request_search
 import server/scenarios { Reply, TestClient, anonymous, as_user, kill, start, wait }
 import server/two_worlds
 import ./random_logs
-import ./slow_model { Log, Span }
+import ./slow_model { Span }
 
 const admin_token = "an-admin-token-for-tests"
 
@@ -189,6 +189,33 @@ test "when a batch is sent twice at once, it's added once" with scenarios {
   })
 }
 
+test "of two different events that claim one place at once, the acknowledged one is kept"
+    with scenarios {
+  with_server(() => {
+    m1 = install("m1", "adler")
+    stories = ["59 +A", "59 +B"]
+    statuses = simulate(only: [], () => tasks.map_index(2, i => tell(m1, stories[i]).status()))
+    expect statuses.sorted() == [200, 409]
+    kept = engineer().get("/machines/m1/floods").text_at("floods.0.alarms.0.code")
+    expect kept == if statuses[0] == 200 { "A" } else { "B" }
+  })
+}
+
+test "a post whose key is revoked meanwhile is saved, or else gets 401" with scenarios {
+  with_server(() => {
+    _ = register("m1", "adler")
+    key = issue_key("machine", "m1")
+    m1 = with_token("m1", key.text_at("token"))
+    statuses = simulate(only: [], () => tasks.map_index(2, i => {
+      reply = if i == 0 { admin().delete("/keys/{key.text_at("id")}") } else { tell(m1, "60 stop") }
+      reply.status()
+    }))
+
+    saved = engineer().get("/machines/m1/stoppages").int_at("stoppages.size")
+    expect statuses == [204, if saved == 1 { 200 } else { 401 }]
+  })
+}
+
 test "whatever fails, a batch is kept whole or not at all, and kept if it was acknowledged"
     with scenarios {
   with_server(() => {
@@ -255,8 +282,21 @@ test "a period counts its own part of a stoppage, and none of the future" with s
   })
 }
 
+test "the first and last dates of the calendar break no report" with scenarios {
+  with_server(() => {
+    (m1, eva) = (install("m1", "adler"), engineer())
+    for (year, status) in [("0000", 200), ("9999", 400)] {
+      event = `{"at":"` + year + `-01-01T00:00:00Z","seq":1,"kind":"production_stopped"}`
+      expect m1.post("/machines/m1/events", batch_of([event])).status() == status
+    }
+
+    expect eva.get("/machines/m1/stoppages").int_at("lost_ms") == (24h * 30).ms()
+    expect eva.get("/machines/m1/causes?to=0000-01-01T00:00:01Z").int_at("lost_ms") == 1000
+  })
+}
+
 // Posts the log's events out of order, and some of them twice.
-fn post_shuffled(edit rng: random.Rng, machine: TestClient, log: Log) {
+fn post_shuffled(edit rng: random.Rng, machine: TestClient, log: slow_model.Log) {
   var events = List<Text>()
   for seq, step in log.steps {
     events.push(event_of(Moment.from_ms(step.at), seq, step.what))

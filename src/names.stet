@@ -19,3 +19,6 @@ pub type Code = Text where is_code(it), "must be 1 to 64 bytes, with no control 
 fn is_code(text: Str) -> Bool {
   1 <= text.size <= 64 and text.bytes.all(c => c >= ' ' and c != 127)
 }
+
+expect ["700012", "Kühlmittel fehlt", "a".repeat(64)].all(text => is_code(text))
+expect not ["", "a\nb", "a\u{7f}", "a".repeat(65)].any(text => is_code(text))
