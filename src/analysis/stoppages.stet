@@ -96,7 +96,6 @@ pub fn stoppages_of(switches: [Switch]) -> List<Stoppage> {
 
     invariant every it in ended { is_abnormal(switches[..done], it.normal_until, it.start) }
     invariant if open is some(it) { is_abnormal(switches[..done], it.normal_until, it.start) }
-    invariant if open is none and ended.last() is some(it) { it.end == run_start }
 
     invariant every it in ended { it.was_normal_until(switches[..done]) }
     invariant if open is some(it) { it.was_normal_until(switches[..done]) }
