@@ -4,6 +4,10 @@
 - **How long before a stop is production still "normal"?** A machine takes a moment to halt, so the
   alarm that stops it comes a little before the stop. We take the last 5 seconds of a run as the
   halt. An alarm that was up any earlier in the run counts as standing, and is never named.
+- **What if a clock's tick is longer than the halt?** We take timestamps at their word, and don't
+  stretch the 5 seconds. So on a clock that ticks in minutes, an alarm from the minute before the stop
+  counts as standing, though it may have come a moment before it. One from the stop's own minute can
+  be named, though it may have stood for most of that minute.
 - **May what was learned break a tie?** The spec wants followers recognized, and also wants every
   candidate shown when the clock can't order them. So every tied candidate is always shown, and
   learning only decides which of them are called likely.
@@ -27,10 +31,13 @@
 ## Other rules
 - A stoppage lasts from a stop to the next start. A repeated stop or start changes nothing. A report
   counts only the part that's in its period, which ends now at the latest, but describes all of it.
+- The time before a machine's first start or stop counts as production.
 - An alarm that's raised again within 10 seconds of clearing is the same occurrence. After a longer
   gap it's a new one, and can be named even if its code is a nuisance.
 - Raising an alarm that's up changes nothing, so one whose clearing was lost stands until its next.
-  One that's cleared without having been raised counts as having stood until then.
+  One that's cleared without having been raised counts as having stood until then, so it isn't named.
+  Nobody knows since when, so it's in no flood, and a nuisance's counts leave out its start and the
+  time before that clearing.
 - A candidate is raised between 5 seconds before the stop and 2 seconds after it, but not before the
   run began or once the machine has restarted. A run of 5 seconds or less isn't normal production,
   so a fault that comes straight back after a restart is named again.

@@ -67,22 +67,47 @@ over 1 GiB or five minutes is refused, and then needs a shorter period.
 
 ## What's proved, and what's tested
 
-Proved, for every input:
-- Given a machine's starts and stops, every stopped millisecond is in exactly one stoppage, and no
-  other is in any. Cutting a period in two neither loses any of a stoppage's time nor counts it twice.
-- A ranking's causes and its unexplained time add up to the time of the stoppages that it's given,
-  and the costliest cause comes first.
-- Of the alarms found around a stop, none is named that began before normal production last ended, or
-  at an unknown time. Every other one is named unless another of those came a whole tick before it.
-  Finding those alarms, and when a flickering one began, is only tested.
-- A candidate is only left out of `likely` in favor of one that it was learned to follow. The test
-  for a follower never holds both ways, or on ties alone. Counting the floods is only tested.
-- The check that reading a machine's events needs lets a customer's key through for just that
-  customer's machines, and the check that adding events needs lets through just the machine's own key.
+The numbers are those of the rules in [NOTES.md](NOTES.md).
 
-Checked on every change: events are never edited or removed, only a machine's key adds its events,
-only administrators change machines and keys, and a machine stays with its customer.
+**Proved, given a machine's events in order:**
+- (1) Every stopped millisecond is in exactly one stoppage, and no other is in any. A period's
+  stoppages have lost exactly as much time as the machine was stopped in it.
+- (2) An alarm is only named if its occurrence, traced back through any flicker, began at a known
+  time, with no normal production between then and the stop. One that was up in normal production in
+  the 8 seconds before a stop is never named for it, whatever it does afterward.
+- (3) Every new alarm that's raised around a stop is named, unless another new one came a whole tick
+  before it. That leaves out an occurrence that began before the first known start or stop.
 
-Only tested: the stoppage report as a whole, against a slow model, with events shuffled and repeated;
-floods, learning and nuisances, by examples; that no route shows one customer anything of another's;
-and that acknowledged events survive crashes, power cuts and disk faults.
+**Proved, given the stoppages and what was learned:**
+- (1) A ranking's causes and its unexplained time add up to the stoppages' time. Each stoppage counts
+  for the cause that's made up of its likely candidates, and the costliest cause comes first.
+- (3) That cause shows every candidate of the stoppage, in `codes` or `tied_followers`, and a ranking
+  shows no code that wasn't a candidate.
+- A stoppage's entry in a reply has its whole `start` and `end`, and all its candidates.
+- A candidate is left out of `likely` just when it follows a candidate that follows no other. The
+  test for a follower never holds both ways, or on ties alone.
+
+**Proved of access and of what's saved,** taking the store's word for its tables:
+- (4) Looking machines up, by serial number, by model or all at once, gives a customer's key just
+  that customer's, an engineer's all, and a machine's none. A lookup by serial number refuses another
+  customer's machine exactly as it does one that doesn't exist.
+- (4, 5) No route edits or removes an event, adds one without its machine's key, changes a machine or
+  a key without an administrator, or moves a machine to another customer. Each change is checked
+  for these as it runs, too.
+- (5) Adding a batch to the log leaves it with its old events and the batch's, and no others. A
+  batch whose events are all there already isn't refused by the log or its limits.
+
+**Where the proofs stop.** A report reads only the part of the log that bears on its period, and
+nothing proves that it reads the right part, or only that machine's. That the part is in order is
+checked on every call. Nor do the proofs cover signing in, reading a request, writing its JSON, or
+that a handler passes the right things from one proved step to the next.
+
+**Only tested:**
+- Every report as a whole, through the server, against a slow model that reads the whole log. Events
+  are shuffled and repeated, times lie on the thresholds or a millisecond off, and clocks tick in up
+  to a minute. This and some examples are all that check floods, the counts behind followers,
+  nuisances, and a stoppage's `standing` and `alarms`.
+- That no route shows one customer anything of another's, and that no reply to a customer changes
+  when another's machine is registered or reports. How long a reply takes isn't compared.
+- That acknowledged events survive crashes, power cuts and disk faults, and posts that race.
+- That a valid new batch is accepted, and the limits on batches, codes and periods.
