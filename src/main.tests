@@ -264,6 +264,19 @@ test "an alarm that has stood for a year is ruled out, once its raising has arri
   })
 }
 
+test "a standing alarm isn't named when it comes back with a restart that fails" with scenarios {
+  with_server(() => {
+    (m1, eva) = (install("m1", "adler"), engineer())
+    reset = "0 start, 100 +OIL, 3599 +PUMP, 3600 stop, 3660 -OIL, 3660 -PUMP"
+    _ = tell(m1, "{reset}, 3700 start, 3700.5 +OIL, 3701 +PUMP, 3702 stop, 9000 start")
+
+    repair = eva.get("/machines/m1/stoppages?{between(5000.0, 6000.0)}")
+    expect repair.json_at("stoppages.0.candidates") == `["PUMP"]`
+    expect repair.json_at("stoppages.0.standing") == `["OIL"]`
+    expect not eva.get("/models/FZ-500/causes").contains("OIL")
+  })
+}
+
 test "a period counts its own part of a stoppage, and none of the future" with scenarios {
   with_server(() => {
     (m1, eva) = (install("m1", "adler"), engineer())
