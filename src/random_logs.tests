@@ -42,12 +42,26 @@ fn logged(edit rng: Rng, take steps: List<Step>, resolution_ms: Int) -> Log {
 
 pub fn random_log(edit rng: Rng, start: Moment, resolution_ms: Int) -> Log {
   var steps = first_steps(edit rng, start)
-  for _ in 0..rng.below(60) { add_any_step(edit rng, edit steps, resolution_ms) }
+  for _ in 0..rng.below(60) {
+    add_any_step(edit rng, edit steps, resolution_ms)
+    if rng.below(30) == 0 { add_reset(edit rng, edit steps, resolution_ms) }
+  }
+
   logged(edit rng, steps, resolution_ms)
 }
 
 fn add(edit steps: List<Step>, after_ms: Int, what: Str) {
   steps.push(Step { at: steps[steps.size - 1].at + after_ms, what })
+}
+
+// An operator clears some alarms and restarts. Some come back, and the machine soon stops again.
+fn add_reset(edit rng: Rng, edit steps: List<Step>, tick: Int) {
+  codes = ["A", "B", "C"]
+  add(edit steps, gap(edit rng, tick), "stop")
+  for code in rng.sample(codes, 2) { add(edit steps, gap(edit rng, tick), "-{code}") }
+  add(edit steps, 10_000 + gap(edit rng, tick), "start")
+  for code in rng.sample(codes, 2) { add(edit steps, rng.below(2000), "+{code}") }
+  add(edit steps, rng.below(3000), "stop")
 }
 
 // The codes come in their usual order, though now and then one is missing or two are swapped.

@@ -77,6 +77,16 @@ fn Occurrence.stood(self, switches: [Step], before: Int) -> Bool {
   not @first().is_on() or has_normal(switches, Span { from: @first().at, to: before })
 }
 
+// It stood, or it's the return of one that did, with no normal production while it was away.
+fn Occurrence.is_standing(self, all: [Occurrence], switches: [Step], at: Int) -> Bool {
+  all.any(it => {
+    it.code == @code
+      and it.first().at <= @first().at
+      and it.stood(switches, before: at)
+      and not has_normal(switches, Span { from: it.end(), to: at })
+  })
+}
+
 // In the order that they began.
 fn Log.occurrences(self) -> List<Occurrence> {
   var found = List<Occurrence>()
@@ -125,7 +135,7 @@ pub fn Log.stoppages(self, period: Span) -> Stoppages {
     for occurrence in occurrences {
       for (position, step) in occurrence.raises() {
         if step.at < halt or (step.at >= end and step.at > start) { continue }
-        is_new = not occurrence.stood(switches, step.at)
+        is_new = not occurrence.is_standing(occurrences, switches, step.at)
         raises.push(Raise { position, at: step.at, code: occurrence.code, is_new })
       }
     }
@@ -134,7 +144,9 @@ pub fn Log.stoppages(self, period: Span) -> Stoppages {
     new = raises.filter(it => it.is_new and (it.at - start <= 2000 or it.at - start < tick))
     first = new.filter(it => not new.any(other => it.at - other.at >= tick))
     standing = occurrences.filter(
-      it => it.first().at <= start and it.end() >= halt and it.stood(switches, start)
+      it => it.first().at <= start
+        and it.end() >= halt
+        and it.is_standing(occurrences, switches, start)
     )
 
     stoppages.push(Stoppage {

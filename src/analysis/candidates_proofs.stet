@@ -69,3 +69,23 @@ pub proof fn alarm_up_in_production_is_never_named(
     was_off_before_occurrence(alarms.signals, alarms.resolution_ms, raise, at)
   }
 }
+
+// Nor is one that was up when normal production last ended, however long ago that was, and however
+// many resets and failed restarts there have been since.
+pub proof fn alarm_up_as_production_ended_is_never_named(
+  switches: [Switch],
+  alarms: Alarms,
+  stoppage: Stoppage,
+  code: Text,
+  at: Int,
+) {
+  require every i in 1..switches.size { switches[i - 1].at <= switches[i].at }
+  require switches.first() is some(first) and first.at <= at < stoppage.start
+  require is_normal(switches, at) and is_abnormal(switches, at + 1, stoppage.start)
+  require was_up(alarms.signals, code, at)
+  claim if stoppages_of(switches) returns all
+      and all.has(stoppage)
+      and candidates_for(stoppage, alarms) returns named {
+    not named.has(code)
+  }
+}
