@@ -22,7 +22,7 @@
 1. Every stopped second belongs to exactly one stoppage, however many alarms overlap it, and a
    ranking counts it exactly once.
 2. An alarm that was already standing during normal production is never named as the initiator,
-   even if it flickers as the machine stops.
+   even if it flickers as the machine stops, or is reset and comes back with a restart that fails.
 3. When timestamps are too coarse to order the candidates, all of them are shown.
 4. A customer sees only its own machines, and only a machine's own key reports for it.
 5. An event that was acknowledged is never lost or changed. Sending it twice, late or out of order
@@ -33,7 +33,8 @@
   counts only the part that's in its period, which ends now at the latest, but describes all of it.
 - The time before a machine's first start or stop counts as production.
 - An alarm that's raised again within 10 seconds of clearing is the same occurrence. After a longer
-  gap it's a new one, and can be named even if its code is a nuisance.
+  gap it's a new one, and can be named even if its code is a nuisance. But a code that was standing
+  when normal production ended counts as standing until there's normal production again.
 - Raising an alarm that's up changes nothing, so one whose clearing was lost stands until its next.
   One that's cleared without having been raised counts as having stood until then, so it isn't named.
   Nobody knows since when, so it's in no flood, and a nuisance's counts leave out its start and the

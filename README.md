@@ -74,9 +74,12 @@ The numbers are those of the rules in [NOTES.md](NOTES.md).
   stoppages have lost exactly as much time as the machine was stopped in it.
 - (2) An alarm is only named if its occurrence, traced back through any flicker, began at a known
   time, with no normal production between then and the stop. One that was up in normal production in
-  the 8 seconds before a stop is never named for it, whatever it does afterward.
+  the 8 seconds before a stop is never named for it, whatever it does afterward. Nor is one that was
+  up when normal production last ended, through any resets and failed restarts, if that was after the
+  first known start.
 - (3) Every new alarm that's raised around a stop is named, unless another new one came a whole tick
-  before it. That leaves out an occurrence that began before the first known start or stop.
+  before it. That leaves out an occurrence that began before the first known start or stop, and
+  a standing alarm that's back after a reset isn't new.
 
 **Proved, given the stoppages and what was learned:**
 - (1) A ranking's causes and its unexplained time add up to the stoppages' time. Each stoppage counts

@@ -3,7 +3,7 @@ part candidates_proofs
 
 import ./episodes { Alarms }
 import ./period { Millis, ResolutionMs }
-import ./signals { traced_raises, TracedRaise }
+import ./signals { traced_raises, TracedRaise, was_absent }
 import ./stoppages { Stoppage }
 
 // A controller may log the stop first, and its reason a moment later.
@@ -23,9 +23,17 @@ spec fn raises_near(stoppage: Stoppage, alarms: Alarms) -> [TracedRaise] {
     .filter(it => is_near(it, stoppage, alarms.resolution_ms))
 }
 
+// Between a stop and a restart that fails, a standing alarm can be reset for longer than any
+// flicker. It's still the alarm that production ran with, so only those that were absent then are
+// suspects.
+spec fn suspects_for(stoppage: Stoppage, alarms: Alarms) -> [TracedRaise] {
+  raises_near(stoppage, alarms)
+    .filter(it => was_absent(alarms.signals, it.code, stoppage.normal_until, alarms.resolution_ms))
+}
+
 // The codes that may have come first, sorted, or none if nothing explains the stop.
 pub fn candidates_for(stoppage: Stoppage, alarms: Alarms) -> List<Text> {
-  spec near = raises_near(stoppage, alarms)
+  spec near = suspects_for(stoppage, alarms)
   claim every code in result {
     any raise in near {
       raise.code == code
@@ -42,6 +50,7 @@ pub fn candidates_for(stoppage: Stoppage, alarms: Alarms) -> List<Text> {
   }
 
   suspects = alarms.traced_between(stoppage.halt_start, deadline(stoppage, alarms.resolution_ms))
+    .filter(it => alarms.was_absent(it.code, stoppage.normal_until))
   prove every it in suspects { near.has(it) }
   prove every it in near { suspects.has(it) }
   first_of(suspects, stoppage.normal_until, alarms.resolution_ms)

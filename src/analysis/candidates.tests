@@ -52,6 +52,14 @@ test "a fault that comes straight back after a restart is named again" {
   expect named("{first}, 91000 start, 91500 +W, 92000 +A, 92500 +B, 93000 stop") == "A"
 }
 
+test "a standing alarm stays ruled out through any resets, until production runs without it" {
+  reset = "0 start, 100 +W, 59000 +A, 60000 stop, 70000 -W, 70000 -A, 85000 -A"
+  retry = "100000 start, 100500 +W, 101000 +A, 102000 stop, 110000 -W, 110000 -A"
+  expect named("{reset}, {retry}") == "A"
+  expect named("{reset}, {retry}, 200000 start, 204000 +W, 204500 +A, 205000 stop") == "A"
+  expect named("{reset}, {retry}, 200000 start, 204000 +W, 204500 +A, 205001 stop") == "W"
+}
+
 test "on a clock that ticks in minutes, timestamps are still taken at their word" {
   expect named("0 start, 120000 +B, 120000 +A, 120000 stop, 180000 +C", 60_000) == "A B"
   expect named("0 start, 60000 +W, 120000 stop", 60_000) == ""

@@ -2,7 +2,9 @@
 // that are named. They speak of normal production itself, and not of `normal_until`.
 part of candidates
 
-import ./signals { was_off_before_occurrence, was_up }
+import ./signals {
+  absent_alarm_was_off, was_absent_before_occurrence, was_off_before_occurrence, was_up,
+}
 import ./stoppages { is_abnormal, is_normal, stoppages_of, Switch }
 
 // The start of its occurrence is known, and there was no normal production from then to the stop.
@@ -23,7 +25,21 @@ pub proof fn only_new_alarms_are_named(switches: [Switch], alarms: Alarms, stopp
   }
 }
 
-// A new alarm is named unless another came a whole tick before it. It has to be new since the
+// It's new, and isn't a standing alarm that's back after a reset. Only an occurrence that began 10
+// seconds and a tick after normal production can be that, which takes a failed restart.
+spec fn is_fresh(
+  raise: TracedRaise,
+  stoppage: Stoppage,
+  switches: [Switch],
+  alarms: Alarms,
+) -> Bool {
+  is_new(raise, stoppage, switches)
+    and ((raise.since is some(since)
+        and since - stoppage.normal_until < 10_000 + alarms.resolution_ms)
+      or was_absent(alarms.signals, raise.code, stoppage.normal_until, alarms.resolution_ms))
+}
+
+// A fresh alarm is named unless another came a whole tick before it. It has to be new since the
 // first start or stop, as nobody knows what the machine did before that.
 pub proof fn every_tied_alarm_is_named(
   switches: [Switch],
@@ -32,10 +48,10 @@ pub proof fn every_tied_alarm_is_named(
   raise: TracedRaise,
 ) {
   require every i in 1..switches.size { switches[i - 1].at <= switches[i].at }
-  require raises_near(stoppage, alarms).has(raise) and is_new(raise, stoppage, switches)
+  require raises_near(stoppage, alarms).has(raise) and is_fresh(raise, stoppage, switches, alarms)
   require raise.since is some(since) and switches.first() is some(first) and first.at <= since
   require every other in raises_near(stoppage, alarms) {
-    if is_new(other, stoppage, switches) { raise.at - other.at < alarms.resolution_ms }
+    if is_fresh(other, stoppage, switches, alarms) { raise.at - other.at < alarms.resolution_ms }
   }
 
   claim if stoppages_of(switches) returns all
@@ -43,6 +59,8 @@ pub proof fn every_tied_alarm_is_named(
       and candidates_for(stoppage, alarms) returns named {
     named.has(raise.code)
   }
+
+  was_absent_before_occurrence(alarms.signals, alarms.resolution_ms, raise, stoppage.normal_until)
 }
 
 // The harm that rule 2 is there to prevent, with no word of occurrences: if an alarm was up at a
@@ -88,4 +106,6 @@ pub proof fn alarm_up_as_production_ended_is_never_named(
       and candidates_for(stoppage, alarms) returns named {
     not named.has(code)
   }
+
+  absent_alarm_was_off(alarms.signals, code, stoppage.normal_until, alarms.resolution_ms)
 }

@@ -1,6 +1,8 @@
 // Collapses flickering alarms. An alarm that comes back soon after it cleared never really left.
 import ./period { Millis, Period, ResolutionMs }
-import ./signals { goes_on, is_in_order, last_of, Signal, since, traced_raises, TracedRaise }
+import ./signals {
+  goes_on, is_in_order, last_of, Signal, since, traced_raises, TracedRaise, was_absent,
+}
 
 pub const flicker_ms = 10_000
 
@@ -23,12 +25,20 @@ fn Episode.since(self) -> Millis? {
 // A time when an alarm went from off to on. `episode` is a position in `Alarms.episodes`.
 pub data Raise { at: Millis, episode: Size }
 
+// The time between a code's last clearing, if it had one, and the raising of its next occurrence.
+data Absence { after: Millis?, until: Millis }
+
+fn Absence.covers(self, at: Int) -> Bool {
+  at <= @until and not (@after is some(cleared) and at <= cleared)
+}
+
 // A machine's alarms. Feed it their raisings and clearings in the order that they happened.
 pub type Alarms {
   pub readonly resolution_ms: ResolutionMs,
   pub readonly episodes: List<Episode> = [],  // in the order of their starts
   pub readonly raises: List<Raise> = [],      // in the order of their times
   latest_episode: Map<Text, Size> = Map(),
+  absences: Map<Text, List<Absence>> = Map(),
   fed_until: Millis = -(1 << 50),
 
   // All that it has been fed. Only claims can read this, and it takes no memory.
@@ -59,6 +69,22 @@ pub type Alarms {
       and traced_raises(@signals, @resolution_ms).get(i) == raise.traced(@episodes[raise.episode])
   }
 
+  // It has each code's absences, in order.
+  claim every code: Text {
+    every at: Int {
+      was_absent(@signals, code, at, @resolution_ms)
+        == (@absences.get(code) is some(own) and any it in own { it.covers(at) })
+    }
+  }
+
+  claim every code, own in @absences {
+    last_of(@signals, code) is some(last) and every j in 0..own.size {
+      own[j].until <= last.at and every i in 0..j {
+        own[j].after is some(cleared) and own[i].until <= cleared <= own[j].until
+      }
+    }
+  }
+
 fn Raise.traced(self, episode: Episode) -> TracedRaise {
   TracedRaise { code: episode.code, at: @at, since: episode.since() }
 }
@@ -78,6 +104,11 @@ pub fn Alarms.raise(edit self, code: Str, at: Millis) {
   @fed_until = at
   @signals = proof_only(@signals + [Signal { code, at, is_on: true }])
   if ongoing is some(latest) and @episodes[latest].cleared is none { return }
+
+  if ongoing is none {
+    after = if @latest_episode.get(code) is some(latest) { @episodes[latest].cleared } else { none }
+    @absences.get_or_insert(code, []).push(Absence { after, until: at })
+  }
 
   episode = ongoing else begin(edit @episodes, edit @latest_episode, code, at, is_start_known: true)
   @episodes[episode].cleared = none
@@ -117,6 +148,14 @@ pub fn Alarms.traced_between(self, from: Int, to: Int) -> List<TracedRaise> {
   }
 
   @raises_between(from, to).map(raise => raise.traced(@episodes[raise.episode]))
+}
+
+// Whether the code was yet to be raised afresh at this time, rather than up or flickering.
+pub fn Alarms.was_absent(self, code: Str, at: Int) -> Bool {
+  claim result == was_absent(@signals, code, at, @resolution_ms)
+
+  own = @absences.get(code) else return false
+  own.get(own.partition_point(it => it.until < at)) is some(next) and next.covers(at)
 }
 
 // How often each episode was raised in the period, by its position.

@@ -32,8 +32,11 @@ pub fn History.diagnoses(self) -> List<Diagnosis> {
     }
 
     up.retain(i => not (episodes[i].cleared is some(cleared) and cleared < stoppage.halt_start))
-    standing =
-      up.filter(i => not episodes[i].is_start_known or episodes[i].start < stoppage.normal_until)
+    standing = up.filter(i => {
+      not (episodes[i].is_start_known
+        and @alarms.was_absent(episodes[i].code, stoppage.normal_until))
+    })
+
     found.push(Diagnosis {
       stoppage,
       candidates: candidates_for(stoppage, @alarms),

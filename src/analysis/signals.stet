@@ -51,6 +51,19 @@ pub spec fn was_up(signals: [Signal], code: Text, at: Int) -> Bool {
   }
 }
 
+// The next that was heard of the alarm, from this time on, was the raising of a new occurrence. So
+// it was neither up nor flickering just before then.
+pub spec fn was_absent(signals: [Signal], code: Text, at: Int, tick: Int) -> Bool {
+  last = signals.last() else return false
+  earlier = signals[..signals.size - 1]
+  was_absent(earlier, code, at, tick)
+    or (last.code == code
+      and last.is_on
+      and at <= last.at
+      and not (last_of(earlier, code) is some(before) and at <= before.at)
+      and not goes_on(earlier, code, last.at, tick))
+}
+
 pub spec fn is_in_order(signals: [Signal]) -> Bool {
   every j in 0..signals.size {
     every i in 0..j { signals[i].at <= signals[j].at }
@@ -92,5 +105,45 @@ pub proof fn was_off_before_occurrence(signals: [Signal], tick: Int, raise: Trac
     was_off_before_occurrence(signals[..signals.size - 1], tick, raise, at)
   } else {
     was_off_before_since(signals, raise.code, tick, at)
+  }
+}
+
+pub proof fn absent_alarm_was_off(signals: [Signal], code: Text, at: Int, tick: Int) {
+  require is_in_order(signals)
+  claim if was_absent(signals, code, at, tick) {
+    signals.size > 0 and at <= signals[signals.size - 1].at and not was_up(signals, code, at - 1)
+  }
+
+  if signals.size > 0 {
+    absent_alarm_was_off(signals[..signals.size - 1], code, at, tick)
+    stays_off(signals[..signals.size - 1], code, at - 1)
+  }
+}
+
+proof fn was_absent_before_since(signals: [Signal], code: Text, tick: Int, at: Int) {
+  claim if since(signals, code, tick) is some(start) and start - 10_000 - tick < at <= start {
+    was_absent(signals, code, at, tick)
+  }
+
+  if signals.size > 0 {
+    was_absent_before_since(signals[..signals.size - 1], code, tick, at)
+  }
+}
+
+pub proof fn was_absent_before_occurrence(
+  signals: [Signal],
+  tick: Int,
+  raise: TracedRaise,
+  at: Int,
+) {
+  require traced_raises(signals, tick).has(raise)
+  claim if raise.since is some(start) and start - 10_000 - tick < at <= start {
+    was_absent(signals, raise.code, at, tick)
+  }
+
+  if signals.size > 0 and traced_raises(signals[..signals.size - 1], tick).has(raise) {
+    was_absent_before_occurrence(signals[..signals.size - 1], tick, raise, at)
+  } else {
+    was_absent_before_since(signals, raise.code, tick, at)
   }
 }
