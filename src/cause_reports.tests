@@ -1,0 +1,35 @@
+// A model's ranking reads every customer's machines, and events are never removed. So if one odd
+// log takes it over its memory limit, every engineer loses it.
+import tasks
+import server/saved_state
+import ./event_log { Event, Happening }
+import ./names { Code }
+import ./state { ApiKey, Machine }
+
+const mill = Machine { customer: "adler", model: "FZ-500", resolution_ms: 1000 }
+
+fn state_with(steps: [(Int, Happening)]) -> State {
+  var state = State {}, events = List<Event>()
+  state.machines.insert("m1", mill)
+  state.keys.insert("k1", ApiKey { hash: "1", holder: :machine("m1"), label: "a key" })
+  for seq, (at, what) in steps { events.push(Event { at, seq, what }) }
+  tx = saved_state.fake_tx("k1", Moment.epoch())
+  _ = state.log.add(access.reporter_for(state, tx, "m1"), events, tx.now)
+  state
+}
+
+// The test fails if the ranking needs more than `memory` bytes.
+fn ranked_within(memory: Int, steps: [(Int, Happening)], period: Period) -> CausesReply {
+  state = state_with(steps)
+  machines = access.engineer().machines(state)
+  tasks.isolated(limits: tasks.Limits { memory }, () => ranked(state, machines, machines, period))
+}
+
+fn code(number: Int) -> Code { number.zero_pad(64) }
+
+test "a clock that's stuck doesn't take the ranking over its memory limit" {
+  var steps = List.filled_by(500, i => (0, Happening.raised(code(i))))
+  for _ in 0..500 { steps.append([(0, :stopped), (0, :started)]) }
+  ranking = ranked_within(2 << 20, steps, Period { from: 0, to: 1 })
+  expect ranking.causes.map(it => (it.codes.size, it.stoppages)) == [(500, 500)]
+}
