@@ -1,5 +1,6 @@
 // A model's ranking reads every customer's machines, and events are never removed. So if one odd
 // log takes it over its memory limit, every engineer loses it.
+import random
 import tasks
 import server/saved_state
 import ./event_log { Event, Happening }
@@ -32,4 +33,22 @@ test "a clock that's stuck doesn't take the ranking over its memory limit" {
   for _ in 0..500 { steps.append([(0, :stopped), (0, :started)]) }
   ranking = ranked_within(2 << 20, steps, Period { from: 0, to: 1 })
   expect ranking.causes.map(it => (it.codes.size, it.stoppages)) == [(500, 500)]
+}
+
+test "however its events are timed, a ranking needs under a kilobyte for each" (seed: u64) {
+  var rng = random.new(seed), steps = List<(Int, Happening)>(), at = 0
+  (codes, events_a_timestamp) = (each(1, 2_000), each(1, 30, 1_000))
+  longest_gap = 1 << rng.below(15)
+  for _ in 0..2_000 {
+    if rng.below(events_a_timestamp) == 0 { at += rng.between(1, longest_gap) }
+    alarm = code(rng.below(codes))
+    whats: [Happening; 4] = [:stopped, :started, :raised(alarm), :cleared(alarm)]
+    steps.push((at, whats[rng.below(4)]))
+  }
+
+  ranking = ranked_within(steps.size * 1_000, steps, Period { from: 0, to: at + 1 })
+  var switches = steps.map(it => it.1).filter(it => it is :stopped | :started)
+  switches.dedup()
+  expect ranking.causes.sum(it => it.stoppages) + ranking.unexplained.stoppages
+    == switches.count(it => it is :stopped)
 }
