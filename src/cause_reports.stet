@@ -7,6 +7,7 @@ import ./analysis/candidates { candidates_for }
 import ./analysis/history { History }
 import ./analysis/period { Period }
 import ./analysis/ranking { Cause, Loss, rank }
+import ./analysis/stoppages { Stoppage }
 import ./learning { lessons_for }
 import ./names { Name }
 import ./report_period { Asked }
@@ -50,23 +51,49 @@ fn cause_reply(cause: Cause) -> CauseReply {
   }
 }
 
+// A stuck clock can give thousands of stoppages one timestamp, and each of them thousands of
+// candidates. So stoppages that are alike share a Loss.
 fn losses_in(serial: Str, history: History) -> List<Loss> {
   claim result.sum(it => it.lost_ms) == history.stoppages.sum(it => it.lost_ms(history.period))
+  claim result.sum(it => it.stoppages) == history.stoppages.count(it => it.is_in(history.period))
   claim every loss in result {
-    any stoppage in history.stoppages {
-      loss.lost_ms == stoppage.lost_ms(history.period)
+    loss.serial == serial and any stoppage in history.stoppages {
+      loss.lost_ms == loss.stoppages * stoppage.lost_ms(history.period)
         and loss.candidates == candidates_for(stoppage, history.alarms)
     }
   }
 
   var losses = List<Loss>()
-  for stoppage in history.stoppages {
+  runs = history.stoppages.chunks_by(it => it)
+  for done, alike in runs {
+    invariant losses.sum(it => it.lost_ms)
+      == runs[..done].sum(run => run.sum(it => it.lost_ms(history.period)))
+    invariant losses.sum(it => it.stoppages)
+      == runs[..done].sum(run => run.sum(it => if it.is_in(history.period) { 1 } else { 0 }))
+
+    stoppage = alike[0]
+    proof alike_stoppages_add_up(alike, stoppage, history.period)
     if not stoppage.is_in(history.period) { continue }
-    candidates = candidates_for(stoppage, history.alarms)
-    losses.push(Loss { serial, candidates, lost_ms: stoppage.lost_ms(history.period) })
+    losses.push(Loss {
+      serial,
+      candidates: candidates_for(stoppage, history.alarms),
+      lost_ms: alike.size * stoppage.lost_ms(history.period),
+      stoppages: alike.size,
+    })
   }
 
+  proof sum_by_pieces(history.stoppages, runs, it => it.lost_ms(history.period))
+  proof sum_by_pieces(history.stoppages, runs, it => if it.is_in(history.period) { 1 } else { 0 })
   losses
+}
+
+proof fn alike_stoppages_add_up(alike: [Stoppage], stoppage: Stoppage, period: Period) {
+  require every it in alike { it == stoppage }
+  claim alike.sum(it => it.lost_ms(period)) == alike.size * stoppage.lost_ms(period)
+
+  if alike.size > 0 {
+    alike_stoppages_add_up(alike[..alike.size - 1], stoppage, period)
+  }
 }
 
 // Ranks the stoppages of `machines`, by what `teachers` have taught.

@@ -26,6 +26,12 @@ pub fn History.diagnoses(self) -> List<Diagnosis> {
   var up = List<Size>(), begun = 0  // The episodes that are up, among the first `begun`.
   for stoppage in @stoppages {
     if not stoppage.is_in(@period) { continue }
+    if found.last() is some(last) and last.stoppage == stoppage {
+      // A stuck clock gave it the same timestamp, so don't go through the same alarms again.
+      found.push(last)
+      continue
+    }
+
     while begun < episodes.size and episodes[begun].start <= stoppage.start {
       up.push(begun)
       begun += 1

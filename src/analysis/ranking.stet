@@ -1,8 +1,10 @@
 // Ranks likely first causes by the time that they cost.
 import ./lessons { Lessons }
 
-// One stoppage's part in a period.
-pub data Loss { serial: Text, candidates: List<Text>, lost_ms: Size }
+// A period's part of one stoppage, or of several that have the same candidates.
+pub data Loss { serial: Text, candidates: List<Text>, lost_ms: Size, stoppages: Count = 1 }
+
+pub type Count = Int where it >= 1
 
 // Codes that tie share one place in the ranking. Giving each the whole stoppage would count its
 // time twice, and splitting it would claim more than anyone knows.
@@ -41,7 +43,7 @@ spec fn ms_for(losses: [Loss], codes: [Text], lessons: Lessons) -> Int {
 }
 
 spec fn stoppages_for(losses: [Loss], codes: [Text], lessons: Lessons) -> Int {
-  losses.count(it => counts_for(it, codes, lessons))
+  losses.sum(it => if counts_for(it, codes, lessons) { it.stoppages } else { 0 })
 }
 
 pub fn rank(losses: [Loss], lessons: Lessons) -> Ranking {
@@ -49,7 +51,8 @@ pub fn rank(losses: [Loss], lessons: Lessons) -> Ranking {
   claim result.causes.sum(it => it.lost_ms) + result.unexplained_ms == losses.sum(it => it.lost_ms)
   claim result.unexplained_ms
     == losses.sum(it => if it.candidates.is_empty() { it.lost_ms } else { 0 })
-  claim result.unexplained_stoppages == losses.count(it => it.candidates.is_empty())
+  claim result.unexplained_stoppages
+    == losses.sum(it => if it.candidates.is_empty() { it.stoppages } else { 0 })
 
   // A cause has the stoppages that count for it, and no others.
   claim every cause in result.causes {
@@ -78,7 +81,8 @@ pub fn rank(losses: [Loss], lessons: Lessons) -> Ranking {
       == losses[..done].sum(it => it.lost_ms)
     invariant unexplained_ms
       == losses[..done].sum(it => if it.candidates.is_empty() { it.lost_ms } else { 0 })
-    invariant unexplained_stoppages == losses[..done].count(it => it.candidates.is_empty())
+    invariant unexplained_stoppages
+      == losses[..done].sum(it => if it.candidates.is_empty() { it.stoppages } else { 0 })
     invariant every codes, cause in by_codes { cause.codes == codes and cause.stoppages > 0 }
     invariant every codes: List<Text> {
       (by_codes.get(codes)?.lost_ms else 0) == ms_for(losses[..done], codes, lessons)
@@ -95,7 +99,7 @@ pub fn rank(losses: [Loss], lessons: Lessons) -> Ranking {
     }
 
     if loss.candidates.is_empty() {
-      unexplained_stoppages += 1
+      unexplained_stoppages += loss.stoppages
       unexplained_ms += loss.lost_ms
     } else {
       codes = lessons.likely(loss.candidates)
@@ -111,7 +115,7 @@ pub fn rank(losses: [Loss], lessons: Lessons) -> Ranking {
 
 fn Cause.add(edit self, loss: Loss) {
   claim @codes == old @codes
-    and @stoppages == old @stoppages + 1
+    and @stoppages == old @stoppages + loss.stoppages
     and @lost_ms == old @lost_ms + loss.lost_ms
   claim every serial: Text {
     @machines.has(serial) == ((old @machines).has(serial) or serial == loss.serial)
@@ -124,6 +128,6 @@ fn Cause.add(edit self, loss: Loss) {
 
   @tied_followers.add_all(Set.of(loss.candidates).difference(Set.of(@codes)))
   @machines.add(loss.serial)
-  @stoppages += 1
+  @stoppages += loss.stoppages
   @lost_ms += loss.lost_ms
 }
