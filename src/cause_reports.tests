@@ -52,3 +52,13 @@ test "however its events are timed, a ranking needs under a kilobyte for each" (
   expect ranking.causes.sum(it => it.stoppages) + ranking.unexplained.stoppages
     == switches.count(it => it is :stopped)
 }
+
+test "a ranking doesn't read all that a stopped machine has said since its period" {
+  var steps: List<(Int, Happening)> = [(0, :started), (59_000, :raised("PUMP")), (60_000, :stopped)]
+  for minute in 100..5_000 {
+    steps.append([(minute * 60_000, :raised("DOOR")), (minute * 60_000 + 1, :cleared("DOOR"))])
+  }
+
+  ranking = ranked_within(200_000, steps, Period { from: 0, to: 61_000 })
+  expect ranking.causes.map(it => "{it.codes.join(" ")} {it.lost_ms}") == ["PUMP 1000"]
+}
