@@ -4,6 +4,7 @@ import random
 import tasks
 import server/saved_state
 import ./event_log { Event, Happening }
+import ./learning { find_nuisances, learn_links }
 import ./names { Code }
 import ./state { ApiKey, Machine }
 
@@ -61,4 +62,28 @@ test "a ranking doesn't read all that a stopped machine has said since its perio
 
   ranking = ranked_within(200_000, steps, Period { from: 0, to: 61_000 })
   expect ranking.causes.map(it => "{it.codes.join(" ")} {it.lost_ms}") == ["PUMP 1000"]
+}
+
+test "whenever a machine stops and starts, a report on its model doesn't grow with other days' alarms" {
+  (minute, day) = (60_000, 24 * 3_600_000)
+  period = Period { from: 4 * day, to: 4 * day + 10 * minute }
+  times = [0, period.from - minute, period.from + minute, period.to + 1, 8 * day]
+  var steps: List<(Int, Happening)> = [(times[each(0..5)], :stopped), (times[each(0..5)], :started)]
+  for at in minute..8 * day by 4 * minute {
+    steps.append([(at, :raised("DOOR")), (at + 1, :cleared("DOOR"))])
+  }
+
+  state = state_with(steps)
+  machines = access.engineer().machines(state)
+  (ranking, links, nuisances) = tasks.isolated(limits: tasks.Limits { memory: 100_000 }, () => {
+    (
+      ranked(state, machines, machines, period),
+      learn_links(state, machines, period),
+      find_nuisances(state, machines, period),
+    )
+  })
+
+  (stop, restart) = (steps[0].0, steps[1].0)
+  expect ranking.lost_ms == period.overlap_ms(stop, if restart < stop { none } else { restart })
+  expect links.is_empty() and nuisances.is_empty()
 }

@@ -2,6 +2,7 @@
 import ./access { Visible }
 import ./analysis/followers { Evidence, Link }
 import ./analysis/lessons { Lessons }
+import ./analysis/nuisances { Nuisance, Survey }
 import ./analysis/period { Period }
 import ./state { State }
 
@@ -18,6 +19,15 @@ pub fn learn_links(state: State, machines: [Visible], period: Period) -> List<Li
   }
 
   evidence.links()
+}
+
+pub fn find_nuisances(state: State, machines: [Visible], period: Period) -> List<Nuisance> {
+  var survey = Survey()
+  for machine in machines {
+    survey.add(machine.serial, state.log.history(machine, period))
+  }
+
+  survey.nuisances()
 }
 
 // What's known for a report on this period. Learning reads every machine of the model, and only

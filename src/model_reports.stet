@@ -5,8 +5,8 @@ import server/http { Request, SignedIn }
 import server/verbs { Verbs }
 import ./access
 import ./analysis/followers { Link }
-import ./analysis/nuisances { Nuisance, Reason, Survey }
-import ./learning { learn_links }
+import ./analysis/nuisances { Nuisance, Reason }
+import ./learning { find_nuisances, learn_links }
 import ./names { Name }
 import ./report_period { Asked }
 import ./state { database }
@@ -85,12 +85,8 @@ fn list_nuisances(
 ) -> NuisancesReply {
   period = asked.period(Clock.now())
   database.read(request, state => {
-    var survey = Survey()
-    for machine in access.viewer_for(state, caller).machines_of(state, model) {
-      survey.add(machine.serial, state.log.history(machine, period))
-    }
-
-    nuisances = survey.nuisances().map(it => nuisance_reply(it))
+    machines = access.viewer_for(state, caller).machines_of(state, model)
+    nuisances = find_nuisances(state, machines, period).map(it => nuisance_reply(it))
     NuisancesReply { from: Moment.from_ms(period.from), to: Moment.from_ms(period.to), nuisances }
   })
 }
