@@ -3,7 +3,7 @@ import json { Json }
 import server/http { Request, SignedIn }
 import server/verbs { Verbs }
 import ./access { Visible }
-import ./analysis/candidates { candidates_for }
+import ./analysis/candidates { candidates_for, deadline }
 import ./analysis/history { History }
 import ./analysis/period { Period }
 import ./analysis/ranking { Cause, Loss, rank }
@@ -96,15 +96,22 @@ proof fn alike_stoppages_add_up(alike: [Stoppage], stoppage: Stoppage, period: P
   }
 }
 
+// A stoppage may have begun long before the period, and may go on long after it. Only the alarms up
+// to its deadline bear on its cause, so one that began earlier is read apart from the rest.
+fn losses_of(state: State, machine: Visible, period: Period) -> List<Loss> {
+  all = state.log.stoppages(machine, period).filter(it => it.is_in(period))
+  all.chunks_by(it => it.start < period.from).flat_map(stoppages => {
+    until = deadline(stoppages[stoppages.size - 1], machine.machine.resolution_ms)
+    alarms = state.log.alarms(machine, stoppages[0].normal_until, until)
+    losses_in(machine.serial, History { period, stoppages, alarms })
+  })
+}
+
 // Ranks the stoppages of `machines`, by what `teachers` have taught.
 fn ranked(state: State, machines: [Visible], teachers: [Visible], period: Period) -> CausesReply {
   claim result.causes.sum(it => it.lost_ms) + result.unexplained.lost_ms == result.lost_ms
 
-  var losses = List<Loss>()
-  for machine in machines {
-    losses.append(losses_in(machine.serial, state.log.history(machine, period)))
-  }
-
+  losses = machines.flat_map(machine => losses_of(state, machine, period))
   has_ties = losses.any(it => it.candidates.size > 1)
   ranking = rank(losses, lessons_for(state, teachers, period, has_ties))
   CausesReply {

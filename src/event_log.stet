@@ -5,9 +5,8 @@ import server/saved_state { Tx }
 import server/store
 import ./access { Reporter, Visible }
 import ./analysis/episodes { Alarms, flicker_ms }
-import ./analysis/history { History }
 import ./analysis/period { Millis, Period }
-import ./analysis/stoppages { halt_ms, stoppages_of, Switch }
+import ./analysis/stoppages { halt_ms, Stoppage, stoppages_of, Switch }
 import ./names { Code }
 
 // These keep one broken machine from filling the disk, or from slowing every report on its model.
@@ -126,27 +125,30 @@ fn EventLog.count_intake(edit self, serial: Str, added: Int, now: Moment) {
   @intake.put(serial, Intake { day, events: so_far + added })
 }
 
-// Reads only as much of the log as bears on the period. Nothing that's worked out is ever stored,
-// so an event that arrives late counts just as if it had been on time.
-pub fn EventLog.history(self, visible: Visible, period: Period) -> History {
+// Each stoppage of the period in full, and perhaps a few more on either side. Nothing that's worked
+// out is ever stored, so an event that arrives late counts just as if it had been on time.
+pub fn EventLog.stoppages(self, visible: Visible, period: Period) -> List<Stoppage> {
   serial = visible.serial
-  stoppages = stoppages_of(@switches_before(serial, period.from) + @switches_from(serial, period))
-  from = min(stoppages.first()?.start else period.from, period.from) - halt_ms
+  stoppages_of(@switches_before(serial, period.from) + @switches_from(serial, period))
+}
 
+// The alarms from `from` up to `to`, or to the end of the log. Of an occurrence that began earlier,
+// it only tells that it did.
+pub fn EventLog.alarms(self, visible: Visible, from: Int, to: Int?) -> Alarms {
+  serial = visible.serial
   var alarms = Alarms(visible.machine.resolution_ms)
   for event in @last_of_each_code(serial, before: from) {
     record(edit alarms, event.at, event.what)
   }
 
   var rows = @events.all().under(serial).from((serial, from))
-  last_end = if stoppages.last() is some(last) { last.end } else { some(period.to) }
-  if last_end is some(end) {
+  if to is some(end) {
     // An alarm that has just cleared may turn out to be flickering.
-    rows = rows.before((serial, max(end, period.to) + flicker_ms + alarms.resolution_ms))
+    rows = rows.before((serial, end + flicker_ms + alarms.resolution_ms))
   }
 
   for row in take rows { record(edit alarms, row.key().1, row.value()) }
-  History { period, stoppages, alarms }
+  alarms
 }
 
 fn record(edit alarms: Alarms, at: Millis, what: Happening) {

@@ -1,6 +1,7 @@
 // Learns from the stored events of a model's machines.
 import ./access { Visible }
 import ./analysis/followers { Evidence, Link }
+import ./analysis/history { History }
 import ./analysis/lessons { Lessons }
 import ./analysis/nuisances { Nuisance, Survey }
 import ./analysis/period { Period }
@@ -15,7 +16,7 @@ const max_learning_ms = 90 * day_ms
 pub fn learn_links(state: State, machines: [Visible], period: Period) -> List<Link> {
   var evidence = Evidence()
   for machine in machines {
-    evidence.add(state.log.history(machine, period).alarms, period)
+    evidence.add(state.log.alarms(machine, period.from, period.to), period)
   }
 
   evidence.links()
@@ -24,7 +25,9 @@ pub fn learn_links(state: State, machines: [Visible], period: Period) -> List<Li
 pub fn find_nuisances(state: State, machines: [Visible], period: Period) -> List<Nuisance> {
   var survey = Survey()
   for machine in machines {
-    survey.add(machine.serial, state.log.history(machine, period))
+    stoppages = state.log.stoppages(machine, period)
+    alarms = state.log.alarms(machine, period.from, period.to)
+    survey.add(machine.serial, History { period, stoppages, alarms })
   }
 
   survey.nuisances()

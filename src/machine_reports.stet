@@ -2,16 +2,16 @@
 import json { Json }
 import server/http { Request, SignedIn }
 import server/verbs { Verbs }
-import ./access
+import ./access { Visible }
 import ./analysis/episodes { Episode }
 import ./analysis/floods { floods_in }
-import ./analysis/history { Diagnosis }
+import ./analysis/history { Diagnosis, History }
 import ./analysis/lessons { Lessons }
 import ./analysis/period { Period }
 import ./learning { lessons_for }
 import ./names { Name }
 import ./report_period { Asked }
-import ./state { database }
+import ./state { database, State }
 
 pub fn add_routes(edit router: http.Router<Text>) {
   router.read("GET /machines/:serial/stoppages", list_stoppages)
@@ -63,6 +63,14 @@ fn stoppage_reply(diagnosis: Diagnosis, lessons: Lessons, period: Period) -> Sto
   }
 }
 
+// A stoppage is described in full, so this reads all of its alarms, even outside the period.
+fn diagnose(state: State, machine: Visible, period: Period) -> List<Diagnosis> {
+  stoppages = state.log.stoppages(machine, period).filter(it => it.is_in(period))
+  last = stoppages.last() else return []
+  alarms = state.log.alarms(machine, stoppages[0].normal_until, last.end)
+  History { period, stoppages, alarms }.diagnoses()
+}
+
 fn list_stoppages(
   caller: SignedIn<Text>,
   request: Request,
@@ -73,7 +81,7 @@ fn list_stoppages(
   database.read(request, state => {
     viewer = access.viewer_for(state, caller)
     machine = viewer.machine(state, serial)
-    diagnoses = state.log.history(machine, period).diagnoses()
+    diagnoses = diagnose(state, machine, period)
     has_ties = diagnoses.any(it => it.candidates.size > 1)
     lessons = lessons_for(state, viewer.machines_of(state, machine.machine.model), period, has_ties)
     stoppages = diagnoses.map(it => stoppage_reply(it, lessons, period))
@@ -112,7 +120,7 @@ fn list_floods(
   period = asked.period(Clock.now())
   database.read(request, state => {
     machine = access.viewer_for(state, caller).machine(state, serial)
-    alarms = state.log.history(machine, period).alarms
+    alarms = state.log.alarms(machine, period.from, period.to)
     raises = alarms.raise_counts(period)
     floods = floods_in(alarms, period).map(flood => {
       FloodReply {

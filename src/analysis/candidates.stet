@@ -58,7 +58,7 @@ pub fn candidates_for(stoppage: Stoppage, alarms: Alarms) -> List<Text> {
 
 // An alarm that's raised at this time or later didn't cause the stop. It came too long after it, or
 // once the machine was running again.
-fn deadline(stoppage: Stoppage, resolution_ms: ResolutionMs) -> Int {
+pub fn deadline(stoppage: Stoppage, resolution_ms: ResolutionMs) -> Int {
   latest = stoppage.start + max(reason_ms + 1, resolution_ms)
   end = stoppage.end else return latest
   min(latest, max(end, stoppage.start + 1))

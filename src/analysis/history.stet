@@ -1,10 +1,10 @@
-// One machine's stoppages and alarms around a period. Every report is worked out from these.
+// One machine's stoppages and alarms around a period.
 import ./candidates { candidates_for }
 import ./episodes { Alarms }
 import ./period { Millis, Period }
 import ./stoppages { Stoppage }
 
-// It has each stoppage of the period in full, and perhaps a few more on either side.
+// It has only as many of them as its report needs.
 pub data History { period: Period, stoppages: List<Stoppage>, alarms: Alarms }
 
 pub data RaisedCode { code: Text, first_at: Millis, raises: Int }
