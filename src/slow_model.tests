@@ -77,14 +77,12 @@ fn Occurrence.stood(self, switches: [Step], before: Int) -> Bool {
   not @first().is_on() or has_normal(switches, Span { from: @first().at, to: before })
 }
 
-// It stood, or it's the return of one that did, with no normal production while it was away.
+// It stood, or the first occurrence of its code to outlast normal production did.
 fn Occurrence.is_standing(self, all: [Occurrence], switches: [Step], at: Int) -> Bool {
-  all.any(it => {
-    it.code == @code
-      and it.first().at <= @first().at
-      and it.stood(switches, before: at)
-      and not has_normal(switches, Span { from: it.end(), to: at })
-  })
+  oldest = all.first_where(
+    it => it.code == @code and not has_normal(switches, Span { from: it.end(), to: at })
+  )
+  @stood(switches, before: at) or (oldest is some(it) and it.stood(switches, before: at))
 }
 
 // In the order that they began.
