@@ -27,7 +27,7 @@ spec fn Viewer.is_entitled_to(self, machine: Machine) -> Bool {
   @holder is :engineer or (@holder is :customer(name) and machine.customer == name)
 }
 
-pub fn Viewer.sees(self, serial: Str, machine: Machine) -> Visible? {
+fn Viewer.sees(self, serial: Str, machine: Machine) -> Visible? {
   claim if result is some(seen) { seen.serial == serial and seen.machine == machine }
   claim if @holder is :engineer { result is not none }
   claim if @holder is :customer(name) { (result is not none) == (machine.customer == name) }
