@@ -3,11 +3,29 @@
 ## Open questions for the owner
 - **How long before a stop is production still "normal"?** A machine takes a moment to halt, so the
   alarm that stops it comes a little before the stop. We take the last 5 seconds of a run as the
-  halt. An alarm that was up any earlier in the run counts as standing, and is never named.
+  halt. An alarm that was up any earlier in the run counts as standing, and is never named. So if
+  a machine takes 6 seconds to halt, a follower gets the blame, and the fault that stops it every time
+  is listed as a harmless nuisance. The alternative is a halt time for each model.
 - **What if a clock's tick is longer than the halt?** We take timestamps at their word, and don't
   stretch the 5 seconds. So on a clock that ticks in minutes, an alarm from the minute before the stop
   counts as standing, though it may have come a moment before it. One from the stop's own minute can
-  be named, though it may have stood for most of that minute.
+  be named, though it may have stood for most of that minute. And if a tick is over 2 seconds, a reason
+  that's logged in the tick after the stop is missed. The alternative is to show the neighboring
+  ticks' alarms as candidates too, which would sometimes name one that was standing.
+- **Who gets a failed restart if the fault never cleared?** A candidate has to be raised around its
+  own stop. So if PUMP stops the machine and stays up through a restart that fails, the second
+  stoppage doesn't show PUMP, and goes to whatever is raised then, or is unexplained. The alternative
+  is to give it the first one's candidates.
+- **Should a date far in the past be refused?** We take it at its word. So a stop from a clock that was
+  reset to 1970 is lost time up to the machine's first start, and its alarm can head the ranking. Posting
+  a start with the same time and a higher `seq` ends it. The alternative is a commissioning date for
+  each machine, since controllers reset to different years.
+- **Should a model's report leave out a machine whose log is too large?** It's refused whole (507), so
+  that it's never silently wrong. About a week of events at one machine's daily limit can do that, and
+  so can a few machines that repeat floods of thousands of made-up codes. An administrator can then
+  move them to a model of their own. A machine's own list of stoppages is refused too, if thousands
+  of them each show thousands of alarms. The alternatives are lower limits, or a report that says what
+  it left out.
 - **May what was learned break a tie?** The spec wants followers recognized, and also wants every
   candidate shown when the clock can't order them. So every tied candidate is always shown, and
   learning only decides which of them are called likely.
@@ -45,7 +63,8 @@
 - Timestamps are kept to the millisecond, and taken at their word. Two that are less than the
   machine's `resolution_ms` (1 to 60,000) apart are tied. `seq` never breaks such a tie: it only
   orders one alarm's raising and clearing, or a stop and a start, that have the same timestamp.
-- A coarse clock stretches the gaps for flicker and floods by up to a tick, and the 2 seconds to a tick.
+- A coarse clock stretches the gaps for flicker and floods by up to a tick, and the 2 seconds to
+  just under a tick.
 - Correcting a machine's model or resolution applies to its whole history.
 - A flood ends after 5 seconds with no new occurrence, or at the period's edge. A lone alarm is a
   flood of one.

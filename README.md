@@ -63,7 +63,8 @@ A report takes `from` and `to` (RFC 3339), and covers the last 30 days by defaul
 [NOTES.md](NOTES.md) has the thresholds. Reports are worked out from the events on each request. For
 300 machines with 9 million events in the month, a model's ranking took 8 to 10 seconds on four cores, and
 one machine's stoppages took 10 ms, or 5 seconds if they had a tie to settle. A report that needs
-over 1 GiB or five minutes is refused, and then needs a shorter period.
+over 1 GiB or five minutes is refused. A shorter period usually helps, though settling a tie always reads
+30 days, and explaining a failed restart reads back to the last normal production.
 
 ## What's proved, and what's tested
 
@@ -113,4 +114,6 @@ that a handler passes the right things from one proved step to the next.
 - That no route shows one customer anything of another's, and that no reply to a customer changes
   when another's machine is registered or reports. How long a reply takes isn't compared.
 - That acknowledged events survive crashes, power cuts and disk faults, and posts that race.
+- That a ranking's memory only grows in step with its events when many share a timestamp, and that
+  the reports on a model don't read a long stoppage's alarms from outside their period.
 - That a valid new batch is accepted, and the limits on batches, codes and periods.

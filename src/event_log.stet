@@ -9,7 +9,7 @@ import ./analysis/period { Millis, Period }
 import ./analysis/stoppages { halt_ms, Stoppage, stoppages_of, Switch }
 import ./names { Code }
 
-// These keep one broken machine from filling the disk, or from slowing every report on its model.
+// These limit how fast one broken machine can fill the disk, or slow the reports on its model.
 const max_codes = 10_000
 const max_events_a_day = 1_000_000
 

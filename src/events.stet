@@ -8,7 +8,7 @@ import ./event_log { Event, Happening }
 import ./names { Code, Name }
 import ./state { database }
 
-// A clock that's in the wrong time zone is let through, but not one that's in the wrong year.
+// A clock that's in the wrong time zone is let through, but not one that's days ahead.
 const max_clock_lead = 24h
 
 pub fn add_routes(edit router: http.Router<Text>) {
