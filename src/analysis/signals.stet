@@ -116,7 +116,6 @@ pub proof fn absent_alarm_was_off(signals: [Signal], code: Text, at: Int, tick: 
 
   if signals.size > 0 {
     absent_alarm_was_off(signals[..signals.size - 1], code, at, tick)
-    stays_off(signals[..signals.size - 1], code, at - 1)
   }
 }
 

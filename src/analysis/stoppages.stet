@@ -106,7 +106,6 @@ pub fn stoppages_of(switches: [Switch]) -> List<Stoppage> {
     }
 
     invariant (done == 0) == (open is none and run_start is none)
-    invariant if run_start is some(at) { at <= switches[done - 1].at }
     invariant if done > 0 { run_start == run_start_before(ended, ended.size, switches) }
     invariant every i, it in ended { it.ends_run(run_start_before(ended, i, switches)) }
     invariant if open is some(it) { it.ends_run(run_start) }
