@@ -277,6 +277,63 @@ test "a standing alarm isn't named when it comes back with a restart that fails"
   })
 }
 
+// One field of each stoppage in a report, as JSON.
+fn column(report: Reply, field: Str) -> List<Text> {
+  List.filled_by(report.int_at("stoppages.size"), i => report.json_at("stoppages.{i}.{field}"))
+}
+
+// Each cause's codes, lost time and number of stoppages.
+fn places(ranking: Reply) -> List<Text> {
+  json.decode<slow_model.Causes>(ranking.body).causes
+    .map(it => "{it.codes.join("+")} {it.lost_ms} {it.stoppages}")
+}
+
+test "a fault that stays up through failed restarts gets all their time, in any period"
+    with scenarios {
+  with_server(() => {
+    (m1, eva) = (install("m1", "adler"), engineer())
+    restarts = "700 start, 701 +FLOW, 703 stop, 800 start, 802 stop"
+    repair = "4000 -PUMP, 4000 -FLOW, 4002 start"
+    _ = tell(m1, "0 start, 100 +OIL, 599 +PUMP, 600 stop, {restarts}, {repair}")
+
+    report = eva.get("/machines/m1/stoppages")
+    expect column(report, "candidates") == [`["PUMP"]`, `["PUMP"]`, `["PUMP"]`]
+    expect column(report, "standing") == [`["OIL"]`, `["OIL"]`, `["OIL"]`]
+    expect column(report, "alarms") == [
+      `[{"code":"PUMP","first_raised_at":"2027-02-28T00:09:59.000Z","raises":1}]`,
+      `[{"code":"FLOW","first_raised_at":"2027-02-28T00:11:41.000Z","raises":1}]`,
+      "[]",
+    ]
+
+    ranking = eva.get("/models/FZ-500/causes")
+    expect places(ranking) == ["PUMP 3397000 3"]
+    expect ranking.json_at("unexplained") == `{"lost_ms":0,"stoppages":0}`
+
+    later = between(1000.0, 5000.0)
+    expect places(eva.get("/models/FZ-500/causes?{later}")) == ["PUMP 3002000 1"]
+    expect column(eva.get("/machines/m1/stoppages?{later}"), "candidates") == [`["PUMP"]`]
+  })
+}
+
+test "a fault that's back before a failed restart ties with an alarm in the restart's tick"
+    with scenarios {
+  with_server(() => {
+    reset = "0 start, 600 +PUMP, 600 stop, 650 -PUMP, 680 +PUMP"
+    m1 = install("m1", "adler", resolution_ms: 1000)
+    _ = tell(m1, "{reset}, 700 start, 700 +AIR, 701 +FLOW, 703 stop, 900 start")
+    expect column(engineer().get("/machines/m1/stoppages"), "candidates")
+      == [`["PUMP"]`, `["AIR","PUMP"]`]
+  })
+}
+
+test "a fault that clears during a failed restart isn't named for it" with scenarios {
+  with_server(() => {
+    restart = "700 start, 701 -PUMP, 702 +AIR, 703 stop"
+    _ = tell(install("m1", "adler"), "0 start, 599 +PUMP, 600 stop, {restart}, 900 start")
+    expect column(engineer().get("/machines/m1/stoppages"), "candidates") == [`["PUMP"]`, `["AIR"]`]
+  })
+}
+
 test "a period counts its own part of a stoppage, and none of the future" with scenarios {
   with_server(() => {
     (m1, eva) = (install("m1", "adler"), engineer())
