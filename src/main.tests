@@ -383,26 +383,26 @@ fn query_for(period: Span) -> Text {
   "from={Moment.from_ms(period.from)}&to={Moment.from_ms(period.to)}"
 }
 
-test "in any period, and however events arrive, stoppages and floods are a slow model's" (seed: u64)
+test "in any period, and however events arrive, a machine's reports are a slow model's" (seed: u64)
     with scenarios {
   with_server(() => {
     var rng = random.new(seed)
     eva = engineer()
     for resolution_ms in random_logs.resolutions(edit rng) {
       log = random_logs.random_log(edit rng, story_start, resolution_ms)
-      machine = install("m{resolution_ms}", "adler", resolution_ms: resolution_ms)
-      post_shuffled(edit rng, machine, log)
+      serial = "m{resolution_ms}"
+      alone = [slow_model.Machine { serial, customer: "adler", model: serial, log }]
+      post_shuffled(edit rng, install(serial, "adler", model: serial, resolution_ms), log)
       for _ in 0..6 {
         period = random_logs.random_span(edit rng, log)
         (query, expected) = (query_for(period), log.stoppages(period))
-        reply = eva.get("/machines/{machine.name}/stoppages?{query}")
+        reply = eva.get("/machines/{serial}/stoppages?{query}")
         expect json.decode<slow_model.Stoppages>(reply.body) == expected
-        floods = eva.get("/machines/{machine.name}/floods?{query}")
+        floods = eva.get("/machines/{serial}/floods?{query}")
         expect json.decode<slow_model.Floods>(floods.body) == log.floods(period)
-        ranking = eva.get("/machines/{machine.name}/causes?{query}")
-        expect ranking.int_at("lost_ms") == expected.lost_ms
-        expect ranking.int_at("unexplained.stoppages")
-          == expected.stoppages.count(it => it.candidates.is_empty())
+        ranking = eva.get("/machines/{serial}/causes?{query}")
+        expect json.decode<slow_model.Causes>(ranking.body)
+          == slow_model.causes(alone, slow_model.learned(alone, period), period)
       }
     }
   })

@@ -45,6 +45,7 @@ pub fn random_log(edit rng: Rng, start: Moment, resolution_ms: Int) -> Log {
   for _ in 0..rng.below(60) {
     add_any_step(edit rng, edit steps, resolution_ms)
     if rng.below(30) == 0 { add_reset(edit rng, edit steps, resolution_ms) }
+    if rng.below(30) == 0 { add_retries(edit rng, edit steps, resolution_ms) }
   }
 
   logged(edit rng, steps, resolution_ms)
@@ -62,6 +63,25 @@ fn add_reset(edit rng: Rng, edit steps: List<Step>, tick: Int) {
   add(edit steps, 10_000 + gap(edit rng, tick), "start")
   for code in rng.sample(codes, 2) { add(edit steps, rng.below(2000), "+{code}") }
   add(edit steps, rng.below(3000), "stop")
+}
+
+// Two faults stop the machine, and an operator restarts it again and again. Now and then an alarm
+// comes or goes, often at the very time of a start or a stop.
+fn add_retries(edit rng: Rng, edit steps: List<Step>, tick: Int) {
+  for what in ["-D", "-E", "start"] { add(edit steps, 0, what) }
+  add(edit steps, 20_000 + tick, "+D")
+  add(edit steps, pick(edit rng, [0, tick - 1, tick]), "+E")
+  add(edit steps, rng.below(1000), "stop")
+  for _ in 0..rng.between(1, 5) {
+    for switch in ["start", "stop"] {
+      while rng.below(3) == 0 {
+        what = pick(edit rng, ["+A", "-A", "+D", "-D", "+E", "-E"])
+        add(edit steps, pick(edit rng, [0, 1, gap(edit rng, tick)]), what)
+      }
+
+      add(edit steps, pick(edit rng, [0, 0, 1, gap(edit rng, tick)]), switch)
+    }
+  }
 }
 
 // The codes come in their usual order, though now and then one is missing or two are swapped.

@@ -72,6 +72,13 @@ fn Occurrence.raises(self) -> List<(Int, Step)> {
   changes.filter(it => it.1.is_on())
 }
 
+// Whether it was up from before `from` until after `to`, with no clearing at either or in between.
+fn Occurrence.is_up_throughout(self, from: Int, to: Int) -> Bool {
+  @steps.last_where(it => it.1.at < from) is some((_, step))
+    and step.is_on()
+    and @steps.all(it => it.1.is_on() or not from <= it.1.at <= to)
+}
+
 // Whether it was up during normal production, at some time before this one.
 fn Occurrence.stood(self, switches: [Step], before: Int) -> Bool {
   not @first().is_on() or has_normal(switches, Span { from: @first().at, to: before })
@@ -121,13 +128,10 @@ fn distinct(codes: [Text]) -> List<Text> { Set.of(codes).keys() }
 
 pub fn Log.stoppages(self, period: Span) -> Stoppages {
   (switches, occurrences, tick) = (@switches(), @occurrences(), @resolution_ms)
-  var stoppages = List<Stoppage>()
+  var stoppages = List<Stoppage>(), candidates = List<Text>()
   for i, stop in switches {
     if stop.what != "stop" { continue }
     (start, end) = (stop.at, switches.get(i + 1)?.at else never_ends)
-    lost_ms = stopped_ms(switches, Span { from: max(start, period.from), to: min(end, period.to) })
-    if lost_ms == 0 and not period.has(start) { continue }
-
     halt = if i == 0 { start - 5000 } else { max(start - 5000, switches[i - 1].at) }
     var raises = List<Raise>()
     for occurrence in occurrences {
@@ -139,8 +143,24 @@ pub fn Log.stoppages(self, period: Span) -> Stoppages {
     }
 
     raises.sort_by(it => it.position)
-    new = raises.filter(it => it.is_new and (it.at - start <= 2000 or it.at - start < tick))
-    first = new.filter(it => not new.any(other => it.at - other.at >= tick))
+    var new = raises
+      .filter(it => it.is_new and (it.at - start <= 2000 or it.at - start < tick))
+      .map(it => (it.at, it.code))
+    if switches.get(i - 1) is some(restart) and start - restart.at <= 5000 {
+      for it in occurrences {
+        if candidates.has(it.code)
+            and it.is_up_throughout(restart.at, start)
+            and not it.is_standing(occurrences, switches, restart.at) {
+          new.push((restart.at, it.code))
+        }
+      }
+    }
+
+    first = new.filter(((at, _)) => not new.any(((other, _)) => at - other >= tick))
+    candidates = distinct(first.map(it => it.1)).sorted()
+    lost_ms = stopped_ms(switches, Span { from: max(start, period.from), to: min(end, period.to) })
+    if lost_ms == 0 and not period.has(start) { continue }
+
     standing = occurrences.filter(
       it => it.first().at <= start
         and it.end() >= halt
@@ -151,7 +171,7 @@ pub fn Log.stoppages(self, period: Span) -> Stoppages {
       start: Moment.from_ms(start),
       end: if end == never_ends { none } else { Moment.from_ms(end) },
       lost_ms,
-      candidates: distinct(first.map(it => it.code)).sorted(),
+      candidates,
       standing: standing.map(it => it.code).sorted(),
       alarms: distinct(raises.map(it => it.code)).map(code => {
         own = raises.filter(it => it.code == code)
