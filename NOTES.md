@@ -12,10 +12,6 @@
   be named, though it may have stood for most of that minute. And if a tick is over 2 seconds, a reason
   that's logged in the tick after the stop is missed. The alternative is to show the neighboring
   ticks' alarms as candidates too, which would sometimes name one that was standing.
-- **Who gets a failed restart if the fault never cleared?** A candidate has to be raised around its
-  own stop. So if PUMP stops the machine and stays up through a restart that fails, the second
-  stoppage doesn't show PUMP, and goes to whatever is raised then, or is unexplained. The alternative
-  is to give it the first one's candidates.
 - **Should a date far in the past be refused?** We take it at its word. So a stop from a clock that was
   reset to 1970 is lost time up to the machine's first start, and its alarm can head the ranking. Posting
   a start with the same time and a higher `seq` ends it. The alternative is a commissioning date for
@@ -45,6 +41,7 @@
 4. A customer sees only its own machines, and only a machine's own key reports for it.
 5. An event that was acknowledged is never lost or changed. Sending it twice, late or out of order
    gives the same reports as sending it once and on time.
+6. A stoppage has the same candidates in every period.
 
 ## Other rules
 - A stoppage lasts from a stop to the next start. A repeated stop or start changes nothing. A report
@@ -58,8 +55,12 @@
   Nobody knows since when, so it's in no flood, and a nuisance's counts leave out its start and the
   time before that clearing.
 - A candidate is raised between 5 seconds before the stop and 2 seconds after it, but not before the
-  run began or once the machine has restarted. A run of 5 seconds or less isn't normal production,
-  so a fault that comes straight back after a restart is named again.
+  run began or once the machine has restarted.
+- A run of 5 seconds or less is a failed restart, and isn't normal production, so a fault that comes
+  straight back is named again. Each candidate of the stoppage before also counts as raised at the
+  restart, if it's up from before the restart's timestamp until after the new stop's. It may have been
+  reset and come back earlier. The usual rules then choose the candidates, through any number of failed
+  restarts. That adds no raising to `alarms`, floods, followers or nuisances.
 - Timestamps are kept to the millisecond, and taken at their word. Two that are less than the
   machine's `resolution_ms` (1 to 60,000) apart are tied. `seq` never breaks such a tie: it only
   orders one alarm's raising and clearing, or a stop and a start, that have the same timestamp.

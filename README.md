@@ -80,7 +80,8 @@ The numbers are those of the rules in [NOTES.md](NOTES.md).
   first known start.
 - (3) Every new alarm that's raised around a stop is named, unless another new one came a whole tick
   before it. That leaves out an occurrence that began before the first known start or stop, and
-  a standing alarm that's back after a reset isn't new.
+  a standing alarm that's back after a reset isn't new. A candidate that stays up through a failed
+  restart counts as raised at the restart, and these hold however many restarts fail.
 
 **Proved, given the stoppages and what was learned:**
 - (1) A ranking's causes and its unexplained time add up to the stoppages' time. Each stoppage counts
@@ -114,6 +115,7 @@ that a handler passes the right things from one proved step to the next.
 - That no route shows one customer anything of another's, and that no reply to a customer changes
   when another's machine is registered or reports. How long a reply takes isn't compared.
 - That acknowledged events survive crashes, power cuts and disk faults, and posts that race.
-- That a ranking's memory only grows in step with its events when many share a timestamp, and that
-  the reports on a model don't read a long stoppage's alarms from outside their period.
+- That a ranking's memory only grows in step with its events and the codes that it shows, and that the
+  reports on a model don't read a long stoppage's alarms from outside their period, unless a restart
+  failed after it.
 - That a valid new batch is accepted, and the limits on batches, codes and periods.

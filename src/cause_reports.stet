@@ -3,7 +3,7 @@ import json { Json }
 import server/http { Request, SignedIn }
 import server/verbs { Verbs }
 import ./access { Visible }
-import ./analysis/candidates { candidates_for, deadline }
+import ./analysis/candidates { candidates_for, candidates_of_last, deadline }
 import ./analysis/history { History }
 import ./analysis/period { Period }
 import ./analysis/ranking { Cause, Loss, rank }
@@ -51,40 +51,58 @@ fn cause_reply(cause: Cause) -> CauseReply {
   }
 }
 
-// A stuck clock can give thousands of stoppages one timestamp, and each of them thousands of
-// candidates. So stoppages that are alike share a Loss.
+// A stuck clock or failed restarts can give thousands of stoppages the same thousands of
+// candidates. So stoppages with the same candidates share a Loss.
 fn losses_in(serial: Str, history: History) -> List<Loss> {
+  spec runs = history.stoppages.chunks_by(it => it)
   claim result.sum(it => it.lost_ms) == history.stoppages.sum(it => it.lost_ms(history.period))
   claim result.sum(it => it.stoppages) == history.stoppages.count(it => it.is_in(history.period))
   claim every loss in result {
-    loss.serial == serial and any stoppage in history.stoppages {
-      loss.lost_ms == loss.stoppages * stoppage.lost_ms(history.period)
-        and loss.candidates == candidates_for(stoppage, history.alarms)
-    }
+    loss.serial == serial
+      and (loss.lost_ms, loss.stoppages) == share_of(loss.candidates, runs, history)
   }
 
-  var losses = List<Loss>()
-  runs = history.stoppages.chunks_by(it => it)
-  for done, alike in runs {
-    invariant losses.sum(it => it.lost_ms)
+  var losses = Map<List<Text>, Loss>(), candidates = List<Text>()
+  for done, alike in history.stoppages.chunks_by(it => it) {
+    invariant candidates == candidates_of_last(runs[..done], history.alarms)
+    invariant every codes, loss in losses { loss.serial == serial and loss.candidates == codes }
+    invariant every codes: List<Text> {
+      (losses.get(codes)?.lost_ms else 0, losses.get(codes)?.stoppages else 0)
+        == share_of(codes, runs[..done], history)
+    }
+
+    invariant losses.values().sum(it => it.lost_ms)
       == runs[..done].sum(run => run.sum(it => it.lost_ms(history.period)))
-    invariant losses.sum(it => it.stoppages)
+    invariant losses.values().sum(it => it.stoppages)
       == runs[..done].sum(run => run.sum(it => if it.is_in(history.period) { 1 } else { 0 }))
 
     stoppage = alike[0]
     proof alike_stoppages_add_up(alike, stoppage, history.period)
+    candidates = candidates_for(stoppage, candidates, history.alarms)
     if not stoppage.is_in(history.period) { continue }
-    losses.push(Loss {
-      serial,
-      candidates: candidates_for(stoppage, history.alarms),
-      lost_ms: alike.size * stoppage.lost_ms(history.period),
-      stoppages: alike.size,
-    })
+    lost_ms = alike.size * stoppage.lost_ms(history.period)
+    if edit losses.get(candidates) is some(loss) {
+      loss.lost_ms += lost_ms
+      loss.stoppages += alike.size
+    } else {
+      losses[candidates] = Loss { serial, candidates, lost_ms, stoppages: alike.size }
+    }
   }
 
   proof sum_by_pieces(history.stoppages, runs, it => it.lost_ms(history.period))
   proof sum_by_pieces(history.stoppages, runs, it => if it.is_in(history.period) { 1 } else { 0 })
-  losses
+  losses.values()
+}
+
+// The lost time and the number of the period's stoppages that have just these candidates.
+spec fn share_of(candidates: [Text], runs: [[Stoppage]], history: History) -> (Int, Int) {
+  alike = runs.last() else return (0, 0)
+  (ms, count) = share_of(candidates, runs[..runs.size - 1], history)
+  if candidates_of_last(runs, history.alarms) != candidates { return (ms, count) }
+  (
+    ms + alike.sum(it => it.lost_ms(history.period)),
+    count + alike.count(it => it.is_in(history.period)),
+  )
 }
 
 proof fn alike_stoppages_add_up(alike: [Stoppage], stoppage: Stoppage, period: Period) {
@@ -97,10 +115,11 @@ proof fn alike_stoppages_add_up(alike: [Stoppage], stoppage: Stoppage, period: P
 }
 
 // A stoppage may have begun long before the period, and may go on long after it. Only the alarms up
-// to its deadline bear on its cause, so one that began earlier is read apart from the rest.
+// to its deadline bear on its cause, so one that began earlier is read apart from the rest, along
+// with the failed restarts on either side of it.
 fn losses_of(state: State, machine: Visible, period: Period) -> List<Loss> {
-  all = state.log.stoppages(machine, period).filter(it => it.is_in(period))
-  all.chunks_by(it => it.start < period.from).flat_map(stoppages => {
+  all = state.log.stoppages_to_explain(machine, period)
+  all.chunks_by(it => it.normal_until < period.from).flat_map(stoppages => {
     until = deadline(stoppages[stoppages.size - 1], machine.machine.resolution_ms)
     alarms = state.log.alarms(machine, stoppages[0].normal_until, until)
     losses_in(machine.serial, History { period, stoppages, alarms })

@@ -36,7 +36,26 @@ test "a clock that's stuck doesn't take the ranking over its memory limit" {
   expect ranking.causes.map(it => (it.codes.size, it.stoppages)) == [(500, 500)]
 }
 
-test "however its events are timed, a ranking needs under a kilobyte for each" (seed: u64) {
+test "a ranking keeps one copy of the candidates that failed restarts hand on" {
+  var steps = List.filled_by(500, i => (0, Happening.raised(code(i))))
+  for at in 0..500_000 by 2_000 {
+    steps.append([(at, :stopped), (at + 1, :started), (at + 1, :raised("AIR")), (at + 2, :stopped)])
+    steps.append([(at + 3, :cleared("AIR")), (at + 1_900, :started)])
+  }
+
+  ranking = ranked_within(2 << 20, steps, Period { from: 0, to: 500_000 })
+  expect ranking.causes.map(it => (it.codes.size, it.stoppages)) == [(501, 250), (500, 250)]
+}
+
+// Failed restarts can put one code in many causes, and the reply itself then outgrows the events.
+fn codes_shown_again(steps: [(Int, Happening)], period: Period) -> Int {
+  shown = ranked_within(1 << 30, steps, period).causes.flat_map(it => it.codes)
+  shown.size - Set.of(shown).size
+}
+
+test "a ranking needs under a kilobyte for each event, and half of one for each code that it repeats" (
+  seed: u64,
+) {
   var rng = random.new(seed), steps = List<(Int, Happening)>(), at = 0
   (codes, events_a_timestamp) = (each(1, 2_000), each(1, 30, 1_000))
   longest_gap = 1 << rng.below(15)
@@ -47,7 +66,9 @@ test "however its events are timed, a ranking needs under a kilobyte for each" (
     steps.push((at, whats[rng.below(4)]))
   }
 
-  ranking = ranked_within(steps.size * 1_000, steps, Period { from: 0, to: at + 1 })
+  period = Period { from: 0, to: at + 1 }
+  ranking =
+    ranked_within(steps.size * 1_000 + codes_shown_again(steps, period) * 500, steps, period)
   var switches = steps.map(it => it.1).filter(it => it is :stopped | :started)
   switches.dedup()
   expect ranking.causes.sum(it => it.stoppages) + ranking.unexplained.stoppages

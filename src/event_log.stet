@@ -132,6 +132,14 @@ pub fn EventLog.stoppages(self, visible: Visible, period: Period) -> List<Stoppa
   stoppages_of(@switches_before(serial, period.from) + @switches_from(serial, period))
 }
 
+// The period's stoppages, after any that led up to the first of them through failed restarts,
+// since those hand their candidates on to it.
+pub fn EventLog.stoppages_to_explain(self, visible: Visible, period: Period) -> List<Stoppage> {
+  all = @stoppages(visible, period)
+  first = all.first_where(it => it.is_in(period)) else return []
+  all.filter(it => it.normal_until >= first.normal_until and it.start < period.to)
+}
+
 // The alarms from `from` up to `to`, or to the end of the log. Of an occurrence that began earlier,
 // it only tells that it did.
 pub fn EventLog.alarms(self, visible: Visible, from: Int, to: Int?) -> Alarms {

@@ -65,7 +65,7 @@ fn stoppage_reply(diagnosis: Diagnosis, lessons: Lessons, period: Period) -> Sto
 
 // A stoppage is described in full, so this reads all of its alarms, even outside the period.
 fn diagnose(state: State, machine: Visible, period: Period) -> List<Diagnosis> {
-  stoppages = state.log.stoppages(machine, period).filter(it => it.is_in(period))
+  stoppages = state.log.stoppages_to_explain(machine, period)
   last = stoppages.last() else return []
   alarms = state.log.alarms(machine, stoppages[0].normal_until, last.end)
   History { period, stoppages, alarms }.diagnoses()

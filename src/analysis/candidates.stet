@@ -3,7 +3,7 @@ part candidates_proofs
 
 import ./episodes { Alarms }
 import ./period { Millis, ResolutionMs }
-import ./signals { traced_raises, TracedRaise, was_absent }
+import ./signals { raise_up_at, traced_raises, TracedRaise, was_absent }
 import ./stoppages { Stoppage }
 
 // A controller may log the stop first, and its reason a moment later.
@@ -18,22 +18,36 @@ spec fn is_near(raise: TracedRaise, stoppage: Stoppage, tick: Int) -> Bool {
         and (raise.at - stoppage.start <= 2_000 or raise.at - stoppage.start < tick)))
 }
 
-spec fn raises_near(stoppage: Stoppage, alarms: Alarms) -> [TracedRaise] {
-  traced_raises(alarms.signals, alarms.resolution_ms)
-    .filter(it => is_near(it, stoppage, alarms.resolution_ms))
+// A candidate of the stoppage before counts as raised when the halt began, if it's up from before
+// that timestamp until after the stop's. After a failed restart, that's at the restart. After a
+// longer run it was up in normal production, so it's ruled out like any other standing alarm.
+spec fn carried_over(code: Text, stoppage: Stoppage, alarms: Alarms) -> TracedRaise? {
+  raise = try raise_up_at(alarms.signals, code, stoppage.start, alarms.resolution_ms)
+  if raise.at < stoppage.halt_start {
+    TracedRaise { ..raise, at: stoppage.halt_start }
+  } else {
+    none
+  }
+}
+
+spec fn raises_near(stoppage: Stoppage, earlier: [Text], alarms: Alarms) -> [TracedRaise] {
+  earlier.filter_map(code => carried_over(code, stoppage, alarms))
+    + traced_raises(alarms.signals, alarms.resolution_ms)
+      .filter(it => is_near(it, stoppage, alarms.resolution_ms))
 }
 
 // Between a stop and a restart that fails, a standing alarm can be reset for longer than any
 // flicker. It's still the alarm that production ran with, so only those that were absent then are
 // suspects.
-spec fn suspects_for(stoppage: Stoppage, alarms: Alarms) -> [TracedRaise] {
-  raises_near(stoppage, alarms)
+spec fn suspects_for(stoppage: Stoppage, earlier: [Text], alarms: Alarms) -> [TracedRaise] {
+  raises_near(stoppage, earlier, alarms)
     .filter(it => was_absent(alarms.signals, it.code, stoppage.normal_until, alarms.resolution_ms))
 }
 
-// The codes that may have come first, sorted, or none if nothing explains the stop.
-pub fn candidates_for(stoppage: Stoppage, alarms: Alarms) -> List<Text> {
-  spec near = suspects_for(stoppage, alarms)
+// The codes that may have come first, sorted, or none if nothing explains the stop. `earlier` is
+// the candidates of the stoppage before.
+pub fn candidates_for(stoppage: Stoppage, earlier: [Text], alarms: Alarms) -> List<Text> {
+  spec near = suspects_for(stoppage, earlier, alarms)
   claim every code in result {
     any raise in near {
       raise.code == code
@@ -49,11 +63,43 @@ pub fn candidates_for(stoppage: Stoppage, alarms: Alarms) -> List<Text> {
     }
   }
 
-  suspects = alarms.traced_between(stoppage.halt_start, deadline(stoppage, alarms.resolution_ms))
-    .filter(it => alarms.was_absent(it.code, stoppage.normal_until))
-  prove every it in suspects { near.has(it) }
-  prove every it in near { suspects.has(it) }
+  suspects = find_suspects(stoppage, earlier, alarms)
+  prove every it in suspects {
+    may_be_first(it, suspects, stoppage.normal_until, alarms.resolution_ms)
+      == may_be_first(it, near, stoppage.normal_until, alarms.resolution_ms)
+  }
+
   first_of(suspects, stoppage.normal_until, alarms.resolution_ms)
+}
+
+fn find_suspects(stoppage: Stoppage, earlier: [Text], alarms: Alarms) -> List<TracedRaise> {
+  claim every it in result { suspects_for(stoppage, earlier, alarms).has(it) }
+  claim every it in suspects_for(stoppage, earlier, alarms) { result.has(it) }
+
+  carried = earlier.filter_map(code => carry_over(code, stoppage, alarms))
+  raised = alarms.traced_between(stoppage.halt_start, deadline(stoppage, alarms.resolution_ms))
+  prove carried == earlier.filter_map(code => carried_over(code, stoppage, alarms))
+  var suspects = carried + raised
+  prove every it in suspects { raises_near(stoppage, earlier, alarms).has(it) }
+  prove every it in raises_near(stoppage, earlier, alarms) { suspects.has(it) }
+  suspects.retain(it => alarms.was_absent(it.code, stoppage.normal_until))
+  suspects
+}
+
+fn carry_over(code: Str, stoppage: Stoppage, alarms: Alarms) -> TracedRaise? {
+  claim result == carried_over(code, stoppage, alarms)
+
+  var raise = try alarms.raise_up_at(code, stoppage.start)
+  if raise.at >= stoppage.halt_start { return none }
+  raise.at = stoppage.halt_start
+  raise
+}
+
+// The candidates of the last of these stoppages, when each has handed its own on to the next. They
+// come in runs of those that a stuck clock has made alike, and a run's all have the same ones.
+pub spec fn candidates_of_last(runs: [[Stoppage]], alarms: Alarms) -> List<Text> {
+  stoppage = runs.last()?.first() else return []
+  candidates_for(stoppage, candidates_of_last(runs[..runs.size - 1], alarms), alarms)
 }
 
 // An alarm that's raised at this time or later didn't cause the stop. It came too long after it, or

@@ -16,8 +16,12 @@ fn named(story: Str, resolution_ms: ResolutionMs = 1) -> Text {
     }
   }
 
-  found = stoppages_of(switches)
-  candidates_for(found[found.size - 1], alarms).join(" ")
+  var candidates = List<Text>()
+  for stoppage in stoppages_of(switches) {
+    candidates = candidates_for(stoppage, candidates, alarms)
+  }
+
+  candidates.join(" ")
 }
 
 test "the first new alarm is named" {
@@ -50,6 +54,29 @@ test "the reason may be logged just after the stop, but not after the restart" {
 test "a fault that comes straight back after a restart is named again" {
   first = "0 start, 100 +W, 59000 +A, 60000 stop, 70000 +DOOR, 90000 -A, 90000 -DOOR, 90000 -W"
   expect named("{first}, 91000 start, 91500 +W, 92000 +A, 92500 +B, 93000 stop") == "A"
+}
+
+test "a fault is named for a failed restart if it's up from before its start until after its stop" {
+  first = "0 start, 59000 +A, 60000 stop"
+  expect named("{first}, 90000 start, 90001 +B, 95000 stop, 95001 -A") == "A"
+  expect named("{first}, 90000 start, 90001 +B, 95000 stop, 95000 -A") == "B"
+  expect named("{first}, 90000 start, 90001 +B, 95001 stop") == "B"
+  expect named("{first}, 90000 start, 90000 -A, 90001 +B, 95000 stop") == "B"
+  expect named("{first}, 90000 start, 90001 +B, 91000 -A, 91000 +A, 95000 stop") == "B"
+  expect named("{first}, 70000 -A, 89999 +A, 90000 start, 90001 +B, 95000 stop") == "A"
+  expect named("{first}, 90000 start, 90000 +B, 95000 stop") == "A B"
+}
+
+test "only the candidates of the stoppage just before are handed on" {
+  first = "0 start, 59000 +A, 59500 +F, 60000 stop, 70000 +DOOR, 80000 -A"
+  expect named("{first}, 90000 start, 92000 stop") == ""
+  expect named("{first}, 90000 start, 92000 stop, 99000 +A, 100000 start, 102000 stop") == ""
+}
+
+test "a fault isn't handed on in an occurrence whose start is unknown" {
+  first = "0 start, 59000 +A, 60000 stop, 61000 -A, 80000 -A"
+  expect named("{first}, 90000 +A, 100000 start, 102000 stop") == ""
+  expect named("{first}, 90001 +A, 100000 start, 102000 stop") == "A"
 }
 
 test "a standing alarm stays ruled out through any resets, until production runs without it" {

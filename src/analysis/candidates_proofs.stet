@@ -1,5 +1,6 @@
 // Rules 2 and 3 of NOTES.md, from a machine's starts, stops, raisings and clearings to the codes
-// that are named. They speak of normal production itself, and not of `normal_until`.
+// that are named. They speak of normal production itself, and not of `normal_until`. They hold
+// whatever the candidates of the stoppage before were, and so however many restarts have failed.
 part of candidates
 
 import ./signals {
@@ -12,13 +13,33 @@ spec fn is_new(raise: TracedRaise, stoppage: Stoppage, switches: [Switch]) -> Bo
   raise.since is some(since) and is_abnormal(switches, since, stoppage.start)
 }
 
-pub proof fn only_new_alarms_are_named(switches: [Switch], alarms: Alarms, stoppage: Stoppage) {
+// The real raising behind one that may only count as raised at a restart.
+spec fn origin_of(raise: TracedRaise, stoppage: Stoppage, alarms: Alarms) -> TracedRaise {
+  if traced_raises(alarms.signals, alarms.resolution_ms).has(raise) { return raise }
+  raise_up_at(alarms.signals, raise.code, stoppage.start, alarms.resolution_ms) else raise
+}
+
+proof fn has_an_origin(raise: TracedRaise, stoppage: Stoppage, earlier: [Text], alarms: Alarms) {
+  require raises_near(stoppage, earlier, alarms).has(raise)
+
+  spec origin = origin_of(raise, stoppage, alarms)
+  claim traced_raises(alarms.signals, alarms.resolution_ms).has(origin)
+  claim origin.code == raise.code and origin.since == raise.since and origin.at <= raise.at
+  claim is_near(raise, stoppage, alarms.resolution_ms)
+}
+
+pub proof fn only_new_alarms_are_named(
+  switches: [Switch],
+  alarms: Alarms,
+  stoppage: Stoppage,
+  earlier: [Text],
+) {
   require every i in 1..switches.size { switches[i - 1].at <= switches[i].at }
   claim if stoppages_of(switches) returns all
       and all.has(stoppage)
-      and candidates_for(stoppage, alarms) returns named {
+      and candidates_for(stoppage, earlier, alarms) returns named {
     every code in named {
-      any raise in raises_near(stoppage, alarms) {
+      any raise in raises_near(stoppage, earlier, alarms) {
         raise.code == code and is_new(raise, stoppage, switches)
       }
     }
@@ -45,22 +66,26 @@ pub proof fn every_tied_alarm_is_named(
   switches: [Switch],
   alarms: Alarms,
   stoppage: Stoppage,
+  earlier: [Text],
   raise: TracedRaise,
 ) {
   require every i in 1..switches.size { switches[i - 1].at <= switches[i].at }
-  require raises_near(stoppage, alarms).has(raise) and is_fresh(raise, stoppage, switches, alarms)
+  require raises_near(stoppage, earlier, alarms).has(raise)
+    and is_fresh(raise, stoppage, switches, alarms)
   require raise.since is some(since) and switches.first() is some(first) and first.at <= since
-  require every other in raises_near(stoppage, alarms) {
+  require every other in raises_near(stoppage, earlier, alarms) {
     if is_fresh(other, stoppage, switches, alarms) { raise.at - other.at < alarms.resolution_ms }
   }
 
   claim if stoppages_of(switches) returns all
       and all.has(stoppage)
-      and candidates_for(stoppage, alarms) returns named {
+      and candidates_for(stoppage, earlier, alarms) returns named {
     named.has(raise.code)
   }
 
-  was_absent_before_occurrence(alarms.signals, alarms.resolution_ms, raise, stoppage.normal_until)
+  has_an_origin(raise, stoppage, earlier, alarms)
+  origin = origin_of(raise, stoppage, alarms)
+  was_absent_before_occurrence(alarms.signals, alarms.resolution_ms, origin, stoppage.normal_until)
 }
 
 // The harm that rule 2 is there to prevent, with no word of occurrences: if an alarm was up at a
@@ -69,6 +94,7 @@ pub proof fn alarm_up_in_production_is_never_named(
   switches: [Switch],
   alarms: Alarms,
   stoppage: Stoppage,
+  earlier: [Text],
   code: Text,
   at: Int,
 ) {
@@ -77,14 +103,16 @@ pub proof fn alarm_up_in_production_is_never_named(
   require is_normal(switches, at) and was_up(alarms.signals, code, at)
   claim if stoppages_of(switches) returns all
       and all.has(stoppage)
-      and candidates_for(stoppage, alarms) returns named {
+      and candidates_for(stoppage, earlier, alarms) returns named {
     not named.has(code)
   }
 
-  prove every raise in raises_near(stoppage, alarms) {
+  prove every raise in raises_near(stoppage, earlier, alarms) {
     not (raise.code == code and is_new(raise, stoppage, switches))
   } by {
-    was_off_before_occurrence(alarms.signals, alarms.resolution_ms, raise, at)
+    has_an_origin(raise, stoppage, earlier, alarms)
+    origin = origin_of(raise, stoppage, alarms)
+    was_off_before_occurrence(alarms.signals, alarms.resolution_ms, origin, at)
   }
 }
 
@@ -94,6 +122,7 @@ pub proof fn alarm_up_as_production_ended_is_never_named(
   switches: [Switch],
   alarms: Alarms,
   stoppage: Stoppage,
+  earlier: [Text],
   code: Text,
   at: Int,
 ) {
@@ -103,7 +132,7 @@ pub proof fn alarm_up_as_production_ended_is_never_named(
   require was_up(alarms.signals, code, at)
   claim if stoppages_of(switches) returns all
       and all.has(stoppage)
-      and candidates_for(stoppage, alarms) returns named {
+      and candidates_for(stoppage, earlier, alarms) returns named {
     not named.has(code)
   }
 

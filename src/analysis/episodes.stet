@@ -1,7 +1,7 @@
 // Collapses flickering alarms. An alarm that comes back soon after it cleared never really left.
 import ./period { Millis, Period, ResolutionMs }
 import ./signals {
-  goes_on, is_in_order, last_of, Signal, since, traced_raises, TracedRaise, was_absent,
+  goes_on, is_in_order, last_of, raise_up_at, Signal, since, traced_raises, TracedRaise, was_absent,
 }
 
 pub const flicker_ms = 10_000
@@ -32,6 +32,36 @@ fn Absence.covers(self, at: Int) -> Bool {
   at <= @until and not (@after is some(cleared) and at <= cleared)
 }
 
+// The time from a raising up to the next clearing, even if the alarm then flickers back.
+data Pulse { raised: Millis, since: Millis?, cleared: Millis? }
+
+fn Pulse.covers(self, at: Int) -> Bool {
+  @raised <= at and not (@cleared is some(cleared) and cleared <= at)
+}
+
+spec fn raise_covering(pulses: [Pulse], code: Text, at: Int) -> TracedRaise? {
+  last = pulses.last() else return none
+  if at < last.raised { return raise_covering(pulses[..pulses.size - 1], code, at) }
+  if last.covers(at) { TracedRaise { code, at: last.raised, since: last.since } } else { none }
+}
+
+spec fn are_in_order(pulses: [Pulse], until: Int) -> Bool {
+  every j in 0..pulses.size {
+    pulses[j].raised <= until
+      and (pulses[j].cleared else until) <= until
+      and every i in 0..j { pulses[i].raised <= pulses[j].raised }
+  }
+}
+
+proof fn is_covered_by_last_before(pulses: [Pulse], code: Text, at: Int, begun: Int) {
+  require 0 <= begun <= pulses.size and every i in begun..pulses.size { at < pulses[i].raised }
+  claim raise_covering(pulses, code, at) == raise_covering(pulses[..begun], code, at)
+
+  if begun < pulses.size {
+    is_covered_by_last_before(pulses[..pulses.size - 1], code, at, begun)
+  }
+}
+
 // A machine's alarms. Feed it their raisings and clearings in the order that they happened.
 pub type Alarms {
   pub readonly resolution_ms: ResolutionMs,
@@ -39,6 +69,7 @@ pub type Alarms {
   pub readonly raises: List<Raise> = [],      // in the order of their times
   latest_episode: Map<Text, Size> = Map(),
   absences: Map<Text, List<Absence>> = Map(),
+  pulses: Map<Text, List<Pulse>> = Map(),
   fed_until: Millis = -(1 << 50),
 
   // All that it has been fed. Only claims can read this, and it takes no memory.
@@ -85,6 +116,21 @@ pub type Alarms {
     }
   }
 
+  // It has each code's pulses, in order.
+  claim every code: Text {
+    every at: Int {
+      raise_up_at(@signals, code, at, @resolution_ms)
+        == if @pulses.get(code) is some(own) { raise_covering(own, code, at) } else { none }
+    }
+  }
+
+  claim every _, own in @pulses { own.size > 0 and are_in_order(own, @fed_until) }
+
+  claim every code: Text {
+    (last_of(@signals, code)?.is_on == true)
+      == (@pulses.get(code) is some(own) and own.last() is some(last) and last.cleared is none)
+  }
+
 fn Raise.traced(self, episode: Episode) -> TracedRaise {
   TracedRaise { code: episode.code, at: @at, since: episode.since() }
 }
@@ -113,6 +159,8 @@ pub fn Alarms.raise(edit self, code: Str, at: Millis) {
   episode = ongoing else begin(edit @episodes, edit @latest_episode, code, at, is_start_known: true)
   @episodes[episode].cleared = none
   @raises.push(Raise { at, episode })
+  pulse = Pulse { raised: at, since: @episodes[episode].since(), cleared: none }
+  @pulses.get_or_insert(code, []).push(pulse)
 }
 
 pub fn Alarms.clear(edit self, code: Str, at: Millis) {
@@ -122,6 +170,10 @@ pub fn Alarms.clear(edit self, code: Str, at: Millis) {
   episode = @ongoing(code, at)
     else begin(edit @episodes, edit @latest_episode, code, at, is_start_known: false)
   @episodes[episode].cleared = at
+  if edit @pulses.get(code) is some(own) and own[own.size - 1].cleared is none {
+    own[own.size - 1].cleared = at
+  }
+
   @fed_until = at
   @signals = proof_only(@signals + [Signal { code, at, is_on: false }])
 }
@@ -156,6 +208,17 @@ pub fn Alarms.was_absent(self, code: Str, at: Int) -> Bool {
 
   own = @absences.get(code) else return false
   own.get(own.partition_point(it => it.until < at)) is some(next) and next.covers(at)
+}
+
+// The raising that the code had been up from, with no clearing, if it was up at this time.
+pub fn Alarms.raise_up_at(self, code: Str, at: Int) -> TracedRaise? {
+  claim result == raise_up_at(@signals, code, at, @resolution_ms)
+
+  own = try @pulses.get(code)
+  begun = own.partition_point(it => it.raised <= at)
+  proof is_covered_by_last_before(own, code, at, begun)
+  pulse = try own[..begun].last()
+  if pulse.covers(at) { TracedRaise { code, at: pulse.raised, since: pulse.since } } else { none }
 }
 
 // How often each episode was raised in the period, by its position.

@@ -1,5 +1,5 @@
 // One machine's stoppages and alarms around a period.
-import ./candidates { candidates_for }
+import ./candidates { candidates_for, candidates_of_last }
 import ./episodes { Alarms }
 import ./period { Millis, Period }
 import ./stoppages { Stoppage }
@@ -18,19 +18,35 @@ pub data Diagnosis {
 
 // The stoppages that are in the period, oldest first.
 pub fn History.diagnoses(self) -> List<Diagnosis> {
+  spec runs = @stoppages.chunks_by(it => it)
   claim result.map(it => it.stoppage) == @stoppages.filter(it => it.is_in(@period))
-  claim every it in result { it.candidates == candidates_for(it.stoppage, @alarms) }
+  claim every it in result {
+    any i, alike in runs {
+      alike.has(it.stoppage) and it.candidates == candidates_of_last(runs[..i + 1], @alarms)
+    }
+  }
 
   episodes = @alarms.episodes
-  var found = List<Diagnosis>()
+  var found = List<Diagnosis>(), candidates = List<Text>()
   var up = List<Size>(), begun = 0  // The episodes that are up, among the first `begun`.
-  for stoppage in @stoppages {
-    if not stoppage.is_in(@period) { continue }
-    if found.last() is some(last) and last.stoppage == stoppage {
-      // A stuck clock gave it the same timestamp, so don't go through the same alarms again.
-      found.push(last)
-      continue
+
+  // A stuck clock can give many stoppages one timestamp, so go through their alarms just once.
+  for done, alike in @stoppages.chunks_by(it => it) {
+    invariant candidates == candidates_of_last(runs[..done], @alarms)
+    invariant found.map(it => it.stoppage)
+      == runs[..done].flat_map(run => run).filter(it => it.is_in(@period))
+    invariant every it in found {
+      any i in 0..done {
+        runs[i].has(it.stoppage) and it.candidates == candidates_of_last(runs[..i + 1], @alarms)
+      }
     }
+
+    stoppage = alike[0]
+    prove every it in alike { it == stoppage }
+    prove runs[..done + 1].flat_map(run => run) == runs[..done].flat_map(run => run) + alike
+    prove alike.filter(it => it.is_in(@period)) == if stoppage.is_in(@period) { alike } else { [] }
+    candidates = candidates_for(stoppage, candidates, @alarms)
+    if not stoppage.is_in(@period) { continue }
 
     while begun < episodes.size and episodes[begun].start <= stoppage.start {
       up.push(begun)
@@ -43,12 +59,15 @@ pub fn History.diagnoses(self) -> List<Diagnosis> {
         and @alarms.was_absent(episodes[i].code, stoppage.normal_until))
     })
 
-    found.push(Diagnosis {
+    spec before = found
+    found.grow_by(alike.size, Diagnosis {
       stoppage,
-      candidates: candidates_for(stoppage, @alarms),
+      candidates: copy candidates,
       standing: standing.map(i => episodes[i].code).sorted(),
       raised: @raised_in(stoppage),
     })
+
+    prove found.map(it => it.stoppage) == before.map(it => it.stoppage) + alike
   }
 
   found

@@ -51,6 +51,25 @@ pub spec fn was_up(signals: [Signal], code: Text, at: Int) -> Bool {
   }
 }
 
+// The raising that the alarm had been up from, with no clearing, if it was up at this time.
+pub spec fn raise_up_at(signals: [Signal], code: Text, at: Int, tick: Int) -> TracedRaise? {
+  claim if result is some(raise) {
+    raise.code == code and traced_raises(signals, tick).has(raise)
+  }
+
+  last = signals.last() else return none
+  earlier = signals[..signals.size - 1]
+  if last.code != code or at < last.at or (last.is_on and last_of(earlier, code)?.is_on == true) {
+    return raise_up_at(earlier, code, at, tick)
+  }
+
+  if last.is_on {
+    TracedRaise { code, at: last.at, since: since(signals, code, tick) }
+  } else {
+    none
+  }
+}
+
 // The next that was heard of the alarm, from this time on, was the raising of a new occurrence. So
 // it was neither up nor flickering just before then.
 pub spec fn was_absent(signals: [Signal], code: Text, at: Int, tick: Int) -> Bool {

@@ -19,7 +19,7 @@ pub data Stoppage {
   // When normal production last ended. That's `halt_start`, unless a restart failed at once. Then
   // it's the same as for the stoppage before.
   normal_until: Int,
-}
+} where halt_start <= start
 
 pub fn Stoppage.covers(self, at: Int) -> Bool {
   @start <= at and (@end is none or @end is some(end) and at < end)
