@@ -21,9 +21,16 @@ fn with_token(name: Str, token: Str) -> TestClient {
 
 fn admin() -> TestClient { with_token("root", admin_token) }
 
-fn register(serial: Str, customer: Str, model: Str = "FZ-500", resolution_ms: Int = 1) -> Reply {
-  body =
+fn register(
+  serial: Str,
+  customer: Str,
+  model: Str = "FZ-500",
+  resolution_ms: Int = 1,
+  halt_ms: Int? = none,
+) -> Reply {
+  var body =
     json.object().put("customer", customer).put("model", model).put("resolution_ms", resolution_ms)
+  if halt_ms is some(ms) { body = body.put("halt_ms", ms) }
   admin().put("/machines/{serial}", body.finish())
 }
 
@@ -41,8 +48,14 @@ fn customer(name: Str) -> TestClient {
 }
 
 // Registers a machine, and returns a client with its key.
-fn install(serial: Str, owner: Str, model: Str = "FZ-500", resolution_ms: Int = 1) -> TestClient {
-  expect register(serial, owner, model, resolution_ms).status() == 201
+fn install(
+  serial: Str,
+  owner: Str,
+  model: Str = "FZ-500",
+  resolution_ms: Int = 1,
+  halt_ms: Int? = none,
+) -> TestClient {
+  expect register(serial, owner, model, resolution_ms, halt_ms).status() == 201
   with_token(serial, issue_key("machine", serial).text_at("token"))
 }
 
@@ -103,6 +116,26 @@ test "a registration needs an administrator and valid fields" with scenarios {
     expect with_token("eve", "not-the-token-of-an-admin").put("/machines/m1", body).status() == 401
     expect register("m1", "").status() == 400
     expect register("m1", "adler", resolution_ms: 0).status() == 400
+  })
+}
+
+test "a machine's halt is 5 seconds until it's given another, which it keeps" with scenarios {
+  with_server(() => {
+    expect register("m1", "adler").int_at("halt_ms") == 5000
+    expect register("m1", "adler", halt_ms: 120_000).int_at("halt_ms") == 120_000
+    expect register("m1", "adler", "FZ-800").int_at("halt_ms") == 120_000
+    kill()
+    start([])
+
+    saved = `{"serial":"m1","customer":"adler","model":"FZ-800","resolution_ms":1,"halt_ms":120000}`
+    for halt in ["999", "120001", "5000.5", `"8000"`, "null"] {
+      body = `{"customer":"adler","model":"X","resolution_ms":1,"halt_ms":` + halt + "}"
+      expect admin().put("/machines/m1", body).status() == 400
+      expect admin().get("/machines/m1").body == saved
+    }
+
+    expect register("m1", "adler", halt_ms: 1000).status() == 200
+    expect customer("adler").get("/machines").int_at("machines.0.halt_ms") == 1000
   })
 }
 
@@ -331,6 +364,63 @@ test "a fault that clears during a failed restart isn't named for it" with scena
     restart = "700 start, 701 -PUMP, 702 +AIR, 703 stop"
     _ = tell(install("m1", "adler"), "0 start, 599 +PUMP, 600 stop, {restart}, 900 start")
     expect column(engineer().get("/machines/m1/stoppages"), "candidates") == [`["PUMP"]`, `["AIR"]`]
+  })
+}
+
+test "a machine's halt says which restarts failed, and changes no lost time" with scenarios {
+  with_server(() => {
+    (m1, eva) = (install("m1", "adler"), engineer())
+    _ = tell(m1, "0 start, 599 +PUMP, 600 stop, 700 start, 706 stop, 900 start")
+    usual = eva.get("/machines/m1/stoppages")
+    expect column(usual, "candidates") == [`["PUMP"]`, "[]"]
+    expect column(usual, "standing") == ["[]", `["PUMP"]`]
+
+    expect register("m1", "adler", halt_ms: 6000).status() == 200
+    corrected = eva.get("/machines/m1/stoppages")
+    expect column(corrected, "candidates") == [`["PUMP"]`, `["PUMP"]`]
+    expect column(corrected, "standing") == ["[]", "[]"]
+    for report in [usual, corrected] { expect column(report, "lost_ms") == ["100000", "194000"] }
+  })
+}
+
+test "the fault behind a slow halt is the cause, and no nuisance, once the halt reaches it"
+    with scenarios {
+  with_server(() => {
+    (m1, eva) = (install("m1", "adler", halt_ms: 7999), engineer())
+    stops = List.filled_by(10, i => {
+      (fault, reset) = ("{i}592 +SPINDLE, {i}599 +FEED", "{i}890 -SPINDLE, {i}890 -FEED")
+      "{fault}, {i}600 stop, {reset}, {i}900 start"
+    })
+
+    _ = tell(m1, "0 start, {stops.join(", ")}")
+    expect places(eva.get("/models/FZ-500/causes")) == ["FEED 3000000 10"]
+    listed = json.decode<slow_model.Nuisances>(eva.get("/models/FZ-500/nuisances").body).nuisances
+    expect listed.map(it => "{it.code} {it.reasons.join(" ")}") == ["SPINDLE harmless"]
+
+    expect register("m1", "adler", halt_ms: 8000).status() == 200
+    expect places(eva.get("/models/FZ-500/causes")) == ["SPINDLE 3000000 10"]
+    expect eva.get("/models/FZ-500/nuisances").json_at("nuisances") == "[]"
+  })
+}
+
+test "a standing alarm that comes back in a long halt is ruled out, and listed once"
+    with scenarios {
+  with_server(() => {
+    halt = "545 -OIL, 570 +OIL, 580 +PUMP, 600 stop"
+    m1 = install("m1", "adler", halt_ms: 60_000)
+    _ = tell(m1, "0 start, 100 +OIL, {halt}, 890 -OIL, 890 -PUMP, 900 start")
+    report = engineer().get("/machines/m1/stoppages")
+    expect column(report, "candidates") == [`["PUMP"]`]
+    expect column(report, "standing") == [`["OIL"]`]
+  })
+}
+
+test "a candidate that's cleared twice in a long halt isn't also listed as standing"
+    with scenarios {
+  with_server(() => {
+    _ = tell(install("m1", "adler", halt_ms: 60_000), "0 start, 545 +A, 546 -A, 570 -A, 600 stop")
+    report = engineer().get("/machines/m1/stoppages")
+    expect column(report, "candidates") == [`["A"]`] and column(report, "standing") == ["[]"]
   })
 }
 
