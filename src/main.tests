@@ -478,11 +478,11 @@ test "in any period, and however events arrive, a machine's reports are a slow m
   with_server(() => {
     var rng = random.new(seed)
     eva = engineer()
-    for resolution_ms in random_logs.resolutions(edit rng) {
-      log = random_logs.random_log(edit rng, story_start, resolution_ms)
-      serial = "m{resolution_ms}"
+    for timing in random_logs.timings(edit rng) {
+      log = random_logs.random_log(edit rng, story_start, timing)
+      serial = "m{timing.tick}"
       alone = [slow_model.Machine { serial, customer: "adler", model: serial, log }]
-      post_shuffled(edit rng, install(serial, "adler", model: serial, resolution_ms), log)
+      post_shuffled(edit rng, install(serial, "adler", serial, timing.tick, timing.halt), log)
       for _ in 0..6 {
         period = random_logs.random_span(edit rng, log)
         (query, expected) = (query_for(period), log.stoppages(period))
@@ -502,7 +502,10 @@ test "in any period, and however events arrive, a machine's reports are a slow m
 fn install_fleet(edit rng: random.Rng, fleet: [slow_model.Machine]) {
   for machine in fleet {
     post_shuffled(edit rng, install(machine.serial, machine.customer, "X", 3), machine.log)
-    corrected = register(machine.serial, machine.customer, machine.model, machine.log.resolution_ms)
+    corrected = register(
+      machine.serial, machine.customer, machine.model, machine.log.resolution_ms,
+      machine.log.halt_ms,
+    )
     expect corrected.status() == 200
   }
 }

@@ -5,14 +5,26 @@ import ./slow_model { Log, Machine, Span, Step }
 
 fn pick<T: Copy>(edit rng: Rng, choices: [T]) -> T { choices[rng.below(choices.size)] }
 
-// A clock that's finer than every threshold, one that's between them, and one that's coarser than
-// all.
-pub fn resolutions(edit rng: Rng) -> List<Int> {
-  [1, pick(edit rng, [100, 1000, 2000, 4000]), pick(edit rng, [5000, 7000, 15_000, 60_000, 60_000])]
+// A machine's tick and its halt.
+pub data Timing { tick: Int, halt: Int }
+
+// A clock that's finer than every fixed threshold, one that's between them, and one that's coarser
+// than all. Each has the usual halt, one at a limit, or one that's near the gap for flicker.
+pub fn timings(edit rng: Rng) -> List<Timing> {
+  ticks = [
+    1,
+    pick(edit rng, [100, 1000, 2000, 4000]),
+    pick(edit rng, [5000, 7000, 15_000, 60_000, 60_000]),
+  ]
+  ticks.map(tick => Timing {
+    tick,
+    halt: pick(edit rng, [5000, 5000, 1000, 120_000, rng.between(1000, 30_000)]),
+  })
 }
 
-fn gap(edit rng: Rng, tick: Int) -> Int {
-  thresholds = [0, 2000, 5000, 5000, 10_000, tick, 5000 + tick, 10_000 + tick]
+fn gap(edit rng: Rng, timing: Timing) -> Int {
+  Timing { tick, halt } = timing
+  thresholds = [0, 2000, halt, halt, 10_000, tick, 5000 + tick, 10_000 + tick]
   match rng.below(10) {
     0..=1 => 0
     2..=3 => rng.below(3000)
@@ -22,10 +34,10 @@ fn gap(edit rng: Rng, tick: Int) -> Int {
 }
 
 // A gap is often measured from an earlier step, since the rules relate steps that aren't neighbors.
-fn add_any_step(edit rng: Rng, edit steps: List<Step>, tick: Int) {
+fn add_any_step(edit rng: Rng, edit steps: List<Step>, timing: Timing) {
   whats: List<Text> = ["start", "start", "stop", "stop", "+A", "-A", "+B", "-B", "+C", "-C"]
   earlier = pick(edit rng, steps.last_items(3))
-  at = max(earlier.at + gap(edit rng, tick), steps[steps.size - 1].at)
+  at = max(earlier.at + gap(edit rng, timing), steps[steps.size - 1].at)
   steps.push(Step { at, what: pick(edit rng, whats) })
 }
 
@@ -35,20 +47,24 @@ fn first_steps(edit rng: Rng, start: Moment) -> List<Step> {
 }
 
 // Some clocks give whole ticks, and others only can't be trusted to less than one.
-fn logged(edit rng: Rng, take steps: List<Step>, resolution_ms: Int) -> Log {
-  unit = pick(edit rng, [1, 1, resolution_ms])
-  Log { steps: steps.map(it => Step { ..it, at: it.at - it.at % unit }), resolution_ms }
+fn logged(edit rng: Rng, take steps: List<Step>, timing: Timing) -> Log {
+  unit = pick(edit rng, [1, 1, timing.tick])
+  Log {
+    steps: steps.map(it => Step { ..it, at: it.at - it.at % unit }),
+    resolution_ms: timing.tick,
+    halt_ms: timing.halt,
+  }
 }
 
-pub fn random_log(edit rng: Rng, start: Moment, resolution_ms: Int) -> Log {
+pub fn random_log(edit rng: Rng, start: Moment, timing: Timing) -> Log {
   var steps = first_steps(edit rng, start)
   for _ in 0..rng.below(60) {
-    add_any_step(edit rng, edit steps, resolution_ms)
-    if rng.below(30) == 0 { add_reset(edit rng, edit steps, resolution_ms) }
-    if rng.below(30) == 0 { add_retries(edit rng, edit steps, resolution_ms) }
+    add_any_step(edit rng, edit steps, timing)
+    if rng.below(30) == 0 { add_reset(edit rng, edit steps, timing) }
+    if rng.below(30) == 0 { add_retries(edit rng, edit steps, timing) }
   }
 
-  logged(edit rng, steps, resolution_ms)
+  logged(edit rng, steps, timing)
 }
 
 fn add(edit steps: List<Step>, after_ms: Int, what: Str) {
@@ -56,41 +72,48 @@ fn add(edit steps: List<Step>, after_ms: Int, what: Str) {
 }
 
 // An operator clears some alarms and restarts. Some come back, and the machine soon stops again.
-fn add_reset(edit rng: Rng, edit steps: List<Step>, tick: Int) {
+fn add_reset(edit rng: Rng, edit steps: List<Step>, timing: Timing) {
   codes = ["A", "B", "C"]
-  add(edit steps, gap(edit rng, tick), "stop")
-  for code in rng.sample(codes, 2) { add(edit steps, gap(edit rng, tick), "-{code}") }
-  add(edit steps, 10_000 + gap(edit rng, tick), "start")
+  add(edit steps, gap(edit rng, timing), "stop")
+  for code in rng.sample(codes, 2) { add(edit steps, gap(edit rng, timing), "-{code}") }
+  add(edit steps, 10_000 + gap(edit rng, timing), "start")
   for code in rng.sample(codes, 2) { add(edit steps, rng.below(2000), "+{code}") }
   add(edit steps, rng.below(3000), "stop")
 }
 
 // Two faults stop the machine, and an operator restarts it again and again. Now and then an alarm
 // comes or goes, often at the very time of a start or a stop.
-fn add_retries(edit rng: Rng, edit steps: List<Step>, tick: Int) {
+fn add_retries(edit rng: Rng, edit steps: List<Step>, timing: Timing) {
+  Timing { tick, halt } = timing
   for what in ["-D", "-E", "start"] { add(edit steps, 0, what) }
-  add(edit steps, 20_000 + tick, "+D")
+  add(edit steps, 15_000 + halt + tick, "+D")
   add(edit steps, pick(edit rng, [0, tick - 1, tick]), "+E")
   add(edit steps, rng.below(1000), "stop")
   for _ in 0..rng.between(1, 5) {
     for switch in ["start", "stop"] {
       while rng.below(3) == 0 {
         what = pick(edit rng, ["+A", "-A", "+D", "-D", "+E", "-E"])
-        add(edit steps, pick(edit rng, [0, 1, gap(edit rng, tick)]), what)
+        add(edit steps, pick(edit rng, [0, 1, gap(edit rng, timing)]), what)
       }
 
-      add(edit steps, pick(edit rng, [0, 0, 1, gap(edit rng, tick)]), switch)
+      add(edit steps, pick(edit rng, [0, 0, 1, gap(edit rng, timing)]), switch)
     }
   }
 }
 
 // The codes come in their usual order, though now and then one is missing or two are swapped.
-fn add_flood(edit rng: Rng, edit steps: List<Step>, tick: Int, usual: [Text], stops: Bool) {
+fn add_flood(edit rng: Rng, edit steps: List<Step>, timing: Timing, usual: [Text], stops: Bool) {
+  Timing { tick, halt } = timing
   var codes = usual.filter(_ => rng.below(12) > 0)
   if rng.below(12) == 0 { codes.reverse() }
   add(edit steps, rng.below(1000), "start")
   for i, code in codes {
-    after_ms = if i == 0 { 20_000 + tick } else { pick(edit rng, [0, tick - 1, tick, tick, 300]) }
+    after_ms = if i == 0 {
+      15_000 + halt + tick
+    } else {
+      pick(edit rng, [0, tick - 1, tick, tick, 300])
+    }
+
     add(edit steps, after_ms, "+{code}")
   }
 
@@ -99,13 +122,19 @@ fn add_flood(edit rng: Rng, edit steps: List<Step>, tick: Int, usual: [Text], st
 }
 
 // A log with enough repetition to teach followers and to make nuisances.
-fn log_with_habits(edit rng: Rng, start: Moment, tick: Int, usual: [Text], stops: Bool) -> Log {
+fn log_with_habits(
+  edit rng: Rng,
+  start: Moment,
+  timing: Timing,
+  usual: [Text],
+  stops: Bool,
+) -> Log {
   var steps = first_steps(edit rng, start)
   for _ in 0..rng.between(4, 14) {
     match rng.below(10) {
-      0..=5 => add_flood(edit rng, edit steps, tick, usual, stops)
+      0..=5 => add_flood(edit rng, edit steps, timing, usual, stops)
       6 => for _ in 0..rng.between(4, 12) {
-        add(edit steps, pick(edit rng, [0, 500, 9999 + tick]), "+C")
+        add(edit steps, pick(edit rng, [0, 500, 9999 + timing.tick]), "+C")
         add(edit steps, rng.below(100), "-C")
       }
       7 => {
@@ -113,26 +142,26 @@ fn log_with_habits(edit rng: Rng, start: Moment, tick: Int, usual: [Text], stops
         add(edit steps, 0, "+{code}")
         add(edit steps, 3_600_000 + rng.between(-1, 1), "-{code}")
       }
-      else => for _ in 0..rng.below(10) { add_any_step(edit rng, edit steps, tick) }
+      else => for _ in 0..rng.below(10) { add_any_step(edit rng, edit steps, timing) }
     }
   }
 
-  logged(edit rng, steps, tick)
+  logged(edit rng, steps, timing)
 }
 
 // Some serial numbers, customers and models are the beginnings of others.
 pub fn random_fleet(edit rng: Rng, start: Moment) -> List<Machine> {
   codes: List<Text> = ["A", "B", "D", "E"]
   (usual, stops) = (rng.sample(codes, rng.between(2, 4)), rng.below(4) > 0)
-  var ticks = resolutions(edit rng) + [1], fleet = List<Machine>()
-  rng.shuffle(edit ticks[..3])
+  var drawn = timings(edit rng) + [Timing { tick: 1, halt: 5000 }], fleet = List<Machine>()
+  rng.shuffle(edit drawn[..3])
   for i, (serial, customer, model) in [
     ("m1", "adler", "FZ-50"),
     ("m10", "adler-2", "FZ-50"),
     ("m11", "adler", "FZ-50"),
     ("m2", "adler", "FZ-500"),
   ] {
-    log = log_with_habits(edit rng, start, ticks[i], usual, stops)
+    log = log_with_habits(edit rng, start, drawn[i], usual, stops)
     fleet.push(Machine { serial, customer, model, log })
   }
 
@@ -140,7 +169,7 @@ pub fn random_fleet(edit rng: Rng, start: Moment) -> List<Machine> {
 }
 
 fn edge(edit rng: Rng, log: Log) -> Int {
-  offset = gap(edit rng, log.resolution_ms)
+  offset = gap(edit rng, Timing { tick: log.resolution_ms, halt: log.halt_ms })
   pick(edit rng, log.steps).at + pick(edit rng, [offset, -offset])
 }
 

@@ -6,7 +6,7 @@ import json { Json }
 pub data Step { at: Int, what: Text }
 
 // The steps are in the order that they happened.
-pub data Log { steps: List<Step>, resolution_ms: Int }
+pub data Log { steps: List<Step>, resolution_ms: Int, halt_ms: Int }
 
 pub data Span { from: Int, to: Int }
 
@@ -29,17 +29,17 @@ fn is_stopped(switches: [Step], at: Int) -> Bool {
 }
 
 // Nothing is known of the time before a log's first start, so that passes for normal production.
-fn is_normal(switches: [Step], at: Int) -> Bool {
+fn is_normal(switches: [Step], halt_ms: Int, at: Int) -> Bool {
   if switches.first() is some(first) and first.what == "start" and at < first.at { return true }
   not is_stopped(switches, at)
-    and not switches.any(it => it.what == "stop" and at < it.at <= at + 5000)
+    and not switches.any(it => it.what == "stop" and at < it.at <= at + halt_ms)
 }
 
 // Normal production can only begin at a start, so those are the only later times to try.
-fn has_normal(switches: [Step], span: Span) -> Bool {
+fn has_normal(switches: [Step], halt_ms: Int, span: Span) -> Bool {
   span.from < span.to
-    and (is_normal(switches, span.from)
-      or switches.any(it => span.has(it.at) and is_normal(switches, it.at)))
+    and (is_normal(switches, halt_ms, span.from)
+      or switches.any(it => span.has(it.at) and is_normal(switches, halt_ms, it.at)))
 }
 
 fn stopped_ms(switches: [Step], span: Span) -> Int {
@@ -80,16 +80,23 @@ fn Occurrence.is_up_throughout(self, from: Int, to: Int) -> Bool {
 }
 
 // Whether it was up during normal production, at some time before this one.
-fn Occurrence.stood(self, switches: [Step], before: Int) -> Bool {
-  not @first().is_on() or has_normal(switches, Span { from: @first().at, to: before })
+fn Occurrence.stood(self, switches: [Step], halt_ms: Int, before: Int) -> Bool {
+  not @first().is_on() or has_normal(switches, halt_ms, Span { from: @first().at, to: before })
 }
 
 // It stood, or the first occurrence of its code to outlast normal production did.
-fn Occurrence.is_standing(self, all: [Occurrence], switches: [Step], at: Int) -> Bool {
+fn Occurrence.is_standing(
+  self,
+  all: [Occurrence],
+  switches: [Step],
+  halt_ms: Int,
+  at: Int,
+) -> Bool {
   oldest = all.first_where(
-    it => it.code == @code and not has_normal(switches, Span { from: it.end(), to: at })
+    it => it.code == @code and not has_normal(switches, halt_ms, Span { from: it.end(), to: at })
   )
-  @stood(switches, before: at) or (oldest is some(it) and it.stood(switches, before: at))
+  @stood(switches, halt_ms, before: at)
+    or (oldest is some(it) and it.stood(switches, halt_ms, before: at))
 }
 
 // In the order that they began.
@@ -132,12 +139,12 @@ pub fn Log.stoppages(self, period: Span) -> Stoppages {
   for i, stop in switches {
     if stop.what != "stop" { continue }
     (start, end) = (stop.at, switches.get(i + 1)?.at else never_ends)
-    halt = if i == 0 { start - 5000 } else { max(start - 5000, switches[i - 1].at) }
+    halt = if i == 0 { start - @halt_ms } else { max(start - @halt_ms, switches[i - 1].at) }
     var raises = List<Raise>()
     for occurrence in occurrences {
       for (position, step) in occurrence.raises() {
         if step.at < halt or (step.at >= end and step.at > start) { continue }
-        is_new = not occurrence.is_standing(occurrences, switches, step.at)
+        is_new = not occurrence.is_standing(occurrences, switches, @halt_ms, step.at)
         raises.push(Raise { position, at: step.at, code: occurrence.code, is_new })
       }
     }
@@ -146,11 +153,11 @@ pub fn Log.stoppages(self, period: Span) -> Stoppages {
     var new = raises
       .filter(it => it.is_new and (it.at - start <= 2000 or it.at - start < tick))
       .map(it => (it.at, it.code))
-    if switches.get(i - 1) is some(restart) and start - restart.at <= 5000 {
+    if switches.get(i - 1) is some(restart) and start - restart.at <= @halt_ms {
       for it in occurrences {
         if candidates.has(it.code)
             and it.is_up_throughout(restart.at, start)
-            and not it.is_standing(occurrences, switches, restart.at) {
+            and not it.is_standing(occurrences, switches, @halt_ms, restart.at) {
           new.push((restart.at, it.code))
         }
       }
@@ -164,7 +171,7 @@ pub fn Log.stoppages(self, period: Span) -> Stoppages {
     standing = occurrences.filter(
       it => it.first().at <= start
         and it.end() >= halt
-        and it.is_standing(occurrences, switches, start)
+        and it.is_standing(occurrences, switches, @halt_ms, start)
     )
 
     stoppages.push(Stoppage {
@@ -172,7 +179,7 @@ pub fn Log.stoppages(self, period: Span) -> Stoppages {
       end: if end == never_ends { none } else { Moment.from_ms(end) },
       lost_ms,
       candidates,
-      standing: standing.map(it => it.code).sorted(),
+      standing: distinct(standing.map(it => it.code)).filter(it => not candidates.has(it)).sorted(),
       alarms: distinct(raises.map(it => it.code)).map(code => {
         own = raises.filter(it => it.code == code)
         Raised { code, first_raised_at: Moment.from_ms(own[0].at), raises: own.size }
@@ -255,7 +262,7 @@ fn Machine.appearances(self, period: Span) -> List<Appearance> {
       code: it.code,
       raises: it.raises_in(period),
       began: it.is_raised_in(period),
-      is_normal: is_normal(switches, it.first().at),
+      is_normal: is_normal(switches, @log.halt_ms, it.first().at),
       stood_ms: max(up.to - up.from, 0) - stopped_ms(switches, up),
     }
   })
