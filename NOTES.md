@@ -1,11 +1,6 @@
 # Notes
 
 ## Open questions for the owner
-- **How long before a stop is production still "normal"?** A machine takes a moment to halt, so the
-  alarm that stops it comes a little before the stop. We take the last 5 seconds of a run as the
-  halt. An alarm that was up any earlier in the run counts as standing, and is never named. So if
-  a machine takes 6 seconds to halt, a follower gets the blame, and the fault that stops it every time
-  is listed as a harmless nuisance. The alternative is a halt time for each model.
 - **What if a clock's tick is longer than the halt?** We take timestamps at their word, and don't
   stretch the 5 seconds. So on a clock that ticks in minutes, an alarm from the minute before the stop
   counts as standing, though it may have come a moment before it. One from the stop's own minute can
@@ -42,6 +37,7 @@
 5. An event that was acknowledged is never lost or changed. Sending it twice, late or out of order
    gives the same reports as sending it once and on time.
 6. A stoppage has the same candidates in every period.
+7. Neither the halt nor a failed restart's candidates change a stoppage's start, end or lost time.
 
 ## Other rules
 - A stoppage lasts from a stop to the next start. A repeated stop or start changes nothing. A report
@@ -54,19 +50,22 @@
   One that's cleared without having been raised counts as having stood until then, so it isn't named.
   Nobody knows since when, so it's in no flood, and a nuisance's counts leave out its start and the
   time before that clearing.
-- A candidate is raised between 5 seconds before the stop and 2 seconds after it, but not before the
-  run began or once the machine has restarted.
-- A run of 5 seconds or less is a failed restart, and isn't normal production, so a fault that comes
-  straight back is named again. Each candidate of the stoppage before also counts as raised at the
-  restart, if it's up from before the restart's timestamp until after the new stop's. It may have been
-  reset and come back earlier. The usual rules then choose the candidates, through any number of failed
-  restarts. That adds no raising to `alarms`, floods, followers or nuisances.
+- The last `halt_ms` of a run is its halt, and isn't normal production. Each machine of a model uses
+  its own.
+- A candidate is raised between the start of the halt and 2 seconds after the stop, but not before the
+  run began or once the machine has restarted. A stoppage's `alarms` begin with the halt too.
+- A run that's no longer than the halt is a failed restart, so a fault that comes straight back is
+  named again. Each candidate of the stoppage before also counts as raised at the restart, if it's up
+  from before the restart's timestamp until after the new stop's. It may have been reset and come back
+  earlier. The usual rules then choose the candidates, through any number of failed restarts. That
+  adds no raising to `alarms`, floods, followers or nuisances.
+- `standing` lists a code once, and never one of the stoppage's candidates.
 - Timestamps are kept to the millisecond, and taken at their word. Two that are less than the
   machine's `resolution_ms` (1 to 60,000) apart are tied. `seq` never breaks such a tie: it only
   orders one alarm's raising and clearing, or a stop and a start, that have the same timestamp.
 - A coarse clock stretches the gaps for flicker and floods by up to a tick, and the 2 seconds to
   just under a tick.
-- Correcting a machine's model or resolution applies to its whole history.
+- Correcting a machine's model, resolution or halt applies to its whole history.
 - A flood ends after 5 seconds with no new occurrence, or at the period's edge. A lone alarm is a
   flood of one.
 - B follows A if it clearly came after A in at least 5 floods, came after or tied in 80% of A's

@@ -45,7 +45,7 @@ and a customer sees only its own. An error is `{"error": code, "message": text}`
 
 | Route | Who | What it does |
 |-|-|-|
-| `PUT /machines/:serial` | administrator | Registers a machine, or corrects its model or its clock's resolution |
+| `PUT /machines/:serial` | administrator | Registers a machine, or corrects its `model`, `resolution_ms` or `halt_ms` |
 | `POST /keys` | administrator | Issues a key, whose `token` is shown once. `role` is `engineer`, `customer` or `machine`, and the last two need a `name` |
 | `GET /keys`, `DELETE /keys/:id` | administrator | Lists and revokes keys |
 | `POST /machines/:serial/events` | that machine | Saves up to 5,000 events in 1 MiB, all or none. They may be late, repeated or in any order |
@@ -55,6 +55,10 @@ and a customer sees only its own. An error is `{"error": code, "message": text}`
 | `GET /machines/:serial/causes`, `GET /models/:model/causes` | engineer, customer | Likely first causes, by lost time |
 | `GET /models/:model/followers` | engineer, customer | Which code follows which, with the counts behind that |
 | `GET /models/:model/nuisances` | engineer, customer | Codes that are `flickering`, `harmless` or `standing` |
+
+A machine's `halt_ms` is how long it takes to halt, and so how far before a stop its cause is looked
+for. It's a whole number from 1,000 to 120,000. If it's left out, a new machine gets 5,000, and a known
+one keeps what it has.
 
 An event's `kind` is `alarm_raised` or `alarm_cleared`, with a `code`, or `production_stopped` or
 `production_started`. `seq` is its number in the machine's own log.

@@ -5,8 +5,8 @@ import server/saved_state { Tx }
 import server/store
 import ./access { Reporter, Visible }
 import ./analysis/episodes { Alarms, flicker_ms }
-import ./analysis/period { Millis, Period }
-import ./analysis/stoppages { halt_ms, Stoppage, stoppages_of, Switch }
+import ./analysis/period { HaltMs, Millis, Period }
+import ./analysis/stoppages { Stoppage, stoppages_of, Switch }
 import ./names { Code }
 
 // These limit how fast one broken machine can fill the disk, or slow the reports on its model.
@@ -128,8 +128,10 @@ fn EventLog.count_intake(edit self, serial: Str, added: Int, now: Moment) {
 // Each stoppage of the period in full, and perhaps a few more on either side. Nothing that's worked
 // out is ever stored, so an event that arrives late counts just as if it had been on time.
 pub fn EventLog.stoppages(self, visible: Visible, period: Period) -> List<Stoppage> {
-  serial = visible.serial
-  stoppages_of(@switches_before(serial, period.from) + @switches_from(serial, period))
+  (serial, halt_ms) = (visible.serial, visible.machine.halt_ms)
+  switches =
+    @switches_before(serial, halt_ms, period.from) + @switches_from(serial, halt_ms, period)
+  stoppages_of(switches, halt_ms)
 }
 
 // The period's stoppages, after any that led up to the first of them through failed restarts,
@@ -168,7 +170,7 @@ fn record(edit alarms: Alarms, at: Millis, what: Happening) {
 }
 
 // The starts and stops before `from`, back to the last run that had normal production.
-fn EventLog.switches_before(self, serial: Str, from: Millis) -> List<Switch> {
+fn EventLog.switches_before(self, serial: Str, halt_ms: HaltMs, from: Millis) -> List<Switch> {
   var switches = List<Switch>(), run_end = from
   for row in @events.all_by(it => it.switches).under(serial).before((serial, from)).reversed() {
     switch = Switch { at: row.key().1, is_stop: row.value() is :stopped }
@@ -181,7 +183,7 @@ fn EventLog.switches_before(self, serial: Str, from: Millis) -> List<Switch> {
 
 // The starts and stops in the period, and on to the next start. A stop that's soon after the period
 // is among them, since its halt began inside it.
-fn EventLog.switches_from(self, serial: Str, period: Period) -> List<Switch> {
+fn EventLog.switches_from(self, serial: Str, halt_ms: HaltMs, period: Period) -> List<Switch> {
   var switches = List<Switch>()
   for row in @events.all_by(it => it.switches).under(serial).from((serial, period.from)) {
     switch = Switch { at: row.key().1, is_stop: row.value() is :stopped }

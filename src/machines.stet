@@ -4,9 +4,9 @@ import json { Json }
 import server/http { Request, Response, SignedIn, Staff }
 import server/verbs { Verbs }
 import ./access
-import ./analysis/period { ResolutionMs }
+import ./analysis/period { HaltMs, ResolutionMs }
 import ./names { Name }
-import ./state { database, Machine }
+import ./state { database, Machine, usual_halt_ms }
 
 pub fn add_routes(edit router: http.Router<Text>) {
   router.write("PUT /machines/:serial", register)
@@ -14,16 +14,25 @@ pub fn add_routes(edit router: http.Router<Text>) {
   router.read("GET /machines/:serial", show)
 }
 
-data Registration is Json { customer: Name, model: Name, resolution_ms: ResolutionMs }
-data MachineReply is Json { serial: Text, customer: Text, model: Text, resolution_ms: Int }
+data Registration { customer: Name, model: Name, resolution_ms: ResolutionMs, halt_ms: HaltMs? }
+Registration is Json { null_is_none = false }
+
+data MachineReply is Json {
+  serial: Text,
+  customer: Text,
+  model: Text,
+  resolution_ms: Int,
+  halt_ms: Int,
+}
+
 data MachinesReply is Json { machines: List<MachineReply> }
 
 fn reply_for(serial: Str, machine: Machine) -> MachineReply {
-  Machine { customer, model, resolution_ms } = machine
-  MachineReply { serial, customer, model, resolution_ms }
+  Machine { customer, model, resolution_ms, halt_ms } = machine
+  MachineReply { serial, customer, model, resolution_ms, halt_ms }
 }
 
-// Registers a machine, or corrects its model or its clock's resolution.
+// Registers a machine, or corrects its model, its clock's resolution or its halt.
 fn register(caller: Staff<Text>, request: Request, serial: Name, sent: Registration) -> Response {
   database.write(request, caller, (state, _) => {
     known = state.machines.get(serial)
@@ -35,6 +44,7 @@ fn register(caller: Staff<Text>, request: Request, serial: Name, sent: Registrat
       customer: sent.customer,
       model: sent.model,
       resolution_ms: sent.resolution_ms,
+      halt_ms: sent.halt_ms else known?.halt_ms else usual_halt_ms,
     }
 
     status: u16 = if known is none { 201 } else { 200 }

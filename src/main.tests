@@ -139,6 +139,23 @@ test "a machine's halt is 5 seconds until it's given another, which it keeps" wi
   })
 }
 
+// The program wrote this before it took a halt or refused old dates. It has the machine m1, which
+// raised PUMP and stopped at 0000-01-01T00:00:00Z.
+const old_journal: [u8] = embed "first_release.journal"
+
+fn with_old_data(scene: fn()) {
+  scenarios.run(
+    main,
+    settings: ["ADMIN_TOKENS=root:{admin_token}"],
+    files: [("data/state.1", old_journal)],
+    scene,
+  )
+}
+
+test "a machine that was saved without a halt has 5 seconds" with scenarios {
+  with_old_data(() => { expect admin().get("/machines/m1").int_at("halt_ms") == 5000 })
+}
+
 test "an engineer sees every machine, a customer its own, and a machine none" with scenarios {
   with_server(() => {
     machine = install("m1", "adler")

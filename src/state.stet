@@ -2,11 +2,19 @@
 import error
 import server/saved_state { Tx }
 import server/store
-import ./analysis/period { ResolutionMs }
+import ./analysis/period { HaltMs, ResolutionMs }
 import ./event_log { EventLog }
 import ./names { Name }
 
-pub data Machine { customer: Name, model: Name, resolution_ms: ResolutionMs }
+// Machines that were saved without a halt are read with this one, so it mustn't change.
+pub const usual_halt_ms = 5_000
+
+pub data Machine {
+  customer: Name,
+  model: Name,
+  resolution_ms: ResolutionMs,
+  halt_ms: HaltMs = usual_halt_ms,
+}
 
 // Whom a key was issued to: a service engineer, a customer, or the machine with a serial number.
 pub type Holder = engineer | customer(Name) | machine(Name)

@@ -2,7 +2,7 @@ import ./stoppages { stoppages_of, Switch }
 
 // Reads a story such as "0 start, 59000 +A, 59100 -A, 60000 stop", and returns the candidates for
 // its last stoppage.
-fn named(story: Str, resolution_ms: ResolutionMs = 1) -> Text {
+fn named(story: Str, resolution_ms: ResolutionMs = 1, halt_ms: HaltMs = 5_000) -> Text {
   var alarms = Alarms(resolution_ms), switches = List<Switch>()
   for step in story.split_text(", ") {
     [time, what] = step.words().list() else panic("a step is a time and what happened")
@@ -17,7 +17,7 @@ fn named(story: Str, resolution_ms: ResolutionMs = 1) -> Text {
   }
 
   var candidates = List<Text>()
-  for stoppage in stoppages_of(switches) {
+  for stoppage in stoppages_of(switches, halt_ms) {
     candidates = candidates_for(stoppage, candidates, alarms)
   }
 
@@ -35,6 +35,12 @@ test "an alarm that stood during normal production is never named" {
   expect named("0 start, 100 +W, 58000 -W, 58500 +W, 59000 +A, 60000 stop") == "A"
   expect named("0 start, 100 +W, 58500 +W, 59000 +A, 60000 stop") == "A"
   expect named("0 start, 58000 -W, 58500 +W, 59000 +A, 60000 stop") == "A"
+}
+
+test "a longer halt reaches an earlier tick, and names a bystander too" {
+  expect named("0 start, 60000 +A, 120000 +B, 120000 stop", 60_000) == "B"
+  expect named("0 start, 60000 +A, 120000 +B, 120000 stop", 60_000, halt_ms: 60_000) == "A"
+  expect named("0 start, 70000 +DOOR, 119000 +A, 120000 stop", halt_ms: 60_000) == "DOOR"
 }
 
 test "alarms that the clock can't order are all named" {

@@ -1,16 +1,22 @@
 // Rules 2 and 3 of NOTES.md, from a machine's starts, stops, raisings and clearings to the codes
 // that are named. They speak of normal production itself, and not of `normal_until`. They hold
-// whatever the candidates of the stoppage before were, and so however many restarts have failed.
+// for every halt, and whatever the stoppage before hands on, so however many restarts have failed.
 part of candidates
 
+import ./period { HaltMs }
 import ./signals {
   absent_alarm_was_off, was_absent_before_occurrence, was_off_before_occurrence, was_up,
 }
 import ./stoppages { is_abnormal, is_normal, stoppages_of, Switch }
 
 // The start of its occurrence is known, and there was no normal production from then to the stop.
-spec fn is_new(raise: TracedRaise, stoppage: Stoppage, switches: [Switch]) -> Bool {
-  raise.since is some(since) and is_abnormal(switches, since, stoppage.start)
+spec fn is_new(
+  raise: TracedRaise,
+  stoppage: Stoppage,
+  switches: [Switch],
+  halt_ms: HaltMs,
+) -> Bool {
+  raise.since is some(since) and is_abnormal(switches, halt_ms, since, stoppage.start)
 }
 
 // The real raising behind one that may only count as raised at a restart.
@@ -30,31 +36,34 @@ proof fn has_an_origin(raise: TracedRaise, stoppage: Stoppage, earlier: [Text], 
 
 pub proof fn only_new_alarms_are_named(
   switches: [Switch],
+  halt_ms: HaltMs,
   alarms: Alarms,
   stoppage: Stoppage,
   earlier: [Text],
 ) {
   require every i in 1..switches.size { switches[i - 1].at <= switches[i].at }
-  claim if stoppages_of(switches) returns all
+  claim if stoppages_of(switches, halt_ms) returns all
       and all.has(stoppage)
       and candidates_for(stoppage, earlier, alarms) returns named {
     every code in named {
       any raise in raises_near(stoppage, earlier, alarms) {
-        raise.code == code and is_new(raise, stoppage, switches)
+        raise.code == code and is_new(raise, stoppage, switches, halt_ms)
       }
     }
   }
 }
 
 // It's new, and isn't a standing alarm that's back after a reset. Only an occurrence that began 10
-// seconds and a tick after normal production can be that, which takes a failed restart.
+// seconds and a tick after normal production can be that, which takes a failed restart or a long
+// halt.
 spec fn is_fresh(
   raise: TracedRaise,
   stoppage: Stoppage,
   switches: [Switch],
+  halt_ms: HaltMs,
   alarms: Alarms,
 ) -> Bool {
-  is_new(raise, stoppage, switches)
+  is_new(raise, stoppage, switches, halt_ms)
     and ((raise.since is some(since)
         and since - stoppage.normal_until < 10_000 + alarms.resolution_ms)
       or was_absent(alarms.signals, raise.code, stoppage.normal_until, alarms.resolution_ms))
@@ -64,6 +73,7 @@ spec fn is_fresh(
 // first start or stop, as nobody knows what the machine did before that.
 pub proof fn every_tied_alarm_is_named(
   switches: [Switch],
+  halt_ms: HaltMs,
   alarms: Alarms,
   stoppage: Stoppage,
   earlier: [Text],
@@ -71,13 +81,15 @@ pub proof fn every_tied_alarm_is_named(
 ) {
   require every i in 1..switches.size { switches[i - 1].at <= switches[i].at }
   require raises_near(stoppage, earlier, alarms).has(raise)
-    and is_fresh(raise, stoppage, switches, alarms)
+    and is_fresh(raise, stoppage, switches, halt_ms, alarms)
   require raise.since is some(since) and switches.first() is some(first) and first.at <= since
   require every other in raises_near(stoppage, earlier, alarms) {
-    if is_fresh(other, stoppage, switches, alarms) { raise.at - other.at < alarms.resolution_ms }
+    if is_fresh(other, stoppage, switches, halt_ms, alarms) {
+      raise.at - other.at < alarms.resolution_ms
+    }
   }
 
-  claim if stoppages_of(switches) returns all
+  claim if stoppages_of(switches, halt_ms) returns all
       and all.has(stoppage)
       and candidates_for(stoppage, earlier, alarms) returns named {
     named.has(raise.code)
@@ -92,6 +104,7 @@ pub proof fn every_tied_alarm_is_named(
 // moment of normal production shortly before the stop, it isn't named, whatever it does afterward.
 pub proof fn alarm_up_in_production_is_never_named(
   switches: [Switch],
+  halt_ms: HaltMs,
   alarms: Alarms,
   stoppage: Stoppage,
   earlier: [Text],
@@ -100,15 +113,15 @@ pub proof fn alarm_up_in_production_is_never_named(
 ) {
   require every i in 1..switches.size { switches[i - 1].at <= switches[i].at }
   require stoppage.start - 8_000 <= at < stoppage.start
-  require is_normal(switches, at) and was_up(alarms.signals, code, at)
-  claim if stoppages_of(switches) returns all
+  require is_normal(switches, halt_ms, at) and was_up(alarms.signals, code, at)
+  claim if stoppages_of(switches, halt_ms) returns all
       and all.has(stoppage)
       and candidates_for(stoppage, earlier, alarms) returns named {
     not named.has(code)
   }
 
   prove every raise in raises_near(stoppage, earlier, alarms) {
-    not (raise.code == code and is_new(raise, stoppage, switches))
+    not (raise.code == code and is_new(raise, stoppage, switches, halt_ms))
   } by {
     has_an_origin(raise, stoppage, earlier, alarms)
     origin = origin_of(raise, stoppage, alarms)
@@ -120,6 +133,7 @@ pub proof fn alarm_up_in_production_is_never_named(
 // many resets and failed restarts there have been since.
 pub proof fn alarm_up_as_production_ended_is_never_named(
   switches: [Switch],
+  halt_ms: HaltMs,
   alarms: Alarms,
   stoppage: Stoppage,
   earlier: [Text],
@@ -128,9 +142,10 @@ pub proof fn alarm_up_as_production_ended_is_never_named(
 ) {
   require every i in 1..switches.size { switches[i - 1].at <= switches[i].at }
   require switches.first() is some(first) and first.at <= at < stoppage.start
-  require is_normal(switches, at) and is_abnormal(switches, at + 1, stoppage.start)
+  require is_normal(switches, halt_ms, at)
+    and is_abnormal(switches, halt_ms, at + 1, stoppage.start)
   require was_up(alarms.signals, code, at)
-  claim if stoppages_of(switches) returns all
+  claim if stoppages_of(switches, halt_ms) returns all
       and all.has(stoppage)
       and candidates_for(stoppage, earlier, alarms) returns named {
     not named.has(code)

@@ -59,11 +59,13 @@ pub fn History.diagnoses(self) -> List<Diagnosis> {
         and @alarms.was_absent(episodes[i].code, stoppage.normal_until))
     })
 
+    // In a long halt a code may occur twice, and a candidate may be cleared for a second time.
+    ruled_out = Set.of(standing.map(i => episodes[i].code)).difference(Set.of(candidates))
     spec before = found
     found.grow_by(alike.size, Diagnosis {
       stoppage,
       candidates: copy candidates,
-      standing: standing.map(i => episodes[i].code).sorted(),
+      standing: ruled_out.keys().sorted(),
       raised: @raised_in(stoppage),
     })
 

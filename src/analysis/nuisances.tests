@@ -18,7 +18,7 @@ fn reasons(up: [(Int, Int)], stopped: [(Int, Int)] = []) -> List<Reason> {
 
   survey.add("m1", History {
     period: Period { from: 0, to: 10 * hour },
-    stoppages: stoppages_of(switches),
+    stoppages: stoppages_of(switches, 5_000),
     alarms,
   })
 

@@ -6,6 +6,9 @@ pub type Millis = Int where -(1 << 50) <= it <= 1 << 50
 // The tick of a machine's clock. Two timestamps that are less than a tick apart can't be ordered.
 pub type ResolutionMs = Int where 1 <= it <= 60_000
 
+// A machine takes this long to halt, so the end of a run isn't normal production.
+pub type HaltMs = Int where 1_000 <= it <= 120_000
+
 // It includes `from` and excludes `to`, so that periods laid end to end share no time.
 pub data Period { from: Millis, to: Millis } where from <= to
 

@@ -1,9 +1,6 @@
 // Cuts a machine's time into stoppages. Only production's starts and stops decide that, so no
 // number of alarms can split a stoppage or count it twice.
-import ./period { Millis, Period }
-
-// A machine takes a moment to halt, so the end of a run isn't normal production.
-pub const halt_ms = 5_000
+import ./period { HaltMs, Millis, Period }
 
 // Production stopped, or else started.
 pub data Switch { at: Millis, is_stop: Bool }
@@ -36,29 +33,28 @@ spec fn is_stopped(switches: [Switch], at: Int) -> Bool {
   if last.at <= at { last.is_stop } else { is_stopped(switches[..switches.size - 1], at) }
 }
 
-// The claims give the 5 seconds as NOTES.md does, so that they'd notice a change to `halt_ms`.
-spec fn is_about_to_stop(switches: [Switch], at: Int) -> Bool {
-  any switch in switches { switch.is_stop and at < switch.at <= at + 5_000 }
+spec fn is_about_to_stop(switches: [Switch], halt_ms: Int, at: Int) -> Bool {
+  any switch in switches { switch.is_stop and at < switch.at <= at + halt_ms }
 }
 
-pub spec fn is_normal(switches: [Switch], at: Int) -> Bool {
-  not is_stopped(switches, at) and not is_about_to_stop(switches, at)
+pub spec fn is_normal(switches: [Switch], halt_ms: Int, at: Int) -> Bool {
+  not is_stopped(switches, at) and not is_about_to_stop(switches, halt_ms, at)
 }
 
 // There's no normal production from `from` up to `to`.
-pub spec fn is_abnormal(switches: [Switch], from: Int, to: Int) -> Bool {
-  every at in from..to { not is_normal(switches, at) }
+pub spec fn is_abnormal(switches: [Switch], halt_ms: Int, from: Int, to: Int) -> Bool {
+  every at in from..to { not is_normal(switches, halt_ms, at) }
 }
 
 // Normal production went on right up to `normal_until`, unless nothing is known of the time before.
-spec fn Stoppage.was_normal_until(self, switches: [Switch]) -> Bool {
+spec fn Stoppage.was_normal_until(self, switches: [Switch], halt_ms: Int) -> Bool {
   switches.first()?.at == @normal_until
-    or (@normal_until + 5_000 <= @start and is_normal(switches, @normal_until - 1))
+    or (@normal_until + halt_ms <= @start and is_normal(switches, halt_ms, @normal_until - 1))
 }
 
-// The halt is the last 5 seconds of the run that began at `run_start`, or all of a shorter one.
-spec fn Stoppage.ends_run(self, run_start: Millis?) -> Bool {
-  @halt_start == if run_start is some(at) { max(at, @start - 5_000) } else { @start - 5_000 }
+// The halt is the last `halt_ms` of the run that began at `run_start`, or all of a shorter one.
+spec fn Stoppage.ends_run(self, run_start: Millis?, halt_ms: Int) -> Bool {
+  @halt_start == if run_start is some(at) { max(at, @start - halt_ms) } else { @start - halt_ms }
     and @normal_until <= @halt_start <= @start
 }
 
@@ -69,7 +65,7 @@ spec fn run_start_before(stoppages: [Stoppage], position: Int, switches: [Switch
 }
 
 // A repeated stop or start changes nothing.
-pub fn stoppages_of(switches: [Switch]) -> List<Stoppage> {
+pub fn stoppages_of(switches: [Switch], halt_ms: HaltMs) -> List<Stoppage> {
   require every i in 1..switches.size { switches[i - 1].at <= switches[i].at }
 
   // Every stopped millisecond is in exactly one stoppage, and no other is in any.
@@ -78,9 +74,14 @@ pub fn stoppages_of(switches: [Switch]) -> List<Stoppage> {
   }
 
   // There's no normal production between `normal_until` and the stop.
-  claim every stoppage in result { is_abnormal(switches, stoppage.normal_until, stoppage.start) }
-  claim every stoppage in result { stoppage.was_normal_until(switches) }
-  claim every i, stoppage in result { stoppage.ends_run(run_start_before(result, i, switches)) }
+  claim every stoppage in result {
+    is_abnormal(switches, halt_ms, stoppage.normal_until, stoppage.start)
+  }
+
+  claim every stoppage in result { stoppage.was_normal_until(switches, halt_ms) }
+  claim every i, stoppage in result {
+    stoppage.ends_run(run_start_before(result, i, switches), halt_ms)
+  }
 
   var ended = List<Stoppage>(), open: Stoppage? = none, run_start: Millis? = none
   for done, switch in switches {
@@ -94,11 +95,16 @@ pub fn stoppages_of(switches: [Switch]) -> List<Stoppage> {
         == if is_stopped(switches[..done], at) { 1 } else { 0 }
     }
 
-    invariant every it in ended { is_abnormal(switches[..done], it.normal_until, it.start) }
-    invariant if open is some(it) { is_abnormal(switches[..done], it.normal_until, it.start) }
+    invariant every it in ended {
+      is_abnormal(switches[..done], halt_ms, it.normal_until, it.start)
+    }
 
-    invariant every it in ended { it.was_normal_until(switches[..done]) }
-    invariant if open is some(it) { it.was_normal_until(switches[..done]) }
+    invariant if open is some(it) {
+      is_abnormal(switches[..done], halt_ms, it.normal_until, it.start)
+    }
+
+    invariant every it in ended { it.was_normal_until(switches[..done], halt_ms) }
+    invariant if open is some(it) { it.was_normal_until(switches[..done], halt_ms) }
     invariant if open is none {
       every it in switches[..done] {
         if it.is_stop { run_start is some(at) and it.at <= at }
@@ -107,8 +113,8 @@ pub fn stoppages_of(switches: [Switch]) -> List<Stoppage> {
 
     invariant (done == 0) == (open is none and run_start is none)
     invariant if done > 0 { run_start == run_start_before(ended, ended.size, switches) }
-    invariant every i, it in ended { it.ends_run(run_start_before(ended, i, switches)) }
-    invariant if open is some(it) { it.ends_run(run_start) }
+    invariant every i, it in ended { it.ends_run(run_start_before(ended, i, switches), halt_ms) }
+    invariant if open is some(it) { it.ends_run(run_start, halt_ms) }
 
     if open is some(stoppage) {
       if switch.is_stop { continue }
@@ -116,7 +122,7 @@ pub fn stoppages_of(switches: [Switch]) -> List<Stoppage> {
       open = none
       run_start = switch.at
     } else if switch.is_stop {
-      open = begin(switch.at, run_start, ended.last()?.normal_until)
+      open = begin(switch.at, halt_ms, run_start, ended.last()?.normal_until)
     } else if run_start is none {
       run_start = switch.at
     }
@@ -126,7 +132,12 @@ pub fn stoppages_of(switches: [Switch]) -> List<Stoppage> {
   ended
 }
 
-fn begin(start: Millis, run_start: Millis?, normal_until_before: Int?) -> Stoppage {
+fn begin(
+  start: Millis,
+  halt_ms: HaltMs,
+  run_start: Millis?,
+  normal_until_before: Int?,
+) -> Stoppage {
   if run_start is some(restart) and start - restart <= halt_ms {
     return Stoppage {
       start,
@@ -140,18 +151,18 @@ fn begin(start: Millis, run_start: Millis?, normal_until_before: Int?) -> Stoppa
 }
 
 // A period's stoppages have lost exactly as much time as the machine was stopped in it.
-pub proof fn lost_time_is_stopped_time(switches: [Switch], period: Period) {
+pub proof fn lost_time_is_stopped_time(switches: [Switch], halt_ms: HaltMs, period: Period) {
   require every i in 1..switches.size { switches[i - 1].at <= switches[i].at }
   decreases period.to - period.from
-  claim if stoppages_of(switches) returns all {
+  claim if stoppages_of(switches, halt_ms) returns all {
     all.sum(it => it.lost_ms(period))
       == range_list(period.from, period.to).count(at => is_stopped(switches, at))
   }
 
   if period.from < period.to {
     shorter = Period { from: period.from, to: period.to - 1 }
-    lost_time_is_stopped_time(switches, shorter)
-    if stoppages_of(switches) returns all { one_ms_longer(all, shorter, period) }
+    lost_time_is_stopped_time(switches, halt_ms, shorter)
+    if stoppages_of(switches, halt_ms) returns all { one_ms_longer(all, shorter, period) }
   }
 }
 
