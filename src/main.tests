@@ -230,6 +230,24 @@ test "an event that's sent again is known, and a batch with a bad event saves no
   })
 }
 
+test "a batch with an event before 2015 is refused whole" with scenarios {
+  with_server(() => {
+    m1 = install("m1", "adler")
+    stop = `{"at":"TIME","seq":1,"kind":"production_stopped"}`
+    for time in [
+      "2014-12-31T23:59:59.999Z", "2015-01-01T00:30:00+01:00", "0000-01-01T00:00:00+23:00",
+    ] {
+      events = events_of("0 start") + [stop.replace("TIME", time)]
+      refusal = m1.post("/machines/m1/events", batch_of(events))
+      expect refusal.status() == 400 and refusal.text_at("error") == "clock_behind"
+    }
+
+    expect tell(m1, "0 start").int_at("added") == 1
+    first = batch_of([stop.replace("TIME", "2015-01-01T00:00:00Z")])
+    expect m1.post("/machines/m1/events", first).int_at("added") == 1
+  })
+}
+
 test "when a batch is sent twice at once, it's added once" with scenarios {
   with_server(() => {
     m1 = install("m1", "adler")
