@@ -28,6 +28,13 @@ data Receipt is Json { added: Int, already_known: Int }
 
 // `position` is for the error's message.
 fn SentEvent.checked(self, position: Int, now: Moment) -> Event {
+  // An event's time is from 2015 on, and a day ahead at most. No such time is a reason to refuse
+  // it.
+  spec is_plausible = 1_420_070_400_000 <= @at.ms() and @at <= now + 24h
+  claim succeeds
+    == (is_plausible and (@kind is :alarm_raised | :alarm_cleared) == (@code is not none))
+  claim if succeeds { result.at == @at.ms() }
+
   if @at > now + max_clock_lead {
     fail error.bad_request(
       "events[{position}] is more than a day in the future.",
