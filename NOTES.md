@@ -7,10 +7,6 @@
   be named, though it may have stood for most of that minute. And if a tick is over 2 seconds, a reason
   that's logged in the tick after the stop is missed. The alternative is to show the neighboring
   ticks' alarms as candidates too, which would sometimes name one that was standing.
-- **Should a date far in the past be refused?** We take it at its word. So a stop from a clock that was
-  reset to 1970 is lost time up to the machine's first start, and its alarm can head the ranking. Posting
-  a start with the same time and a higher `seq` ends it. The alternative is a commissioning date for
-  each machine, since controllers reset to different years.
 - **Should a model's report leave out a machine whose log is too large?** It's refused whole (507), so
   that it's never silently wrong. About a week of events at one machine's daily limit can do that, and
   so can a few machines that repeat floods of thousands of made-up codes. An administrator can then
@@ -77,8 +73,9 @@
 - A code is a nuisance if, over the period and the model, it's *flickering* (it came straight back at
   least 10 times, and at least as often as it occurred), *harmless* (at least 10 occurrences, and
   90% of them, began in normal production) or *standing* (one stayed up through an hour of production).
-- A batch is refused whole if an event is more than a day in the future (400), or has the time and
-  `seq` of a different one (409). A machine may use 10,000 codes (409) and add a million events a
-  day (429).
+- A batch is refused whole if an event has the time and `seq` of a different one (409). A machine may
+  use 10,000 codes (409) and add a million events a day (429).
+- An event from before 2015 that's already saved stays and counts, though a batch that sends it again
+  is refused like any other with such a date.
 - A machine's key reads nothing. Machines and events are never deleted, and a machine that's sold
   on is registered under a new name, so that its history stays with the old customer.

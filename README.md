@@ -61,7 +61,9 @@ for. It's a whole number from 1,000 to 120,000. If it's left out, a new machine 
 one keeps what it has.
 
 An event's `kind` is `alarm_raised` or `alarm_cleared`, with a `code`, or `production_stopped` or
-`production_started`. `seq` is its number in the machine's own log.
+`production_started`. `seq` is its number in the machine's own log. A batch is refused whole, with 400,
+if an event is before 2015-01-01T00:00:00Z (`clock_behind`) or more than a day in the future
+(`clock_ahead`). A wrong date between those limits is taken at its word.
 
 A report takes `from` and `to` (RFC 3339), and covers the last 30 days by default and 366 at most.
 [NOTES.md](NOTES.md) has the thresholds. Reports are worked out from the events on each request. For
@@ -105,6 +107,8 @@ The numbers are those of the rules in [NOTES.md](NOTES.md).
   for these as it runs, too.
 - (5) Adding a batch to the log leaves it with its old events and the batch's, and no others. A
   batch whose events are all there already isn't refused by the log or its limits.
+- An event passes its own check just when it's from 2015 on, is at most a day ahead, and has a code if
+  and only if it's an alarm.
 
 **Where the proofs stop.** A report reads only the part of the log that bears on its period, and
 nothing proves that it reads the right part, or only that machine's. That the part is in order is

@@ -11,6 +11,9 @@ import ./state { database }
 // A clock that's in the wrong time zone is let through, but not one that's days ahead.
 const max_clock_lead = 24h
 
+// 2015-01-01T00:00:00Z. An earlier time is from a clock that was reset, and would invent lost time.
+const earliest_time = Moment.from_seconds(1_420_070_400)
+
 pub fn add_routes(edit router: http.Router<Text>) {
   // A post that has arrived is saved even if the machine has lost its connection since.
   router.with(http.Options { max_body: 1 << 20, slow: :finish }, group => {
@@ -34,6 +37,10 @@ fn SentEvent.checked(self, position: Int, now: Moment) -> Event {
   claim succeeds
     == (is_plausible and (@kind is :alarm_raised | :alarm_cleared) == (@code is not none))
   claim if succeeds { result.at == @at.ms() }
+
+  if @at < earliest_time {
+    fail error.bad_request("events[{position}] is before 2015.", code: "clock_behind")
+  }
 
   if @at > now + max_clock_lead {
     fail error.bad_request(

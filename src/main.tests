@@ -477,16 +477,18 @@ test "a period counts its own part of a stoppage, and none of the future" with s
   })
 }
 
-test "the first and last dates of the calendar break no report" with scenarios {
-  with_server(() => {
-    (m1, eva) = (install("m1", "adler"), engineer())
-    for (year, status) in [("0000", 200), ("9999", 400)] {
-      event = `{"at":"` + year + `-01-01T00:00:00Z","seq":1,"kind":"production_stopped"}`
-      expect m1.post("/machines/m1/events", batch_of([event])).status() == status
+test "the first and last dates of the calendar are refused, and one that's saved still counts"
+    with scenarios {
+  with_old_data(() => {
+    (m1, eva) = (with_token("m1", issue_key("machine", "m1").text_at("token")), engineer())
+    for (year, code) in [("0000", "clock_behind"), ("9999", "clock_ahead")] {
+      event = `{"at":"` + year + `-01-01T00:00:00Z","seq":2,"kind":"production_stopped"}`
+      refusal = m1.post("/machines/m1/events", batch_of([event]))
+      expect refusal.status() == 400 and refusal.text_at("error") == code
     }
 
     expect eva.get("/machines/m1/stoppages").int_at("lost_ms") == (24h * 30).ms()
-    expect eva.get("/machines/m1/causes?to=0000-01-01T00:00:01Z").int_at("lost_ms") == 1000
+    expect places(eva.get("/machines/m1/causes?to=0000-01-01T00:00:01Z")) == ["PUMP 1000 1"]
   })
 }
 
