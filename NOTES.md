@@ -1,27 +1,7 @@
 # Notes
 
 ## Open questions for the owner
-- **What if a clock's tick is longer than the halt?** We take timestamps at their word, and don't
-  stretch the 5 seconds. So on a clock that ticks in minutes, an alarm from the minute before the stop
-  counts as standing, though it may have come a moment before it. One from the stop's own minute can
-  be named, though it may have stood for most of that minute. And if a tick is over 2 seconds, a reason
-  that's logged in the tick after the stop is missed. The alternative is to show the neighboring
-  ticks' alarms as candidates too, which would sometimes name one that was standing.
-- **Should a model's report leave out a machine whose log is too large?** It's refused whole (507), so
-  that it's never silently wrong. About a week of events at one machine's daily limit can do that, and
-  so can a few machines that repeat floods of thousands of made-up codes. An administrator can then
-  move them to a model of their own. A machine's own list of stoppages is refused too, if thousands
-  of them each show thousands of alarms. The alternatives are lower limits, or a report that says what
-  it left out.
-- **May what was learned break a tie?** The spec wants followers recognized, and also wants every
-  candidate shown when the clock can't order them. So every tied candidate is always shown, and
-  learning only decides which of them are called likely.
-- **May a customer's answers draw on other customers' machines?** We assume not. Engineers get what
-  the whole model teaches, and a customer gets what its own machines teach. Both see the same
-  stoppages and candidates, but an engineer may see fewer of them called likely.
-- **Is a planned pause lost time?** Machines don't say why they stop, so every stop counts until the
-  next start, through nights and weekends, and up to now if the machine has gone silent. A stop
-  with no candidate is reported as unexplained, apart from the ranking.
+None.
 
 ## Rules that must always hold
 1. Every stopped second belongs to exactly one stoppage, however many alarms overlap it, and a
@@ -38,6 +18,9 @@
 ## Other rules
 - A stoppage lasts from a stop to the next start. A repeated stop or start changes nothing. A report
   counts only the part that's in its period, which ends now at the latest, but describes all of it.
+- For now, a planned pause is lost time. Machines don't say why they stop, so every stop counts until
+  the next start, through nights and weekends, and up to now if the machine has gone silent. A stop
+  with no candidate is reported as unexplained, apart from the ranking.
 - The time before a machine's first start or stop counts as production.
 - An alarm that's raised again within 10 seconds of clearing is the same occurrence. After a longer
   gap it's a new one, and can be named even if its code is a nuisance. But a code that was standing
@@ -60,15 +43,18 @@
   machine's `resolution_ms` (1 to 60,000) apart are tied. `seq` never breaks such a tie: it only
   orders one alarm's raising and clearing, or a stop and a start, that have the same timestamp.
 - A coarse clock stretches the gaps for flicker and floods by up to a tick, and the 2 seconds to
-  just under a tick.
+  just under a tick. It doesn't stretch the halt.
 - Correcting a machine's model, resolution or halt applies to its whole history.
 - A flood ends after 5 seconds with no new occurrence, or at the period's edge. A lone alarm is a
   flood of one.
 - B follows A if it clearly came after A in at least 5 floods, came after or tied in 80% of A's
   floods, and was the later one in 90% of those where the clock could tell. Only a flood's first 200
   codes count.
-- A tied candidate isn't likely if it follows a candidate that follows no other. That's learned from
-  the report's period, stretched back to 30 days or cut to its last 90.
+- Learning only marks which candidates are likely, and every tied one is still shown. One isn't likely
+  if it follows a candidate that follows no other. That's learned from the report's period, stretched
+  back to 30 days or cut to its last 90.
+- A customer learns from its own machines only, and an engineer from the whole model. Both see the same
+  stoppages and candidates, but may see different ones called likely.
 - Codes that are still tied share one place in the ranking, apart from their places alone.
 - A code is a nuisance if, over the period and the model, it's *flickering* (it came straight back at
   least 10 times, and at least as often as it occurred), *harmless* (at least 10 occurrences, and
@@ -77,5 +63,7 @@
   use 10,000 codes (409) and add a million events a day (429).
 - An event from before 2015 that's already saved stays and counts, though a batch that sends it again
   is refused like any other with such a date.
+- A report that's too large is refused whole (507), and never leaves a machine out. An administrator
+  can move a machine with such a log to a model of its own.
 - A machine's key reads nothing. Machines and events are never deleted, and a machine that's sold
   on is registered under a new name, so that its history stays with the old customer.

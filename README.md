@@ -70,7 +70,23 @@ A report takes `from` and `to` (RFC 3339), and covers the last 30 days by defaul
 300 machines with 9 million events in the month, a model's ranking took 8 to 10 seconds on four cores, and
 one machine's stoppages took 10 ms, or 5 seconds if they had a tie to settle. A report that needs
 over 1 GiB or five minutes is refused. A shorter period usually helps, though settling a tie always reads
-30 days, and explaining a failed restart reads back to the last normal production.
+30 days, and explaining a failed restart reads back to the last normal production. About a week of
+events at one machine's daily limit can get its model's reports refused. So can repeated floods of
+thousands of made-up codes, or thousands of tied candidates that change a little with each of thousands
+of failed restarts. A machine's list of stoppages is refused if it would show millions of codes.
+
+## Coarse clocks
+
+Timestamps are taken at their word, and a coarse clock doesn't stretch the halt. With the usual halt,
+on a clock that ticks in minutes:
+- **A cause can be missed.** An alarm from the minute before the stop counts as standing, though it may
+  have come a moment before it, and then its follower may be named. And on any clock whose tick is over
+  2 seconds, a reason that's logged in the tick after the stop is missed.
+- **A bystander can be named.** An alarm from the stop's own minute is a candidate, though it may have
+  stood for most of that minute.
+
+A longer `halt_ms` reaches an earlier tick: 60,000 takes in the minute before. But it also lets more
+bystanders be named, since whatever is first raised in the halt can be.
 
 ## What's proved, and what's tested
 
