@@ -92,18 +92,19 @@ bystanders be named, since whatever is first raised in the halt can be.
 
 The numbers are those of the rules in [NOTES.md](NOTES.md).
 
-**Proved, given a machine's events in order:**
-- (1) Every stopped millisecond is in exactly one stoppage, and no other is in any. A period's
+**Proved, given a machine's events in order,** for every halt and however many restarts fail:
+- (1, 7) Every stopped millisecond is in exactly one stoppage, and no other is in any. A period's
   stoppages have lost exactly as much time as the machine was stopped in it.
 - (2) An alarm is only named if its occurrence, traced back through any flicker, began at a known
-  time, with no normal production between then and the stop. One that was up in normal production in
-  the 8 seconds before a stop is never named for it, whatever it does afterward. Nor is one that was
-  up when normal production last ended, through any resets and failed restarts, if that was after the
-  first known start.
-- (3) Every new alarm that's raised around a stop is named, unless another new one came a whole tick
-  before it. That leaves out an occurrence that began before the first known start or stop, and
-  a standing alarm that's back after a reset isn't new. A candidate that stays up through a failed
-  restart counts as raised at the restart, and these hold however many restarts fail.
+  time, with no normal production between then and the stop. One that was up in normal production is
+  only named once it has been off for 10 seconds since, and never if that was in the 8 seconds before
+  the stop. Nor is one that was up when normal production last ended, through any resets and failed
+  restarts, if that was after the first known start.
+- (3) Every new alarm that's raised around a stop, or counts as raised at a failed restart, is named,
+  unless another came a whole tick before it. That leaves out an occurrence that began before the first
+  known start or stop, and a standing alarm that's back after a reset isn't new.
+- A candidate that stays up through a failed restart is a candidate of the next stoppage too, unless
+  nobody knows when its occurrence began.
 
 **Proved, given the stoppages and what was learned:**
 - (1) A ranking's causes and its unexplained time add up to the stoppages' time. Each stoppage counts
@@ -129,17 +130,21 @@ The numbers are those of the rules in [NOTES.md](NOTES.md).
 **Where the proofs stop.** A report reads only the part of the log that bears on its period, and
 nothing proves that it reads the right part, or only that machine's. That the part is in order is
 checked on every call. Nor do the proofs cover signing in, reading a request, writing its JSON, or
-that a handler passes the right things from one proved step to the next.
+that a handler passes the right things from one proved step to the next, such as the machine's own
+halt. When a stuck clock repeats a stoppage exactly, the proofs take it to have the same candidates.
 
 **Only tested:**
 - Every report as a whole, through the server, against a slow model that reads the whole log. Events
-  are shuffled and repeated, times lie on the thresholds or a millisecond off, and clocks tick in up
-  to a minute. This and some examples are all that check floods, the counts behind followers,
-  nuisances, and a stoppage's `standing` and `alarms`.
+  are shuffled and repeated, times lie on the thresholds or a millisecond off, clocks tick in up to a
+  minute, and halts take 1 to 120 seconds. This and some examples are all that check floods, the counts
+  behind followers, nuisances, a stoppage's `standing` and `alarms`, and (6) that its candidates are the
+  same in every period.
+- (7) That the halt changes no stoppage's start or end.
 - That no route shows one customer anything of another's, and that no reply to a customer changes
   when another's machine is registered or reports. How long a reply takes isn't compared.
 - That acknowledged events survive crashes, power cuts and disk faults, and posts that race.
 - That a ranking's memory only grows in step with its events and the codes that it shows, and that the
   reports on a model don't read a long stoppage's alarms from outside their period, unless a restart
   failed after it.
-- That a valid new batch is accepted, and the limits on batches, codes and periods.
+- That a valid new batch is accepted, and the limits on batches, codes, halts and periods.
+- That data from before machines had a halt still opens, and that its old dates still count.

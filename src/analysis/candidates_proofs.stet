@@ -5,7 +5,8 @@ part of candidates
 
 import ./period { HaltMs }
 import ./signals {
-  absent_alarm_was_off, was_absent_before_occurrence, was_off_before_occurrence, was_up,
+  absent_alarm_was_off, began_after_absence, stays_up, stays_up_from_one_raise,
+  was_absent_before_occurrence, was_off_before_occurrence, was_up,
 }
 import ./stoppages { is_abnormal, is_normal, stoppages_of, Switch }
 
@@ -101,7 +102,8 @@ pub proof fn every_tied_alarm_is_named(
 }
 
 // The harm that rule 2 is there to prevent, with no word of occurrences: if an alarm was up at a
-// moment of normal production shortly before the stop, it isn't named, whatever it does afterward.
+// moment of normal production, it's only named once it has then been off for 10 seconds. If that
+// moment was shortly before the stop, it isn't named, whatever it does afterward.
 pub proof fn alarm_up_in_production_is_never_named(
   switches: [Switch],
   halt_ms: HaltMs,
@@ -112,21 +114,41 @@ pub proof fn alarm_up_in_production_is_never_named(
   at: Int,
 ) {
   require every i in 1..switches.size { switches[i - 1].at <= switches[i].at }
-  require stoppage.start - 8_000 <= at < stoppage.start
+  require at < stoppage.start
   require is_normal(switches, halt_ms, at) and was_up(alarms.signals, code, at)
   claim if stoppages_of(switches, halt_ms) returns all
       and all.has(stoppage)
       and candidates_for(stoppage, earlier, alarms) returns named {
-    not named.has(code)
+    if named.has(code) {
+      at < stoppage.start - 8_000 and any raise in raises_near(stoppage, earlier, alarms) {
+        raise.code == code and came_after_a_break(raise, at, alarms)
+      }
+    }
   }
 
   prove every raise in raises_near(stoppage, earlier, alarms) {
-    not (raise.code == code and is_new(raise, stoppage, switches, halt_ms))
+    if raise.code == code and is_new(raise, stoppage, switches, halt_ms) {
+      at < stoppage.start - 8_000 and came_after_a_break(raise, at, alarms)
+    }
   } by {
     has_an_origin(raise, stoppage, earlier, alarms)
     origin = origin_of(raise, stoppage, alarms)
     was_off_before_occurrence(alarms.signals, alarms.resolution_ms, origin, at)
+    prove every off: Int {
+      if raise.since is some(back) and back - 10_000 <= off < back {
+        not was_up(alarms.signals, raise.code, off)
+      }
+    } by {
+      was_off_before_occurrence(alarms.signals, alarms.resolution_ms, origin, off)
+    }
   }
+}
+
+// Between `at` and this raise, its alarm was off for 10 seconds on end.
+spec fn came_after_a_break(raise: TracedRaise, at: Int, alarms: Alarms) -> Bool {
+  raise.since is some(back)
+    and at + 10_000 < back <= raise.at
+    and every off in back - 10_000..back { not was_up(alarms.signals, raise.code, off) }
 }
 
 // Nor is one that was up when normal production last ended, however long ago that was, and however
@@ -152,4 +174,61 @@ pub proof fn alarm_up_as_production_ended_is_never_named(
   }
 
   absent_alarm_was_off(alarms.signals, code, stoppage.normal_until, alarms.resolution_ms)
+}
+
+// A fault that stays up through a failed restart doesn't lose its time, whatever else is raised.
+// The exception is an occurrence that began with a second clearing, since nobody knows its start.
+pub proof fn fault_that_stays_up_is_named_again(
+  switches: [Switch],
+  halt_ms: HaltMs,
+  alarms: Alarms,
+  position: Size,
+  earlier: [Text],
+  code: Text,
+) {
+  require every i in 1..switches.size { switches[i - 1].at <= switches[i].at }
+  claim if stoppages_of(switches, halt_ms) returns all
+      and all.get(position) is some(before)
+      and all.get(position + 1) is some(stoppage)
+      and before.end is some(restart)
+      and stoppage.start - restart <= halt_ms
+      and stays_up(alarms.signals, code, restart, stoppage.start)
+      and raise_up_at(alarms.signals, code, stoppage.start, alarms.resolution_ms)?.since is not none
+      and candidates_for(before, earlier, alarms) returns first
+      and candidates_for(stoppage, first, alarms) returns named {
+    if first.has(code) { named.has(code) }
+  }
+
+  if stoppages_of(switches, halt_ms) returns all
+      and all.get(position) is some(before)
+      and all.get(position + 1) is some(stoppage)
+      and candidates_for(before, earlier, alarms) returns first {
+    is_handed_on(stoppage, first, alarms, code)
+  }
+}
+
+proof fn is_handed_on(stoppage: Stoppage, earlier: [Text], alarms: Alarms, code: Text) {
+  spec signals = alarms.signals
+  spec tick = alarms.resolution_ms
+  claim if earlier.has(code)
+      and stoppage.normal_until <= stoppage.start
+      and was_absent(signals, code, stoppage.normal_until, tick)
+      and stays_up(signals, code, stoppage.halt_start, stoppage.start)
+      and raise_up_at(signals, code, stoppage.start, tick)?.since is not none
+      and candidates_for(stoppage, earlier, alarms) returns named {
+    named.has(code)
+  }
+
+  stays_up_from_one_raise(signals, code, stoppage.halt_start, stoppage.start, tick)
+  if stoppage.normal_until <= stoppage.start {
+    began_after_absence(signals, code, stoppage.normal_until, stoppage.start, tick)
+  }
+
+  prove every it in suspects_for(stoppage, earlier, alarms) { stoppage.halt_start <= it.at } by {
+    has_an_origin(it, stoppage, earlier, alarms)
+  }
+
+  prove if earlier.has(code) and carried_over(code, stoppage, alarms) is some(raise) {
+    raises_near(stoppage, earlier, alarms).has(raise)
+  }
 }

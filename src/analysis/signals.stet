@@ -70,6 +70,12 @@ pub spec fn raise_up_at(signals: [Signal], code: Text, at: Int, tick: Int) -> Tr
   }
 }
 
+// It was up before `from`, and wasn't cleared at either of these times or between them.
+pub spec fn stays_up(signals: [Signal], code: Text, from: Int, to: Int) -> Bool {
+  was_up(signals, code, from - 1)
+    and every it in signals { it.is_on or it.code != code or not from <= it.at <= to }
+}
+
 // The next that was heard of the alarm, from this time on, was the raising of a new occurrence. So
 // it was neither up nor flickering just before then.
 pub spec fn was_absent(signals: [Signal], code: Text, at: Int, tick: Int) -> Bool {
@@ -163,5 +169,57 @@ pub proof fn was_absent_before_occurrence(
     was_absent_before_occurrence(signals[..signals.size - 1], tick, raise, at)
   } else {
     was_absent_before_since(signals, raise.code, tick, at)
+  }
+}
+
+proof fn is_up_from_a_raise(signals: [Signal], code: Text, at: Int, tick: Int) {
+  require is_in_order(signals)
+  claim (raise_up_at(signals, code, at, tick) is not none) == was_up(signals, code, at)
+  claim if raise_up_at(signals, code, at, tick) is some(raise) {
+    raise.at <= signals[signals.size - 1].at
+  }
+
+  claim if last_of(signals, code) is some(last) { last.at <= signals[signals.size - 1].at }
+
+  if signals.size > 0 {
+    is_up_from_a_raise(signals[..signals.size - 1], code, at, tick)
+    stays_off(signals[..signals.size - 1], code, at)
+  }
+}
+
+pub proof fn stays_up_from_one_raise(signals: [Signal], code: Text, from: Int, to: Int, tick: Int) {
+  require is_in_order(signals) and from <= to
+  claim stays_up(signals, code, from, to)
+    == (raise_up_at(signals, code, to, tick) is some(raise) and raise.at < from)
+
+  if signals.size > 0 {
+    earlier = signals[..signals.size - 1]
+    stays_up_from_one_raise(earlier, code, from, to, tick)
+    is_up_from_a_raise(earlier, code, to, tick)
+    stays_off(earlier, code, to)
+    stays_off(earlier, code, from - 1)
+  }
+}
+
+// An occurrence that's up later than an alarm was absent didn't begin before then.
+pub proof fn began_after_absence(
+  signals: [Signal],
+  code: Text,
+  absent_at: Int,
+  at: Int,
+  tick: Int,
+) {
+  require is_in_order(signals) and absent_at <= at
+  claim if was_absent(signals, code, absent_at, tick) {
+    absent_at <= (since(signals, code, tick) else absent_at)
+      and absent_at <= (raise_up_at(signals, code, at, tick)?.since else absent_at)
+  }
+
+  if signals.size > 0 {
+    earlier = signals[..signals.size - 1]
+    began_after_absence(earlier, code, absent_at, at, tick)
+    absent_alarm_was_off(earlier, code, absent_at, tick)
+    is_up_from_a_raise(earlier, code, at, tick)
+    stays_off(earlier, code, at)
   }
 }

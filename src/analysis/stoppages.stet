@@ -58,6 +58,11 @@ spec fn Stoppage.ends_run(self, run_start: Millis?, halt_ms: Int) -> Bool {
     and @normal_until <= @halt_start <= @start
 }
 
+spec fn Stoppage.follows(self, before: Stoppage, halt_ms: Int) -> Bool {
+  before.end is some(restart)
+    and @normal_until == if @start - restart <= halt_ms { before.normal_until } else { @halt_start }
+}
+
 // When the run began that comes before the stoppage at this position, if that's known.
 spec fn run_start_before(stoppages: [Stoppage], position: Int, switches: [Switch]) -> Millis? {
   if stoppages.get(position - 1) is some(before) { return before.end }
@@ -82,6 +87,9 @@ pub fn stoppages_of(switches: [Switch], halt_ms: HaltMs) -> List<Stoppage> {
   claim every i, stoppage in result {
     stoppage.ends_run(run_start_before(result, i, switches), halt_ms)
   }
+
+  // A run that's no longer than the halt adds no normal production.
+  claim every i in 1..result.size { result[i].follows(result[i - 1], halt_ms) }
 
   var ended = List<Stoppage>(), open: Stoppage? = none, run_start: Millis? = none
   for done, switch in switches {
@@ -115,6 +123,8 @@ pub fn stoppages_of(switches: [Switch], halt_ms: HaltMs) -> List<Stoppage> {
     invariant if done > 0 { run_start == run_start_before(ended, ended.size, switches) }
     invariant every i, it in ended { it.ends_run(run_start_before(ended, i, switches), halt_ms) }
     invariant if open is some(it) { it.ends_run(run_start, halt_ms) }
+    invariant every i in 1..ended.size { ended[i].follows(ended[i - 1], halt_ms) }
+    invariant if open is some(it) and ended.last() is some(before) { it.follows(before, halt_ms) }
 
     if open is some(stoppage) {
       if switch.is_stop { continue }

@@ -1,8 +1,8 @@
 fn stop(at: Millis) -> Switch { Switch { at, is_stop: true } }
 fn run(at: Millis) -> Switch { Switch { at, is_stop: false } }
 
-fn spans(switches: [Switch]) -> List<(Int, Int?)> {
-  stoppages_of(switches, 5_000).map(it => (it.start, it.end))
+fn spans(switches: [Switch], halt_ms: HaltMs = 5_000) -> List<(Int, Int?)> {
+  stoppages_of(switches, halt_ms).map(it => (it.start, it.end))
 }
 
 test "a stoppage lasts from the first stop to the next start" {
@@ -24,4 +24,13 @@ test "a stoppage is in each period that it takes time from, or starts in" {
   period = Period { from: 10, to: 20 }
   found = stoppages_of([stop(0), run(10), stop(10), run(10), stop(19), run(20), stop(20)], 5_000)
   expect found.map(it => it.is_in(period)) == [false, true, true, false]
+}
+
+test "the halt changes no stoppage's start or end" (steps: List<(u16, Bool)>, halt_ms: HaltMs) {
+  var switches = List<Switch>()
+  for (gap, is_stop) in steps {
+    switches.push(Switch { at: (switches.last()?.at else 0) + gap, is_stop })
+  }
+
+  expect spans(switches, halt_ms) == spans(switches)
 }
