@@ -131,7 +131,6 @@ pub proof fn alarm_up_in_production_is_never_named(
       at < stoppage.start - 8_000 and came_after_a_break(raise, at, alarms)
     }
   } by {
-    has_an_origin(raise, stoppage, earlier, alarms)
     origin = origin_of(raise, stoppage, alarms)
     was_off_before_occurrence(alarms.signals, alarms.resolution_ms, origin, at)
     prove every off: Int {

@@ -195,9 +195,7 @@ pub proof fn stays_up_from_one_raise(signals: [Signal], code: Text, from: Int, t
   if signals.size > 0 {
     earlier = signals[..signals.size - 1]
     stays_up_from_one_raise(earlier, code, from, to, tick)
-    is_up_from_a_raise(earlier, code, to, tick)
     stays_off(earlier, code, to)
-    stays_off(earlier, code, from - 1)
   }
 }
 
@@ -218,7 +216,6 @@ pub proof fn began_after_absence(
   if signals.size > 0 {
     earlier = signals[..signals.size - 1]
     began_after_absence(earlier, code, absent_at, at, tick)
-    absent_alarm_was_off(earlier, code, absent_at, tick)
     is_up_from_a_raise(earlier, code, at, tick)
     stays_off(earlier, code, at)
   }
