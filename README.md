@@ -74,6 +74,8 @@ over 1 GiB or five minutes is refused. A shorter period usually helps, though se
 events at one machine's daily limit can get its model's reports refused. So can repeated floods of
 thousands of made-up codes, or thousands of tied candidates that change a little with each of thousands
 of failed restarts. A machine's list of stoppages is refused if it would show millions of codes.
+Each failed restart takes time for each candidate that it hands on: 100,000 restarts with 50 tied
+candidates took a ranking 2 seconds, and 20,000 with 10,000 took 74.
 
 ## Coarse clocks
 
@@ -98,11 +100,11 @@ The numbers are those of the rules in [NOTES.md](NOTES.md).
 - (2) An alarm is only named if its occurrence, traced back through any flicker, began at a known
   time, with no normal production between then and the stop. One that was up in normal production is
   only named once it has been off for 10 seconds since, and never if that was in the 8 seconds before
-  the stop. Nor is one that was up when normal production last ended, through any resets and failed
-  restarts, if that was after the first known start.
+  the stop. One that was up when normal production last ended is never named, through any resets and
+  failed restarts, if that was after the first known start.
 - (3) Every new alarm that's raised around a stop, or counts as raised at a failed restart, is named,
-  unless another came a whole tick before it. That leaves out an occurrence that began before the first
-  known start or stop, and a standing alarm that's back after a reset isn't new.
+  unless another new one came a whole tick before it. That leaves out an occurrence that began before
+  the first known start or stop, and a standing alarm that's back after a reset isn't new.
 - A candidate that stays up through a failed restart is a candidate of the next stoppage too, unless
   nobody knows when its occurrence began.
 

@@ -96,7 +96,7 @@ fn carry_over(code: Str, stoppage: Stoppage, alarms: Alarms) -> TracedRaise? {
 }
 
 // The candidates of the last of these stoppages, when each has handed its own on to the next. They
-// come in runs of those that a stuck clock has made alike, and a run's all have the same ones.
+// come in runs of those that a stuck clock has made alike, and all of a run share theirs.
 pub spec fn candidates_of_last(runs: [[Stoppage]], alarms: Alarms) -> List<Text> {
   stoppage = runs.last()?.first() else return []
   candidates_for(stoppage, candidates_of_last(runs[..runs.size - 1], alarms), alarms)
