@@ -4,8 +4,9 @@
 None.
 
 ## Rules that must always hold
-1. Every stopped second belongs to exactly one stoppage, however many alarms overlap it, and a
-   ranking counts it exactly once.
+1. Every stopped second belongs to exactly one stoppage, however many alarms overlap it. A report
+   counts each stopped millisecond of its period exactly once, as lost or as planned, however shifts
+   overlap or clocks change. Cutting a period in two changes neither sum.
 2. An alarm that was already standing during normal production is never named as the initiator,
    even if it flickers as the machine stops, or is reset and comes back with a restart that fails.
 3. When timestamps are too coarse to order the candidates, all of them are shown.
@@ -14,13 +15,26 @@ None.
    gives the same reports as sending it once and on time.
 6. A stoppage has the same candidates in every period.
 7. Neither the halt nor a failed restart's candidates change a stoppage's start, end or lost time.
+8. A calendar never changes a stoppage's start, end, candidates or alarms.
+9. A customer can neither see nor change another's calendar, nor affect what another customer is told.
 
 ## Other rules
 - A stoppage lasts from a stop to the next start. A repeated stop or start changes nothing. A report
   counts only the part that's in its period, which ends now at the latest, but describes all of it.
-- For now, a planned pause is lost time. Machines don't say why they stop, so every stop counts until
-  the next start, through nights and weekends, and up to now if the machine has gone silent. A stop
-  with no candidate is reported as unexplained, apart from the ranking.
+- Stopped time is lost if it's working time by the machine's own calendar, and otherwise planned.
+  Machines don't say why they stop, so every stop counts until the next start, and up to now if the
+  machine has gone silent. A stop with no candidate is reported as unexplained, apart from the ranking.
+- A night doesn't split a stoppage. Its one cause gets all its lost time, even if it began outside
+  working time.
+- The list shows every stoppage. A ranking counts one only if, within the period, it lost time or began
+  in working time. Any other adds to `planned_ms` alone, and puts no code or machine in a cause, though
+  it still hands its candidates on through a failed restart.
+- Production outside working time is still production. A calendar has no bearing on floods, followers,
+  nuisances or `likely`.
+- A request to change a calendar gets its 404 or 403 before its body is judged, and an engineer's
+  `DELETE` gets 403 even if there's no calendar. A null or an unknown field in a calendar gets 400, and
+  a zone's name is case-sensitive.
+- A calendar's last pattern stays in force for good.
 - The time before a machine's first start or stop counts as production.
 - An alarm that's raised again within 10 seconds of clearing is the same occurrence. After a longer
   gap it's a new one, and can be named even if its code is a nuisance. But a code that was standing
@@ -44,7 +58,7 @@ None.
   orders one alarm's raising and clearing, or a stop and a start, that have the same timestamp.
 - A coarse clock stretches the gaps for flicker and floods by up to a tick, and the 2 seconds to
   just under a tick. It doesn't stretch the halt.
-- Correcting a machine's model, resolution or halt applies to its whole history.
+- Correcting a machine's model, resolution or halt applies to its whole history, and keeps its calendar.
 - A flood ends after 5 seconds with no new occurrence, or at the period's edge. A lone alarm is a
   flood of one.
 - B follows A if it clearly came after A in at least 5 floods, came after or tied in 80% of A's
