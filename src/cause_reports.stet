@@ -55,7 +55,7 @@ fn cause_reply(cause: Cause) -> CauseReply {
 // candidates. So stoppages with the same candidates share a Loss.
 fn losses_in(serial: Str, history: History) -> List<Loss> {
   spec runs = history.stoppages.chunks_by(it => it)
-  claim result.sum(it => it.lost_ms) == history.stoppages.sum(it => it.lost_ms(history.period))
+  claim result.sum(it => it.lost_ms) == history.stoppages.sum(it => it.stopped_ms(history.period))
   claim result.sum(it => it.stoppages) == history.stoppages.count(it => it.is_in(history.period))
   claim every loss in result {
     loss.serial == serial
@@ -72,7 +72,7 @@ fn losses_in(serial: Str, history: History) -> List<Loss> {
     }
 
     invariant losses.values().sum(it => it.lost_ms)
-      == runs[..done].sum(run => run.sum(it => it.lost_ms(history.period)))
+      == runs[..done].sum(run => run.sum(it => it.stopped_ms(history.period)))
     invariant losses.values().sum(it => it.stoppages)
       == runs[..done].sum(run => run.sum(it => if it.is_in(history.period) { 1 } else { 0 }))
 
@@ -80,7 +80,7 @@ fn losses_in(serial: Str, history: History) -> List<Loss> {
     proof alike_stoppages_add_up(alike, stoppage, history.period)
     candidates = candidates_for(stoppage, candidates, history.alarms)
     if not stoppage.is_in(history.period) { continue }
-    lost_ms = alike.size * stoppage.lost_ms(history.period)
+    lost_ms = alike.size * stoppage.stopped_ms(history.period)
     if edit losses.get(candidates) is some(loss) {
       loss.lost_ms += lost_ms
       loss.stoppages += alike.size
@@ -89,7 +89,7 @@ fn losses_in(serial: Str, history: History) -> List<Loss> {
     }
   }
 
-  proof sum_by_pieces(history.stoppages, runs, it => it.lost_ms(history.period))
+  proof sum_by_pieces(history.stoppages, runs, it => it.stopped_ms(history.period))
   proof sum_by_pieces(history.stoppages, runs, it => if it.is_in(history.period) { 1 } else { 0 })
   losses.values()
 }
@@ -100,14 +100,14 @@ spec fn share_of(candidates: [Text], runs: [[Stoppage]], history: History) -> (I
   (ms, count) = share_of(candidates, runs[..runs.size - 1], history)
   if candidates_of_last(runs, history.alarms) != candidates { return (ms, count) }
   (
-    ms + alike.sum(it => it.lost_ms(history.period)),
+    ms + alike.sum(it => it.stopped_ms(history.period)),
     count + alike.count(it => it.is_in(history.period)),
   )
 }
 
 proof fn alike_stoppages_add_up(alike: [Stoppage], stoppage: Stoppage, period: Period) {
   require every it in alike { it == stoppage }
-  claim alike.sum(it => it.lost_ms(period)) == alike.size * stoppage.lost_ms(period)
+  claim alike.sum(it => it.stopped_ms(period)) == alike.size * stoppage.stopped_ms(period)
 
   if alike.size > 0 {
     alike_stoppages_add_up(alike[..alike.size - 1], stoppage, period)

@@ -43,7 +43,7 @@ fn stoppage_reply(diagnosis: Diagnosis, lessons: Lessons, period: Period) -> Sto
   // It describes all of the stoppage, whatever the period, and hides no candidate.
   claim result.start.ms() == diagnosis.stoppage.start
   claim result.end.map(end => end.ms()) == diagnosis.stoppage.end
-  claim result.lost_ms == diagnosis.stoppage.lost_ms(period)
+  claim result.lost_ms == diagnosis.stoppage.stopped_ms(period)
   claim result.candidates == diagnosis.candidates
   claim result.likely == lessons.likely_among(diagnosis.candidates)
 
@@ -51,7 +51,7 @@ fn stoppage_reply(diagnosis: Diagnosis, lessons: Lessons, period: Period) -> Sto
   StoppageReply {
     start: Moment.from_ms(stoppage.start),
     end: stoppage.end.map(end => Moment.from_ms(end)),
-    lost_ms: stoppage.lost_ms(period),
+    lost_ms: stoppage.stopped_ms(period),
     candidates,
     likely: lessons.likely(candidates),
     standing,

@@ -70,16 +70,16 @@ fn is_normal_production(history: History, at: Millis) -> Bool {
 }
 
 // Counts a period's production time, as an hour meter does.
-type ProductionMeter { history: read History, lost_before: List<Int> }  // for each stoppage
+type ProductionMeter { history: read History, stopped_before: List<Int> }  // for each stoppage
 
 fn ProductionMeter.new(history: History) -> ProductionMeter {
-  var lost_before = List<Int>(), lost = 0
+  var stopped_before = List<Int>(), stopped = 0
   for stoppage in history.stoppages {
-    lost_before.push(lost)
-    lost += stoppage.lost_ms(history.period)
+    stopped_before.push(stopped)
+    stopped += stoppage.stopped_ms(history.period)
   }
 
-  ProductionMeter { history, lost_before }
+  ProductionMeter { history, stopped_before }
 }
 
 // The meter stands still outside the period.
@@ -87,11 +87,11 @@ fn ProductionMeter.reading(self, at: Millis) -> Int {
   period = @history.period
   so_far = Period { from: period.from, to: at.clamp(period.from, period.to) }
   begun = @history.stoppages.partition_point(it => it.start < so_far.to)
-  lost = if begun == 0 {
+  stopped = if begun == 0 {
     0
   } else {
-    @lost_before[begun - 1] + @history.stoppages[begun - 1].lost_ms(so_far)
+    @stopped_before[begun - 1] + @history.stoppages[begun - 1].stopped_ms(so_far)
   }
 
-  so_far.to - so_far.from - lost
+  so_far.to - so_far.from - stopped
 }

@@ -22,10 +22,12 @@ pub fn Stoppage.covers(self, at: Int) -> Bool {
   @start <= at and (@end is none or @end is some(end) and at < end)
 }
 
-pub fn Stoppage.lost_ms(self, period: Period) -> Size { period.overlap_ms(@start, @end) }
+pub fn Stoppage.stopped_ms(self, period: Period) -> Size { period.overlap_ms(@start, @end) }
 
 // A stoppage that's too short for the clock to measure is in the period that it starts in.
-pub fn Stoppage.is_in(self, period: Period) -> Bool { period.has(@start) or @lost_ms(period) > 0 }
+pub fn Stoppage.is_in(self, period: Period) -> Bool {
+  period.has(@start) or @stopped_ms(period) > 0
+}
 
 // The machine's last word, up to this time, was that it had stopped.
 spec fn is_stopped(switches: [Switch], at: Int) -> Bool {
@@ -160,24 +162,24 @@ fn begin(
   Stoppage { start, end: none, halt_start: start - halt_ms, normal_until: start - halt_ms }
 }
 
-// A period's stoppages have lost exactly as much time as the machine was stopped in it.
-pub proof fn lost_time_is_stopped_time(switches: [Switch], halt_ms: HaltMs, period: Period) {
+// A period's stoppages take up exactly as much of it as the machine was stopped for.
+pub proof fn stoppages_take_the_stopped_time(switches: [Switch], halt_ms: HaltMs, period: Period) {
   require every i in 1..switches.size { switches[i - 1].at <= switches[i].at }
   decreases period.to - period.from
   claim if stoppages_of(switches, halt_ms) returns all {
-    all.sum(it => it.lost_ms(period))
+    all.sum(it => it.stopped_ms(period))
       == range_list(period.from, period.to).count(at => is_stopped(switches, at))
   }
 
   if period.from < period.to {
     shorter = Period { from: period.from, to: period.to - 1 }
-    lost_time_is_stopped_time(switches, halt_ms, shorter)
+    stoppages_take_the_stopped_time(switches, halt_ms, shorter)
     if stoppages_of(switches, halt_ms) returns all { one_ms_longer(all, shorter, period) }
   }
 }
 
 proof fn one_ms_longer(all: [Stoppage], shorter: Period, period: Period) {
   require shorter.from == period.from and shorter.to + 1 == period.to
-  claim all.sum(it => it.lost_ms(period))
-    == all.sum(it => it.lost_ms(shorter)) + all.count(it => it.covers(shorter.to))
+  claim all.sum(it => it.stopped_ms(period))
+    == all.sum(it => it.stopped_ms(shorter)) + all.count(it => it.covers(shorter.to))
 }
