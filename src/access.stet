@@ -1,4 +1,5 @@
-// Who may see which machine, and who may report for it. Every test of a caller's key is here.
+// Who may see which machine, change its calendar or report for it. Every test of a caller's key is
+// here.
 import error
 import server/http { SignedIn }
 import server/saved_state { Tx }
@@ -15,8 +16,12 @@ pub fn viewer_for(state: State, caller: SignedIn<Text>) -> Viewer {
   claim succeeds == (caller.role >= admin_role or state.keys.get(caller.id) is not none)
   claim if succeeds and caller.role >= admin_role { result.holder is :engineer }
 
-  if caller.role >= admin_role { return Viewer { holder: :engineer } }
-  key = state.keys.get(caller.id) else fail error.new(401, code: "key_revoked")
+  viewer_with(state, caller.id, caller.role)
+}
+
+fn viewer_with(state: State, id: Str, role: Int) -> Viewer {
+  if role >= admin_role { return Viewer { holder: :engineer } }
+  key = state.keys.get(id) else fail error.new(401, code: "key_revoked")
   Viewer { holder: key.holder }
 }
 
@@ -119,6 +124,28 @@ pub fn hidden_machine_changes_no_lookup(
   state.machines.remove(hidden)
   after = viewer.look_up(state, asked)
   proof_only(identical(before, after))
+}
+
+// Permission to change one machine's calendar.
+pub check Planner { pub readonly serial: Text }
+
+// Whoever can't see the machine gets the 404 of one that doesn't exist.
+pub fn planner_for(state: State, tx: Tx, serial: Str) -> Planner {
+  claim succeeds
+    == (state.machines.row(serial) is some(machine)
+      and (tx.role >= admin_role
+        or (state.keys.get(tx.user_id) is some(key)
+          and key.holder is :customer(name)
+          and machine.customer == name)))
+  claim if succeeds { result.serial == serial }
+
+  viewer = viewer_with(state, tx.user_id, tx.role)
+  _ = viewer.machine(state, serial)
+  if tx.role < admin_role and viewer.holder is not :customer(_) {
+    fail error.forbidden("Only the machine's customer or an administrator changes its calendar.")
+  }
+
+  Planner { serial }
 }
 
 // Permission to add events for one machine.

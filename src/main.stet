@@ -11,6 +11,7 @@ import server/http
 import server/saved_state
 import server/saved_state_disk
 import ./api_keys
+import ./calendars
 import ./cause_reports
 import ./events
 import ./machine_reports
@@ -20,6 +21,7 @@ import ./state { admin_role, database }
 
 fn add_routes(edit router: http.Router<Text>) {
   machines.add_routes(edit router)
+  calendars.add_routes(edit router)
   api_keys.add_routes(edit router)
   events.add_routes(edit router)
 

@@ -143,11 +143,11 @@ test "a machine's halt is 5 seconds until it's given another, which it keeps" wi
 // raised PUMP and stopped at 0000-01-01T00:00:00Z.
 const old_journal: [u8] = embed "first_release.journal"
 
-fn with_old_data(scene: fn()) {
+fn with_old_data(journal: [u8] = old_journal, scene: fn()) {
   scenarios.run(
     main,
     settings: ["ADMIN_TOKENS=root:{admin_token}"],
-    files: [("data/state.1", old_journal)],
+    files: [("data/state.1", journal)],
     scene,
   )
 }
@@ -717,6 +717,163 @@ test "an alarm in the halt isn't harmless, though the stop comes after the perio
   })
 }
 
+const weekdays = `{"zone":"Europe/Berlin","weeks":[{"from":"2026-01-05","shifts":[`
+  + `{"days":["mon","tue","wed","thu","fri"],"start":"06:00","end":"22:00"}]}],"extra":[],"closed":[]}`
+
+fn set_calendar(serial: Str, calendar: Str) -> Reply {
+  reply = admin().put("/machines/{serial}/calendar", calendar)
+  expect reply.status() == 200
+  reply
+}
+
+test "a customer sets, reads and removes its machine's calendar, and an engineer only reads it"
+    with scenarios {
+  with_server(() => {
+    _ = install("m1", "adler")
+    (adler, eva, path) = (customer("adler"), engineer(), "/machines/m1/calendar")
+    for refusal in [adler.get(path), adler.delete(path), eva.get(path)] {
+      expect refusal.status() == 404 and refusal.text_at("error") == "no_calendar"
+    }
+
+    expect eva.delete(path).status() == 403
+    set = adler.put(path, weekdays.replace(`,"extra":[],"closed":[]`, ""))
+    expect set.status() == 200 and set.body == weekdays
+    for refusal in [eva.put(path, weekdays), eva.put(path, `{}`), eva.delete(path)] {
+      expect refusal.status() == 403
+    }
+
+    expect register("m1", "adler", "FZ-800").status() == 200
+    kill()
+    start([])
+    for client in [adler, eva, admin()] { expect client.get(path).body == weekdays }
+
+    expect adler.delete(path).status() == 204
+    expect adler.get(path).text_at("error") == "no_calendar"
+  })
+}
+
+test "to any other key, a machine's calendar is like that of one that doesn't exist"
+    with scenarios {
+  with_server(() => {
+    m1 = install("m1", "adler")
+    _ = set_calendar("m1", weekdays)
+    for client in [customer("biber"), m1] {
+      [real, unknown] = ["m1", "m9"].map(serial => {
+        path = "/machines/{serial}/calendar"
+        replies = [
+          client.get(path),
+          client.put(path, weekdays),
+          client.put(path, `{}`),
+          client.delete(path),
+        ]
+        replies.map(it => (it.status(), it.body))
+      }) else panic("there are two")
+
+      expect real == unknown and real.all(it => it == (404, client.get("/machines/m9").body))
+    }
+
+    expect admin().put("/machines/m9/calendar", weekdays).status() == 404
+    expect admin().get("/machines/m1/calendar").body == weekdays
+  })
+}
+
+// The program wrote this before it took calendars. It has the machine m1, whose halt is 8 seconds.
+// That raised PUMP, stopped 7 seconds later at 2026-11-06T20:00:00Z, and restarted after 59 hours.
+const journal_before_calendars: [u8] = embed "before_calendars.journal"
+
+test "a machine that was saved before calendars has none, and can be given one" with scenarios {
+  with_old_data(journal_before_calendars, () => {
+    expect admin().get("/machines/m1/calendar").text_at("error") == "no_calendar"
+    expect set_calendar("m1", weekdays).body == weekdays
+  })
+}
+
+fn repeated(item: Str, count: Int) -> Text { List.filled(count, Text(item)).join(",") }
+
+const holiday = `{"start":"2026-12-24T00:00","end":"2027-01-04T00:00"}`
+
+fn calendar_of_size(patterns: Int, shifts: Int, extra: Int, closed: Int) -> Text {
+  shift = `{"days":["sun","sat","fri","thu","wed","tue","mon"],"start":"23:59","end":"00:00"}`
+  weeks = List.filled_by(patterns, i => {
+    `{"from":"` + "{2015 + i}" + `-01-01","shifts":[` + repeated(shift, shifts) + "]}"
+  })
+
+  `{"zone":"Europe/Berlin","weeks":[`
+    + weeks.join(",")
+    + `],"extra":[`
+    + repeated(holiday, extra)
+    + `],"closed":[`
+    + repeated(holiday, closed)
+    + "]}"
+}
+
+test "a calendar that's wrong gets 400, which says where, and the saved one stays" with scenarios {
+  with_server(() => {
+    _ = install("m1", "adler")
+    _ = set_calendar("m1", weekdays)
+    closed = `"closed":[]`
+    for (sent, says) in [
+      (weekdays.replace("Berlin", "Atlantis"), "zone"),
+      (weekdays.replace("Europe/Berlin", "+01:00"), "zone"),
+      (calendar_of_size(0, 0, 0, 0), "1 to 50 patterns"),
+      (calendar_of_size(51, 0, 0, 0), "1 to 50 patterns"),
+      (calendar_of_size(2, 0, 0, 0).replace("2016", "2015"), "rising dates"),
+      (weekdays.replace("2026-01-05", "2026-02-29"), "weeks[0].from"),
+      (weekdays.replace("2026-01-05", "2014-12-29"), "2015 to 2099"),
+      (weekdays.replace("22:00", "24:00"), "weeks[0].shifts[0].end"),
+      (weekdays.replace("06:00", "6:00"), "HH:MM"),
+      (weekdays.replace(`"mon","tue","wed","thu","fri"`, ""), "1 to 7 different days"),
+      (weekdays.replace("tue", "mon"), "1 to 7 different days"),
+      (calendar_of_size(1, 31, 0, 0), "weeks[0].shifts"),
+      (calendar_of_size(1, 0, 0, 1).replace("2027-01-04", "2026-12-24"), "end after its start"),
+      (calendar_of_size(1, 0, 0, 1).replace("24T00:00", "24T00:00Z"), "closed[0].start"),
+      (calendar_of_size(1, 0, 1001, 0), "extra"),
+      (calendar_of_size(1, 0, 0, 1001), "closed"),
+      (weekdays.replace(closed, `"closed":null`), "closed"),
+      (weekdays.replace(closed, `"holidays":[]`), "holidays"),
+    ] {
+      refusal = admin().put("/machines/m1/calendar", sent)
+      expect refusal.status() == 400 and refusal.contains(says)
+      expect admin().get("/machines/m1/calendar").body == weekdays
+    }
+
+    largest = calendar_of_size(50, 30, 1000, 1000)
+    expect set_calendar("m1", largest).body == largest
+    kill()
+    start([])
+    expect admin().get("/machines/m1/calendar").body == largest
+  })
+}
+
+test "when a calendar is replaced and removed at once, the replies fit some order" with scenarios {
+  with_server(() => {
+    _ = install("m1", "adler")
+    (adler, path) = (customer("adler"), "/machines/m1/calendar")
+    statuses = simulate(only: [], () => tasks.map_index(2, i => {
+      (if i == 0 { adler.put(path, weekdays) } else { admin().delete(path) }).status()
+    }))
+
+    is_there = adler.get(path).body == weekdays
+    expect statuses == [200, if is_there { 404 } else { 204 }]
+  })
+}
+
+// Stories begin in its shift. The access test knows a leak by a text that only one customer has, so
+// each customer's is in a zone of its own.
+fn small_calendar(name: Str) -> Text {
+  zone = if name == access_test.names[0] { "Europe/Lisbon" } else { "Africa/Abidjan" }
+  shift = `{"days":["sun"],"start":"00:00","end":"22:00"}`
+  `{"zone":"`
+    + zone
+    + `","weeks":[{"from":"2026-01-05","shifts":[`
+    + shift
+    + `]}],"extra":[`
+    + holiday
+    + `],"closed":[`
+    + holiday
+    + "]}"
+}
+
 // Each customer has a machine of the same model, with something to show in every report.
 fn set_up_customer(name: Str) -> Customer {
   machine = install("{name}-mill", name)
@@ -730,10 +887,13 @@ fn set_up_customer(name: Str) -> Customer {
     expect machine.post("/machines/{name}-mill/events", batch_of([event])).status() == 200
   }
 
+  owner = customer(name)
+  expect owner.put("/machines/{name}-mill/calendar", small_calendar(name)).status() == 200
+
   spare = issue_key("customer", name)
   revocation = admin().new_request("DELETE", "/keys/{spare.text_at("id")}", "")
   Customer {
-    people: [customer(name), machine],
+    people: [owner, machine],
     staff: [admin()],
     staff_only: ["PUT /machines/:serial", "/keys/*"],
     leavers: [(with_token("{name}-spare", spare.text_at("token")), revocation)],
@@ -750,6 +910,13 @@ test "no sequence of requests breaks a rule or panics" (seed: request_search.See
   request_search.run(with_server, seed, set_up_customer)
 }
 
+// two_worlds can't make up a calendar, so the outsiders send one for each machine.
+fn put_calendars(outsiders: [TestClient]) {
+  for client in outsiders {
+    for serial in ["m1", "m2"] { _ = client.put("/machines/{serial}/calendar", weekdays) }
+  }
+}
+
 // Biber's tie is one that Adler's floods could settle.
 test "a customer can't tell whether another's machine has reported" with scenarios {
   set_time_limit(5m)
@@ -758,6 +925,7 @@ test "a customer can't tell whether another's machine has reported" with scenari
     _ = tell(m2, "9000 +FLOW, 9000 +PUMP, 9001 stop, 9100 start")
     outsiders = [customer("biber"), m2, anonymous()]
     _ = worlds.secretly(owner: customer("adler"), outsiders, () => teach(m1))
+    put_calendars(outsiders)
   })
 }
 
@@ -772,6 +940,18 @@ test "a customer can't tell whether another has a machine, or of what model" wit
       outsiders,
       () => register("m1", "adler", "FZ-800"),
     )
+    put_calendars(outsiders)
     worlds.also_get(["/machines/m1", "/machines/m1/causes", "/models/FZ-800/causes"])
+  })
+}
+
+test "a customer can't tell whether another has set a calendar" with scenarios {
+  set_time_limit(5m)
+  two_worlds.run(with_server, worlds => {
+    (m1, m2, adler) = (install("m1", "adler"), install("m2", "biber"), customer("adler"))
+    for machine in [m1, m2] { _ = tell(machine, "9000 +PUMP, 9001 stop, 9100 start") }
+    outsiders = [customer("biber"), m1, m2, anonymous()]
+    _ = worlds.secretly(owner: adler, outsiders, () => adler.put("/machines/m1/calendar", weekdays))
+    for client in outsiders { _ = client.put("/machines/m1/calendar", weekdays) }
   })
 }

@@ -3,6 +3,7 @@ import error
 import server/saved_state { Tx }
 import server/store
 import ./analysis/period { HaltMs, ResolutionMs }
+import ./calendar_book { CalendarBook }
 import ./event_log { EventLog }
 import ./names { Name }
 
@@ -33,6 +34,7 @@ pub type State {
   pub machines: store.Table<Text, Machine> = store.Table(),  // by serial number
   pub keys: store.Table<Text, ApiKey, store.InMemory, KeyIndexes> = store.Table(),  // by id
   pub log: EventLog = EventLog(),
+  pub calendars: CalendarBook = CalendarBook(),
 }
 
 pub State is store.Tables
@@ -40,6 +42,11 @@ pub State is store.Tables
 // The serial number of the machine that holds this key, if a machine does.
 pub fn State.machine_of_key(self, id: Str) -> Text? {
   if @keys.get(id)?.holder is some(:machine(serial)) { serial } else { none }
+}
+
+// Whether this key is held by the customer whose machine that is.
+fn State.is_customers_key(self, id: Str, serial: Str) -> Bool {
+  @keys.get(id)?.holder is some(:customer(name)) and @machines.get(serial)?.customer == name
 }
 
 pub const database = saved_state.Database<State>.new()
@@ -57,7 +64,7 @@ pub State is saved_state.Stored {
 
   fn rules(before: State, after: State, edit tx: Tx) {
     // A new table won't compile until it's listed here.
-    State { machines, keys, log } = after
+    State { machines, keys, log, calendars } = after
 
     by_admin = machines.all_changes(before.machines, (_, _, _) => tx.role >= admin_role)
       and keys.all_changes(before.keys, (_, _, _) => tx.role >= admin_role)
@@ -71,6 +78,14 @@ pub State is saved_state.Stored {
 
     kept_same_customer = tx.keeps_rule("a machine stays with its customer", same_customer)
     proved require kept_same_customer
+
+    by_owner = calendars.only_changed(before.calendars, serial => {
+      tx.role >= admin_role or before.is_customers_key(tx.user_id, serial)
+    })
+
+    kept_by_owner =
+      tx.keeps_rule("only its customer or an administrator changes a calendar", by_owner)
+    proved require kept_by_owner
 
     log.guard_rules(before.log, before.machine_of_key(tx.user_id), edit tx)
   }

@@ -1,0 +1,30 @@
+// The machines' calendars. Only this module touches their table, and each of its functions asks for
+// a permission from access.stet.
+import server/store
+import ./access { Planner, Visible }
+import ./calendar { Calendar }
+
+// by serial number
+pub type CalendarBook { calendars: store.Table<Text, Calendar> = store.Table() }
+
+pub CalendarBook is store.Tables
+
+pub fn CalendarBook.new() -> CalendarBook { CalendarBook {} }
+
+pub fn CalendarBook.get(self, visible: Visible) -> Calendar? { @calendars.get(visible.serial) }
+
+pub fn CalendarBook.put(edit self, planner: Planner, take calendar: Calendar) {
+  @calendars.put(planner.serial, calendar)
+}
+
+// Returns false if the machine had none.
+pub fn CalendarBook.remove(edit self, planner: Planner) -> Bool {
+  had_one = @calendars.has(planner.serial)
+  @calendars.remove(planner.serial)
+  had_one
+}
+
+// For `State.rules`: whether `is_allowed` holds for each machine whose calendar has changed.
+pub fn CalendarBook.only_changed(self, before: CalendarBook, is_allowed: fn(Str) -> Bool) -> Bool {
+  @calendars.all_changes(before.calendars, (serial, _, _) => is_allowed(serial))
+}
