@@ -1,8 +1,14 @@
-// A machine's calendar, as it's sent, saved and shown. Its dates and times are local.
+// A machine's calendar, as it's sent, saved and shown, and the working time that it stands for. Its
+// dates and times are local.
 import error
 import json { Json }
 import time
 import tzdata
+import zone { LocalTime, Zone }
+import ./analysis/period { Millis, Period }
+import ./analysis/working_time { WorkingTime }
+
+const day_ms = 24 * 3_600_000
 
 pub data Calendar {
   zone: Text,
@@ -79,4 +85,54 @@ pub fn Calendar.check_zone(self) {
   if tzdata.load(@zone) is none {
     fail error.bad_request("`zone` must be an IANA name, such as Europe/Berlin.")
   }
+}
+
+pub fn Calendar.working_time(self, period: Period) -> WorkingTime {
+  clocks = tzdata.load(@zone) else panic("the zone was checked when the calendar was set")
+  var open = @shifts_around(period, clocks)
+  open.append(@extra.map(it => it.placed(clocks)))
+  patterns_begin = moment_of(clocks, @weeks[0].from, Time { minutes: 0 })
+  if period.from < patterns_begin { open.push(Period { from: period.from, to: patterns_begin }) }
+  WorkingTime.of(period, open, closed: @closed.map(it => it.placed(clocks)))
+}
+
+// Every shift that reaches into the period, and a few on either side. Local time is less than a day
+// from UTC, and a shift ends by the day after its date.
+fn Calendar.shifts_around(self, period: Period, clocks: Zone) -> List<Period> {
+  (first_day, last_day) = (period.from.floor_div(day_ms) - 2, period.to.floor_div(day_ms) + 1)
+  var found = List<Period>()
+  for day in max(first_day, @weeks[0].from.day_number())..=last_day {
+    (date, next_date) = (time.Date.from_day_number(day), time.Date.from_day_number(day + 1))
+    pattern = @weeks[@weeks.partition_point(it => it.from <= date) - 1]
+    weekday = Weekday.all[date.weekday() - 1]
+    for shift in pattern.shifts {
+      if not shift.days.has(weekday) { continue }
+      end_date = if shift.end.minutes > shift.start.minutes { date } else { next_date }
+      found.push(Period {
+        from: moment_of(clocks, date, shift.start),
+        to: moment_of(clocks, end_date, shift.end),
+      })
+    }
+  }
+
+  found
+}
+
+fn Span.placed(self, clocks: Zone) -> Period {
+  Period {
+    from: moment_of(clocks, @start.date, @start.time),
+    to: moment_of(clocks, @end.date, @end.time),
+  }
+}
+
+// The first moment at which the clocks show this time or a later one.
+fn moment_of(clocks: Zone, date: time.Date, at: Time) -> Millis {
+  wall = LocalTime { date, time: time.TimeOfDay.from_ms_since_midnight(at.minutes * 60_000) }
+  moment = match clocks.to_moment(wall) {
+    :unique(first) | :ambiguous(first, _) => first
+    :skipped(before_jump, _) =>
+      clocks.next_change(before_jump) else panic("only a change skips a time")
+  }
+
+  moment.ms()
 }

@@ -1,3 +1,7 @@
+import random
+import ./random_calendars { odd_zones, random_calendar }
+import ./slow_calendar { minute_ms, shown_at }
+
 const sample = `{"zone":"Europe/Berlin","weeks":[`
   + `{"from":"2026-01-05","shifts":[{"days":["tue","mon"],"start":"06:00","end":"22:00"}]},`
   + `{"from":"2026-06-01","shifts":[]}],`
@@ -70,5 +74,72 @@ test "a zone is one that IANA names" {
 
   for zone in ["Europe/Atlantis", "+01:00", "europe/berlin", "CET-1", "Europe", ""] {
     expect Calendar { ..calendar, zone }.check_zone() fails error.Error { status: 400, .. }
+  }
+}
+
+fn ms_at(text: Str) -> Millis { (time.parse(text) else panic("it's a time")).ms() }
+
+test "a time that's skipped means the jump, and one that's shown twice means the first" {
+  berlin = tzdata.load("Europe/Berlin") else panic("it's a zone")
+  for (local, expected) in [
+    ("2026-03-29T01:59", "2026-03-29T00:59:00Z"),
+    ("2026-03-29T02:00", "2026-03-29T01:00:00Z"),
+    ("2026-03-29T02:59", "2026-03-29T01:00:00Z"),
+    ("2026-03-29T03:01", "2026-03-29T01:01:00Z"),
+    ("2026-10-25T02:59", "2026-10-25T00:59:00Z"),
+    ("2026-10-25T03:00", "2026-10-25T02:00:00Z"),
+  ] {
+    wall = DateTime.read(local) else panic("it's a local time")
+    expect moment_of(berlin, wall.date, wall.time) == ms_at(expected)
+  }
+}
+
+// A span or a shift would otherwise end before it starts.
+test "in every zone, a later local time is never an earlier moment" {
+  for name in tzdata.names() {
+    clocks = tzdata.load(name) else panic("it's a zone")
+    var after = Moment.from_ms(ms_at("2015-01-01T00:00:00Z"))
+    while clocks.next_change(after) is some(change) and time.date(change).year <= 2100 {
+      wall = clocks.to_local(change - 1ms)
+      moments = [-181, -61, -59, -29, 0, 1, 2, 31, 61, 181].map(minutes => {
+        local = wall.plus(1m * minutes) else panic("it's in range")
+        moment_of(clocks, local.date, Time { minutes: local.time.hour * 60 + local.time.minute })
+      })
+
+      expect moments.is_sorted() and moments[5] >= change.ms()
+      after = change
+    }
+  }
+}
+
+test "a period long before the first pattern is all working time" {
+  period = Period {
+    from: ms_at("0000-01-01T00:00:00Z") - day_ms,
+    to: ms_at("0000-01-02T00:00:00Z"),
+  }
+
+  expect json.decode<Calendar>(sample).working_time(period).total_ms() == 2 * day_ms
+}
+
+test "however clocks change, working time is a slow model's, in a period and in its parts" (
+  seed: u64,
+) {
+  var rng = random.new(seed)
+  name = odd_zones[rng.below(odd_zones.size)]
+  clocks = tzdata.load(name) else panic("it's a zone")
+  day = Moment.from_ms(ms_at("2015-01-10T00:00:00Z"))
+    + 24h * rng.below(if rng.below(4) > 0 { 3_000 } else { 30_000 })
+  change = (clocks.next_change(day) else day).ms()
+  [from, cut, to] = List.filled_by(3, _ => change + rng.between(-2000, 2000) * minute_ms).sorted()
+    else panic("there are three")
+  drawn = random_calendar(edit rng, name, [change - minute_ms, change, from, cut])
+  calendar = json.decode_strict<Calendar>(json.encode(drawn))
+
+  expected = drawn.working_minutes(from, to)
+  for period in [Period { from, to }, Period { from, to: cut }, Period { from: cut, to }] {
+    working = calendar.working_time(period)
+    own = expected.filter(at => period.has(at))
+    expect own.all(at => working.overlap_ms(at, at + minute_ms) == minute_ms)
+    expect working.total_ms() == own.size * minute_ms
   }
 }

@@ -4,7 +4,7 @@ import server/store
 import ./access { Planner, Visible }
 import ./calendar { Calendar }
 
-// by serial number
+// Its key is the serial number.
 pub type CalendarBook { calendars: store.Table<Text, Calendar> = store.Table() }
 
 pub CalendarBook is store.Tables
