@@ -2,6 +2,8 @@
 // a permission from access.stet.
 import server/store
 import ./access { Planner, Visible }
+import ./analysis/period { Period }
+import ./analysis/working_time { WorkingTime }
 import ./calendar { Calendar }
 
 // Its key is the serial number.
@@ -12,6 +14,12 @@ pub CalendarBook is store.Tables
 pub fn CalendarBook.new() -> CalendarBook { CalendarBook {} }
 
 pub fn CalendarBook.get(self, visible: Visible) -> Calendar? { @calendars.get(visible.serial) }
+
+// Without a calendar, all time is working time.
+pub fn CalendarBook.working_time(self, visible: Visible, period: Period) -> WorkingTime {
+  calendar = @get(visible) else return WorkingTime.all_of(period)
+  calendar.working_time(period)
+}
 
 pub fn CalendarBook.put(edit self, planner: Planner, take calendar: Calendar) {
   @calendars.put(planner.serial, calendar)

@@ -4,10 +4,12 @@ import server/http { Request, SignedIn }
 import server/verbs { Verbs }
 import ./access { Visible }
 import ./analysis/candidates { candidates_for, candidates_of_last, deadline }
+import ./analysis/episodes { Alarms }
 import ./analysis/history { History }
 import ./analysis/period { Period }
 import ./analysis/ranking { Cause, Loss, rank }
 import ./analysis/stoppages { Stoppage }
+import ./analysis/working_time { WorkingTime }
 import ./learning { lessons_for }
 import ./names { Name }
 import ./report_period { Asked }
@@ -32,6 +34,8 @@ data CausesReply is Json {
   from: Moment,
   to: Moment,
   lost_ms: Int,
+  planned_ms: Int,
+  working_ms: Int,
   causes: List<CauseReply>,
   unexplained: Unexplained,
 }
@@ -51,15 +55,21 @@ fn cause_reply(cause: Cause) -> CauseReply {
   }
 }
 
+// A period's stopped time. The losses have what was lost, and the rest was planned.
+data Downtime { losses: List<Loss>, planned_ms: Int }
+
 // A stuck clock or failed restarts can give thousands of stoppages the same thousands of
 // candidates. So stoppages with the same candidates share a Loss.
-fn losses_in(serial: Str, history: History) -> List<Loss> {
+fn downtime_in(serial: Str, history: History, working: WorkingTime) -> Downtime {
   spec runs = history.stoppages.chunks_by(it => it)
-  claim result.sum(it => it.lost_ms) == history.stoppages.sum(it => it.stopped_ms(history.period))
-  claim result.sum(it => it.stoppages) == history.stoppages.count(it => it.is_in(history.period))
-  claim every loss in result {
+  claim result.losses.sum(it => it.lost_ms) == history.stoppages.sum(it => it.lost_ms(working))
+  claim result.losses.sum(it => it.lost_ms) + result.planned_ms
+    == history.stoppages.sum(it => it.stopped_ms(working.period))
+  claim result.losses.sum(it => it.stoppages)
+    == history.stoppages.count(it => it.is_ranked(working))
+  claim every loss in result.losses {
     loss.serial == serial
-      and (loss.lost_ms, loss.stoppages) == share_of(loss.candidates, runs, history)
+      and (loss.lost_ms, loss.stoppages) == share_of(loss.candidates, runs, history.alarms, working)
   }
 
   var losses = Map<List<Text>, Loss>(), candidates = List<Text>()
@@ -68,19 +78,21 @@ fn losses_in(serial: Str, history: History) -> List<Loss> {
     invariant every codes, loss in losses { loss.serial == serial and loss.candidates == codes }
     invariant every codes: List<Text> {
       (losses.get(codes)?.lost_ms else 0, losses.get(codes)?.stoppages else 0)
-        == share_of(codes, runs[..done], history)
+        == share_of(codes, runs[..done], history.alarms, working)
     }
 
     invariant losses.values().sum(it => it.lost_ms)
-      == runs[..done].sum(run => run.sum(it => it.stopped_ms(history.period)))
+      == runs[..done].sum(run => run.sum(it => it.lost_ms(working)))
     invariant losses.values().sum(it => it.stoppages)
-      == runs[..done].sum(run => run.sum(it => if it.is_in(history.period) { 1 } else { 0 }))
+      == runs[..done].sum(run => run.sum(it => if it.is_ranked(working) { 1 } else { 0 }))
 
     stoppage = alike[0]
-    proof alike_stoppages_add_up(alike, stoppage, history.period)
+    proof alike_stoppages_add_up(alike, stoppage, working)
+
+    // One that isn't ranked may still hand its candidates on to one that is.
     candidates = candidates_for(stoppage, candidates, history.alarms)
-    if not stoppage.is_in(history.period) { continue }
-    lost_ms = alike.size * stoppage.stopped_ms(history.period)
+    if not stoppage.is_ranked(working) { continue }
+    lost_ms = alike.size * stoppage.lost_ms(working)
     if edit losses.get(candidates) is some(loss) {
       loss.lost_ms += lost_ms
       loss.stoppages += alike.size
@@ -89,40 +101,46 @@ fn losses_in(serial: Str, history: History) -> List<Loss> {
     }
   }
 
-  proof sum_by_pieces(history.stoppages, runs, it => it.stopped_ms(history.period))
-  proof sum_by_pieces(history.stoppages, runs, it => if it.is_in(history.period) { 1 } else { 0 })
-  losses.values()
+  proof sum_by_pieces(history.stoppages, runs, it => it.lost_ms(working))
+  proof sum_by_pieces(history.stoppages, runs, it => if it.is_ranked(working) { 1 } else { 0 })
+  Downtime {
+    losses: losses.values(),
+    planned_ms: history.stoppages.sum(it => it.planned_ms(working)),
+  }
 }
 
-// The lost time and the number of the period's stoppages that have just these candidates.
-spec fn share_of(candidates: [Text], runs: [[Stoppage]], history: History) -> (Int, Int) {
+// The lost time and the number of the ranked stoppages that have just these candidates.
+spec fn share_of(
+  candidates: [Text],
+  runs: [[Stoppage]],
+  alarms: Alarms,
+  working: WorkingTime,
+) -> (Int, Int) {
   alike = runs.last() else return (0, 0)
-  (ms, count) = share_of(candidates, runs[..runs.size - 1], history)
-  if candidates_of_last(runs, history.alarms) != candidates { return (ms, count) }
-  (
-    ms + alike.sum(it => it.stopped_ms(history.period)),
-    count + alike.count(it => it.is_in(history.period)),
-  )
+  (ms, count) = share_of(candidates, runs[..runs.size - 1], alarms, working)
+  if candidates_of_last(runs, alarms) != candidates { return (ms, count) }
+  (ms + alike.sum(it => it.lost_ms(working)), count + alike.count(it => it.is_ranked(working)))
 }
 
-proof fn alike_stoppages_add_up(alike: [Stoppage], stoppage: Stoppage, period: Period) {
+proof fn alike_stoppages_add_up(alike: [Stoppage], stoppage: Stoppage, working: WorkingTime) {
   require every it in alike { it == stoppage }
-  claim alike.sum(it => it.stopped_ms(period)) == alike.size * stoppage.stopped_ms(period)
+  claim alike.sum(it => it.lost_ms(working)) == alike.size * stoppage.lost_ms(working)
 
   if alike.size > 0 {
-    alike_stoppages_add_up(alike[..alike.size - 1], stoppage, period)
+    alike_stoppages_add_up(alike[..alike.size - 1], stoppage, working)
   }
 }
 
 // A stoppage may have begun long before the period, and may go on long after it. Only the alarms up
 // to its deadline bear on its cause, so one that began earlier is read apart from the rest, along
 // with the failed restarts on either side of it.
-fn losses_of(state: State, machine: Visible, period: Period) -> List<Loss> {
+fn downtimes_of(state: State, machine: Visible, working: WorkingTime) -> List<Downtime> {
+  period = working.period
   all = state.log.stoppages_to_explain(machine, period)
-  all.chunks_by(it => it.normal_until < period.from).flat_map(stoppages => {
+  all.chunks_by(it => it.normal_until < period.from).map(stoppages => {
     until = deadline(stoppages[stoppages.size - 1], machine.machine.resolution_ms)
     alarms = state.log.alarms(machine, stoppages[0].normal_until, until)
-    losses_in(machine.serial, History { period, stoppages, alarms })
+    downtime_in(machine.serial, History { period, stoppages, alarms }, working)
   })
 }
 
@@ -130,13 +148,24 @@ fn losses_of(state: State, machine: Visible, period: Period) -> List<Loss> {
 fn ranked(state: State, machines: [Visible], teachers: [Visible], period: Period) -> CausesReply {
   claim result.causes.sum(it => it.lost_ms) + result.unexplained.lost_ms == result.lost_ms
 
-  losses = machines.flat_map(machine => losses_of(state, machine, period))
+  var losses = List<Loss>(), planned_ms = 0, working_ms = 0
+  for machine in machines {
+    working = state.calendars.working_time(machine, period)
+    working_ms += working.total_ms()
+    for downtime in take downtimes_of(state, machine, working) {
+      planned_ms += downtime.planned_ms
+      losses.append(downtime.losses)
+    }
+  }
+
   has_ties = losses.any(it => it.candidates.size > 1)
   ranking = rank(losses, lessons_for(state, teachers, period, has_ties))
   CausesReply {
     from: Moment.from_ms(period.from),
     to: Moment.from_ms(period.to),
     lost_ms: losses.sum(it => it.lost_ms),
+    planned_ms,
+    working_ms,
     causes: ranking.causes.map(cause => cause_reply(cause)),
     unexplained: Unexplained {
       lost_ms: ranking.unexplained_ms,

@@ -8,6 +8,7 @@ import ./analysis/floods { floods_in }
 import ./analysis/history { Diagnosis, History }
 import ./analysis/lessons { Lessons }
 import ./analysis/period { Period }
+import ./analysis/working_time { WorkingTime }
 import ./learning { lessons_for }
 import ./names { Name }
 import ./report_period { Asked }
@@ -24,6 +25,7 @@ data StoppageReply {
   start: Moment,
   end: Moment?,
   lost_ms: Int,
+  planned_ms: Int,
   candidates: List<Text>,
   likely: List<Text>,
   standing: List<Text>,
@@ -36,14 +38,17 @@ data StoppagesReply is Json {
   from: Moment,
   to: Moment,
   lost_ms: Int,
+  planned_ms: Int,
+  working_ms: Int,
   stoppages: List<StoppageReply>,
 }
 
-fn stoppage_reply(diagnosis: Diagnosis, lessons: Lessons, period: Period) -> StoppageReply {
-  // It describes all of the stoppage, whatever the period, and hides no candidate.
+fn stoppage_reply(diagnosis: Diagnosis, lessons: Lessons, working: WorkingTime) -> StoppageReply {
+  // It describes all of the stoppage, whatever the period and the calendar, and hides no candidate.
   claim result.start.ms() == diagnosis.stoppage.start
   claim result.end.map(end => end.ms()) == diagnosis.stoppage.end
-  claim result.lost_ms == diagnosis.stoppage.stopped_ms(period)
+  claim result.lost_ms == diagnosis.stoppage.lost_ms(working)
+  claim result.lost_ms + result.planned_ms == diagnosis.stoppage.stopped_ms(working.period)
   claim result.candidates == diagnosis.candidates
   claim result.likely == lessons.likely_among(diagnosis.candidates)
 
@@ -51,7 +56,8 @@ fn stoppage_reply(diagnosis: Diagnosis, lessons: Lessons, period: Period) -> Sto
   StoppageReply {
     start: Moment.from_ms(stoppage.start),
     end: stoppage.end.map(end => Moment.from_ms(end)),
-    lost_ms: stoppage.stopped_ms(period),
+    lost_ms: stoppage.lost_ms(working),
+    planned_ms: stoppage.planned_ms(working),
     candidates,
     likely: lessons.likely(candidates),
     standing,
@@ -84,11 +90,14 @@ fn list_stoppages(
     diagnoses = diagnose(state, machine, period)
     has_ties = diagnoses.any(it => it.candidates.size > 1)
     lessons = lessons_for(state, viewer.machines_of(state, machine.machine.model), period, has_ties)
-    stoppages = diagnoses.map(it => stoppage_reply(it, lessons, period))
+    working = state.calendars.working_time(machine, period)
+    stoppages = diagnoses.map(it => stoppage_reply(it, lessons, working))
     StoppagesReply {
       from: Moment.from_ms(period.from),
       to: Moment.from_ms(period.to),
       lost_ms: stoppages.sum(it => it.lost_ms),
+      planned_ms: stoppages.sum(it => it.planned_ms),
+      working_ms: working.total_ms(),
       stoppages,
     }
   })

@@ -1,6 +1,7 @@
 // Cuts a machine's time into stoppages. Only production's starts and stops decide that, so no
 // number of alarms can split a stoppage or count it twice.
 import ./period { HaltMs, Millis, Period }
+import ./working_time { WorkingTime }
 
 // Production stopped, or else started.
 pub data Switch { at: Millis, is_stop: Bool }
@@ -27,6 +28,18 @@ pub fn Stoppage.stopped_ms(self, period: Period) -> Size { period.overlap_ms(@st
 // A stoppage that's too short for the clock to measure is in the period that it starts in.
 pub fn Stoppage.is_in(self, period: Period) -> Bool {
   period.has(@start) or @stopped_ms(period) > 0
+}
+
+// Stopped time is lost if it's working time, and otherwise it's planned.
+pub fn Stoppage.lost_ms(self, working: WorkingTime) -> Size { working.overlap_ms(@start, @end) }
+
+pub fn Stoppage.planned_ms(self, working: WorkingTime) -> Size {
+  @stopped_ms(working.period) - @lost_ms(working)
+}
+
+// A ranking leaves out a stoppage that's wholly outside working time, such as a night.
+pub fn Stoppage.is_ranked(self, working: WorkingTime) -> Bool {
+  @lost_ms(working) > 0 or working.has(@start)
 }
 
 // The machine's last word, up to this time, was that it had stopped.
