@@ -512,6 +512,26 @@ fn query_for(period: Span) -> Text {
   "from={Moment.from_ms(period.from)}&to={Moment.from_ms(period.to)}"
 }
 
+// The machine is the only one of its model.
+fn expect_own_reports(client: TestClient, serial: Str, log: slow_model.Log, period: Span) {
+  alone = [slow_model.Machine { serial, customer: "adler", model: serial, log }]
+  query = query_for(period)
+  reply = client.get("/machines/{serial}/stoppages?{query}")
+  expect json.decode<slow_model.Stoppages>(reply.body) == log.stoppages(period)
+  floods = client.get("/machines/{serial}/floods?{query}")
+  expect json.decode<slow_model.Floods>(floods.body) == log.floods(period)
+  ranking = client.get("/machines/{serial}/causes?{query}")
+  expect json.decode<slow_model.Causes>(ranking.body)
+    == slow_model.causes(alone, slow_model.learned(alone, period), period)
+}
+
+// Draws a calendar for the machine, and sets it.
+fn give_calendar(edit rng: random.Rng, serial: Str, log: slow_model.Log) -> slow_model.Log {
+  planned = random_logs.with_calendar(edit rng, log)
+  _ = set_calendar(serial, json.encode(planned.calendar else panic("it has one")))
+  planned
+}
+
 test "in any period, and however events arrive, a machine's reports are a slow model's" (seed: u64)
     with scenarios {
   with_server(() => {
@@ -520,18 +540,14 @@ test "in any period, and however events arrive, a machine's reports are a slow m
     for timing in random_logs.timings(edit rng) {
       log = random_logs.random_log(edit rng, story_start, timing)
       serial = "m{timing.tick}"
-      alone = [slow_model.Machine { serial, customer: "adler", model: serial, log }]
       post_shuffled(edit rng, install(serial, "adler", serial, timing.tick, timing.halt), log)
       for _ in 0..6 {
-        period = random_logs.random_span(edit rng, log)
-        (query, expected) = (query_for(period), log.stoppages(period))
-        reply = eva.get("/machines/{serial}/stoppages?{query}")
-        expect json.decode<slow_model.Stoppages>(reply.body) == expected
-        floods = eva.get("/machines/{serial}/floods?{query}")
-        expect json.decode<slow_model.Floods>(floods.body) == log.floods(period)
-        ranking = eva.get("/machines/{serial}/causes?{query}")
-        expect json.decode<slow_model.Causes>(ranking.body)
-          == slow_model.causes(alone, slow_model.learned(alone, period), period)
+        expect_own_reports(eva, serial, log, random_logs.random_span(edit rng, log))
+      }
+
+      for _ in 0..4 {
+        planned = give_calendar(edit rng, serial, log)
+        expect_own_reports(eva, serial, planned, random_logs.random_span(edit rng, log))
       }
     }
   })
@@ -552,10 +568,17 @@ fn install_fleet(edit rng: random.Rng, fleet: [slow_model.Machine]) {
 test "whoever asks, the reports on a model are a slow model's" (seed: u64) with scenarios {
   with_server(() => {
     var rng = random.new(seed)
-    fleet = random_logs.random_fleet(edit rng, story_start)
+    var fleet = random_logs.random_fleet(edit rng, story_start)
     install_fleet(edit rng, fleet)
-    viewers: [Str?; 4] = [none, none, "adler", "adler-2"]
-    for viewer in viewers {
+    viewers: [Str?; 6] = [none, none, "adler", "adler-2", none, "adler"]
+    for round, viewer in viewers {
+      // In the last two rounds, most machines have calendars.
+      for edit machine in fleet {
+        if round >= 4 and rng.below(3) > 0 {
+          machine.log = give_calendar(edit rng, machine.serial, machine.log)
+        }
+      }
+
       client = if viewer is some(name) { customer(name) } else { engineer() }
       machines = slow_model.machines_of(fleet, viewer, "FZ-50")
       period = random_logs.random_fleet_span(edit rng, machines)

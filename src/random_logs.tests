@@ -1,6 +1,7 @@
 // Draws logs, fleets and periods for the slow model. Most of their times lie on one of the rules'
 // thresholds, or a millisecond to either side of it.
 import random { Rng }
+import ./random_calendars { odd_zones, random_calendar }
 import ./slow_model { Log, Machine, Span, Step }
 
 fn pick<T: Copy>(edit rng: Rng, choices: [T]) -> T { choices[rng.below(choices.size)] }
@@ -168,6 +169,12 @@ pub fn random_fleet(edit rng: Rng, start: Moment) -> List<Machine> {
   fleet
 }
 
+// Its working time mostly begins and ends in the minutes of the log's steps.
+pub fn with_calendar(edit rng: Rng, log: Log) -> Log {
+  zone = pick(edit rng, odd_zones)
+  Log { ..log, calendar: random_calendar(edit rng, zone, log.steps.map(it => it.at)) }
+}
+
 fn edge(edit rng: Rng, log: Log) -> Int {
   offset = gap(edit rng, Timing { tick: log.resolution_ms, halt: log.halt_ms })
   pick(edit rng, log.steps).at + pick(edit rng, [offset, -offset])
@@ -204,4 +211,18 @@ test "a good share of the drawn fleets have something to show in each part of th
   }
 
   expect shown.size == 6 and shown.all((_, fleets) => fleets >= 4)
+}
+
+test "a good share of the drawn calendars split a stoppage, or keep one out of the ranking" {
+  var split = 0, unranked = 0
+  for seed in 0..60 {
+    var rng = random.new(u64(seed))
+    plain = random_log(edit rng, Moment.from_seconds(1_800_000_000), timings(edit rng)[2])
+    log = with_calendar(edit rng, plain)
+    stoppages = log.stoppages(random_span(edit rng, log)).stoppages
+    if stoppages.any(it => it.lost_ms > 0 and it.planned_ms > 0) { split += 1 }
+    if stoppages.any(it => it.lost_ms == 0 and it.planned_ms > 0) { unranked += 1 }
+  }
+
+  expect split >= 6 and unranked >= 6
 }

@@ -1,12 +1,13 @@
 // A slow, plain reading of NOTES.md, to compare the server with. It looks at a machine's whole log,
 // whatever the period, and shares no code or constant with the server. Times are in milliseconds.
 import json { Json }
+import ./slow_calendar { Calendar, minute_ms }
 
 // `what` is "start", "stop", or a code after "+" or "-".
 pub data Step { at: Int, what: Text }
 
 // The steps are in the order that they happened.
-pub data Log { steps: List<Step>, resolution_ms: Int, halt_ms: Int }
+pub data Log { steps: List<Step>, resolution_ms: Int, halt_ms: Int, calendar: Calendar? = none }
 
 pub data Span { from: Int, to: Int }
 
@@ -51,6 +52,27 @@ fn stopped_ms(switches: [Step], span: Span) -> Int {
   }
 
   total
+}
+
+fn Span.within(self, other: Span) -> Span {
+  Span { from: max(@from, other.from), to: min(@to, other.to) }
+}
+
+// The period in pieces, each with whether it's working time.
+fn Log.pieces(self, period: Span) -> List<(Span, Bool)> {
+  calendar = @calendar else return [(period, true)]
+  working = Set.of(calendar.working_minutes(period.from, period.to))
+  var pieces = List<(Span, Bool)>()
+  for at in period.from - period.from % minute_ms..period.to by minute_ms {
+    minute = Span { from: at, to: at + minute_ms }.within(period)
+    if pieces.last()?.1 == working.has(at) {
+      pieces[pieces.size - 1].0.to = minute.to
+    } else {
+      pieces.push((minute, working.has(at)))
+    }
+  }
+
+  pieces
 }
 
 // One code's raisings and clearings, up to a gap that's too long for flicker. Each has its
@@ -122,12 +144,18 @@ pub data Stoppage {
   start: Moment,
   end: Moment?,
   lost_ms: Int,
+  planned_ms: Int,
   candidates: List<Text>,
   standing: List<Text>,
   alarms: List<Raised>,
 }
 
-pub data Stoppages is Json { lost_ms: Int, stoppages: List<Stoppage> }
+pub data Stoppages is Json {
+  lost_ms: Int,
+  planned_ms: Int,
+  working_ms: Int,
+  stoppages: List<Stoppage>,
+}
 
 data Raise { position: Int, at: Int, code: Text, is_new: Bool }
 
@@ -135,6 +163,9 @@ fn distinct(codes: [Text]) -> List<Text> { Set.of(codes).keys() }
 
 pub fn Log.stoppages(self, period: Span) -> Stoppages {
   (switches, occurrences, tick) = (@switches(), @occurrences(), @resolution_ms)
+  pieces = @pieces(period)
+  working = pieces.filter(it => it.1).map(it => it.0)
+  idle = pieces.filter(it => not it.1).map(it => it.0)
   var stoppages = List<Stoppage>(), candidates = List<Text>()
   for i, stop in switches {
     if stop.what != "stop" { continue }
@@ -165,8 +196,9 @@ pub fn Log.stoppages(self, period: Span) -> Stoppages {
 
     first = new.filter(((at, _)) => not new.any(((other, _)) => at - other >= tick))
     candidates = distinct(first.map(it => it.1)).sorted()
-    lost_ms = stopped_ms(switches, Span { from: max(start, period.from), to: min(end, period.to) })
-    if lost_ms == 0 and not period.has(start) { continue }
+    lost_ms = working.sum(it => stopped_ms(switches, it.within(Span { from: start, to: end })))
+    planned_ms = idle.sum(it => stopped_ms(switches, it.within(Span { from: start, to: end })))
+    if lost_ms == 0 and planned_ms == 0 and not period.has(start) { continue }
 
     standing = occurrences.filter(
       it => it.first().at <= start
@@ -178,6 +210,7 @@ pub fn Log.stoppages(self, period: Span) -> Stoppages {
       start: Moment.from_ms(start),
       end: if end == never_ends { none } else { Moment.from_ms(end) },
       lost_ms,
+      planned_ms,
       candidates,
       standing: distinct(standing.map(it => it.code)).filter(it => not candidates.has(it)).sorted(),
       alarms: distinct(raises.map(it => it.code)).map(code => {
@@ -187,7 +220,12 @@ pub fn Log.stoppages(self, period: Span) -> Stoppages {
     })
   }
 
-  Stoppages { lost_ms: stopped_ms(switches, period), stoppages }
+  Stoppages {
+    lost_ms: working.sum(it => stopped_ms(switches, it)),
+    planned_ms: idle.sum(it => stopped_ms(switches, it)),
+    working_ms: working.sum(it => it.to - it.from),
+    stoppages,
+  }
 }
 
 pub data FloodAlarm { code: Text, raised_at: Moment, cleared_at: Moment?, raises: Int }
@@ -373,16 +411,33 @@ pub data Cause {
 }
 
 pub data Unexplained { lost_ms: Int, stoppages: Int }
-pub data Causes is Json { lost_ms: Int, causes: List<Cause>, unexplained: Unexplained }
+
+pub data Causes is Json {
+  lost_ms: Int,
+  planned_ms: Int,
+  working_ms: Int,
+  causes: List<Cause>,
+  unexplained: Unexplained,
+}
 
 data Blamed { serial: Text, stoppage: Stoppage, codes: List<Text> }
 
 pub fn causes(machines: [Machine], links: [Link], period: Span) -> Causes {
-  all = machines.flat_map(machine => {
-    machine.log.stoppages(period).stoppages.map(stoppage => {
-      Blamed { serial: machine.serial, stoppage, codes: likely(stoppage.candidates, links) }
-    })
-  })
+  lists = machines.map(it => it.log.stoppages(period))
+  var all = List<Blamed>()
+  for i, machine in machines {
+    for stoppage in lists[i].stoppages {
+      start = stoppage.start.ms()
+      began_in_work =
+        period.has(start) and machine.log.pieces(Span { from: start, to: start + 1 })[0].1
+      if stoppage.lost_ms == 0 and not began_in_work { continue }
+      all.push(Blamed {
+        serial: machine.serial,
+        stoppage,
+        codes: likely(stoppage.candidates, links),
+      })
+    }
+  }
 
   places = Set.of(all.map(it => it.codes).filter(it => not it.is_empty())).keys().sorted()
   found = places.map(codes => {
@@ -399,7 +454,9 @@ pub fn causes(machines: [Machine], links: [Link], period: Span) -> Causes {
 
   unexplained = all.filter(it => it.stoppage.candidates.is_empty())
   Causes {
-    lost_ms: machines.sum(it => stopped_ms(it.log.switches(), period)),
+    lost_ms: lists.sum(it => it.lost_ms),
+    planned_ms: lists.sum(it => it.planned_ms),
+    working_ms: lists.sum(it => it.working_ms),
     causes: found.sorted_by(it => -it.lost_ms),
     unexplained: Unexplained {
       lost_ms: unexplained.sum(it => it.stoppage.lost_ms),
