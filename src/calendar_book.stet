@@ -17,6 +17,11 @@ pub fn CalendarBook.get(self, visible: Visible) -> Calendar? { @calendars.get(vi
 
 // Without a calendar, all time is working time.
 pub fn CalendarBook.working_time(self, visible: Visible, period: Period) -> WorkingTime {
+  claim result.period == period
+  claim if @calendars.row(visible.serial) is none {
+    every at: Int { result.includes(at) == period.has(at) }
+  }
+
   calendar = @get(visible) else return WorkingTime.all_of(period)
   calendar.working_time(period)
 }

@@ -14,6 +14,8 @@ pub data Period { from: Millis, to: Millis } where from <= to
 
 pub fn Period.has(self, at: Int) -> Bool { @from <= at < @to }
 
+pub spec fn Period.times(self) -> [Int] { range_list(@from, @to) }
+
 // How much of the time from `start` up to `end` lies in this period. With no end, it goes on.
 pub fn Period.overlap_ms(self, start: Millis, end: Millis?) -> Size {
   max(min(end else @to, @to) - max(start, @from), 0)

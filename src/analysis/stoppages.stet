@@ -30,15 +30,29 @@ pub fn Stoppage.is_in(self, period: Period) -> Bool {
   period.has(@start) or @stopped_ms(period) > 0
 }
 
+// How many of these milliseconds it covers that are working time, or else that aren't.
+spec fn Stoppage.ms_among(self, times: [Int], working: WorkingTime, is_working: Bool) -> Int {
+  times.count(at => @covers(at) and working.includes(at) == is_working)
+}
+
 // Stopped time is lost if it's working time, and otherwise it's planned.
-pub fn Stoppage.lost_ms(self, working: WorkingTime) -> Size { working.overlap_ms(@start, @end) }
+pub fn Stoppage.lost_ms(self, working: WorkingTime) -> Size {
+  claim result == @ms_among(working.period.times(), working, true)
+
+  working.overlap_ms(@start, @end)
+}
 
 pub fn Stoppage.planned_ms(self, working: WorkingTime) -> Size {
+  claim result == @ms_among(working.period.times(), working, false)
+
+  proof stopped_time_is_counted(self, working.period)
   @stopped_ms(working.period) - @lost_ms(working)
 }
 
 // A ranking leaves out a stoppage that's wholly outside working time, such as a night.
 pub fn Stoppage.is_ranked(self, working: WorkingTime) -> Bool {
+  claim result == (working.includes(@start) or any at: Int { @covers(at) and working.includes(at) })
+
   @lost_ms(working) > 0 or working.has(@start)
 }
 
@@ -195,4 +209,76 @@ proof fn one_ms_longer(all: [Stoppage], shorter: Period, period: Period) {
   require shorter.from == period.from and shorter.to + 1 == period.to
   claim all.sum(it => it.stopped_ms(period))
     == all.sum(it => it.stopped_ms(shorter)) + all.count(it => it.covers(shorter.to))
+}
+
+proof fn stopped_time_is_counted(stoppage: Stoppage, period: Period) {
+  decreases period.to - period.from
+  claim stoppage.stopped_ms(period) == period.times().count(at => stoppage.covers(at))
+
+  if period.from < period.to {
+    stopped_time_is_counted(stoppage, Period { from: period.from, to: period.to - 1 })
+  }
+}
+
+// Each stopped millisecond counts exactly once: as lost if it's working time, and otherwise as
+// planned. `lost_ms` and `planned_ms` are the two cases of `ms_among`.
+pub proof fn stopped_time_is_lost_or_planned(
+  switches: [Switch],
+  halt_ms: HaltMs,
+  times: [Int],
+  working: WorkingTime,
+  is_working: Bool,
+) {
+  require every i in 1..switches.size { switches[i - 1].at <= switches[i].at }
+  claim if stoppages_of(switches, halt_ms) returns all {
+    all.sum(it => it.ms_among(times, working, is_working))
+      == times.count(at => is_stopped(switches, at) and working.includes(at) == is_working)
+  }
+
+  if stoppages_of(switches, halt_ms) returns all {
+    if times.size > 0 {
+      stopped_time_is_lost_or_planned(
+        switches,
+        halt_ms,
+        times[..times.size - 1],
+        working,
+        is_working,
+      )
+      one_more_time(all, times, working, is_working)
+    }
+  }
+}
+
+proof fn one_more_time(all: [Stoppage], times: [Int], working: WorkingTime, is_working: Bool) {
+  require times.size > 0
+
+  spec (earlier, last) = (times[..times.size - 1], times[times.size - 1])
+  claim all.sum(it => it.ms_among(times, working, is_working))
+    == all.sum(it => it.ms_among(earlier, working, is_working))
+      + if working.includes(last) == is_working { all.count(it => it.covers(last)) } else { 0 }
+
+  if all.size > 0 {
+    one_more_time(all[..all.size - 1], times, working, is_working)
+  }
+}
+
+// Cutting a period in two changes neither a stoppage's lost time nor its planned time, so long as
+// the parts have the same working time as the whole.
+pub proof fn cutting_changes_no_sum(
+  stoppage: Stoppage,
+  whole: WorkingTime,
+  first: WorkingTime,
+  second: WorkingTime,
+) {
+  require first.period.from == whole.period.from
+    and first.period.to == second.period.from
+    and second.period.to == whole.period.to
+  require every at: Int {
+    whole.includes(at) == (first.includes(at) or second.includes(at))
+  }
+
+  claim stoppage.lost_ms(whole) == stoppage.lost_ms(first) + stoppage.lost_ms(second)
+  claim stoppage.planned_ms(whole) == stoppage.planned_ms(first) + stoppage.planned_ms(second)
+
+  range_list_join(whole.period.from, first.period.to, whole.period.to)
 }
