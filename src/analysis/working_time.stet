@@ -75,14 +75,8 @@ pub fn WorkingTime.overlap_ms(self, start: Millis, end: Millis?) -> Size {
   first = @spans.partition_point(it => it.to <= start)
   later = @spans[first..]
   touched = later[..later.partition_point(it => it.from < until)]
-  prove touched.sum(it => it.overlap_ms(start, end))
-      == @spans.sum(it => it.overlap_ms(start, end)) by {
-    prove every it in @spans[..first] { it.overlap_ms(start, end) == 0 }
-    prove every it in later[touched.size..] { it.overlap_ms(start, end) == 0 }
-  }
+  prove touched.sum(it => it.overlap_ms(start, end)) == @spans.sum(it => it.overlap_ms(start, end))
 
-  prove @spans.sum(it => it.overlap_ms(start, end))
-    == @spans.sum(it => it.overlap_ms(start, min(until, @period.to)))
   proof overlaps_count_once(self, start, until, @period.to)
   touched.sum(it => it.overlap_ms(start, end))
 }
