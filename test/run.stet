@@ -1,8 +1,9 @@
 // Runs the built server on real sockets and files: a month of a small fleet, posted in the largest
-// batches that are allowed, and then a kill and every report.
+// batches that are allowed, and then a kill and every report. Last comes the largest calendar.
 import exec
 import json { Json }
 import settings
+import time
 import web
 
 data Registration is Json { customer: Text, model: Text, resolution_ms: Int }
@@ -13,6 +14,11 @@ data Batch is Json { events: List<Event> }
 data Receipt is Json { added: Int }
 data Cause { codes: List<Text>, lost_ms: Int }
 data Ranking is Json { lost_ms: Int, causes: List<Cause> }
+data Totals is Json { lost_ms: Int, planned_ms: Int, working_ms: Int }
+data Shift { days: List<Text>, start: Text, end: Text }
+data Pattern { from: time.Date, shifts: List<Shift> }
+data Span { start: Text, end: Text }
+data Calendar is Json { zone: Text, weeks: List<Pattern>, extra: List<Span>, closed: List<Span> }
 
 const admin_token = "an-admin-token-for-the-script"
 const machine_count = 10
@@ -61,6 +67,53 @@ fn month_of_events(resolution_ms: Int) -> List<Event> {
   }
 
   events
+}
+
+// It's at every limit, and has a new pattern each week of the last year. Its shifts, its overtime
+// and its holidays all overlap, and leave just the first half of each day of that year.
+fn largest_calendar(first: time.Date) -> Calendar {
+  days: List<Text> = ["mon", "tue", "wed", "thu", "fri", "sat", "sun"]
+  shifts =
+    List.filled_by(30, i => Shift { days, start: "00:{i.zero_pad(2)}", end: "13:{i.zero_pad(2)}" })
+  dates = List.filled_by(1_000, i => time.date(first.start_of_day() + 24h * (i % 366)))
+  Calendar {
+    zone: "UTC",
+    weeks: List.filled_by(50, week => Pattern { from: dates[7 * week], shifts }),
+    extra: dates.map(date => Span { start: "{date}T11:00", end: "{date}T15:00" }),
+    closed: dates.map(date => Span { start: "{date}T12:00", end: "{date}T16:00" }),
+  }
+}
+
+// The stoppages are spread evenly over the day, so half of them are in working time.
+fn check_calendars(admin: web.Client) {
+  to = Clock.now().round_down(24h)
+  from = to - 24h * 366
+  calendar = largest_calendar(time.date(from))
+  for number in 0..machine_count {
+    path: Url = "/machines/m{number}/calendar"
+    _ = admin.request(path, web.Request {
+      method: "PUT",
+      body: :json(json.pretty(json.encode(calendar))),
+    })
+
+    if admin.get_json<Calendar>(path) != calendar { panic("the calendar is wrong") }
+  }
+
+  half_ms = stoppages_each * lost_ms_each / 2
+  reports: [(Url, Int); 2] = [
+    ("/machines/m1/stoppages?from={from}&to={to}", 1),
+    ("/models/FZ-500/causes?from={from}&to={to}", machine_count),
+  ]
+
+  for (path, machines) in reports {
+    expected = Totals {
+      lost_ms: machines * half_ms,
+      planned_ms: machines * half_ms,
+      working_ms: machines * (12h * 366).ms(),
+    }
+
+    if admin.get_json<Totals>(path) != expected { panic("the totals are wrong") }
+  }
 }
 
 fn main() {
@@ -120,6 +173,7 @@ fn main() {
     panic("the nuisances are wrong")
   }
 
+  check_calendars(admin)
   if exec.stop(server, :term, 10s) is not :exited(0) { panic("the server didn't stop cleanly") }
 }
 
