@@ -32,11 +32,44 @@ Register a machine whose clock ticks in whole seconds, give it a key, and report
 OIL was standing, and the clock can't order the other two, so the ranking is:
 
     {"from":"2026-12-06T00:00:00.000Z","to":"2027-01-05T00:00:00.000Z","lost_ms":1200000,
+     "planned_ms":0,"working_ms":2592000000,
      "causes":[{"codes":["FLOW","PUMP"],"tied_followers":[],"lost_ms":1200000,"stoppages":1,"machines":["4711"]}],
      "unexplained":{"lost_ms":0,"stoppages":0}}
 
 Once the model's machines have shown that FLOW follows PUMP, this time goes to PUMP, and FLOW is
 shown under `tied_followers`.
+
+## Working hours
+
+Until a machine has a calendar, all of its time is working time, so nights and weekends count as lost.
+This gives it two shifts, a Saturday's overtime and a Christmas break:
+
+    curl -X PUT $url/machines/4711/calendar -H "$admin" --json '{"zone": "Europe/Berlin",
+      "weeks": [{"from": "2026-01-05", "shifts": [
+        {"days": ["mon", "tue", "wed", "thu", "fri"], "start": "06:00", "end": "22:00"}]}],
+      "extra": [{"start": "2026-11-14T06:00", "end": "2026-11-14T12:00"}],
+      "closed": [{"start": "2026-12-24T00:00", "end": "2027-01-04T00:00"}]}'
+
+That replaces any calendar that it had, for its whole history. So when the hours change, add a pattern
+and send the old ones too.
+- `zone` is an IANA name, and dates and times are local, in just these forms. A local time means the
+  first moment at which the zone's clocks show it or a later time. The zones' rules are built into the
+  program, so a change in the law takes a new build.
+- Each of `weeks` is in force from its date until the next one's. A shift belongs to the date that it
+  starts on. If its `end` isn't after its `start`, it ends the next day.
+- Working time is the shifts, `extra` and all time before the first pattern's date, less `closed`, which
+  always wins. Overlaps count once. A start is included, and an end isn't.
+- A calendar has 1 to 50 patterns with rising dates, 0 to 30 shifts in each, and up to 1,000 spans each
+  in `extra` and `closed`, which may be left out. A shift has 1 to 7 different days. Times run from 00:00
+  to 23:59, and years from 2015 to 2099. A span ends after its start. Anything else gets 400.
+
+Every `lost_ms` counts only stopped time that's working time, and `planned_ms` is the rest. The list of
+stoppages and the rankings total both, along with `working_ms`, the period's working time on the report's
+machines. The list shows every stoppage, but a ranking counts one only if, within the period, it lost
+time or began in working time.
+
+**An idle spell in working time still counts as lost until it's entered in `closed`,** since machines
+don't say why they stop.
 
 ## Routes
 
@@ -50,6 +83,8 @@ and a customer sees only its own. An error is `{"error": code, "message": text}`
 | `GET /keys`, `DELETE /keys/:id` | administrator | Lists and revokes keys |
 | `POST /machines/:serial/events` | that machine | Saves up to 5,000 events in 1 MiB, all or none. They may be late, repeated or in any order |
 | `GET /machines`, `GET /machines/:serial` | engineer, customer | The machines |
+| `PUT`, `DELETE /machines/:serial/calendar` | administrator, its customer | Replaces or removes a machine's calendar |
+| `GET /machines/:serial/calendar` | engineer, customer | The calendar, as it was sent. With none, this and `DELETE` get 404 `no_calendar` |
 | `GET /machines/:serial/stoppages` | engineer, customer | Each stoppage, with its `candidates`, those of them that are `likely`, the `standing` alarms that were ruled out, and the `alarms` that were raised in it |
 | `GET /machines/:serial/floods` | engineer, customer | Alarms in floods, with their flicker collapsed |
 | `GET /machines/:serial/causes`, `GET /models/:model/causes` | engineer, customer | Likely first causes, by lost time |
@@ -75,7 +110,8 @@ events at one machine's daily limit can get its model's reports refused. So can 
 thousands of made-up codes, or thousands of tied candidates that change a little with each of thousands
 of failed restarts. A machine's list of stoppages is refused if it would show millions of codes.
 Each failed restart takes time for each candidate that it hands on: 100,000 restarts with 50 tied
-candidates took a ranking 2 seconds, and 20,000 with 10,000 took 74.
+candidates took a ranking 2 seconds, and 20,000 with 10,000 took 74. An ordinary calendar adds under half a
+millisecond for each machine to a year's ranking, and one that's at every limit about 3.
 
 ## Coarse clocks
 
@@ -96,7 +132,10 @@ The numbers are those of the rules in [NOTES.md](NOTES.md).
 
 **Proved, given a machine's events in order,** for every halt and however many restarts fail:
 - (1, 7) Every stopped millisecond is in exactly one stoppage, and no other is in any. A period's
-  stoppages have lost exactly as much time as the machine was stopped in it.
+  stoppages take up exactly as much of it as the machine was stopped for.
+- (1) Given a period's working time, each stopped millisecond in it counts exactly once: as lost if it's
+  working time, and otherwise as planned. Cutting the period in two changes neither sum, if the parts
+  have the working time of the whole.
 - (2) An alarm is only named if its occurrence, traced back through any flicker, began at a known
   time, with no normal production between then and the stop. One that was up in normal production is
   only named once it has been off for 10 seconds since, and never if that was in the 8 seconds before
@@ -108,12 +147,19 @@ The numbers are those of the rules in [NOTES.md](NOTES.md).
 - A candidate that stays up through a failed restart is a candidate of the next stoppage too, unless
   nobody knows when its occurrence began.
 
-**Proved, given the stoppages and what was learned:**
-- (1) A ranking's causes and its unexplained time add up to the stoppages' time. Each stoppage counts
-  for the cause that's made up of its likely candidates, and the costliest cause comes first.
+**Proved, given when a calendar's shifts and spans begin and end,** however they overlap:
+- (1) Working time is just the part of the period that's open and not closed, and `working_ms` counts
+  each millisecond of it once. Without a calendar, it's the whole period.
+
+**Proved, given the stoppages, the working time and what was learned:**
+- (1) A ranking's causes and its unexplained time add up to the stoppages' lost time, and that and their
+  planned time add up to their stopped time. A stoppage is ranked just when it takes some of the period's
+  working time or begins in it. It counts for the cause that's made up of its likely candidates, and the
+  costliest cause comes first.
 - (3) That cause shows every candidate of the stoppage, in `codes` or `tied_followers`, and a ranking
   shows no code that wasn't a candidate.
-- A stoppage's entry in a reply has its whole `start` and `end`, and all its candidates.
+- (8) A stoppage's entry in a reply has its whole `start` and `end`, and all its candidates, whatever
+  the working time. Its `lost_ms` and `planned_ms` add up to its part of the period.
 - A candidate is left out of `likely` just when it follows a candidate that follows no other. The
   test for a follower never holds both ways, or on ties alone.
 
@@ -124,29 +170,37 @@ The numbers are those of the rules in [NOTES.md](NOTES.md).
 - (4, 5) No route edits or removes an event, adds one without its machine's key, changes a machine or
   a key without an administrator, or moves a machine to another customer. Each change is checked
   for these as it runs, too.
+- (9) No route changes a calendar without an administrator or a key of that machine's customer, and
+  each change is checked for that too. Those callers always pass the test of who may.
 - (5) Adding a batch to the log leaves it with its old events and the batch's, and no others. A
   batch whose events are all there already isn't refused by the log or its limits.
 - An event passes its own check just when it's from 2015 on, is at most a day ahead, and has a code if
   and only if it's an alarm.
 
-**Where the proofs stop.** A report reads only the part of the log that bears on its period, and
-nothing proves that it reads the right part, or only that machine's. That the part is in order is
-checked on every call. Nor do the proofs cover signing in, reading a request, writing its JSON, or
-that a handler passes the right things from one proved step to the next, such as the machine's own
-halt. When a stuck clock repeats a stoppage exactly, the proofs take it to have the same candidates.
+**Where the proofs stop.** A report reads only the part of the log that bears on its period, and nothing
+proves that it reads the right part, or only that machine's. That the part is in order is checked on
+every call. Nor do the proofs cover signing in, reading a request, writing its JSON, or that a handler
+passes the right things from one proved step to the next, such as the machine's own halt, or the planned
+and working time that a ranking adds up over its machines. Turning a calendar's local dates and times
+into moments is only tested. When a stuck clock repeats a stoppage exactly, the proofs take it to have
+the same candidates.
 
 **Only tested:**
-- Every report as a whole, through the server, against a slow model that reads the whole log. Events
-  are shuffled and repeated, times lie on the thresholds or a millisecond off, clocks tick in up to a
-  minute, and halts take 1 to 120 seconds. This and some examples are all that check floods, the counts
-  behind followers, nuisances, a stoppage's `standing` and `alarms`, and (6) that its candidates are the
-  same in every period.
+- Every report as a whole, through the server, against a slow model that reads the whole log. Events are
+  shuffled and repeated, times lie on the thresholds or a millisecond off, clocks tick in up to a
+  minute, halts take 1 to 120 seconds, and machines have a calendar or none. This and some examples are
+  all that check floods, the counts behind followers, nuisances, a stoppage's `standing` and `alarms`,
+  and (6) that its candidates are the same in every period, and (8) that a calendar changes none of
+  these.
+- (1) That a calendar gives a period and its parts the right working time, against a slow model, around
+  the clock changes of a dozen zones.
 - (7) That the halt changes no stoppage's start or end.
-- That no route shows one customer anything of another's, and that no reply to a customer changes
-  when another's machine is registered or reports. How long a reply takes isn't compared.
+- That no route shows one customer anything of another's, and that no reply to a customer changes when
+  another's machine is registered, reports or is given a calendar. How long a reply takes isn't
+  compared.
 - That acknowledged events survive crashes, power cuts and disk faults, and posts that race.
 - That a ranking's memory only grows in step with its events and the codes that it shows, and that the
   reports on a model don't read a long stoppage's alarms from outside their period, unless a restart
   failed after it.
-- That a valid new batch is accepted, and the limits on batches, codes, halts and periods.
-- That data from before machines had a halt still opens, and that its old dates still count.
+- That a valid new batch is accepted, and the limits on batches, codes, halts, periods and calendars.
+- That data from before machines had a halt or a calendar still opens, and that its old dates still count.
