@@ -112,6 +112,22 @@ test "in every zone, a later local time is never an earlier moment" {
   }
 }
 
+test "far from UTC, a shift reaches a period on another date" {
+  // November 2 is a Monday.
+  for (name, start, from, to) in [
+    ("Etc/GMT+12", "23:00", "2026-11-04T10:00:00Z", "2026-11-04T12:00:00Z"),
+    ("Pacific/Kiritimati", "00:00", "2026-11-01T09:00:00Z", "2026-11-01T11:00:00Z"),
+  ] {
+    at = Time.read(start) else panic("it's a time")
+    var calendar = json.decode<Calendar>(sample)
+    calendar.zone = name
+    calendar.weeks = [
+      Pattern { ..calendar.weeks[0], shifts: [Shift { days: [:mon], start: at, end: at }] },
+    ]
+    expect calendar.working_time(Period { from: ms_at(from), to: ms_at(to) }).total_ms() == 1h.ms()
+  }
+}
+
 test "a period long before the first pattern is all working time" {
   period = Period {
     from: ms_at("0000-01-01T00:00:00Z") - day_ms,
