@@ -1,7 +1,13 @@
 # Notes
 
 ## Open questions for the owner
-None.
+- The ticket for `ignore` passes the blame to "the earliest code in `alarms`". That may be a standing
+  alarm that flickered, or one of several that the clock can't order. Rules 2 and 3 outrank it, so a
+  standing alarm is passed over too, and all the tied ones are named. Is that what you meant?
+- It also says that a stoppage's other candidates stay, and that the next alarm is handed on like any
+  other. These clash if PUMP takes an ignored code's blame and stays up through a failed restart, in
+  which AIR is raised. For now PUMP comes first, as any handed-on fault does, so AIR is no longer that
+  stoppage's candidate. Should AIR be shown beside it?
 
 ## Rules that must always hold
 1. Every stopped second belongs to exactly one stoppage, however many alarms overlap it. A report
@@ -17,6 +23,8 @@ None.
 7. Neither the halt nor a failed restart's candidates change a stoppage's start, end or lost time.
 8. A calendar never changes a stoppage's start, end, candidates or alarms.
 9. A customer can neither see nor change another's calendar, nor affect what another customer is told.
+10. An ignored code is never blamed. Ignoring changes no stoppage's start, end, lost time or planned
+    time, and none of a report's `lost_ms`, `planned_ms` and `working_ms` totals.
 
 ## Other rules
 - A stoppage lasts from a stop to the next start. A repeated stop or start changes nothing. A report
@@ -52,7 +60,13 @@ None.
   from before the restart's timestamp until after the new stop's. It may have been reset and come back
   earlier. The usual rules then choose the candidates, through any number of failed restarts. That
   adds no raising to `alarms`, floods, followers or nuisances.
-- `standing` lists a code once, and never one of the stoppage's candidates.
+- The codes in a request's `ignore` are left out before the usual rules choose each stoppage's
+  candidates. So an alarm that only an ignored code clearly came before becomes a candidate, even if
+  another candidate stays, and it's handed on through a failed restart.
+- `ignore` holds for one request, and has no bearing on `alarms` or on what's learned. Repeats count
+  toward its 20 values. Floods, followers and nuisances don't read it, so they don't refuse a bad one.
+- `standing` lists a code once, and never one of the stoppage's candidates. That's the only way in which
+  `ignore` can change it, and it takes a code that's both raised afresh and cleared without a raising.
 - Timestamps are kept to the millisecond, and taken at their word. Two that are less than the
   machine's `resolution_ms` (1 to 60,000) apart are tied. `seq` never breaks such a tie: it only
   orders one alarm's raising and clearing, or a stop and a start, that have the same timestamp.
