@@ -60,7 +60,7 @@ data Downtime { losses: List<Loss>, planned_ms: Int }
 
 // A stuck clock or failed restarts can give thousands of stoppages the same thousands of
 // candidates. So stoppages with the same candidates share a Loss.
-fn downtime_in(serial: Str, history: History, working: WorkingTime) -> Downtime {
+fn downtime_in(serial: Str, history: History, working: WorkingTime, ignored: [Text]) -> Downtime {
   spec runs = history.stoppages.chunks_by(it => it)
   claim result.losses.sum(it => it.lost_ms) == history.stoppages.sum(it => it.lost_ms(working))
   claim result.losses.sum(it => it.lost_ms) + result.planned_ms
@@ -69,16 +69,17 @@ fn downtime_in(serial: Str, history: History, working: WorkingTime) -> Downtime 
     == history.stoppages.count(it => it.is_ranked(working))
   claim every loss in result.losses {
     loss.serial == serial
-      and (loss.lost_ms, loss.stoppages) == share_of(loss.candidates, runs, history.alarms, working)
+      and (loss.lost_ms, loss.stoppages)
+        == share_of(loss.candidates, runs, history.alarms, working, ignored)
   }
 
   var losses = Map<List<Text>, Loss>(), candidates = List<Text>()
   for done, alike in history.stoppages.chunks_by(it => it) {
-    invariant candidates == candidates_of_last(runs[..done], history.alarms)
+    invariant candidates == candidates_of_last(runs[..done], history.alarms, ignored)
     invariant every codes, loss in losses { loss.serial == serial and loss.candidates == codes }
     invariant every codes: List<Text> {
       (losses.get(codes)?.lost_ms else 0, losses.get(codes)?.stoppages else 0)
-        == share_of(codes, runs[..done], history.alarms, working)
+        == share_of(codes, runs[..done], history.alarms, working, ignored)
     }
 
     invariant losses.values().sum(it => it.lost_ms)
@@ -90,7 +91,7 @@ fn downtime_in(serial: Str, history: History, working: WorkingTime) -> Downtime 
     proof alike_stoppages_add_up(alike, stoppage, working)
 
     // One that isn't ranked may still hand its candidates on to one that is.
-    candidates = candidates_for(stoppage, candidates, history.alarms)
+    candidates = candidates_for(stoppage, candidates, history.alarms, ignored)
     if not stoppage.is_ranked(working) { continue }
     lost_ms = alike.size * stoppage.lost_ms(working)
     if edit losses.get(candidates) is some(loss) {
@@ -115,10 +116,11 @@ spec fn share_of(
   runs: [[Stoppage]],
   alarms: Alarms,
   working: WorkingTime,
+  ignored: [Text],
 ) -> (Int, Int) {
   alike = runs.last() else return (0, 0)
-  (ms, count) = share_of(candidates, runs[..runs.size - 1], alarms, working)
-  if candidates_of_last(runs, alarms) != candidates { return (ms, count) }
+  (ms, count) = share_of(candidates, runs[..runs.size - 1], alarms, working, ignored)
+  if candidates_of_last(runs, alarms, ignored) != candidates { return (ms, count) }
   (ms + alike.sum(it => it.lost_ms(working)), count + alike.count(it => it.is_ranked(working)))
 }
 
@@ -140,7 +142,7 @@ fn downtimes_of(state: State, machine: Visible, working: WorkingTime) -> List<Do
   all.chunks_by(it => it.normal_until < period.from).map(stoppages => {
     until = deadline(stoppages[stoppages.size - 1], machine.machine.resolution_ms)
     alarms = state.log.alarms(machine, stoppages[0].normal_until, until)
-    downtime_in(machine.serial, History { period, stoppages, alarms }, working)
+    downtime_in(machine.serial, History { period, stoppages, alarms }, working, ignored: [])
   })
 }
 

@@ -74,7 +74,7 @@ fn diagnose(state: State, machine: Visible, period: Period) -> List<Diagnosis> {
   stoppages = state.log.stoppages_to_explain(machine, period)
   last = stoppages.last() else return []
   alarms = state.log.alarms(machine, stoppages[0].normal_until, last.end)
-  History { period, stoppages, alarms }.diagnoses()
+  History { period, stoppages, alarms }.diagnoses(ignored: [])
 }
 
 fn list_stoppages(

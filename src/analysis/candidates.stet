@@ -38,16 +38,29 @@ spec fn raises_near(stoppage: Stoppage, earlier: [Text], alarms: Alarms) -> [Tra
 
 // Between a stop and a restart that fails, a standing alarm can be reset for longer than any
 // flicker. It's still the alarm that production ran with, so only those that were absent then are
-// suspects.
-spec fn suspects_for(stoppage: Stoppage, earlier: [Text], alarms: Alarms) -> [TracedRaise] {
+// suspects. An ignored code isn't one, so it can neither be named nor keep another from being
+// named.
+spec fn suspects_for(
+  stoppage: Stoppage,
+  earlier: [Text],
+  alarms: Alarms,
+  ignored: [Text],
+) -> [TracedRaise] {
   raises_near(stoppage, earlier, alarms)
+    .filter(it => not ignored.has(it.code))
     .filter(it => was_absent(alarms.signals, it.code, stoppage.normal_until, alarms.resolution_ms))
 }
 
 // The codes that may have come first, sorted, or none if nothing explains the stop. `earlier` is
 // the candidates of the stoppage before.
-pub fn candidates_for(stoppage: Stoppage, earlier: [Text], alarms: Alarms) -> List<Text> {
-  spec near = suspects_for(stoppage, earlier, alarms)
+pub fn candidates_for(
+  stoppage: Stoppage,
+  earlier: [Text],
+  alarms: Alarms,
+  ignored: [Text],
+) -> List<Text> {
+  spec near = suspects_for(stoppage, earlier, alarms, ignored)
+  claim every code in result { not ignored.has(code) }
   claim every code in result {
     any raise in near {
       raise.code == code
@@ -63,7 +76,7 @@ pub fn candidates_for(stoppage: Stoppage, earlier: [Text], alarms: Alarms) -> Li
     }
   }
 
-  suspects = find_suspects(stoppage, earlier, alarms)
+  suspects = find_suspects(stoppage, earlier, alarms, ignored)
   prove every it in suspects {
     may_be_first(it, suspects, stoppage.normal_until, alarms.resolution_ms)
       == may_be_first(it, near, stoppage.normal_until, alarms.resolution_ms)
@@ -72,9 +85,14 @@ pub fn candidates_for(stoppage: Stoppage, earlier: [Text], alarms: Alarms) -> Li
   first_of(suspects, stoppage.normal_until, alarms.resolution_ms)
 }
 
-fn find_suspects(stoppage: Stoppage, earlier: [Text], alarms: Alarms) -> List<TracedRaise> {
-  claim every it in result { suspects_for(stoppage, earlier, alarms).has(it) }
-  claim every it in suspects_for(stoppage, earlier, alarms) { result.has(it) }
+fn find_suspects(
+  stoppage: Stoppage,
+  earlier: [Text],
+  alarms: Alarms,
+  ignored: [Text],
+) -> List<TracedRaise> {
+  claim every it in result { suspects_for(stoppage, earlier, alarms, ignored).has(it) }
+  claim every it in suspects_for(stoppage, earlier, alarms, ignored) { result.has(it) }
 
   carried = earlier.filter_map(code => carry_over(code, stoppage, alarms))
   raised = alarms.traced_between(stoppage.halt_start, deadline(stoppage, alarms.resolution_ms))
@@ -82,7 +100,9 @@ fn find_suspects(stoppage: Stoppage, earlier: [Text], alarms: Alarms) -> List<Tr
   var suspects = carried + raised
   prove every it in suspects { raises_near(stoppage, earlier, alarms).has(it) }
   prove every it in raises_near(stoppage, earlier, alarms) { suspects.has(it) }
-  suspects.retain(it => alarms.was_absent(it.code, stoppage.normal_until))
+  suspects.retain(
+    it => not ignored.has(it.code) and alarms.was_absent(it.code, stoppage.normal_until)
+  )
   suspects
 }
 
@@ -97,9 +117,14 @@ fn carry_over(code: Str, stoppage: Stoppage, alarms: Alarms) -> TracedRaise? {
 
 // The candidates of the last of these stoppages, when each has handed its own on to the next. They
 // come in runs of those that a stuck clock has made alike, and all of a run share theirs.
-pub spec fn candidates_of_last(runs: [[Stoppage]], alarms: Alarms) -> List<Text> {
+pub spec fn candidates_of_last(runs: [[Stoppage]], alarms: Alarms, ignored: [Text]) -> List<Text> {
   stoppage = runs.last()?.first() else return []
-  candidates_for(stoppage, candidates_of_last(runs[..runs.size - 1], alarms), alarms)
+  candidates_for(
+    stoppage,
+    candidates_of_last(runs[..runs.size - 1], alarms, ignored),
+    alarms,
+    ignored,
+  )
 }
 
 // An alarm that's raised at this time or later didn't cause the stop. It came too long after it, or

@@ -1,8 +1,13 @@
 import ./stoppages { stoppages_of, Switch }
 
 // Reads a story such as "0 start, 59000 +A, 59100 -A, 60000 stop", and returns the candidates for
-// its last stoppage.
-fn named(story: Str, resolution_ms: ResolutionMs = 1, halt_ms: HaltMs = 5_000) -> Text {
+// its last stoppage. `ignoring` has codes with spaces between them.
+fn named(
+  story: Str,
+  resolution_ms: ResolutionMs = 1,
+  halt_ms: HaltMs = 5_000,
+  ignoring: Str = "",
+) -> Text {
   var alarms = Alarms(resolution_ms), switches = List<Switch>()
   for step in story.split_text(", ") {
     [time, what] = step.words().list() else panic("a step is a time and what happened")
@@ -16,9 +21,10 @@ fn named(story: Str, resolution_ms: ResolutionMs = 1, halt_ms: HaltMs = 5_000) -
     }
   }
 
+  ignored = ignoring.words().map(code => Text(code))
   var candidates = List<Text>()
   for stoppage in stoppages_of(switches, halt_ms) {
-    candidates = candidates_for(stoppage, candidates, alarms)
+    candidates = candidates_for(stoppage, candidates, alarms, ignored)
   }
 
   candidates.join(" ")
@@ -97,4 +103,39 @@ test "on a clock that ticks in minutes, timestamps are still taken at their word
   expect named("0 start, 120000 +B, 120000 +A, 120000 stop, 180000 +C", 60_000) == "A B"
   expect named("0 start, 60000 +W, 120000 stop", 60_000) == ""
   expect named("0 start, 60000 +W, 60000 -W, 120000 +W, 120000 +A, 120000 stop", 60_000) == "A"
+}
+
+test "an ignored code's blame passes to the next alarm, if that came in time" {
+  story = "0 start, 57000 +M, 58000 +A, 60000 stop, 62000 +B, 62001 +C"
+  expect named(story, ignoring: "A") == "M"
+  expect named(story, ignoring: "M") == "A"
+  expect named(story, ignoring: "M A") == "B"
+  expect named(story, ignoring: "M A B") == ""
+}
+
+test "an ignored code's blame never passes to a standing alarm" {
+  flicker = "0 start, 100 +W, 57000 +M, 58000 -W, 58500 +W"
+  expect named("{flicker}, 59000 +A, 60000 stop", ignoring: "M") == "A"
+  expect named("{flicker}, 60000 stop", ignoring: "M") == ""
+
+  reset = "0 start, 100 +W, 60000 stop, 70000 -W, 100000 start"
+  expect named("{reset}, 100100 +M, 100500 +W, 101000 +A, 102000 stop", ignoring: "M") == "A"
+}
+
+test "with a code ignored, the other alarms that the clock can't order are all named" {
+  expect named("0 start, 58000 +M, 59000 +B, 59000 +A, 60000 +C, 60000 stop", 1000, ignoring: "M")
+    == "A B"
+
+  // Only M clearly came before B.
+  chain = "0 start, 58000 +M, 58600 +A, 59200 +B, 59600 +C, 60000 stop"
+  expect named(chain, 1000) == "A M"
+  expect named(chain, 1000, ignoring: "M") == "A B"
+}
+
+test "the alarm that takes an ignored code's blame is handed on like any other" {
+  first = "0 start, 57000 +M, 58000 +A, 58500 -M, 60000 stop"
+  expect named("{first}, 90000 start, 91000 +B, 93000 stop") == "B"
+  expect named("{first}, 90000 start, 91000 +B, 93000 stop", ignoring: "M") == "A"
+  expect named("{first}, 90000 start, 90000 +B, 93000 stop", ignoring: "M") == "A B"
+  expect named("{first}, 80000 -A, 90000 start, 91000 +B, 93000 stop", ignoring: "M") == "B"
 }

@@ -1,6 +1,7 @@
 // Rules 2 and 3 of NOTES.md, from a machine's starts, stops, raisings and clearings to the codes
 // that are named. They speak of normal production itself, and not of `normal_until`. They hold
-// for every halt, and whatever the stoppage before hands on, so however many restarts have failed.
+// for every halt, whatever is ignored, and whatever the stoppage before hands on, so however many
+// restarts have failed.
 part of candidates
 
 import ./period { HaltMs }
@@ -39,13 +40,14 @@ pub proof fn only_new_alarms_are_named(
   switches: [Switch],
   halt_ms: HaltMs,
   alarms: Alarms,
+  ignored: [Text],
   stoppage: Stoppage,
   earlier: [Text],
 ) {
   require every i in 1..switches.size { switches[i - 1].at <= switches[i].at }
   claim if stoppages_of(switches, halt_ms) returns all
       and all.has(stoppage)
-      and candidates_for(stoppage, earlier, alarms) returns named {
+      and candidates_for(stoppage, earlier, alarms, ignored) returns named {
     every code in named {
       any raise in raises_near(stoppage, earlier, alarms) {
         raise.code == code and is_new(raise, stoppage, switches, halt_ms)
@@ -70,12 +72,14 @@ spec fn is_fresh(
       or was_absent(alarms.signals, raise.code, stoppage.normal_until, alarms.resolution_ms))
 }
 
-// A fresh alarm is named unless another came a whole tick before it. It has to be new since the
-// first start or stop, as nobody knows what the machine did before that.
+// Of the fresh alarms that aren't ignored, each is named unless another came a whole tick before
+// it. It has to be new since the first start or stop, as nobody knows what the machine did before
+// that.
 pub proof fn every_tied_alarm_is_named(
   switches: [Switch],
   halt_ms: HaltMs,
   alarms: Alarms,
+  ignored: [Text],
   stoppage: Stoppage,
   earlier: [Text],
   raise: TracedRaise,
@@ -83,16 +87,17 @@ pub proof fn every_tied_alarm_is_named(
   require every i in 1..switches.size { switches[i - 1].at <= switches[i].at }
   require raises_near(stoppage, earlier, alarms).has(raise)
     and is_fresh(raise, stoppage, switches, halt_ms, alarms)
+    and not ignored.has(raise.code)
   require raise.since is some(since) and switches.first() is some(first) and first.at <= since
   require every other in raises_near(stoppage, earlier, alarms) {
-    if is_fresh(other, stoppage, switches, halt_ms, alarms) {
+    if is_fresh(other, stoppage, switches, halt_ms, alarms) and not ignored.has(other.code) {
       raise.at - other.at < alarms.resolution_ms
     }
   }
 
   claim if stoppages_of(switches, halt_ms) returns all
       and all.has(stoppage)
-      and candidates_for(stoppage, earlier, alarms) returns named {
+      and candidates_for(stoppage, earlier, alarms, ignored) returns named {
     named.has(raise.code)
   }
 
@@ -108,6 +113,7 @@ pub proof fn alarm_up_in_production_is_never_named(
   switches: [Switch],
   halt_ms: HaltMs,
   alarms: Alarms,
+  ignored: [Text],
   stoppage: Stoppage,
   earlier: [Text],
   code: Text,
@@ -118,7 +124,7 @@ pub proof fn alarm_up_in_production_is_never_named(
   require is_normal(switches, halt_ms, at) and was_up(alarms.signals, code, at)
   claim if stoppages_of(switches, halt_ms) returns all
       and all.has(stoppage)
-      and candidates_for(stoppage, earlier, alarms) returns named {
+      and candidates_for(stoppage, earlier, alarms, ignored) returns named {
     if named.has(code) {
       at < stoppage.start - 8_000 and any raise in raises_near(stoppage, earlier, alarms) {
         raise.code == code and came_after_a_break(raise, at, alarms)
@@ -156,6 +162,7 @@ pub proof fn alarm_up_as_production_ended_is_never_named(
   switches: [Switch],
   halt_ms: HaltMs,
   alarms: Alarms,
+  ignored: [Text],
   stoppage: Stoppage,
   earlier: [Text],
   code: Text,
@@ -168,7 +175,7 @@ pub proof fn alarm_up_as_production_ended_is_never_named(
   require was_up(alarms.signals, code, at)
   claim if stoppages_of(switches, halt_ms) returns all
       and all.has(stoppage)
-      and candidates_for(stoppage, earlier, alarms) returns named {
+      and candidates_for(stoppage, earlier, alarms, ignored) returns named {
     not named.has(code)
   }
 
@@ -181,6 +188,7 @@ pub proof fn fault_that_stays_up_is_named_again(
   switches: [Switch],
   halt_ms: HaltMs,
   alarms: Alarms,
+  ignored: [Text],
   position: Size,
   earlier: [Text],
   code: Text,
@@ -193,28 +201,35 @@ pub proof fn fault_that_stays_up_is_named_again(
       and stoppage.start - restart <= halt_ms
       and stays_up(alarms.signals, code, restart, stoppage.start)
       and raise_up_at(alarms.signals, code, stoppage.start, alarms.resolution_ms)?.since is not none
-      and candidates_for(before, earlier, alarms) returns first
-      and candidates_for(stoppage, first, alarms) returns named {
+      and candidates_for(before, earlier, alarms, ignored) returns first
+      and candidates_for(stoppage, first, alarms, ignored) returns named {
     if first.has(code) { named.has(code) }
   }
 
   if stoppages_of(switches, halt_ms) returns all
       and all.get(position) is some(before)
       and all.get(position + 1) is some(stoppage)
-      and candidates_for(before, earlier, alarms) returns first {
-    is_handed_on(stoppage, first, alarms, code)
+      and candidates_for(before, earlier, alarms, ignored) returns first {
+    is_handed_on(stoppage, first, alarms, ignored, code)
   }
 }
 
-proof fn is_handed_on(stoppage: Stoppage, earlier: [Text], alarms: Alarms, code: Text) {
+proof fn is_handed_on(
+  stoppage: Stoppage,
+  earlier: [Text],
+  alarms: Alarms,
+  ignored: [Text],
+  code: Text,
+) {
   spec signals = alarms.signals
   spec tick = alarms.resolution_ms
   claim if earlier.has(code)
+      and not ignored.has(code)
       and stoppage.normal_until <= stoppage.start
       and was_absent(signals, code, stoppage.normal_until, tick)
       and stays_up(signals, code, stoppage.halt_start, stoppage.start)
       and raise_up_at(signals, code, stoppage.start, tick)?.since is not none
-      and candidates_for(stoppage, earlier, alarms) returns named {
+      and candidates_for(stoppage, earlier, alarms, ignored) returns named {
     named.has(code)
   }
 
@@ -223,7 +238,9 @@ proof fn is_handed_on(stoppage: Stoppage, earlier: [Text], alarms: Alarms, code:
     began_after_absence(signals, code, stoppage.normal_until, stoppage.start, tick)
   }
 
-  prove every it in suspects_for(stoppage, earlier, alarms) { stoppage.halt_start <= it.at } by {
+  prove every it in suspects_for(stoppage, earlier, alarms, ignored) {
+    stoppage.halt_start <= it.at
+  } by {
     has_an_origin(it, stoppage, earlier, alarms)
   }
 

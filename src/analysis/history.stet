@@ -17,12 +17,13 @@ pub data Diagnosis {
 }
 
 // The stoppages that are in the period, oldest first.
-pub fn History.diagnoses(self) -> List<Diagnosis> {
+pub fn History.diagnoses(self, ignored: [Text]) -> List<Diagnosis> {
   spec runs = @stoppages.chunks_by(it => it)
   claim result.map(it => it.stoppage) == @stoppages.filter(it => it.is_in(@period))
   claim every it in result {
     any i, alike in runs {
-      alike.has(it.stoppage) and it.candidates == candidates_of_last(runs[..i + 1], @alarms)
+      alike.has(it.stoppage)
+        and it.candidates == candidates_of_last(runs[..i + 1], @alarms, ignored)
     }
   }
 
@@ -32,12 +33,13 @@ pub fn History.diagnoses(self) -> List<Diagnosis> {
 
   // A stuck clock can give many stoppages one timestamp, so go through their alarms just once.
   for done, alike in @stoppages.chunks_by(it => it) {
-    invariant candidates == candidates_of_last(runs[..done], @alarms)
+    invariant candidates == candidates_of_last(runs[..done], @alarms, ignored)
     invariant found.map(it => it.stoppage)
       == runs[..done].flat_map(run => run).filter(it => it.is_in(@period))
     invariant every it in found {
       any i in 0..done {
-        runs[i].has(it.stoppage) and it.candidates == candidates_of_last(runs[..i + 1], @alarms)
+        runs[i].has(it.stoppage)
+          and it.candidates == candidates_of_last(runs[..i + 1], @alarms, ignored)
       }
     }
 
@@ -45,7 +47,7 @@ pub fn History.diagnoses(self) -> List<Diagnosis> {
     prove every it in alike { it == stoppage }
     prove runs[..done + 1].flat_map(run => run) == runs[..done].flat_map(run => run) + alike
     prove alike.filter(it => it.is_in(@period)) == if stoppage.is_in(@period) { alike } else { [] }
-    candidates = candidates_for(stoppage, candidates, @alarms)
+    candidates = candidates_for(stoppage, candidates, @alarms, ignored)
     if not stoppage.is_in(@period) { continue }
 
     while begun < episodes.size and episodes[begun].start <= stoppage.start {
