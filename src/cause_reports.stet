@@ -10,6 +10,7 @@ import ./analysis/period { Period }
 import ./analysis/ranking { Cause, Loss, rank }
 import ./analysis/stoppages { Stoppage }
 import ./analysis/working_time { WorkingTime }
+import ./ignoring { Ignoring }
 import ./learning { lessons_for }
 import ./names { Name }
 import ./report_period { Asked }
@@ -33,6 +34,7 @@ data Unexplained { lost_ms: Int, stoppages: Int }
 data CausesReply is Json {
   from: Moment,
   to: Moment,
+  ignored: List<Text>,
   lost_ms: Int,
   planned_ms: Int,
   working_ms: Int,
@@ -136,25 +138,36 @@ proof fn alike_stoppages_add_up(alike: [Stoppage], stoppage: Stoppage, working: 
 // A stoppage may have begun long before the period, and may go on long after it. Only the alarms up
 // to its deadline bear on its cause, so one that began earlier is read apart from the rest, along
 // with the failed restarts on either side of it.
-fn downtimes_of(state: State, machine: Visible, working: WorkingTime) -> List<Downtime> {
+fn downtimes_of(
+  state: State,
+  machine: Visible,
+  working: WorkingTime,
+  ignored: [Text],
+) -> List<Downtime> {
   period = working.period
   all = state.log.stoppages_to_explain(machine, period)
   all.chunks_by(it => it.normal_until < period.from).map(stoppages => {
     until = deadline(stoppages[stoppages.size - 1], machine.machine.resolution_ms)
     alarms = state.log.alarms(machine, stoppages[0].normal_until, until)
-    downtime_in(machine.serial, History { period, stoppages, alarms }, working, ignored: [])
+    downtime_in(machine.serial, History { period, stoppages, alarms }, working, ignored)
   })
 }
 
 // Ranks the stoppages of `machines`, by what `teachers` have taught.
-fn ranked(state: State, machines: [Visible], teachers: [Visible], period: Period) -> CausesReply {
+fn ranked(
+  state: State,
+  machines: [Visible],
+  teachers: [Visible],
+  period: Period,
+  ignored: [Text],
+) -> CausesReply {
   claim result.causes.sum(it => it.lost_ms) + result.unexplained.lost_ms == result.lost_ms
 
   var losses = List<Loss>(), planned_ms = 0, working_ms = 0
   for machine in machines {
     working = state.calendars.working_time(machine, period)
     working_ms += working.total_ms()
-    for downtime in take downtimes_of(state, machine, working) {
+    for downtime in take downtimes_of(state, machine, working, ignored) {
       planned_ms += downtime.planned_ms
       losses.append(downtime.losses)
     }
@@ -165,6 +178,7 @@ fn ranked(state: State, machines: [Visible], teachers: [Visible], period: Period
   CausesReply {
     from: Moment.from_ms(period.from),
     to: Moment.from_ms(period.to),
+    ignored,
     lost_ms: losses.sum(it => it.lost_ms),
     planned_ms,
     working_ms,
@@ -181,11 +195,12 @@ fn rank_for_model(
   request: Request,
   model: Name,
   asked: Asked,
+  ignoring: Ignoring,
 ) -> CausesReply {
   period = asked.period(Clock.now())
   database.read(request, state => {
     machines = access.viewer_for(state, caller).machines_of(state, model)
-    ranked(state, machines, teachers: machines, period)
+    ranked(state, machines, teachers: machines, period, ignoring.codes())
   })
 }
 
@@ -194,12 +209,13 @@ fn rank_for_machine(
   request: Request,
   serial: Name,
   asked: Asked,
+  ignoring: Ignoring,
 ) -> CausesReply {
   period = asked.period(Clock.now())
   database.read(request, state => {
     viewer = access.viewer_for(state, caller)
     machine = viewer.machine(state, serial)
     teachers = viewer.machines_of(state, machine.machine.model)
-    ranked(state, [machine], teachers, period)
+    ranked(state, [machine], teachers, period, ignoring.codes())
   })
 }

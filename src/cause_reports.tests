@@ -24,7 +24,10 @@ fn state_with(steps: [(Int, Happening)]) -> State {
 fn ranked_within(memory: Int, steps: [(Int, Happening)], period: Period) -> CausesReply {
   state = state_with(steps)
   machines = access.engineer().machines(state)
-  tasks.isolated(limits: tasks.Limits { memory }, () => ranked(state, machines, machines, period))
+  tasks.isolated(
+    limits: tasks.Limits { memory },
+    () => ranked(state, machines, machines, period, ignored: []),
+  )
 }
 
 fn code(number: Int) -> Code { number.zero_pad(64) }
@@ -98,7 +101,7 @@ test "whenever a machine stops and starts, a report on its model doesn't grow wi
   machines = access.engineer().machines(state)
   (ranking, links, nuisances) = tasks.isolated(limits: tasks.Limits { memory: 100_000 }, () => {
     (
-      ranked(state, machines, machines, period),
+      ranked(state, machines, machines, period, ignored: []),
       learn_links(state, machines, period),
       find_nuisances(state, machines, period),
     )

@@ -9,6 +9,7 @@ import ./analysis/history { Diagnosis, History }
 import ./analysis/lessons { Lessons }
 import ./analysis/period { Period }
 import ./analysis/working_time { WorkingTime }
+import ./ignoring { Ignoring }
 import ./learning { lessons_for }
 import ./names { Name }
 import ./report_period { Asked }
@@ -37,6 +38,7 @@ StoppageReply is Json { writes_null = true }
 data StoppagesReply is Json {
   from: Moment,
   to: Moment,
+  ignored: List<Text>,
   lost_ms: Int,
   planned_ms: Int,
   working_ms: Int,
@@ -70,11 +72,11 @@ fn stoppage_reply(diagnosis: Diagnosis, lessons: Lessons, working: WorkingTime) 
 }
 
 // A stoppage is described in full, so this reads all of its alarms, even outside the period.
-fn diagnose(state: State, machine: Visible, period: Period) -> List<Diagnosis> {
+fn diagnose(state: State, machine: Visible, period: Period, ignored: [Text]) -> List<Diagnosis> {
   stoppages = state.log.stoppages_to_explain(machine, period)
   last = stoppages.last() else return []
   alarms = state.log.alarms(machine, stoppages[0].normal_until, last.end)
-  History { period, stoppages, alarms }.diagnoses(ignored: [])
+  History { period, stoppages, alarms }.diagnoses(ignored)
 }
 
 fn list_stoppages(
@@ -82,12 +84,14 @@ fn list_stoppages(
   request: Request,
   serial: Name,
   asked: Asked,
+  ignoring: Ignoring,
 ) -> StoppagesReply {
   period = asked.period(Clock.now())
+  ignored = ignoring.codes()
   database.read(request, state => {
     viewer = access.viewer_for(state, caller)
     machine = viewer.machine(state, serial)
-    diagnoses = diagnose(state, machine, period)
+    diagnoses = diagnose(state, machine, period, ignored)
     has_ties = diagnoses.any(it => it.candidates.size > 1)
     lessons = lessons_for(state, viewer.machines_of(state, machine.machine.model), period, has_ties)
     working = state.calendars.working_time(machine, period)
@@ -95,6 +99,7 @@ fn list_stoppages(
     StoppagesReply {
       from: Moment.from_ms(period.from),
       to: Moment.from_ms(period.to),
+      ignored,
       lost_ms: stoppages.sum(it => it.lost_ms),
       planned_ms: stoppages.sum(it => it.planned_ms),
       working_ms: working.total_ms(),
