@@ -508,21 +508,28 @@ fn post_shuffled(edit rng: random.Rng, machine: TestClient, log: slow_model.Log)
   }
 }
 
-fn query_for(period: Span) -> Text {
+fn query_for(period: Span, ignore: [Text]) -> Text {
   "from={Moment.from_ms(period.from)}&to={Moment.from_ms(period.to)}"
+    + ignore.map(code => "&ignore={code}").join("")
 }
 
 // The machine is the only one of its model.
-fn expect_own_reports(client: TestClient, serial: Str, log: slow_model.Log, period: Span) {
+fn expect_own_reports(
+  client: TestClient,
+  serial: Str,
+  log: slow_model.Log,
+  period: Span,
+  ignore: [Text] = [],
+) {
   alone = [slow_model.Machine { serial, customer: "adler", model: serial, log }]
-  query = query_for(period)
+  query = query_for(period, ignore)
   reply = client.get("/machines/{serial}/stoppages?{query}")
-  expect json.decode<slow_model.Stoppages>(reply.body) == log.stoppages(period)
+  expect json.decode<slow_model.Stoppages>(reply.body) == log.stoppages(period, ignore)
   floods = client.get("/machines/{serial}/floods?{query}")
   expect json.decode<slow_model.Floods>(floods.body) == log.floods(period)
   ranking = client.get("/machines/{serial}/causes?{query}")
   expect json.decode<slow_model.Causes>(ranking.body)
-    == slow_model.causes(alone, slow_model.learned(alone, period), period)
+    == slow_model.causes(alone, slow_model.learned(alone, period), period, ignore)
 }
 
 // Draws a calendar for the machine, and sets it.
@@ -542,12 +549,28 @@ test "in any period, and however events arrive, a machine's reports are a slow m
       serial = "m{timing.tick}"
       post_shuffled(edit rng, install(serial, "adler", serial, timing.tick, timing.halt), log)
       for _ in 0..6 {
-        expect_own_reports(eva, serial, log, random_logs.random_span(edit rng, log))
+        period = random_logs.random_span(edit rng, log)
+        expect_own_reports(eva, serial, log, period)
+        expect_own_reports(
+          eva,
+          serial,
+          log,
+          period,
+          random_logs.random_ignore(edit rng, log, period),
+        )
       }
 
       for _ in 0..4 {
         planned = give_calendar(edit rng, serial, log)
-        expect_own_reports(eva, serial, planned, random_logs.random_span(edit rng, log))
+        period = random_logs.random_span(edit rng, log)
+        expect_own_reports(eva, serial, planned, period)
+        expect_own_reports(
+          eva,
+          serial,
+          planned,
+          period,
+          random_logs.random_ignore(edit rng, log, period),
+        )
       }
     }
   })
@@ -570,9 +593,9 @@ test "whoever asks, the reports on a model are a slow model's" (seed: u64) with 
     var rng = random.new(seed)
     var fleet = random_logs.random_fleet(edit rng, story_start)
     install_fleet(edit rng, fleet)
-    viewers: [Str?; 6] = [none, none, "adler", "adler-2", none, "adler"]
+    viewers: [Str?; 8] = [none, none, "adler", "adler-2", none, "adler", none, "adler"]
     for round, viewer in viewers {
-      // In the last two rounds, most machines have calendars.
+      // In the last four rounds most machines have calendars, and the last two ignore codes.
       for edit machine in fleet {
         if round >= 4 and rng.below(3) > 0 {
           machine.log = give_calendar(edit rng, machine.serial, machine.log)
@@ -582,7 +605,13 @@ test "whoever asks, the reports on a model are a slow model's" (seed: u64) with 
       client = if viewer is some(name) { customer(name) } else { engineer() }
       machines = slow_model.machines_of(fleet, viewer, "FZ-50")
       period = random_logs.random_fleet_span(edit rng, machines)
-      query = query_for(period)
+      ignore = if round >= 6 {
+        random_logs.random_ignore(edit rng, machines[0].log, period)
+      } else {
+        []
+      }
+
+      query = query_for(period, ignore)
 
       nuisances = client.get("/models/FZ-50/nuisances?{query}")
       expect json.decode<slow_model.Nuisances>(nuisances.body)
@@ -594,15 +623,15 @@ test "whoever asks, the reports on a model are a slow model's" (seed: u64) with 
       links = slow_model.learned(machines, period)
       causes = client.get("/models/FZ-50/causes?{query}")
       expect json.decode<slow_model.Causes>(causes.body)
-        == slow_model.causes(machines, links, period)
+        == slow_model.causes(machines, links, period, ignore)
 
       // One machine's ties are settled by what they all teach.
       one = machines[rng.below(machines.size)]
       own_causes = client.get("/machines/{one.serial}/causes?{query}")
       expect json.decode<slow_model.Causes>(own_causes.body)
-        == slow_model.causes([one], links, period)
+        == slow_model.causes([one], links, period, ignore)
       stoppages = client.get("/machines/{one.serial}/stoppages?{query}")
-      for i, stoppage in one.log.stoppages(period).stoppages {
+      for i, stoppage in one.log.stoppages(period, ignore).stoppages {
         expect stoppages.json_at("stoppages.{i}.likely")
           == json.encode(slow_model.likely(stoppage.candidates, links))
       }

@@ -195,6 +195,16 @@ pub fn random_fleet_span(edit rng: Rng, fleet: [Machine]) -> Span {
   }
 }
 
+// One to three codes, in any order and perhaps repeated. If it can be, the first is one that's
+// blamed for a stoppage with several alarms.
+pub fn random_ignore(edit rng: Rng, log: Log, period: Span) -> List<Text> {
+  codes: List<Text> = ["A", "B", "C", "D", "E"]
+  blamed =
+    log.stoppages(period).stoppages.filter(it => it.alarms.size > 1).flat_map(it => it.candidates)
+  first = pick(edit rng, if blamed.is_empty() { codes } else { blamed })
+  [first] + List.filled_by(rng.below(3), _ => pick(edit rng, codes))
+}
+
 // Empty reports would agree with any server's.
 test "a good share of the drawn fleets have something to show in each part of the reports" {
   var shown = Map<Text, Int>()
@@ -225,4 +235,20 @@ test "a good share of the drawn calendars split a stoppage, or keep one out of t
   }
 
   expect split >= 6 and unranked >= 6
+}
+
+test "a good share of the drawn codes to ignore pass the blame on, or leave a stoppage unexplained" {
+  var passed_on = 0, unexplained = 0
+  for seed in 0..60 {
+    var rng = random.new(u64(seed))
+    log = random_log(edit rng, Moment.epoch(), timings(edit rng)[seed % 3])
+    period = random_span(edit rng, log)
+    plain = log.stoppages(period).stoppages
+    for i, stoppage in log.stoppages(period, random_ignore(edit rng, log, period)).stoppages {
+      if stoppage.candidates.any(it => not plain[i].candidates.has(it)) { passed_on += 1 }
+      if stoppage.candidates.is_empty() and not plain[i].candidates.is_empty() { unexplained += 1 }
+    }
+  }
+
+  expect passed_on >= 6 and unexplained >= 6
 }

@@ -151,6 +151,7 @@ pub data Stoppage {
 }
 
 pub data Stoppages is Json {
+  ignored: List<Text>,
   lost_ms: Int,
   planned_ms: Int,
   working_ms: Int,
@@ -161,7 +162,7 @@ data Raise { position: Int, at: Int, code: Text, is_new: Bool }
 
 fn distinct(codes: [Text]) -> List<Text> { Set.of(codes).keys() }
 
-pub fn Log.stoppages(self, period: Span) -> Stoppages {
+pub fn Log.stoppages(self, period: Span, ignore: [Text] = []) -> Stoppages {
   (switches, occurrences, tick) = (@switches(), @occurrences(), @resolution_ms)
   pieces = @pieces(period)
   working = pieces.filter(it => it.1).map(it => it.0)
@@ -194,7 +195,12 @@ pub fn Log.stoppages(self, period: Span) -> Stoppages {
       }
     }
 
-    first = new.filter(((at, _)) => not new.any(((other, _)) => at - other >= tick))
+    // An alarm comes next once all that were clearly before it are ignored.
+    first = new.filter(((at, code)) => {
+      not ignore.has(code)
+        and new.all(((other, its_code)) => at - other < tick or ignore.has(its_code))
+    })
+
     candidates = distinct(first.map(it => it.1)).sorted()
     lost_ms = working.sum(it => stopped_ms(switches, it.within(Span { from: start, to: end })))
     planned_ms = idle.sum(it => stopped_ms(switches, it.within(Span { from: start, to: end })))
@@ -221,6 +227,7 @@ pub fn Log.stoppages(self, period: Span) -> Stoppages {
   }
 
   Stoppages {
+    ignored: distinct(ignore).sorted(),
     lost_ms: working.sum(it => stopped_ms(switches, it)),
     planned_ms: idle.sum(it => stopped_ms(switches, it)),
     working_ms: working.sum(it => it.to - it.from),
@@ -413,6 +420,7 @@ pub data Cause {
 pub data Unexplained { lost_ms: Int, stoppages: Int }
 
 pub data Causes is Json {
+  ignored: List<Text>,
   lost_ms: Int,
   planned_ms: Int,
   working_ms: Int,
@@ -422,8 +430,8 @@ pub data Causes is Json {
 
 data Blamed { serial: Text, stoppage: Stoppage, codes: List<Text> }
 
-pub fn causes(machines: [Machine], links: [Link], period: Span) -> Causes {
-  lists = machines.map(it => it.log.stoppages(period))
+pub fn causes(machines: [Machine], links: [Link], period: Span, ignore: [Text] = []) -> Causes {
+  lists = machines.map(it => it.log.stoppages(period, ignore))
   var all = List<Blamed>()
   for i, machine in machines {
     for stoppage in lists[i].stoppages {
@@ -454,6 +462,7 @@ pub fn causes(machines: [Machine], links: [Link], period: Span) -> Causes {
 
   unexplained = all.filter(it => it.stoppage.candidates.is_empty())
   Causes {
+    ignored: distinct(ignore).sorted(),
     lost_ms: lists.sum(it => it.lost_ms),
     planned_ms: lists.sum(it => it.planned_ms),
     working_ms: lists.sum(it => it.working_ms),
