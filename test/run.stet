@@ -1,5 +1,6 @@
 // Runs the built server on real sockets and files: a month of a small fleet, posted in the largest
-// batches that are allowed, and then a kill and every report. Last comes the largest calendar.
+// batches that are allowed, and then a kill and every report. Last come the most codes that can be
+// ignored, and the largest calendar.
 import exec
 import json { Json }
 import settings
@@ -14,6 +15,8 @@ data Batch is Json { events: List<Event> }
 data Receipt is Json { added: Int }
 data Cause { codes: List<Text>, lost_ms: Int }
 data Ranking is Json { lost_ms: Int, causes: List<Cause> }
+data Blame { candidates: List<Text>, likely: List<Text> }
+data Blames is Json { stoppages: List<Blame> }
 data Totals is Json { lost_ms: Int, planned_ms: Int, working_ms: Int }
 data Shift { days: List<Text>, start: Text, end: Text }
 data Pattern { from: time.Date, shifts: List<Shift> }
@@ -67,6 +70,32 @@ fn month_of_events(resolution_ms: Int) -> List<Event> {
   }
 
   events
+}
+
+fn ignoring_20(path: Url) -> Url {
+  var url = path
+  for number in 0..20 { url = url.add_query_param("ignore", code(number)) }
+  url
+}
+
+// With the first 20 codes ignored, all the time goes to the next. A coarse clock ties it with the
+// rest of its second.
+fn check_ignoring(admin: web.Client) {
+  reports: [(Url, Int); 2] = [("/machines/m1/causes", 1), ("/models/FZ-500/causes", machine_count)]
+
+  for (path, machines) in reports {
+    lost_ms = machines * stoppages_each * lost_ms_each
+    expected = Ranking { lost_ms, causes: [Cause { codes: [code(20)], lost_ms }] }
+    if admin.get_json<Ranking>(ignoring_20(path)) != expected {
+      panic("an ignored code's time went astray")
+    }
+  }
+
+  tied = Blame { candidates: List.filled_by(5, i => code(20 + i)), likely: [code(20)] }
+  if admin.get_json<Blames>(ignoring_20("/machines/m1/stoppages")).stoppages
+      != List.filled(stoppages_each, tied) {
+    panic("an ignored code's blame went astray")
+  }
 }
 
 // It's at every limit, and has a new pattern each week of the last year. Its shifts, its overtime
@@ -173,6 +202,7 @@ fn main() {
     panic("the nuisances are wrong")
   }
 
+  check_ignoring(admin)
   check_calendars(admin)
   if exec.stop(server, :term, 10s) is not :exited(0) { panic("the server didn't stop cleanly") }
 }
