@@ -60,6 +60,12 @@ fn cause_reply(cause: Cause) -> CauseReply {
 // A period's stopped time. The losses have what was lost, and the rest was planned.
 data Downtime { losses: List<Loss>, planned_ms: Int }
 
+spec fn blames_none_of(losses: [Loss], ignored: [Text]) -> Bool {
+  every loss in losses {
+    every code in loss.candidates { not ignored.has(code) }
+  }
+}
+
 // A stuck clock or failed restarts can give thousands of stoppages the same thousands of
 // candidates. So stoppages with the same candidates share a Loss.
 fn downtime_in(serial: Str, history: History, working: WorkingTime, ignored: [Text]) -> Downtime {
@@ -69,6 +75,7 @@ fn downtime_in(serial: Str, history: History, working: WorkingTime, ignored: [Te
     == history.stoppages.sum(it => it.stopped_ms(working.period))
   claim result.losses.sum(it => it.stoppages)
     == history.stoppages.count(it => it.is_ranked(working))
+  claim blames_none_of(result.losses, ignored)
   claim every loss in result.losses {
     loss.serial == serial
       and (loss.lost_ms, loss.stoppages)
@@ -79,6 +86,10 @@ fn downtime_in(serial: Str, history: History, working: WorkingTime, ignored: [Te
   for done, alike in history.stoppages.chunks_by(it => it) {
     invariant candidates == candidates_of_last(runs[..done], history.alarms, ignored)
     invariant every codes, loss in losses { loss.serial == serial and loss.candidates == codes }
+    invariant every codes, _ in losses {
+      every code in codes { not ignored.has(code) }
+    }
+
     invariant every codes: List<Text> {
       (losses.get(codes)?.lost_ms else 0, losses.get(codes)?.stoppages else 0)
         == share_of(codes, runs[..done], history.alarms, working, ignored)
@@ -144,6 +155,8 @@ fn downtimes_of(
   working: WorkingTime,
   ignored: [Text],
 ) -> List<Downtime> {
+  claim every it in result { blames_none_of(it.losses, ignored) }
+
   period = working.period
   all = state.log.stoppages_to_explain(machine, period)
   all.chunks_by(it => it.normal_until < period.from).map(stoppages => {
@@ -162,9 +175,16 @@ fn ranked(
   ignored: [Text],
 ) -> CausesReply {
   claim result.causes.sum(it => it.lost_ms) + result.unexplained.lost_ms == result.lost_ms
+  claim every cause in result.causes {
+    every code in ignored {
+      not cause.codes.has(code) and not cause.tied_followers.has(code)
+    }
+  }
 
   var losses = List<Loss>(), planned_ms = 0, working_ms = 0
   for machine in machines {
+    invariant blames_none_of(losses, ignored)
+
     working = state.calendars.working_time(machine, period)
     working_ms += working.total_ms()
     for downtime in take downtimes_of(state, machine, working, ignored) {
@@ -175,6 +195,12 @@ fn ranked(
 
   has_ties = losses.any(it => it.candidates.size > 1)
   ranking = rank(losses, lessons_for(state, teachers, period, has_ties))
+  prove every cause in ranking.causes {
+    every code in ignored {
+      not cause.codes.has(code) and not cause.tied_followers.has(code)
+    }
+  }
+
   CausesReply {
     from: Moment.from_ms(period.from),
     to: Moment.from_ms(period.to),

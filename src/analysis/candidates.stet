@@ -38,16 +38,9 @@ spec fn raises_near(stoppage: Stoppage, earlier: [Text], alarms: Alarms) -> [Tra
 
 // Between a stop and a restart that fails, a standing alarm can be reset for longer than any
 // flicker. It's still the alarm that production ran with, so only those that were absent then are
-// suspects. An ignored code isn't one, so it can neither be named nor keep another from being
-// named.
-spec fn suspects_for(
-  stoppage: Stoppage,
-  earlier: [Text],
-  alarms: Alarms,
-  ignored: [Text],
-) -> [TracedRaise] {
+// suspects.
+spec fn suspects_for(stoppage: Stoppage, earlier: [Text], alarms: Alarms) -> [TracedRaise] {
   raises_near(stoppage, earlier, alarms)
-    .filter(it => not ignored.has(it.code))
     .filter(it => was_absent(alarms.signals, it.code, stoppage.normal_until, alarms.resolution_ms))
 }
 
@@ -59,40 +52,47 @@ pub fn candidates_for(
   alarms: Alarms,
   ignored: [Text],
 ) -> List<Text> {
-  spec near = suspects_for(stoppage, earlier, alarms, ignored)
+  spec near = suspects_for(stoppage, earlier, alarms)
   claim every code in result { not ignored.has(code) }
   claim every code in result {
     any raise in near {
       raise.code == code
         and not was_standing(raise, stoppage.normal_until)
-        and may_be_first(raise, near, stoppage.normal_until, alarms.resolution_ms)
+        and may_be_first(raise, near, ignored, stoppage.normal_until, alarms.resolution_ms)
     }
   }
 
   claim every raise in near {
     if not was_standing(raise, stoppage.normal_until)
-        and may_be_first(raise, near, stoppage.normal_until, alarms.resolution_ms) {
+        and not ignored.has(raise.code)
+        and may_be_first(raise, near, ignored, stoppage.normal_until, alarms.resolution_ms) {
       result.has(raise.code)
     }
   }
 
-  suspects = find_suspects(stoppage, earlier, alarms, ignored)
-  prove every it in suspects {
-    may_be_first(it, suspects, stoppage.normal_until, alarms.resolution_ms)
-      == may_be_first(it, near, stoppage.normal_until, alarms.resolution_ms)
+  // The blame passes no further than it has to.
+  claim every raise in near {
+    if not was_standing(raise, stoppage.normal_until) and not ignored.has(raise.code) {
+      any first in near {
+        result.has(first.code)
+          and not was_standing(first, stoppage.normal_until)
+          and first.at <= raise.at
+      }
+    }
   }
 
-  first_of(suspects, stoppage.normal_until, alarms.resolution_ms)
+  suspects = find_suspects(stoppage, earlier, alarms)
+  prove every it in suspects {
+    may_be_first(it, suspects, ignored, stoppage.normal_until, alarms.resolution_ms)
+      == may_be_first(it, near, ignored, stoppage.normal_until, alarms.resolution_ms)
+  }
+
+  first_of(suspects, ignored, stoppage.normal_until, alarms.resolution_ms)
 }
 
-fn find_suspects(
-  stoppage: Stoppage,
-  earlier: [Text],
-  alarms: Alarms,
-  ignored: [Text],
-) -> List<TracedRaise> {
-  claim every it in result { suspects_for(stoppage, earlier, alarms, ignored).has(it) }
-  claim every it in suspects_for(stoppage, earlier, alarms, ignored) { result.has(it) }
+fn find_suspects(stoppage: Stoppage, earlier: [Text], alarms: Alarms) -> List<TracedRaise> {
+  claim every it in result { suspects_for(stoppage, earlier, alarms).has(it) }
+  claim every it in suspects_for(stoppage, earlier, alarms) { result.has(it) }
 
   carried = earlier.filter_map(code => carry_over(code, stoppage, alarms))
   raised = alarms.traced_between(stoppage.halt_start, deadline(stoppage, alarms.resolution_ms))
@@ -100,9 +100,7 @@ fn find_suspects(
   var suspects = carried + raised
   prove every it in suspects { raises_near(stoppage, earlier, alarms).has(it) }
   prove every it in raises_near(stoppage, earlier, alarms) { suspects.has(it) }
-  suspects.retain(
-    it => not ignored.has(it.code) and alarms.was_absent(it.code, stoppage.normal_until)
-  )
+  suspects.retain(it => alarms.was_absent(it.code, stoppage.normal_until))
   suspects
 }
 
@@ -139,40 +137,54 @@ spec fn was_standing(suspect: TracedRaise, normal_until: Int) -> Bool {
   suspect.since is none or suspect.since is some(since) and since < normal_until
 }
 
-// No alarm that's new came a whole tick of the clock before this one.
+// No alarm that's new, and isn't ignored, came a whole tick of the clock before this one.
 spec fn may_be_first(
   suspect: TracedRaise,
   suspects: [TracedRaise],
+  ignored: [Text],
   normal_until: Int,
   tick: Int,
 ) -> Bool {
   every other in suspects {
-    was_standing(other, normal_until) or other.at + tick > suspect.at
+    was_standing(other, normal_until) or ignored.has(other.code) or other.at + tick > suspect.at
   }
 }
 
-fn first_of(suspects: [TracedRaise], normal_until: Int, tick: ResolutionMs) -> List<Text> {
+// An ignored code is neither named, nor keeps another from being named.
+fn first_of(
+  suspects: [TracedRaise],
+  ignored: [Text],
+  normal_until: Int,
+  tick: ResolutionMs,
+) -> List<Text> {
   // Whatever is named is new, and wasn't clearly beaten by another new alarm.
+  claim every code in result { not ignored.has(code) }
   claim every code in result {
     any suspect in suspects {
       suspect.code == code
         and not was_standing(suspect, normal_until)
-        and may_be_first(suspect, suspects, normal_until, tick)
+        and may_be_first(suspect, suspects, ignored, normal_until, tick)
     }
   }
 
-  // Every new alarm that the clock can't put behind another is named.
+  // Every new alarm that the clock can't put behind another is named, unless it's ignored.
   claim every suspect in suspects {
     if not was_standing(suspect, normal_until)
-        and may_be_first(suspect, suspects, normal_until, tick) {
+        and not ignored.has(suspect.code)
+        and may_be_first(suspect, suspects, ignored, normal_until, tick) {
       result.has(suspect.code)
     }
   }
 
-  // A standing alarm can't hide the cause: if anything new was raised, something is named.
-  claim result.is_empty() == every suspect in suspects { was_standing(suspect, normal_until) }
+  // A standing or ignored alarm can't hide the cause: if anything else was raised, something is
+  // named.
+  claim result.is_empty() == every suspect in suspects {
+    was_standing(suspect, normal_until) or ignored.has(suspect.code)
+  }
 
-  new = suspects.filter(it => it.since is some(since) and since >= normal_until)
+  new = suspects.filter(
+    it => it.since is some(since) and since >= normal_until and not ignored.has(it.code)
+  )
   earliest = new.min_by(it => it.at) else return []
   var codes = new.filter(it => it.at - earliest.at < tick).map(it => it.code)
   codes.sort()

@@ -238,13 +238,31 @@ proof fn is_handed_on(
     began_after_absence(signals, code, stoppage.normal_until, stoppage.start, tick)
   }
 
-  prove every it in suspects_for(stoppage, earlier, alarms, ignored) {
-    stoppage.halt_start <= it.at
-  } by {
+  prove every it in suspects_for(stoppage, earlier, alarms) { stoppage.halt_start <= it.at } by {
     has_an_origin(it, stoppage, earlier, alarms)
   }
 
   prove if earlier.has(code) and carried_over(code, stoppage, alarms) is some(raise) {
     raises_near(stoppage, earlier, alarms).has(raise)
+  }
+}
+
+// Ignoring never hides a fault that isn't ignored, and changes nothing unless it takes a candidate
+// away. Both compare stoppages that were handed the same candidates.
+pub proof fn other_candidates_stay(
+  alarms: Alarms,
+  ignored: [Text],
+  stoppage: Stoppage,
+  earlier: [Text],
+) {
+  claim if candidates_for(stoppage, earlier, alarms, []) returns usual
+      and candidates_for(stoppage, earlier, alarms, ignored) returns named {
+    every code in usual { ignored.has(code) or named.has(code) }
+  }
+
+  claim if candidates_for(stoppage, earlier, alarms, []) returns usual
+      and candidates_for(stoppage, earlier, alarms, ignored) returns named
+      and every code in usual { not ignored.has(code) } {
+    every code in named { usual.has(code) }
   }
 }

@@ -21,6 +21,10 @@ pub fn History.diagnoses(self, ignored: [Text]) -> List<Diagnosis> {
   spec runs = @stoppages.chunks_by(it => it)
   claim result.map(it => it.stoppage) == @stoppages.filter(it => it.is_in(@period))
   claim every it in result {
+    every code in it.candidates { not ignored.has(code) }
+  }
+
+  claim every it in result {
     any i, alike in runs {
       alike.has(it.stoppage)
         and it.candidates == candidates_of_last(runs[..i + 1], @alarms, ignored)
@@ -72,6 +76,11 @@ pub fn History.diagnoses(self, ignored: [Text]) -> List<Diagnosis> {
     })
 
     prove found.map(it => it.stoppage) == before.map(it => it.stoppage) + alike
+    prove runs[done].has(stoppage)
+      and candidates == candidates_of_last(runs[..done + 1], @alarms, ignored)
+    prove every it in found {
+      before.has(it) or (it.stoppage == stoppage and it.candidates == candidates)
+    }
   }
 
   found
