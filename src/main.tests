@@ -1210,6 +1210,22 @@ test "the alarm that takes the blame keeps it through a failed restart, in any p
   })
 }
 
+test "a code that's cleared twice in a long halt is standing just when it isn't a candidate"
+    with scenarios {
+  with_server(() => {
+    story = "0 start, 544 +MIST, 545 +A, 546 -A, 570 -A, 600 stop"
+    _ = tell(install("m1", "adler", halt_ms: 60_000), story)
+    for (codes, candidates, standing) in [
+      ("", `["MIST"]`, `["A"]`),
+      ("MIST", `["A"]`, "[]"),
+      ("MIST A", "[]", `["A"]`),
+    ] {
+      list = list_of("m1", ignoring(codes))
+      expect column(list, "candidates") == [candidates] and column(list, "standing") == [standing]
+    }
+  })
+}
+
 test "ignoring holds for one request, over the machines that its caller sees" with scenarios {
   with_server(() => {
     _ = tell(install("m1", "adler"), mist)
