@@ -31,13 +31,37 @@ Register a machine whose clock ticks in whole seconds, give it a key, and report
 
 OIL was standing, and the clock can't order the other two, so the ranking is:
 
-    {"from":"2026-12-06T00:00:00.000Z","to":"2027-01-05T00:00:00.000Z","lost_ms":1200000,
-     "planned_ms":0,"working_ms":2592000000,
+    {"from":"2026-12-06T00:00:00.000Z","to":"2027-01-05T00:00:00.000Z","ignored":[],
+     "lost_ms":1200000,"planned_ms":0,"working_ms":2592000000,
      "causes":[{"codes":["FLOW","PUMP"],"tied_followers":[],"lost_ms":1200000,"stoppages":1,"machines":["4711"]}],
      "unexplained":{"lost_ms":0,"stoppages":0}}
 
 Once the model's machines have shown that FLOW follows PUMP, this time goes to PUMP, and FLOW is
 shown under `tied_followers`.
+
+## Passing over a warning
+
+A warning that pulses all day takes the blame whenever it happens to come just before a fault. The list of
+stoppages and both rankings take `ignore`, once for each code to pass over. Say that MIST came first above:
+
+    curl $url/machines/4711/events -H "Authorization: Bearer $token" --json '{"events": [
+      {"at": "2027-01-04T06:59:58Z", "seq": 7, "kind": "alarm_raised", "code": "MIST"}]}'
+    curl "$url/models/FZ-500/causes?to=2027-01-05T00:00:00Z&ignore=MIST&ignore=DOOR" -H "$admin"
+
+Without `ignore`, MIST now gets the 20 minutes. With it, they go to the alarms that came next:
+
+    {"from":"2026-12-06T00:00:00.000Z","to":"2027-01-05T00:00:00.000Z","ignored":["DOOR","MIST"],
+     "lost_ms":1200000,"planned_ms":0,"working_ms":2592000000,
+     "causes":[{"codes":["FLOW","PUMP"],"tied_followers":[],"lost_ms":1200000,"stoppages":1,"machines":["4711"]}],
+     "unexplained":{"lost_ms":0,"stoppages":0}}
+
+- Candidates are chosen from the other alarms by the usual rules. So a standing alarm is still never named,
+  tied ones are all shown, and a stoppage with no other alarm in time is unexplained.
+- It holds for that request alone, and changes no times or totals. `alarms` and `standing` still show
+  ignored codes, and floods, followers and nuisances take no notice of it.
+- A code matches only as the machine spells it, so percent-encode it: a bare `+` is a space. It needn't
+  ever have been raised. More than 20 values get 400, and so does one that isn't 1 to 64 bytes of UTF-8,
+  or has a control character.
 
 ## Working hours
 
@@ -110,8 +134,9 @@ events at one machine's daily limit can get its model's reports refused. So can 
 thousands of made-up codes, or thousands of tied candidates that change a little with each of thousands
 of failed restarts. A machine's list of stoppages is refused if it would show millions of codes.
 Each failed restart takes time for each candidate that it hands on: 100,000 restarts with 50 tied
-candidates took a ranking 2 seconds, and 20,000 with 10,000 took 74. An ordinary calendar adds under half a
-millisecond for each machine to a year's ranking, and one that's at every limit about 3.
+candidates took a ranking 2 seconds, and 20,000 with 10,000 took 74. Ignoring 20 of the longest codes
+adds about half to that. An ordinary calendar adds under half a millisecond for each machine to a year's
+ranking, and one that's at every limit about 3.
 
 ## Coarse clocks
 
@@ -130,7 +155,8 @@ bystanders be named, since whatever is first raised in the halt can be.
 
 The numbers are those of the rules in [NOTES.md](NOTES.md).
 
-**Proved, given a machine's events in order,** for every halt and however many restarts fail:
+**Proved, given a machine's events in order,** for every halt, whatever is ignored and however many
+restarts fail:
 - (1, 7) Every stopped millisecond is in exactly one stoppage, and no other is in any. A period's
   stoppages take up exactly as much of it as the machine was stopped for.
 - (1) Given a period's working time, each stopped millisecond in it counts exactly once: as lost if it's
@@ -143,9 +169,14 @@ The numbers are those of the rules in [NOTES.md](NOTES.md).
   failed restarts, if that was after the first known start.
 - (3) Every new alarm that's raised around a stop, or counts as raised at a failed restart, is named,
   unless another new one came a whole tick before it. That leaves out an occurrence that began before
-  the first known start or stop, and a standing alarm that's back after a reset isn't new.
+  the first known start or stop. A standing alarm that's back after a reset isn't new, and nor is an
+  ignored one.
 - A candidate that stays up through a failed restart is a candidate of the next stoppage too, unless
   nobody knows when its occurrence began.
+- (10) An ignored code is never a candidate, and no cause in a ranking shows it. Ignoring changes neither
+  which stoppages a period has, nor their lost and planned time.
+- Given what the stoppage before hands on, ignoring takes away no other candidate, and adds none unless
+  it takes one away.
 
 **Proved, given when a calendar's shifts and spans begin and end,** however they overlap:
 - (1) Working time is just the part of the period that's open and not closed, and `working_ms` counts
@@ -180,18 +211,19 @@ The numbers are those of the rules in [NOTES.md](NOTES.md).
 **Where the proofs stop.** A report reads only the part of the log that bears on its period, and nothing
 proves that it reads the right part, or only that machine's. That the part is in order is checked on
 every call. Nor do the proofs cover signing in, reading a request, writing its JSON, or that a handler
-passes the right things from one proved step to the next, such as the machine's own halt, or the planned
-and working time that a ranking adds up over its machines. Turning a calendar's local dates and times
-into moments is only tested. When a stuck clock repeats a stoppage exactly, the proofs take it to have
-the same candidates.
+passes the right things from one proved step to the next, such as the machine's own halt, the request's
+codes to ignore, or the planned and working time that a ranking adds up over its machines. Turning a
+calendar's local dates and times into moments is only tested. When a stuck clock repeats a stoppage
+exactly, the proofs take it to have the same candidates.
 
 **Only tested:**
 - Every report as a whole, through the server, against a slow model that reads the whole log. Events are
   shuffled and repeated, times lie on the thresholds or a millisecond off, clocks tick in up to a
-  minute, halts take 1 to 120 seconds, and machines have a calendar or none. This and some examples are
-  all that check floods, the counts behind followers, nuisances, a stoppage's `standing` and `alarms`,
-  and (6) that its candidates are the same in every period, and (8) that a calendar changes none of
-  these.
+  minute, halts take 1 to 120 seconds, machines have a calendar or none, and codes are ignored or not.
+  This and some examples are all that check floods, the counts behind followers, nuisances, a stoppage's
+  `standing` and `alarms`, and (6) that its candidates are the same in every period, and (8) that a
+  calendar changes none of these. They're also all that check (10) that ignoring changes none of a reply's
+  totals, and nothing that's learned.
 - (1) That a calendar gives a period and its parts the right working time, against a slow model, around
   the clock changes of a dozen zones.
 - (7) That the halt changes no stoppage's start or end.
@@ -202,5 +234,6 @@ the same candidates.
 - That a ranking's memory only grows in step with its events and the codes that it shows, and that the
   reports on a model don't read a long stoppage's alarms from outside their period, unless a restart
   failed after it.
-- That a valid new batch is accepted, and the limits on batches, codes, halts, periods and calendars.
+- That a valid new batch is accepted, and the limits on batches, codes, halts, periods, calendars and
+  `ignore`.
 - That data from before machines had a halt or a calendar still opens, and that its old dates still count.
