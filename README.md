@@ -153,7 +153,12 @@ bystanders be named, since whatever is first raised in the halt can be.
 
 ## What's proved, and what's tested
 
-The numbers are those of the rules in [NOTES.md](NOTES.md).
+The numbers are those of the rules in [NOTES.md](NOTES.md). The proofs cover the steps of a report one by
+one, and the whole report is only tested: see "Where the proofs stop", below.
+
+Three of NOTES.md's terms matter here. *Normal production* is a run without its last `halt_ms`, which is its
+halt. A *failed restart* is a run that's no longer than the halt. An *occurrence* of an alarm takes in its
+flicker, and ends once the alarm has been off for 10 seconds and a tick of the clock.
 
 **Proved, given a machine's events in order,** for every halt, whatever is ignored and however many
 restarts fail:
@@ -162,37 +167,39 @@ restarts fail:
 - (1) Given a period's working time, each stopped millisecond in it counts exactly once: as lost if it's
   working time, and otherwise as planned. Cutting the period in two changes neither sum, if the parts
   have the working time of the whole.
-- (2) An alarm is only named if its occurrence, traced back through any flicker, began at a known
-  time, with no normal production between then and the stop. One that was up in normal production is
-  only named once it has been off for 10 seconds since, and never if that was in the 8 seconds before
-  the stop. One that was up when normal production last ended is never named, through any resets and
-  failed restarts, if that was after the first known start.
-- (3) Every new alarm that's raised around a stop, or counts as raised at a failed restart, is named,
-  unless another new one came a whole tick before it. That leaves out an occurrence that began before
-  the first known start or stop. A standing alarm that's back after a reset isn't new, and nor is an
-  ignored one.
+- (2) Only a *new* alarm is named: its occurrence began at a known time, and there was no normal
+  production from then until the stop.
+- (2) An alarm that was up in normal production can only be named after it has been off for 10 seconds.
+  It's never named if it was up in normal production within 8 seconds of the stop, or just as normal
+  production last ended, however often it's reset. The second is proved from the machine's first known
+  start or stop on.
+- (3) A new alarm that came in time is named, unless another new one came at least a tick before it. "In
+  time" is in the halt, or up to 2 seconds after the stop and before the restart. A candidate that's
+  handed on counts as raised at the failed restart. Ignored codes don't count, and nor do standing alarms
+  that are back after a reset. This too is proved from the first known start or stop on.
 - A candidate that stays up through a failed restart is a candidate of the next stoppage too, unless
   nobody knows when its occurrence began.
 - (10) An ignored code is never a candidate, and no cause in a ranking shows it. Ignoring changes neither
   which stoppages a period has, nor their lost and planned time.
-- Given what the stoppage before hands on, ignoring takes away no other candidate, and adds none unless
-  it takes one away.
+- Ignoring takes away no other candidate, and only adds one if it takes one away. **That can fail after a
+  failed restart,** if ignoring has changed what's handed on: the alarm that took the blame can then
+  displace the next stoppage's own candidates.
 
 **Proved, given when a calendar's shifts and spans begin and end,** however they overlap:
-- (1) Working time is just the part of the period that's open and not closed, and `working_ms` counts
-  each millisecond of it once. Without a calendar, it's the whole period.
+- (1) Working time is just the part of the period that's open and not closed, and a machine's
+  `working_ms` counts each millisecond of it once. Without a calendar, it's the whole period.
 
 **Proved, given the stoppages, the working time and what was learned:**
-- (1) A ranking's causes and its unexplained time add up to the stoppages' lost time, and that and their
-  planned time add up to their stopped time. A stoppage is ranked just when it takes some of the period's
-  working time or begins in it. It counts for the cause that's made up of its likely candidates, and the
-  costliest cause comes first.
+- (1) A ranking's causes and its unexplained time add up to its `lost_ms`.
+- (1) A stoppage is ranked just when it loses time in the period, or begins in the period's working time.
+  Its lost time goes to the one cause that's made up of its likely candidates, or is unexplained if it has
+  none. The rest of its stopped time is planned. The costliest cause comes first.
 - (3) That cause shows every candidate of the stoppage, in `codes` or `tied_followers`, and a ranking
   shows no code that wasn't a candidate.
 - (8) A stoppage's entry in a reply has its whole `start` and `end`, and all its candidates, whatever
   the working time. Its `lost_ms` and `planned_ms` add up to its part of the period.
-- A candidate is left out of `likely` just when it follows a candidate that follows no other. The
-  test for a follower never holds both ways, or on ties alone.
+- A candidate is left out of `likely` just when it follows a candidate that follows no other.
+- Given the right counts, two codes never follow each other, and ties alone never make a follower.
 
 **Proved of access and of what's saved,** taking the store's word for its tables:
 - (4) Looking machines up, by serial number, by model or all at once, gives a customer's key just
@@ -201,22 +208,27 @@ restarts fail:
 - (4, 5) No route edits or removes an event, adds one without its machine's key, changes a machine or
   a key without an administrator, or moves a machine to another customer. Each change is checked
   for these as it runs, too.
-- (9) No route changes a calendar without an administrator or a key of that machine's customer, and
-  each change is checked for that too. Those callers always pass the test of who may.
-- (5) Adding a batch to the log leaves it with its old events and the batch's, and no others. A
-  batch whose events are all there already isn't refused by the log or its limits.
-- An event passes its own check just when it's from 2015 on, is at most a day ahead, and has a code if
-  and only if it's an alarm.
+- (9) Only an administrator or the machine's own customer can change its calendar, and neither is ever
+  refused permission. Each change is checked for the first as it runs, too.
+- (5) Adding a batch to the log leaves it with its old events and the batch's, and no others. Events that
+  are all there already never count as a conflict, or against the limits on codes and on events a day.
+- An event is refused if it's from before 2015, is more than a day ahead, is an alarm with no code, or is
+  a start or stop with one. Any other passes this check, and keeps its time.
 
-**Where the proofs stop.** A report reads only the part of the log that bears on its period, and nothing
-proves that it reads the right part, or only that machine's. That the part is in order is checked on
-every call. Nor do the proofs cover signing in, reading a request, writing its JSON, or that a handler
-passes the right things from one proved step to the next, such as the machine's own halt, the request's
-codes to ignore, or the planned and working time that a ranking adds up over its machines. Turning a
-calendar's local dates and times into moments is only tested. When a stuck clock repeats a stoppage
-exactly, the proofs take it to have the same candidates.
+**Where the proofs stop.** These jobs are only tested:
+- Signing in, reading a request and writing its JSON. That includes saving an event with the `kind`,
+  `code` and `seq` that were sent.
+- Reading the log for a report: the right machine's events, all those that bear on the period, and in
+  the order of `seq` where they share a timestamp. That their times are in order is checked on every call.
+- Passing the right things from one proved step to the next, such as the machine's own halt and the
+  request's codes to ignore.
+- Gathering the stoppages into a reply. So it isn't proved that a ranking takes in every machine and
+  every stoppage, or that its `lost_ms`, `planned_ms` and `working_ms` are the right totals.
+- Turning a calendar's local dates and times into moments.
 
-**Only tested:**
+When a stuck clock repeats a stoppage exactly, the proofs take it to have the same candidates.
+
+**Tested, and not proved:**
 - Every report as a whole, through the server, against a slow model that reads the whole log. Events are
   shuffled and repeated, times lie on the thresholds or a millisecond off, clocks tick in up to a
   minute, halts take 1 to 120 seconds, machines have a calendar or none, and codes are ignored or not.
