@@ -1304,6 +1304,41 @@ test "up to 20 values may be ignored, and each has to be a code" with scenarios 
   })
 }
 
+// One field of each stoppage in the first 2,000 seconds of a story.
+fn column_of(serial: Str, field: Str) -> List<Text> { column(list_of(serial, ignoring("")), field) }
+
+test "a repeated clearing doesn't hide a fault, but a first one says that its alarm stood"
+    with scenarios {
+  with_server(() => {
+    restart = "600 stop, 650 -PUMP, 700 start, 702 +PUMP, 703 +FLOW, 703 stop, 1000 start"
+    install_alone("m1", "0 start, 100 +PUMP, 110 -PUMP, {restart}")
+    expect column_of("m1", "candidates") == ["[]", `["PUMP"]`]
+    expect column_of("m1", "standing") == ["[]", "[]"]
+
+    install_alone("m2", "0 start, {restart}")
+    expect column_of("m2", "candidates") == ["[]", `["FLOW"]`]
+    expect column_of("m2", "standing") == ["[]", `["PUMP"]`]
+  })
+}
+
+test "a raising just after a repeated clearing isn't flicker" with scenarios {
+  with_server(() => {
+    install_alone("m1", "0 start, 10 +A, 20 -A, 590 -A, 599 +A, 599.5 +B, 600 stop, 900 start")
+    expect column_of("m1", "candidates") == [`["A"]`]
+    floods = json.decode<slow_model.Floods>(admin().get("/machines/m1/floods").body).floods
+    expect floods.map(it => it.alarms.map(alarm => alarm.code).join(" ")) == ["A", "A B"]
+    expect floods[0].alarms[0].cleared_at == at(20.0)
+  })
+}
+
+test "a fault that was cleared twice is still handed on" with scenarios {
+  with_server(() => {
+    reset = "650 -P, 690 -P, 695 +P"
+    install_alone("m1", "0 start, 599 +P, 600 stop, {reset}, 700 start, 703 stop, 900 start")
+    expect places(ranking_of("m1", ignoring(""))) == ["P 297000 2"]
+  })
+}
+
 // Stories begin in its shift. The access test knows a leak by a text that only one customer has, so
 // each customer's is in a zone of its own.
 fn small_calendar(name: Str) -> Text {
