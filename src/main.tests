@@ -576,6 +576,41 @@ test "in any period, and however events arrive, a machine's reports are a slow m
   })
 }
 
+// Every report on a machine that's the only one of its model.
+fn all_reports(serial: Str, period: Span) -> List<Text> {
+  paths = ["stoppages", "floods", "causes"].map(it => "/machines/{serial}/{it}")
+    + ["causes", "followers", "nuisances"].map(it => "/models/{serial}/{it}")
+  paths.map(path => {
+    reply = admin().get("{path}?{query_for(period, [])}")
+    expect reply.status() == 200
+    Text(reply.body)
+  })
+}
+
+test "clearing alarms that are already cleared changes no report" (seed: u64) with scenarios {
+  with_server(() => {
+    var rng = random.new(seed)
+    for drawn in random_logs.random_fleet(edit rng, story_start)[..2] {
+      (serial, log) = (drawn.serial, drawn.log)
+      machine = install(serial, "adler", serial, log.resolution_ms, log.halt_ms)
+      post_shuffled(edit rng, machine, log)
+      periods = List.filled_by(4, _ => random_logs.random_fleet_span(edit rng, [drawn]))
+      before = periods.map(it => all_reports(serial, it))
+
+      var repeats = List<Text>()
+      for _ in 0..40 {
+        for step in random_logs.repeated_clearings(edit rng, log) {
+          repeats.push(event_of(Moment.from_ms(step.at), log.steps.size + repeats.size, step.what))
+        }
+      }
+
+      expect machine.post("/machines/{serial}/events", batch_of(repeats)).int_at("added")
+        == repeats.size
+      expect periods.map(it => all_reports(serial, it)) == before
+    }
+  })
+}
+
 // Each machine is registered wrongly, and corrected once it has posted its events.
 fn install_fleet(edit rng: random.Rng, fleet: [slow_model.Machine]) {
   for machine in fleet {

@@ -185,6 +185,15 @@ pub fn random_span(edit rng: Rng, log: Log) -> Span {
   Span { from: min(one, other), to: max(one, other) }
 }
 
+// A controller's reset, at any time, which clears again each code that the log shows as cleared.
+pub fn repeated_clearings(edit rng: Rng, log: Log) -> List<Step> {
+  at = edge(edit rng, log)
+  ["A", "B", "C", "D", "E"].filter_map(code => {
+    last = try log.steps.last_where(it => it.at <= at and it.what[1..] == code)
+    if last.what == "-{code}" { Step { ..last, at } } else { none }
+  })
+}
+
 // A report on a model has the most to show if its period is long, so half of its edges are far out.
 pub fn random_fleet_span(edit rng: Rng, fleet: [Machine]) -> Span {
   times = fleet.flat_map(it => it.log.steps.map(step => step.at))

@@ -121,12 +121,14 @@ fn Occurrence.is_standing(
     or (oldest is some(it) and it.stood(switches, halt_ms, before: at))
 }
 
-// In the order that they began.
+// In the order that they began. A repeated clearing is in none.
 fn Log.occurrences(self) -> List<Occurrence> {
   var found = List<Occurrence>()
   for position, step in @steps {
     if step.is_switch() { continue }
     code = step.what[1..]
+    was_cleared = @steps[..position].last_where(it => it.what[1..] == code)?.what == "-{code}"
+    if was_cleared and not step.is_on() { continue }
     if found.find_last_where(it => it.code == code) is some(i)
         and found[i].end() > step.at - @resolution_ms - 10_000 {
       found[i].steps.push((position, step))
