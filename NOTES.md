@@ -25,6 +25,7 @@
 9. A customer can neither see nor change another's calendar, nor affect what another customer is told.
 10. An ignored code is never blamed. Ignoring changes no stoppage's start, end, lost time or planned
     time, and none of a report's `lost_ms`, `planned_ms` and `working_ms` totals.
+11. Adding a clearing for an alarm that's already cleared changes no report.
 
 ## Other rules
 - A stoppage lasts from a stop to the next start. A repeated stop or start changes nothing. A report
@@ -48,7 +49,7 @@
   gap it's a new one, and can be named even if its code is a nuisance. But a code that was standing
   when normal production ended counts as standing until there's normal production again.
 - Raising an alarm that's up changes nothing, so one whose clearing was lost stands until its next.
-  One that's cleared without having been raised counts as having stood until then, so it isn't named.
+  If a code's very first event is a clearing, it counts as having stood until then, so it isn't named.
   Nobody knows since when, so it's in no flood, and a nuisance's counts leave out its start and the
   time before that clearing.
 - The last `halt_ms` of a run is its halt, and isn't normal production. Each machine of a model uses
@@ -63,10 +64,9 @@
 - The codes in a request's `ignore` are left out before the usual rules choose each stoppage's
   candidates. So an alarm that only an ignored code clearly came before becomes a candidate, even if
   another candidate stays, and it's handed on through a failed restart.
-- `ignore` holds for one request, and has no bearing on `alarms` or on what's learned. Repeats count
-  toward its 20 values. Floods, followers and nuisances don't read it, so they don't refuse a bad one.
-- `standing` lists a code once, and never one of the stoppage's candidates. That's the only way in which
-  `ignore` can change it, and it takes a code that's both raised afresh and cleared without a raising.
+- `ignore` holds for one request, and has no bearing on `alarms`, `standing` or what's learned. Repeats
+  count toward its 20 values. Floods, followers and nuisances don't read it, so they don't refuse a bad one.
+- `standing` lists a code once, and never one of the stoppage's candidates.
 - Timestamps are kept to the millisecond, and taken at their word. Two that are less than the
   machine's `resolution_ms` (1 to 60,000) apart are tied. `seq` never breaks such a tie: it only
   orders one alarm's raising and clearing, or a stop and a start, that have the same timestamp.

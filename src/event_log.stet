@@ -147,16 +147,16 @@ pub fn EventLog.stoppages_to_explain(self, visible: Visible, period: Period) -> 
 pub fn EventLog.alarms(self, visible: Visible, from: Int, to: Int?) -> Alarms {
   serial = visible.serial
   var alarms = Alarms(visible.machine.resolution_ms)
-  for event in @last_of_each_code(serial, before: from) {
+
+  // At either edge, an alarm that has just cleared may turn out to be flickering. Only the events
+  // before a clearing can tell whether it has, or was cleared already.
+  margin = flicker_ms + alarms.resolution_ms
+  for event in @last_of_each_code(serial, before: from - margin) {
     record(edit alarms, event.at, event.what)
   }
 
-  var rows = @events.all().under(serial).from((serial, from))
-  if to is some(end) {
-    // An alarm that has just cleared may turn out to be flickering.
-    rows = rows.before((serial, end + flicker_ms + alarms.resolution_ms))
-  }
-
+  var rows = @events.all().under(serial).from((serial, from - margin))
+  if to is some(end) { rows = rows.before((serial, end + margin)) }
   for row in take rows { record(edit alarms, row.key().1, row.value()) }
   alarms
 }
@@ -196,7 +196,7 @@ fn EventLog.switches_from(self, serial: Str, halt_ms: HaltMs, period: Period) ->
   switches
 }
 
-// This says which alarms were up at that time, or had just cleared, however long ago they began.
+// This says which alarms were up at that time, however long ago they began.
 fn EventLog.last_of_each_code(self, serial: Str, before: Int) -> List<Event> {
   var events = List<Event>()
   for (_, code) in @codes.all().under(serial).keys() {

@@ -1245,18 +1245,14 @@ test "the alarm that takes the blame keeps it through a failed restart, in any p
   })
 }
 
-test "a code that's cleared twice in a long halt is standing just when it isn't a candidate"
+test "a code that's cleared twice in a long halt isn't standing, whatever is ignored"
     with scenarios {
   with_server(() => {
     story = "0 start, 544 +MIST, 545 +A, 546 -A, 570 -A, 600 stop"
     _ = tell(install("m1", "adler", halt_ms: 60_000), story)
-    for (codes, candidates, standing) in [
-      ("", `["MIST"]`, `["A"]`),
-      ("MIST", `["A"]`, "[]"),
-      ("MIST A", "[]", `["A"]`),
-    ] {
+    for (codes, candidates) in [("", `["MIST"]`), ("MIST", `["A"]`), ("MIST A", "[]")] {
       list = list_of("m1", ignoring(codes))
-      expect column(list, "candidates") == [candidates] and column(list, "standing") == [standing]
+      expect column(list, "candidates") == [candidates] and column(list, "standing") == ["[]"]
     }
   })
 }
@@ -1356,13 +1352,16 @@ test "a repeated clearing doesn't hide a fault, but a first one says that its al
   })
 }
 
-test "a raising just after a repeated clearing isn't flicker" with scenarios {
+test "a raising just after a repeated clearing isn't flicker, in any period" with scenarios {
   with_server(() => {
     install_alone("m1", "0 start, 10 +A, 20 -A, 590 -A, 599 +A, 599.5 +B, 600 stop, 900 start")
     expect column_of("m1", "candidates") == [`["A"]`]
     floods = json.decode<slow_model.Floods>(admin().get("/machines/m1/floods").body).floods
     expect floods.map(it => it.alarms.map(alarm => alarm.code).join(" ")) == ["A", "A B"]
     expect floods[0].alarms[0].cleared_at == at(20.0)
+
+    later = admin().get("/machines/m1/floods?{between(595.0, 2000.0)}")
+    expect json.decode<slow_model.Floods>(later.body).floods == floods[1..]
   })
 }
 

@@ -85,9 +85,9 @@ test "only the candidates of the stoppage just before are handed on" {
   expect named("{first}, 90000 start, 92000 stop, 99000 +A, 100000 start, 102000 stop") == ""
 }
 
-test "a fault isn't handed on in an occurrence whose start is unknown" {
+test "a fault is handed on however soon after a repeated clearing it came back" {
   first = "0 start, 59000 +A, 60000 stop, 61000 -A, 80000 -A"
-  expect named("{first}, 90000 +A, 100000 start, 102000 stop") == ""
+  expect named("{first}, 90000 +A, 100000 start, 102000 stop") == "A"
   expect named("{first}, 90001 +A, 100000 start, 102000 stop") == "A"
 }
 

@@ -163,13 +163,14 @@ pub fn Alarms.raise(edit self, code: Str, at: Millis) {
   @pulses.get_or_insert(code, []).push(pulse)
 }
 
+// Nor does clearing one that's already cleared.
 pub fn Alarms.clear(edit self, code: Str, at: Millis) {
   require at >= @fed_until
   claim @signals == old @signals + [Signal { code, at, is_on: false }]
 
-  episode = @ongoing(code, at)
+  episode = @latest_episode.get(code)
     else begin(edit @episodes, edit @latest_episode, code, at, is_start_known: false)
-  @episodes[episode].cleared = at
+  if @episodes[episode].cleared is none { @episodes[episode].cleared = at }
   if edit @pulses.get(code) is some(own) and own[own.size - 1].cleared is none {
     own[own.size - 1].cleared = at
   }

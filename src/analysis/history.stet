@@ -60,13 +60,10 @@ pub fn History.diagnoses(self, ignored: [Text]) -> List<Diagnosis> {
     }
 
     up.retain(i => not (episodes[i].cleared is some(cleared) and cleared < stoppage.halt_start))
-    standing = up.filter(i => {
-      not (episodes[i].is_start_known
-        and @alarms.was_absent(episodes[i].code, stoppage.normal_until))
-    })
+    standing = up.filter(i => not @alarms.was_absent(episodes[i].code, stoppage.normal_until))
 
-    // In a long halt a code may occur twice, and a candidate may be cleared for a second time.
-    ruled_out = Set.of(standing.map(i => episodes[i].code)).difference(Set.of(candidates))
+    // In a long halt a code may occur twice.
+    ruled_out = Set.of(standing.map(i => episodes[i].code))
     spec before = found
     found.grow_by(alike.size, Diagnosis {
       stoppage,

@@ -8,9 +8,11 @@ pub data Signal { code: Text, at: Millis, is_on: Bool }
 // An alarm went from off to on at `at`. Its occurrence began at `since`, or nobody knows when.
 pub data TracedRaise { code: Text, at: Millis, since: Millis? }
 
+// The code's last signal. Clearing an alarm that's already cleared doesn't count as one.
 pub spec fn last_of(signals: [Signal], code: Text) -> Signal? {
   last = signals.last() else return none
-  if last.code == code { last } else { last_of(signals[..signals.size - 1], code) }
+  before = last_of(signals[..signals.size - 1], code)
+  if last.code == code and (last.is_on or before?.is_on != false) { last } else { before }
 }
 
 // The alarm is up, or may have cleared within the last 10 seconds for all that the clock can tell.
@@ -22,11 +24,11 @@ pub spec fn goes_on(signals: [Signal], code: Text, at: Int, tick: Int) -> Bool {
 pub spec fn since(signals: [Signal], code: Text, tick: Int) -> Millis? {
   last = signals.last() else return none
   earlier = signals[..signals.size - 1]
-  if last.code != code or goes_on(earlier, code, last.at, tick) {
-    return since(earlier, code, tick)
+  if last.code == code and last.is_on and not goes_on(earlier, code, last.at, tick) {
+    last.at
+  } else {
+    since(earlier, code, tick)
   }
-
-  if last.is_on { last.at } else { none }
 }
 
 // Raising an alarm that's up changes nothing.
