@@ -1373,6 +1373,44 @@ test "a fault that was cleared twice is still handed on" with scenarios {
   })
 }
 
+const quick_return = "0 start, 598 +PUMP, 599 +FLOW, 600 stop, 650 -FLOW, 699 -PUMP, 700 start, "
+  + "706 +PUMP, 707 +FLOW, 708 stop, 1000 start"
+
+test "a fault that returns soon after a restart is named again, in any period" with scenarios {
+  with_server(() => {
+    install_alone("m1", quick_return)
+    expect column_of("m1", "candidates") == [`["PUMP"]`, `["PUMP"]`]
+    expect column_of("m1", "standing") == ["[]", "[]"]
+    expect places(ranking_of("m1", ignoring(""))) == ["PUMP 392000 2"]
+    expect places(ranking_of("m1", between(800.0, 2000.0))) == ["PUMP 200000 1"]
+  })
+}
+
+test "an alarm that's cleared at a restart's own timestamp wasn't up in that run" with scenarios {
+  with_server(() => {
+    again = "900 -PUMP, 900 start, 960 +PUMP, 960 +FLOW, 960 stop, 1500 start"
+    _ = tell(install("m1", "adler", resolution_ms: 60_000), "0 start, 600 +PUMP, 600 stop, {again}")
+    expect column_of("m1", "candidates") == [`["PUMP"]`, `["FLOW","PUMP"]`]
+  })
+}
+
+test "an alarm that was really up in normal production is standing when it returns, in any period"
+    with scenarios {
+  with_server(() => {
+    install_alone("m1", quick_return.replace("598 +PUMP", "100 +PUMP"))
+    expect column_of("m1", "candidates") == [`["FLOW"]`, `["FLOW"]`]
+    expect column_of("m1", "standing") == [`["PUMP"]`, `["PUMP"]`]
+
+    install_alone("m2", quick_return.replace("699 -PUMP", "700.001 -PUMP"))
+    expect column_of("m2", "candidates") == [`["PUMP"]`, `["FLOW"]`]
+    expect column_of("m2", "standing") == ["[]", `["PUMP"]`]
+
+    for serial in ["m1", "m2"] {
+      expect places(ranking_of(serial, between(800.0, 2000.0))) == ["FLOW 200000 1"]
+    }
+  })
+}
+
 // Stories begin in its shift. The access test knows a leak by a text that only one customer has, so
 // each customer's is in a zone of its own.
 fn small_calendar(name: Str) -> Text {
