@@ -576,6 +576,31 @@ test "in any period, and however events arrive, a machine's reports are a slow m
   })
 }
 
+test "from each stop of a machine that's hard to restart, its reports are a slow model's" (
+  seed: u64,
+) with scenarios {
+  with_server(() => {
+    var rng = random.new(seed)
+    eva = engineer()
+    for timing in random_logs.timings(edit rng) {
+      log = random_logs.log_with_restarts(edit rng, story_start, timing)
+      serial = "m{timing.tick}"
+      post_shuffled(edit rng, install(serial, "adler", serial, timing.tick, timing.halt), log)
+      to = log.steps[log.steps.size - 1].at + 1
+      for stop in log.steps.filter(it => it.what == "stop") {
+        period = Span { from: stop.at, to }
+        ignore = if rng.below(4) == 0 {
+          random_logs.random_ignore(edit rng, log, period)
+        } else {
+          []
+        }
+
+        expect_own_reports(eva, serial, log, period, ignore)
+      }
+    }
+  })
+}
+
 // Every report on a machine that's the only one of its model.
 fn all_reports(serial: Str, period: Span) -> List<Text> {
   paths = ["stoppages", "floods", "causes"].map(it => "/machines/{serial}/{it}")

@@ -102,6 +102,49 @@ fn add_retries(edit rng: Rng, edit steps: List<Step>, timing: Timing) {
   }
 }
 
+// D comes in production or else in the halt. It's reset at about each restart, and is back after a
+// short spell of normal production, mostly soon enough to count as flicker.
+fn add_short_runs(edit rng: Rng, edit steps: List<Step>, timing: Timing) {
+  Timing { tick, halt } = timing
+  for what in ["-D", "start"] { add(edit steps, 0, what) }
+  add(edit steps, 15_000 + halt + tick, "+D")
+  add(edit steps, halt + rng.below(2), "stop")
+  for _ in 0..rng.between(1, 5) {
+    restart = steps[steps.size - 1].at + gap(edit rng, timing)
+    cleared = restart + pick(edit rng, [-1000, -1, 0, 0, 0, 1])
+    back = cleared + pick(edit rng, [2000, 5000, 9999 + tick, 9999 + tick, 10_000 + tick])
+    stop = back + halt - pick(edit rng, [0, 0, 500])
+    steps.append([
+      Step { at: restart, what: "start" },
+      Step { at: cleared, what: "-D" },
+      Step { at: back, what: "+D" },
+      Step { at: stop, what: "stop" },
+    ])
+
+    // Now and then it pulses in between, too briefly for the clock to measure.
+    if rng.below(6) == 0 {
+      at = restart + rng.below(2)
+      steps.append([Step { at, what: "+D" }, Step { at, what: "-D" }])
+    }
+
+    steps.sort_by(it => it.at)
+  }
+}
+
+// A log in which a stoppage's candidates often depend on the stoppages before it.
+pub fn log_with_restarts(edit rng: Rng, start: Moment, timing: Timing) -> Log {
+  var steps = first_steps(edit rng, start)
+  for _ in 0..rng.between(2, 6) {
+    match rng.below(4) {
+      0..=1 => add_short_runs(edit rng, edit steps, timing)
+      2 => add_retries(edit rng, edit steps, timing)
+      else => for _ in 0..rng.below(6) { add_any_step(edit rng, edit steps, timing) }
+    }
+  }
+
+  logged(edit rng, steps, timing)
+}
+
 // The codes come in their usual order, though now and then one is missing or two are swapped.
 fn add_flood(edit rng: Rng, edit steps: List<Step>, timing: Timing, usual: [Text], stops: Bool) {
   Timing { tick, halt } = timing

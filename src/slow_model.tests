@@ -101,9 +101,15 @@ fn Occurrence.is_up_throughout(self, from: Int, to: Int) -> Bool {
     and @steps.all(it => it.1.is_on() or not from <= it.1.at <= to)
 }
 
-// Whether it was up during normal production, at some time before this one.
+// Whether it was really up during normal production, at some time before this one. A raising that's
+// cleared at once was up for that moment, unless it's the moment of a restart.
 fn Occurrence.stood(self, switches: [Step], halt_ms: Int, before: Int) -> Bool {
-  not @first().is_on() or has_normal(switches, halt_ms, Span { from: @first().at, to: before })
+  not @first().is_on() or @raises().any(((position, raise)) => {
+    cleared = @steps.first_where(it => it.0 > position and not it.1.is_on())?.1.at else never_ends
+    restarts = switches.get(1) is not none and switches[1..].has(Step { ..raise, what: "start" })
+    to = if cleared == raise.at and not restarts { cleared + 1 } else { cleared }
+    has_normal(switches, halt_ms, Span { from: raise.at, to: min(to, before) })
+  })
 }
 
 // It stood, or the first occurrence of its code to outlast normal production did.
