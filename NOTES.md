@@ -48,6 +48,9 @@
 - An alarm that's raised again within 10 seconds of clearing is the same occurrence. After a longer
   gap it's a new one, and can be named even if its code is a nuisance. But a code that was standing
   when normal production ended counts as standing until there's normal production again.
+- An occurrence whose start is known is standing only once its alarm has really been up at some moment
+  of normal production, however long ago. A gap in its flicker doesn't count. An alarm that's raised and
+  cleared at one timestamp was up at that moment, but one that's cleared at a restart's wasn't up in that run.
 - Raising an alarm that's up changes nothing, so one whose clearing was lost stands until its next.
   If a code's very first event is a clearing, it counts as having stood until then, so it isn't named.
   Nobody knows since when, so it's in no flood, and a nuisance's counts leave out its start and the

@@ -161,8 +161,8 @@ fn downtimes_of(
   all = state.log.stoppages_to_explain(machine, period)
   all.chunks_by(it => it.normal_until < period.from).map(stoppages => {
     until = deadline(stoppages[stoppages.size - 1], machine.machine.resolution_ms)
-    alarms = state.log.alarms(machine, stoppages[0].normal_until, until)
-    downtime_in(machine.serial, History { period, stoppages, alarms }, working, ignored)
+    history = state.log.history(machine, period, stoppages, until)
+    downtime_in(machine.serial, history, working, ignored)
   })
 }
 

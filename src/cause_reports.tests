@@ -88,6 +88,19 @@ test "a ranking doesn't read all that a stopped machine has said since its perio
   expect ranking.causes.map(it => "{it.codes.join(" ")} {it.lost_ms}") == ["PUMP 1000"]
 }
 
+test "a ranking only reads back through the short runs that one alarm has flickered across" {
+  var steps = List<(Int, Happening)>()
+  for run in 0..3_000 {
+    (at, alarm) = (run * 20_000, code(run / 2 % 2))
+    steps.append([(at, :cleared(alarm)), (at, :started), (at + 6_000, :raised(alarm))])
+    steps.append([(at + 8_000, :stopped), (at + 9_000, :cleared(alarm))])
+    steps.push((at + 19_999, :raised(code((run + 1) / 2 % 2))))
+  }
+
+  ranking = ranked_within(200_000, steps, Period { from: 59_988_000, to: 60_000_000 })
+  expect ranking.causes.map(it => (it.codes, it.lost_ms)) == [([code(1)], 12_000)]
+}
+
 test "whenever a machine stops and starts, a report on its model doesn't grow with other days' alarms" {
   (minute, day) = (60_000, 24 * 3_600_000)
   period = Period { from: 4 * day, to: 4 * day + 10 * minute }

@@ -5,6 +5,7 @@ import server/saved_state { Tx }
 import server/store
 import ./access { Reporter, Visible }
 import ./analysis/episodes { Alarms, flicker_ms }
+import ./analysis/history { History }
 import ./analysis/period { HaltMs, Millis, Period }
 import ./analysis/stoppages { Stoppage, stoppages_of, Switch }
 import ./names { Code }
@@ -142,11 +143,67 @@ pub fn EventLog.stoppages_to_explain(self, visible: Visible, period: Period) -> 
   all.filter(it => it.normal_until >= first.normal_until and it.start < period.to)
 }
 
+// These stoppages, with the alarms up to `to` that it takes to explain them.
+pub fn EventLog.history(
+  self,
+  visible: Visible,
+  period: Period,
+  stoppages: [Stoppage],
+  to: Int?,
+) -> History {
+  all = @lead_up(visible, stoppages[0]) + stoppages
+  History { period, stoppages, alarms: @alarms(visible, all[0].normal_until, to, all) }
+}
+
+// An alarm that flickers right across a spell of normal production is only standing if it was up in
+// an earlier one. So this goes back for as long as one has missed them all, and returns the
+// stoppage before each of those spells.
+fn EventLog.lead_up(self, visible: Visible, first: Stoppage) -> List<Stoppage> {
+  margin = flicker_ms + visible.machine.resolution_ms
+  var found = List<Stoppage>(), until = first.normal_until, unsettled = Set<Text>()
+  loop {
+    nearby = @stoppages(visible, Period { from: until - margin, to: until })
+    before = nearby.last_where(it => it.start < until) else break
+    restart = before.end else panic("there was normal production after it")
+    missing = @flickering_across(visible.serial, Period { from: restart, to: until }, margin)
+    unsettled = if found.is_empty() { missing } else { unsettled.intersection(missing) }
+    if unsettled.is_empty() { break }
+    found.push(before)
+    until = before.normal_until
+  }
+
+  found.reversed()
+}
+
+// The codes that were off for all of this spell, in a gap that may be shorter than `margin`.
+fn EventLog.flickering_across(self, serial: Str, spell: Period, margin: Int) -> Set<Text> {
+  var off = Set<Text>(), back = Set<Text>()
+  if spell.to - spell.from >= margin { return back }
+  rows = @events.all().under(serial).from((serial, spell.to - margin))
+  for row in rows.before((serial, spell.from + margin)) {
+    at = row.key().1
+    match row.value() {
+      :cleared(code) if at <= spell.from => _ = off.add(code)
+      :raised(code) if at < spell.to => _ = off.swap_remove(code)
+      :raised(code) if off.has(code) => _ = back.add(code)
+      else => {}
+    }
+  }
+
+  back
+}
+
 // The alarms from `from` up to `to`, or to the end of the log. Of an occurrence that began earlier,
-// it only tells that it did.
-pub fn EventLog.alarms(self, visible: Visible, from: Int, to: Int?) -> Alarms {
+// it only tells that it did. Telling which are standing takes the stoppages of that time.
+pub fn EventLog.alarms(
+  self,
+  visible: Visible,
+  from: Int,
+  to: Int?,
+  take stoppages: List<Stoppage> = [],
+) -> Alarms {
   serial = visible.serial
-  var alarms = Alarms(visible.machine.resolution_ms)
+  var alarms = Alarms(visible.machine.resolution_ms, stoppages)
 
   // At either edge, an alarm that has just cleared may turn out to be flickering. Only the events
   // before a clearing can tell whether it has, or was cleared already.

@@ -75,8 +75,7 @@ fn stoppage_reply(diagnosis: Diagnosis, lessons: Lessons, working: WorkingTime) 
 fn diagnose(state: State, machine: Visible, period: Period, ignored: [Text]) -> List<Diagnosis> {
   stoppages = state.log.stoppages_to_explain(machine, period)
   last = stoppages.last() else return []
-  alarms = state.log.alarms(machine, stoppages[0].normal_until, last.end)
-  History { period, stoppages, alarms }.diagnoses(ignored)
+  state.log.history(machine, period, stoppages, last.end).diagnoses(ignored)
 }
 
 fn list_stoppages(

@@ -37,11 +37,16 @@ spec fn raises_near(stoppage: Stoppage, earlier: [Text], alarms: Alarms) -> [Tra
 }
 
 // Between a stop and a restart that fails, a standing alarm can be reset for longer than any
-// flicker. It's still the alarm that production ran with, so only those that were absent then are
-// suspects.
+// flicker. It's still the alarm that production ran with, so all that counts is whether it was
+// absent as normal production ended.
+spec fn is_standing(code: Text, stoppage: Stoppage, alarms: Alarms) -> Bool {
+  not was_absent(
+    alarms.signals, code, stoppage.normal_until, alarms.resolution_ms, alarms.stoppages,
+  )
+}
+
 spec fn suspects_for(stoppage: Stoppage, earlier: [Text], alarms: Alarms) -> [TracedRaise] {
-  raises_near(stoppage, earlier, alarms)
-    .filter(it => was_absent(alarms.signals, it.code, stoppage.normal_until, alarms.resolution_ms))
+  raises_near(stoppage, earlier, alarms).filter(it => not is_standing(it.code, stoppage, alarms))
 }
 
 // The codes that may have come first, sorted, or none if nothing explains the stop. `earlier` is
@@ -56,38 +61,30 @@ pub fn candidates_for(
   claim every code in result { not ignored.has(code) }
   claim every code in result {
     any raise in near {
-      raise.code == code
-        and not was_standing(raise, stoppage.normal_until)
-        and may_be_first(raise, near, ignored, stoppage.normal_until, alarms.resolution_ms)
+      raise.code == code and may_be_first(raise, near, ignored, alarms.resolution_ms)
     }
   }
 
   claim every raise in near {
-    if not was_standing(raise, stoppage.normal_until)
-        and not ignored.has(raise.code)
-        and may_be_first(raise, near, ignored, stoppage.normal_until, alarms.resolution_ms) {
+    if not ignored.has(raise.code) and may_be_first(raise, near, ignored, alarms.resolution_ms) {
       result.has(raise.code)
     }
   }
 
   // The blame passes no further than it has to.
   claim every raise in near {
-    if not was_standing(raise, stoppage.normal_until) and not ignored.has(raise.code) {
-      any first in near {
-        result.has(first.code)
-          and not was_standing(first, stoppage.normal_until)
-          and first.at <= raise.at
-      }
+    if not ignored.has(raise.code) {
+      any first in near { result.has(first.code) and first.at <= raise.at }
     }
   }
 
   suspects = find_suspects(stoppage, earlier, alarms)
   prove every it in suspects {
-    may_be_first(it, suspects, ignored, stoppage.normal_until, alarms.resolution_ms)
-      == may_be_first(it, near, ignored, stoppage.normal_until, alarms.resolution_ms)
+    may_be_first(it, suspects, ignored, alarms.resolution_ms)
+      == may_be_first(it, near, ignored, alarms.resolution_ms)
   }
 
-  first_of(suspects, ignored, stoppage.normal_until, alarms.resolution_ms)
+  first_of(suspects, ignored, alarms.resolution_ms)
 }
 
 fn find_suspects(stoppage: Stoppage, earlier: [Text], alarms: Alarms) -> List<TracedRaise> {
@@ -133,60 +130,39 @@ pub fn deadline(stoppage: Stoppage, resolution_ms: ResolutionMs) -> Int {
   min(latest, max(end, stoppage.start + 1))
 }
 
-spec fn was_standing(suspect: TracedRaise, normal_until: Int) -> Bool {
-  suspect.since is none or suspect.since is some(since) and since < normal_until
-}
-
-// No alarm that's new, and isn't ignored, came a whole tick of the clock before this one.
+// No suspect that isn't ignored came a whole tick of the clock before this one.
 spec fn may_be_first(
   suspect: TracedRaise,
   suspects: [TracedRaise],
   ignored: [Text],
-  normal_until: Int,
   tick: Int,
 ) -> Bool {
-  every other in suspects {
-    was_standing(other, normal_until) or ignored.has(other.code) or other.at + tick > suspect.at
-  }
+  every other in suspects { ignored.has(other.code) or other.at + tick > suspect.at }
 }
 
 // An ignored code is neither named, nor keeps another from being named.
-fn first_of(
-  suspects: [TracedRaise],
-  ignored: [Text],
-  normal_until: Int,
-  tick: ResolutionMs,
-) -> List<Text> {
-  // Whatever is named is new, and wasn't clearly beaten by another new alarm.
+fn first_of(suspects: [TracedRaise], ignored: [Text], tick: ResolutionMs) -> List<Text> {
+  // Whatever is named wasn't clearly beaten by another suspect.
   claim every code in result { not ignored.has(code) }
   claim every code in result {
     any suspect in suspects {
-      suspect.code == code
-        and not was_standing(suspect, normal_until)
-        and may_be_first(suspect, suspects, ignored, normal_until, tick)
+      suspect.code == code and may_be_first(suspect, suspects, ignored, tick)
     }
   }
 
-  // Every new alarm that the clock can't put behind another is named, unless it's ignored.
+  // Every suspect that the clock can't put behind another is named, unless it's ignored.
   claim every suspect in suspects {
-    if not was_standing(suspect, normal_until)
-        and not ignored.has(suspect.code)
-        and may_be_first(suspect, suspects, ignored, normal_until, tick) {
+    if not ignored.has(suspect.code) and may_be_first(suspect, suspects, ignored, tick) {
       result.has(suspect.code)
     }
   }
 
-  // A standing or ignored alarm can't hide the cause: if anything else was raised, something is
-  // named.
-  claim result.is_empty() == every suspect in suspects {
-    was_standing(suspect, normal_until) or ignored.has(suspect.code)
-  }
+  // An ignored alarm can't hide the cause: if anything else is suspected, something is named.
+  claim result.is_empty() == every suspect in suspects { ignored.has(suspect.code) }
 
-  new = suspects.filter(
-    it => it.since is some(since) and since >= normal_until and not ignored.has(it.code)
-  )
-  earliest = new.min_by(it => it.at) else return []
-  var codes = new.filter(it => it.at - earliest.at < tick).map(it => it.code)
+  heeded = suspects.filter(it => not ignored.has(it.code))
+  earliest = heeded.min_by(it => it.at) else return []
+  var codes = heeded.filter(it => it.at - earliest.at < tick).map(it => it.code)
   codes.sort()
   codes.dedup()
   codes

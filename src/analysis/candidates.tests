@@ -8,22 +8,23 @@ fn named(
   halt_ms: HaltMs = 5_000,
   ignoring: Str = "",
 ) -> Text {
-  var alarms = Alarms(resolution_ms), switches = List<Switch>()
-  for step in story.split_text(", ") {
+  steps = story.split_text(", ").map(step => {
     [time, what] = step.words().list() else panic("a step is a time and what happened")
-    at = time.to_int() else panic("a time is a number")
-    if what.strip_prefix("+") is some(code) {
-      alarms.raise(code, at)
-    } else if what.strip_prefix("-") is some(code) {
-      alarms.clear(code, at)
-    } else {
-      switches.push(Switch { at, is_stop: what == "stop" })
-    }
+    (time.to_int() else panic("a time is a number"), Text(what))
+  })
+
+  switches = steps
+    .filter(it => it.1 is "start" | "stop")
+    .map(((at, what)) => Switch { at, is_stop: what == "stop" })
+  var alarms = Alarms(resolution_ms, stoppages_of(switches, halt_ms))
+  for (at, what) in steps {
+    if what.strip_prefix("+") is some(code) { alarms.raise(code, at) }
+    if what.strip_prefix("-") is some(code) { alarms.clear(code, at) }
   }
 
   ignored = ignoring.words().map(code => Text(code))
   var candidates = List<Text>()
-  for stoppage in stoppages_of(switches, halt_ms) {
+  for stoppage in alarms.stoppages {
     candidates = candidates_for(stoppage, candidates, alarms, ignored)
   }
 
@@ -97,6 +98,20 @@ test "a standing alarm stays ruled out through any resets, until production runs
   expect named("{reset}, {retry}") == "A"
   expect named("{reset}, {retry}, 200000 start, 204000 +W, 204500 +A, 205000 stop") == "A"
   expect named("{reset}, {retry}, 200000 start, 204000 +W, 204500 +A, 205001 stop") == "W"
+}
+
+test "a fault that flickers across short runs is standing once it has been up in one" {
+  again = "59000 +A, 60000 stop, 69000 -A, 70000 start, 76000 +A, 78000 stop"
+  third = "90000 start, 96000 +A, 97000 +B, 98000 stop"
+  expect named("0 start, {again}, 90000 -A, {third}") == "A"
+  expect named("0 start, 100 +A, {again}, 90000 -A, {third}") == "B"
+  expect named("0 start, 58000 -A, {again}, 90000 -A, {third}") == "B"
+}
+
+test "an alarm that's cleared at once was up for that moment, unless it's the restart's" {
+  first = "0 start, 60000 stop, 70000 start"
+  expect named("{first}, 70000 +A, 70000 -A, 76000 +A, 77000 +B, 78000 stop") == "A"
+  expect named("{first}, 70001 +A, 70001 -A, 76000 +A, 77000 +B, 78000 stop") == "B"
 }
 
 test "on a clock that ticks in minutes, timestamps are still taken at their word" {

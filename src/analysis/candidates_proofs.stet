@@ -6,19 +6,38 @@ part of candidates
 
 import ./period { HaltMs }
 import ./signals {
-  absent_alarm_was_off, began_after_absence, stays_up, stays_up_from_one_raise,
-  was_absent_before_occurrence, was_off_before_occurrence, was_up,
+  absent_alarm_was_off, Signal, stays_up, stays_up_from_one_raise, was_off_before_occurrence,
+  was_up,
 }
 import ./stoppages { is_abnormal, is_normal, stoppages_of, Switch }
 
-// The start of its occurrence is known, and there was no normal production from then to the stop.
+// The alarm was really up at this moment of normal production. One that's cleared as soon as it's
+// raised counts too, unless that's at a restart.
+spec fn stands_at(
+  signals: [Signal],
+  code: Text,
+  switches: [Switch],
+  halt_ms: Int,
+  at: Int,
+) -> Bool {
+  is_normal(switches, halt_ms, at)
+    and (was_up(signals, code, at)
+      or (is_normal(switches, halt_ms, at - 1)
+        and any it in signals { it.is_on and it.code == code and it.at == at }))
+}
+
+// The start of its occurrence is known, and from then to the stop it was never up in normal
+// production.
 spec fn is_new(
   raise: TracedRaise,
   stoppage: Stoppage,
   switches: [Switch],
   halt_ms: HaltMs,
+  alarms: Alarms,
 ) -> Bool {
-  raise.since is some(since) and is_abnormal(switches, halt_ms, since, stoppage.start)
+  raise.since is some(since) and every at in since..stoppage.start {
+    not stands_at(alarms.signals, raise.code, switches, halt_ms, at)
+  }
 }
 
 // The real raising behind one that may only count as raised at a restart.
@@ -46,11 +65,12 @@ pub proof fn only_new_alarms_are_named(
 ) {
   require every i in 1..switches.size { switches[i - 1].at <= switches[i].at }
   claim if stoppages_of(switches, halt_ms) returns all
+      and alarms.stoppages == all
       and all.has(stoppage)
       and candidates_for(stoppage, earlier, alarms, ignored) returns named {
     every code in named {
       any raise in raises_near(stoppage, earlier, alarms) {
-        raise.code == code and is_new(raise, stoppage, switches, halt_ms)
+        raise.code == code and is_new(raise, stoppage, switches, halt_ms, alarms)
       }
     }
   }
@@ -66,10 +86,10 @@ spec fn is_fresh(
   halt_ms: HaltMs,
   alarms: Alarms,
 ) -> Bool {
-  is_new(raise, stoppage, switches, halt_ms)
+  is_new(raise, stoppage, switches, halt_ms, alarms)
     and ((raise.since is some(since)
         and since - stoppage.normal_until < 10_000 + alarms.resolution_ms)
-      or was_absent(alarms.signals, raise.code, stoppage.normal_until, alarms.resolution_ms))
+      or not is_standing(raise.code, stoppage, alarms))
 }
 
 // Of the fresh alarms that aren't ignored, each is named unless another came a whole tick before
@@ -96,14 +116,13 @@ pub proof fn every_tied_alarm_is_named(
   }
 
   claim if stoppages_of(switches, halt_ms) returns all
+      and alarms.stoppages == all
       and all.has(stoppage)
       and candidates_for(stoppage, earlier, alarms, ignored) returns named {
     named.has(raise.code)
   }
 
   has_an_origin(raise, stoppage, earlier, alarms)
-  origin = origin_of(raise, stoppage, alarms)
-  was_absent_before_occurrence(alarms.signals, alarms.resolution_ms, origin, stoppage.normal_until)
 }
 
 // The harm that rule 2 is there to prevent, with no word of occurrences: if an alarm was up at a
@@ -123,6 +142,7 @@ pub proof fn alarm_up_in_production_is_never_named(
   require at < stoppage.start
   require is_normal(switches, halt_ms, at) and was_up(alarms.signals, code, at)
   claim if stoppages_of(switches, halt_ms) returns all
+      and alarms.stoppages == all
       and all.has(stoppage)
       and candidates_for(stoppage, earlier, alarms, ignored) returns named {
     if named.has(code) {
@@ -133,7 +153,7 @@ pub proof fn alarm_up_in_production_is_never_named(
   }
 
   prove every raise in raises_near(stoppage, earlier, alarms) {
-    if raise.code == code and is_new(raise, stoppage, switches, halt_ms) {
+    if raise.code == code and is_new(raise, stoppage, switches, halt_ms, alarms) {
       at < stoppage.start - 8_000 and came_after_a_break(raise, at, alarms)
     }
   } by {
@@ -174,16 +194,18 @@ pub proof fn alarm_up_as_production_ended_is_never_named(
     and is_abnormal(switches, halt_ms, at + 1, stoppage.start)
   require was_up(alarms.signals, code, at)
   claim if stoppages_of(switches, halt_ms) returns all
+      and alarms.stoppages == all
       and all.has(stoppage)
       and candidates_for(stoppage, earlier, alarms, ignored) returns named {
     not named.has(code)
   }
 
-  absent_alarm_was_off(alarms.signals, code, stoppage.normal_until, alarms.resolution_ms)
+  absent_alarm_was_off(
+    alarms.signals, code, stoppage.normal_until, alarms.resolution_ms, alarms.stoppages,
+  )
 }
 
 // A fault that stays up through a failed restart doesn't lose its time, whatever else is raised.
-// The exception is an occurrence that began with a second clearing, since nobody knows its start.
 pub proof fn fault_that_stays_up_is_named_again(
   switches: [Switch],
   halt_ms: HaltMs,
@@ -200,7 +222,6 @@ pub proof fn fault_that_stays_up_is_named_again(
       and before.end is some(restart)
       and stoppage.start - restart <= halt_ms
       and stays_up(alarms.signals, code, restart, stoppage.start)
-      and raise_up_at(alarms.signals, code, stoppage.start, alarms.resolution_ms)?.since is not none
       and candidates_for(before, earlier, alarms, ignored) returns first
       and candidates_for(stoppage, first, alarms, ignored) returns named {
     if first.has(code) { named.has(code) }
@@ -225,19 +246,13 @@ proof fn is_handed_on(
   spec tick = alarms.resolution_ms
   claim if earlier.has(code)
       and not ignored.has(code)
-      and stoppage.normal_until <= stoppage.start
-      and was_absent(signals, code, stoppage.normal_until, tick)
+      and not is_standing(code, stoppage, alarms)
       and stays_up(signals, code, stoppage.halt_start, stoppage.start)
-      and raise_up_at(signals, code, stoppage.start, tick)?.since is not none
       and candidates_for(stoppage, earlier, alarms, ignored) returns named {
     named.has(code)
   }
 
   stays_up_from_one_raise(signals, code, stoppage.halt_start, stoppage.start, tick)
-  if stoppage.normal_until <= stoppage.start {
-    began_after_absence(signals, code, stoppage.normal_until, stoppage.start, tick)
-  }
-
   prove every it in suspects_for(stoppage, earlier, alarms) { stoppage.halt_start <= it.at } by {
     has_an_origin(it, stoppage, earlier, alarms)
   }

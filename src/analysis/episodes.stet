@@ -1,8 +1,10 @@
 // Collapses flickering alarms. An alarm that comes back soon after it cleared never really left.
 import ./period { Millis, Period, ResolutionMs }
 import ./signals {
-  goes_on, is_in_order, last_of, raise_up_at, Signal, since, traced_raises, TracedRaise, was_absent,
+  goes_on, has_stood, is_in_order, last_of, raise_up_at, Signal, since, traced_raises, TracedRaise,
+  was_absent,
 }
+import ./stoppages { are_in_turn, meets_normal_production, Stoppage }
 
 pub const flicker_ms = 10_000
 
@@ -15,6 +17,9 @@ pub data Episode {
   // time by then, and nobody knows how long.
   is_start_known: Bool,
 
+  // Its start is unknown, or it was really up in normal production before one of its clearings.
+  has_stood: Bool,
+
   cleared: Millis?,  // none while it's up
 }
 
@@ -25,7 +30,8 @@ fn Episode.since(self) -> Millis? {
 // A time when an alarm went from off to on. `episode` is a position in `Alarms.episodes`.
 pub data Raise { at: Millis, episode: Size }
 
-// The time between a code's last clearing, if it had one, and the raising of its next occurrence.
+// The time between a code's last clearing, if it had one, and its next raising. A gap in the
+// flicker of an occurrence that has stood isn't one.
 data Absence { after: Millis?, until: Millis }
 
 fn Absence.covers(self, at: Int) -> Bool {
@@ -67,6 +73,7 @@ pub type Alarms {
   pub readonly resolution_ms: ResolutionMs,
   pub readonly episodes: List<Episode> = [],  // in the order of their starts
   pub readonly raises: List<Raise> = [],      // in the order of their times
+  pub readonly stoppages: List<Stoppage>,     // These say when there was normal production.
   latest_episode: Map<Text, Size> = Map(),
   absences: Map<Text, List<Absence>> = Map(),
   pulses: Map<Text, List<Pulse>> = Map(),
@@ -76,7 +83,7 @@ pub type Alarms {
   pub readonly signals: ProofOnly<List<Signal>> = proof_only([]),
 }
   claim every it in @signals { it.at <= @fed_until }
-  claim is_in_order(@signals)
+  claim is_in_order(@signals) and are_in_turn(@stoppages)
   claim every it in @raises { it.at <= @fed_until }
   claim every j in 0..@raises.size {
     every i in 0..j { @raises[i].at <= @raises[j].at }
@@ -88,6 +95,7 @@ pub type Alarms {
       (some(latest), some(last)) => latest < @episodes.size
         and @episodes[latest].code == code
         and @episodes[latest].since() == since(@signals, code, @resolution_ms)
+        and @episodes[latest].has_stood == has_stood(@signals, code, @resolution_ms, @stoppages)
         and @episodes[latest].cleared == if last.is_on { none } else { some(last.at) }
       (latest, last) => latest is none and last is none
     }
@@ -103,7 +111,7 @@ pub type Alarms {
   // It has each code's absences, in order.
   claim every code: Text {
     every at: Int {
-      was_absent(@signals, code, at, @resolution_ms)
+      was_absent(@signals, code, at, @resolution_ms, @stoppages)
         == (@absences.get(code) is some(own) and any it in own { it.covers(at) })
     }
   }
@@ -135,10 +143,12 @@ fn Raise.traced(self, episode: Episode) -> TracedRaise {
   TracedRaise { code: episode.code, at: @at, since: episode.since() }
 }
 
-pub fn Alarms.new(resolution_ms: ResolutionMs) -> Alarms {
+// Only `was_absent` and `has_stood` depend on the stoppages.
+pub fn Alarms.new(resolution_ms: ResolutionMs, take stoppages: List<Stoppage> = []) -> Alarms {
+  require are_in_turn(stoppages)
   claim result.resolution_ms == resolution_ms and result.signals.is_empty()
 
-  Alarms { resolution_ms }
+  Alarms { resolution_ms, stoppages }
 }
 
 // Raising an alarm that's already up changes nothing.
@@ -151,7 +161,7 @@ pub fn Alarms.raise(edit self, code: Str, at: Millis) {
   @signals = proof_only(@signals + [Signal { code, at, is_on: true }])
   if ongoing is some(latest) and @episodes[latest].cleared is none { return }
 
-  if ongoing is none {
+  if not (ongoing is some(current) and @episodes[current].has_stood) {
     after = if @latest_episode.get(code) is some(latest) { @episodes[latest].cleared } else { none }
     @absences.get_or_insert(code, []).push(Absence { after, until: at })
   }
@@ -173,6 +183,9 @@ pub fn Alarms.clear(edit self, code: Str, at: Millis) {
   if @episodes[episode].cleared is none { @episodes[episode].cleared = at }
   if edit @pulses.get(code) is some(own) and own[own.size - 1].cleared is none {
     own[own.size - 1].cleared = at
+    if meets_normal_production(@stoppages, own[own.size - 1].raised, at) {
+      @episodes[episode].has_stood = true
+    }
   }
 
   @fed_until = at
@@ -203,9 +216,9 @@ pub fn Alarms.traced_between(self, from: Int, to: Int) -> List<TracedRaise> {
   @raises_between(from, to).map(raise => raise.traced(@episodes[raise.episode]))
 }
 
-// Whether the code was yet to be raised afresh at this time, rather than up or flickering.
+// Whether the code was yet to be raised at this time, rather than up, or flickering after it stood.
 pub fn Alarms.was_absent(self, code: Str, at: Int) -> Bool {
-  claim result == was_absent(@signals, code, at, @resolution_ms)
+  claim result == was_absent(@signals, code, at, @resolution_ms, @stoppages)
 
   own = @absences.get(code) else return false
   own.get(own.partition_point(it => it.until < at)) is some(next) and next.covers(at)
@@ -248,7 +261,14 @@ fn begin(
   is_start_known: Bool,
 ) -> Size {
   episode = episodes.size
-  episodes.push(Episode { code, start, is_start_known, cleared: none })
+  episodes.push(Episode {
+    code,
+    start,
+    is_start_known,
+    has_stood: not is_start_known,
+    cleared: none,
+  })
+
   latest_episode[code] = episode
   episode
 }

@@ -1,6 +1,7 @@
 // What a machine's raisings and clearings mean, as NOTES.md has it. Only claims use this: it never
 // runs, and shares no code or constant with episodes.stet, which is proved to agree with it.
 import ./period { Millis }
+import ./stoppages { lies_in_lull, Stoppage }
 
 // An alarm was raised, or else cleared.
 pub data Signal { code: Text, at: Millis, is_on: Bool }
@@ -8,11 +9,11 @@ pub data Signal { code: Text, at: Millis, is_on: Bool }
 // An alarm went from off to on at `at`. Its occurrence began at `since`, or nobody knows when.
 pub data TracedRaise { code: Text, at: Millis, since: Millis? }
 
-// The code's last signal. Clearing an alarm that's already cleared doesn't count as one.
+// The code's last signal, leaving out those that repeat the one before.
 pub spec fn last_of(signals: [Signal], code: Text) -> Signal? {
   last = signals.last() else return none
   before = last_of(signals[..signals.size - 1], code)
-  if last.code == code and (last.is_on or before?.is_on != false) { last } else { before }
+  if last.code == code and before?.is_on != last.is_on { last } else { before }
 }
 
 // The alarm is up, or may have cleared within the last 10 seconds for all that the clock can tell.
@@ -78,17 +79,34 @@ pub spec fn stays_up(signals: [Signal], code: Text, from: Int, to: Int) -> Bool 
     and every it in signals { it.is_on or it.code != code or not from <= it.at <= to }
 }
 
-// The next that was heard of the alarm, from this time on, was the raising of a new occurrence. So
-// it was neither up nor flickering just before then.
-pub spec fn was_absent(signals: [Signal], code: Text, at: Int, tick: Int) -> Bool {
+// The code's latest occurrence began with a clearing, or was up in normal production before one.
+pub spec fn has_stood(signals: [Signal], code: Text, tick: Int, stoppages: [Stoppage]) -> Bool {
   last = signals.last() else return false
   earlier = signals[..signals.size - 1]
-  was_absent(earlier, code, at, tick)
+  had_stood = has_stood(earlier, code, tick, stoppages)
+  if last.code != code { return had_stood }
+  if last.is_on { return had_stood and goes_on(earlier, code, last.at, tick) }
+  before = last_of(earlier, code) else return true
+  had_stood or (before.is_on and not lies_in_lull(stoppages, before.at, last.at))
+}
+
+// The alarm was off just before this time. The next that was heard of it was a raising, and that
+// wasn't the flicker of an occurrence that had stood.
+pub spec fn was_absent(
+  signals: [Signal],
+  code: Text,
+  at: Int,
+  tick: Int,
+  stoppages: [Stoppage],
+) -> Bool {
+  last = signals.last() else return false
+  earlier = signals[..signals.size - 1]
+  was_absent(earlier, code, at, tick, stoppages)
     or (last.code == code
       and last.is_on
       and at <= last.at
-      and not (last_of(earlier, code) is some(before) and at <= before.at)
-      and not goes_on(earlier, code, last.at, tick))
+      and not (last_of(earlier, code) is some(before) and (before.is_on or at <= before.at))
+      and not has_stood(signals, code, tick, stoppages))
 }
 
 pub spec fn is_in_order(signals: [Signal]) -> Bool {
@@ -135,57 +153,20 @@ pub proof fn was_off_before_occurrence(signals: [Signal], tick: Int, raise: Trac
   }
 }
 
-pub proof fn absent_alarm_was_off(signals: [Signal], code: Text, at: Int, tick: Int) {
+pub proof fn absent_alarm_was_off(
+  signals: [Signal],
+  code: Text,
+  at: Int,
+  tick: Int,
+  stoppages: [Stoppage],
+) {
   require is_in_order(signals)
-  claim if was_absent(signals, code, at, tick) {
+  claim if was_absent(signals, code, at, tick, stoppages) {
     signals.size > 0 and at <= signals[signals.size - 1].at and not was_up(signals, code, at - 1)
   }
 
   if signals.size > 0 {
-    absent_alarm_was_off(signals[..signals.size - 1], code, at, tick)
-  }
-}
-
-proof fn was_absent_before_since(signals: [Signal], code: Text, tick: Int, at: Int) {
-  claim if since(signals, code, tick) is some(start) and start - 10_000 - tick < at <= start {
-    was_absent(signals, code, at, tick)
-  }
-
-  if signals.size > 0 {
-    was_absent_before_since(signals[..signals.size - 1], code, tick, at)
-  }
-}
-
-pub proof fn was_absent_before_occurrence(
-  signals: [Signal],
-  tick: Int,
-  raise: TracedRaise,
-  at: Int,
-) {
-  require traced_raises(signals, tick).has(raise)
-  claim if raise.since is some(start) and start - 10_000 - tick < at <= start {
-    was_absent(signals, raise.code, at, tick)
-  }
-
-  if signals.size > 0 and traced_raises(signals[..signals.size - 1], tick).has(raise) {
-    was_absent_before_occurrence(signals[..signals.size - 1], tick, raise, at)
-  } else {
-    was_absent_before_since(signals, raise.code, tick, at)
-  }
-}
-
-proof fn is_up_from_a_raise(signals: [Signal], code: Text, at: Int, tick: Int) {
-  require is_in_order(signals)
-  claim (raise_up_at(signals, code, at, tick) is not none) == was_up(signals, code, at)
-  claim if raise_up_at(signals, code, at, tick) is some(raise) {
-    raise.at <= signals[signals.size - 1].at
-  }
-
-  claim if last_of(signals, code) is some(last) { last.at <= signals[signals.size - 1].at }
-
-  if signals.size > 0 {
-    is_up_from_a_raise(signals[..signals.size - 1], code, at, tick)
-    stays_off(signals[..signals.size - 1], code, at)
+    absent_alarm_was_off(signals[..signals.size - 1], code, at, tick, stoppages)
   }
 }
 
@@ -198,27 +179,5 @@ pub proof fn stays_up_from_one_raise(signals: [Signal], code: Text, from: Int, t
     earlier = signals[..signals.size - 1]
     stays_up_from_one_raise(earlier, code, from, to, tick)
     stays_off(earlier, code, to)
-  }
-}
-
-// An occurrence that's up later than an alarm was absent didn't begin before then.
-pub proof fn began_after_absence(
-  signals: [Signal],
-  code: Text,
-  absent_at: Int,
-  at: Int,
-  tick: Int,
-) {
-  require is_in_order(signals) and absent_at <= at
-  claim if was_absent(signals, code, absent_at, tick) {
-    absent_at <= (since(signals, code, tick) else absent_at)
-      and absent_at <= (raise_up_at(signals, code, at, tick)?.since else absent_at)
-  }
-
-  if signals.size > 0 {
-    earlier = signals[..signals.size - 1]
-    began_after_absence(earlier, code, absent_at, at, tick)
-    is_up_from_a_raise(earlier, code, at, tick)
-    stays_off(earlier, code, at)
   }
 }

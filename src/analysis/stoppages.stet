@@ -189,6 +189,30 @@ fn begin(
   Stoppage { start, end: none, halt_start: start - halt_ms, normal_until: start - halt_ms }
 }
 
+// Each has ended before the next begins, and normal production doesn't end earlier for a later one.
+pub fn are_in_turn(stoppages: [Stoppage]) -> Bool {
+  every i in 1..stoppages.size {
+    stoppages[i - 1].normal_until <= stoppages[i].normal_until
+      and stoppages[i - 1].end is some(restart)
+      and restart <= (stoppages[i].end else restart)
+  }
+}
+
+// All the time from `from` to `to` lies between an end of normal production and a restart.
+pub spec fn lies_in_lull(stoppages: [Stoppage], from: Int, to: Int) -> Bool {
+  any it in stoppages { it.normal_until <= from and to <= (it.end else to) }
+}
+
+// Whether an alarm that's raised and cleared at these times was up in normal production. One that's
+// cleared at once was up for that moment, unless it's the moment of a restart.
+pub fn meets_normal_production(stoppages: [Stoppage], raised: Millis, cleared: Millis) -> Bool {
+  claim if are_in_turn(stoppages) { result == not lies_in_lull(stoppages, raised, cleared) }
+
+  begun = stoppages.partition_point(it => it.normal_until <= raised)
+  latest = stoppages[..begun].last() else return true
+  latest.end is some(restart) and restart < cleared
+}
+
 // A period's stoppages take up exactly as much of it as the machine was stopped for.
 pub proof fn stoppages_take_the_stopped_time(switches: [Switch], halt_ms: HaltMs, period: Period) {
   require every i in 1..switches.size { switches[i - 1].at <= switches[i].at }
