@@ -1436,6 +1436,44 @@ test "an alarm that was really up in normal production is standing when it retur
   })
 }
 
+const lost_air =
+  "0 start, 600 stop, 800 +AIR, 900 start, 902 +FLOW, 903 stop, 1400 -AIR, 1500 start"
+
+test "a fault that arose while the machine stood is shown if the start fails" with scenarios {
+  with_server(() => {
+    install_alone("m1", lost_air)
+    expect column_of("m1", "candidates") == ["[]", `["AIR","FLOW"]`]
+    expect column_of("m1", "alarms")[1]
+      == `[{"code":"FLOW","first_raised_at":"2027-02-28T00:15:02.000Z","raises":1}]`
+    ranking = ranking_of("m1", ignoring(""))
+    expect places(ranking) == ["AIR+FLOW 597000 1"]
+    expect ranking.int_at("unexplained.lost_ms") == 300_000
+    expect places(ranking_of("m1", between(1000.0, 2000.0))) == ["AIR+FLOW 500000 1"]
+
+    expect column(list_of("m1", ignoring("AIR")), "candidates") == ["[]", `["FLOW"]`]
+    expect column(list_of("m1", ignoring("FLOW")), "candidates") == ["[]", `["AIR"]`]
+    install_alone("m2", lost_air.replace("902 +FLOW, ", ""))
+    expect column_of("m2", "candidates") == ["[]", `["AIR"]`]
+    install_alone("m3", lost_air.replace("1400 -AIR", "899 -AIR"))
+    expect column_of("m3", "candidates") == ["[]", `["FLOW"]`]
+  })
+}
+
+test "such a fault isn't shown if it's standing, or the last one is named again" with scenarios {
+  with_server(() => {
+    for i, (steps, candidates, standing) in [
+      ("598 +PUMP", `["PUMP"]`, "[]"),
+      ("598 +PUMP, 700 -PUMP, 901 +PUMP", `["PUMP"]`, "[]"),
+      ("598 +PUMP, 700 -PUMP", `["AIR","FLOW"]`, "[]"),
+      ("100 +AIR, 700 -AIR", `["FLOW"]`, `["AIR"]`),
+    ] {
+      install_alone("m{i}", "{lost_air}, {steps}")
+      expect column_of("m{i}", "candidates")[1] == candidates
+      expect column_of("m{i}", "standing")[1] == standing
+    }
+  })
+}
+
 // Stories begin in its shift. The access test knows a leak by a text that only one customer has, so
 // each customer's is in a zone of its own.
 fn small_calendar(name: Str) -> Text {
