@@ -131,13 +131,36 @@ fn add_short_runs(edit rng: Rng, edit steps: List<Step>, timing: Timing) {
   }
 }
 
+// Alarms come and go while the machine stands, from about the last moment for a candidate on. Then
+// a restart fails, or only just doesn't.
+fn add_idle_faults(edit rng: Rng, edit steps: List<Step>, timing: Timing) {
+  Timing { tick, halt } = timing
+  whats = ["+A", "+B", "+C", "+D", "-A", "-B", "-C", "-D"]
+  for what in rng.sample(whats[4..], 3) + ["start"] { add(edit steps, 0, what) }
+  add(edit steps, 15_000 + halt + tick, pick(edit rng, whats))
+  add(edit steps, rng.below(1000), "stop")
+  for _ in 0..rng.between(1, 4) {
+    add(edit steps, max(2001, tick) - rng.below(2), pick(edit rng, whats[..4]))
+    for _ in 0..rng.below(4) {
+      add(edit steps, gap(edit rng, timing), pick(edit rng, whats))
+    }
+
+    add(edit steps, pick(edit rng, [0, 1, gap(edit rng, timing)]), "start")
+    run = pick(edit rng, [0, 500, 500, halt, halt + 1])
+    early = pick(edit rng, [0, run / 2, run])
+    add(edit steps, early, pick(edit rng, whats))
+    add(edit steps, run - early, "stop")
+  }
+}
+
 // A log in which a stoppage's candidates often depend on the stoppages before it.
 pub fn log_with_restarts(edit rng: Rng, start: Moment, timing: Timing) -> Log {
   var steps = first_steps(edit rng, start)
   for _ in 0..rng.between(2, 6) {
-    match rng.below(4) {
+    match rng.below(6) {
       0..=1 => add_short_runs(edit rng, edit steps, timing)
-      2 => add_retries(edit rng, edit steps, timing)
+      2..=3 => add_idle_faults(edit rng, edit steps, timing)
+      4 => add_retries(edit rng, edit steps, timing)
       else => for _ in 0..rng.below(6) { add_any_step(edit rng, edit steps, timing) }
     }
   }

@@ -170,6 +170,9 @@ data Raise { position: Int, at: Int, code: Text, is_new: Bool }
 
 fn distinct(codes: [Text]) -> List<Text> { Set.of(codes).keys() }
 
+// Whether an alarm that comes this long after a stop is too late to be its candidate.
+fn is_too_late(after_ms: Int, tick: Int) -> Bool { after_ms > 2000 and after_ms >= tick }
+
 pub fn Log.stoppages(self, period: Span, ignore: [Text] = []) -> Stoppages {
   (switches, occurrences, tick) = (@switches(), @occurrences(), @resolution_ms)
   pieces = @pieces(period)
@@ -191,14 +194,19 @@ pub fn Log.stoppages(self, period: Span, ignore: [Text] = []) -> Stoppages {
 
     raises.sort_by(it => it.position)
     var new = raises
-      .filter(it => it.is_new and (it.at - start <= 2000 or it.at - start < tick))
+      .filter(it => it.is_new and not is_too_late(it.at - start, tick))
       .map(it => (it.at, it.code))
+    var arisen = List<Text>()
     if switches.get(i - 1) is some(restart) and start - restart.at <= @halt_ms {
       for it in occurrences {
-        if candidates.has(it.code)
-            and it.is_up_throughout(restart.at, start)
-            and not it.is_standing(occurrences, switches, @halt_ms, restart.at) {
-          new.push((restart.at, it.code))
+        if not it.is_up_throughout(restart.at, start)
+            or it.is_standing(occurrences, switches, @halt_ms, restart.at) {
+          continue
+        }
+
+        if candidates.has(it.code) { new.push((restart.at, it.code)) }
+        if switches.get(i - 2) is some(before) and is_too_late(it.first().at - before.at, tick) {
+          arisen.push(it.code)
         }
       }
     }
@@ -209,7 +217,8 @@ pub fn Log.stoppages(self, period: Span, ignore: [Text] = []) -> Stoppages {
         and new.all(((other, its_code)) => at - other < tick or ignore.has(its_code))
     })
 
-    candidates = distinct(first.map(it => it.1)).sorted()
+    if first.any(it => candidates.has(it.1)) { arisen.clear() }
+    candidates = distinct(first.map(it => it.1) + arisen.filter(it => not ignore.has(it))).sorted()
     lost_ms = working.sum(it => stopped_ms(switches, it.within(Span { from: start, to: end })))
     planned_ms = idle.sum(it => stopped_ms(switches, it.within(Span { from: start, to: end })))
     if lost_ms == 0 and planned_ms == 0 and not period.has(start) { continue }
