@@ -64,6 +64,10 @@
   from before the restart's timestamp until after the new stop's. It may have been reset and come back
   earlier. The usual rules then choose the candidates, through any number of failed restarts. That
   adds no raising to `alarms`, floods, followers or nuisances.
+- After a failed restart, if the usual rules name none of the previous stoppage's candidates again, each
+  alarm is added whose occurrence began in that stoppage, too late to be its candidate, and that stays up
+  as a handed-on one must. Standing and ignored codes are never added. An added code displaces nothing,
+  and is from then on a candidate like any other.
 - The codes in a request's `ignore` are left out before the usual rules choose each stoppage's
   candidates. So an alarm that only an ignored code clearly came before becomes a candidate, even if
   another candidate stays, and it's handed on through a failed restart.

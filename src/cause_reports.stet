@@ -82,8 +82,9 @@ fn downtime_in(serial: Str, history: History, working: WorkingTime, ignored: [Te
         == share_of(loss.candidates, runs, history.alarms, working, ignored)
   }
 
-  var losses = Map<List<Text>, Loss>(), candidates = List<Text>()
+  var losses = Map<List<Text>, Loss>(), candidates = List<Text>(), previous: Stoppage? = none
   for done, alike in history.stoppages.chunks_by(it => it) {
+    invariant previous == runs[..done].last()?.first()
     invariant candidates == candidates_of_last(runs[..done], history.alarms, ignored)
     invariant every codes, loss in losses { loss.serial == serial and loss.candidates == codes }
     invariant every codes, _ in losses {
@@ -104,7 +105,8 @@ fn downtime_in(serial: Str, history: History, working: WorkingTime, ignored: [Te
     proof alike_stoppages_add_up(alike, stoppage, working)
 
     // One that isn't ranked may still hand its candidates on to one that is.
-    candidates = candidates_for(stoppage, candidates, history.alarms, ignored)
+    candidates = candidates_for(stoppage, previous, candidates, history.alarms, ignored)
+    previous = stoppage
     if not stoppage.is_ranked(working) { continue }
     lost_ms = alike.size * stoppage.lost_ms(working)
     if edit losses.get(candidates) is some(loss) {

@@ -49,9 +49,71 @@ spec fn suspects_for(stoppage: Stoppage, earlier: [Text], alarms: Alarms) -> [Tr
   raises_near(stoppage, earlier, alarms).filter(it => not is_standing(it.code, stoppage, alarms))
 }
 
-// The codes that may have come first, sorted, or none if nothing explains the stop. `earlier` is
-// the candidates of the stoppage before.
+// The restart after `before` failed. This raise's occurrence began in `before`, too late to be its
+// candidate, and it's up from before the restart's timestamp until after the stop's.
+spec fn arose_in(raise: TracedRaise, before: Stoppage, stoppage: Stoppage, alarms: Alarms) -> Bool {
+  before.end == stoppage.halt_start
+    and raise.since is some(since)
+    and since - before.start > 2_000
+    and since - before.start >= alarms.resolution_ms
+    and since <= raise.at < stoppage.halt_start
+    and raise_up_at(alarms.signals, raise.code, stoppage.start, alarms.resolution_ms) == raise
+}
+
+spec fn is_idle_fault(code: Text, before: Stoppage?, stoppage: Stoppage, alarms: Alarms) -> Bool {
+  before is some(idle)
+    and raise_up_at(alarms.signals, code, stoppage.start, alarms.resolution_ms) is some(raise)
+    and arose_in(raise, idle, stoppage, alarms)
+    and not is_standing(code, stoppage, alarms)
+}
+
+// The codes that may have started the stoppage, sorted, or none if nothing explains it. `earlier`
+// is the candidates of the stoppage `before`.
 pub fn candidates_for(
+  stoppage: Stoppage,
+  before: Stoppage?,
+  earlier: [Text],
+  alarms: Alarms,
+  ignored: [Text],
+) -> List<Text> {
+  spec usual = usual_candidates(stoppage, earlier, alarms, ignored)
+  claim every code in result { not ignored.has(code) }
+  claim every code in usual { result.has(code) }
+  claim every code: Text {
+    if not usual.has(code) {
+      result.has(code)
+        == (is_idle_fault(code, before, stoppage, alarms)
+          and not ignored.has(code)
+          and every it in usual { not earlier.has(it) })
+    }
+  }
+
+  var codes = usual_candidates(stoppage, earlier, alarms, ignored)
+  added = idle_faults(before, stoppage, alarms).filter(code => not ignored.has(code))
+  if added.is_empty() or Set.of(earlier).has_any(Set.of(codes)) { return codes }
+  codes.append(added)
+  codes.sort()
+  codes.dedup()
+  codes
+}
+
+// The faults that arose while the machine stood, and may have made its restart fail.
+fn idle_faults(before: Stoppage?, stoppage: Stoppage, alarms: Alarms) -> List<Text> {
+  claim every code: Text {
+    result.has(code) == is_idle_fault(code, before, stoppage, alarms)
+  }
+
+  idle = before else return []
+  if idle.end != stoppage.halt_start { return [] }
+  too_late = deadline(idle, alarms.resolution_ms)
+  alarms.still_up(too_late, stoppage.halt_start, at: stoppage.start)
+    .filter(it => it.since is some(since) and since >= too_late)
+    .map(it => it.code)
+    .filter(code => alarms.was_absent(code, stoppage.normal_until))
+}
+
+// The codes that may have come first, sorted.
+fn usual_candidates(
   stoppage: Stoppage,
   earlier: [Text],
   alarms: Alarms,
@@ -114,9 +176,11 @@ fn carry_over(code: Str, stoppage: Stoppage, alarms: Alarms) -> TracedRaise? {
 // come in runs of those that a stuck clock has made alike, and all of a run share theirs.
 pub spec fn candidates_of_last(runs: [[Stoppage]], alarms: Alarms, ignored: [Text]) -> List<Text> {
   stoppage = runs.last()?.first() else return []
+  earlier = runs[..runs.size - 1]
   candidates_for(
     stoppage,
-    candidates_of_last(runs[..runs.size - 1], alarms, ignored),
+    earlier.last()?.first(),
+    candidates_of_last(earlier, alarms, ignored),
     alarms,
     ignored,
   )

@@ -24,8 +24,8 @@ fn named(
 
   ignored = ignoring.words().map(code => Text(code))
   var candidates = List<Text>()
-  for stoppage in alarms.stoppages {
-    candidates = candidates_for(stoppage, candidates, alarms, ignored)
+  for i, stoppage in alarms.stoppages {
+    candidates = candidates_for(stoppage, alarms.stoppages.get(i - 1), candidates, alarms, ignored)
   }
 
   candidates.join(" ")
@@ -81,9 +81,31 @@ test "a fault is named for a failed restart if it's up from before its start unt
 }
 
 test "only the candidates of the stoppage just before are handed on" {
+  // DOOR is added, as a fault that arose in the stoppage, but neither F nor A is handed on.
   first = "0 start, 59000 +A, 59500 +F, 60000 stop, 70000 +DOOR, 80000 -A"
-  expect named("{first}, 90000 start, 92000 stop") == ""
-  expect named("{first}, 90000 start, 92000 stop, 99000 +A, 100000 start, 102000 stop") == ""
+  expect named("{first}, 90000 start, 92000 stop") == "DOOR"
+  expect named("{first}, 90000 start, 92000 stop, 99000 +A, 100000 start, 102000 stop") == "DOOR"
+
+  shut = "{first}, 81000 -DOOR, 90000 start, 92000 stop"
+  expect named(shut) == ""
+  expect named("{shut}, 94000 +B, 94001 +A, 100000 start, 102000 stop") == "B"
+}
+
+test "a fault that arose in a stoppage is added if it was too late for it, and stays up" {
+  (first, retry) = ("0 start, 59000 +A, 60000 stop, 60001 -A", "90000 start, 91000 +B, 93000 stop")
+  expect named("{first}, 62000 +X, {retry}") == "B"
+  expect named("{first}, 62001 +X, {retry}") == "B X"
+  expect named("{first}, 62000 +X, 63000 -X, 73000 +X, {retry}") == "B"
+  expect named("{first}, 62000 +X, 63000 -X, 73001 +X, {retry}") == "B X"
+  expect named("{first}, 62001 +X, {retry}, 93000 -X") == "B"
+  expect named("{first}, 62001 -X, 62002 +X, {retry}") == "B"
+  expect named("{first}, 62001 +X, 90000 start, 91000 +B, 95001 stop") == "B"
+}
+
+test "an added fault is handed on like any other candidate" {
+  first = "0 start, 60000 stop, 70000 +X, 90000 start, 91000 +B, 93000 stop"
+  expect named("{first}, 100000 start, 101000 +C, 103000 stop") == "B X"
+  expect named("{first}, 99000 -B, 100000 start, 101000 +B, 103000 stop") == "X"
 }
 
 test "a fault is handed on however soon after a repeated clearing it came back" {

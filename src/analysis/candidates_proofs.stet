@@ -61,13 +61,14 @@ pub proof fn only_new_alarms_are_named(
   alarms: Alarms,
   ignored: [Text],
   stoppage: Stoppage,
+  before: Stoppage?,
   earlier: [Text],
 ) {
   require every i in 1..switches.size { switches[i - 1].at <= switches[i].at }
   claim if stoppages_of(switches, halt_ms) returns all
       and alarms.stoppages == all
       and all.has(stoppage)
-      and candidates_for(stoppage, earlier, alarms, ignored) returns named {
+      and candidates_for(stoppage, before, earlier, alarms, ignored) returns named {
     every code in named {
       any raise in raises_near(stoppage, earlier, alarms) {
         raise.code == code and is_new(raise, stoppage, switches, halt_ms, alarms)
@@ -101,6 +102,7 @@ pub proof fn every_tied_alarm_is_named(
   alarms: Alarms,
   ignored: [Text],
   stoppage: Stoppage,
+  before: Stoppage?,
   earlier: [Text],
   raise: TracedRaise,
 ) {
@@ -118,7 +120,7 @@ pub proof fn every_tied_alarm_is_named(
   claim if stoppages_of(switches, halt_ms) returns all
       and alarms.stoppages == all
       and all.has(stoppage)
-      and candidates_for(stoppage, earlier, alarms, ignored) returns named {
+      and candidates_for(stoppage, before, earlier, alarms, ignored) returns named {
     named.has(raise.code)
   }
 
@@ -134,6 +136,7 @@ pub proof fn alarm_up_in_production_is_never_named(
   alarms: Alarms,
   ignored: [Text],
   stoppage: Stoppage,
+  before: Stoppage?,
   earlier: [Text],
   code: Text,
   at: Int,
@@ -144,7 +147,7 @@ pub proof fn alarm_up_in_production_is_never_named(
   claim if stoppages_of(switches, halt_ms) returns all
       and alarms.stoppages == all
       and all.has(stoppage)
-      and candidates_for(stoppage, earlier, alarms, ignored) returns named {
+      and candidates_for(stoppage, before, earlier, alarms, ignored) returns named {
     if named.has(code) {
       at < stoppage.start - 8_000 and any raise in raises_near(stoppage, earlier, alarms) {
         raise.code == code and came_after_a_break(raise, at, alarms)
@@ -184,6 +187,7 @@ pub proof fn alarm_up_as_production_ended_is_never_named(
   alarms: Alarms,
   ignored: [Text],
   stoppage: Stoppage,
+  before: Stoppage?,
   earlier: [Text],
   code: Text,
   at: Int,
@@ -196,7 +200,7 @@ pub proof fn alarm_up_as_production_ended_is_never_named(
   claim if stoppages_of(switches, halt_ms) returns all
       and alarms.stoppages == all
       and all.has(stoppage)
-      and candidates_for(stoppage, earlier, alarms, ignored) returns named {
+      and candidates_for(stoppage, before, earlier, alarms, ignored) returns named {
     not named.has(code)
   }
 
@@ -222,15 +226,15 @@ pub proof fn fault_that_stays_up_is_named_again(
       and before.end is some(restart)
       and stoppage.start - restart <= halt_ms
       and stays_up(alarms.signals, code, restart, stoppage.start)
-      and candidates_for(before, earlier, alarms, ignored) returns first
-      and candidates_for(stoppage, first, alarms, ignored) returns named {
+      and candidates_for(before, all.get(position - 1), earlier, alarms, ignored) returns first
+      and candidates_for(stoppage, before, first, alarms, ignored) returns named {
     if first.has(code) { named.has(code) }
   }
 
   if stoppages_of(switches, halt_ms) returns all
       and all.get(position) is some(before)
       and all.get(position + 1) is some(stoppage)
-      and candidates_for(before, earlier, alarms, ignored) returns first {
+      and candidates_for(before, all.get(position - 1), earlier, alarms, ignored) returns first {
     is_handed_on(stoppage, first, alarms, ignored, code)
   }
 }
@@ -248,7 +252,7 @@ proof fn is_handed_on(
       and not ignored.has(code)
       and not is_standing(code, stoppage, alarms)
       and stays_up(signals, code, stoppage.halt_start, stoppage.start)
-      and candidates_for(stoppage, earlier, alarms, ignored) returns named {
+      and usual_candidates(stoppage, earlier, alarms, ignored) returns named {
     named.has(code)
   }
 
@@ -270,13 +274,13 @@ pub proof fn other_candidates_stay(
   stoppage: Stoppage,
   earlier: [Text],
 ) {
-  claim if candidates_for(stoppage, earlier, alarms, []) returns usual
-      and candidates_for(stoppage, earlier, alarms, ignored) returns named {
+  claim if usual_candidates(stoppage, earlier, alarms, []) returns usual
+      and usual_candidates(stoppage, earlier, alarms, ignored) returns named {
     every code in usual { ignored.has(code) or named.has(code) }
   }
 
-  claim if candidates_for(stoppage, earlier, alarms, []) returns usual
-      and candidates_for(stoppage, earlier, alarms, ignored) returns named
+  claim if usual_candidates(stoppage, earlier, alarms, []) returns usual
+      and usual_candidates(stoppage, earlier, alarms, ignored) returns named
       and every code in usual { not ignored.has(code) } {
     every code in named { usual.has(code) }
   }

@@ -235,6 +235,24 @@ pub fn Alarms.raise_up_at(self, code: Str, at: Int) -> TracedRaise? {
   if pulse.covers(at) { TracedRaise { code, at: pulse.raised, since: pulse.since } } else { none }
 }
 
+// The raises from `from` up to `to` that haven't been cleared by `at`.
+pub fn Alarms.still_up(self, from: Int, to: Int, at: Int) -> List<TracedRaise> {
+  claim every raise in result {
+    raise_up_at(@signals, raise.code, at, @resolution_ms) == raise and from <= raise.at < to
+  }
+
+  claim every code: Text {
+    if raise_up_at(@signals, code, at, @resolution_ms) is some(raise) and from <= raise.at < to {
+      result.has(raise)
+    }
+  }
+
+  @raises_between(from, to).filter_map(raise => {
+    up = try @raise_up_at(@episodes[raise.episode].code, at)
+    if up.at == raise.at { up } else { none }
+  })
+}
+
 // How often each episode was raised in the period, by its position.
 pub fn Alarms.raise_counts(self, period: Period) -> List<Int> {
   var counts = List.filled(@episodes.size, 0)

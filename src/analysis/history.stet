@@ -32,11 +32,12 @@ pub fn History.diagnoses(self, ignored: [Text]) -> List<Diagnosis> {
   }
 
   episodes = @alarms.episodes
-  var found = List<Diagnosis>(), candidates = List<Text>()
+  var found = List<Diagnosis>(), candidates = List<Text>(), previous: Stoppage? = none
   var up = List<Size>(), begun = 0  // The episodes that are up, among the first `begun`.
 
   // A stuck clock can give many stoppages one timestamp, so go through their alarms just once.
   for done, alike in @stoppages.chunks_by(it => it) {
+    invariant previous == runs[..done].last()?.first()
     invariant candidates == candidates_of_last(runs[..done], @alarms, ignored)
     invariant found.map(it => it.stoppage)
       == runs[..done].flat_map(run => run).filter(it => it.is_in(@period))
@@ -51,7 +52,8 @@ pub fn History.diagnoses(self, ignored: [Text]) -> List<Diagnosis> {
     prove every it in alike { it == stoppage }
     prove runs[..done + 1].flat_map(run => run) == runs[..done].flat_map(run => run) + alike
     prove alike.filter(it => it.is_in(@period)) == if stoppage.is_in(@period) { alike } else { [] }
-    candidates = candidates_for(stoppage, candidates, @alarms, ignored)
+    candidates = candidates_for(stoppage, previous, candidates, @alarms, ignored)
+    previous = stoppage
     if not stoppage.is_in(@period) { continue }
 
     while begun < episodes.size and episodes[begun].start <= stoppage.start {
