@@ -1474,6 +1474,49 @@ test "such a fault isn't shown if it's standing, or the last one is named again"
   })
 }
 
+// Installs a machine that goes through these steps each hour, and lists its nuisances up to `to`.
+fn hourly_nuisances(
+  serial: Str,
+  steps: Str,
+  hours: Int = 10,
+  resolution_ms: Int = 1,
+  to: F64 = 36_000.0,
+) -> List<Text> {
+  story = List.filled_by(hours, hour => hour).flat_map(hour => steps.split_text(", ").map(step => {
+    [seconds, what] = step.words().list() else panic("a step is a time and what happened")
+    "{(seconds.to_float() else panic("not a time")) + F64(3600 * hour)} {what}"
+  }))
+
+  expect tell(install(serial, "adler", serial, resolution_ms), story.join(", ")).status() == 200
+  reply = admin().get("/models/{serial}/nuisances?{between(0.0, to)}")
+  json.decode<slow_model.Nuisances>(reply.body).nuisances
+    .map(it => "{it.code} {it.reasons.join("+")} {it.occurrences} {it.in_normal_production}")
+}
+
+test "a code isn't harmless if a stop follows within two minutes, even after the period"
+    with scenarios {
+  with_server(() => {
+    pump = "0 start, 594 +PUMP, 600 stop, 890 -PUMP, 900 start"
+    expect hourly_nuisances("m1", pump).is_empty()
+    expect hourly_nuisances("m2", pump.replace("594", "480")).is_empty()
+    expect hourly_nuisances("m3", pump.replace("594", "480"), to: 32_900.0).is_empty()
+    expect hourly_nuisances("m4", pump.replace("594", "479.999")) == ["PUMP harmless 10 10"]
+
+    coarse = "0 start, 540 +PUMP, 600 stop, 840 -PUMP, 900 start"
+    expect hourly_nuisances("m5", coarse, resolution_ms: 60_000).is_empty()
+  })
+}
+
+test "a code is harmless though it also comes in stoppages, too late to have caused them"
+    with scenarios {
+  with_server(() => {
+    pulses = "0 start, 100 +MIST, 101 -MIST, 600 stop, 700 +MIST, 701 -MIST, 900 start"
+    expect hourly_nuisances("m1", pulses) == ["MIST harmless 20 10"]
+    expect hourly_nuisances("m2", pulses, hours: 9).is_empty()
+    expect hourly_nuisances("m3", pulses.replace("700", "602")).is_empty()
+  })
+}
+
 // Stories begin in its shift. The access test knows a leak by a text that only one customer has, so
 // each customer's is in a zone of its own.
 fn small_calendar(name: Str) -> Text {
