@@ -601,6 +601,24 @@ test "from each stop of a machine that's hard to restart, its reports are a slow
   })
 }
 
+test "up to each raising of a warning, the nuisances are a slow model's" (seed: u64)
+    with scenarios {
+  with_server(() => {
+    var rng = random.new(seed)
+    for timing in random_logs.timings(edit rng) {
+      log = random_logs.log_with_warnings(edit rng, story_start, timing)
+      serial = "m{timing.tick}"
+      post_shuffled(edit rng, install(serial, "adler", serial, timing.tick, timing.halt), log)
+      alone = [slow_model.Machine { serial, customer: "adler", model: serial, log }]
+      for raise in log.steps.filter(it => it.what == "+A").last_items(8) {
+        period = Span { from: log.steps[rng.below(8)].at, to: raise.at + 1 }
+        reply = admin().get("/models/{serial}/nuisances?{query_for(period, [])}")
+        expect json.decode<slow_model.Nuisances>(reply.body) == slow_model.nuisances(alone, period)
+      }
+    }
+  })
+}
+
 // Every report on a machine that's the only one of its model.
 fn all_reports(serial: Str, period: Span) -> List<Text> {
   paths = ["stoppages", "floods", "causes"].map(it => "/machines/{serial}/{it}")

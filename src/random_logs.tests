@@ -186,6 +186,7 @@ fn add_flood(edit rng: Rng, edit steps: List<Step>, timing: Timing, usual: [Text
 
   if stops { add(edit steps, rng.below(2000), "stop") }
   for code in codes { add(edit steps, rng.below(2000), "-{code}") }
+  if not stops { add(edit steps, 120_000, "start") }
 }
 
 // A log with enough repetition to teach followers and to make nuisances.
@@ -214,6 +215,25 @@ fn log_with_habits(
   }
 
   logged(edit rng, steps, timing)
+}
+
+// Each run has A, mostly just too early for the stop to count against it, and often the stoppage
+// has it too, mostly just too late. So A is on the edge of being harmless.
+pub fn log_with_warnings(edit rng: Rng, start: Moment, timing: Timing) -> Log {
+  var steps = first_steps(edit rng, start)
+  for _ in 0..rng.between(10, 14) {
+    for what in ["-A", "start"] { add(edit steps, 0, what) }
+    add(edit steps, 10_000 + timing.tick, "+A")
+    add(edit steps, 0, "-A")
+    add(edit steps, if rng.below(10) > 0 { 120_001 } else { pick(edit rng, [0, 120_000]) }, "stop")
+    if rng.below(2) == 0 {
+      add(edit steps, max(2001, timing.tick) - (if rng.below(10) > 0 { 0 } else { 1 }), "+A")
+    }
+
+    add(edit steps, pick(edit rng, [0, 1, 1, 30_000]), "-A")
+  }
+
+  Log { steps, resolution_ms: timing.tick, halt_ms: timing.halt }
 }
 
 // Some serial numbers, customers and models are the beginnings of others.

@@ -312,19 +312,27 @@ data Appearance {
   raises: Int,
   began: Bool,
   is_normal: Bool,
+  is_left_out: Bool,
+  ran_on: Bool,
   stood_ms: Int,
 }
 
 fn Machine.appearances(self, period: Span) -> List<Appearance> {
   switches = @log.switches()
   all = @log.occurrences().map(it => {
-    up = Span { from: max(it.first().at, period.from), to: min(it.end(), period.to) }
+    at = it.first().at
+    stop = switches.last_where(switch => switch.at <= at and switch.what == "stop")
+    up = Span { from: max(at, period.from), to: min(it.end(), period.to) }
     Appearance {
       serial: @serial,
       code: it.code,
       raises: it.raises_in(period),
       began: it.is_raised_in(period),
-      is_normal: is_normal(switches, @log.halt_ms, it.first().at),
+      is_normal: is_normal(switches, @log.halt_ms, at),
+      is_left_out: is_stopped(switches, at)
+        and is_too_late(at - (stop?.at else at), @log.resolution_ms),
+      ran_on: not is_stopped(switches, at)
+        and not switches.any(switch => switch.what == "stop" and 0 <= switch.at - at <= 120_000),
       stood_ms: max(up.to - up.from, 0) - stopped_ms(switches, up),
     }
   })
@@ -343,10 +351,9 @@ pub fn nuisances(machines: [Machine], period: Span) -> Nuisances {
 
     var reasons = List<Text>()
     if raises >= occurrences + 10 and raises >= 2 * occurrences { reasons.push("flickering") }
-    if in_normal_production >= 10 and 100 * in_normal_production / occurrences >= 90 {
-      reasons.push("harmless")
-    }
-
+    rest = own.filter(it => it.began and not it.is_left_out)
+    ran_on = rest.count(it => it.ran_on)
+    if ran_on >= 10 and 100 * ran_on / rest.size >= 90 { reasons.push("harmless") }
     if longest_standing_ms >= 60 * 60 * 1000 { reasons.push("standing") }
     if reasons.is_empty() { continue }
     found.push(Nuisance {
