@@ -92,8 +92,12 @@
   stoppages and candidates, but may see different ones called likely.
 - Codes that are still tied share one place in the ranking, apart from their places alone.
 - A code is a nuisance if, over the period and the model, it's *flickering* (it came straight back at
-  least 10 times, and at least as often as it occurred), *harmless* (at least 10 occurrences, and
-  90% of them, began in normal production) or *standing* (one stayed up through an hour of production).
+  least 10 times, and at least as often as it occurred), *harmless* or *standing* (one occurrence stayed
+  up through an hour of production).
+- For *harmless*, occurrences that began in a stoppage, too late to be its candidate, are left out. At
+  least 10 of the rest, and 90% of them, began while the machine ran and had no stop in the next 120
+  seconds, even past the period's end. A stop at the same timestamp counts, and a coarse clock doesn't
+  stretch that time.
 - A batch is refused whole if an event has the time and `seq` of a different one (409). A machine may
   use 10,000 codes (409) and add a million events a day (429).
 - An event from before 2015 that's already saved stays and counts, though a batch that sends it again

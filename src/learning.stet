@@ -3,7 +3,7 @@ import ./access { Visible }
 import ./analysis/followers { Evidence, Link }
 import ./analysis/history { History }
 import ./analysis/lessons { Lessons }
-import ./analysis/nuisances { Nuisance, Survey }
+import ./analysis/nuisances { aftermath_ms, Nuisance, Survey }
 import ./analysis/period { Period }
 import ./state { State }
 
@@ -25,7 +25,7 @@ pub fn learn_links(state: State, machines: [Visible], period: Period) -> List<Li
 pub fn find_nuisances(state: State, machines: [Visible], period: Period) -> List<Nuisance> {
   var survey = Survey()
   for machine in machines {
-    stoppages = state.log.stoppages(machine, period)
+    stoppages = state.log.stoppages(machine, Period { ..period, to: period.to + aftermath_ms })
     alarms = state.log.alarms(machine, period.from, period.to)
     survey.add(machine.serial, History { period, stoppages, alarms })
   }

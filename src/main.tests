@@ -420,7 +420,7 @@ test "a machine's halt says which restarts failed, and changes no lost time" wit
   })
 }
 
-test "the fault behind a slow halt is the cause, and no nuisance, once the halt reaches it"
+test "the fault behind a slow halt is no nuisance, and is the cause once the halt reaches it"
     with scenarios {
   with_server(() => {
     (m1, eva) = (install("m1", "adler", halt_ms: 7999), engineer())
@@ -431,8 +431,7 @@ test "the fault behind a slow halt is the cause, and no nuisance, once the halt 
 
     _ = tell(m1, "0 start, {stops.join(", ")}")
     expect places(eva.get("/models/FZ-500/causes")) == ["FEED 3000000 10"]
-    listed = json.decode<slow_model.Nuisances>(eva.get("/models/FZ-500/nuisances").body).nuisances
-    expect listed.map(it => "{it.code} {it.reasons.join(" ")}") == ["SPINDLE harmless"]
+    expect eva.get("/models/FZ-500/nuisances").json_at("nuisances") == "[]"
 
     expect register("m1", "adler", halt_ms: 8000).status() == 200
     expect places(eva.get("/models/FZ-500/causes")) == ["SPINDLE 3000000 10"]

@@ -1,4 +1,5 @@
 // Finds the codes that make noise without telling anyone much.
+import ./candidates { deadline }
 import ./history { History }
 import ./period { Millis, Period }
 
@@ -6,13 +7,18 @@ import ./period { Millis, Period }
 const min_count = 10
 const long_standing_ms = 3_600_000
 
+// An alarm may have had a part in any stop that follows within this time.
+pub const aftermath_ms = 120_000
+
 pub type Reason = flickering | harmless | standing
 
 // How a code behaved in a period, on all the machines that were surveyed.
 pub data Conduct {
   raises: Int = 0,
   occurrences: Int = 0,           // The rest of its raises are flicker.
-  in_normal_production: Int = 0,  // Of the occurrences, those that production carried on after.
+  in_normal_production: Int = 0,  // Of the occurrences, those that began in it.
+  harmless: Int = 0,              // Those that the machine ran on after, for all of `aftermath_ms`.
+  too_late: Int = 0,              // Those that began in a stoppage, too late to be its candidate.
   longest_standing_ms: Int = 0,   // The most production that one occurrence stood through.
   machines: Set<Text> = Set(),
 }
@@ -20,8 +26,7 @@ pub data Conduct {
 fn Conduct.shows(self, reason: Reason) -> Bool {
   match reason {
     :flickering => @raises - @occurrences >= max(min_count, @occurrences)
-    :harmless =>
-      @in_normal_production >= min_count and @in_normal_production * 10 >= @occurrences * 9
+    :harmless => @harmless >= min_count and @harmless * 10 >= (@occurrences - @too_late) * 9
     :standing => @longest_standing_ms >= long_standing_ms
   }
 }
@@ -32,6 +37,7 @@ pub type Survey { by_code: Map<Text, Conduct> = Map() }
 
 pub fn Survey.new() -> Survey { Survey {} }
 
+// The history needs the stoppages up to `aftermath_ms` after its period.
 pub fn Survey.add(edit self, serial: Str, history: History) {
   period = history.period
   raise_counts = history.alarms.raise_counts(period)
@@ -48,6 +54,8 @@ pub fn Survey.add(edit self, serial: Str, history: History) {
     if episode.is_start_known and period.has(episode.start) {
       conduct.occurrences += 1
       if is_normal_production(history, episode.start) { conduct.in_normal_production += 1 }
+      if ran_on_after(history, episode.start) { conduct.harmless += 1 }
+      if is_too_late(history, episode.start) { conduct.too_late += 1 }
     }
   }
 }
@@ -67,6 +75,19 @@ fn is_normal_production(history: History, at: Millis) -> Bool {
   begun = history.stoppages.partition_point(it => it.halt_start <= at)
   latest = history.stoppages[..begun].last() else return true
   latest.end is some(end) and end <= at
+}
+
+// The machine was running, and had no stop from this very timestamp to the end of its aftermath.
+fn ran_on_after(history: History, at: Millis) -> Bool {
+  begun = history.stoppages.partition_point(it => it.start <= at + aftermath_ms)
+  latest = history.stoppages[..begun].last() else return true
+  latest.start < at and not latest.covers(at)
+}
+
+fn is_too_late(history: History, at: Millis) -> Bool {
+  begun = history.stoppages.partition_point(it => it.start <= at)
+  latest = history.stoppages[..begun].last() else return false
+  latest.covers(at) and at >= deadline(latest, history.alarms.resolution_ms)
 }
 
 // Counts a period's production time, as an hour meter does.

@@ -38,13 +38,22 @@ test "a code flickers if it came straight back ten times, and as often as it occ
   expect reasons(rare[..20], stopped: [(0, hour)]) == [:flickering]
 }
 
-test "a code is harmless if production carried on ten times, and nine times in ten" {
+test "a code is harmless if the machine ran on for two minutes ten times, and nine times in ten" {
   expect reasons(pulses(9, 60_000)) == []
   expect reasons(pulses(10, 60_000)) == [:harmless]
-  expect reasons(pulses(10, 60_000), stopped: [(65_000, 70_000)]) == []
-  expect reasons(pulses(10, 60_000), stopped: [(65_001, 120_000)]) == [:harmless]
-  expect reasons(pulses(20, 60_000), stopped: [(0, 120_000)]) == [:harmless]
-  expect reasons(pulses(20, 60_000), stopped: [(0, 120_001)]) == []
+  expect reasons(pulses(10, 60_000), stopped: [(660_000, 670_000)]) == []
+  expect reasons(pulses(10, 60_000), stopped: [(660_001, 670_000)]) == [:harmless]
+  expect reasons(pulses(20, 60_000), stopped: [(65_000, 120_000)]) == [:harmless]
+  expect reasons(pulses(20, 60_000), stopped: [(120_000, 120_000)]) == []
+}
+
+test "an occurrence that's too late for its stoppage counts neither for nor against its code" {
+  expect reasons(pulses(20, 60_000), stopped: [(60_000, 600_000)]) == []
+  expect reasons(pulses(30, 60_000), stopped: [(60_000, 600_000)]) == [:harmless]
+  expect reasons(pulses(20, 60_000), stopped: [(0, 600_000)]) == [:harmless]
+  expect reasons(pulses(20, 60_000), stopped: [(0, 600_001)]) == []
+  expect reasons(pulses(20, 60_000), stopped: [(57_999, 600_000)]) == [:harmless]
+  expect reasons(pulses(20, 60_000), stopped: [(58_000, 600_000)]) == []
 }
 
 test "a code is standing if it stayed up through an hour of the period's production" {
