@@ -1534,6 +1534,34 @@ test "a code is harmless though it also comes in stoppages, too late to have cau
   })
 }
 
+// The lost time of a cause or of `unexplained`, the part that's open, and its machines.
+fn openness(ranking: Reply, entry: Str) -> Text {
+  ["lost_ms", "open_ms", "open_machines"].map(it => ranking.json_at("{entry}.{it}")).join(" ")
+}
+
+test "a ranking says how much lost time is in stoppages with no end yet, and whose" with scenarios {
+  with_server(() => {
+    a1 = install("a1", "adler")
+    _ = tell(a1, "0 start, 599 +PUMP, 600 stop")
+    _ = tell(install("a2", "adler"), "0 start, 599 +PUMP, 600 stop, 900 start")
+    _ = tell(install("b1", "biber"), "0 start, 1500 stop")
+    (eva, causes) = (engineer(), "/models/FZ-500/causes?{between(0.0, 2000.0)}")
+    all = eva.get(causes)
+    expect places(all) == ["PUMP 1700000 2"]
+    expect openness(all, "causes.0") == `1700000 1400000 ["a1"]`
+    expect openness(all, "unexplained") == `500000 500000 ["b1"]`
+    expect openness(customer("adler").get(causes), "unexplained") == "0 0 []"
+
+    early = eva.get("/models/FZ-500/causes?{between(0.0, 800.0)}")
+    expect openness(early, "causes.0") == `400000 200000 ["a1"]`
+    own = eva.get("/machines/a1/causes?{between(0.0, 2000.0)}")
+    expect openness(own, "causes.0") == `1400000 1400000 ["a1"]`
+
+    _ = tell(a1, "2500 start")
+    expect openness(eva.get(causes), "causes.0") == "1700000 0 []"
+  })
+}
+
 // Stories begin in its shift. The access test knows a leak by a text that only one customer has, so
 // each customer's is in a zone of its own.
 fn small_calendar(name: Str) -> Text {
