@@ -439,9 +439,11 @@ pub data Cause {
   lost_ms: Int,
   stoppages: Int,
   machines: List<Text>,
+  open_ms: Int,
+  open_machines: List<Text>,
 }
 
-pub data Unexplained { lost_ms: Int, stoppages: Int }
+pub data Unexplained { lost_ms: Int, stoppages: Int, open_ms: Int, open_machines: List<Text> }
 
 pub data Causes is Json {
   ignored: List<Text>,
@@ -453,6 +455,14 @@ pub data Causes is Json {
 }
 
 data Blamed { serial: Text, stoppage: Stoppage, codes: List<Text> }
+
+fn open_ms(all: [Blamed]) -> Int {
+  all.filter(it => it.stoppage.end is none).sum(it => it.stoppage.lost_ms)
+}
+
+fn open_machines(all: [Blamed]) -> List<Text> {
+  distinct(all.filter(it => it.stoppage.end is none).map(it => it.serial)).sorted()
+}
 
 pub fn causes(machines: [Machine], links: [Link], period: Span, ignore: [Text] = []) -> Causes {
   lists = machines.map(it => it.log.stoppages(period, ignore))
@@ -481,6 +491,8 @@ pub fn causes(machines: [Machine], links: [Link], period: Span, ignore: [Text] =
       lost_ms: own.sum(it => it.stoppage.lost_ms),
       stoppages: own.size,
       machines: distinct(own.map(it => it.serial)).sorted(),
+      open_ms: open_ms(own),
+      open_machines: open_machines(own),
     }
   })
 
@@ -494,6 +506,8 @@ pub fn causes(machines: [Machine], links: [Link], period: Span, ignore: [Text] =
     unexplained: Unexplained {
       lost_ms: unexplained.sum(it => it.stoppage.lost_ms),
       stoppages: unexplained.size,
+      open_ms: open_ms(unexplained),
+      open_machines: open_machines(unexplained),
     },
   }
 }
