@@ -90,6 +90,8 @@
   back to 30 days or cut to its last 90.
 - A customer learns from its own machines only, and an engineer from the whole model. Both see the same
   stoppages and candidates, but may see different ones called likely.
+- A ranking's `open_ms` and `open_machines` go by whether a stoppage has an end in the whole log, even one
+  that's after the period. They have no bearing on its order or its totals.
 - Codes that are still tied share one place in the ranking, apart from their places alone.
 - A code is a nuisance if, over the period and the model, it's *flickering* (it came straight back at
   least 10 times, and at least as often as it occurred), *harmless* or *standing* (one occurrence stayed

@@ -27,9 +27,11 @@ data CauseReply {
   lost_ms: Int,
   stoppages: Int,
   machines: List<Text>,
+  open_ms: Int,
+  open_machines: List<Text>,
 }
 
-data Unexplained { lost_ms: Int, stoppages: Int }
+data Unexplained { lost_ms: Int, stoppages: Int, open_ms: Int, open_machines: List<Text> }
 
 data CausesReply is Json {
   from: Moment,
@@ -54,6 +56,8 @@ fn cause_reply(cause: Cause) -> CauseReply {
     lost_ms: cause.lost_ms,
     stoppages: cause.stoppages,
     machines: cause.machines.keys().sorted(),
+    open_ms: cause.open.ms,
+    open_machines: cause.open.machines.keys().sorted(),
   }
 }
 
@@ -109,11 +113,13 @@ fn downtime_in(serial: Str, history: History, working: WorkingTime, ignored: [Te
     previous = stoppage
     if not stoppage.is_ranked(working) { continue }
     lost_ms = alike.size * stoppage.lost_ms(working)
+    open_ms = if stoppage.end is none { lost_ms } else { 0 }
     if edit losses.get(candidates) is some(loss) {
       loss.lost_ms += lost_ms
+      loss.open_ms += open_ms
       loss.stoppages += alike.size
     } else {
-      losses[candidates] = Loss { serial, candidates, lost_ms, stoppages: alike.size }
+      losses[candidates] = Loss { serial, candidates, lost_ms, open_ms, stoppages: alike.size }
     }
   }
 
@@ -214,6 +220,8 @@ fn ranked(
     unexplained: Unexplained {
       lost_ms: ranking.unexplained_ms,
       stoppages: ranking.unexplained_stoppages,
+      open_ms: ranking.unexplained_open.ms,
+      open_machines: ranking.unexplained_open.machines.keys().sorted(),
     },
   }
 }

@@ -377,7 +377,8 @@ test "a fault that stays up through failed restarts gets all their time, in any 
 
     ranking = eva.get("/models/FZ-500/causes")
     expect places(ranking) == ["PUMP 3397000 3"]
-    expect ranking.json_at("unexplained") == `{"lost_ms":0,"stoppages":0}`
+    expect ranking.json_at("unexplained")
+      == `{"lost_ms":0,"stoppages":0,"open_ms":0,"open_machines":[]}`
 
     later = between(1000.0, 5000.0)
     expect places(eva.get("/models/FZ-500/causes?{later}")) == ["PUMP 3002000 1"]
@@ -805,10 +806,13 @@ test "causes are ranked by lost time, over the machines that the caller sees" wi
     (eva, biber) = (engineer(), customer("biber"))
     all = eva.get("/models/FZ-500/causes")
     expect all.int_at("lost_ms") == 757_000
-    expect all.json_at("unexplained") == `{"lost_ms":7000,"stoppages":1}`
+    expect all.json_at("unexplained")
+      == `{"lost_ms":7000,"stoppages":1,"open_ms":0,"open_machines":[]}`
     expect all.json_at("causes")
-      == `[{"codes":["PUMP"],"tied_followers":["FLOW"],"lost_ms":400000,"stoppages":6,"machines":["m1","m2"]},`
-        + `{"codes":["TOOL"],"tied_followers":[],"lost_ms":350000,"stoppages":1,"machines":["m2"]}]`
+      == `[{"codes":["PUMP"],"tied_followers":["FLOW"],"lost_ms":400000,"stoppages":6,`
+        + `"machines":["m1","m2"],"open_ms":0,"open_machines":[]},`
+        + `{"codes":["TOOL"],"tied_followers":[],"lost_ms":350000,"stoppages":1,`
+        + `"machines":["m2"],"open_ms":0,"open_machines":[]}]`
 
     one = eva.get("/machines/m2/causes")
     expect one.int_at("lost_ms") == 457_000 and one.json_at("causes.1.codes") == `["PUMP"]`
@@ -927,7 +931,8 @@ test "a machine that was saved before calendars has none, and can be given one" 
       == period
         + totals
         + `"causes":[{"codes":["PUMP"],"tied_followers":[],"lost_ms":212400000,"stoppages":1,`
-        + `"machines":["m1"]}],"unexplained":{"lost_ms":0,"stoppages":0}}`
+        + `"machines":["m1"],"open_ms":0,"open_machines":[]}],`
+        + `"unexplained":{"lost_ms":0,"stoppages":0,"open_ms":0,"open_machines":[]}}`
 
     expect set_calendar("m1", weekdays).body == weekdays
     expect totals_for("m1", weekend_period) == [3h, 56h, 38h]
@@ -1049,7 +1054,7 @@ fn splits(report: Reply) -> List<(Text, Duration, Duration)> {
   )
 }
 
-const nothing_unexplained = `{"lost_ms":0,"stoppages":0}`
+const nothing_unexplained = `{"lost_ms":0,"stoppages":0,"open_ms":0,"open_machines":[]}`
 
 test "nights and weekends are planned while a machine has a calendar, and lost without"
     with scenarios {
@@ -1233,7 +1238,12 @@ test "an ignored code's blame passes to the next alarm, and its time stays the s
       expect column(list, "likely") == [json.encode(named)]
       expect places(ranking) == named.map(code => "{code} 300000 1")
       expect ranking.json_at("unexplained")
-        == if named.is_empty() { `{"lost_ms":300000,"stoppages":1}` } else { nothing_unexplained }
+        == if named.is_empty() {
+          `{"lost_ms":300000,"stoppages":1,"open_ms":0,"open_machines":[]}`
+        } else {
+          nothing_unexplained
+        }
+
       expect json.decode<slow_model.Stoppages>(list.body).stoppages[0].alarms.map(it => it.code)
         == ["MIST", "PUMP", "FLOW"]
       for report in [list, ranking] {
@@ -1328,7 +1338,8 @@ test "ignoring a night's only alarm leaves its lost time unexplained" with scena
 
     ranking = ranking_of("m1", "{period}&ignore=DOOR")
     expect places(ranking).is_empty()
-    expect ranking.json_at("unexplained") == `{"lost_ms":600000,"stoppages":1}`
+    expect ranking.json_at("unexplained")
+      == `{"lost_ms":600000,"stoppages":1,"open_ms":0,"open_machines":[]}`
     for query in [period, "{period}&ignore=DOOR"] {
       expect totals_for("m1", query) == [600s, 28_800s, 61_200s]
     }

@@ -2,9 +2,24 @@
 import ./lessons { Lessons }
 
 // A period's part of one stoppage, or of several that have the same candidates.
-pub data Loss { serial: Text, candidates: List<Text>, lost_ms: Size, stoppages: Count = 1 }
+pub data Loss {
+  serial: Text,
+  candidates: List<Text>,
+  lost_ms: Size,
+  open_ms: Size = 0,  // the part of that in a stoppage with no end yet
+  stoppages: Count = 1,
+}
 
 pub type Count = Int where it >= 1
+
+// Time that's lost in stoppages with no end yet. Their machines may only have gone silent.
+pub data Open { ms: Int = 0, machines: Set<Text> = Set() }
+
+// A stoppage with no end is only ranked if it loses time, so this leaves out no machine.
+fn Open.add(edit self, loss: Loss) {
+  @ms += loss.open_ms
+  if loss.open_ms > 0 { @machines.add(loss.serial) }
+}
 
 // Codes that tie share one place in the ranking. Giving each the whole stoppage would count its
 // time twice, and splitting it would claim more than anyone knows.
@@ -14,9 +29,15 @@ pub data Cause {
   machines: Set<Text> = Set(),
   stoppages: Int = 0,
   lost_ms: Int = 0,
+  open: Open = Open {},
 }
 
-pub data Ranking { causes: List<Cause>, unexplained_stoppages: Int, unexplained_ms: Int }
+pub data Ranking {
+  causes: List<Cause>,
+  unexplained_stoppages: Int,
+  unexplained_ms: Int,
+  unexplained_open: Open,
+}
 
 // A stoppage counts for the cause that's made up of just its likely candidates.
 spec fn counts_for(loss: Loss, codes: [Text], lessons: Lessons) -> Bool {
@@ -76,6 +97,7 @@ pub fn rank(losses: [Loss], lessons: Lessons) -> Ranking {
   }
 
   var by_codes = Map<List<Text>, Cause>(), unexplained_stoppages = 0, unexplained_ms = 0
+  var unexplained_open = Open {}
   for done, loss in losses {
     invariant by_codes.values().sum(it => it.lost_ms) + unexplained_ms
       == losses[..done].sum(it => it.lost_ms)
@@ -101,6 +123,7 @@ pub fn rank(losses: [Loss], lessons: Lessons) -> Ranking {
     if loss.candidates.is_empty() {
       unexplained_stoppages += loss.stoppages
       unexplained_ms += loss.lost_ms
+      unexplained_open.add(loss)
     } else {
       codes = lessons.likely(loss.candidates)
       by_codes.get_or_insert(codes, Cause { codes }).add(loss)
@@ -110,7 +133,7 @@ pub fn rank(losses: [Loss], lessons: Lessons) -> Ranking {
   var causes = by_codes.values()
   causes.sort_by(it => it.codes[..])
   causes.sort_by(it => -it.lost_ms)
-  Ranking { causes, unexplained_stoppages, unexplained_ms }
+  Ranking { causes, unexplained_stoppages, unexplained_ms, unexplained_open }
 }
 
 fn Cause.add(edit self, loss: Loss) {
@@ -130,4 +153,5 @@ fn Cause.add(edit self, loss: Loss) {
   @machines.add(loss.serial)
   @stoppages += loss.stoppages
   @lost_ms += loss.lost_ms
+  @open.add(loss)
 }
