@@ -106,10 +106,21 @@ fn idle_faults(before: Stoppage?, stoppage: Stoppage, alarms: Alarms) -> List<Te
   idle = before else return []
   if idle.end != stoppage.halt_start { return [] }
   too_late = deadline(idle, alarms.resolution_ms)
-  alarms.still_up(too_late, stoppage.halt_start, at: stoppage.start)
-    .filter(it => it.since is some(since) and since >= too_late)
-    .map(it => it.code)
-    .filter(code => alarms.was_absent(code, stoppage.normal_until))
+  prove every it in traced_raises(alarms.signals, alarms.resolution_ms) {
+    (it.since else it.at) <= it.at
+  } by {
+    was_off_before_occurrence(alarms.signals, alarms.resolution_ms, it, it.at)
+  }
+
+  var faults = alarms.still_up(too_late, stoppage.halt_start, at: stoppage.start)
+  faults.retain(it => {
+    it.since is some(since)
+      and since >= too_late
+      and alarms.was_absent(it.code, stoppage.normal_until)
+  })
+
+  prove every it in faults { is_idle_fault(it.code, before, stoppage, alarms) }
+  faults.map(it => it.code)
 }
 
 // The codes that may have come first, sorted.

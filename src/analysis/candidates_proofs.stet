@@ -6,10 +6,13 @@ part of candidates
 
 import ./period { HaltMs }
 import ./signals {
-  absent_alarm_was_off, Signal, stays_up, stays_up_from_one_raise, was_off_before_occurrence,
-  was_up,
+  absent_alarm_had_not_stood, absent_alarm_was_off, are_apart, Signal, stays_up,
+  stays_up_from_one_raise, stood_at, was_absent_unless_it_stood, was_off_before_occurrence,
+  was_raised_at, was_up,
 }
-import ./stoppages { is_abnormal, is_normal, stoppages_of, Switch }
+import ./stoppages {
+  is_abnormal, is_normal, lies_in_lull, lulls_are_the_abnormal_time, stoppages_of, Switch,
+}
 
 // The alarm was really up at this moment of normal production. One that's cleared as soon as it's
 // raised counts too, unless that's at a restart.
@@ -22,8 +25,7 @@ spec fn stands_at(
 ) -> Bool {
   is_normal(switches, halt_ms, at)
     and (was_up(signals, code, at)
-      or (is_normal(switches, halt_ms, at - 1)
-        and any it in signals { it.is_on and it.code == code and it.at == at }))
+      or (is_normal(switches, halt_ms, at - 1) and was_raised_at(signals, code, at)))
 }
 
 // The start of its occurrence is known, and from then to the stop it was never up in normal
@@ -55,6 +57,106 @@ proof fn has_an_origin(raise: TracedRaise, stoppage: Stoppage, earlier: [Text], 
   claim is_near(raise, stoppage, alarms.resolution_ms)
 }
 
+proof fn suspect_is_new(
+  switches: [Switch],
+  halt_ms: HaltMs,
+  alarms: Alarms,
+  stoppage: Stoppage,
+  earlier: [Text],
+  raise: TracedRaise,
+) {
+  require every i in 1..switches.size { switches[i - 1].at <= switches[i].at }
+  require raises_near(stoppage, earlier, alarms).has(raise)
+  claim if stoppages_of(switches, halt_ms) returns all
+      and alarms.stoppages == all
+      and all.has(stoppage)
+      and not is_standing(raise.code, stoppage, alarms) {
+    is_new(raise, stoppage, switches, halt_ms, alarms)
+  }
+
+  if stoppages_of(switches, halt_ms) returns all
+      and alarms.stoppages == all
+      and all.has(stoppage)
+      and not is_standing(raise.code, stoppage, alarms) {
+    spec (signals, tick, until) = (alarms.signals, alarms.resolution_ms, stoppage.normal_until)
+    has_an_origin(raise, stoppage, earlier, alarms)
+    origin = origin_of(raise, stoppage, alarms)
+    prove until <= stoppage.halt_start
+    absent_alarm_was_off(signals, raise.code, until, tick, alarms.stoppages)
+    stays_up_from_one_raise(signals, raise.code, until, stoppage.start, tick)
+    prove until <= origin.at
+    absent_alarm_had_not_stood(signals, origin, until, tick, alarms.stoppages, until)
+    prove every at in (raise.since else until)..until {
+      not stands_at(signals, raise.code, switches, halt_ms, at)
+    } by {
+      absent_alarm_had_not_stood(signals, origin, until, tick, alarms.stoppages, at)
+      lulls_are_the_abnormal_time(switches, halt_ms, at)
+    }
+  }
+}
+
+proof fn suspects_are_new(
+  switches: [Switch],
+  halt_ms: HaltMs,
+  alarms: Alarms,
+  stoppage: Stoppage,
+  earlier: [Text],
+) {
+  require every i in 1..switches.size { switches[i - 1].at <= switches[i].at }
+  claim if stoppages_of(switches, halt_ms) returns all
+      and alarms.stoppages == all
+      and all.has(stoppage) {
+    every raise in raises_near(stoppage, earlier, alarms) {
+      is_standing(raise.code, stoppage, alarms)
+        or is_new(raise, stoppage, switches, halt_ms, alarms)
+    }
+  }
+
+  if stoppages_of(switches, halt_ms) returns all and alarms.stoppages == all and all.has(stoppage) {
+    prove every raise in raises_near(stoppage, earlier, alarms) {
+      is_standing(raise.code, stoppage, alarms)
+        or is_new(raise, stoppage, switches, halt_ms, alarms)
+    } by {
+      suspect_is_new(switches, halt_ms, alarms, stoppage, earlier, raise)
+    }
+  }
+}
+
+// The raises that a code may be named for. A fault that arose in the stoppage before counts as
+// raised at the restart, like one that's handed on.
+spec fn raises_behind(
+  code: Text,
+  stoppage: Stoppage,
+  before: Stoppage?,
+  earlier: [Text],
+  alarms: Alarms,
+) -> [TracedRaise] {
+  raises_near(
+    stoppage,
+    if is_idle_fault(code, before, stoppage, alarms) { [code] } else { earlier },
+    alarms,
+  )
+}
+
+proof fn named_alarm_is_a_suspect(
+  alarms: Alarms,
+  ignored: [Text],
+  stoppage: Stoppage,
+  before: Stoppage?,
+  earlier: [Text],
+  code: Text,
+) {
+  claim if candidates_for(stoppage, before, earlier, alarms, ignored) returns named
+      and named.has(code) {
+    not is_standing(code, stoppage, alarms)
+      and any raise in raises_behind(code, stoppage, before, earlier, alarms) { raise.code == code }
+  }
+
+  prove if carried_over(code, stoppage, alarms) is some(raise) {
+    raises_near(stoppage, [code], alarms).has(raise)
+  }
+}
+
 pub proof fn only_new_alarms_are_named(
   switches: [Switch],
   halt_ms: HaltMs,
@@ -63,18 +165,22 @@ pub proof fn only_new_alarms_are_named(
   stoppage: Stoppage,
   before: Stoppage?,
   earlier: [Text],
+  code: Text,
 ) {
   require every i in 1..switches.size { switches[i - 1].at <= switches[i].at }
   claim if stoppages_of(switches, halt_ms) returns all
       and alarms.stoppages == all
       and all.has(stoppage)
-      and candidates_for(stoppage, before, earlier, alarms, ignored) returns named {
-    every code in named {
-      any raise in raises_near(stoppage, earlier, alarms) {
-        raise.code == code and is_new(raise, stoppage, switches, halt_ms, alarms)
-      }
+      and candidates_for(stoppage, before, earlier, alarms, ignored) returns named
+      and named.has(code) {
+    any raise in raises_behind(code, stoppage, before, earlier, alarms) {
+      raise.code == code and is_new(raise, stoppage, switches, halt_ms, alarms)
     }
   }
+
+  named_alarm_is_a_suspect(alarms, ignored, stoppage, before, earlier, code)
+  carried = if is_idle_fault(code, before, stoppage, alarms) { [code] } else { earlier }
+  suspects_are_new(switches, halt_ms, alarms, stoppage, carried)
 }
 
 // It's new, and isn't a standing alarm that's back after a reset. Only an occurrence that began 10
@@ -91,6 +197,59 @@ spec fn is_fresh(
     and ((raise.since is some(since)
         and since - stoppage.normal_until < 10_000 + alarms.resolution_ms)
       or not is_standing(raise.code, stoppage, alarms))
+}
+
+// An alarm that never stood in normal production isn't called standing.
+proof fn fresh_alarm_is_a_suspect(
+  switches: [Switch],
+  halt_ms: HaltMs,
+  alarms: Alarms,
+  stoppage: Stoppage,
+  earlier: [Text],
+  raise: TracedRaise,
+) {
+  require every i in 1..switches.size { switches[i - 1].at <= switches[i].at }
+  require raises_near(stoppage, earlier, alarms).has(raise)
+    and is_fresh(raise, stoppage, switches, halt_ms, alarms)
+  require raise.since is some(since) and switches.first() is some(first) and first.at <= since
+  claim if stoppages_of(switches, halt_ms) returns all
+      and alarms.stoppages == all
+      and all.has(stoppage) {
+    not is_standing(raise.code, stoppage, alarms)
+  }
+
+  if stoppages_of(switches, halt_ms) returns all
+      and alarms.stoppages == all
+      and all.has(stoppage)
+      and raise.since is some(since)
+      and since - stoppage.normal_until < 10_000 + alarms.resolution_ms {
+    spec (signals, tick, until) = (alarms.signals, alarms.resolution_ms, stoppage.normal_until)
+    has_an_origin(raise, stoppage, earlier, alarms)
+    origin = origin_of(raise, stoppage, alarms)
+    prove until <= stoppage.halt_start
+    prove every it in alarms.stoppages {
+      it.normal_until <= since
+        or not lies_in_lull(alarms.stoppages, it.normal_until - 1, it.normal_until)
+    } by {
+      if since < it.normal_until {
+        lulls_are_the_abnormal_time(switches, halt_ms, it.normal_until - 1)
+      }
+    }
+
+    prove every at in since..until { not stood_at(signals, raise.code, at, alarms.stoppages) } by {
+      lulls_are_the_abnormal_time(switches, halt_ms, at)
+      prove not stands_at(signals, raise.code, switches, halt_ms, at)
+    }
+
+    prove if since < until { not was_up(signals, raise.code, until - 1) } by {
+      prove not stands_at(signals, raise.code, switches, halt_ms, until - 1)
+    }
+
+    was_off_before_occurrence(signals, tick, origin, until)
+    stays_up_from_one_raise(signals, raise.code, until, stoppage.start, tick)
+    prove until <= origin.at
+    was_absent_unless_it_stood(signals, origin, since, until, tick, alarms.stoppages)
+  }
 }
 
 // Of the fresh alarms that aren't ignored, each is named unless another came a whole tick before
@@ -124,7 +283,14 @@ pub proof fn every_tied_alarm_is_named(
     named.has(raise.code)
   }
 
-  has_an_origin(raise, stoppage, earlier, alarms)
+  fresh_alarm_is_a_suspect(switches, halt_ms, alarms, stoppage, earlier, raise)
+  suspects_are_new(switches, halt_ms, alarms, stoppage, earlier)
+  if stoppages_of(switches, halt_ms) returns all and alarms.stoppages == all and all.has(stoppage) {
+    spec near = suspects_for(stoppage, earlier, alarms)
+    prove near.has(raise)
+    prove every other in near { is_fresh(other, stoppage, switches, halt_ms, alarms) }
+    prove may_be_first(raise, near, ignored, alarms.resolution_ms)
+  }
 }
 
 // The harm that rule 2 is there to prevent, with no word of occurrences: if an alarm was up at a
@@ -149,26 +315,44 @@ pub proof fn alarm_up_in_production_is_never_named(
       and all.has(stoppage)
       and candidates_for(stoppage, before, earlier, alarms, ignored) returns named {
     if named.has(code) {
-      at < stoppage.start - 8_000 and any raise in raises_near(stoppage, earlier, alarms) {
-        raise.code == code and came_after_a_break(raise, at, alarms)
-      }
+      at < stoppage.start - 8_000
+        and any raise in raises_behind(code, stoppage, before, earlier, alarms) {
+          raise.code == code and came_after_a_break(raise, at, alarms)
+        }
     }
   }
 
-  prove every raise in raises_near(stoppage, earlier, alarms) {
-    if raise.code == code and is_new(raise, stoppage, switches, halt_ms, alarms) {
-      at < stoppage.start - 8_000 and came_after_a_break(raise, at, alarms)
+  only_new_alarms_are_named(switches, halt_ms, alarms, ignored, stoppage, before, earlier, code)
+  carried = if is_idle_fault(code, before, stoppage, alarms) { [code] } else { earlier }
+  prove stands_at(alarms.signals, code, switches, halt_ms, at)
+  if raises_near(stoppage, carried, alarms)
+        .first_where(it => it.code == code and is_new(it, stoppage, switches, halt_ms, alarms))
+      is some(raise) {
+    later_occurrence_follows_a_break(raise, stoppage, carried, alarms, at)
+  }
+}
+
+proof fn later_occurrence_follows_a_break(
+  raise: TracedRaise,
+  stoppage: Stoppage,
+  earlier: [Text],
+  alarms: Alarms,
+  at: Int,
+) {
+  require raises_near(stoppage, earlier, alarms).has(raise)
+  claim if was_up(alarms.signals, raise.code, at) and raise.since is some(since) and at < since {
+    at < stoppage.start - 8_000 and came_after_a_break(raise, at, alarms)
+  }
+
+  has_an_origin(raise, stoppage, earlier, alarms)
+  origin = origin_of(raise, stoppage, alarms)
+  was_off_before_occurrence(alarms.signals, alarms.resolution_ms, origin, at)
+  prove every off: Int {
+    if raise.since is some(back) and back - 10_000 <= off < back {
+      not was_up(alarms.signals, raise.code, off)
     }
   } by {
-    origin = origin_of(raise, stoppage, alarms)
-    was_off_before_occurrence(alarms.signals, alarms.resolution_ms, origin, at)
-    prove every off: Int {
-      if raise.since is some(back) and back - 10_000 <= off < back {
-        not was_up(alarms.signals, raise.code, off)
-      }
-    } by {
-      was_off_before_occurrence(alarms.signals, alarms.resolution_ms, origin, off)
-    }
+    was_off_before_occurrence(alarms.signals, alarms.resolution_ms, origin, off)
   }
 }
 
@@ -266,22 +450,86 @@ proof fn is_handed_on(
   }
 }
 
-// Ignoring never hides a fault that isn't ignored, and changes nothing unless it takes a candidate
-// away. Both compare stoppages that were handed the same candidates.
+// A fault that arises while the machine stands is shown if it stays up through a failed restart,
+// unless it's standing or ignored, or a candidate of that stoppage is named again.
+pub proof fn fault_that_arose_in_a_stoppage_is_shown(
+  switches: [Switch],
+  halt_ms: HaltMs,
+  alarms: Alarms,
+  ignored: [Text],
+  position: Size,
+  earlier: [Text],
+  code: Text,
+) {
+  require every i in 1..switches.size { switches[i - 1].at <= switches[i].at }
+
+  spec (signals, tick) = (alarms.signals, alarms.resolution_ms)
+  claim if stoppages_of(switches, halt_ms) returns all
+      and all.get(position) is some(before)
+      and all.get(position + 1) is some(stoppage)
+      and before.end is some(restart)
+      and stoppage.start - restart <= halt_ms
+      and stays_up(signals, code, restart, stoppage.start)
+      and raise_up_at(signals, code, stoppage.start, tick)?.since is some(since)
+      and since - before.start > 2_000
+      and since - before.start >= tick
+      and candidates_for(stoppage, before, earlier, alarms, ignored) returns named {
+    named.has(code)
+      or is_standing(code, stoppage, alarms)
+      or ignored.has(code)
+      or any it in named { earlier.has(it) }
+  }
+
+  if stoppages_of(switches, halt_ms) returns all and all.get(position + 1) is some(stoppage) {
+    stays_up_from_one_raise(signals, code, stoppage.halt_start, stoppage.start, tick)
+    if raise_up_at(signals, code, stoppage.start, tick) is some(raise) {
+      was_off_before_occurrence(signals, tick, raise, 0)
+    }
+  }
+}
+
+// Ignoring changes nothing unless it takes a candidate away. It hides no fault that isn't ignored,
+// but for one that was only added because no earlier candidate was named again, if now one is. Both
+// compare stoppages that were handed the same candidates.
 pub proof fn other_candidates_stay(
+  alarms: Alarms,
+  ignored: [Text],
+  stoppage: Stoppage,
+  before: Stoppage?,
+  earlier: [Text],
+) {
+  claim if candidates_for(stoppage, before, earlier, alarms, []) returns plain
+      and candidates_for(stoppage, before, earlier, alarms, ignored) returns named {
+    every code in plain {
+      ignored.has(code)
+        or named.has(code)
+        or (is_idle_fault(code, before, stoppage, alarms) and any it in named { earlier.has(it) })
+    }
+  }
+
+  claim if candidates_for(stoppage, before, earlier, alarms, []) returns plain
+      and candidates_for(stoppage, before, earlier, alarms, ignored) returns named
+      and every code in plain { not ignored.has(code) } {
+    every code in named { plain.has(code) }
+  }
+
+  other_usual_candidates_stay(alarms, ignored, stoppage, earlier)
+}
+
+proof fn other_usual_candidates_stay(
   alarms: Alarms,
   ignored: [Text],
   stoppage: Stoppage,
   earlier: [Text],
 ) {
-  claim if usual_candidates(stoppage, earlier, alarms, []) returns usual
+  claim if usual_candidates(stoppage, earlier, alarms, []) returns plain
       and usual_candidates(stoppage, earlier, alarms, ignored) returns named {
-    every code in usual { ignored.has(code) or named.has(code) }
+    every code in plain { ignored.has(code) or named.has(code) }
   }
 
-  claim if usual_candidates(stoppage, earlier, alarms, []) returns usual
+  claim if usual_candidates(stoppage, earlier, alarms, []) returns plain
       and usual_candidates(stoppage, earlier, alarms, ignored) returns named
-      and every code in usual { not ignored.has(code) } {
-    every code in named { usual.has(code) }
+      and every code in plain { not ignored.has(code) } {
+    every code in named { plain.has(code) }
   }
 }

@@ -139,6 +139,10 @@ pub type Alarms {
       == (@pulses.get(code) is some(own) and own.last() is some(last) and last.cleared is none)
   }
 
+  claim every code, own in @pulses {
+    if last_of(@signals, code) is some(last) and last.is_on { own.last()?.raised == last.at }
+  }
+
 fn Raise.traced(self, episode: Episode) -> TracedRaise {
   TracedRaise { code: episode.code, at: @at, since: episode.since() }
 }

@@ -63,6 +63,10 @@ spec fn ms_for(losses: [Loss], codes: [Text], lessons: Lessons) -> Int {
   losses.sum(it => if counts_for(it, codes, lessons) { it.lost_ms } else { 0 })
 }
 
+spec fn open_ms_for(losses: [Loss], codes: [Text], lessons: Lessons) -> Int {
+  losses.sum(it => if counts_for(it, codes, lessons) { it.open_ms } else { 0 })
+}
+
 spec fn stoppages_for(losses: [Loss], codes: [Text], lessons: Lessons) -> Int {
   losses.sum(it => if counts_for(it, codes, lessons) { it.stoppages } else { 0 })
 }
@@ -74,10 +78,13 @@ pub fn rank(losses: [Loss], lessons: Lessons) -> Ranking {
     == losses.sum(it => if it.candidates.is_empty() { it.lost_ms } else { 0 })
   claim result.unexplained_stoppages
     == losses.sum(it => if it.candidates.is_empty() { it.stoppages } else { 0 })
+  claim result.unexplained_open.ms
+    == losses.sum(it => if it.candidates.is_empty() { it.open_ms } else { 0 })
 
   // A cause has the stoppages that count for it, and no others.
   claim every cause in result.causes {
     cause.lost_ms == ms_for(losses, cause.codes, lessons)
+      and cause.open.ms == open_ms_for(losses, cause.codes, lessons)
       and cause.stoppages == stoppages_for(losses, cause.codes, lessons)
       and cause.stoppages > 0
   }
@@ -105,6 +112,8 @@ pub fn rank(losses: [Loss], lessons: Lessons) -> Ranking {
       == losses[..done].sum(it => if it.candidates.is_empty() { it.lost_ms } else { 0 })
     invariant unexplained_stoppages
       == losses[..done].sum(it => if it.candidates.is_empty() { it.stoppages } else { 0 })
+    invariant unexplained_open.ms
+      == losses[..done].sum(it => if it.candidates.is_empty() { it.open_ms } else { 0 })
     invariant every codes, cause in by_codes { cause.codes == codes and cause.stoppages > 0 }
     invariant every codes: List<Text> {
       (by_codes.get(codes)?.lost_ms else 0) == ms_for(losses[..done], codes, lessons)
@@ -112,6 +121,10 @@ pub fn rank(losses: [Loss], lessons: Lessons) -> Ranking {
 
     invariant every codes: List<Text> {
       (by_codes.get(codes)?.stoppages else 0) == stoppages_for(losses[..done], codes, lessons)
+    }
+
+    invariant every codes: List<Text> {
+      (by_codes.get(codes)?.open.ms else 0) == open_ms_for(losses[..done], codes, lessons)
     }
 
     invariant every _, cause in by_codes { cause.shows_only_candidates(losses) }
@@ -140,6 +153,7 @@ fn Cause.add(edit self, loss: Loss) {
   claim @codes == old @codes
     and @stoppages == old @stoppages + loss.stoppages
     and @lost_ms == old @lost_ms + loss.lost_ms
+    and @open.ms == old @open.ms + loss.open_ms
   claim every serial: Text {
     @machines.has(serial) == ((old @machines).has(serial) or serial == loss.serial)
   }

@@ -23,6 +23,8 @@ pub spec fn goes_on(signals: [Signal], code: Text, at: Int, tick: Int) -> Bool {
 
 // When the code's latest occurrence began, unless the first that was heard of it was a clearing.
 pub spec fn since(signals: [Signal], code: Text, tick: Int) -> Millis? {
+  claim if last_of(signals, code) is none { result is none }
+
   last = signals.last() else return none
   earlier = signals[..signals.size - 1]
   if last.code == code and last.is_on and not goes_on(earlier, code, last.at, tick) {
@@ -167,6 +169,7 @@ pub proof fn absent_alarm_was_off(
 
   if signals.size > 0 {
     absent_alarm_was_off(signals[..signals.size - 1], code, at, tick, stoppages)
+    stays_off(signals[..signals.size - 1], code, at - 1)
   }
 }
 
@@ -179,5 +182,224 @@ pub proof fn stays_up_from_one_raise(signals: [Signal], code: Text, from: Int, t
     earlier = signals[..signals.size - 1]
     stays_up_from_one_raise(earlier, code, from, to, tick)
     stays_off(earlier, code, to)
+  }
+}
+
+pub spec fn was_raised_at(signals: [Signal], code: Text, at: Int) -> Bool {
+  last = signals.last() else return false
+  (last.is_on and last.code == code and last.at == at)
+    or was_raised_at(signals[..signals.size - 1], code, at)
+}
+
+// The log so far shows that the alarm was up at this moment, and that it's in no lull.
+pub spec fn stood_at(signals: [Signal], code: Text, at: Int, stoppages: [Stoppage]) -> Bool {
+  (was_raised_at(signals, code, at) and not lies_in_lull(stoppages, at, at))
+    or (signals.last() is some(last)
+      and at < last.at
+      and was_up(signals, code, at)
+      and not lies_in_lull(stoppages, at, at + 1))
+}
+
+// What the code's last signal says of the others.
+proof fn last_is_latest(signals: [Signal], code: Text, tick: Int, at: Int) {
+  require is_in_order(signals)
+  claim if last_of(signals, code) is some(last) {
+    signals.size > 0
+      and last.at <= signals[signals.size - 1].at
+      and (since(signals, code, tick) else last.at) <= last.at
+      and (not last.is_on or was_raised_at(signals, code, last.at))
+      and (last.is_on or at <= last.at or not was_raised_at(signals, code, at))
+  } else {
+    since(signals, code, tick) is none and not was_raised_at(signals, code, at)
+  }
+
+  claim if was_raised_at(signals, code, at) {
+    signals.size > 0 and at <= signals[signals.size - 1].at
+  }
+
+  claim every raise in traced_raises(signals, tick) {
+    if raise.code == code { last_of(signals, code) is some(last) and raise.at <= last.at }
+  }
+
+  if signals.size > 0 { last_is_latest(signals[..signals.size - 1], code, tick, at) }
+}
+
+// An occurrence that hasn't stood was never up outside a lull, up to its last clearing.
+proof fn was_only_up_in_lulls(
+  signals: [Signal],
+  code: Text,
+  tick: Int,
+  stoppages: [Stoppage],
+  at: Int,
+) {
+  require is_in_order(signals)
+  claim if last_of(signals, code) is some(last) and not has_stood(signals, code, tick, stoppages) {
+    since(signals, code, tick) is some(start)
+      and if start <= at and (at < last.at or not last.is_on) {
+        not stood_at(signals, code, at, stoppages)
+      }
+  }
+
+  if signals.size > 0 {
+    earlier = signals[..signals.size - 1]
+    was_only_up_in_lulls(earlier, code, tick, stoppages, at)
+    last_is_latest(earlier, code, tick, at)
+    stays_off(earlier, code, at)
+  }
+}
+
+// An occurrence that's raised after its alarm was absent hadn't stood at any moment before then.
+pub proof fn absent_alarm_had_not_stood(
+  signals: [Signal],
+  raise: TracedRaise,
+  absent_at: Int,
+  tick: Int,
+  stoppages: [Stoppage],
+  at: Int,
+) {
+  require is_in_order(signals)
+
+  spec code = raise.code
+  claim if was_absent(signals, code, absent_at, tick, stoppages) {
+    signals.size > 0
+      and absent_at <= signals[signals.size - 1].at
+      and since(signals, code, tick) is some(start)
+      and if start <= at < absent_at { not stood_at(signals, code, at, stoppages) }
+  }
+
+  claim if was_absent(signals, code, absent_at, tick, stoppages)
+      and traced_raises(signals, tick).has(raise)
+      and absent_at <= raise.at {
+    raise.since is some(start)
+      and if start <= at < absent_at { not stood_at(signals, code, at, stoppages) }
+  }
+
+  if signals.size > 0 {
+    earlier = signals[..signals.size - 1]
+    absent_alarm_had_not_stood(earlier, raise, absent_at, tick, stoppages, at)
+    was_only_up_in_lulls(signals, code, tick, stoppages, at)
+    last_is_latest(earlier, code, tick, at)
+  }
+}
+
+// After `from`, one lull never begins just where another ends.
+pub spec fn are_apart(stoppages: [Stoppage], from: Int) -> Bool {
+  every it in stoppages {
+    it.normal_until <= from or not lies_in_lull(stoppages, it.normal_until - 1, it.normal_until)
+  }
+}
+
+pub spec fn never_stood(
+  signals: [Signal],
+  code: Text,
+  from: Int,
+  to: Int,
+  stoppages: [Stoppage],
+) -> Bool {
+  every at in from..to { not stood_at(signals, code, at, stoppages) }
+}
+
+proof fn never_stood_earlier(
+  signals: [Signal],
+  code: Text,
+  from: Int,
+  to: Int,
+  stoppages: [Stoppage],
+) {
+  require is_in_order(signals) and signals.size > 0
+  require never_stood(signals, code, from, to, stoppages)
+  claim never_stood(signals[..signals.size - 1], code, from, to, stoppages)
+
+  prove every at in from..to {
+    not stood_at(signals[..signals.size - 1], code, at, stoppages)
+  } by {
+    prove not stood_at(signals, code, at, stoppages)
+  }
+}
+
+proof fn lulls_join(stoppages: [Stoppage], start: Int, from: Int, to: Int) {
+  require are_apart(stoppages, start) and start <= from < to
+  require every at in from..to { lies_in_lull(stoppages, at, at + 1) }
+  claim lies_in_lull(stoppages, from, to)
+
+  prove lies_in_lull(stoppages, to - 1, to)
+}
+
+// The converse of `was_only_up_in_lulls`.
+proof fn has_not_stood(
+  signals: [Signal],
+  code: Text,
+  tick: Int,
+  stoppages: [Stoppage],
+  start: Int,
+  until: Int,
+) {
+  require is_in_order(signals) and are_apart(stoppages, start)
+  require never_stood(signals, code, start, until, stoppages)
+  claim if since(signals, code, tick) is some(began)
+      and began == start
+      and last_of(signals, code) is some(last)
+      and last.at < until {
+    not has_stood(signals, code, tick, stoppages)
+  }
+
+  if signals.last() is some(last) {
+    earlier = signals[..signals.size - 1]
+    never_stood_earlier(signals, code, start, until, stoppages)
+    has_not_stood(earlier, code, tick, stoppages, start, until)
+    last_is_latest(earlier, code, tick, start)
+    if last.code == code
+        and not last.is_on
+        and last_of(earlier, code) is some(raised)
+        and raised.is_on
+        and start <= raised.at
+        and last.at < until {
+      prove not stood_at(signals, code, raised.at, stoppages)
+      prove every at in raised.at..last.at { lies_in_lull(stoppages, at, at + 1) } by {
+        stays_off(earlier, code, at)
+        prove not stood_at(signals, code, at, stoppages)
+      }
+
+      if raised.at < last.at { lulls_join(stoppages, start, raised.at, last.at) }
+    }
+  }
+}
+
+// An occurrence that hadn't stood by this time, and wasn't up just before it, was absent then. It
+// has to begin too soon after it for another occurrence to come between.
+pub proof fn was_absent_unless_it_stood(
+  signals: [Signal],
+  raise: TracedRaise,
+  start: Millis,
+  at: Int,
+  tick: Int,
+  stoppages: [Stoppage],
+) {
+  require is_in_order(signals) and are_apart(stoppages, start) and start - at < 10_000 + tick
+  require never_stood(signals, raise.code, start, at, stoppages)
+
+  spec code = raise.code
+  spec was_off = at <= start or not was_up(signals, code, at - 1)
+  claim if was_off
+      and since(signals, code, tick) == start
+      and last_of(signals, code) is some(last)
+      and at <= last.at {
+    was_absent(signals, code, at, tick, stoppages)
+  }
+
+  claim if was_off
+      and traced_raises(signals, tick).has(raise)
+      and raise.since == start
+      and at <= raise.at {
+    was_absent(signals, code, at, tick, stoppages)
+  }
+
+  if signals.size > 0 {
+    earlier = signals[..signals.size - 1]
+    never_stood_earlier(signals, code, start, at, stoppages)
+    was_absent_unless_it_stood(earlier, raise, start, at, tick, stoppages)
+    has_not_stood(earlier, code, tick, stoppages, start, at)
+    last_is_latest(earlier, code, tick, at)
+    stays_off(earlier, code, at - 1)
   }
 }

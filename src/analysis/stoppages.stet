@@ -92,6 +92,12 @@ spec fn Stoppage.follows(self, before: Stoppage, halt_ms: Int) -> Bool {
     and @normal_until == if @start - restart <= halt_ms { before.normal_until } else { @halt_start }
 }
 
+spec fn has_stop_at(switches: [Switch], at: Int) -> Bool {
+  any switch in switches { switch.is_stop and switch.at == at }
+}
+
+spec fn Stoppage.takes_in(self, at: Int) -> Bool { @start <= at <= (@end else at) }
+
 // When the run began that comes before the stoppage at this position, if that's known.
 spec fn run_start_before(stoppages: [Stoppage], position: Int, switches: [Switch]) -> Millis? {
   if stoppages.get(position - 1) is some(before) { return before.end }
@@ -105,6 +111,14 @@ pub fn stoppages_of(switches: [Switch], halt_ms: HaltMs) -> List<Stoppage> {
   // Every stopped millisecond is in exactly one stoppage, and no other is in any.
   claim every at: Int {
     result.count(stoppage => stoppage.covers(at)) == if is_stopped(switches, at) { 1 } else { 0 }
+  }
+
+  // Each begins at a stop, and no stop is left out, even if the machine restarted at once.
+  claim every stoppage in result { has_stop_at(switches, stoppage.start) }
+  claim every switch in switches {
+    if switch.is_stop {
+      any it in result { it.takes_in(switch.at) }
+    }
   }
 
   // There's no normal production between `normal_until` and the stop.
@@ -130,6 +144,14 @@ pub fn stoppages_of(switches: [Switch], halt_ms: HaltMs) -> List<Stoppage> {
     invariant every at: Int {
       ended.count(it => it.covers(at)) + (if open is some(it) and it.covers(at) { 1 } else { 0 })
         == if is_stopped(switches[..done], at) { 1 } else { 0 }
+    }
+
+    invariant every it in ended { has_stop_at(switches, it.start) }
+    invariant if open is some(it) { has_stop_at(switches, it.start) }
+    invariant every stop in switches[..done] {
+      if stop.is_stop {
+        (open is some(it) and it.takes_in(stop.at)) or any it in ended { it.takes_in(stop.at) }
+      }
     }
 
     invariant every it in ended {
@@ -189,13 +211,24 @@ fn begin(
   Stoppage { start, end: none, halt_start: start - halt_ms, normal_until: start - halt_ms }
 }
 
-// Each has ended before the next begins, and normal production doesn't end earlier for a later one.
+// It has ended, and neither it nor the normal production before it ended later than the other's.
+fn Stoppage.comes_before(self, other: Stoppage) -> Bool {
+  @normal_until <= other.normal_until
+    and @end is some(restart)
+    and restart <= (other.end else restart)
+}
+
 pub fn are_in_turn(stoppages: [Stoppage]) -> Bool {
-  every i in 1..stoppages.size {
-    stoppages[i - 1].normal_until <= stoppages[i].normal_until
-      and stoppages[i - 1].end is some(restart)
-      and restart <= (stoppages[i].end else restart)
+  every i in 1..stoppages.size { stoppages[i - 1].comes_before(stoppages[i]) }
+}
+
+proof fn all_are_in_turn(stoppages: [Stoppage]) {
+  require are_in_turn(stoppages)
+  claim every j in 0..stoppages.size {
+    every i in 0..j { stoppages[i].comes_before(stoppages[j]) }
   }
+
+  if stoppages.size > 0 { all_are_in_turn(stoppages[..stoppages.size - 1]) }
 }
 
 // All the time from `from` to `to` lies between an end of normal production and a restart.
@@ -208,9 +241,50 @@ pub spec fn lies_in_lull(stoppages: [Stoppage], from: Int, to: Int) -> Bool {
 pub fn meets_normal_production(stoppages: [Stoppage], raised: Millis, cleared: Millis) -> Bool {
   claim if are_in_turn(stoppages) { result == not lies_in_lull(stoppages, raised, cleared) }
 
+  prove if are_in_turn(stoppages) {
+    every j in 0..stoppages.size {
+      every i in 0..j { stoppages[i].comes_before(stoppages[j]) }
+    }
+  } by {
+    all_are_in_turn(stoppages)
+  }
+
   begun = stoppages.partition_point(it => it.normal_until <= raised)
   latest = stoppages[..begun].last() else return true
   latest.end is some(restart) and restart < cleared
+}
+
+// From the first start or stop on, the lulls are just the time that isn't normal production. An
+// instant is in one if the millisecond on either side of it is.
+pub proof fn lulls_are_the_abnormal_time(switches: [Switch], halt_ms: HaltMs, at: Millis) {
+  require every i in 1..switches.size { switches[i - 1].at <= switches[i].at }
+
+  spec is_known = switches.first() is some(first) and first.at <= at
+  spec is_amid_normal = is_normal(switches, halt_ms, at - 1) and is_normal(switches, halt_ms, at)
+  claim if stoppages_of(switches, halt_ms) returns all {
+    if lies_in_lull(all, at, at + 1) {
+      not is_normal(switches, halt_ms, at)
+    } else {
+      is_normal(switches, halt_ms, at) or not is_known
+    }
+  }
+
+  claim if stoppages_of(switches, halt_ms) returns all {
+    if lies_in_lull(all, at, at) { not is_amid_normal } else { is_amid_normal or not is_known }
+  }
+
+  if stoppages_of(switches, halt_ms) returns all {
+    prove all.count(it => it.covers(at)) == if is_stopped(switches, at) { 1 } else { 0 }
+    prove all.count(it => it.covers(at - 1)) == if is_stopped(switches, at - 1) { 1 } else { 0 }
+    prove is_stopped(switches, at) == any it in all { it.covers(at) }
+    prove is_stopped(switches, at - 1) == any it in all { it.covers(at - 1) }
+    prove every it in all {
+      it.normal_until <= it.start and if is_known { it.normal_until <= max(at, it.start - halt_ms) }
+    }
+
+    prove if is_known and is_about_to_stop(switches, halt_ms, at) { lies_in_lull(all, at, at + 1) }
+    prove if is_known and is_about_to_stop(switches, halt_ms, at - 1) { lies_in_lull(all, at, at) }
+  }
 }
 
 // A period's stoppages take up exactly as much of it as the machine was stopped for.
