@@ -151,6 +151,7 @@ fn Raise.traced(self, episode: Episode) -> TracedRaise {
 pub fn Alarms.new(resolution_ms: ResolutionMs, take stoppages: List<Stoppage> = []) -> Alarms {
   require are_in_turn(stoppages)
   claim result.resolution_ms == resolution_ms and result.signals.is_empty()
+  claim result.stoppages == old stoppages
 
   Alarms { resolution_ms, stoppages }
 }
@@ -181,6 +182,9 @@ pub fn Alarms.raise(edit self, code: Str, at: Millis) {
 pub fn Alarms.clear(edit self, code: Str, at: Millis) {
   require at >= @fed_until
   claim @signals == old @signals + [Signal { code, at, is_on: false }]
+  claim if last_of(old @signals, code)?.is_on == false {
+    identical(self, Alarms { ..old self, signals: @signals, fed_until: at })
+  }
 
   episode = @latest_episode.get(code)
     else begin(edit @episodes, edit @latest_episode, code, at, is_start_known: false)
