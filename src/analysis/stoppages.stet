@@ -183,6 +183,12 @@ pub fn stoppages_of(switches: [Switch], halt_ms: HaltMs) -> List<Stoppage> {
       open = none
       run_start = switch.at
     } else if switch.is_stop {
+      // The moment before the halt is normal production, if the run had begun by then.
+      spec before_halt = switch.at - halt_ms - 1
+      prove if (run_start else before_halt) <= before_halt {
+        not is_stopped(switches[..done + 1], before_halt)
+      }
+
       open = begin(switch.at, halt_ms, run_start, ended.last()?.normal_until)
     } else if run_start is none {
       run_start = switch.at
