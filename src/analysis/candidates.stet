@@ -166,7 +166,6 @@ fn find_suspects(stoppage: Stoppage, earlier: [Text], alarms: Alarms) -> List<Tr
 
   carried = earlier.filter_map(code => carry_over(code, stoppage, alarms))
   raised = alarms.traced_between(stoppage.halt_start, deadline(stoppage, alarms.resolution_ms))
-  prove carried == earlier.filter_map(code => carried_over(code, stoppage, alarms))
   var suspects = carried + raised
   prove every it in suspects { raises_near(stoppage, earlier, alarms).has(it) }
   prove every it in raises_near(stoppage, earlier, alarms) { suspects.has(it) }

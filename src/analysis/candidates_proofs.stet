@@ -81,10 +81,8 @@ proof fn suspect_is_new(
     spec (signals, tick, until) = (alarms.signals, alarms.resolution_ms, stoppage.normal_until)
     has_an_origin(raise, stoppage, earlier, alarms)
     origin = origin_of(raise, stoppage, alarms)
-    prove until <= stoppage.halt_start
     absent_alarm_was_off(signals, raise.code, until, tick, alarms.stoppages)
     stays_up_from_one_raise(signals, raise.code, until, stoppage.start, tick)
-    prove until <= origin.at
     absent_alarm_had_not_stood(signals, origin, until, tick, alarms.stoppages, until)
     prove every at in (raise.since else until)..until {
       not stands_at(signals, raise.code, switches, halt_ms, at)
@@ -238,16 +236,10 @@ proof fn fresh_alarm_is_a_suspect(
 
     prove every at in since..until { not stood_at(signals, raise.code, at, alarms.stoppages) } by {
       lulls_are_the_abnormal_time(switches, halt_ms, at)
-      prove not stands_at(signals, raise.code, switches, halt_ms, at)
-    }
-
-    prove if since < until { not was_up(signals, raise.code, until - 1) } by {
-      prove not stands_at(signals, raise.code, switches, halt_ms, until - 1)
     }
 
     was_off_before_occurrence(signals, tick, origin, until)
     stays_up_from_one_raise(signals, raise.code, until, stoppage.start, tick)
-    prove until <= origin.at
     was_absent_unless_it_stood(signals, origin, since, until, tick, alarms.stoppages)
   }
 }
@@ -288,7 +280,6 @@ pub proof fn every_tied_alarm_is_named(
   if stoppages_of(switches, halt_ms) returns all and alarms.stoppages == all and all.has(stoppage) {
     spec near = suspects_for(stoppage, earlier, alarms)
     prove near.has(raise)
-    prove every other in near { is_fresh(other, stoppage, switches, halt_ms, alarms) }
     prove may_be_first(raise, near, ignored, alarms.resolution_ms)
   }
 }
@@ -344,7 +335,6 @@ proof fn later_occurrence_follows_a_break(
     at < stoppage.start - 8_000 and came_after_a_break(raise, at, alarms)
   }
 
-  has_an_origin(raise, stoppage, earlier, alarms)
   origin = origin_of(raise, stoppage, alarms)
   was_off_before_occurrence(alarms.signals, alarms.resolution_ms, origin, at)
   prove every off: Int {
@@ -441,13 +431,7 @@ proof fn is_handed_on(
   }
 
   stays_up_from_one_raise(signals, code, stoppage.halt_start, stoppage.start, tick)
-  prove every it in suspects_for(stoppage, earlier, alarms) { stoppage.halt_start <= it.at } by {
-    has_an_origin(it, stoppage, earlier, alarms)
-  }
-
-  prove if earlier.has(code) and carried_over(code, stoppage, alarms) is some(raise) {
-    raises_near(stoppage, earlier, alarms).has(raise)
-  }
+  prove every it in suspects_for(stoppage, earlier, alarms) { stoppage.halt_start <= it.at }
 }
 
 // A fault that arises while the machine stands is shown if it stays up through a failed restart,

@@ -41,12 +41,6 @@ pub fn History.diagnoses(self, ignored: [Text]) -> List<Diagnosis> {
     invariant candidates == candidates_of_last(runs[..done], @alarms, ignored)
     invariant found.map(it => it.stoppage)
       == runs[..done].flat_map(run => run).filter(it => it.is_in(@period))
-    invariant every it in found {
-      any i in 0..done {
-        runs[i].has(it.stoppage)
-          and it.candidates == candidates_of_last(runs[..i + 1], @alarms, ignored)
-      }
-    }
 
     stoppage = alike[0]
     prove every it in alike { it == stoppage }
@@ -75,8 +69,6 @@ pub fn History.diagnoses(self, ignored: [Text]) -> List<Diagnosis> {
     })
 
     prove found.map(it => it.stoppage) == before.map(it => it.stoppage) + alike
-    prove runs[done].has(stoppage)
-      and candidates == candidates_of_last(runs[..done + 1], @alarms, ignored)
     prove every it in found {
       before.has(it) or (it.stoppage == stoppage and it.candidates == candidates)
     }

@@ -243,7 +243,6 @@ proof fn was_only_up_in_lulls(
   if signals.size > 0 {
     earlier = signals[..signals.size - 1]
     was_only_up_in_lulls(earlier, code, tick, stoppages, at)
-    last_is_latest(earlier, code, tick, at)
     stays_off(earlier, code, at)
   }
 }
@@ -299,32 +298,6 @@ pub spec fn never_stood(
   every at in from..to { not stood_at(signals, code, at, stoppages) }
 }
 
-proof fn never_stood_earlier(
-  signals: [Signal],
-  code: Text,
-  from: Int,
-  to: Int,
-  stoppages: [Stoppage],
-) {
-  require is_in_order(signals) and signals.size > 0
-  require never_stood(signals, code, from, to, stoppages)
-  claim never_stood(signals[..signals.size - 1], code, from, to, stoppages)
-
-  prove every at in from..to {
-    not stood_at(signals[..signals.size - 1], code, at, stoppages)
-  } by {
-    prove not stood_at(signals, code, at, stoppages)
-  }
-}
-
-proof fn lulls_join(stoppages: [Stoppage], start: Int, from: Int, to: Int) {
-  require are_apart(stoppages, start) and start <= from < to
-  require every at in from..to { lies_in_lull(stoppages, at, at + 1) }
-  claim lies_in_lull(stoppages, from, to)
-
-  prove lies_in_lull(stoppages, to - 1, to)
-}
-
 // The converse of `was_only_up_in_lulls`.
 proof fn has_not_stood(
   signals: [Signal],
@@ -345,7 +318,6 @@ proof fn has_not_stood(
 
   if signals.last() is some(last) {
     earlier = signals[..signals.size - 1]
-    never_stood_earlier(signals, code, start, until, stoppages)
     has_not_stood(earlier, code, tick, stoppages, start, until)
     last_is_latest(earlier, code, tick, start)
     if last.code == code
@@ -354,13 +326,9 @@ proof fn has_not_stood(
         and raised.is_on
         and start <= raised.at
         and last.at < until {
-      prove not stood_at(signals, code, raised.at, stoppages)
       prove every at in raised.at..last.at { lies_in_lull(stoppages, at, at + 1) } by {
         stays_off(earlier, code, at)
-        prove not stood_at(signals, code, at, stoppages)
       }
-
-      if raised.at < last.at { lulls_join(stoppages, start, raised.at, last.at) }
     }
   }
 }
@@ -396,7 +364,6 @@ pub proof fn was_absent_unless_it_stood(
 
   if signals.size > 0 {
     earlier = signals[..signals.size - 1]
-    never_stood_earlier(signals, code, start, at, stoppages)
     was_absent_unless_it_stood(earlier, raise, start, at, tick, stoppages)
     has_not_stood(earlier, code, tick, stoppages, start, at)
     last_is_latest(earlier, code, tick, at)

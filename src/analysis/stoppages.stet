@@ -174,7 +174,6 @@ pub fn stoppages_of(switches: [Switch], halt_ms: HaltMs) -> List<Stoppage> {
     invariant if done > 0 { run_start == run_start_before(ended, ended.size, switches) }
     invariant every i, it in ended { it.ends_run(run_start_before(ended, i, switches), halt_ms) }
     invariant if open is some(it) { it.ends_run(run_start, halt_ms) }
-    invariant every i in 1..ended.size { ended[i].follows(ended[i - 1], halt_ms) }
     invariant if open is some(it) and ended.last() is some(before) { it.follows(before, halt_ms) }
 
     if open is some(stoppage) {
@@ -228,15 +227,6 @@ pub fn are_in_turn(stoppages: [Stoppage]) -> Bool {
   every i in 1..stoppages.size { stoppages[i - 1].comes_before(stoppages[i]) }
 }
 
-proof fn all_are_in_turn(stoppages: [Stoppage]) {
-  require are_in_turn(stoppages)
-  claim every j in 0..stoppages.size {
-    every i in 0..j { stoppages[i].comes_before(stoppages[j]) }
-  }
-
-  if stoppages.size > 0 { all_are_in_turn(stoppages[..stoppages.size - 1]) }
-}
-
 // All the time from `from` to `to` lies between an end of normal production and a restart.
 pub spec fn lies_in_lull(stoppages: [Stoppage], from: Int, to: Int) -> Bool {
   any it in stoppages { it.normal_until <= from and to <= (it.end else to) }
@@ -251,8 +241,6 @@ pub fn meets_normal_production(stoppages: [Stoppage], raised: Millis, cleared: M
     every j in 0..stoppages.size {
       every i in 0..j { stoppages[i].comes_before(stoppages[j]) }
     }
-  } by {
-    all_are_in_turn(stoppages)
   }
 
   begun = stoppages.partition_point(it => it.normal_until <= raised)
@@ -280,16 +268,8 @@ pub proof fn lulls_are_the_abnormal_time(switches: [Switch], halt_ms: HaltMs, at
   }
 
   if stoppages_of(switches, halt_ms) returns all {
-    prove all.count(it => it.covers(at)) == if is_stopped(switches, at) { 1 } else { 0 }
-    prove all.count(it => it.covers(at - 1)) == if is_stopped(switches, at - 1) { 1 } else { 0 }
     prove is_stopped(switches, at) == any it in all { it.covers(at) }
     prove is_stopped(switches, at - 1) == any it in all { it.covers(at - 1) }
-    prove every it in all {
-      it.normal_until <= it.start and if is_known { it.normal_until <= max(at, it.start - halt_ms) }
-    }
-
-    prove if is_known and is_about_to_stop(switches, halt_ms, at) { lies_in_lull(all, at, at + 1) }
-    prove if is_known and is_about_to_stop(switches, halt_ms, at - 1) { lies_in_lull(all, at, at) }
   }
 }
 
