@@ -1,6 +1,6 @@
 // Runs the built server on real sockets and files: a month of a small fleet, posted in the largest
 // batches that are allowed, and then a kill and every report. Last come the most codes that can be
-// ignored, and the largest calendar.
+// ignored, the largest calendar, and a fault that returns after each of 20,000 restarts.
 import exec
 import json { Json }
 import settings
@@ -15,6 +15,8 @@ data Batch is Json { events: List<Event> }
 data Receipt is Json { added: Int }
 data Cause { codes: List<Text>, lost_ms: Int }
 data Ranking is Json { lost_ms: Int, causes: List<Cause> }
+data OpenCause { codes: List<Text>, open_ms: Int, open_machines: List<Text> }
+data OpenRanking is Json { causes: List<OpenCause> }
 data Blame { candidates: List<Text>, likely: List<Text> }
 data Blames is Json { stoppages: List<Blame> }
 data Totals is Json { lost_ms: Int, planned_ms: Int, working_ms: Int }
@@ -145,6 +147,60 @@ fn check_calendars(admin: web.Client) {
   }
 }
 
+// Registers a machine, and posts its events.
+fn install(
+  admin: web.Client,
+  url: Url,
+  serial: Str,
+  model: Str,
+  resolution_ms: Int,
+  events: [Event],
+) {
+  registration = json.encode(Registration { customer: "adler", model, resolution_ms })
+  _ = admin.request("/machines/{serial}", web.Request { method: "PUT", body: :json(registration) })
+
+  key = NewKey { role: "machine", name: serial, label: "for the script" }
+  token = admin.post_json<Issued>("/keys", json.encode(key)).token
+  machine = web.Client {
+    site: web.site(url),
+    auth: web.bearer_from_secret(copy token, url),
+    timeout: 60s,
+  }
+
+  for batch in events.chunks(largest_batch) {
+    receipt =
+      machine.post_json<Receipt>("/machines/{serial}/events", json.encode(Batch { events: batch }))
+    if receipt.added != batch.size { panic("a batch wasn't added") }
+  }
+}
+
+// A fault is reset for each restart, and is back in time to count as flicker. After the last, the
+// machine goes silent. It takes the whole log to tell that the fault never stood.
+fn check_short_runs(admin: web.Client, url: Url) {
+  var events = List<Event>()
+  first = Clock.now().round_down(1h) - 24h * 28
+  steps: [(Duration, Str, Text?); 4] = [
+    (0s, "production_started", none),
+    (6s, "alarm_raised", code(0)),
+    (8s, "production_stopped", none),
+    (19s, "alarm_cleared", code(0)),
+  ]
+
+  for run in 0..20_000 {
+    for (offset, kind, alarm) in steps {
+      events.push(Event { at: first + 20s * run + offset, seq: events.size, kind, code: alarm })
+    }
+  }
+
+  install(admin, url, "short", "FZ-800", 1, events)
+  to = Clock.now().round_down(1h)
+  expected = OpenCause { codes: [code(0)], open_ms: 1h.ms(), open_machines: ["short"] }
+  if admin.get_json<OpenRanking>("/models/FZ-800/causes?from={to - 1h}&to={to}").causes
+      != [expected] {
+    panic("a fault that kept returning wasn't named")
+  }
+}
+
 fn main() {
   url = settings.url("URL") else panic("URL isn't set")
   admin = web.Client {
@@ -156,25 +212,7 @@ fn main() {
   var server = start()
   for number in 0..machine_count {
     resolution_ms = if number % 2 == 0 { 1 } else { 1000 }
-    registration = json.encode(Registration { customer: "adler", model: "FZ-500", resolution_ms })
-    _ = admin.request("/machines/m{number}", web.Request {
-      method: "PUT",
-      body: :json(registration),
-    })
-
-    key = NewKey { role: "machine", name: "m{number}", label: "for the script" }
-    token = admin.post_json<Issued>("/keys", json.encode(key)).token
-    machine = web.Client {
-      site: web.site(url),
-      auth: web.bearer_from_secret(copy token, url),
-      timeout: 60s,
-    }
-
-    for events in month_of_events(resolution_ms).chunks(largest_batch) {
-      receipt =
-        machine.post_json<Receipt>("/machines/m{number}/events", json.encode(Batch { events }))
-      if receipt.added != events.size { panic("a batch wasn't added") }
-    }
+    install(admin, url, "m{number}", "FZ-500", resolution_ms, month_of_events(resolution_ms))
   }
 
   // The events are really on the disk.
@@ -204,6 +242,7 @@ fn main() {
 
   check_ignoring(admin)
   check_calendars(admin)
+  check_short_runs(admin, url)
   if exec.stop(server, :term, 10s) is not :exited(0) { panic("the server didn't stop cleanly") }
 }
 
