@@ -1,19 +1,10 @@
 # Notes
 
-## Open questions for the owner
-- The ticket for `ignore` passes the blame to "the earliest code in `alarms`". That may be a standing
-  alarm that flickered, or one of several that the clock can't order. Rules 2 and 3 outrank it, so a
-  standing alarm is passed over too, and all the tied ones are named. Is that what you meant?
-- It also says that a stoppage's other candidates stay, and that the next alarm is handed on like any
-  other. These clash if PUMP takes an ignored code's blame and stays up through a failed restart, in
-  which AIR is raised. For now PUMP comes first, as any handed-on fault does, so AIR is no longer that
-  stoppage's candidate. Should AIR be shown beside it?
-
 ## Rules that must always hold
 1. Every stopped second belongs to exactly one stoppage, however many alarms overlap it. A report
    counts each stopped millisecond of its period exactly once, as lost or as planned, however shifts
    overlap or clocks change. Cutting a period in two changes neither sum.
-2. An alarm that was already standing during normal production is never named as the initiator,
+2. An alarm that was really standing during normal production is never named as the initiator,
    even if it flickers as the machine stops, or is reset and comes back with a restart that fails.
 3. When timestamps are too coarse to order the candidates, all of them are shown.
 4. A customer sees only its own machines, and only a machine's own key reports for it.
@@ -70,7 +61,8 @@
   and is from then on a candidate like any other.
 - The codes in a request's `ignore` are left out before the usual rules choose each stoppage's
   candidates. So an alarm that only an ignored code clearly came before becomes a candidate, even if
-  another candidate stays, and it's handed on through a failed restart.
+  another candidate stays, and it's handed on through a failed restart. There it comes first, as any
+  handed-on fault does, with no later alarm beside it. Rules 2 and 3 hold whatever is ignored.
 - `ignore` holds for one request, and has no bearing on `alarms`, `standing` or what's learned. Repeats
   count toward its 20 values. Floods, followers and nuisances don't read it, so they don't refuse a bad one.
 - `standing` lists a code once, and never one of the stoppage's candidates.

@@ -33,11 +33,16 @@ OIL was standing, and the clock can't order the other two, so the ranking is:
 
     {"from":"2026-12-06T00:00:00.000Z","to":"2027-01-05T00:00:00.000Z","ignored":[],
      "lost_ms":1200000,"planned_ms":0,"working_ms":2592000000,
-     "causes":[{"codes":["FLOW","PUMP"],"tied_followers":[],"lost_ms":1200000,"stoppages":1,"machines":["4711"]}],
-     "unexplained":{"lost_ms":0,"stoppages":0}}
+     "causes":[{"codes":["FLOW","PUMP"],"tied_followers":[],"lost_ms":1200000,"stoppages":1,"machines":["4711"],
+                "open_ms":0,"open_machines":[]}],
+     "unexplained":{"lost_ms":0,"stoppages":0,"open_ms":0,"open_machines":[]}}
 
 Once the model's machines have shown that FLOW follows PUMP, this time goes to PUMP, and FLOW is
 shown under `tied_followers`.
+
+A stoppage lasts until the next start, so a machine that goes offline keeps adding to its last fault.
+`open_ms` is the part of a `lost_ms` that's in stoppages with no `end` yet, and `open_machines` are their
+machines. Check that those are still reporting before you trust that time.
 
 ## Passing over a warning
 
@@ -52,11 +57,12 @@ Without `ignore`, MIST now gets the 20 minutes. With it, they go to the alarms t
 
     {"from":"2026-12-06T00:00:00.000Z","to":"2027-01-05T00:00:00.000Z","ignored":["DOOR","MIST"],
      "lost_ms":1200000,"planned_ms":0,"working_ms":2592000000,
-     "causes":[{"codes":["FLOW","PUMP"],"tied_followers":[],"lost_ms":1200000,"stoppages":1,"machines":["4711"]}],
-     "unexplained":{"lost_ms":0,"stoppages":0}}
+     "causes":[{"codes":["FLOW","PUMP"],"tied_followers":[],"lost_ms":1200000,"stoppages":1,"machines":["4711"],
+                "open_ms":0,"open_machines":[]}],
+     "unexplained":{"lost_ms":0,"stoppages":0,"open_ms":0,"open_machines":[]}}
 
 - Candidates are chosen from the other alarms by the usual rules. So a standing alarm is still never named,
-  tied ones are all shown, and a stoppage with no other alarm in time is unexplained.
+  tied ones are all shown, and a stoppage that's left with no candidate is unexplained.
 - It holds for that request alone, and changes no times or totals. `alarms` and `standing` still show
   ignored codes, and floods, followers and nuisances take no notice of it.
 - A code matches only as the machine spells it, so percent-encode it: a bare `+` is a space. It needn't
@@ -129,14 +135,37 @@ A report takes `from` and `to` (RFC 3339), and covers the last 30 days by defaul
 300 machines with 9 million events in the month, a model's ranking took 8 to 10 seconds on four cores, and
 one machine's stoppages took 10 ms, or 5 seconds if they had a tie to settle. A report that needs
 over 1 GiB or five minutes is refused. A shorter period usually helps, though settling a tie always reads
-30 days, and explaining a failed restart reads back to the last normal production. About a week of
-events at one machine's daily limit can get its model's reports refused. So can repeated floods of
-thousands of made-up codes, or thousands of tied candidates that change a little with each of thousands
-of failed restarts. A machine's list of stoppages is refused if it would show millions of codes.
-Each failed restart takes time for each candidate that it hands on: 100,000 restarts with 50 tied
-candidates took a ranking 2 seconds, and 20,000 with 10,000 took 74. Ignoring 20 of the longest codes
-adds about half to that. An ordinary calendar adds under half a millisecond for each machine to a year's
-ranking, and one that's at every limit about 3.
+30 days, and explaining a failed restart reads back to the last normal production. If an alarm's flicker
+has spanned the normal production of several short runs in a row, a report reads back through them all,
+which took 5 seconds for 100,000. About a week of events at one machine's daily limit can get its model's
+reports refused. So can repeated floods of thousands of made-up codes, or thousands of tied candidates
+that change a little with each of thousands of failed restarts. A machine's list of stoppages is refused
+if it would show millions of codes. Each failed restart takes time for each candidate that it hands on:
+100,000 restarts with 50 tied candidates took a ranking 2 seconds, and 20,000 with 10,000 took 74.
+Ignoring 20 of the longest codes adds about half to that. An ordinary calendar adds under half a
+millisecond for each machine to a year's ranking, and one that's at every limit about 3.
+
+## Where the log can't settle it
+
+**`harmless` only says that no stop came within two minutes.** It takes at least 10 occurrences that began
+while the machine ran and had no stop in the next 120 seconds, and they have to be 90% of the code's
+occurrences. Those that began in a stoppage, too late to be its candidate, are left out.
+- A fault that takes longer than that to stop the machine, such as slow overheating, is still called
+  harmless. So is one that makes a restart fail, if it's harmless enough at other times. Look at a code's
+  stoppages before you ignore it.
+- A real nuisance isn't listed if over a tenth of its occurrences happen to come just before a stop, or with
+  one. On a machine that stops every few minutes, that's likely.
+- The reply's `occurrences` and `in_normal_production` aren't the counts behind this reason.
+
+**A fault that arises while the machine stands is shown if the next start fails.** It's added beside the
+usual candidates, and shares their place in the ranking, since the log can't say which did it. It has to
+stay up from before the restart until after the new stop, and not be standing or ignored.
+- A bystander is shown too, such as a door that was opened in the break and left open.
+- Nothing is added if a candidate of the previous stoppage is named again, even if the new fault was the
+  real cause. Nor is it added for a later failed restart.
+- It's missed if it came within 2 seconds of the previous stop but wasn't that stop's candidate, or if it
+  clears during the restart. If the run lasts longer than the halt, it's standing.
+- It isn't in that stoppage's `alarms`, since it was raised in the one before.
 
 ## Coarse clocks
 
@@ -167,8 +196,8 @@ restarts fail:
 - (1) Given a period's working time, each stopped millisecond in it counts exactly once: as lost if it's
   working time, and otherwise as planned. Cutting the period in two changes neither sum, if the parts
   have the working time of the whole.
-- (2) Only a *new* alarm is named: its occurrence began at a known time, and there was no normal
-  production from then until the stop.
+- (2) Only a *new* alarm is named: its occurrence began at a known time, and from then until the stop it
+  was never really up in normal production.
 - (2) An alarm that was up in normal production can only be named after it has been off for 10 seconds.
   It's never named if it was up in normal production within 8 seconds of the stop, or just as normal
   production last ended, however often it's reset. The second is proved from the machine's first known
@@ -177,13 +206,18 @@ restarts fail:
   time" is in the halt, or up to 2 seconds after the stop and before the restart. A candidate that's
   handed on counts as raised at the failed restart. Ignored codes don't count, and nor do standing alarms
   that are back after a reset. This too is proved from the first known start or stop on.
-- A candidate that stays up through a failed restart is a candidate of the next stoppage too, unless
-  nobody knows when its occurrence began.
+- A candidate that stays up through a failed restart is a candidate of the next stoppage too.
+- So is an alarm whose occurrence began in that stoppage, too late to be its candidate, and that stays up,
+  unless it's standing or ignored, or one of that stoppage's candidates is named again. Nothing else is
+  added to the usual candidates, and none of those is lost.
+- (11) Clearing an alarm that's already cleared changes no occurrence, no raising, and nothing that's known
+  of when an alarm was up.
 - (10) An ignored code is never a candidate, and no cause in a ranking shows it. Ignoring changes neither
   which stoppages a period has, nor their lost and planned time.
 - Ignoring takes away no other candidate, and only adds one if it takes one away. **That can fail after a
   failed restart,** if ignoring has changed what's handed on: the alarm that took the blame can then
-  displace the next stoppage's own candidates.
+  displace the next stoppage's own candidates. And an added fault goes, if ignoring has a candidate of the
+  previous stoppage named again.
 
 **Proved, given when a calendar's shifts and spans begin and end,** however they overlap:
 - (1) Working time is just the part of the period that's open and not closed, and a machine's
@@ -194,6 +228,8 @@ restarts fail:
 - (1) A stoppage is ranked just when it loses time in the period, or begins in the period's working time.
   Its lost time goes to the one cause that's made up of its likely candidates, or is unexplained if it has
   none. The rest of its stopped time is planned. The costliest cause comes first.
+- Given which lost time is open, a cause's `open_ms` adds up that of its own stoppages, and so does
+  that of `unexplained`. Finding which time is open, and `open_machines`, are only tested.
 - (3) That cause shows every candidate of the stoppage, in `codes` or `tied_followers`, and a ranking
   shows no code that wasn't a candidate.
 - (8) A stoppage's entry in a reply has its whole `start` and `end`, and all its candidates, whatever
@@ -220,8 +256,8 @@ restarts fail:
   `code` and `seq` that were sent.
 - Reading the log for a report: the right machine's events, all those that bear on the period, and in
   the order of `seq` where they share a timestamp. That their times are in order is checked on every call.
-- Passing the right things from one proved step to the next, such as the machine's own halt and the
-  request's codes to ignore.
+- Passing the right things from one proved step to the next, such as the machine's own halt, the
+  stoppages that say when there was normal production, and the request's codes to ignore.
 - Gathering the stoppages into a reply. So it isn't proved that a ranking takes in every machine and
   every stoppage, or that its `lost_ms`, `planned_ms` and `working_ms` are the right totals.
 - Turning a calendar's local dates and times into moments.
@@ -236,6 +272,7 @@ When a stuck clock repeats a stoppage exactly, the proofs take it to have the sa
   `standing` and `alarms`, and (6) that its candidates are the same in every period, and (8) that a
   calendar changes none of these. They're also all that check (10) that ignoring changes none of a reply's
   totals, and nothing that's learned.
+- (11) That adding repeated clearings changes none of the six reports, through the server.
 - (1) That a calendar gives a period and its parts the right working time, against a slow model, around
   the clock changes of a dozen zones.
 - (7) That the halt changes no stoppage's start or end.
@@ -245,7 +282,7 @@ When a stuck clock repeats a stoppage exactly, the proofs take it to have the sa
 - That acknowledged events survive crashes, power cuts and disk faults, and posts that race.
 - That a ranking's memory only grows in step with its events and the codes that it shows, and that the
   reports on a model don't read a long stoppage's alarms from outside their period, unless a restart
-  failed after it.
+  failed after it, or an alarm's flicker spans all the normal production after it.
 - That a valid new batch is accepted, and the limits on batches, codes, halts, periods, calendars and
   `ignore`.
 - That data from before machines had a halt or a calendar still opens, and that its old dates still count.

@@ -46,6 +46,7 @@ data CausesReply is Json {
 
 fn cause_reply(cause: Cause) -> CauseReply {
   claim result.codes == cause.codes and result.lost_ms == cause.lost_ms
+  claim result.open_ms == cause.open.ms
   claim every code: Text {
     result.tied_followers.has(code) == cause.tied_followers.has(code)
   }
