@@ -1573,6 +1573,116 @@ test "a ranking says how much lost time is in stoppages with no end yet, and who
   })
 }
 
+test "a lost clearing hides its fault's next occurrence" with scenarios {
+  with_server(() => {
+    first = "0 start, 598 +PUMP, 599 +FLOW, 600 stop, 650 -FLOW, 900 start"
+    install_alone("m1", "{first}, 1498 +PUMP, 1499 +FLOW, 1500 stop, 1800 start")
+    expect column_of("m1", "candidates") == [`["PUMP"]`, `["FLOW"]`]
+    expect column_of("m1", "standing") == ["[]", `["PUMP"]`]
+    expect column_of("m1", "alarms")[1]
+      == `[{"code":"FLOW","first_raised_at":"2027-02-28T00:24:59.000Z","raises":1}]`
+    expect places(ranking_of("m1", ignoring(""))) == ["FLOW 300000 1", "PUMP 300000 1"]
+  })
+}
+
+test "a clock that's set back past a stop turns production into lost time" with scenarios {
+  with_server(() => {
+    install_alone("m1", "0 start, 600 stop, 599.9 start, 1500 stop, 1560 start")
+    expect column_of("m1", "start") == [`"2027-02-28T00:10:00.000Z"`]
+    expect column_of("m1", "end") == [`"2027-02-28T00:26:00.000Z"`]
+    ranking = ranking_of("m1", ignoring(""))
+    expect places(ranking).is_empty() and ranking.int_at("unexplained.lost_ms") == 960_000
+  })
+}
+
+test "ignoring takes an added fault away, if the last fault is then named again" with scenarios {
+  with_server(() => {
+    first = "0 start, 598 +PUMP, 600 stop, 700 -PUMP, 800 +AIR"
+    install_alone("m1", "{first}, 900 start, 901 +MIST, 902 +PUMP, 903 stop, 1500 start")
+    expect column_of("m1", "candidates") == [`["PUMP"]`, `["AIR","MIST"]`]
+    expect places(ranking_of("m1", ignoring(""))) == ["AIR+MIST 597000 1", "PUMP 300000 1"]
+
+    expect column(list_of("m1", ignoring("MIST")), "candidates") == [`["PUMP"]`, `["PUMP"]`]
+    expect places(ranking_of("m1", ignoring("MIST"))) == ["PUMP 897000 2"]
+    expect places(ranking_of("m1", "{between(1000.0, 2000.0)}&ignore=MIST")) == ["PUMP 500000 1"]
+  })
+}
+
+test "what was learned settles an added fault's tie" with scenarios {
+  with_server(() => {
+    floods = [1, 2, 3, 4, 5].map(i => "{i}00 +AIR, {i}01 +FLOW, {i}20 -AIR, {i}20 -FLOW")
+    failure = "600 stop, 800 +AIR, 900 start, 902 +FLOW, 903 stop, 1400 -AIR, 1500 start"
+    install_alone("m1", "0 start, {floods.join(", ")}, {failure}")
+    expect column_of("m1", "candidates") == ["[]", `["AIR","FLOW"]`]
+    expect column_of("m1", "likely") == ["[]", `["AIR"]`]
+    ranking = ranking_of("m1", ignoring(""))
+    expect places(ranking) == ["AIR 597000 1"]
+    expect ranking.json_at("causes.0.tied_followers") == `["FLOW"]`
+    expect ranking.int_at("unexplained.lost_ms") == 300_000
+  })
+}
+
+test "an alarm that flickers across three short runs is standing if it stood before them"
+    with scenarios {
+  with_server(() => {
+    runs = "600 stop, 699 -A, 700 start, 706 +A, 708 stop, 799 -A, 800 start, 806 +A, 808 stop, "
+      + "899 -A, 900 start, 906 +A, 907 +B, 908 stop, 1500 start"
+    later = between(1000.0, 2000.0)
+    for (raised, blamed, standing) in [(100, "B", `["A"]`), (598, "A", "[]")] {
+      serial = "m{raised}"
+      install_alone(serial, "0 start, {raised} +A, {runs}")
+      list = list_of(serial, later)
+      expect column(list, "candidates") == [json.encode([blamed])]
+      expect column(list, "standing") == [standing]
+      expect places(ranking_of(serial, later)) == ["{blamed} 500000 1"]
+    }
+  })
+}
+
+test "a stoppage with no end yet only shows as open where it loses working time" with scenarios {
+  with_server(() => {
+    // That's 0, 599 and 600 seconds after midnight in UTC.
+    story = "02T01:00:00 start, 02T01:09:59 +PUMP, 02T01:10:00 stop"
+    tell_of_november(install("m1", "adler", "m1"), story)
+    shift = `{"days":["mon"],"start":"00:00","end":"00:20"}`
+    _ = set_calendar(
+      "m1",
+      `{"zone":"UTC","weeks":[{"from":"2026-01-05","shifts":[` + shift + "]}]}",
+    )
+
+    ranking = ranking_of("m1", in_november("02T01:00:00", "02T01:33:20"))
+    expect totals(ranking) == [600s, 800s, 1200s] and places(ranking) == ["PUMP 600000 1"]
+    expect openness(ranking, "causes.0") == `600000 600000 ["m1"]`
+
+    after_shift = ranking_of("m1", in_november("02T01:20:00", "02T01:33:20"))
+    expect totals(after_shift) == [0s, 800s, 0s] and places(after_shift).is_empty()
+    expect after_shift.json_at("unexplained") == nothing_unexplained
+  })
+}
+
+test "an alarm that's up at a machine's first start is standing" with scenarios {
+  with_server(() => {
+    story = "98 +PUMP, 100 start, 102 +FLOW, 103 stop, 400 start"
+    install_alone("m1", story)
+    expect column_of("m1", "candidates") == [`["FLOW"]`]
+    expect column_of("m1", "standing") == [`["PUMP"]`]
+
+    install_alone("m2", "0 start, {story}")
+    expect column_of("m2", "candidates") == [`["PUMP"]`] and column_of("m2", "standing") == ["[]"]
+  })
+}
+
+test "the control characters that a code can't have are just ASCII's" with scenarios {
+  with_server(() => {
+    story = "0 start, 598 +A\u{85}B, 599 +PUMP, 600 stop, 900 start"
+    install_alone("m1", story)
+    list = json.decode<slow_model.Stoppages>(list_of("m1", ignoring("")).body)
+    expect list.stoppages.map(it => it.candidates.join(" ")) == ["A\u{85}B"]
+    expect column(list_of("m1", ignoring("A%C2%85B")), "candidates") == [`["PUMP"]`]
+    expect tell(install("m2", "adler"), story.replace("\u{85}", "\u{7f}")).status() == 400
+  })
+}
+
 // Stories begin in its shift. The access test knows a leak by a text that only one customer has, so
 // each customer's is in a zone of its own.
 fn small_calendar(name: Str) -> Text {
