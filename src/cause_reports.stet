@@ -4,7 +4,7 @@ import server/http { Request, SignedIn }
 import server/verbs { Verbs }
 import ./access { Visible }
 import ./analysis/candidates { candidates_for, candidates_of_last, deadline }
-import ./analysis/episodes { Alarms }
+import ./analysis/alarms { Alarms }
 import ./analysis/history { History }
 import ./analysis/period { Period }
 import ./analysis/ranking { Cause, Loss, rank }

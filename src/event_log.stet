@@ -4,7 +4,7 @@ import error
 import server/saved_state { Tx }
 import server/store
 import ./access { Reporter, Visible }
-import ./analysis/episodes { Alarms, flicker_ms }
+import ./analysis/alarms { Alarms, flicker_ms }
 import ./analysis/history { History }
 import ./analysis/period { HaltMs, Millis, Period }
 import ./analysis/stoppages { Stoppage, stoppages_of, Switch }

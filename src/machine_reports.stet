@@ -3,7 +3,7 @@ import json { Json }
 import server/http { Request, SignedIn }
 import server/verbs { Verbs }
 import ./access { Visible }
-import ./analysis/episodes { Episode }
+import ./analysis/alarms { Occurrence }
 import ./analysis/floods { floods_in }
 import ./analysis/history { Diagnosis, History }
 import ./analysis/lessons { Lessons }
@@ -107,21 +107,26 @@ fn list_stoppages(
   })
 }
 
-data EpisodeReply { code: Text, raised_at: Moment, cleared_at: Moment?, raises: Int }
-EpisodeReply is Json { writes_null = true }
+data OccurrenceReply { code: Text, raised_at: Moment, cleared_at: Moment?, raises: Int }
+OccurrenceReply is Json { writes_null = true }
 
-data FloodReply { alarms: List<EpisodeReply> }
+data FloodReply { alarms: List<OccurrenceReply> }
 data FloodsReply is Json { from: Moment, to: Moment, floods: List<FloodReply> }
 
-// An episode as it was at the end of the period.
-fn episode_reply(episode: Episode, raises: Int, period: Period) -> EpisodeReply {
-  cleared_at: Moment? = if episode.cleared is some(at) and at < period.to {
+// An occurrence as it was at the end of the period.
+fn occurrence_reply(occurrence: Occurrence, raises: Int, period: Period) -> OccurrenceReply {
+  cleared_at: Moment? = if occurrence.cleared is some(at) and at < period.to {
     Moment.from_ms(at)
   } else {
     none
   }
 
-  EpisodeReply { code: episode.code, raised_at: Moment.from_ms(episode.start), cleared_at, raises }
+  OccurrenceReply {
+    code: occurrence.code,
+    raised_at: Moment.from_ms(occurrence.start),
+    cleared_at,
+    raises,
+  }
 }
 
 fn list_floods(
@@ -137,7 +142,9 @@ fn list_floods(
     raises = alarms.raise_counts(period)
     floods = floods_in(alarms, period).map(flood => {
       FloodReply {
-        alarms: flood.episodes.map(i => episode_reply(alarms.episodes[i], raises[i], period)),
+        alarms: flood.occurrences.map(
+          i => occurrence_reply(alarms.occurrences[i], raises[i], period)
+        ),
       }
     })
 

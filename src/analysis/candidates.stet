@@ -1,7 +1,7 @@
 // Finds the alarms that could have started a stoppage.
 part candidates_proofs
 
-import ./episodes { Alarms }
+import ./alarms { Alarms }
 import ./period { Millis, ResolutionMs }
 import ./signals { raise_up_at, traced_raises, TracedRaise, was_absent }
 import ./stoppages { Stoppage }

@@ -2,7 +2,7 @@ import ./period { Millis }
 
 fn grouped(alarms: Alarms, from: Millis = 0, to: Millis = 100_000) -> List<Text> {
   floods_in(alarms, Period { from, to })
-    .map(flood => flood.episodes.map(i => alarms.episodes[i].code).join(""))
+    .map(flood => flood.occurrences.map(i => alarms.occurrences[i].code).join(""))
 }
 
 test "a flood ends after five quiet seconds, and at the edge of the period" {

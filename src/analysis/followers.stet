@@ -1,6 +1,6 @@
 // Learns which codes reliably follow which, from the floods of a model's machines. Machines with
 // fine clocks thus teach what those with coarse ones can't show.
-import ./episodes { Alarms }
+import ./alarms { Alarms }
 import ./floods { floods_in }
 import ./period { Millis, Period, ResolutionMs }
 
@@ -53,13 +53,13 @@ pub fn Evidence.add(edit self, alarms: Alarms, period: Period) {
   for flood in floods_in(alarms, period) {
     sample = @samples.size
     var onsets = List<Onset>()
-    for position in flood.episodes {
+    for position in flood.occurrences {
       if onsets.size == max_codes_per_flood { break }
-      episode = alarms.episodes[position]
-      code = @position_of(episode.code)
+      occurrence = alarms.occurrences[position]
+      code = @position_of(occurrence.code)
       if @codes[code].sightings.last()?.sample == sample { continue }
-      @codes[code].sightings.push(Sighting { sample, at: episode.start })
-      onsets.push(Onset { code, at: episode.start })
+      @codes[code].sightings.push(Sighting { sample, at: occurrence.start })
+      onsets.push(Onset { code, at: occurrence.start })
     }
 
     @samples.push(Sample { tick: alarms.resolution_ms, onsets })

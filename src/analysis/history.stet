@@ -1,6 +1,6 @@
 // One machine's stoppages and alarms around a period.
 import ./candidates { candidates_for, candidates_of_last }
-import ./episodes { Alarms }
+import ./alarms { Alarms }
 import ./period { Millis, Period }
 import ./stoppages { Stoppage }
 
@@ -31,9 +31,9 @@ pub fn History.diagnoses(self, ignored: [Text]) -> List<Diagnosis> {
     }
   }
 
-  episodes = @alarms.episodes
+  occurrences = @alarms.occurrences
   var found = List<Diagnosis>(), candidates = List<Text>(), previous: Stoppage? = none
-  var up = List<Size>(), begun = 0  // The episodes that are up, among the first `begun`.
+  var up = List<Size>(), begun = 0  // The occurrences that are up, among the first `begun`.
 
   // A stuck clock can give many stoppages one timestamp, so go through their alarms just once.
   for done, alike in @stoppages.chunks_by(it => it) {
@@ -50,16 +50,16 @@ pub fn History.diagnoses(self, ignored: [Text]) -> List<Diagnosis> {
     previous = stoppage
     if not stoppage.is_in(@period) { continue }
 
-    while begun < episodes.size and episodes[begun].start <= stoppage.start {
+    while begun < occurrences.size and occurrences[begun].start <= stoppage.start {
       up.push(begun)
       begun += 1
     }
 
-    up.retain(i => not (episodes[i].cleared is some(cleared) and cleared < stoppage.halt_start))
-    standing = up.filter(i => not @alarms.was_absent(episodes[i].code, stoppage.normal_until))
+    up.retain(i => not (occurrences[i].cleared is some(cleared) and cleared < stoppage.halt_start))
+    standing = up.filter(i => not @alarms.was_absent(occurrences[i].code, stoppage.normal_until))
 
     // In a long halt a code may occur twice.
-    ruled_out = Set.of(standing.map(i => episodes[i].code))
+    ruled_out = Set.of(standing.map(i => occurrences[i].code))
     spec before = found
     found.grow_by(alike.size, Diagnosis {
       stoppage,
@@ -82,7 +82,7 @@ fn History.raised_in(self, stoppage: Stoppage) -> List<RaisedCode> {
   until = if stoppage.end is some(end) { max(end, stoppage.start + 1) } else { Int.max_value() }
   var by_code = Map<Text, RaisedCode>()
   for raise in @alarms.raises_between(stoppage.halt_start, until) {
-    code = @alarms.episodes[raise.episode].code
+    code = @alarms.occurrences[raise.occurrence].code
     by_code.get_or_insert_by(code, () => RaisedCode {
       code,
       first_at: raise.at,

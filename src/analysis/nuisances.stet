@@ -42,20 +42,20 @@ pub fn Survey.add(edit self, serial: Str, history: History) {
   period = history.period
   raise_counts = history.alarms.raise_counts(period)
   meter = ProductionMeter(history)
-  for position, episode in history.alarms.episodes {
+  for position, occurrence in history.alarms.occurrences {
     raises = raise_counts[position]
-    standing_ms = meter.reading(episode.cleared else period.to) - meter.reading(episode.start)
+    standing_ms = meter.reading(occurrence.cleared else period.to) - meter.reading(occurrence.start)
     if raises == 0 and standing_ms == 0 { continue }
 
-    edit conduct = @by_code.get_or_insert(episode.code, Conduct {})
+    edit conduct = @by_code.get_or_insert(occurrence.code, Conduct {})
     conduct.raises += raises
     conduct.longest_standing_ms = max(conduct.longest_standing_ms, standing_ms)
     conduct.machines.add(serial)
-    if episode.is_start_known and period.has(episode.start) {
+    if occurrence.is_start_known and period.has(occurrence.start) {
       conduct.occurrences += 1
-      if is_normal_production(history, episode.start) { conduct.in_normal_production += 1 }
-      if ran_on_after(history, episode.start) { conduct.harmless += 1 }
-      if is_too_late(history, episode.start) { conduct.too_late += 1 }
+      if is_normal_production(history, occurrence.start) { conduct.in_normal_production += 1 }
+      if ran_on_after(history, occurrence.start) { conduct.harmless += 1 }
+      if is_too_late(history, occurrence.start) { conduct.too_late += 1 }
     }
   }
 }

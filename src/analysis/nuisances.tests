@@ -1,4 +1,4 @@
-import ./episodes { Alarms }
+import ./alarms { Alarms }
 import ./stoppages { stoppages_of, Switch }
 
 const hour = 3_600_000

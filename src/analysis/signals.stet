@@ -1,5 +1,5 @@
 // What a machine's raisings and clearings mean, as NOTES.md has it. Only claims use this: it never
-// runs, and shares no code or constant with episodes.stet, which is proved to agree with it.
+// runs, and shares no code or constant with alarms.stet, which is proved to agree with it.
 import ./period { Millis }
 import ./stoppages { lies_in_lull, Stoppage }
 

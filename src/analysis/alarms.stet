@@ -8,8 +8,8 @@ import ./stoppages { are_in_turn, meets_normal_production, Stoppage }
 
 pub const flicker_ms = 10_000
 
-// One occurrence of an alarm, however often it flickered.
-pub data Episode {
+// An alarm from its raising to its final clearing, however often it flickered.
+pub data Occurrence {
   code: Text,
   start: Millis,
 
@@ -23,12 +23,12 @@ pub data Episode {
   cleared: Millis?,  // none while it's up
 }
 
-fn Episode.since(self) -> Millis? {
+fn Occurrence.since(self) -> Millis? {
   if @is_start_known { @start } else { none }
 }
 
-// A time when an alarm went from off to on. `episode` is a position in `Alarms.episodes`.
-pub data Raise { at: Millis, episode: Size }
+// A time when an alarm went from off to on. `occurrence` is a position in `Alarms.occurrences`.
+pub data Raise { at: Millis, occurrence: Size }
 
 // The time between a code's last clearing, if it had one, and its next raising. A gap in the
 // flicker of an occurrence that has stood isn't one.
@@ -71,10 +71,10 @@ proof fn is_covered_by_last_before(pulses: [Pulse], code: Text, at: Int, begun: 
 // A machine's alarms. Feed it their raisings and clearings in the order that they happened.
 pub type Alarms {
   pub readonly resolution_ms: ResolutionMs,
-  pub readonly episodes: List<Episode> = [],  // in the order of their starts
-  pub readonly raises: List<Raise> = [],      // in the order of their times
-  pub readonly stoppages: List<Stoppage>,     // These say when there was normal production.
-  latest_episode: Map<Text, Size> = Map(),
+  pub readonly occurrences: List<Occurrence> = [],  // in the order of their starts
+  pub readonly raises: List<Raise> = [],            // in the order of their times
+  pub readonly stoppages: List<Stoppage>,           // These say when there was normal production.
+  latest_occurrence: Map<Text, Size> = Map(),
   absences: Map<Text, List<Absence>> = Map(),
   pulses: Map<Text, List<Pulse>> = Map(),
   fed_until: Millis = -(1 << 50),
@@ -89,23 +89,24 @@ pub type Alarms {
     every i in 0..j { @raises[i].at <= @raises[j].at }
   }
 
-  // A code's latest episode is its latest occurrence.
+  // It knows each code's latest occurrence.
   claim every code: Text {
-    match (@latest_episode.get(code), last_of(@signals, code)) {
-      (some(latest), some(last)) => latest < @episodes.size
-        and @episodes[latest].code == code
-        and @episodes[latest].since() == since(@signals, code, @resolution_ms)
-        and @episodes[latest].has_stood == has_stood(@signals, code, @resolution_ms, @stoppages)
-        and @episodes[latest].cleared == if last.is_on { none } else { some(last.at) }
+    match (@latest_occurrence.get(code), last_of(@signals, code)) {
+      (some(latest), some(last)) => latest < @occurrences.size
+        and @occurrences[latest].code == code
+        and @occurrences[latest].since() == since(@signals, code, @resolution_ms)
+        and @occurrences[latest].has_stood == has_stood(@signals, code, @resolution_ms, @stoppages)
+        and @occurrences[latest].cleared == if last.is_on { none } else { some(last.at) }
       (latest, last) => latest is none and last is none
     }
   }
 
-  // It has every raise, each in its own occurrence's episode.
+  // It has every raise, each in the right occurrence.
   claim @raises.size == traced_raises(@signals, @resolution_ms).size
   claim every i, raise in @raises {
-    raise.episode < @episodes.size
-      and traced_raises(@signals, @resolution_ms).get(i) == raise.traced(@episodes[raise.episode])
+    raise.occurrence < @occurrences.size
+      and traced_raises(@signals, @resolution_ms).get(i)
+        == raise.traced(@occurrences[raise.occurrence])
   }
 
   // It has each code's absences, in order.
@@ -143,8 +144,8 @@ pub type Alarms {
     if last_of(@signals, code) is some(last) and last.is_on { own.last()?.raised == last.at }
   }
 
-fn Raise.traced(self, episode: Episode) -> TracedRaise {
-  TracedRaise { code: episode.code, at: @at, since: episode.since() }
+fn Raise.traced(self, occurrence: Occurrence) -> TracedRaise {
+  TracedRaise { code: occurrence.code, at: @at, since: occurrence.since() }
 }
 
 // Only `was_absent` and `has_stood` depend on the stoppages.
@@ -164,17 +165,23 @@ pub fn Alarms.raise(edit self, code: Str, at: Millis) {
   ongoing = @ongoing(code, at)
   @fed_until = at
   @signals = proof_only(@signals + [Signal { code, at, is_on: true }])
-  if ongoing is some(latest) and @episodes[latest].cleared is none { return }
+  if ongoing is some(latest) and @occurrences[latest].cleared is none { return }
 
-  if not (ongoing is some(current) and @episodes[current].has_stood) {
-    after = if @latest_episode.get(code) is some(latest) { @episodes[latest].cleared } else { none }
+  if not (ongoing is some(current) and @occurrences[current].has_stood) {
+    after = if @latest_occurrence.get(code) is some(latest) {
+      @occurrences[latest].cleared
+    } else {
+      none
+    }
+
     @absences.get_or_insert(code, []).push(Absence { after, until: at })
   }
 
-  episode = ongoing else begin(edit @episodes, edit @latest_episode, code, at, is_start_known: true)
-  @episodes[episode].cleared = none
-  @raises.push(Raise { at, episode })
-  pulse = Pulse { raised: at, since: @episodes[episode].since(), cleared: none }
+  occurrence =
+    ongoing else begin(edit @occurrences, edit @latest_occurrence, code, at, is_start_known: true)
+  @occurrences[occurrence].cleared = none
+  @raises.push(Raise { at, occurrence })
+  pulse = Pulse { raised: at, since: @occurrences[occurrence].since(), cleared: none }
   @pulses.get_or_insert(code, []).push(pulse)
 }
 
@@ -186,13 +193,13 @@ pub fn Alarms.clear(edit self, code: Str, at: Millis) {
     identical(self, Alarms { ..old self, signals: @signals, fed_until: at })
   }
 
-  episode = @latest_episode.get(code)
-    else begin(edit @episodes, edit @latest_episode, code, at, is_start_known: false)
-  if @episodes[episode].cleared is none { @episodes[episode].cleared = at }
+  occurrence = @latest_occurrence.get(code)
+    else begin(edit @occurrences, edit @latest_occurrence, code, at, is_start_known: false)
+  if @occurrences[occurrence].cleared is none { @occurrences[occurrence].cleared = at }
   if edit @pulses.get(code) is some(own) and own[own.size - 1].cleared is none {
     own[own.size - 1].cleared = at
     if meets_normal_production(@stoppages, own[own.size - 1].raised, at) {
-      @episodes[episode].has_stood = true
+      @occurrences[occurrence].has_stood = true
     }
   }
 
@@ -221,7 +228,7 @@ pub fn Alarms.traced_between(self, from: Int, to: Int) -> List<TracedRaise> {
     if from <= raise.at < to { result.has(raise) }
   }
 
-  @raises_between(from, to).map(raise => raise.traced(@episodes[raise.episode]))
+  @raises_between(from, to).map(raise => raise.traced(@occurrences[raise.occurrence]))
 }
 
 // Whether the code was yet to be raised at this time, rather than up, or flickering after it stood.
@@ -256,38 +263,38 @@ pub fn Alarms.still_up(self, from: Int, to: Int, at: Int) -> List<TracedRaise> {
   }
 
   @raises_between(from, to).filter_map(raise => {
-    up = try @raise_up_at(@episodes[raise.episode].code, at)
+    up = try @raise_up_at(@occurrences[raise.occurrence].code, at)
     if up.at == raise.at { up } else { none }
   })
 }
 
-// How often each episode was raised in the period, by its position.
+// How often each occurrence was raised in the period, by its position.
 pub fn Alarms.raise_counts(self, period: Period) -> List<Int> {
-  var counts = List.filled(@episodes.size, 0)
-  for raise in @raises_between(period.from, period.to) { counts[raise.episode] += 1 }
+  var counts = List.filled(@occurrences.size, 0)
+  for raise in @raises_between(period.from, period.to) { counts[raise.occurrence] += 1 }
   counts
 }
 
-// The code's episode that's still up, or may have cleared within `flicker_ms`, for all that the
+// The code's occurrence that's still up, or may have cleared within `flicker_ms`, for all that the
 // machine's clock can tell.
 fn Alarms.ongoing(self, code: Str, at: Millis) -> Size? {
   claim result
-    == if goes_on(@signals, code, at, @resolution_ms) { @latest_episode.get(code) } else { none }
+    == if goes_on(@signals, code, at, @resolution_ms) { @latest_occurrence.get(code) } else { none }
 
-  latest = try @latest_episode.get(code)
-  cleared = @episodes[latest].cleared else return latest
+  latest = try @latest_occurrence.get(code)
+  cleared = @occurrences[latest].cleared else return latest
   if at - cleared < flicker_ms + @resolution_ms { latest } else { none }
 }
 
 fn begin(
-  edit episodes: List<Episode>,
-  edit latest_episode: Map<Text, Size>,
+  edit occurrences: List<Occurrence>,
+  edit latest_occurrence: Map<Text, Size>,
   code: Str,
   start: Millis,
   is_start_known: Bool,
 ) -> Size {
-  episode = episodes.size
-  episodes.push(Episode {
+  occurrence = occurrences.size
+  occurrences.push(Occurrence {
     code,
     start,
     is_start_known,
@@ -295,6 +302,6 @@ fn begin(
     cleared: none,
   })
 
-  latest_episode[code] = episode
-  episode
+  latest_occurrence[code] = occurrence
+  occurrence
 }

@@ -8,16 +8,16 @@ fn pulses(resolution_ms: ResolutionMs, spans: [(Millis, Millis)]) -> Alarms {
   alarms
 }
 
-test "an alarm that's back within ten seconds is the same episode" {
+test "an alarm that's back within ten seconds is the same occurrence" {
   alarms = pulses(1, [(0, 100), (200, 300), (10_300, 10_400), (20_401, 20_500)])
-  expect alarms.episodes.map(it => it.start) == [0, 20_401]
+  expect alarms.occurrences.map(it => it.start) == [0, 20_401]
   expect alarms.raise_counts(Period { from: 0, to: 30_000 }) == [3, 1]
-  expect alarms.episodes[0].cleared == 10_400
+  expect alarms.occurrences[0].cleared == 10_400
   expect alarms.raises_between(200, 20_401).map(it => it.at) == [200, 10_300]
 }
 
 test "on a coarse clock, the next tick may be a moment later" {
-  expect pulses(60_000, [(0, 0), (60_000, 60_000), (180_000, 180_000)]).episodes.size == 2
+  expect pulses(60_000, [(0, 0), (60_000, 60_000), (180_000, 180_000)]).occurrences.size == 2
 }
 
 test "raising an alarm that's up changes nothing, however much later" {
@@ -25,7 +25,7 @@ test "raising an alarm that's up changes nothing, however much later" {
   alarms.raise("A", 0)
   alarms.raise("B", 5)
   alarms.raise("A", 3_600_000)
-  expect alarms.episodes.map(it => it.code) == ["A", "B"]
+  expect alarms.occurrences.map(it => it.code) == ["A", "B"]
   expect alarms.raise_counts(Period { from: 0, to: 4_000_000 }) == [1, 1]
 }
 
@@ -33,7 +33,7 @@ test "an alarm whose raising was never heard has no known start, even once it fl
   var alarms = Alarms(1)
   alarms.clear("A", 0)
   alarms.raise("A", 50)
-  expect alarms.episodes is [Episode { is_start_known: false, cleared: none, .. }]
+  expect alarms.occurrences is [Occurrence { is_start_known: false, cleared: none, .. }]
 }
 
 test "a raise is traced back through its flicker" {
