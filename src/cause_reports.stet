@@ -4,7 +4,6 @@ import server/http { Request, SignedIn }
 import server/verbs { Verbs }
 import ./access { Visible }
 import ./analysis/candidates { candidates_for, candidates_of_last, deadline }
-import ./analysis/alarms { Alarms }
 import ./analysis/history { History }
 import ./analysis/period { Period }
 import ./analysis/ranking { Cause, Loss, rank }
@@ -74,23 +73,23 @@ spec fn blames_none_of(losses: [Loss], ignored: [Text]) -> Bool {
 // A stuck clock or failed restarts can give thousands of stoppages the same thousands of
 // candidates. So stoppages with the same candidates share a Loss.
 fn downtime_in(serial: Str, history: History, working: WorkingTime, ignored: [Text]) -> Downtime {
-  spec runs = history.stoppages.chunks_by(it => it)
-  claim result.losses.sum(it => it.lost_ms) == history.stoppages.sum(it => it.lost_ms(working))
+  spec runs = history.to_explain().chunks_by(it => it)
+  claim result.losses.sum(it => it.lost_ms) == history.to_explain().sum(it => it.lost_ms(working))
   claim result.losses.sum(it => it.lost_ms) + result.planned_ms
-    == history.stoppages.sum(it => it.stopped_ms(working.period))
+    == history.to_explain().sum(it => it.stopped_ms(working.period))
   claim result.losses.sum(it => it.stoppages)
-    == history.stoppages.count(it => it.is_ranked(working))
+    == history.to_explain().count(it => it.is_ranked(working))
   claim blames_none_of(result.losses, ignored)
   claim every loss in result.losses {
     loss.serial == serial
       and (loss.lost_ms, loss.stoppages)
-        == share_of(loss.candidates, runs, history.alarms, working, ignored)
+        == share_of(loss.candidates, runs, history, working, ignored)
   }
 
   var losses = Map<List<Text>, Loss>(), candidates = List<Text>(), previous: Stoppage? = none
-  for done, alike in history.stoppages.chunks_by(it => it) {
+  for done, alike in history.to_explain().chunks_by(it => it) {
     invariant previous == runs[..done].last()?.first()
-    invariant candidates == candidates_of_last(runs[..done], history.alarms, ignored)
+    invariant candidates == candidates_of_last(runs[..done], history, ignored)
     invariant every codes, loss in losses { loss.serial == serial and loss.candidates == codes }
     invariant every codes, _ in losses {
       every code in codes { not ignored.has(code) }
@@ -98,7 +97,7 @@ fn downtime_in(serial: Str, history: History, working: WorkingTime, ignored: [Te
 
     invariant every codes: List<Text> {
       (losses.get(codes)?.lost_ms else 0, losses.get(codes)?.stoppages else 0)
-        == share_of(codes, runs[..done], history.alarms, working, ignored)
+        == share_of(codes, runs[..done], history, working, ignored)
     }
 
     invariant losses.values().sum(it => it.lost_ms)
@@ -110,7 +109,7 @@ fn downtime_in(serial: Str, history: History, working: WorkingTime, ignored: [Te
     proof alike_stoppages_add_up(alike, stoppage, working)
 
     // One that isn't ranked may still hand its candidates on to one that is.
-    candidates = candidates_for(stoppage, previous, candidates, history.alarms, ignored)
+    candidates = candidates_for(stoppage, previous, candidates, history, ignored)
     previous = stoppage
     if not stoppage.is_ranked(working) { continue }
     lost_ms = alike.size * stoppage.lost_ms(working)
@@ -124,11 +123,11 @@ fn downtime_in(serial: Str, history: History, working: WorkingTime, ignored: [Te
     }
   }
 
-  proof sum_by_pieces(history.stoppages, runs, it => it.lost_ms(working))
-  proof sum_by_pieces(history.stoppages, runs, it => if it.is_ranked(working) { 1 } else { 0 })
+  proof sum_by_pieces(history.to_explain(), runs, it => it.lost_ms(working))
+  proof sum_by_pieces(history.to_explain(), runs, it => if it.is_ranked(working) { 1 } else { 0 })
   Downtime {
     losses: losses.values(),
-    planned_ms: history.stoppages.sum(it => it.planned_ms(working)),
+    planned_ms: history.to_explain().sum(it => it.planned_ms(working)),
   }
 }
 
@@ -136,13 +135,13 @@ fn downtime_in(serial: Str, history: History, working: WorkingTime, ignored: [Te
 spec fn share_of(
   candidates: [Text],
   runs: [[Stoppage]],
-  alarms: Alarms,
+  history: History,
   working: WorkingTime,
   ignored: [Text],
 ) -> (Int, Int) {
   alike = runs.last() else return (0, 0)
-  (ms, count) = share_of(candidates, runs[..runs.size - 1], alarms, working, ignored)
-  if candidates_of_last(runs, alarms, ignored) != candidates { return (ms, count) }
+  (ms, count) = share_of(candidates, runs[..runs.size - 1], history, working, ignored)
+  if candidates_of_last(runs, history, ignored) != candidates { return (ms, count) }
   (ms + alike.sum(it => it.lost_ms(working)), count + alike.count(it => it.is_ranked(working)))
 }
 
@@ -170,7 +169,7 @@ fn downtimes_of(
   all = state.log.stoppages_to_explain(machine, period)
   all.chunks_by(it => it.normal_until < period.from).map(stoppages => {
     until = deadline(stoppages[stoppages.size - 1], machine.machine.resolution_ms)
-    history = state.log.history(machine, period, stoppages, until)
+    history = state.log.history(machine, stoppages, until)
     downtime_in(machine.serial, history, working, ignored)
   })
 }

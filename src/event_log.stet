@@ -144,15 +144,14 @@ pub fn EventLog.stoppages_to_explain(self, visible: Visible, period: Period) -> 
 }
 
 // These stoppages, with the alarms up to `to` that it takes to explain them.
-pub fn EventLog.history(
-  self,
-  visible: Visible,
-  period: Period,
-  stoppages: [Stoppage],
-  to: Int?,
-) -> History {
-  all = @lead_up(visible, stoppages[0]) + stoppages
-  History { period, stoppages, alarms: @alarms(visible, all[0].normal_until, to, all) }
+pub fn EventLog.history(self, visible: Visible, stoppages: [Stoppage], to: Int?) -> History {
+  lead_up = @lead_up(visible, stoppages[0])
+  var history = History(visible.machine.resolution_ms, lead_up + stoppages, lead_up.size)
+  @replay_alarms(visible, history.stoppages[0].normal_until, to, (code, at, is_on) => {
+    if is_on { history.raise(code, at) } else { history.clear(code, at) }
+  })
+
+  history
 }
 
 // An alarm that flickers right across a spell of normal production is only standing if it was up in
@@ -193,36 +192,38 @@ fn EventLog.flickering_across(self, serial: Str, spell: Period, margin: Int) -> 
   back
 }
 
-// The alarms from `from` up to `to`, or to the end of the log. Of an occurrence that began earlier,
-// it only tells that it did. Telling which are standing takes the stoppages of that time.
-pub fn EventLog.alarms(
+pub fn EventLog.alarms(self, visible: Visible, period: Period) -> Alarms {
+  var alarms = Alarms(visible.machine.resolution_ms)
+  @replay_alarms(visible, period.from, period.to, (code, at, is_on) => {
+    if is_on { alarms.raise(code, at) } else { alarms.clear(code, at) }
+  })
+
+  alarms
+}
+
+// Passes on the raisings and clearings from `from` up to `to`, or to the end of the log. Of an
+// occurrence that began earlier, it only tells that it did.
+fn EventLog.replay_alarms(
   self,
   visible: Visible,
   from: Int,
   to: Int?,
-  take stoppages: List<Stoppage> = [],
-) -> Alarms {
+  record: fn(Str, Millis, Bool),
+) {
   serial = visible.serial
-  var alarms = Alarms(visible.machine.resolution_ms, stoppages)
 
   // At either edge, an alarm that has just cleared may turn out to be flickering. Only the events
   // before a clearing can tell whether it has, or was cleared already.
-  margin = flicker_ms + alarms.resolution_ms
+  margin = flicker_ms + visible.machine.resolution_ms
   for event in @last_of_each_code(serial, before: from - margin) {
-    record(edit alarms, event.at, event.what)
+    if event.what.code() is some(code) { record(code, event.at, event.what is :raised(_)) }
   }
 
   var rows = @events.all().under(serial).from((serial, from - margin))
   if to is some(end) { rows = rows.before((serial, end + margin)) }
-  for row in take rows { record(edit alarms, row.key().1, row.value()) }
-  alarms
-}
-
-fn record(edit alarms: Alarms, at: Millis, what: Happening) {
-  match what {
-    :raised(code) => alarms.raise(code, at)
-    :cleared(code) => alarms.clear(code, at)
-    :stopped | :started => {}
+  for row in take rows {
+    what = row.value()
+    if what.code() is some(code) { record(code, row.key().1, what is :raised(_)) }
   }
 }
 

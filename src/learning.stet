@@ -1,7 +1,6 @@
 // Learns from the stored events of a model's machines.
 import ./access { Visible }
 import ./analysis/followers { Evidence, Link }
-import ./analysis/history { History }
 import ./analysis/lessons { Lessons }
 import ./analysis/nuisances { aftermath_ms, Nuisance, Survey }
 import ./analysis/period { Period }
@@ -12,12 +11,10 @@ const day_ms = 24 * 3_600_000
 const min_learning_ms = 30 * day_ms
 const max_learning_ms = 90 * day_ms
 
-// Only one machine's history is in memory at a time.
+// Only one machine's alarms are in memory at a time.
 pub fn learn_links(state: State, machines: [Visible], period: Period) -> List<Link> {
   var evidence = Evidence()
-  for machine in machines {
-    evidence.add(state.log.alarms(machine, period.from, period.to), period)
-  }
+  for machine in machines { evidence.add(state.log.alarms(machine, period), period) }
 
   evidence.links()
 }
@@ -26,8 +23,8 @@ pub fn find_nuisances(state: State, machines: [Visible], period: Period) -> List
   var survey = Survey()
   for machine in machines {
     stoppages = state.log.stoppages(machine, Period { ..period, to: period.to + aftermath_ms })
-    alarms = state.log.alarms(machine, period.from, period.to)
-    survey.add(machine.serial, History { period, stoppages, alarms })
+    alarms = state.log.alarms(machine, period)
+    survey.add(machine.serial, alarms, stoppages, period)
   }
 
   survey.nuisances()

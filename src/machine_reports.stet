@@ -4,8 +4,8 @@ import server/http { Request, SignedIn }
 import server/verbs { Verbs }
 import ./access { Visible }
 import ./analysis/alarms { Occurrence }
+import ./analysis/diagnoses { diagnoses_in, Diagnosis }
 import ./analysis/floods { floods_in }
-import ./analysis/history { Diagnosis, History }
 import ./analysis/lessons { Lessons }
 import ./analysis/period { Period }
 import ./analysis/working_time { WorkingTime }
@@ -75,7 +75,7 @@ fn stoppage_reply(diagnosis: Diagnosis, lessons: Lessons, working: WorkingTime) 
 fn diagnose(state: State, machine: Visible, period: Period, ignored: [Text]) -> List<Diagnosis> {
   stoppages = state.log.stoppages_to_explain(machine, period)
   last = stoppages.last() else return []
-  state.log.history(machine, period, stoppages, last.end).diagnoses(ignored)
+  diagnoses_in(state.log.history(machine, stoppages, last.end), period, ignored)
 }
 
 fn list_stoppages(
@@ -138,7 +138,7 @@ fn list_floods(
   period = asked.period(Clock.now())
   database.read(request, state => {
     machine = access.viewer_for(state, caller).machine(state, serial)
-    alarms = state.log.alarms(machine, period.from, period.to)
+    alarms = state.log.alarms(machine, period)
     raises = alarms.raise_counts(period)
     floods = floods_in(alarms, period).map(flood => {
       FloodReply {

@@ -1,9 +1,9 @@
 // Finds the alarms that could have started a stoppage.
 part candidates_proofs
 
-import ./alarms { Alarms }
+import ./history { History }
 import ./period { Millis, ResolutionMs }
-import ./signals { raise_up_at, traced_raises, TracedRaise, was_absent }
+import ./signals { raise_up_at, traced_raises, TracedRaise, is_raised_anew }
 import ./stoppages { Stoppage }
 
 // A controller may log the stop first, and its reason a moment later.
@@ -21,8 +21,8 @@ spec fn is_near(raise: TracedRaise, stoppage: Stoppage, tick: Int) -> Bool {
 // A candidate of the stoppage before counts as raised when the halt began, if it's up from before
 // that timestamp until after the stop's. After a failed restart, that's at the restart. After a
 // longer run it was up in normal production, so it's ruled out like any other standing alarm.
-spec fn carried_over(code: Text, stoppage: Stoppage, alarms: Alarms) -> TracedRaise? {
-  raise = try raise_up_at(alarms.signals, code, stoppage.start, alarms.resolution_ms)
+spec fn carried_over(code: Text, stoppage: Stoppage, history: History) -> TracedRaise? {
+  raise = try raise_up_at(history.signals(), code, stoppage.start, history.tick())
   if raise.at < stoppage.halt_start {
     TracedRaise { ..raise, at: stoppage.halt_start }
   } else {
@@ -30,41 +30,50 @@ spec fn carried_over(code: Text, stoppage: Stoppage, alarms: Alarms) -> TracedRa
   }
 }
 
-spec fn raises_near(stoppage: Stoppage, earlier: [Text], alarms: Alarms) -> [TracedRaise] {
-  earlier.filter_map(code => carried_over(code, stoppage, alarms))
-    + traced_raises(alarms.signals, alarms.resolution_ms)
-      .filter(it => is_near(it, stoppage, alarms.resolution_ms))
+spec fn raises_near(stoppage: Stoppage, earlier: [Text], history: History) -> [TracedRaise] {
+  earlier.filter_map(code => carried_over(code, stoppage, history))
+    + traced_raises(history.signals(), history.tick())
+      .filter(it => is_near(it, stoppage, history.tick()))
 }
 
 // Between a stop and a restart that fails, a standing alarm can be reset for longer than any
-// flicker. It's still the alarm that production ran with, so all that counts is whether it was
-// absent as normal production ended.
-spec fn is_standing(code: Text, stoppage: Stoppage, alarms: Alarms) -> Bool {
-  not was_absent(
-    alarms.signals, code, stoppage.normal_until, alarms.resolution_ms, alarms.stoppages,
+// flicker. It's still the alarm that production ran with, so all that counts is whether it has been
+// raised anew since normal production ended.
+spec fn is_standing(code: Text, stoppage: Stoppage, history: History) -> Bool {
+  not is_raised_anew(
+    history.signals(),
+    code,
+    stoppage.normal_until,
+    history.tick(),
+    history.stoppages,
   )
 }
 
-spec fn suspects_for(stoppage: Stoppage, earlier: [Text], alarms: Alarms) -> [TracedRaise] {
-  raises_near(stoppage, earlier, alarms).filter(it => not is_standing(it.code, stoppage, alarms))
+spec fn suspects_for(stoppage: Stoppage, earlier: [Text], history: History) -> [TracedRaise] {
+  raises_near(stoppage, earlier, history).filter(it => not is_standing(it.code, stoppage, history))
 }
 
 // The restart after `before` failed. This raise's occurrence began in `before`, too late to be its
 // candidate, and it's up from before the restart's timestamp until after the stop's.
-spec fn arose_in(raise: TracedRaise, before: Stoppage, stoppage: Stoppage, alarms: Alarms) -> Bool {
+spec fn arose_in(
+  raise: TracedRaise,
+  before: Stoppage,
+  stoppage: Stoppage,
+  history: History,
+) -> Bool {
   before.end == stoppage.halt_start
     and raise.since is some(since)
     and since - before.start > 2_000
-    and since - before.start >= alarms.resolution_ms
+    and since - before.start >= history.tick()
     and since <= raise.at < stoppage.halt_start
-    and raise_up_at(alarms.signals, raise.code, stoppage.start, alarms.resolution_ms) == raise
+    and raise_up_at(history.signals(), raise.code, stoppage.start, history.tick()) == raise
 }
 
-spec fn is_idle_fault(code: Text, before: Stoppage?, stoppage: Stoppage, alarms: Alarms) -> Bool {
+spec fn is_idle_fault(code: Text, before: Stoppage?, stoppage: Stoppage, history: History) -> Bool {
   before is some(idle)
-    and raise_up_at(alarms.signals, code, stoppage.start, alarms.resolution_ms) is some(raise)
-    and arose_in(raise, idle, stoppage, alarms)
-    and not is_standing(code, stoppage, alarms)
+    and raise_up_at(history.signals(), code, stoppage.start, history.tick()) is some(raise)
+    and arose_in(raise, idle, stoppage, history)
+    and not is_standing(code, stoppage, history)
 }
 
 // The codes that may have started the stoppage, sorted, or none if nothing explains it. `earlier`
@@ -73,23 +82,23 @@ pub fn candidates_for(
   stoppage: Stoppage,
   before: Stoppage?,
   earlier: [Text],
-  alarms: Alarms,
+  history: History,
   ignored: [Text],
 ) -> List<Text> {
-  spec usual = usual_candidates(stoppage, earlier, alarms, ignored)
+  spec usual = usual_candidates(stoppage, earlier, history, ignored)
   claim every code in result { not ignored.has(code) }
   claim every code in usual { result.has(code) }
   claim every code: Text {
     if not usual.has(code) {
       result.has(code)
-        == (is_idle_fault(code, before, stoppage, alarms)
+        == (is_idle_fault(code, before, stoppage, history)
           and not ignored.has(code)
           and every it in usual { not earlier.has(it) })
     }
   }
 
-  var codes = usual_candidates(stoppage, earlier, alarms, ignored)
-  added = idle_faults(before, stoppage, alarms).filter(code => not ignored.has(code))
+  var codes = usual_candidates(stoppage, earlier, history, ignored)
+  added = idle_faults(before, stoppage, history).filter(code => not ignored.has(code))
   if added.is_empty() or Set.of(earlier).has_any(Set.of(codes)) { return codes }
   codes.append(added)
   codes.sort()
@@ -98,28 +107,26 @@ pub fn candidates_for(
 }
 
 // The faults that arose while the machine stood, and may have made its restart fail.
-fn idle_faults(before: Stoppage?, stoppage: Stoppage, alarms: Alarms) -> List<Text> {
+fn idle_faults(before: Stoppage?, stoppage: Stoppage, history: History) -> List<Text> {
   claim every code: Text {
-    result.has(code) == is_idle_fault(code, before, stoppage, alarms)
+    result.has(code) == is_idle_fault(code, before, stoppage, history)
   }
 
   idle = before else return []
   if idle.end != stoppage.halt_start { return [] }
-  too_late = deadline(idle, alarms.resolution_ms)
-  prove every it in traced_raises(alarms.signals, alarms.resolution_ms) {
+  too_late = deadline(idle, history.tick())
+  prove every it in traced_raises(history.signals(), history.tick()) {
     (it.since else it.at) <= it.at
   } by {
-    was_off_before_occurrence(alarms.signals, alarms.resolution_ms, it, it.at)
+    was_off_before_occurrence(history.signals(), history.tick(), it, it.at)
   }
 
-  var faults = alarms.still_up(too_late, stoppage.halt_start, at: stoppage.start)
+  var faults = history.still_up(too_late, stoppage.halt_start, at: stoppage.start)
   faults.retain(it => {
-    it.since is some(since)
-      and since >= too_late
-      and alarms.was_absent(it.code, stoppage.normal_until)
+    it.since is some(since) and since >= too_late and not history.is_standing(it.code, stoppage)
   })
 
-  prove every it in faults { is_idle_fault(it.code, before, stoppage, alarms) }
+  prove every it in faults { is_idle_fault(it.code, before, stoppage, history) }
   faults.map(it => it.code)
 }
 
@@ -127,19 +134,19 @@ fn idle_faults(before: Stoppage?, stoppage: Stoppage, alarms: Alarms) -> List<Te
 fn usual_candidates(
   stoppage: Stoppage,
   earlier: [Text],
-  alarms: Alarms,
+  history: History,
   ignored: [Text],
 ) -> List<Text> {
-  spec near = suspects_for(stoppage, earlier, alarms)
+  spec near = suspects_for(stoppage, earlier, history)
   claim every code in result { not ignored.has(code) }
   claim every code in result {
     any raise in near {
-      raise.code == code and may_be_first(raise, near, ignored, alarms.resolution_ms)
+      raise.code == code and may_be_first(raise, near, ignored, history.tick())
     }
   }
 
   claim every raise in near {
-    if not ignored.has(raise.code) and may_be_first(raise, near, ignored, alarms.resolution_ms) {
+    if not ignored.has(raise.code) and may_be_first(raise, near, ignored, history.tick()) {
       result.has(raise.code)
     }
   }
@@ -151,32 +158,32 @@ fn usual_candidates(
     }
   }
 
-  suspects = find_suspects(stoppage, earlier, alarms)
+  suspects = find_suspects(stoppage, earlier, history)
   prove every it in suspects {
-    may_be_first(it, suspects, ignored, alarms.resolution_ms)
-      == may_be_first(it, near, ignored, alarms.resolution_ms)
+    may_be_first(it, suspects, ignored, history.tick())
+      == may_be_first(it, near, ignored, history.tick())
   }
 
-  first_of(suspects, ignored, alarms.resolution_ms)
+  first_of(suspects, ignored, history.tick())
 }
 
-fn find_suspects(stoppage: Stoppage, earlier: [Text], alarms: Alarms) -> List<TracedRaise> {
-  claim every it in result { suspects_for(stoppage, earlier, alarms).has(it) }
-  claim every it in suspects_for(stoppage, earlier, alarms) { result.has(it) }
+fn find_suspects(stoppage: Stoppage, earlier: [Text], history: History) -> List<TracedRaise> {
+  claim every it in result { suspects_for(stoppage, earlier, history).has(it) }
+  claim every it in suspects_for(stoppage, earlier, history) { result.has(it) }
 
-  carried = earlier.filter_map(code => carry_over(code, stoppage, alarms))
-  raised = alarms.traced_between(stoppage.halt_start, deadline(stoppage, alarms.resolution_ms))
+  carried = earlier.filter_map(code => carry_over(code, stoppage, history))
+  raised = history.alarms.traced_between(stoppage.halt_start, deadline(stoppage, history.tick()))
   var suspects = carried + raised
-  prove every it in suspects { raises_near(stoppage, earlier, alarms).has(it) }
-  prove every it in raises_near(stoppage, earlier, alarms) { suspects.has(it) }
-  suspects.retain(it => alarms.was_absent(it.code, stoppage.normal_until))
+  prove every it in suspects { raises_near(stoppage, earlier, history).has(it) }
+  prove every it in raises_near(stoppage, earlier, history) { suspects.has(it) }
+  suspects.retain(it => not history.is_standing(it.code, stoppage))
   suspects
 }
 
-fn carry_over(code: Str, stoppage: Stoppage, alarms: Alarms) -> TracedRaise? {
-  claim result == carried_over(code, stoppage, alarms)
+fn carry_over(code: Str, stoppage: Stoppage, history: History) -> TracedRaise? {
+  claim result == carried_over(code, stoppage, history)
 
-  var raise = try alarms.raise_up_at(code, stoppage.start)
+  var raise = try history.raise_up_at(code, stoppage.start)
   if raise.at >= stoppage.halt_start { return none }
   raise.at = stoppage.halt_start
   raise
@@ -184,14 +191,18 @@ fn carry_over(code: Str, stoppage: Stoppage, alarms: Alarms) -> TracedRaise? {
 
 // The candidates of the last of these stoppages, when each has handed its own on to the next. They
 // come in runs of those that a stuck clock has made alike, and all of a run share theirs.
-pub spec fn candidates_of_last(runs: [[Stoppage]], alarms: Alarms, ignored: [Text]) -> List<Text> {
+pub spec fn candidates_of_last(
+  runs: [[Stoppage]],
+  history: History,
+  ignored: [Text],
+) -> List<Text> {
   stoppage = runs.last()?.first() else return []
   earlier = runs[..runs.size - 1]
   candidates_for(
     stoppage,
     earlier.last()?.first(),
-    candidates_of_last(earlier, alarms, ignored),
-    alarms,
+    candidates_of_last(earlier, history, ignored),
+    history,
     ignored,
   )
 }

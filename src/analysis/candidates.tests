@@ -16,16 +16,17 @@ fn named(
   switches = steps
     .filter(it => it.1 is "start" | "stop")
     .map(((at, what)) => Switch { at, is_stop: what == "stop" })
-  var alarms = Alarms(resolution_ms, stoppages_of(switches, halt_ms))
+  var history = History(resolution_ms, stoppages_of(switches, halt_ms))
   for (at, what) in steps {
-    if what.strip_prefix("+") is some(code) { alarms.raise(code, at) }
-    if what.strip_prefix("-") is some(code) { alarms.clear(code, at) }
+    if what.strip_prefix("+") is some(code) { history.raise(code, at) }
+    if what.strip_prefix("-") is some(code) { history.clear(code, at) }
   }
 
   ignored = ignoring.words().map(code => Text(code))
   var candidates = List<Text>()
-  for i, stoppage in alarms.stoppages {
-    candidates = candidates_for(stoppage, alarms.stoppages.get(i - 1), candidates, alarms, ignored)
+  for i, stoppage in history.stoppages {
+    candidates =
+      candidates_for(stoppage, history.stoppages.get(i - 1), candidates, history, ignored)
   }
 
   candidates.join(" ")

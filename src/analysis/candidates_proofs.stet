@@ -6,8 +6,8 @@ part of candidates
 
 import ./period { HaltMs }
 import ./signals {
-  absent_alarm_had_not_stood, absent_alarm_was_off, are_apart, Signal, stays_up,
-  stays_up_from_one_raise, stood_at, was_absent_unless_it_stood, was_off_before_occurrence,
+  had_not_stood_if_raised_anew, was_off_if_raised_anew, are_apart, Signal, stays_up,
+  stays_up_from_one_raise, stood_at, is_raised_anew_unless_it_stood, was_off_before_occurrence,
   was_raised_at, was_up,
 }
 import ./stoppages {
@@ -35,59 +35,59 @@ spec fn is_new(
   stoppage: Stoppage,
   switches: [Switch],
   halt_ms: HaltMs,
-  alarms: Alarms,
+  history: History,
 ) -> Bool {
   raise.since is some(since) and every at in since..stoppage.start {
-    not stands_at(alarms.signals, raise.code, switches, halt_ms, at)
+    not stands_at(history.signals(), raise.code, switches, halt_ms, at)
   }
 }
 
 // The real raising behind one that may only count as raised at a restart.
-spec fn origin_of(raise: TracedRaise, stoppage: Stoppage, alarms: Alarms) -> TracedRaise {
-  if traced_raises(alarms.signals, alarms.resolution_ms).has(raise) { return raise }
-  raise_up_at(alarms.signals, raise.code, stoppage.start, alarms.resolution_ms) else raise
+spec fn origin_of(raise: TracedRaise, stoppage: Stoppage, history: History) -> TracedRaise {
+  if traced_raises(history.signals(), history.tick()).has(raise) { return raise }
+  raise_up_at(history.signals(), raise.code, stoppage.start, history.tick()) else raise
 }
 
-proof fn has_an_origin(raise: TracedRaise, stoppage: Stoppage, earlier: [Text], alarms: Alarms) {
-  require raises_near(stoppage, earlier, alarms).has(raise)
+proof fn has_an_origin(raise: TracedRaise, stoppage: Stoppage, earlier: [Text], history: History) {
+  require raises_near(stoppage, earlier, history).has(raise)
 
-  spec origin = origin_of(raise, stoppage, alarms)
-  claim traced_raises(alarms.signals, alarms.resolution_ms).has(origin)
+  spec origin = origin_of(raise, stoppage, history)
+  claim traced_raises(history.signals(), history.tick()).has(origin)
   claim origin.code == raise.code and origin.since == raise.since and origin.at <= raise.at
-  claim is_near(raise, stoppage, alarms.resolution_ms)
+  claim is_near(raise, stoppage, history.tick())
 }
 
 proof fn suspect_is_new(
   switches: [Switch],
   halt_ms: HaltMs,
-  alarms: Alarms,
+  history: History,
   stoppage: Stoppage,
   earlier: [Text],
   raise: TracedRaise,
 ) {
   require every i in 1..switches.size { switches[i - 1].at <= switches[i].at }
-  require raises_near(stoppage, earlier, alarms).has(raise)
+  require raises_near(stoppage, earlier, history).has(raise)
   claim if stoppages_of(switches, halt_ms) returns all
-      and alarms.stoppages == all
+      and history.stoppages == all
       and all.has(stoppage)
-      and not is_standing(raise.code, stoppage, alarms) {
-    is_new(raise, stoppage, switches, halt_ms, alarms)
+      and not is_standing(raise.code, stoppage, history) {
+    is_new(raise, stoppage, switches, halt_ms, history)
   }
 
   if stoppages_of(switches, halt_ms) returns all
-      and alarms.stoppages == all
+      and history.stoppages == all
       and all.has(stoppage)
-      and not is_standing(raise.code, stoppage, alarms) {
-    spec (signals, tick, until) = (alarms.signals, alarms.resolution_ms, stoppage.normal_until)
-    has_an_origin(raise, stoppage, earlier, alarms)
-    origin = origin_of(raise, stoppage, alarms)
-    absent_alarm_was_off(signals, raise.code, until, tick, alarms.stoppages)
+      and not is_standing(raise.code, stoppage, history) {
+    spec (signals, tick, until) = (history.signals(), history.tick(), stoppage.normal_until)
+    has_an_origin(raise, stoppage, earlier, history)
+    origin = origin_of(raise, stoppage, history)
+    was_off_if_raised_anew(signals, raise.code, until, tick, history.stoppages)
     stays_up_from_one_raise(signals, raise.code, until, stoppage.start, tick)
-    absent_alarm_had_not_stood(signals, origin, until, tick, alarms.stoppages, until)
+    had_not_stood_if_raised_anew(signals, origin, until, tick, history.stoppages, until)
     prove every at in (raise.since else until)..until {
       not stands_at(signals, raise.code, switches, halt_ms, at)
     } by {
-      absent_alarm_had_not_stood(signals, origin, until, tick, alarms.stoppages, at)
+      had_not_stood_if_raised_anew(signals, origin, until, tick, history.stoppages, at)
       lulls_are_the_abnormal_time(switches, halt_ms, at)
     }
   }
@@ -96,26 +96,28 @@ proof fn suspect_is_new(
 proof fn suspects_are_new(
   switches: [Switch],
   halt_ms: HaltMs,
-  alarms: Alarms,
+  history: History,
   stoppage: Stoppage,
   earlier: [Text],
 ) {
   require every i in 1..switches.size { switches[i - 1].at <= switches[i].at }
   claim if stoppages_of(switches, halt_ms) returns all
-      and alarms.stoppages == all
+      and history.stoppages == all
       and all.has(stoppage) {
-    every raise in raises_near(stoppage, earlier, alarms) {
-      is_standing(raise.code, stoppage, alarms)
-        or is_new(raise, stoppage, switches, halt_ms, alarms)
+    every raise in raises_near(stoppage, earlier, history) {
+      is_standing(raise.code, stoppage, history)
+        or is_new(raise, stoppage, switches, halt_ms, history)
     }
   }
 
-  if stoppages_of(switches, halt_ms) returns all and alarms.stoppages == all and all.has(stoppage) {
-    prove every raise in raises_near(stoppage, earlier, alarms) {
-      is_standing(raise.code, stoppage, alarms)
-        or is_new(raise, stoppage, switches, halt_ms, alarms)
+  if stoppages_of(switches, halt_ms) returns all
+      and history.stoppages == all
+      and all.has(stoppage) {
+    prove every raise in raises_near(stoppage, earlier, history) {
+      is_standing(raise.code, stoppage, history)
+        or is_new(raise, stoppage, switches, halt_ms, history)
     } by {
-      suspect_is_new(switches, halt_ms, alarms, stoppage, earlier, raise)
+      suspect_is_new(switches, halt_ms, history, stoppage, earlier, raise)
     }
   }
 }
@@ -127,38 +129,40 @@ spec fn raises_behind(
   stoppage: Stoppage,
   before: Stoppage?,
   earlier: [Text],
-  alarms: Alarms,
+  history: History,
 ) -> [TracedRaise] {
   raises_near(
     stoppage,
-    if is_idle_fault(code, before, stoppage, alarms) { [code] } else { earlier },
-    alarms,
+    if is_idle_fault(code, before, stoppage, history) { [code] } else { earlier },
+    history,
   )
 }
 
 proof fn named_alarm_is_a_suspect(
-  alarms: Alarms,
+  history: History,
   ignored: [Text],
   stoppage: Stoppage,
   before: Stoppage?,
   earlier: [Text],
   code: Text,
 ) {
-  claim if candidates_for(stoppage, before, earlier, alarms, ignored) returns named
+  claim if candidates_for(stoppage, before, earlier, history, ignored) returns named
       and named.has(code) {
-    not is_standing(code, stoppage, alarms)
-      and any raise in raises_behind(code, stoppage, before, earlier, alarms) { raise.code == code }
+    not is_standing(code, stoppage, history)
+      and any raise in raises_behind(code, stoppage, before, earlier, history) {
+        raise.code == code
+      }
   }
 
-  prove if carried_over(code, stoppage, alarms) is some(raise) {
-    raises_near(stoppage, [code], alarms).has(raise)
+  prove if carried_over(code, stoppage, history) is some(raise) {
+    raises_near(stoppage, [code], history).has(raise)
   }
 }
 
 pub proof fn only_new_alarms_are_named(
   switches: [Switch],
   halt_ms: HaltMs,
-  alarms: Alarms,
+  history: History,
   ignored: [Text],
   stoppage: Stoppage,
   before: Stoppage?,
@@ -167,18 +171,18 @@ pub proof fn only_new_alarms_are_named(
 ) {
   require every i in 1..switches.size { switches[i - 1].at <= switches[i].at }
   claim if stoppages_of(switches, halt_ms) returns all
-      and alarms.stoppages == all
+      and history.stoppages == all
       and all.has(stoppage)
-      and candidates_for(stoppage, before, earlier, alarms, ignored) returns named
+      and candidates_for(stoppage, before, earlier, history, ignored) returns named
       and named.has(code) {
-    any raise in raises_behind(code, stoppage, before, earlier, alarms) {
-      raise.code == code and is_new(raise, stoppage, switches, halt_ms, alarms)
+    any raise in raises_behind(code, stoppage, before, earlier, history) {
+      raise.code == code and is_new(raise, stoppage, switches, halt_ms, history)
     }
   }
 
-  named_alarm_is_a_suspect(alarms, ignored, stoppage, before, earlier, code)
-  carried = if is_idle_fault(code, before, stoppage, alarms) { [code] } else { earlier }
-  suspects_are_new(switches, halt_ms, alarms, stoppage, carried)
+  named_alarm_is_a_suspect(history, ignored, stoppage, before, earlier, code)
+  carried = if is_idle_fault(code, before, stoppage, history) { [code] } else { earlier }
+  suspects_are_new(switches, halt_ms, history, stoppage, carried)
 }
 
 // It's new, and isn't a standing alarm that's back after a reset. Only an occurrence that began 10
@@ -189,58 +193,57 @@ spec fn is_fresh(
   stoppage: Stoppage,
   switches: [Switch],
   halt_ms: HaltMs,
-  alarms: Alarms,
+  history: History,
 ) -> Bool {
-  is_new(raise, stoppage, switches, halt_ms, alarms)
-    and ((raise.since is some(since)
-        and since - stoppage.normal_until < 10_000 + alarms.resolution_ms)
-      or not is_standing(raise.code, stoppage, alarms))
+  is_new(raise, stoppage, switches, halt_ms, history)
+    and ((raise.since is some(since) and since - stoppage.normal_until < 10_000 + history.tick())
+      or not is_standing(raise.code, stoppage, history))
 }
 
 // An alarm that never stood in normal production isn't called standing.
 proof fn fresh_alarm_is_a_suspect(
   switches: [Switch],
   halt_ms: HaltMs,
-  alarms: Alarms,
+  history: History,
   stoppage: Stoppage,
   earlier: [Text],
   raise: TracedRaise,
 ) {
   require every i in 1..switches.size { switches[i - 1].at <= switches[i].at }
-  require raises_near(stoppage, earlier, alarms).has(raise)
-    and is_fresh(raise, stoppage, switches, halt_ms, alarms)
+  require raises_near(stoppage, earlier, history).has(raise)
+    and is_fresh(raise, stoppage, switches, halt_ms, history)
   require raise.since is some(since) and switches.first() is some(first) and first.at <= since
   claim if stoppages_of(switches, halt_ms) returns all
-      and alarms.stoppages == all
+      and history.stoppages == all
       and all.has(stoppage) {
-    not is_standing(raise.code, stoppage, alarms)
+    not is_standing(raise.code, stoppage, history)
   }
 
   if stoppages_of(switches, halt_ms) returns all
-      and alarms.stoppages == all
+      and history.stoppages == all
       and all.has(stoppage)
       and raise.since is some(since)
-      and since - stoppage.normal_until < 10_000 + alarms.resolution_ms {
-    spec (signals, tick, until) = (alarms.signals, alarms.resolution_ms, stoppage.normal_until)
-    has_an_origin(raise, stoppage, earlier, alarms)
-    origin = origin_of(raise, stoppage, alarms)
+      and since - stoppage.normal_until < 10_000 + history.tick() {
+    spec (signals, tick, until) = (history.signals(), history.tick(), stoppage.normal_until)
+    has_an_origin(raise, stoppage, earlier, history)
+    origin = origin_of(raise, stoppage, history)
     prove until <= stoppage.halt_start
-    prove every it in alarms.stoppages {
+    prove every it in history.stoppages {
       it.normal_until <= since
-        or not lies_in_lull(alarms.stoppages, it.normal_until - 1, it.normal_until)
+        or not lies_in_lull(history.stoppages, it.normal_until - 1, it.normal_until)
     } by {
       if since < it.normal_until {
         lulls_are_the_abnormal_time(switches, halt_ms, it.normal_until - 1)
       }
     }
 
-    prove every at in since..until { not stood_at(signals, raise.code, at, alarms.stoppages) } by {
+    prove every at in since..until { not stood_at(signals, raise.code, at, history.stoppages) } by {
       lulls_are_the_abnormal_time(switches, halt_ms, at)
     }
 
     was_off_before_occurrence(signals, tick, origin, until)
     stays_up_from_one_raise(signals, raise.code, until, stoppage.start, tick)
-    was_absent_unless_it_stood(signals, origin, since, until, tick, alarms.stoppages)
+    is_raised_anew_unless_it_stood(signals, origin, since, until, tick, history.stoppages)
   }
 }
 
@@ -250,7 +253,7 @@ proof fn fresh_alarm_is_a_suspect(
 pub proof fn every_tied_alarm_is_named(
   switches: [Switch],
   halt_ms: HaltMs,
-  alarms: Alarms,
+  history: History,
   ignored: [Text],
   stoppage: Stoppage,
   before: Stoppage?,
@@ -258,29 +261,31 @@ pub proof fn every_tied_alarm_is_named(
   raise: TracedRaise,
 ) {
   require every i in 1..switches.size { switches[i - 1].at <= switches[i].at }
-  require raises_near(stoppage, earlier, alarms).has(raise)
-    and is_fresh(raise, stoppage, switches, halt_ms, alarms)
+  require raises_near(stoppage, earlier, history).has(raise)
+    and is_fresh(raise, stoppage, switches, halt_ms, history)
     and not ignored.has(raise.code)
   require raise.since is some(since) and switches.first() is some(first) and first.at <= since
-  require every other in raises_near(stoppage, earlier, alarms) {
-    if is_fresh(other, stoppage, switches, halt_ms, alarms) and not ignored.has(other.code) {
-      raise.at - other.at < alarms.resolution_ms
+  require every other in raises_near(stoppage, earlier, history) {
+    if is_fresh(other, stoppage, switches, halt_ms, history) and not ignored.has(other.code) {
+      raise.at - other.at < history.tick()
     }
   }
 
   claim if stoppages_of(switches, halt_ms) returns all
-      and alarms.stoppages == all
+      and history.stoppages == all
       and all.has(stoppage)
-      and candidates_for(stoppage, before, earlier, alarms, ignored) returns named {
+      and candidates_for(stoppage, before, earlier, history, ignored) returns named {
     named.has(raise.code)
   }
 
-  fresh_alarm_is_a_suspect(switches, halt_ms, alarms, stoppage, earlier, raise)
-  suspects_are_new(switches, halt_ms, alarms, stoppage, earlier)
-  if stoppages_of(switches, halt_ms) returns all and alarms.stoppages == all and all.has(stoppage) {
-    spec near = suspects_for(stoppage, earlier, alarms)
+  fresh_alarm_is_a_suspect(switches, halt_ms, history, stoppage, earlier, raise)
+  suspects_are_new(switches, halt_ms, history, stoppage, earlier)
+  if stoppages_of(switches, halt_ms) returns all
+      and history.stoppages == all
+      and all.has(stoppage) {
+    spec near = suspects_for(stoppage, earlier, history)
     prove near.has(raise)
-    prove may_be_first(raise, near, ignored, alarms.resolution_ms)
+    prove may_be_first(raise, near, ignored, history.tick())
   }
 }
 
@@ -290,7 +295,7 @@ pub proof fn every_tied_alarm_is_named(
 pub proof fn alarm_up_in_production_is_never_named(
   switches: [Switch],
   halt_ms: HaltMs,
-  alarms: Alarms,
+  history: History,
   ignored: [Text],
   stoppage: Stoppage,
   before: Stoppage?,
@@ -300,26 +305,26 @@ pub proof fn alarm_up_in_production_is_never_named(
 ) {
   require every i in 1..switches.size { switches[i - 1].at <= switches[i].at }
   require at < stoppage.start
-  require is_normal(switches, halt_ms, at) and was_up(alarms.signals, code, at)
+  require is_normal(switches, halt_ms, at) and was_up(history.signals(), code, at)
   claim if stoppages_of(switches, halt_ms) returns all
-      and alarms.stoppages == all
+      and history.stoppages == all
       and all.has(stoppage)
-      and candidates_for(stoppage, before, earlier, alarms, ignored) returns named {
+      and candidates_for(stoppage, before, earlier, history, ignored) returns named {
     if named.has(code) {
       at < stoppage.start - 8_000
-        and any raise in raises_behind(code, stoppage, before, earlier, alarms) {
-          raise.code == code and came_after_a_break(raise, at, alarms)
+        and any raise in raises_behind(code, stoppage, before, earlier, history) {
+          raise.code == code and came_after_a_break(raise, at, history)
         }
     }
   }
 
-  only_new_alarms_are_named(switches, halt_ms, alarms, ignored, stoppage, before, earlier, code)
-  carried = if is_idle_fault(code, before, stoppage, alarms) { [code] } else { earlier }
-  prove stands_at(alarms.signals, code, switches, halt_ms, at)
-  if raises_near(stoppage, carried, alarms)
-        .first_where(it => it.code == code and is_new(it, stoppage, switches, halt_ms, alarms))
+  only_new_alarms_are_named(switches, halt_ms, history, ignored, stoppage, before, earlier, code)
+  carried = if is_idle_fault(code, before, stoppage, history) { [code] } else { earlier }
+  prove stands_at(history.signals(), code, switches, halt_ms, at)
+  if raises_near(stoppage, carried, history)
+        .first_where(it => it.code == code and is_new(it, stoppage, switches, halt_ms, history))
       is some(raise) {
-    later_occurrence_follows_a_break(raise, stoppage, carried, alarms, at)
+    later_occurrence_follows_a_break(raise, stoppage, carried, history, at)
   }
 }
 
@@ -327,30 +332,30 @@ proof fn later_occurrence_follows_a_break(
   raise: TracedRaise,
   stoppage: Stoppage,
   earlier: [Text],
-  alarms: Alarms,
+  history: History,
   at: Int,
 ) {
-  require raises_near(stoppage, earlier, alarms).has(raise)
-  claim if was_up(alarms.signals, raise.code, at) and raise.since is some(since) and at < since {
-    at < stoppage.start - 8_000 and came_after_a_break(raise, at, alarms)
+  require raises_near(stoppage, earlier, history).has(raise)
+  claim if was_up(history.signals(), raise.code, at) and raise.since is some(since) and at < since {
+    at < stoppage.start - 8_000 and came_after_a_break(raise, at, history)
   }
 
-  origin = origin_of(raise, stoppage, alarms)
-  was_off_before_occurrence(alarms.signals, alarms.resolution_ms, origin, at)
+  origin = origin_of(raise, stoppage, history)
+  was_off_before_occurrence(history.signals(), history.tick(), origin, at)
   prove every off: Int {
     if raise.since is some(back) and back - 10_000 <= off < back {
-      not was_up(alarms.signals, raise.code, off)
+      not was_up(history.signals(), raise.code, off)
     }
   } by {
-    was_off_before_occurrence(alarms.signals, alarms.resolution_ms, origin, off)
+    was_off_before_occurrence(history.signals(), history.tick(), origin, off)
   }
 }
 
 // Between `at` and this raise, its alarm was off for 10 seconds on end.
-spec fn came_after_a_break(raise: TracedRaise, at: Int, alarms: Alarms) -> Bool {
+spec fn came_after_a_break(raise: TracedRaise, at: Int, history: History) -> Bool {
   raise.since is some(back)
     and at + 10_000 < back <= raise.at
-    and every off in back - 10_000..back { not was_up(alarms.signals, raise.code, off) }
+    and every off in back - 10_000..back { not was_up(history.signals(), raise.code, off) }
 }
 
 // Nor is one that was up when normal production last ended, however long ago that was, and however
@@ -358,7 +363,7 @@ spec fn came_after_a_break(raise: TracedRaise, at: Int, alarms: Alarms) -> Bool 
 pub proof fn alarm_up_as_production_ended_is_never_named(
   switches: [Switch],
   halt_ms: HaltMs,
-  alarms: Alarms,
+  history: History,
   ignored: [Text],
   stoppage: Stoppage,
   before: Stoppage?,
@@ -370,16 +375,20 @@ pub proof fn alarm_up_as_production_ended_is_never_named(
   require switches.first() is some(first) and first.at <= at < stoppage.start
   require is_normal(switches, halt_ms, at)
     and is_abnormal(switches, halt_ms, at + 1, stoppage.start)
-  require was_up(alarms.signals, code, at)
+  require was_up(history.signals(), code, at)
   claim if stoppages_of(switches, halt_ms) returns all
-      and alarms.stoppages == all
+      and history.stoppages == all
       and all.has(stoppage)
-      and candidates_for(stoppage, before, earlier, alarms, ignored) returns named {
+      and candidates_for(stoppage, before, earlier, history, ignored) returns named {
     not named.has(code)
   }
 
-  absent_alarm_was_off(
-    alarms.signals, code, stoppage.normal_until, alarms.resolution_ms, alarms.stoppages,
+  was_off_if_raised_anew(
+    history.signals(),
+    code,
+    stoppage.normal_until,
+    history.tick(),
+    history.stoppages,
   )
 }
 
@@ -387,7 +396,7 @@ pub proof fn alarm_up_as_production_ended_is_never_named(
 pub proof fn fault_that_stays_up_is_named_again(
   switches: [Switch],
   halt_ms: HaltMs,
-  alarms: Alarms,
+  history: History,
   ignored: [Text],
   position: Size,
   earlier: [Text],
@@ -399,39 +408,39 @@ pub proof fn fault_that_stays_up_is_named_again(
       and all.get(position + 1) is some(stoppage)
       and before.end is some(restart)
       and stoppage.start - restart <= halt_ms
-      and stays_up(alarms.signals, code, restart, stoppage.start)
-      and candidates_for(before, all.get(position - 1), earlier, alarms, ignored) returns first
-      and candidates_for(stoppage, before, first, alarms, ignored) returns named {
+      and stays_up(history.signals(), code, restart, stoppage.start)
+      and candidates_for(before, all.get(position - 1), earlier, history, ignored) returns first
+      and candidates_for(stoppage, before, first, history, ignored) returns named {
     if first.has(code) { named.has(code) }
   }
 
   if stoppages_of(switches, halt_ms) returns all
       and all.get(position) is some(before)
       and all.get(position + 1) is some(stoppage)
-      and candidates_for(before, all.get(position - 1), earlier, alarms, ignored) returns first {
-    is_handed_on(stoppage, first, alarms, ignored, code)
+      and candidates_for(before, all.get(position - 1), earlier, history, ignored) returns first {
+    is_handed_on(stoppage, first, history, ignored, code)
   }
 }
 
 proof fn is_handed_on(
   stoppage: Stoppage,
   earlier: [Text],
-  alarms: Alarms,
+  history: History,
   ignored: [Text],
   code: Text,
 ) {
-  spec signals = alarms.signals
-  spec tick = alarms.resolution_ms
+  spec signals = history.signals()
+  spec tick = history.tick()
   claim if earlier.has(code)
       and not ignored.has(code)
-      and not is_standing(code, stoppage, alarms)
+      and not is_standing(code, stoppage, history)
       and stays_up(signals, code, stoppage.halt_start, stoppage.start)
-      and usual_candidates(stoppage, earlier, alarms, ignored) returns named {
+      and usual_candidates(stoppage, earlier, history, ignored) returns named {
     named.has(code)
   }
 
   stays_up_from_one_raise(signals, code, stoppage.halt_start, stoppage.start, tick)
-  prove every it in suspects_for(stoppage, earlier, alarms) { stoppage.halt_start <= it.at }
+  prove every it in suspects_for(stoppage, earlier, history) { stoppage.halt_start <= it.at }
 }
 
 // A fault that arises while the machine stands is shown if it stays up through a failed restart,
@@ -439,7 +448,7 @@ proof fn is_handed_on(
 pub proof fn fault_that_arose_in_a_stoppage_is_shown(
   switches: [Switch],
   halt_ms: HaltMs,
-  alarms: Alarms,
+  history: History,
   ignored: [Text],
   position: Size,
   earlier: [Text],
@@ -447,7 +456,7 @@ pub proof fn fault_that_arose_in_a_stoppage_is_shown(
 ) {
   require every i in 1..switches.size { switches[i - 1].at <= switches[i].at }
 
-  spec (signals, tick) = (alarms.signals, alarms.resolution_ms)
+  spec (signals, tick) = (history.signals(), history.tick())
   claim if stoppages_of(switches, halt_ms) returns all
       and all.get(position) is some(before)
       and all.get(position + 1) is some(stoppage)
@@ -457,9 +466,9 @@ pub proof fn fault_that_arose_in_a_stoppage_is_shown(
       and raise_up_at(signals, code, stoppage.start, tick)?.since is some(since)
       and since - before.start > 2_000
       and since - before.start >= tick
-      and candidates_for(stoppage, before, earlier, alarms, ignored) returns named {
+      and candidates_for(stoppage, before, earlier, history, ignored) returns named {
     named.has(code)
-      or is_standing(code, stoppage, alarms)
+      or is_standing(code, stoppage, history)
       or ignored.has(code)
       or any it in named { earlier.has(it) }
   }
@@ -476,43 +485,43 @@ pub proof fn fault_that_arose_in_a_stoppage_is_shown(
 // but for one that was only added because no earlier candidate was named again, if now one is. Both
 // compare stoppages that were handed the same candidates.
 pub proof fn other_candidates_stay(
-  alarms: Alarms,
+  history: History,
   ignored: [Text],
   stoppage: Stoppage,
   before: Stoppage?,
   earlier: [Text],
 ) {
-  claim if candidates_for(stoppage, before, earlier, alarms, []) returns plain
-      and candidates_for(stoppage, before, earlier, alarms, ignored) returns named {
+  claim if candidates_for(stoppage, before, earlier, history, []) returns plain
+      and candidates_for(stoppage, before, earlier, history, ignored) returns named {
     every code in plain {
       ignored.has(code)
         or named.has(code)
-        or (is_idle_fault(code, before, stoppage, alarms) and any it in named { earlier.has(it) })
+        or (is_idle_fault(code, before, stoppage, history) and any it in named { earlier.has(it) })
     }
   }
 
-  claim if candidates_for(stoppage, before, earlier, alarms, []) returns plain
-      and candidates_for(stoppage, before, earlier, alarms, ignored) returns named
+  claim if candidates_for(stoppage, before, earlier, history, []) returns plain
+      and candidates_for(stoppage, before, earlier, history, ignored) returns named
       and every code in plain { not ignored.has(code) } {
     every code in named { plain.has(code) }
   }
 
-  other_usual_candidates_stay(alarms, ignored, stoppage, earlier)
+  other_usual_candidates_stay(history, ignored, stoppage, earlier)
 }
 
 proof fn other_usual_candidates_stay(
-  alarms: Alarms,
+  history: History,
   ignored: [Text],
   stoppage: Stoppage,
   earlier: [Text],
 ) {
-  claim if usual_candidates(stoppage, earlier, alarms, []) returns plain
-      and usual_candidates(stoppage, earlier, alarms, ignored) returns named {
+  claim if usual_candidates(stoppage, earlier, history, []) returns plain
+      and usual_candidates(stoppage, earlier, history, ignored) returns named {
     every code in plain { ignored.has(code) or named.has(code) }
   }
 
-  claim if usual_candidates(stoppage, earlier, alarms, []) returns plain
-      and usual_candidates(stoppage, earlier, alarms, ignored) returns named
+  claim if usual_candidates(stoppage, earlier, history, []) returns plain
+      and usual_candidates(stoppage, earlier, history, ignored) returns named
       and every code in plain { not ignored.has(code) } {
     every code in named { plain.has(code) }
   }

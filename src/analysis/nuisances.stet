@@ -1,7 +1,8 @@
 // Finds the codes that make noise without telling anyone much.
+import ./alarms { Alarms }
 import ./candidates { deadline }
-import ./history { History }
-import ./period { Millis, Period }
+import ./period { Millis, Period, ResolutionMs }
+import ./stoppages { Stoppage }
 
 // Fewer repeats or harmless occurrences than this may be chance.
 const min_count = 10
@@ -37,12 +38,11 @@ pub type Survey { by_code: Map<Text, Conduct> = Map() }
 
 pub fn Survey.new() -> Survey { Survey {} }
 
-// The history needs the stoppages up to `aftermath_ms` after its period.
-pub fn Survey.add(edit self, serial: Str, history: History) {
-  period = history.period
-  raise_counts = history.alarms.raise_counts(period)
-  meter = ProductionMeter(history)
-  for position, occurrence in history.alarms.occurrences {
+// It needs the stoppages up to `aftermath_ms` after the period.
+pub fn Survey.add(edit self, serial: Str, alarms: Alarms, stoppages: [Stoppage], period: Period) {
+  raise_counts = alarms.raise_counts(period)
+  meter = ProductionMeter(stoppages, period)
+  for position, occurrence in alarms.occurrences {
     raises = raise_counts[position]
     standing_ms = meter.reading(occurrence.cleared else period.to) - meter.reading(occurrence.start)
     if raises == 0 and standing_ms == 0 { continue }
@@ -53,9 +53,9 @@ pub fn Survey.add(edit self, serial: Str, history: History) {
     conduct.machines.add(serial)
     if occurrence.is_start_known and period.has(occurrence.start) {
       conduct.occurrences += 1
-      if is_normal_production(history, occurrence.start) { conduct.in_normal_production += 1 }
-      if ran_on_after(history, occurrence.start) { conduct.harmless += 1 }
-      if is_too_late(history, occurrence.start) { conduct.too_late += 1 }
+      if is_normal_production(stoppages, occurrence.start) { conduct.in_normal_production += 1 }
+      if ran_on_after(stoppages, occurrence.start) { conduct.harmless += 1 }
+      if is_too_late(stoppages, occurrence.start, alarms.resolution_ms) { conduct.too_late += 1 }
     }
   }
 }
@@ -71,47 +71,50 @@ pub fn Survey.nuisances(self) -> List<Nuisance> {
   found
 }
 
-fn is_normal_production(history: History, at: Millis) -> Bool {
-  begun = history.stoppages.partition_point(it => it.halt_start <= at)
-  latest = history.stoppages[..begun].last() else return true
+fn is_normal_production(stoppages: [Stoppage], at: Millis) -> Bool {
+  begun = stoppages.partition_point(it => it.halt_start <= at)
+  latest = stoppages[..begun].last() else return true
   latest.end is some(end) and end <= at
 }
 
 // The machine was running, and had no stop from this very timestamp to the end of its aftermath.
-fn ran_on_after(history: History, at: Millis) -> Bool {
-  begun = history.stoppages.partition_point(it => it.start <= at + aftermath_ms)
-  latest = history.stoppages[..begun].last() else return true
+fn ran_on_after(stoppages: [Stoppage], at: Millis) -> Bool {
+  begun = stoppages.partition_point(it => it.start <= at + aftermath_ms)
+  latest = stoppages[..begun].last() else return true
   latest.start < at and not latest.covers(at)
 }
 
-fn is_too_late(history: History, at: Millis) -> Bool {
-  begun = history.stoppages.partition_point(it => it.start <= at)
-  latest = history.stoppages[..begun].last() else return false
-  latest.covers(at) and at >= deadline(latest, history.alarms.resolution_ms)
+fn is_too_late(stoppages: [Stoppage], at: Millis, resolution_ms: ResolutionMs) -> Bool {
+  begun = stoppages.partition_point(it => it.start <= at)
+  latest = stoppages[..begun].last() else return false
+  latest.covers(at) and at >= deadline(latest, resolution_ms)
 }
 
 // Counts a period's production time, as an hour meter does.
-type ProductionMeter { history: read History, stopped_before: List<Int> }  // for each stoppage
+type ProductionMeter {
+  stoppages: [Stoppage],
+  period: Period,
+  stopped_before: List<Int>,  // for each stoppage
+}
 
-fn ProductionMeter.new(history: History) -> ProductionMeter {
+fn ProductionMeter.new(stoppages: [Stoppage], period: Period) -> ProductionMeter {
   var stopped_before = List<Int>(), stopped = 0
-  for stoppage in history.stoppages {
+  for stoppage in stoppages {
     stopped_before.push(stopped)
-    stopped += stoppage.stopped_ms(history.period)
+    stopped += stoppage.stopped_ms(period)
   }
 
-  ProductionMeter { history, stopped_before }
+  ProductionMeter { stoppages, period, stopped_before }
 }
 
 // The meter stands still outside the period.
 fn ProductionMeter.reading(self, at: Millis) -> Int {
-  period = @history.period
-  so_far = Period { from: period.from, to: at.clamp(period.from, period.to) }
-  begun = @history.stoppages.partition_point(it => it.start < so_far.to)
+  so_far = Period { ..@period, to: at.clamp(@period.from, @period.to) }
+  begun = @stoppages.partition_point(it => it.start < so_far.to)
   stopped = if begun == 0 {
     0
   } else {
-    @stopped_before[begun - 1] + @history.stoppages[begun - 1].stopped_ms(so_far)
+    @stopped_before[begun - 1] + @stoppages[begun - 1].stopped_ms(so_far)
   }
 
   so_far.to - so_far.from - stopped

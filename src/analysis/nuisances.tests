@@ -1,4 +1,3 @@
-import ./alarms { Alarms }
 import ./stoppages { stoppages_of, Switch }
 
 const hour = 3_600_000
@@ -16,12 +15,7 @@ fn reasons(up: [(Int, Int)], stopped: [(Int, Int)] = []) -> List<Reason> {
     switches.append([Switch { at: start, is_stop: true }, Switch { at: end, is_stop: false }])
   }
 
-  survey.add("m1", History {
-    period: Period { from: 0, to: 10 * hour },
-    stoppages: stoppages_of(switches, 5_000),
-    alarms,
-  })
-
+  survey.add("m1", alarms, stoppages_of(switches, 5_000), Period { from: 0, to: 10 * hour })
   survey.nuisances().flat_map(it => it.reasons)
 }
 
@@ -68,7 +62,7 @@ test "a clearing with no raising is no occurrence" {
   var alarms = Alarms(1), survey = Survey()
   alarms.clear("A", 1_000)
   alarms.raise("A", 2_000)
-  survey.add("m1", History { period: Period { from: 0, to: hour }, stoppages: [], alarms })
+  survey.add("m1", alarms, [], Period { from: 0, to: hour })
   expect survey.by_code.values()
     is [Conduct { raises: 1, occurrences: 0, in_normal_production: 0, .. }]
 }

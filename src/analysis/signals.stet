@@ -1,5 +1,6 @@
 // What a machine's raisings and clearings mean, as NOTES.md has it. Only claims use this: it never
-// runs, and shares no code or constant with alarms.stet, which is proved to agree with it.
+// runs, and shares no code or constant with alarms.stet or history.stet, which are proved to
+// agree with it.
 import ./period { Millis }
 import ./stoppages { lies_in_lull, Stoppage }
 
@@ -94,7 +95,7 @@ pub spec fn has_stood(signals: [Signal], code: Text, tick: Int, stoppages: [Stop
 
 // The alarm was off just before this time. The next that was heard of it was a raising, and that
 // wasn't the flicker of an occurrence that had stood.
-pub spec fn was_absent(
+pub spec fn is_raised_anew(
   signals: [Signal],
   code: Text,
   at: Int,
@@ -103,7 +104,7 @@ pub spec fn was_absent(
 ) -> Bool {
   last = signals.last() else return false
   earlier = signals[..signals.size - 1]
-  was_absent(earlier, code, at, tick, stoppages)
+  is_raised_anew(earlier, code, at, tick, stoppages)
     or (last.code == code
       and last.is_on
       and at <= last.at
@@ -155,7 +156,7 @@ pub proof fn was_off_before_occurrence(signals: [Signal], tick: Int, raise: Trac
   }
 }
 
-pub proof fn absent_alarm_was_off(
+pub proof fn was_off_if_raised_anew(
   signals: [Signal],
   code: Text,
   at: Int,
@@ -163,12 +164,12 @@ pub proof fn absent_alarm_was_off(
   stoppages: [Stoppage],
 ) {
   require is_in_order(signals)
-  claim if was_absent(signals, code, at, tick, stoppages) {
+  claim if is_raised_anew(signals, code, at, tick, stoppages) {
     signals.size > 0 and at <= signals[signals.size - 1].at and not was_up(signals, code, at - 1)
   }
 
   if signals.size > 0 {
-    absent_alarm_was_off(signals[..signals.size - 1], code, at, tick, stoppages)
+    was_off_if_raised_anew(signals[..signals.size - 1], code, at, tick, stoppages)
     stays_off(signals[..signals.size - 1], code, at - 1)
   }
 }
@@ -247,11 +248,11 @@ proof fn was_only_up_in_lulls(
   }
 }
 
-// An occurrence that's raised after its alarm was absent hadn't stood at any moment before then.
-pub proof fn absent_alarm_had_not_stood(
+// Once an alarm has been raised anew since `off_at`, its occurrence hadn't stood before then.
+pub proof fn had_not_stood_if_raised_anew(
   signals: [Signal],
   raise: TracedRaise,
-  absent_at: Int,
+  off_at: Int,
   tick: Int,
   stoppages: [Stoppage],
   at: Int,
@@ -259,23 +260,23 @@ pub proof fn absent_alarm_had_not_stood(
   require is_in_order(signals)
 
   spec code = raise.code
-  claim if was_absent(signals, code, absent_at, tick, stoppages) {
+  claim if is_raised_anew(signals, code, off_at, tick, stoppages) {
     signals.size > 0
-      and absent_at <= signals[signals.size - 1].at
+      and off_at <= signals[signals.size - 1].at
       and since(signals, code, tick) is some(start)
-      and if start <= at < absent_at { not stood_at(signals, code, at, stoppages) }
+      and if start <= at < off_at { not stood_at(signals, code, at, stoppages) }
   }
 
-  claim if was_absent(signals, code, absent_at, tick, stoppages)
+  claim if is_raised_anew(signals, code, off_at, tick, stoppages)
       and traced_raises(signals, tick).has(raise)
-      and absent_at <= raise.at {
+      and off_at <= raise.at {
     raise.since is some(start)
-      and if start <= at < absent_at { not stood_at(signals, code, at, stoppages) }
+      and if start <= at < off_at { not stood_at(signals, code, at, stoppages) }
   }
 
   if signals.size > 0 {
     earlier = signals[..signals.size - 1]
-    absent_alarm_had_not_stood(earlier, raise, absent_at, tick, stoppages, at)
+    had_not_stood_if_raised_anew(earlier, raise, off_at, tick, stoppages, at)
     was_only_up_in_lulls(signals, code, tick, stoppages, at)
     last_is_latest(earlier, code, tick, at)
   }
@@ -333,9 +334,9 @@ proof fn has_not_stood(
   }
 }
 
-// An occurrence that hadn't stood by this time, and wasn't up just before it, was absent then. It
-// has to begin too soon after it for another occurrence to come between.
-pub proof fn was_absent_unless_it_stood(
+// An occurrence that hadn't stood by this time, and wasn't up just before it, is raised anew. It
+// has to begin too soon after that time for another occurrence to come between.
+pub proof fn is_raised_anew_unless_it_stood(
   signals: [Signal],
   raise: TracedRaise,
   start: Millis,
@@ -352,19 +353,19 @@ pub proof fn was_absent_unless_it_stood(
       and since(signals, code, tick) == start
       and last_of(signals, code) is some(last)
       and at <= last.at {
-    was_absent(signals, code, at, tick, stoppages)
+    is_raised_anew(signals, code, at, tick, stoppages)
   }
 
   claim if was_off
       and traced_raises(signals, tick).has(raise)
       and raise.since == start
       and at <= raise.at {
-    was_absent(signals, code, at, tick, stoppages)
+    is_raised_anew(signals, code, at, tick, stoppages)
   }
 
   if signals.size > 0 {
     earlier = signals[..signals.size - 1]
-    was_absent_unless_it_stood(earlier, raise, start, at, tick, stoppages)
+    is_raised_anew_unless_it_stood(earlier, raise, start, at, tick, stoppages)
     has_not_stood(earlier, code, tick, stoppages, start, at)
     last_is_latest(earlier, code, tick, at)
     stays_off(earlier, code, at - 1)
