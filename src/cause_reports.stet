@@ -3,11 +3,10 @@ import json { Json }
 import server/http { Request, SignedIn }
 import server/verbs { Verbs }
 import ./access { Visible }
-import ./analysis/candidates { candidates_for, candidates_of_last, deadline }
-import ./analysis/history { History }
+import ./analysis/candidates { deadline }
+import ./analysis/downtime { blames_none_of, Downtime, downtime_in }
 import ./analysis/period { Period }
 import ./analysis/ranking { Cause, Loss, rank }
-import ./analysis/stoppages { Stoppage }
 import ./analysis/working_time { WorkingTime }
 import ./ignoring { Ignoring }
 import ./learning { lessons_for }
@@ -58,99 +57,6 @@ fn cause_reply(cause: Cause) -> CauseReply {
     machines: cause.machines.keys().sorted(),
     open_ms: cause.open.ms,
     open_machines: cause.open.machines.keys().sorted(),
-  }
-}
-
-// A period's stopped time. The losses have what was lost, and the rest was planned.
-data Downtime { losses: List<Loss>, planned_ms: Int }
-
-spec fn blames_none_of(losses: [Loss], ignored: [Text]) -> Bool {
-  every loss in losses {
-    every code in loss.candidates { not ignored.has(code) }
-  }
-}
-
-// A stuck clock or failed restarts can give thousands of stoppages the same thousands of
-// candidates. So stoppages with the same candidates share a Loss.
-fn downtime_in(serial: Str, history: History, working: WorkingTime, ignored: [Text]) -> Downtime {
-  spec runs = history.to_explain().chunks_by(it => it)
-  claim result.losses.sum(it => it.lost_ms) == history.to_explain().sum(it => it.lost_ms(working))
-  claim result.losses.sum(it => it.lost_ms) + result.planned_ms
-    == history.to_explain().sum(it => it.stopped_ms(working.period))
-  claim result.losses.sum(it => it.stoppages)
-    == history.to_explain().count(it => it.is_ranked(working))
-  claim blames_none_of(result.losses, ignored)
-  claim every loss in result.losses {
-    loss.serial == serial
-      and (loss.lost_ms, loss.stoppages)
-        == share_of(loss.candidates, runs, history, working, ignored)
-  }
-
-  var losses = Map<List<Text>, Loss>(), candidates = List<Text>(), previous: Stoppage? = none
-  for done, alike in history.to_explain().chunks_by(it => it) {
-    invariant previous == runs[..done].last()?.first()
-    invariant candidates == candidates_of_last(runs[..done], history, ignored)
-    invariant every codes, loss in losses { loss.serial == serial and loss.candidates == codes }
-    invariant every codes, _ in losses {
-      every code in codes { not ignored.has(code) }
-    }
-
-    invariant every codes: List<Text> {
-      (losses.get(codes)?.lost_ms else 0, losses.get(codes)?.stoppages else 0)
-        == share_of(codes, runs[..done], history, working, ignored)
-    }
-
-    invariant losses.values().sum(it => it.lost_ms)
-      == runs[..done].sum(run => run.sum(it => it.lost_ms(working)))
-    invariant losses.values().sum(it => it.stoppages)
-      == runs[..done].sum(run => run.sum(it => if it.is_ranked(working) { 1 } else { 0 }))
-
-    stoppage = alike[0]
-    proof alike_stoppages_add_up(alike, stoppage, working)
-
-    // One that isn't ranked may still hand its candidates on to one that is.
-    candidates = candidates_for(stoppage, previous, candidates, history, ignored)
-    previous = stoppage
-    if not stoppage.is_ranked(working) { continue }
-    lost_ms = alike.size * stoppage.lost_ms(working)
-    open_ms = if stoppage.end is none { lost_ms } else { 0 }
-    if edit losses.get(candidates) is some(loss) {
-      loss.lost_ms += lost_ms
-      loss.open_ms += open_ms
-      loss.stoppages += alike.size
-    } else {
-      losses[candidates] = Loss { serial, candidates, lost_ms, open_ms, stoppages: alike.size }
-    }
-  }
-
-  proof sum_by_pieces(history.to_explain(), runs, it => it.lost_ms(working))
-  proof sum_by_pieces(history.to_explain(), runs, it => if it.is_ranked(working) { 1 } else { 0 })
-  Downtime {
-    losses: losses.values(),
-    planned_ms: history.to_explain().sum(it => it.planned_ms(working)),
-  }
-}
-
-// The lost time and the number of the ranked stoppages that have just these candidates.
-spec fn share_of(
-  candidates: [Text],
-  runs: [[Stoppage]],
-  history: History,
-  working: WorkingTime,
-  ignored: [Text],
-) -> (Int, Int) {
-  alike = runs.last() else return (0, 0)
-  (ms, count) = share_of(candidates, runs[..runs.size - 1], history, working, ignored)
-  if candidates_of_last(runs, history, ignored) != candidates { return (ms, count) }
-  (ms + alike.sum(it => it.lost_ms(working)), count + alike.count(it => it.is_ranked(working)))
-}
-
-proof fn alike_stoppages_add_up(alike: [Stoppage], stoppage: Stoppage, working: WorkingTime) {
-  require every it in alike { it == stoppage }
-  claim alike.sum(it => it.lost_ms(working)) == alike.size * stoppage.lost_ms(working)
-
-  if alike.size > 0 {
-    alike_stoppages_add_up(alike[..alike.size - 1], stoppage, working)
   }
 }
 

@@ -9,6 +9,13 @@ import ./stoppages { Stoppage }
 // A controller may log the stop first, and its reason a moment later.
 const reason_ms = 2_000
 
+// A stoppage and its candidates, which it hands on to the next.
+pub data Explained { stoppage: Stoppage, candidates: List<Text> }
+
+fn handed_on_by(previous: Explained?) -> [Text] {
+  if previous is some(it) { it.candidates } else { [] }
+}
+
 // It came in the halt, or up to 2 seconds after the stop, or within a tick of the stop, but not
 // once the machine had restarted.
 spec fn is_near(raise: TracedRaise, stoppage: Stoppage, tick: Int) -> Bool {
@@ -30,8 +37,8 @@ spec fn carried_over(code: Text, stoppage: Stoppage, history: History) -> Traced
   }
 }
 
-spec fn raises_near(stoppage: Stoppage, earlier: [Text], history: History) -> [TracedRaise] {
-  earlier.filter_map(code => carried_over(code, stoppage, history))
+spec fn raises_near(stoppage: Stoppage, handed_on: [Text], history: History) -> [TracedRaise] {
+  handed_on.filter_map(code => carried_over(code, stoppage, history))
     + traced_raises(history.signals(), history.tick())
       .filter(it => is_near(it, stoppage, history.tick()))
 }
@@ -49,57 +56,57 @@ spec fn is_standing(code: Text, stoppage: Stoppage, history: History) -> Bool {
   )
 }
 
-spec fn suspects_for(stoppage: Stoppage, earlier: [Text], history: History) -> [TracedRaise] {
-  raises_near(stoppage, earlier, history).filter(it => not is_standing(it.code, stoppage, history))
+spec fn suspects_for(stoppage: Stoppage, handed_on: [Text], history: History) -> [TracedRaise] {
+  raises_near(stoppage, handed_on, history)
+    .filter(it => not is_standing(it.code, stoppage, history))
 }
 
-// The restart after `before` failed. This raise's occurrence began in `before`, too late to be its
+// The restart after `idle` failed. This raise's occurrence began in `idle`, too late to be its
 // candidate, and it's up from before the restart's timestamp until after the stop's.
-spec fn arose_in(
-  raise: TracedRaise,
-  before: Stoppage,
-  stoppage: Stoppage,
-  history: History,
-) -> Bool {
-  before.end == stoppage.halt_start
+spec fn arose_in(raise: TracedRaise, idle: Stoppage, stoppage: Stoppage, history: History) -> Bool {
+  idle.end == stoppage.halt_start
     and raise.since is some(since)
-    and since - before.start > 2_000
-    and since - before.start >= history.tick()
+    and since - idle.start > 2_000
+    and since - idle.start >= history.tick()
     and since <= raise.at < stoppage.halt_start
     and raise_up_at(history.signals(), raise.code, stoppage.start, history.tick()) == raise
 }
 
-spec fn is_idle_fault(code: Text, before: Stoppage?, stoppage: Stoppage, history: History) -> Bool {
-  before is some(idle)
+spec fn is_idle_fault(
+  code: Text,
+  previous: Stoppage?,
+  stoppage: Stoppage,
+  history: History,
+) -> Bool {
+  previous is some(idle)
     and raise_up_at(history.signals(), code, stoppage.start, history.tick()) is some(raise)
     and arose_in(raise, idle, stoppage, history)
     and not is_standing(code, stoppage, history)
 }
 
-// The codes that may have started the stoppage, sorted, or none if nothing explains it. `earlier`
-// is the candidates of the stoppage `before`.
+// The codes that may have started the stoppage, sorted, or none if nothing explains it.
 pub fn candidates_for(
   stoppage: Stoppage,
-  before: Stoppage?,
-  earlier: [Text],
+  previous: Explained?,
   history: History,
   ignored: [Text],
 ) -> List<Text> {
-  spec usual = usual_candidates(stoppage, earlier, history, ignored)
+  spec usual = usual_candidates(stoppage, handed_on_by(previous), history, ignored)
   claim every code in result { not ignored.has(code) }
   claim every code in usual { result.has(code) }
   claim every code: Text {
     if not usual.has(code) {
       result.has(code)
-        == (is_idle_fault(code, before, stoppage, history)
+        == (is_idle_fault(code, previous?.stoppage, stoppage, history)
           and not ignored.has(code)
-          and every it in usual { not earlier.has(it) })
+          and every it in usual { not handed_on_by(previous).has(it) })
     }
   }
 
-  var codes = usual_candidates(stoppage, earlier, history, ignored)
-  added = idle_faults(before, stoppage, history).filter(code => not ignored.has(code))
-  if added.is_empty() or Set.of(earlier).has_any(Set.of(codes)) { return codes }
+  handed_on = handed_on_by(previous)
+  var codes = usual_candidates(stoppage, handed_on, history, ignored)
+  added = idle_faults(previous?.stoppage, stoppage, history).filter(code => not ignored.has(code))
+  if added.is_empty() or Set.of(handed_on).has_any(Set.of(codes)) { return codes }
   codes.append(added)
   codes.sort()
   codes.dedup()
@@ -107,12 +114,12 @@ pub fn candidates_for(
 }
 
 // The faults that arose while the machine stood, and may have made its restart fail.
-fn idle_faults(before: Stoppage?, stoppage: Stoppage, history: History) -> List<Text> {
+fn idle_faults(previous: Stoppage?, stoppage: Stoppage, history: History) -> List<Text> {
   claim every code: Text {
-    result.has(code) == is_idle_fault(code, before, stoppage, history)
+    result.has(code) == is_idle_fault(code, previous, stoppage, history)
   }
 
-  idle = before else return []
+  idle = previous else return []
   if idle.end != stoppage.halt_start { return [] }
   too_late = deadline(idle, history.tick())
   prove every it in traced_raises(history.signals(), history.tick()) {
@@ -126,18 +133,18 @@ fn idle_faults(before: Stoppage?, stoppage: Stoppage, history: History) -> List<
     it.since is some(since) and since >= too_late and not history.is_standing(it.code, stoppage)
   })
 
-  prove every it in faults { is_idle_fault(it.code, before, stoppage, history) }
+  prove every it in faults { is_idle_fault(it.code, previous, stoppage, history) }
   faults.map(it => it.code)
 }
 
 // The codes that may have come first, sorted.
 fn usual_candidates(
   stoppage: Stoppage,
-  earlier: [Text],
+  handed_on: [Text],
   history: History,
   ignored: [Text],
 ) -> List<Text> {
-  spec near = suspects_for(stoppage, earlier, history)
+  spec near = suspects_for(stoppage, handed_on, history)
   claim every code in result { not ignored.has(code) }
   claim every code in result {
     any raise in near {
@@ -158,7 +165,7 @@ fn usual_candidates(
     }
   }
 
-  suspects = find_suspects(stoppage, earlier, history)
+  suspects = find_suspects(stoppage, handed_on, history)
   prove every it in suspects {
     may_be_first(it, suspects, ignored, history.tick())
       == may_be_first(it, near, ignored, history.tick())
@@ -167,15 +174,15 @@ fn usual_candidates(
   first_of(suspects, ignored, history.tick())
 }
 
-fn find_suspects(stoppage: Stoppage, earlier: [Text], history: History) -> List<TracedRaise> {
-  claim every it in result { suspects_for(stoppage, earlier, history).has(it) }
-  claim every it in suspects_for(stoppage, earlier, history) { result.has(it) }
+fn find_suspects(stoppage: Stoppage, handed_on: [Text], history: History) -> List<TracedRaise> {
+  claim every it in result { suspects_for(stoppage, handed_on, history).has(it) }
+  claim every it in suspects_for(stoppage, handed_on, history) { result.has(it) }
 
-  carried = earlier.filter_map(code => carry_over(code, stoppage, history))
+  carried = handed_on.filter_map(code => carry_over(code, stoppage, history))
   raised = history.alarms.traced_between(stoppage.halt_start, deadline(stoppage, history.tick()))
   var suspects = carried + raised
-  prove every it in suspects { raises_near(stoppage, earlier, history).has(it) }
-  prove every it in raises_near(stoppage, earlier, history) { suspects.has(it) }
+  prove every it in suspects { raises_near(stoppage, handed_on, history).has(it) }
+  prove every it in raises_near(stoppage, handed_on, history) { suspects.has(it) }
   suspects.retain(it => not history.is_standing(it.code, stoppage))
   suspects
 }
@@ -187,24 +194,6 @@ fn carry_over(code: Str, stoppage: Stoppage, history: History) -> TracedRaise? {
   if raise.at >= stoppage.halt_start { return none }
   raise.at = stoppage.halt_start
   raise
-}
-
-// The candidates of the last of these stoppages, when each has handed its own on to the next. They
-// come in runs of those that a stuck clock has made alike, and all of a run share theirs.
-pub spec fn candidates_of_last(
-  runs: [[Stoppage]],
-  history: History,
-  ignored: [Text],
-) -> List<Text> {
-  stoppage = runs.last()?.first() else return []
-  earlier = runs[..runs.size - 1]
-  candidates_for(
-    stoppage,
-    earlier.last()?.first(),
-    candidates_of_last(earlier, history, ignored),
-    history,
-    ignored,
-  )
 }
 
 // An alarm that's raised at this time or later didn't cause the stop. It came too long after it, or

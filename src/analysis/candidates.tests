@@ -23,13 +23,15 @@ fn named(
   }
 
   ignored = ignoring.words().map(code => Text(code))
-  var candidates = List<Text>()
-  for i, stoppage in history.stoppages {
-    candidates =
-      candidates_for(stoppage, history.stoppages.get(i - 1), candidates, history, ignored)
+  var previous: Explained? = none
+  for stoppage in history.stoppages {
+    previous = Explained {
+      stoppage,
+      candidates: candidates_for(stoppage, previous, history, ignored),
+    }
   }
 
-  candidates.join(" ")
+  handed_on_by(previous).join(" ")
 }
 
 test "the first new alarm is named" {

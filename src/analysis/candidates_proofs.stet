@@ -48,8 +48,13 @@ spec fn origin_of(raise: TracedRaise, stoppage: Stoppage, history: History) -> T
   raise_up_at(history.signals(), raise.code, stoppage.start, history.tick()) else raise
 }
 
-proof fn has_an_origin(raise: TracedRaise, stoppage: Stoppage, earlier: [Text], history: History) {
-  require raises_near(stoppage, earlier, history).has(raise)
+proof fn has_an_origin(
+  raise: TracedRaise,
+  stoppage: Stoppage,
+  handed_on: [Text],
+  history: History,
+) {
+  require raises_near(stoppage, handed_on, history).has(raise)
 
   spec origin = origin_of(raise, stoppage, history)
   claim traced_raises(history.signals(), history.tick()).has(origin)
@@ -62,11 +67,11 @@ proof fn suspect_is_new(
   halt_ms: HaltMs,
   history: History,
   stoppage: Stoppage,
-  earlier: [Text],
+  handed_on: [Text],
   raise: TracedRaise,
 ) {
   require every i in 1..switches.size { switches[i - 1].at <= switches[i].at }
-  require raises_near(stoppage, earlier, history).has(raise)
+  require raises_near(stoppage, handed_on, history).has(raise)
   claim if stoppages_of(switches, halt_ms) returns all
       and history.stoppages == all
       and all.has(stoppage)
@@ -79,7 +84,7 @@ proof fn suspect_is_new(
       and all.has(stoppage)
       and not is_standing(raise.code, stoppage, history) {
     spec (signals, tick, until) = (history.signals(), history.tick(), stoppage.normal_until)
-    has_an_origin(raise, stoppage, earlier, history)
+    has_an_origin(raise, stoppage, handed_on, history)
     origin = origin_of(raise, stoppage, history)
     was_off_if_raised_anew(signals, raise.code, until, tick, history.stoppages)
     stays_up_from_one_raise(signals, raise.code, until, stoppage.start, tick)
@@ -98,13 +103,13 @@ proof fn suspects_are_new(
   halt_ms: HaltMs,
   history: History,
   stoppage: Stoppage,
-  earlier: [Text],
+  handed_on: [Text],
 ) {
   require every i in 1..switches.size { switches[i - 1].at <= switches[i].at }
   claim if stoppages_of(switches, halt_ms) returns all
       and history.stoppages == all
       and all.has(stoppage) {
-    every raise in raises_near(stoppage, earlier, history) {
+    every raise in raises_near(stoppage, handed_on, history) {
       is_standing(raise.code, stoppage, history)
         or is_new(raise, stoppage, switches, halt_ms, history)
     }
@@ -113,11 +118,11 @@ proof fn suspects_are_new(
   if stoppages_of(switches, halt_ms) returns all
       and history.stoppages == all
       and all.has(stoppage) {
-    prove every raise in raises_near(stoppage, earlier, history) {
+    prove every raise in raises_near(stoppage, handed_on, history) {
       is_standing(raise.code, stoppage, history)
         or is_new(raise, stoppage, switches, halt_ms, history)
     } by {
-      suspect_is_new(switches, halt_ms, history, stoppage, earlier, raise)
+      suspect_is_new(switches, halt_ms, history, stoppage, handed_on, raise)
     }
   }
 }
@@ -127,13 +132,16 @@ proof fn suspects_are_new(
 spec fn raises_behind(
   code: Text,
   stoppage: Stoppage,
-  before: Stoppage?,
-  earlier: [Text],
+  previous: Explained?,
   history: History,
 ) -> [TracedRaise] {
   raises_near(
     stoppage,
-    if is_idle_fault(code, before, stoppage, history) { [code] } else { earlier },
+    if is_idle_fault(code, previous?.stoppage, stoppage, history) {
+      [code]
+    } else {
+      handed_on_by(previous)
+    },
     history,
   )
 }
@@ -142,16 +150,12 @@ proof fn named_alarm_is_a_suspect(
   history: History,
   ignored: [Text],
   stoppage: Stoppage,
-  before: Stoppage?,
-  earlier: [Text],
+  previous: Explained?,
   code: Text,
 ) {
-  claim if candidates_for(stoppage, before, earlier, history, ignored) returns named
-      and named.has(code) {
+  claim if candidates_for(stoppage, previous, history, ignored) returns named and named.has(code) {
     not is_standing(code, stoppage, history)
-      and any raise in raises_behind(code, stoppage, before, earlier, history) {
-        raise.code == code
-      }
+      and any raise in raises_behind(code, stoppage, previous, history) { raise.code == code }
   }
 
   prove if carried_over(code, stoppage, history) is some(raise) {
@@ -165,23 +169,27 @@ pub proof fn only_new_alarms_are_named(
   history: History,
   ignored: [Text],
   stoppage: Stoppage,
-  before: Stoppage?,
-  earlier: [Text],
+  previous: Explained?,
   code: Text,
 ) {
   require every i in 1..switches.size { switches[i - 1].at <= switches[i].at }
   claim if stoppages_of(switches, halt_ms) returns all
       and history.stoppages == all
       and all.has(stoppage)
-      and candidates_for(stoppage, before, earlier, history, ignored) returns named
+      and candidates_for(stoppage, previous, history, ignored) returns named
       and named.has(code) {
-    any raise in raises_behind(code, stoppage, before, earlier, history) {
+    any raise in raises_behind(code, stoppage, previous, history) {
       raise.code == code and is_new(raise, stoppage, switches, halt_ms, history)
     }
   }
 
-  named_alarm_is_a_suspect(history, ignored, stoppage, before, earlier, code)
-  carried = if is_idle_fault(code, before, stoppage, history) { [code] } else { earlier }
+  named_alarm_is_a_suspect(history, ignored, stoppage, previous, code)
+  carried = if is_idle_fault(code, previous?.stoppage, stoppage, history) {
+    [code]
+  } else {
+    handed_on_by(previous)
+  }
+
   suspects_are_new(switches, halt_ms, history, stoppage, carried)
 }
 
@@ -206,11 +214,11 @@ proof fn fresh_alarm_is_a_suspect(
   halt_ms: HaltMs,
   history: History,
   stoppage: Stoppage,
-  earlier: [Text],
+  handed_on: [Text],
   raise: TracedRaise,
 ) {
   require every i in 1..switches.size { switches[i - 1].at <= switches[i].at }
-  require raises_near(stoppage, earlier, history).has(raise)
+  require raises_near(stoppage, handed_on, history).has(raise)
     and is_fresh(raise, stoppage, switches, halt_ms, history)
   require raise.since is some(since) and switches.first() is some(first) and first.at <= since
   claim if stoppages_of(switches, halt_ms) returns all
@@ -225,7 +233,7 @@ proof fn fresh_alarm_is_a_suspect(
       and raise.since is some(since)
       and since - stoppage.normal_until < 10_000 + history.tick() {
     spec (signals, tick, until) = (history.signals(), history.tick(), stoppage.normal_until)
-    has_an_origin(raise, stoppage, earlier, history)
+    has_an_origin(raise, stoppage, handed_on, history)
     origin = origin_of(raise, stoppage, history)
     prove until <= stoppage.halt_start
     prove every it in history.stoppages {
@@ -256,16 +264,15 @@ pub proof fn every_tied_alarm_is_named(
   history: History,
   ignored: [Text],
   stoppage: Stoppage,
-  before: Stoppage?,
-  earlier: [Text],
+  previous: Explained?,
   raise: TracedRaise,
 ) {
   require every i in 1..switches.size { switches[i - 1].at <= switches[i].at }
-  require raises_near(stoppage, earlier, history).has(raise)
+  require raises_near(stoppage, handed_on_by(previous), history).has(raise)
     and is_fresh(raise, stoppage, switches, halt_ms, history)
     and not ignored.has(raise.code)
   require raise.since is some(since) and switches.first() is some(first) and first.at <= since
-  require every other in raises_near(stoppage, earlier, history) {
+  require every other in raises_near(stoppage, handed_on_by(previous), history) {
     if is_fresh(other, stoppage, switches, halt_ms, history) and not ignored.has(other.code) {
       raise.at - other.at < history.tick()
     }
@@ -274,16 +281,16 @@ pub proof fn every_tied_alarm_is_named(
   claim if stoppages_of(switches, halt_ms) returns all
       and history.stoppages == all
       and all.has(stoppage)
-      and candidates_for(stoppage, before, earlier, history, ignored) returns named {
+      and candidates_for(stoppage, previous, history, ignored) returns named {
     named.has(raise.code)
   }
 
-  fresh_alarm_is_a_suspect(switches, halt_ms, history, stoppage, earlier, raise)
-  suspects_are_new(switches, halt_ms, history, stoppage, earlier)
+  fresh_alarm_is_a_suspect(switches, halt_ms, history, stoppage, handed_on_by(previous), raise)
+  suspects_are_new(switches, halt_ms, history, stoppage, handed_on_by(previous))
   if stoppages_of(switches, halt_ms) returns all
       and history.stoppages == all
       and all.has(stoppage) {
-    spec near = suspects_for(stoppage, earlier, history)
+    spec near = suspects_for(stoppage, handed_on_by(previous), history)
     prove near.has(raise)
     prove may_be_first(raise, near, ignored, history.tick())
   }
@@ -298,8 +305,7 @@ pub proof fn alarm_up_in_production_is_never_named(
   history: History,
   ignored: [Text],
   stoppage: Stoppage,
-  before: Stoppage?,
-  earlier: [Text],
+  previous: Explained?,
   code: Text,
   at: Int,
 ) {
@@ -309,17 +315,22 @@ pub proof fn alarm_up_in_production_is_never_named(
   claim if stoppages_of(switches, halt_ms) returns all
       and history.stoppages == all
       and all.has(stoppage)
-      and candidates_for(stoppage, before, earlier, history, ignored) returns named {
+      and candidates_for(stoppage, previous, history, ignored) returns named {
     if named.has(code) {
       at < stoppage.start - 8_000
-        and any raise in raises_behind(code, stoppage, before, earlier, history) {
+        and any raise in raises_behind(code, stoppage, previous, history) {
           raise.code == code and came_after_a_break(raise, at, history)
         }
     }
   }
 
-  only_new_alarms_are_named(switches, halt_ms, history, ignored, stoppage, before, earlier, code)
-  carried = if is_idle_fault(code, before, stoppage, history) { [code] } else { earlier }
+  only_new_alarms_are_named(switches, halt_ms, history, ignored, stoppage, previous, code)
+  carried = if is_idle_fault(code, previous?.stoppage, stoppage, history) {
+    [code]
+  } else {
+    handed_on_by(previous)
+  }
+
   prove stands_at(history.signals(), code, switches, halt_ms, at)
   if raises_near(stoppage, carried, history)
         .first_where(it => it.code == code and is_new(it, stoppage, switches, halt_ms, history))
@@ -331,11 +342,11 @@ pub proof fn alarm_up_in_production_is_never_named(
 proof fn later_occurrence_follows_a_break(
   raise: TracedRaise,
   stoppage: Stoppage,
-  earlier: [Text],
+  handed_on: [Text],
   history: History,
   at: Int,
 ) {
-  require raises_near(stoppage, earlier, history).has(raise)
+  require raises_near(stoppage, handed_on, history).has(raise)
   claim if was_up(history.signals(), raise.code, at) and raise.since is some(since) and at < since {
     at < stoppage.start - 8_000 and came_after_a_break(raise, at, history)
   }
@@ -366,8 +377,7 @@ pub proof fn alarm_up_as_production_ended_is_never_named(
   history: History,
   ignored: [Text],
   stoppage: Stoppage,
-  before: Stoppage?,
-  earlier: [Text],
+  previous: Explained?,
   code: Text,
   at: Int,
 ) {
@@ -379,7 +389,7 @@ pub proof fn alarm_up_as_production_ended_is_never_named(
   claim if stoppages_of(switches, halt_ms) returns all
       and history.stoppages == all
       and all.has(stoppage)
-      and candidates_for(stoppage, before, earlier, history, ignored) returns named {
+      and candidates_for(stoppage, previous, history, ignored) returns named {
     not named.has(code)
   }
 
@@ -399,48 +409,47 @@ pub proof fn fault_that_stays_up_is_named_again(
   history: History,
   ignored: [Text],
   position: Size,
-  earlier: [Text],
+  second_last: Explained?,
+  previous: Explained,
   code: Text,
 ) {
   require every i in 1..switches.size { switches[i - 1].at <= switches[i].at }
   claim if stoppages_of(switches, halt_ms) returns all
-      and all.get(position) is some(before)
+      and all.get(position) == previous.stoppage
       and all.get(position + 1) is some(stoppage)
-      and before.end is some(restart)
+      and previous.stoppage.end is some(restart)
       and stoppage.start - restart <= halt_ms
       and stays_up(history.signals(), code, restart, stoppage.start)
-      and candidates_for(before, all.get(position - 1), earlier, history, ignored) returns first
-      and candidates_for(stoppage, before, first, history, ignored) returns named {
+      and candidates_for(previous.stoppage, second_last, history, ignored) returns first
+      and previous.candidates == first
+      and candidates_for(stoppage, previous, history, ignored) returns named {
     if first.has(code) { named.has(code) }
   }
 
-  if stoppages_of(switches, halt_ms) returns all
-      and all.get(position) is some(before)
-      and all.get(position + 1) is some(stoppage)
-      and candidates_for(before, all.get(position - 1), earlier, history, ignored) returns first {
-    is_handed_on(stoppage, first, history, ignored, code)
+  if stoppages_of(switches, halt_ms) returns all and all.get(position + 1) is some(stoppage) {
+    is_handed_on(stoppage, previous.candidates, history, ignored, code)
   }
 }
 
 proof fn is_handed_on(
   stoppage: Stoppage,
-  earlier: [Text],
+  handed_on: [Text],
   history: History,
   ignored: [Text],
   code: Text,
 ) {
   spec signals = history.signals()
   spec tick = history.tick()
-  claim if earlier.has(code)
+  claim if handed_on.has(code)
       and not ignored.has(code)
       and not is_standing(code, stoppage, history)
       and stays_up(signals, code, stoppage.halt_start, stoppage.start)
-      and usual_candidates(stoppage, earlier, history, ignored) returns named {
+      and usual_candidates(stoppage, handed_on, history, ignored) returns named {
     named.has(code)
   }
 
   stays_up_from_one_raise(signals, code, stoppage.halt_start, stoppage.start, tick)
-  prove every it in suspects_for(stoppage, earlier, history) { stoppage.halt_start <= it.at }
+  prove every it in suspects_for(stoppage, handed_on, history) { stoppage.halt_start <= it.at }
 }
 
 // A fault that arises while the machine stands is shown if it stays up through a failed restart,
@@ -451,26 +460,26 @@ pub proof fn fault_that_arose_in_a_stoppage_is_shown(
   history: History,
   ignored: [Text],
   position: Size,
-  earlier: [Text],
+  previous: Explained,
   code: Text,
 ) {
   require every i in 1..switches.size { switches[i - 1].at <= switches[i].at }
 
   spec (signals, tick) = (history.signals(), history.tick())
   claim if stoppages_of(switches, halt_ms) returns all
-      and all.get(position) is some(before)
+      and all.get(position) == previous.stoppage
       and all.get(position + 1) is some(stoppage)
-      and before.end is some(restart)
+      and previous.stoppage.end is some(restart)
       and stoppage.start - restart <= halt_ms
       and stays_up(signals, code, restart, stoppage.start)
       and raise_up_at(signals, code, stoppage.start, tick)?.since is some(since)
-      and since - before.start > 2_000
-      and since - before.start >= tick
-      and candidates_for(stoppage, before, earlier, history, ignored) returns named {
+      and since - previous.stoppage.start > 2_000
+      and since - previous.stoppage.start >= tick
+      and candidates_for(stoppage, previous, history, ignored) returns named {
     named.has(code)
       or is_standing(code, stoppage, history)
       or ignored.has(code)
-      or any it in named { earlier.has(it) }
+      or any it in named { previous.candidates.has(it) }
   }
 
   if stoppages_of(switches, halt_ms) returns all and all.get(position + 1) is some(stoppage) {
@@ -488,40 +497,40 @@ pub proof fn other_candidates_stay(
   history: History,
   ignored: [Text],
   stoppage: Stoppage,
-  before: Stoppage?,
-  earlier: [Text],
+  previous: Explained?,
 ) {
-  claim if candidates_for(stoppage, before, earlier, history, []) returns plain
-      and candidates_for(stoppage, before, earlier, history, ignored) returns named {
+  claim if candidates_for(stoppage, previous, history, []) returns plain
+      and candidates_for(stoppage, previous, history, ignored) returns named {
     every code in plain {
       ignored.has(code)
         or named.has(code)
-        or (is_idle_fault(code, before, stoppage, history) and any it in named { earlier.has(it) })
+        or (is_idle_fault(code, previous?.stoppage, stoppage, history)
+          and any it in named { handed_on_by(previous).has(it) })
     }
   }
 
-  claim if candidates_for(stoppage, before, earlier, history, []) returns plain
-      and candidates_for(stoppage, before, earlier, history, ignored) returns named
+  claim if candidates_for(stoppage, previous, history, []) returns plain
+      and candidates_for(stoppage, previous, history, ignored) returns named
       and every code in plain { not ignored.has(code) } {
     every code in named { plain.has(code) }
   }
 
-  other_usual_candidates_stay(history, ignored, stoppage, earlier)
+  other_usual_candidates_stay(history, ignored, stoppage, handed_on_by(previous))
 }
 
 proof fn other_usual_candidates_stay(
   history: History,
   ignored: [Text],
   stoppage: Stoppage,
-  earlier: [Text],
+  handed_on: [Text],
 ) {
-  claim if usual_candidates(stoppage, earlier, history, []) returns plain
-      and usual_candidates(stoppage, earlier, history, ignored) returns named {
+  claim if usual_candidates(stoppage, handed_on, history, []) returns plain
+      and usual_candidates(stoppage, handed_on, history, ignored) returns named {
     every code in plain { ignored.has(code) or named.has(code) }
   }
 
-  claim if usual_candidates(stoppage, earlier, history, []) returns plain
-      and usual_candidates(stoppage, earlier, history, ignored) returns named
+  claim if usual_candidates(stoppage, handed_on, history, []) returns plain
+      and usual_candidates(stoppage, handed_on, history, ignored) returns named
       and every code in plain { not ignored.has(code) } {
     every code in named { plain.has(code) }
   }

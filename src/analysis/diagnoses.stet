@@ -1,6 +1,6 @@
 // Describes each of a machine's stoppages, for its list.
-import ./candidates { candidates_for, candidates_of_last }
 import ./alarms { Alarms }
+import ./handing_on { candidates_of_last, explain_each, groups_of }
 import ./history { History }
 import ./period { Millis, Period }
 import ./stoppages { Stoppage }
@@ -16,37 +16,34 @@ pub data Diagnosis {
 
 // The stoppages that are in the period, oldest first.
 pub fn diagnoses_in(history: History, period: Period, ignored: [Text]) -> List<Diagnosis> {
-  spec runs = history.to_explain().chunks_by(it => it)
+  spec groups = groups_of(history)
   claim result.map(it => it.stoppage) == history.to_explain().filter(it => it.is_in(period))
   claim every it in result {
     every code in it.candidates { not ignored.has(code) }
   }
 
   claim every it in result {
-    any i, alike in runs {
+    any i, alike in groups {
       alike.has(it.stoppage)
-        and it.candidates == candidates_of_last(runs[..i + 1], history, ignored)
+        and it.candidates == candidates_of_last(groups[..i + 1], history, ignored)
     }
   }
 
   occurrences = history.alarms.occurrences
-  var found = List<Diagnosis>(), candidates = List<Text>(), previous: Stoppage? = none
+  var found = List<Diagnosis>()
   var up = List<Size>(), begun = 0  // The occurrences that are up, among the first `begun`.
-
-  // A stuck clock can give many stoppages one timestamp, so go through their alarms just once.
-  for done, alike in history.to_explain().chunks_by(it => it) {
-    invariant previous == runs[..done].last()?.first()
-    invariant candidates == candidates_of_last(runs[..done], history, ignored)
+  explain_each(history, ignored, (done, alike, candidates) => {
     invariant found.map(it => it.stoppage)
-      == runs[..done].flat_map(run => run).filter(it => it.is_in(period))
+      == groups[..done].flat_map(group => group).filter(it => it.is_in(period))
 
     stoppage = alike[0]
+    prove groups.get(done) == alike
+    prove groups[..done + 1] == groups[..done] + [alike]
     prove every it in alike { it == stoppage }
-    prove runs[..done + 1].flat_map(run => run) == runs[..done].flat_map(run => run) + alike
+    prove groups[..done + 1].flat_map(group => group)
+      == groups[..done].flat_map(group => group) + alike
     prove alike.filter(it => it.is_in(period)) == if stoppage.is_in(period) { alike } else { [] }
-    candidates = candidates_for(stoppage, previous, candidates, history, ignored)
-    previous = stoppage
-    if not stoppage.is_in(period) { continue }
+    if not stoppage.is_in(period) { return }
 
     while begun < occurrences.size and occurrences[begun].start <= stoppage.start {
       up.push(begun)
@@ -61,7 +58,7 @@ pub fn diagnoses_in(history: History, period: Period, ignored: [Text]) -> List<D
     spec before = found
     found.grow_by(alike.size, Diagnosis {
       stoppage,
-      candidates: copy candidates,
+      candidates: candidates,
       standing: ruled_out.keys().sorted(),
       raised: raised_in(stoppage, history.alarms),
     })
@@ -70,7 +67,7 @@ pub fn diagnoses_in(history: History, period: Period, ignored: [Text]) -> List<D
     prove every it in found {
       before.has(it) or (it.stoppage == stoppage and it.candidates == candidates)
     }
-  }
+  })
 
   found
 }
