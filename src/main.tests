@@ -1,104 +1,24 @@
-// These tests run the real server on a simulated network, disk and clock.
 import json
 import random
 import tasks
-import time
 import server/access_test { Customer }
 import server/request_search
 import server/scenarios { Reply, TestClient, anonymous, as_user, kill, start, wait }
 import server/two_worlds
 import ./random_logs
+import ./scenes/reports {
+  column, column_of, list_of, nothing_unexplained, openness, places, ranking_of, totals, totals_for,
+}
+import ./scenes/server {
+  admin, customer, engineer, holiday, install, issue_key, register, set_calendar, weekdays,
+  with_old_data, with_server, with_token,
+}
+import ./scenes/stories {
+  at, batch_of, between, event_of, events_of, first_2000_seconds, ignoring, in_november,
+  install_alone, post_events, post_story, steps_of, story_start, teach, tell,
+}
 import ./slow_calendar
-import ./slow_model { Span }
-
-const admin_token = "an-admin-token-for-tests"
-
-fn with_server(scene: fn()) {
-  scenarios.run(main, settings: ["ADMIN_TOKENS=root:{admin_token}"], scene)
-}
-
-fn with_token(name: Str, token: Str) -> TestClient {
-  as_user(name).with_header("authorization", "Bearer {token}")
-}
-
-fn admin() -> TestClient { with_token("root", admin_token) }
-
-fn register(
-  serial: Str,
-  customer: Str,
-  model: Str = "FZ-500",
-  resolution_ms: Int = 1,
-  halt_ms: Int? = none,
-) -> Reply {
-  var body =
-    json.object().put("customer", customer).put("model", model).put("resolution_ms", resolution_ms)
-  if halt_ms is some(ms) { body = body.put("halt_ms", ms) }
-  admin().put("/machines/{serial}", body.finish())
-}
-
-fn issue_key(role: Str, name: Str?) -> Reply {
-  body = json.object().put("role", role).put("label", "for a test")
-  admin().post("/keys", (if name is some(text) { body.put("name", text) } else { body }).finish())
-}
-
-fn engineer() -> TestClient {
-  with_token("engineer", issue_key("engineer", none).text_at("token"))
-}
-
-fn customer(name: Str) -> TestClient {
-  with_token(name, issue_key("customer", name).text_at("token"))
-}
-
-// Registers a machine, and returns a client with its key.
-fn install(
-  serial: Str,
-  owner: Str,
-  model: Str = "FZ-500",
-  resolution_ms: Int = 1,
-  halt_ms: Int? = none,
-) -> TestClient {
-  expect register(serial, owner, model, resolution_ms, halt_ms).status() == 201
-  with_token(serial, issue_key("machine", serial).text_at("token"))
-}
-
-// Scenes begin on 1 March 2027, and stories on the day before.
-const story_start = Moment.from_seconds(1_803_772_800)
-
-fn at(seconds: F64) -> Moment {
-  story_start + Duration.from_ms((seconds * 1000.0).round().to_int() else panic("too late"))
-}
-
-// `what` is "start", "stop", or a code after "+" or "-".
-fn event_of(time: Moment, seq: Int, what: Str) -> Text {
-  event = json.object().put("at", "{time}").put("seq", seq)
-  match what[0] {
-    '+' => event.put("kind", "alarm_raised").put("code", what[1..]).finish()
-    '-' => event.put("kind", "alarm_cleared").put("code", what[1..]).finish()
-    else => event.put(
-      "kind",
-      if what == "stop" { "production_stopped" } else { "production_started" },
-    ).finish()
-  }
-}
-
-// Turns a story such as "0 start, 59.5 +A, 60 stop, 70 -A" into events. Its times are in seconds.
-fn events_of(story: Str) -> List<Text> {
-  var events = List<Text>()
-  for seq, step in story.split_text(", ").list() {
-    [seconds, what] = step.words().list() else panic("a step is a time and what happened")
-    events.push(event_of(at(seconds.to_float() else panic("not a time")), seq, what))
-  }
-
-  events
-}
-
-fn batch_of(events: [Text]) -> Text { `{"events":[` + events.join(",") + "]}" }
-
-fn batch(story: Str) -> Text { batch_of(events_of(story)) }
-
-fn tell(machine: TestClient, story: Str) -> Reply {
-  machine.post("/machines/{machine.name}/events", batch(story))
-}
+import ./slow_model { Span, Step }
 
 test "a machine can be corrected, but stays with its customer" with scenarios {
   with_server(() => {
@@ -143,19 +63,12 @@ test "a machine's halt is 5 seconds until it's given another, which it keeps" wi
 
 // The program wrote this before it took a halt or refused old dates. It has the machine m1, which
 // raised PUMP and stopped at 0000-01-01T00:00:00Z.
-const old_journal: [u8] = embed "first_release.journal"
-
-fn with_old_data(journal: [u8] = old_journal, scene: fn()) {
-  scenarios.run(
-    main,
-    settings: ["ADMIN_TOKENS=root:{admin_token}"],
-    files: [("data/state.1", journal)],
-    scene,
-  )
-}
+const first_journal: [u8] = embed "first_release.journal"
 
 test "a machine that was saved without a halt has 5 seconds" with scenarios {
-  with_old_data(() => { expect admin().get("/machines/m1").int_at("halt_ms") == 5000 })
+  with_old_data(first_journal, () => {
+    expect admin().get("/machines/m1").int_at("halt_ms") == 5000
+  })
 }
 
 test "an engineer sees every machine, a customer its own, and a machine none" with scenarios {
@@ -208,10 +121,11 @@ test "only a machine's own key reports for it" with scenarios {
   with_server(() => {
     m1 = install("m1", "adler")
     for other in [install("m2", "adler"), customer("adler"), engineer(), admin()] {
-      expect other.post("/machines/m1/events", batch("0 stop")).status() == 403
+      expect other.post("/machines/m1/events", batch_of(events_of(steps_of("0 stop")))).status()
+        == 403
     }
 
-    expect tell(m1, "0 stop").int_at("added") == 1
+    expect post_story(m1, "0 stop").int_at("added") == 1
   })
 }
 
@@ -219,16 +133,16 @@ test "an event that's sent again is known, and a batch with a bad event saves no
     with scenarios {
   with_server(() => {
     m1 = install("m1", "adler")
-    expect tell(m1, "0 start, 59 +A").body == `{"added":2,"already_known":0}`
-    expect tell(m1, "1 stop, 59 +B").text_at("error") == "event_differs"
-    expect tell(m1, "1 stop, 300000 start").text_at("error") == "clock_ahead"
-    expect tell(m1, "1 stop, 2 +").status() == 400
+    expect post_story(m1, "0 start, 59 +A").body == `{"added":2,"already_known":0}`
+    expect post_story(m1, "1 stop, 59 +B").text_at("error") == "event_differs"
+    expect post_story(m1, "1 stop, 300000 start").text_at("error") == "clock_ahead"
+    expect post_story(m1, "1 stop, 2 +").status() == 400
     for event in [`"kind":"alarm_raised"`, `"kind":"production_stopped","code":"A"`] {
       body = `{"events":[{"at":"2027-02-28T00:00:00Z","seq":1,` + event + "}]}"
       expect m1.post("/machines/m1/events", body).status() == 400
     }
 
-    expect tell(m1, "1 stop, 59 +A").body == `{"added":1,"already_known":1}`
+    expect post_story(m1, "1 stop, 59 +A").body == `{"added":1,"already_known":1}`
   })
 }
 
@@ -239,12 +153,12 @@ test "a batch with an event before 2015 is refused whole" with scenarios {
     for time in [
       "2014-12-31T23:59:59.999Z", "2015-01-01T00:30:00+01:00", "0000-01-01T00:00:00+23:00",
     ] {
-      events = events_of("0 start") + [stop.replace("TIME", time)]
-      refusal = m1.post("/machines/m1/events", batch_of(events))
+      events = events_of(steps_of("0 start")) + [stop.replace("TIME", time)]
+      refusal = post_events(m1, events)
       expect refusal.status() == 400 and refusal.text_at("error") == "clock_behind"
     }
 
-    expect tell(m1, "0 start").int_at("added") == 1
+    expect post_story(m1, "0 start").int_at("added") == 1
     first = batch_of([stop.replace("TIME", "2015-01-01T00:00:00Z")])
     expect m1.post("/machines/m1/events", first).int_at("added") == 1
   })
@@ -253,8 +167,10 @@ test "a batch with an event before 2015 is refused whole" with scenarios {
 test "when a batch is sent twice at once, it's added once" with scenarios {
   with_server(() => {
     m1 = install("m1", "adler")
-    added =
-      simulate(only: [], () => tasks.map_index(2, _ => tell(m1, "59 +A, 60 stop").int_at("added")))
+    added = simulate(
+      only: [],
+      () => tasks.map_index(2, _ => post_story(m1, "59 +A, 60 stop").int_at("added")),
+    )
     expect added.sorted() == [0, 2]
   })
 }
@@ -264,7 +180,8 @@ test "of two different events that claim one place at once, the acknowledged one
   with_server(() => {
     m1 = install("m1", "adler")
     stories = ["59 +A", "59 +B"]
-    statuses = simulate(only: [], () => tasks.map_index(2, i => tell(m1, stories[i]).status()))
+    statuses =
+      simulate(only: [], () => tasks.map_index(2, i => post_story(m1, stories[i]).status()))
     expect statuses.sorted() == [200, 409]
     kept = engineer().get("/machines/m1/floods").text_at("floods.0.alarms.0.code")
     expect kept == if statuses[0] == 200 { "A" } else { "B" }
@@ -277,7 +194,12 @@ test "a post whose key is revoked meanwhile is saved, or else gets 401" with sce
     key = issue_key("machine", "m1")
     m1 = with_token("m1", key.text_at("token"))
     statuses = simulate(only: [], () => tasks.map_index(2, i => {
-      reply = if i == 0 { admin().delete("/keys/{key.text_at("id")}") } else { tell(m1, "60 stop") }
+      reply = if i == 0 {
+        admin().delete("/keys/{key.text_at("id")}")
+      } else {
+        post_story(m1, "60 stop")
+      }
+
       reply.status()
     }))
 
@@ -291,24 +213,19 @@ test "whatever fails, a batch is kept whole or not at all, and kept if it was ac
   with_server(() => {
     m1 = install("m1", "adler")
     stories = ["59 +A, 60 stop", "90 -A, 100 start"]
-    replies = simulate(() => tasks.map_index(2, i => tell(m1, stories[i])))
+    replies = simulate(() => tasks.map_index(2, i => post_story(m1, stories[i])))
     for i, reply in replies {
-      known = tell(m1, stories[i]).int_at("already_known")
+      known = post_story(m1, stories[i]).int_at("already_known")
       expect known == 2 or (known == 0 and reply.end is not :status(200))
     }
   })
 }
 
-// A query for the period between these seconds of a story.
-fn between(from: F64, to: F64) -> Text { "from={at(from)}&to={at(to)}" }
-
 test "a flood of overlapping alarms is one stoppage, which survives a crash" with scenarios {
   with_server(() => {
     m1 = install("m1", "adler")
     flood = List.filled_by(50, i => "{60.0 + F64(i) / 25.0} +F{i}, {200 + i} -F{i}").join(", ")
-    expect tell(m1, "0 start, 10 +OIL, 59.5 +A, 59.6 -A, 59.7 +A, 60 stop, {flood}, 360 start")
-        .status()
-      == 200
+    tell(m1, "0 start, 10 +OIL, 59.5 +A, 59.6 -A, 59.7 +A, 60 stop, {flood}, 360 start")
     kill()
     start([])
 
@@ -327,9 +244,9 @@ test "an alarm that has stood for a year is ruled out, once its raising has arri
     with scenarios {
   with_server(() => {
     (m1, eva) = (install("m1", "adler"), engineer())
-    _ = tell(m1, "0 start, 58 +W, 59 +A, 60 stop, 90 start")
+    tell(m1, "0 start, 58 +W, 59 +A, 60 stop, 90 start")
     expect eva.get("/machines/m1/stoppages").json_at("stoppages.0.candidates") == `["W"]`
-    _ = tell(m1, "-31536000 +W")
+    tell(m1, "-31536000 +W")
     expect eva.get("/machines/m1/stoppages").json_at("stoppages.0.candidates") == `["A"]`
   })
 }
@@ -338,7 +255,7 @@ test "a standing alarm isn't named when it comes back with a restart that fails"
   with_server(() => {
     (m1, eva) = (install("m1", "adler"), engineer())
     reset = "0 start, 100 +OIL, 3599 +PUMP, 3600 stop, 3660 -OIL, 3660 -PUMP"
-    _ = tell(m1, "{reset}, 3700 start, 3700.5 +OIL, 3701 +PUMP, 3702 stop, 9000 start")
+    tell(m1, "{reset}, 3700 start, 3700.5 +OIL, 3701 +PUMP, 3702 stop, 9000 start")
 
     repair = eva.get("/machines/m1/stoppages?{between(5000.0, 6000.0)}")
     expect repair.json_at("stoppages.0.candidates") == `["PUMP"]`
@@ -347,24 +264,13 @@ test "a standing alarm isn't named when it comes back with a restart that fails"
   })
 }
 
-// One field of each stoppage in a report, as JSON.
-fn column(report: Reply, field: Str) -> List<Text> {
-  List.filled_by(report.int_at("stoppages.size"), i => report.json_at("stoppages.{i}.{field}"))
-}
-
-// Each cause's codes, lost time and number of stoppages.
-fn places(ranking: Reply) -> List<Text> {
-  json.decode<slow_model.Causes>(ranking.body).causes
-    .map(it => "{it.codes.join("+")} {it.lost_ms} {it.stoppages}")
-}
-
 test "a fault that stays up through failed restarts gets all their time, in any period"
     with scenarios {
   with_server(() => {
     (m1, eva) = (install("m1", "adler"), engineer())
     restarts = "700 start, 701 +FLOW, 703 stop, 800 start, 802 stop"
     repair = "4000 -PUMP, 4000 -FLOW, 4002 start"
-    _ = tell(m1, "0 start, 100 +OIL, 599 +PUMP, 600 stop, {restarts}, {repair}")
+    tell(m1, "0 start, 100 +OIL, 599 +PUMP, 600 stop, {restarts}, {repair}")
 
     report = eva.get("/machines/m1/stoppages")
     expect column(report, "candidates") == [`["PUMP"]`, `["PUMP"]`, `["PUMP"]`]
@@ -377,8 +283,7 @@ test "a fault that stays up through failed restarts gets all their time, in any 
 
     ranking = eva.get("/models/FZ-500/causes")
     expect places(ranking) == ["PUMP 3397000 3"]
-    expect ranking.json_at("unexplained")
-      == `{"lost_ms":0,"stoppages":0,"open_ms":0,"open_machines":[]}`
+    expect ranking.json_at("unexplained") == nothing_unexplained
 
     later = between(1000.0, 5000.0)
     expect places(eva.get("/models/FZ-500/causes?{later}")) == ["PUMP 3002000 1"]
@@ -391,7 +296,7 @@ test "a fault that's back before a failed restart ties with an alarm in the rest
   with_server(() => {
     reset = "0 start, 600 +PUMP, 600 stop, 650 -PUMP, 680 +PUMP"
     m1 = install("m1", "adler", resolution_ms: 1000)
-    _ = tell(m1, "{reset}, 700 start, 700 +AIR, 701 +FLOW, 703 stop, 900 start")
+    tell(m1, "{reset}, 700 start, 700 +AIR, 701 +FLOW, 703 stop, 900 start")
     expect column(engineer().get("/machines/m1/stoppages"), "candidates")
       == [`["PUMP"]`, `["AIR","PUMP"]`]
   })
@@ -400,7 +305,7 @@ test "a fault that's back before a failed restart ties with an alarm in the rest
 test "a fault that clears during a failed restart isn't named for it" with scenarios {
   with_server(() => {
     restart = "700 start, 701 -PUMP, 702 +AIR, 703 stop"
-    _ = tell(install("m1", "adler"), "0 start, 599 +PUMP, 600 stop, {restart}, 900 start")
+    tell(install("m1", "adler"), "0 start, 599 +PUMP, 600 stop, {restart}, 900 start")
     expect column(engineer().get("/machines/m1/stoppages"), "candidates") == [`["PUMP"]`, `["AIR"]`]
   })
 }
@@ -408,7 +313,7 @@ test "a fault that clears during a failed restart isn't named for it" with scena
 test "a machine's halt says which restarts failed, and changes no lost time" with scenarios {
   with_server(() => {
     (m1, eva) = (install("m1", "adler"), engineer())
-    _ = tell(m1, "0 start, 599 +PUMP, 600 stop, 700 start, 706 stop, 900 start")
+    tell(m1, "0 start, 599 +PUMP, 600 stop, 700 start, 706 stop, 900 start")
     usual = eva.get("/machines/m1/stoppages")
     expect column(usual, "candidates") == [`["PUMP"]`, "[]"]
     expect column(usual, "standing") == ["[]", `["PUMP"]`]
@@ -430,7 +335,7 @@ test "the fault behind a slow halt is no nuisance, and is the cause once the hal
       "{fault}, {i}600 stop, {reset}, {i}900 start"
     })
 
-    _ = tell(m1, "0 start, {stops.join(", ")}")
+    tell(m1, "0 start, {stops.join(", ")}")
     expect places(eva.get("/models/FZ-500/causes")) == ["FEED 3000000 10"]
     expect eva.get("/models/FZ-500/nuisances").json_at("nuisances") == "[]"
 
@@ -445,7 +350,7 @@ test "a standing alarm that comes back in a long halt is ruled out, and listed o
   with_server(() => {
     halt = "545 -OIL, 570 +OIL, 580 +PUMP, 600 stop"
     m1 = install("m1", "adler", halt_ms: 60_000)
-    _ = tell(m1, "0 start, 100 +OIL, {halt}, 890 -OIL, 890 -PUMP, 900 start")
+    tell(m1, "0 start, 100 +OIL, {halt}, 890 -OIL, 890 -PUMP, 900 start")
     report = engineer().get("/machines/m1/stoppages")
     expect column(report, "candidates") == [`["PUMP"]`]
     expect column(report, "standing") == [`["OIL"]`]
@@ -455,7 +360,7 @@ test "a standing alarm that comes back in a long halt is ruled out, and listed o
 test "a candidate that's cleared twice in a long halt isn't also listed as standing"
     with scenarios {
   with_server(() => {
-    _ = tell(install("m1", "adler", halt_ms: 60_000), "0 start, 545 +A, 546 -A, 570 -A, 600 stop")
+    tell(install("m1", "adler", halt_ms: 60_000), "0 start, 545 +A, 546 -A, 570 -A, 600 stop")
     report = engineer().get("/machines/m1/stoppages")
     expect column(report, "candidates") == [`["A"]`] and column(report, "standing") == ["[]"]
   })
@@ -464,7 +369,7 @@ test "a candidate that's cleared twice in a long halt isn't also listed as stand
 test "a period counts its own part of a stoppage, and none of the future" with scenarios {
   with_server(() => {
     (m1, eva) = (install("m1", "adler"), engineer())
-    _ = tell(m1, "0 start, 59 +A, 60 stop")
+    tell(m1, "0 start, 59 +A, 60 stop")
     part = eva.get("/machines/m1/stoppages?{between(1000.0, 1030.0)}")
     expect part.int_at("lost_ms") == 30_000 and part.json_at("stoppages.0.end") == "null"
     expect part.json_at("stoppages.0.candidates") == `["A"]`
@@ -481,11 +386,11 @@ test "a period counts its own part of a stoppage, and none of the future" with s
 
 test "the first and last dates of the calendar are refused, and one that's saved still counts"
     with scenarios {
-  with_old_data(() => {
+  with_old_data(first_journal, () => {
     (m1, eva) = (with_token("m1", issue_key("machine", "m1").text_at("token")), engineer())
     for (year, code) in [("0000", "clock_behind"), ("9999", "clock_ahead")] {
       event = `{"at":"` + year + `-01-01T00:00:00Z","seq":2,"kind":"production_stopped"}`
-      refusal = m1.post("/machines/m1/events", batch_of([event]))
+      refusal = post_events(m1, [event])
       expect refusal.status() == 400 and refusal.text_at("error") == code
     }
 
@@ -496,16 +401,10 @@ test "the first and last dates of the calendar are refused, and one that's saved
 
 // Posts the log's events out of order, and some of them twice.
 fn post_shuffled(edit rng: random.Rng, machine: TestClient, log: slow_model.Log) {
-  var events = List<Text>()
-  for seq, step in log.steps {
-    events.push(event_of(Moment.from_ms(step.at), seq, step.what))
-  }
-
+  var events = events_of(log.steps)
   events.append(copy events[..rng.below(events.size)])
   rng.shuffle(edit events)
-  for chunk in events.chunks(40) {
-    expect machine.post("/machines/{machine.name}/events", batch_of(chunk)).status() == 200
-  }
+  for chunk in events.chunks(40) { expect post_events(machine, chunk).status() == 200 }
 }
 
 fn query_for(period: Span, ignore: [Text]) -> Text {
@@ -643,12 +542,11 @@ test "clearing alarms that are already cleared changes no report" (seed: u64) wi
       var repeats = List<Text>()
       for _ in 0..40 {
         for step in random_logs.repeated_clearings(edit rng, log) {
-          repeats.push(event_of(Moment.from_ms(step.at), log.steps.size + repeats.size, step.what))
+          repeats.push(event_of(step, log.steps.size + repeats.size))
         }
       }
 
-      expect machine.post("/machines/{serial}/events", batch_of(repeats)).int_at("added")
-        == repeats.size
+      expect post_events(machine, repeats).int_at("added") == repeats.size
       expect periods.map(it => all_reports(serial, it)) == before
     }
   })
@@ -719,7 +617,7 @@ test "whoever asks, the reports on a model are a slow model's" (seed: u64) with 
 
 test "floods list each flickering alarm once, as it was at the end of the period" with scenarios {
   with_server(() => {
-    _ = tell(
+    tell(
       install("m1", "adler"),
       "0 +W, 1 -W, 8 +W, 59 +A, 60 -A, 61 +A, 62 +B, 63 -A, 70 -B, 75 +B, 80 +C",
     )
@@ -730,17 +628,6 @@ test "floods list each flickering alarm once, as it was at the end of the period
         + `{"code":"B","raised_at":"2027-02-28T00:01:02.000Z","cleared_at":null,"raises":1}]`
     expect customer("biber").get("/machines/m1/floods").status() == 404
   })
-}
-
-// Five times, PUMP is followed by FLOW and stops the machine for a minute.
-fn teach(machine: TestClient) -> Reply {
-  stops = [1000, 2000, 3000, 4000, 5000].map(t => {
-    "{t} +PUMP, {t}.2 +FLOW, {t + 1} stop, {t + 30} -PUMP, {t + 30} -FLOW, {t + 61} start"
-  })
-
-  reply = tell(machine, stops.join(", "))
-  expect reply.status() == 200
-  reply
 }
 
 test "followers are learned for each model, from the machines that the caller sees" with scenarios {
@@ -770,7 +657,7 @@ test "a model is known by its whole name" with scenarios {
 test "a fine clock teaches which tied candidate is likely, and all are still shown" with scenarios {
   with_server(() => {
     _ = teach(install("m1", "adler"))
-    _ = tell(install("m2", "biber", resolution_ms: 1000), "9000 +FLOW, 9000 +PUMP, 9001 stop")
+    tell(install("m2", "biber", resolution_ms: 1000), "9000 +FLOW, 9000 +PUMP, 9001 stop")
     path = "/machines/m2/stoppages?{between(8000.0, 9500.0)}"
     (for_engineer, for_customer) = (engineer().get(path), customer("biber").get(path))
     for report in [for_engineer, for_customer] {
@@ -785,7 +672,7 @@ test "a fine clock teaches which tied candidate is likely, and all are still sho
 test "ties are settled by the last 30 days, or by up to 90 of a longer report" with scenarios {
   with_server(() => {
     _ = teach(install("m1", "adler"))
-    _ = tell(install("m2", "biber", resolution_ms: 1000), "9000 +FLOW, 9000 +PUMP, 9001 stop")
+    tell(install("m2", "biber", resolution_ms: 1000), "9000 +FLOW, 9000 +PUMP, 9001 stop")
     eva = engineer()
     wait(24h * 92)
     for (from_day, to_day, likely) in [(29, 30, 1), (30, 31, 2), (0, 90, 1), (0, 91, 2)] {
@@ -798,7 +685,7 @@ test "ties are settled by the last 30 days, or by up to 90 of a longer report" w
 test "causes are ranked by lost time, over the machines that the caller sees" with scenarios {
   with_server(() => {
     _ = teach(install("m1", "adler"))
-    _ = tell(
+    tell(
       install("m2", "biber", resolution_ms: 1000),
       "100 +TOOL, 101 stop, 150 -TOOL, 451 start, 600 stop, 607 start, 900 +FLOW, 900 +PUMP, 901 stop, 1001 start",
     )
@@ -827,8 +714,8 @@ test "nuisance codes are listed, even one that has said nothing for a year" with
   with_server(() => {
     m1 = install("m1", "adler")
     _ = teach(m1)
-    _ = tell(m1, List.filled_by(20, i => "{100 + i} +DOOR, {100 + i}.5 -DOOR").join(", "))
-    _ = tell(install("m2", "biber"), "-31536000 start, -31536000 +BATTERY")
+    tell(m1, List.filled_by(20, i => "{100 + i} +DOOR, {100 + i}.5 -DOOR").join(", "))
+    tell(install("m2", "biber"), "-31536000 start, -31536000 +BATTERY")
 
     path = "/models/FZ-500/nuisances?{between(0.0, 7200.0)}"
     expect engineer().get(path).json_at("nuisances")
@@ -842,23 +729,18 @@ test "nuisance codes are listed, even one that has said nothing for a year" with
   })
 }
 
-test "an alarm in the halt isn't harmless, though the stop comes after the period" with scenarios {
+test "an alarm in the halt isn't in normal production, though the stop comes after the period"
+    with scenarios {
   with_server(() => {
     pulses = List.filled_by(10, i => "{60 * i + 10} +A, {60 * i + 11} -A").join(", ")
-    _ = tell(install("m1", "adler"), "0 start, {pulses}, 700 +A, 705 stop")
+    tell(install("m1", "adler"), "0 start, {pulses}, 700 +A, 705 stop")
     report = engineer().get("/models/FZ-500/nuisances?{between(0.0, 700.001)}")
     expect report.int_at("nuisances.0.occurrences") == 11
     expect report.int_at("nuisances.0.in_normal_production") == 10
+
+    // The machine ran on after the other ten, which is enough.
+    expect report.json_at("nuisances.0.reasons") == `["harmless"]`
   })
-}
-
-const weekdays = `{"zone":"Europe/Berlin","weeks":[{"from":"2026-01-05","shifts":[`
-  + `{"days":["mon","tue","wed","thu","fri"],"start":"06:00","end":"22:00"}]}],"extra":[],"closed":[]}`
-
-fn set_calendar(serial: Str, calendar: Str) -> Reply {
-  reply = admin().put("/machines/{serial}/calendar", calendar)
-  expect reply.status() == 200
-  reply
 }
 
 test "a customer sets, reads and removes its machine's calendar, and an engineer only reads it"
@@ -932,7 +814,9 @@ test "a machine that was saved before calendars has none, and can be given one" 
         + totals
         + `"causes":[{"codes":["PUMP"],"tied_followers":[],"lost_ms":212400000,"stoppages":1,`
         + `"machines":["m1"],"open_ms":0,"open_machines":[]}],`
-        + `"unexplained":{"lost_ms":0,"stoppages":0,"open_ms":0,"open_machines":[]}}`
+        + `"unexplained":`
+        + nothing_unexplained
+        + "}"
 
     expect set_calendar("m1", weekdays).body == weekdays
     expect totals_for("m1", weekend_period) == [3h, 56h, 38h]
@@ -940,8 +824,6 @@ test "a machine that was saved before calendars has none, and can be given one" 
 }
 
 fn repeated(item: Str, count: Int) -> Text { List.filled(count, Text(item)).join(",") }
-
-const holiday = `{"start":"2026-12-24T00:00","end":"2027-01-04T00:00"}`
 
 fn calendar_of_size(patterns: Int, shifts: Int, extra: Int, closed: Int) -> Text {
   shift = `{"days":["sun","sat","fri","thu","wed","tue","mon"],"start":"23:59","end":"00:00"}`
@@ -1009,38 +891,10 @@ test "when a calendar is replaced and removed at once, the replies fit some orde
   })
 }
 
-// A day and a time in Berlin in November 2026, such as "05T06:00:00".
-fn november(local: Str) -> Moment { time.parse("2026-11-{local}+01:00") else panic("not a time") }
-
-fn in_november(from: Str, to: Str) -> Text { "from={november(from)}&to={november(to)}" }
-
-// Like `tell`, for a story with those times.
-fn tell_of_november(machine: TestClient, story: Str) {
-  var events = List<Text>()
-  for seq, step in story.split_text(", ").list() {
-    [time, what] = step.words().list() else panic("a step is a time and what happened")
-    events.push(event_of(november(time), seq, what))
-  }
-
-  expect machine.post("/machines/{machine.name}/events", batch_of(events)).status() == 200
-}
-
 const weekend = "05T06:00:00 start, 05T22:00:00 stop, 05T22:00:01 +DOOR, 05T22:01:00 -DOOR, "
   + "06T06:00:00 start, 06T20:59:59 +PUMP, 06T21:00:00 stop, 09T07:59:00 -PUMP, 09T08:00:00 start"
 
 const weekend_period = "from=2026-11-05T05:00:00Z&to=2026-11-09T11:00:00Z"
-
-// A report's lost, planned and working time.
-fn totals(report: Reply) -> List<Duration> {
-  ["lost_ms", "planned_ms", "working_ms"].map(field => Duration.from_ms(report.int_at(field)))
-}
-
-// A machine's list and its ranking have to agree on them.
-fn totals_for(serial: Str, query: Str) -> List<Duration> {
-  listed = totals(admin().get("/machines/{serial}/stoppages?{query}"))
-  expect totals(admin().get("/machines/{serial}/causes?{query}")) == listed
-  listed
-}
 
 // Each stoppage's candidates, lost time and planned time.
 fn splits(report: Reply) -> List<(Text, Duration, Duration)> {
@@ -1054,12 +908,10 @@ fn splits(report: Reply) -> List<(Text, Duration, Duration)> {
   )
 }
 
-const nothing_unexplained = `{"lost_ms":0,"stoppages":0,"open_ms":0,"open_machines":[]}`
-
 test "nights and weekends are planned while a machine has a calendar, and lost without"
     with scenarios {
   with_server(() => {
-    tell_of_november(install("m1", "adler"), weekend)
+    tell(install("m1", "adler"), weekend)
     _ = set_calendar("m1", weekdays)
     (eva, causes) = (engineer(), "/models/FZ-500/causes?{weekend_period}")
     expect splits(eva.get("/machines/m1/stoppages?{weekend_period}"))
@@ -1077,7 +929,7 @@ test "nights and weekends are planned while a machine has a calendar, and lost w
 
 test "a period's parts share its time, and one with no working time ranks nothing" with scenarios {
   with_server(() => {
-    tell_of_november(install("m1", "adler"), weekend)
+    tell(install("m1", "adler"), weekend)
     _ = set_calendar("m1", weekdays)
     middle = in_november("07T00:00:00", "09T06:00:00")
     expect totals_for("m1", in_november("05T06:00:00", "07T00:00:00")) == [1h, 10h, 32h]
@@ -1092,7 +944,7 @@ test "a period's parts share its time, and one with no working time ranks nothin
 
 test "each machine of a model uses its own calendar" with scenarios {
   with_server(() => {
-    for serial in ["m1", "m2"] { tell_of_november(install(serial, "adler"), weekend) }
+    for serial in ["m1", "m2"] { tell(install(serial, "adler"), weekend) }
     _ = set_calendar("m1", weekdays)
     ranking = engineer().get("/models/FZ-500/causes?{weekend_period}")
     expect totals(ranking) == [70h, 64h, 140h]
@@ -1104,7 +956,7 @@ test "each machine of a model uses its own calendar" with scenarios {
 
 test "overtime adds working time, and what's closed wins over it" with scenarios {
   with_server(() => {
-    tell_of_november(install("m1", "adler"), weekend)
+    tell(install("m1", "adler"), weekend)
     spans = `"extra":[{"start":"2026-11-07T06:00","end":"2026-11-07T12:00"},`
       + `{"start":"2026-11-06T21:00","end":"2026-11-06T23:00"}],`
       + `"closed":[{"start":"2026-11-07T10:00","end":"2026-11-09T07:00"}]`
@@ -1128,7 +980,7 @@ fn in_berlin(weeks: [slow_calendar.Pattern]) -> Text {
 test "a shift is shorter or longer when the clocks change" with scenarios {
   with_server(() => {
     stop = `{"at":"2026-03-01T00:00:00+01:00","seq":1,"kind":"production_stopped"}`
-    expect install("m1", "adler").post("/machines/m1/events", batch_of([stop])).status() == 200
+    expect post_events(install("m1", "adler"), [stop]).status() == 200
     for (day, start, end, spring, autumn) in [
       ("sat", "22:00", "06:00", 7h, 9h),
       ("sun", "00:00", "00:00", 23h, 25h),
@@ -1149,7 +1001,7 @@ test "a shift is shorter or longer when the clocks change" with scenarios {
 test "a shift belongs to the pattern of its first day, and time before any pattern is worked"
     with scenarios {
   with_server(() => {
-    tell_of_november(install("m1", "adler"), "01T00:00:00 stop")
+    tell(install("m1", "adler"), "01T00:00:00 stop")
     _ = set_calendar("m1", in_berlin([
       pattern("2026-11-03", "mon tue wed thu", "22:00", "06:00"),
       pattern("2026-11-05", "thu", "05:00", "14:00"),
@@ -1172,7 +1024,7 @@ test "a stop at night costs the next morning, and production at night is still p
     reset = "02T10:01:00 -AIR, 02T10:01:00 -TOOL"
     night = "02T23:29:59 +PUMP, 02T23:30:00 stop"
     morning = "03T06:30:00 start, 03T06:30:03 stop, 03T07:59:00 -PUMP, 03T08:00:03 start"
-    tell_of_november(
+    tell(
       install("m1", "adler", resolution_ms: 1000),
       "02T06:00:00 start, 02T06:30:00 +OIL, {blip}, {reset}, {night}, {morning}",
     )
@@ -1193,7 +1045,7 @@ test "a stop at night costs the next morning, and production at night is still p
 test "a stoppage that isn't ranked still hands its candidates on" with scenarios {
   with_server(() => {
     night = "02T06:00:00 start, 02T23:00:00 +PUMP, 02T23:00:01 stop"
-    tell_of_november(install("m1", "adler"), "{night}, 03T05:50:00 start, 03T05:50:02 stop")
+    tell(install("m1", "adler"), "{night}, 03T05:50:00 start, 03T05:50:02 stop")
     _ = set_calendar("m1", weekdays)
     ranking = admin().get("/models/FZ-500/causes?{in_november("02T06:00:00", "03T07:00:00")}")
     expect places(ranking) == ["PUMP {1h.ms()} 1"]
@@ -1202,25 +1054,6 @@ test "a stoppage that isn't ranked still hands its candidates on" with scenarios
 
 const mist = "0 start, 597 +MIST, 598 +PUMP, 598.5 -MIST, 599 +FLOW, 600 stop, "
   + "890 -PUMP, 890 -FLOW, 900 start"
-
-// A query for the first 2,000 seconds of a story, which ignores these words.
-fn ignoring(codes: Str) -> Text {
-  between(0.0, 2000.0) + codes.words().map(code => "&ignore={code}").join("")
-}
-
-// Installs a machine of a model that's named after it, and tells its story.
-fn install_alone(serial: Str, story: Str) {
-  expect tell(install(serial, "adler", serial), story).status() == 200
-}
-
-fn list_of(serial: Str, query: Str) -> Reply { admin().get("/machines/{serial}/stoppages?{query}") }
-
-// The rankings of such a machine and of its model have to agree.
-fn ranking_of(serial: Str, query: Str) -> Reply {
-  ranking = admin().get("/machines/{serial}/causes?{query}")
-  expect admin().get("/models/{serial}/causes?{query}").body == ranking.body
-  ranking
-}
 
 test "an ignored code's blame passes to the next alarm, and its time stays the same"
     with scenarios {
@@ -1275,8 +1108,8 @@ test "ignoring codes that aren't candidates changes only `ignored`" with scenari
     expect column(list, "candidates") == [`["PUMP"]`] and column(list, "standing") == [`["OIL"]`]
     expect list.text_at("stoppages.0.alarms.0.code") == "PUMP"
     expect list.text_at("stoppages.0.alarms.1.code") == "MIST"
-    expect list.body == list_of("m1", ignoring("")).body
-      .replace(`"ignored":[]`, `"ignored":["MIST","NEVER","OIL"]`)
+    expect list.body
+      == list_of("m1").body.replace(`"ignored":[]`, `"ignored":["MIST","NEVER","OIL"]`)
   })
 }
 
@@ -1285,13 +1118,13 @@ test "the alarm that takes the blame keeps it through a failed restart, in any p
   with_server(() => {
     restart = "700 start, 703 stop, 990 -PUMP, 1000 start"
     install_alone("m1", "0 start, 597 +MIST, 598 +PUMP, 598.5 -MIST, 600 stop, {restart}")
-    plain = ranking_of("m1", ignoring(""))
+    plain = ranking_of("m1")
     expect places(plain) == ["MIST 100000 1"] and plain.int_at("unexplained.lost_ms") == 297_000
 
     expect column(list_of("m1", ignoring("MIST")), "candidates") == [`["PUMP"]`, `["PUMP"]`]
     expect places(ranking_of("m1", ignoring("MIST"))) == ["PUMP 397000 2"]
 
-    later = "{between(800.0, 2000.0)}&ignore=MIST"
+    later = ignoring("MIST", between(800.0, 2000.0))
     expect column(list_of("m1", later), "candidates") == [`["PUMP"]`]
     expect places(ranking_of("m1", later)) == ["PUMP 200000 1"]
   })
@@ -1301,7 +1134,7 @@ test "a code that's cleared twice in a long halt isn't standing, whatever is ign
     with scenarios {
   with_server(() => {
     story = "0 start, 544 +MIST, 545 +A, 546 -A, 570 -A, 600 stop"
-    _ = tell(install("m1", "adler", halt_ms: 60_000), story)
+    tell(install("m1", "adler", halt_ms: 60_000), story)
     for (codes, candidates) in [("", `["MIST"]`), ("MIST", `["A"]`), ("MIST A", "[]")] {
       list = list_of("m1", ignoring(codes))
       expect column(list, "candidates") == [candidates] and column(list, "standing") == ["[]"]
@@ -1311,18 +1144,19 @@ test "a code that's cleared twice in a long halt isn't standing, whatever is ign
 
 test "ignoring holds for one request, over the machines that its caller sees" with scenarios {
   with_server(() => {
-    _ = tell(install("m1", "adler"), mist)
-    _ = tell(install("m2", "biber"), "0 start, 599 +PUMP, 600 stop, 660 start")
+    tell(install("m1", "adler"), mist)
+    tell(install("m2", "biber"), "0 start, 599 +PUMP, 600 stop, 660 start")
     (eva, causes) = (engineer(), "/models/FZ-500/causes")
     all = eva.get("{causes}?{ignoring("MIST")}")
     expect places(all) == ["PUMP 360000 2"] and all.json_at("causes.0.machines") == `["m1","m2"]`
     own = customer("adler").get("{causes}?{ignoring("MIST")}")
     expect places(own) == ["PUMP 300000 1"] and own.json_at("causes.0.machines") == `["m1"]`
-    expect places(eva.get("{causes}?{ignoring("")}")) == ["MIST 300000 1", "PUMP 60000 1"]
+    expect places(eva.get("{causes}?{first_2000_seconds}")) == ["MIST 300000 1", "PUMP 60000 1"]
 
     for path in ["/machines/m1/floods", "/models/FZ-500/followers", "/models/FZ-500/nuisances"] {
       for codes in ["MIST", "A%0AB"] {
-        expect eva.get("{path}?{ignoring(codes)}").body == eva.get("{path}?{ignoring("")}").body
+        expect eva.get("{path}?{ignoring(codes)}").body
+          == eva.get("{path}?{first_2000_seconds}").body
       }
     }
   })
@@ -1331,16 +1165,16 @@ test "ignoring holds for one request, over the machines that its caller sees" wi
 test "ignoring a night's only alarm leaves its lost time unexplained" with scenarios {
   with_server(() => {
     night = "05T21:50:00 stop, 05T21:50:01 +DOOR, 05T21:51:00 -DOOR, 06T06:00:00 start"
-    tell_of_november(install("m1", "adler", "m1"), "05T06:00:00 start, {night}")
+    tell(install("m1", "adler", "m1"), "05T06:00:00 start, {night}")
     _ = set_calendar("m1", weekdays)
     period = in_november("05T06:00:00", "06T07:00:00")
     expect places(ranking_of("m1", period)) == ["DOOR 600000 1"]
 
-    ranking = ranking_of("m1", "{period}&ignore=DOOR")
+    ranking = ranking_of("m1", ignoring("DOOR", period))
     expect places(ranking).is_empty()
     expect ranking.json_at("unexplained")
       == `{"lost_ms":600000,"stoppages":1,"open_ms":0,"open_machines":[]}`
-    for query in [period, "{period}&ignore=DOOR"] {
+    for query in [period, ignoring("DOOR", period)] {
       expect totals_for("m1", query) == [600s, 28_800s, 61_200s]
     }
   })
@@ -1348,7 +1182,7 @@ test "ignoring a night's only alarm leaves its lost time unexplained" with scena
 
 test "an ignored code matches only as the machine spells it" with scenarios {
   with_server(() => {
-    events = events_of("0 start, 598 +X, 599 +PUMP, 600 stop, 900 start")
+    events = events_of(steps_of("0 start, 598 +X, 599 +PUMP, 600 stop, 900 start"))
     body = batch_of(events).replace(`"X"`, `"Öl, zu wenig"`)
     expect install("m1", "adler").post("/machines/m1/events", body).status() == 200
     list = list_of("m1", ignoring("%C3%96l%2C%20zu%20wenig"))
@@ -1388,9 +1222,6 @@ test "up to 20 values may be ignored, and each has to be a code" with scenarios 
   })
 }
 
-// One field of each stoppage in the first 2,000 seconds of a story.
-fn column_of(serial: Str, field: Str) -> List<Text> { column(list_of(serial, ignoring("")), field) }
-
 test "a repeated clearing doesn't hide a fault, but a first one says that its alarm stood"
     with scenarios {
   with_server(() => {
@@ -1422,7 +1253,7 @@ test "a fault that was cleared twice is still handed on" with scenarios {
   with_server(() => {
     reset = "650 -P, 690 -P, 695 +P"
     install_alone("m1", "0 start, 599 +P, 600 stop, {reset}, 700 start, 703 stop, 900 start")
-    expect places(ranking_of("m1", ignoring(""))) == ["P 297000 2"]
+    expect places(ranking_of("m1")) == ["P 297000 2"]
   })
 }
 
@@ -1434,7 +1265,7 @@ test "a fault that returns soon after a restart is named again, in any period" w
     install_alone("m1", quick_return)
     expect column_of("m1", "candidates") == [`["PUMP"]`, `["PUMP"]`]
     expect column_of("m1", "standing") == ["[]", "[]"]
-    expect places(ranking_of("m1", ignoring(""))) == ["PUMP 392000 2"]
+    expect places(ranking_of("m1")) == ["PUMP 392000 2"]
     expect places(ranking_of("m1", between(800.0, 2000.0))) == ["PUMP 200000 1"]
   })
 }
@@ -1442,7 +1273,7 @@ test "a fault that returns soon after a restart is named again, in any period" w
 test "an alarm that's cleared at a restart's own timestamp wasn't up in that run" with scenarios {
   with_server(() => {
     again = "900 -PUMP, 900 start, 960 +PUMP, 960 +FLOW, 960 stop, 1500 start"
-    _ = tell(install("m1", "adler", resolution_ms: 60_000), "0 start, 600 +PUMP, 600 stop, {again}")
+    tell(install("m1", "adler", resolution_ms: 60_000), "0 start, 600 +PUMP, 600 stop, {again}")
     expect column_of("m1", "candidates") == [`["PUMP"]`, `["FLOW","PUMP"]`]
   })
 }
@@ -1473,7 +1304,7 @@ test "a fault that arose while the machine stood is shown if the start fails" wi
     expect column_of("m1", "candidates") == ["[]", `["AIR","FLOW"]`]
     expect column_of("m1", "alarms")[1]
       == `[{"code":"FLOW","first_raised_at":"2027-02-28T00:15:02.000Z","raises":1}]`
-    ranking = ranking_of("m1", ignoring(""))
+    ranking = ranking_of("m1")
     expect places(ranking) == ["AIR+FLOW 597000 1"]
     expect ranking.int_at("unexplained.lost_ms") == 300_000
     expect places(ranking_of("m1", between(1000.0, 2000.0))) == ["AIR+FLOW 500000 1"]
@@ -1502,20 +1333,19 @@ test "such a fault isn't shown if it's standing, or the last one is named again"
   })
 }
 
-// Installs a machine that goes through these steps each hour, and lists its nuisances up to `to`.
+// Installs a machine that goes through this story each hour, and lists its nuisances up to `to`.
 fn hourly_nuisances(
   serial: Str,
-  steps: Str,
+  story: Str,
   hours: Int = 10,
   resolution_ms: Int = 1,
   to: F64 = 36_000.0,
 ) -> List<Text> {
-  story = List.filled_by(hours, hour => hour).flat_map(hour => steps.split_text(", ").map(step => {
-    [seconds, what] = step.words().list() else panic("a step is a time and what happened")
-    "{(seconds.to_float() else panic("not a time")) + F64(3600 * hour)} {what}"
-  }))
-
-  expect tell(install(serial, "adler", serial, resolution_ms), story.join(", ")).status() == 200
+  steps = List
+    .filled_by(hours, hour => (1h * hour).ms())
+    .flat_map(offset => steps_of(story).map(it => Step { ..it, at: it.at + offset }))
+  machine = install(serial, "adler", serial, resolution_ms)
+  expect post_events(machine, events_of(steps)).status() == 200
   reply = admin().get("/models/{serial}/nuisances?{between(0.0, to)}")
   json.decode<slow_model.Nuisances>(reply.body).nuisances
     .map(it => "{it.code} {it.reasons.join("+")} {it.occurrences} {it.in_normal_production}")
@@ -1545,18 +1375,13 @@ test "a code is harmless though it also comes in stoppages, too late to have cau
   })
 }
 
-// The lost time of a cause or of `unexplained`, the part that's open, and its machines.
-fn openness(ranking: Reply, entry: Str) -> Text {
-  ["lost_ms", "open_ms", "open_machines"].map(it => ranking.json_at("{entry}.{it}")).join(" ")
-}
-
 test "a ranking says how much lost time is in stoppages with no end yet, and whose" with scenarios {
   with_server(() => {
     a1 = install("a1", "adler")
-    _ = tell(a1, "0 start, 599 +PUMP, 600 stop")
-    _ = tell(install("a2", "adler"), "0 start, 599 +PUMP, 600 stop, 900 start")
-    _ = tell(install("b1", "biber"), "0 start, 1500 stop")
-    (eva, causes) = (engineer(), "/models/FZ-500/causes?{between(0.0, 2000.0)}")
+    tell(a1, "0 start, 599 +PUMP, 600 stop")
+    tell(install("a2", "adler"), "0 start, 599 +PUMP, 600 stop, 900 start")
+    tell(install("b1", "biber"), "0 start, 1500 stop")
+    (eva, causes) = (engineer(), "/models/FZ-500/causes?{first_2000_seconds}")
     all = eva.get(causes)
     expect places(all) == ["PUMP 1700000 2"]
     expect openness(all, "causes.0") == `1700000 1400000 ["a1"]`
@@ -1565,10 +1390,10 @@ test "a ranking says how much lost time is in stoppages with no end yet, and who
 
     early = eva.get("/models/FZ-500/causes?{between(0.0, 800.0)}")
     expect openness(early, "causes.0") == `400000 200000 ["a1"]`
-    own = eva.get("/machines/a1/causes?{between(0.0, 2000.0)}")
+    own = eva.get("/machines/a1/causes?{first_2000_seconds}")
     expect openness(own, "causes.0") == `1400000 1400000 ["a1"]`
 
-    _ = tell(a1, "2500 start")
+    tell(a1, "2500 start")
     expect openness(eva.get(causes), "causes.0") == "1700000 0 []"
   })
 }
@@ -1581,7 +1406,7 @@ test "a lost clearing hides its fault's next occurrence" with scenarios {
     expect column_of("m1", "standing") == ["[]", `["PUMP"]`]
     expect column_of("m1", "alarms")[1]
       == `[{"code":"FLOW","first_raised_at":"2027-02-28T00:24:59.000Z","raises":1}]`
-    expect places(ranking_of("m1", ignoring(""))) == ["FLOW 300000 1", "PUMP 300000 1"]
+    expect places(ranking_of("m1")) == ["FLOW 300000 1", "PUMP 300000 1"]
   })
 }
 
@@ -1590,7 +1415,7 @@ test "a clock that's set back past a stop turns production into lost time" with 
     install_alone("m1", "0 start, 600 stop, 599.9 start, 1500 stop, 1560 start")
     expect column_of("m1", "start") == [`"2027-02-28T00:10:00.000Z"`]
     expect column_of("m1", "end") == [`"2027-02-28T00:26:00.000Z"`]
-    ranking = ranking_of("m1", ignoring(""))
+    ranking = ranking_of("m1")
     expect places(ranking).is_empty() and ranking.int_at("unexplained.lost_ms") == 960_000
   })
 }
@@ -1600,11 +1425,11 @@ test "ignoring takes an added fault away, if the last fault is then named again"
     first = "0 start, 598 +PUMP, 600 stop, 700 -PUMP, 800 +AIR"
     install_alone("m1", "{first}, 900 start, 901 +MIST, 902 +PUMP, 903 stop, 1500 start")
     expect column_of("m1", "candidates") == [`["PUMP"]`, `["AIR","MIST"]`]
-    expect places(ranking_of("m1", ignoring(""))) == ["AIR+MIST 597000 1", "PUMP 300000 1"]
+    expect places(ranking_of("m1")) == ["AIR+MIST 597000 1", "PUMP 300000 1"]
 
     expect column(list_of("m1", ignoring("MIST")), "candidates") == [`["PUMP"]`, `["PUMP"]`]
     expect places(ranking_of("m1", ignoring("MIST"))) == ["PUMP 897000 2"]
-    expect places(ranking_of("m1", "{between(1000.0, 2000.0)}&ignore=MIST")) == ["PUMP 500000 1"]
+    expect places(ranking_of("m1", ignoring("MIST", between(1000.0, 2000.0)))) == ["PUMP 500000 1"]
   })
 }
 
@@ -1615,7 +1440,7 @@ test "what was learned settles an added fault's tie" with scenarios {
     install_alone("m1", "0 start, {floods.join(", ")}, {failure}")
     expect column_of("m1", "candidates") == ["[]", `["AIR","FLOW"]`]
     expect column_of("m1", "likely") == ["[]", `["AIR"]`]
-    ranking = ranking_of("m1", ignoring(""))
+    ranking = ranking_of("m1")
     expect places(ranking) == ["AIR 597000 1"]
     expect ranking.json_at("causes.0.tied_followers") == `["FLOW"]`
     expect ranking.int_at("unexplained.lost_ms") == 300_000
@@ -1643,7 +1468,7 @@ test "a stoppage with no end yet only shows as open where it loses working time"
   with_server(() => {
     // That's 0, 599 and 600 seconds after midnight in UTC.
     story = "02T01:00:00 start, 02T01:09:59 +PUMP, 02T01:10:00 stop"
-    tell_of_november(install("m1", "adler", "m1"), story)
+    tell(install("m1", "adler", "m1"), story)
     shift = `{"days":["mon"],"start":"00:00","end":"00:20"}`
     _ = set_calendar(
       "m1",
@@ -1676,10 +1501,10 @@ test "the control characters that a code can't have are just ASCII's" with scena
   with_server(() => {
     story = "0 start, 598 +A\u{85}B, 599 +PUMP, 600 stop, 900 start"
     install_alone("m1", story)
-    list = json.decode<slow_model.Stoppages>(list_of("m1", ignoring("")).body)
+    list = json.decode<slow_model.Stoppages>(list_of("m1").body)
     expect list.stoppages.map(it => it.candidates.join(" ")) == ["A\u{85}B"]
     expect column(list_of("m1", ignoring("A%C2%85B")), "candidates") == [`["PUMP"]`]
-    expect tell(install("m2", "adler"), story.replace("\u{85}", "\u{7f}")).status() == 400
+    expect post_story(install("m2", "adler"), story.replace("\u{85}", "\u{7f}")).status() == 400
   })
 }
 
@@ -1708,8 +1533,10 @@ fn set_up_customer(name: Str) -> Customer {
 
   // The access test restarts the server for variations on each request, and takes many minutes if
   // one has more than a few events.
-  for event in events_of("1 +{name}-warning, 1001 stop, 1100 start, {floods.join(", ")}") {
-    expect machine.post("/machines/{name}-mill/events", batch_of([event])).status() == 200
+  for event in events_of(
+    steps_of("1 +{name}-warning, 1001 stop, 1100 start, {floods.join(", ")}")
+  ) {
+    expect post_events(machine, [event]).status() == 200
   }
 
   owner = customer(name)
@@ -1747,7 +1574,7 @@ test "a customer can't tell whether another's machine has reported" with scenari
   set_time_limit(5m)
   two_worlds.run(with_server, worlds => {
     (m1, m2) = (install("m1", "adler"), install("m2", "biber", resolution_ms: 1000))
-    _ = tell(m2, "9000 +FLOW, 9000 +PUMP, 9001 stop, 9100 start")
+    tell(m2, "9000 +FLOW, 9000 +PUMP, 9001 stop, 9100 start")
     outsiders = [customer("biber"), m2, anonymous()]
     _ = worlds.secretly(owner: customer("adler"), outsiders, () => teach(m1))
     put_calendars(outsiders)
@@ -1758,7 +1585,7 @@ test "a customer can't tell whether another has a machine, or of what model" wit
   set_time_limit(5m)
   two_worlds.run(with_server, worlds => {
     m2 = install("m2", "biber")
-    _ = tell(m2, "9000 +PUMP, 9001 stop, 9100 start")
+    tell(m2, "9000 +PUMP, 9001 stop, 9100 start")
     outsiders = [customer("biber"), m2, anonymous()]
     _ = worlds.secretly(
       owner: customer("adler"),
@@ -1774,7 +1601,7 @@ test "a customer can't tell whether another has set a calendar" with scenarios {
   set_time_limit(5m)
   two_worlds.run(with_server, worlds => {
     (m1, m2, adler) = (install("m1", "adler"), install("m2", "biber"), customer("adler"))
-    for machine in [m1, m2] { _ = tell(machine, "9000 +PUMP, 9001 stop, 9100 start") }
+    for machine in [m1, m2] { tell(machine, "9000 +PUMP, 9001 stop, 9100 start") }
     outsiders = [customer("biber"), m1, m2, anonymous()]
     _ = worlds.secretly(owner: adler, outsiders, () => adler.put("/machines/m1/calendar", weekdays))
     for client in outsiders { _ = client.put("/machines/m1/calendar", weekdays) }
