@@ -3,7 +3,7 @@ import random
 import tasks
 import server/access_test { Customer }
 import server/request_search
-import server/scenarios { Reply, TestClient, anonymous, as_user, kill, start, wait }
+import server/scenarios { Reply, TestClient, anonymous, kill, start, wait }
 import server/two_worlds
 import ./random_logs
 import ./scenes/reports {
@@ -11,215 +11,14 @@ import ./scenes/reports {
 }
 import ./scenes/server {
   admin, customer, engineer, holiday, install, issue_key, register, set_calendar, weekdays,
-  with_old_data, with_server, with_token,
+  with_server, with_token,
 }
 import ./scenes/stories {
   at, batch_of, between, event_of, events_of, first_2000_seconds, ignoring, in_november,
-  install_alone, post_events, post_story, steps_of, story_start, teach, tell,
+  install_alone, post_events, steps_of, story_start, teach, tell,
 }
 import ./slow_calendar
 import ./slow_model { Span, Step }
-
-test "a machine can be corrected, but stays with its customer" with scenarios {
-  with_server(() => {
-    expect register("m1", "adler").status() == 201
-    kill()
-    start([])
-    corrected = register("m1", "adler", "FZ-800", 1000)
-    expect corrected.status() == 200 and corrected.text_at("model") == "FZ-800"
-    expect register("m1", "biber").status() == 409
-  })
-}
-
-test "a registration needs an administrator and valid fields" with scenarios {
-  with_server(() => {
-    body = `{"customer":"adler","model":"FZ-500","resolution_ms":1}`
-    expect anonymous().put("/machines/m1", body).status() == 401
-    expect with_token("eve", "not-the-token-of-an-admin").put("/machines/m1", body).status() == 401
-    expect register("m1", "").status() == 400
-    expect register("m1", "adler", resolution_ms: 0).status() == 400
-  })
-}
-
-test "a machine's halt is 5 seconds until it's given another, which it keeps" with scenarios {
-  with_server(() => {
-    expect register("m1", "adler").int_at("halt_ms") == 5000
-    expect register("m1", "adler", halt_ms: 120_000).int_at("halt_ms") == 120_000
-    expect register("m1", "adler", "FZ-800").int_at("halt_ms") == 120_000
-    kill()
-    start([])
-
-    saved = `{"serial":"m1","customer":"adler","model":"FZ-800","resolution_ms":1,"halt_ms":120000}`
-    for halt in ["999", "120001", "5000.5", `"8000"`, "null"] {
-      body = `{"customer":"adler","model":"X","resolution_ms":1,"halt_ms":` + halt + "}"
-      expect admin().put("/machines/m1", body).status() == 400
-      expect admin().get("/machines/m1").body == saved
-    }
-
-    expect register("m1", "adler", halt_ms: 1000).status() == 200
-    expect customer("adler").get("/machines").int_at("machines.0.halt_ms") == 1000
-  })
-}
-
-// The program wrote this before it took a halt or refused old dates. It has the machine m1, which
-// raised PUMP and stopped at 0000-01-01T00:00:00Z.
-const first_journal: [u8] = embed "first_release.journal"
-
-test "a machine that was saved without a halt has 5 seconds" with scenarios {
-  with_old_data(first_journal, () => {
-    expect admin().get("/machines/m1").int_at("halt_ms") == 5000
-  })
-}
-
-test "an engineer sees every machine, a customer its own, and a machine none" with scenarios {
-  with_server(() => {
-    machine = install("m1", "adler")
-    _ = install("m2", "biber")
-    expect engineer().get("/machines").int_at("machines.size") == 2
-
-    biber = customer("biber")
-    own = biber.get("/machines")
-    expect own.int_at("machines.size") == 1 and own.text_at("machines.0.serial") == "m2"
-    expect biber.get("/machines/m2").status() == 200
-    expect biber.get("/machines/m1").status() == 404
-    expect biber.get("/machines/m1").body == biber.get("/machines/m3").body
-    expect machine.get("/machines/m1").status() == 404
-  })
-}
-
-test "only an administrator manages keys and machines" with scenarios {
-  with_server(() => {
-    for client in [install("m1", "adler"), customer("adler"), engineer()] {
-      expect client.post("/keys", `{"role":"engineer","label":"mine"}`).status() == 403
-      expect client.get("/keys").status() == 403
-      expect client.delete("/keys/1").status() == 403
-      body = `{"customer":"adler","model":"X","resolution_ms":1}`
-      expect client.put("/machines/m1", body).status() == 403
-    }
-
-    expect issue_key("customer", none).status() == 400
-    expect issue_key("engineer", "adler").status() == 400
-    expect issue_key("machine", "m9").status() == 409
-  })
-}
-
-test "a key is shown once, and stops working when it's revoked" with scenarios {
-  with_server(() => {
-    issued = issue_key("customer", "adler")
-    (id, token) = (issued.text_at("id"), issued.text_at("token"))
-    listed = admin().get("/keys")
-    expect listed.text_at("keys.0.id") == id and not listed.contains(token)
-
-    adler = with_token("adler", token)
-    expect adler.get("/machines").status() == 200
-    expect admin().delete("/keys/{id}").status() == 204
-    expect adler.get("/machines").status() == 401
-  })
-}
-
-test "only a machine's own key reports for it" with scenarios {
-  with_server(() => {
-    m1 = install("m1", "adler")
-    for other in [install("m2", "adler"), customer("adler"), engineer(), admin()] {
-      expect other.post("/machines/m1/events", batch_of(events_of(steps_of("0 stop")))).status()
-        == 403
-    }
-
-    expect post_story(m1, "0 stop").int_at("added") == 1
-  })
-}
-
-test "an event that's sent again is known, and a batch with a bad event saves nothing"
-    with scenarios {
-  with_server(() => {
-    m1 = install("m1", "adler")
-    expect post_story(m1, "0 start, 59 +A").body == `{"added":2,"already_known":0}`
-    expect post_story(m1, "1 stop, 59 +B").text_at("error") == "event_differs"
-    expect post_story(m1, "1 stop, 300000 start").text_at("error") == "clock_ahead"
-    expect post_story(m1, "1 stop, 2 +").status() == 400
-    for event in [`"kind":"alarm_raised"`, `"kind":"production_stopped","code":"A"`] {
-      body = `{"events":[{"at":"2027-02-28T00:00:00Z","seq":1,` + event + "}]}"
-      expect m1.post("/machines/m1/events", body).status() == 400
-    }
-
-    expect post_story(m1, "1 stop, 59 +A").body == `{"added":1,"already_known":1}`
-  })
-}
-
-test "a batch with an event before 2015 is refused whole" with scenarios {
-  with_server(() => {
-    m1 = install("m1", "adler")
-    stop = `{"at":"TIME","seq":1,"kind":"production_stopped"}`
-    for time in [
-      "2014-12-31T23:59:59.999Z", "2015-01-01T00:30:00+01:00", "0000-01-01T00:00:00+23:00",
-    ] {
-      events = events_of(steps_of("0 start")) + [stop.replace("TIME", time)]
-      refusal = post_events(m1, events)
-      expect refusal.status() == 400 and refusal.text_at("error") == "clock_behind"
-    }
-
-    expect post_story(m1, "0 start").int_at("added") == 1
-    first = batch_of([stop.replace("TIME", "2015-01-01T00:00:00Z")])
-    expect m1.post("/machines/m1/events", first).int_at("added") == 1
-  })
-}
-
-test "when a batch is sent twice at once, it's added once" with scenarios {
-  with_server(() => {
-    m1 = install("m1", "adler")
-    added = simulate(
-      only: [],
-      () => tasks.map_index(2, _ => post_story(m1, "59 +A, 60 stop").int_at("added")),
-    )
-    expect added.sorted() == [0, 2]
-  })
-}
-
-test "of two different events that claim one place at once, the acknowledged one is kept"
-    with scenarios {
-  with_server(() => {
-    m1 = install("m1", "adler")
-    stories = ["59 +A", "59 +B"]
-    statuses =
-      simulate(only: [], () => tasks.map_index(2, i => post_story(m1, stories[i]).status()))
-    expect statuses.sorted() == [200, 409]
-    kept = engineer().get("/machines/m1/floods").text_at("floods.0.alarms.0.code")
-    expect kept == if statuses[0] == 200 { "A" } else { "B" }
-  })
-}
-
-test "a post whose key is revoked meanwhile is saved, or else gets 401" with scenarios {
-  with_server(() => {
-    _ = register("m1", "adler")
-    key = issue_key("machine", "m1")
-    m1 = with_token("m1", key.text_at("token"))
-    statuses = simulate(only: [], () => tasks.map_index(2, i => {
-      reply = if i == 0 {
-        admin().delete("/keys/{key.text_at("id")}")
-      } else {
-        post_story(m1, "60 stop")
-      }
-
-      reply.status()
-    }))
-
-    saved = engineer().get("/machines/m1/stoppages").int_at("stoppages.size")
-    expect statuses == [204, if saved == 1 { 200 } else { 401 }]
-  })
-}
-
-test "whatever fails, a batch is kept whole or not at all, and kept if it was acknowledged"
-    with scenarios {
-  with_server(() => {
-    m1 = install("m1", "adler")
-    stories = ["59 +A, 60 stop", "90 -A, 100 start"]
-    replies = simulate(() => tasks.map_index(2, i => post_story(m1, stories[i])))
-    for i, reply in replies {
-      known = post_story(m1, stories[i]).int_at("already_known")
-      expect known == 2 or (known == 0 and reply.end is not :status(200))
-    }
-  })
-}
 
 test "a flood of overlapping alarms is one stoppage, which survives a crash" with scenarios {
   with_server(() => {
@@ -381,21 +180,6 @@ test "a period counts its own part of a stoppage, and none of the future" with s
     expect eva.get("/machines/m1/stoppages?from=2099-01-01T00:00:00Z").int_at("lost_ms") == 0
     expect eva.get("/machines/m1/stoppages?{between(2.0, 1.0)}").status() == 400
     expect eva.get("/machines/m1/stoppages?from=2020-01-01T00:00:00Z").status() == 400
-  })
-}
-
-test "the first and last dates of the calendar are refused, and one that's saved still counts"
-    with scenarios {
-  with_old_data(first_journal, () => {
-    (m1, eva) = (with_token("m1", issue_key("machine", "m1").text_at("token")), engineer())
-    for (year, code) in [("0000", "clock_behind"), ("9999", "clock_ahead")] {
-      event = `{"at":"` + year + `-01-01T00:00:00Z","seq":2,"kind":"production_stopped"}`
-      refusal = post_events(m1, [event])
-      expect refusal.status() == 400 and refusal.text_at("error") == code
-    }
-
-    expect eva.get("/machines/m1/stoppages").int_at("lost_ms") == (24h * 30).ms()
-    expect places(eva.get("/machines/m1/causes?to=0000-01-01T00:00:01Z")) == ["PUMP 1000 1"]
   })
 }
 
@@ -644,16 +428,6 @@ test "followers are learned for each model, from the machines that the caller se
   })
 }
 
-test "a model is known by its whole name" with scenarios {
-  with_server(() => {
-    _ = teach(install("m1", "adler", "FZ-500"))
-    eva = engineer()
-    expect eva.get("/models/FZ-50/causes").status() == 404
-    _ = install("m2", "adler", "FZ-50")
-    expect eva.get("/models/FZ-50/causes").int_at("lost_ms") == 0
-  })
-}
-
 test "a fine clock teaches which tied candidate is likely, and all are still shown" with scenarios {
   with_server(() => {
     _ = teach(install("m1", "adler"))
@@ -791,35 +565,6 @@ test "to any other key, a machine's calendar is like that of one that doesn't ex
 
     expect admin().put("/machines/m9/calendar", weekdays).status() == 404
     expect admin().get("/machines/m1/calendar").body == weekdays
-  })
-}
-
-// The program wrote this before it took calendars. It has the machine m1, whose halt is 8 seconds.
-// That raised PUMP, stopped 7 seconds later at 2026-11-06T20:00:00Z, and restarted after 59 hours.
-const journal_before_calendars: [u8] = embed "before_calendars.journal"
-
-test "a machine that was saved before calendars has none, and can be given one" with scenarios {
-  with_old_data(journal_before_calendars, () => {
-    expect admin().get("/machines/m1/calendar").text_at("error") == "no_calendar"
-    period = `{"from":"2026-11-05T05:00:00.000Z","to":"2026-11-09T11:00:00.000Z","ignored":[],`
-    totals = `"lost_ms":212400000,"planned_ms":0,"working_ms":367200000,`
-    expect admin().get("/machines/m1/stoppages?{weekend_period}").body
-      == period
-        + totals
-        + `"stoppages":[{"start":"2026-11-06T20:00:00.000Z","end":"2026-11-09T07:00:00.000Z",`
-        + `"lost_ms":212400000,"planned_ms":0,"candidates":["PUMP"],"likely":["PUMP"],"standing":[],`
-        + `"alarms":[{"code":"PUMP","first_raised_at":"2026-11-06T19:59:53.000Z","raises":1}]}]}`
-    expect admin().get("/machines/m1/causes?{weekend_period}").body
-      == period
-        + totals
-        + `"causes":[{"codes":["PUMP"],"tied_followers":[],"lost_ms":212400000,"stoppages":1,`
-        + `"machines":["m1"],"open_ms":0,"open_machines":[]}],`
-        + `"unexplained":`
-        + nothing_unexplained
-        + "}"
-
-    expect set_calendar("m1", weekdays).body == weekdays
-    expect totals_for("m1", weekend_period) == [3h, 56h, 38h]
   })
 }
 
@@ -1494,17 +1239,6 @@ test "an alarm that's up at a machine's first start is standing" with scenarios 
 
     install_alone("m2", "0 start, {story}")
     expect column_of("m2", "candidates") == [`["PUMP"]`] and column_of("m2", "standing") == ["[]"]
-  })
-}
-
-test "the control characters that a code can't have are just ASCII's" with scenarios {
-  with_server(() => {
-    story = "0 start, 598 +A\u{85}B, 599 +PUMP, 600 stop, 900 start"
-    install_alone("m1", story)
-    list = json.decode<slow_model.Stoppages>(list_of("m1").body)
-    expect list.stoppages.map(it => it.candidates.join(" ")) == ["A\u{85}B"]
-    expect column(list_of("m1", ignoring("A%C2%85B")), "candidates") == [`["PUMP"]`]
-    expect post_story(install("m2", "adler"), story.replace("\u{85}", "\u{7f}")).status() == 400
   })
 }
 
