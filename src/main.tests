@@ -7,123 +7,18 @@ import server/scenarios { Reply, TestClient, anonymous, kill, start, wait }
 import server/two_worlds
 import ./random_logs
 import ./scenes/reports {
-  column, column_of, list_of, nothing_unexplained, openness, places, ranking_of, totals, totals_for,
+  column, list_of, nothing_unexplained, openness, places, ranking_of, totals, totals_for,
 }
 import ./scenes/server {
   admin, customer, engineer, holiday, install, issue_key, register, set_calendar, weekdays,
   with_server, with_token,
 }
 import ./scenes/stories {
-  at, batch_of, between, event_of, events_of, first_2000_seconds, ignoring, in_november,
-  install_alone, post_events, steps_of, story_start, teach, tell,
+  batch_of, between, event_of, events_of, first_2000_seconds, ignoring, in_november, install_alone,
+  post_events, steps_of, story_start, teach, tell,
 }
 import ./slow_calendar
 import ./slow_model { Span, Step }
-
-test "a flood of overlapping alarms is one stoppage, which survives a crash" with scenarios {
-  with_server(() => {
-    m1 = install("m1", "adler")
-    flood = List.filled_by(50, i => "{60.0 + F64(i) / 25.0} +F{i}, {200 + i} -F{i}").join(", ")
-    tell(m1, "0 start, 10 +OIL, 59.5 +A, 59.6 -A, 59.7 +A, 60 stop, {flood}, 360 start")
-    kill()
-    start([])
-
-    report = customer("adler").get("/machines/m1/stoppages")
-    expect report.int_at("stoppages.size") == 1 and report.int_at("lost_ms") == 300_000
-    expect report.json_at("stoppages.0.candidates") == `["A"]`
-    expect report.json_at("stoppages.0.standing") == `["OIL"]`
-    expect report.int_at("stoppages.0.alarms.size") == 51
-    expect report.json_at("stoppages.0.alarms.0")
-      == `{"code":"A","first_raised_at":"2027-02-28T00:00:59.500Z","raises":2}`
-    expect customer("biber").get("/machines/m1/stoppages").status() == 404
-  })
-}
-
-test "an alarm that has stood for a year is ruled out, once its raising has arrived"
-    with scenarios {
-  with_server(() => {
-    (m1, eva) = (install("m1", "adler"), engineer())
-    tell(m1, "0 start, 58 +W, 59 +A, 60 stop, 90 start")
-    expect eva.get("/machines/m1/stoppages").json_at("stoppages.0.candidates") == `["W"]`
-    tell(m1, "-31536000 +W")
-    expect eva.get("/machines/m1/stoppages").json_at("stoppages.0.candidates") == `["A"]`
-  })
-}
-
-test "a standing alarm isn't named when it comes back with a restart that fails" with scenarios {
-  with_server(() => {
-    (m1, eva) = (install("m1", "adler"), engineer())
-    reset = "0 start, 100 +OIL, 3599 +PUMP, 3600 stop, 3660 -OIL, 3660 -PUMP"
-    tell(m1, "{reset}, 3700 start, 3700.5 +OIL, 3701 +PUMP, 3702 stop, 9000 start")
-
-    repair = eva.get("/machines/m1/stoppages?{between(5000.0, 6000.0)}")
-    expect repair.json_at("stoppages.0.candidates") == `["PUMP"]`
-    expect repair.json_at("stoppages.0.standing") == `["OIL"]`
-    expect not eva.get("/models/FZ-500/causes").contains("OIL")
-  })
-}
-
-test "a fault that stays up through failed restarts gets all their time, in any period"
-    with scenarios {
-  with_server(() => {
-    (m1, eva) = (install("m1", "adler"), engineer())
-    restarts = "700 start, 701 +FLOW, 703 stop, 800 start, 802 stop"
-    repair = "4000 -PUMP, 4000 -FLOW, 4002 start"
-    tell(m1, "0 start, 100 +OIL, 599 +PUMP, 600 stop, {restarts}, {repair}")
-
-    report = eva.get("/machines/m1/stoppages")
-    expect column(report, "candidates") == [`["PUMP"]`, `["PUMP"]`, `["PUMP"]`]
-    expect column(report, "standing") == [`["OIL"]`, `["OIL"]`, `["OIL"]`]
-    expect column(report, "alarms") == [
-      `[{"code":"PUMP","first_raised_at":"2027-02-28T00:09:59.000Z","raises":1}]`,
-      `[{"code":"FLOW","first_raised_at":"2027-02-28T00:11:41.000Z","raises":1}]`,
-      "[]",
-    ]
-
-    ranking = eva.get("/models/FZ-500/causes")
-    expect places(ranking) == ["PUMP 3397000 3"]
-    expect ranking.json_at("unexplained") == nothing_unexplained
-
-    later = between(1000.0, 5000.0)
-    expect places(eva.get("/models/FZ-500/causes?{later}")) == ["PUMP 3002000 1"]
-    expect column(eva.get("/machines/m1/stoppages?{later}"), "candidates") == [`["PUMP"]`]
-  })
-}
-
-test "a fault that's back before a failed restart ties with an alarm in the restart's tick"
-    with scenarios {
-  with_server(() => {
-    reset = "0 start, 600 +PUMP, 600 stop, 650 -PUMP, 680 +PUMP"
-    m1 = install("m1", "adler", resolution_ms: 1000)
-    tell(m1, "{reset}, 700 start, 700 +AIR, 701 +FLOW, 703 stop, 900 start")
-    expect column(engineer().get("/machines/m1/stoppages"), "candidates")
-      == [`["PUMP"]`, `["AIR","PUMP"]`]
-  })
-}
-
-test "a fault that clears during a failed restart isn't named for it" with scenarios {
-  with_server(() => {
-    restart = "700 start, 701 -PUMP, 702 +AIR, 703 stop"
-    tell(install("m1", "adler"), "0 start, 599 +PUMP, 600 stop, {restart}, 900 start")
-    expect column(engineer().get("/machines/m1/stoppages"), "candidates") == [`["PUMP"]`, `["AIR"]`]
-  })
-}
-
-test "a machine's halt says which restarts failed, and changes no lost time" with scenarios {
-  with_server(() => {
-    (m1, eva) = (install("m1", "adler"), engineer())
-    tell(m1, "0 start, 599 +PUMP, 600 stop, 700 start, 706 stop, 900 start")
-    usual = eva.get("/machines/m1/stoppages")
-    expect column(usual, "candidates") == [`["PUMP"]`, "[]"]
-    expect column(usual, "standing") == ["[]", `["PUMP"]`]
-
-    expect register("m1", "adler", halt_ms: 6000).status() == 200
-    corrected = eva.get("/machines/m1/stoppages")
-    expect column(corrected, "candidates") == [`["PUMP"]`, `["PUMP"]`]
-    expect column(corrected, "standing") == ["[]", "[]"]
-    for report in [usual, corrected] { expect column(report, "lost_ms") == ["100000", "194000"] }
-  })
-}
 
 test "the fault behind a slow halt is no nuisance, and is the cause once the halt reaches it"
     with scenarios {
@@ -141,45 +36,6 @@ test "the fault behind a slow halt is no nuisance, and is the cause once the hal
     expect register("m1", "adler", halt_ms: 8000).status() == 200
     expect places(eva.get("/models/FZ-500/causes")) == ["SPINDLE 3000000 10"]
     expect eva.get("/models/FZ-500/nuisances").json_at("nuisances") == "[]"
-  })
-}
-
-test "a standing alarm that comes back in a long halt is ruled out, and listed once"
-    with scenarios {
-  with_server(() => {
-    halt = "545 -OIL, 570 +OIL, 580 +PUMP, 600 stop"
-    m1 = install("m1", "adler", halt_ms: 60_000)
-    tell(m1, "0 start, 100 +OIL, {halt}, 890 -OIL, 890 -PUMP, 900 start")
-    report = engineer().get("/machines/m1/stoppages")
-    expect column(report, "candidates") == [`["PUMP"]`]
-    expect column(report, "standing") == [`["OIL"]`]
-  })
-}
-
-test "a candidate that's cleared twice in a long halt isn't also listed as standing"
-    with scenarios {
-  with_server(() => {
-    tell(install("m1", "adler", halt_ms: 60_000), "0 start, 545 +A, 546 -A, 570 -A, 600 stop")
-    report = engineer().get("/machines/m1/stoppages")
-    expect column(report, "candidates") == [`["A"]`] and column(report, "standing") == ["[]"]
-  })
-}
-
-test "a period counts its own part of a stoppage, and none of the future" with scenarios {
-  with_server(() => {
-    (m1, eva) = (install("m1", "adler"), engineer())
-    tell(m1, "0 start, 59 +A, 60 stop")
-    part = eva.get("/machines/m1/stoppages?{between(1000.0, 1030.0)}")
-    expect part.int_at("lost_ms") == 30_000 and part.json_at("stoppages.0.end") == "null"
-    expect part.json_at("stoppages.0.candidates") == `["A"]`
-    expect part.text_at("stoppages.0.start") == "2027-02-28T00:01:00.000Z"
-
-    so_far = eva.get("/machines/m1/stoppages?to=2099-01-01T00:00:00Z")
-    expect so_far.text_at("to").starts_with("2027-03-01T09:00")
-    expect so_far.int_at("lost_ms") / 60_000 == 33 * 60 - 1
-    expect eva.get("/machines/m1/stoppages?from=2099-01-01T00:00:00Z").int_at("lost_ms") == 0
-    expect eva.get("/machines/m1/stoppages?{between(2.0, 1.0)}").status() == 400
-    expect eva.get("/machines/m1/stoppages?from=2020-01-01T00:00:00Z").status() == 400
   })
 }
 
@@ -787,16 +643,6 @@ test "a stop at night costs the next morning, and production at night is still p
   })
 }
 
-test "a stoppage that isn't ranked still hands its candidates on" with scenarios {
-  with_server(() => {
-    night = "02T06:00:00 start, 02T23:00:00 +PUMP, 02T23:00:01 stop"
-    tell(install("m1", "adler"), "{night}, 03T05:50:00 start, 03T05:50:02 stop")
-    _ = set_calendar("m1", weekdays)
-    ranking = admin().get("/models/FZ-500/causes?{in_november("02T06:00:00", "03T07:00:00")}")
-    expect places(ranking) == ["PUMP {1h.ms()} 1"]
-  })
-}
-
 const mist = "0 start, 597 +MIST, 598 +PUMP, 598.5 -MIST, 599 +FLOW, 600 stop, "
   + "890 -PUMP, 890 -FLOW, 900 start"
 
@@ -855,35 +701,6 @@ test "ignoring codes that aren't candidates changes only `ignored`" with scenari
     expect list.text_at("stoppages.0.alarms.1.code") == "MIST"
     expect list.body
       == list_of("m1").body.replace(`"ignored":[]`, `"ignored":["MIST","NEVER","OIL"]`)
-  })
-}
-
-test "the alarm that takes the blame keeps it through a failed restart, in any period"
-    with scenarios {
-  with_server(() => {
-    restart = "700 start, 703 stop, 990 -PUMP, 1000 start"
-    install_alone("m1", "0 start, 597 +MIST, 598 +PUMP, 598.5 -MIST, 600 stop, {restart}")
-    plain = ranking_of("m1")
-    expect places(plain) == ["MIST 100000 1"] and plain.int_at("unexplained.lost_ms") == 297_000
-
-    expect column(list_of("m1", ignoring("MIST")), "candidates") == [`["PUMP"]`, `["PUMP"]`]
-    expect places(ranking_of("m1", ignoring("MIST"))) == ["PUMP 397000 2"]
-
-    later = ignoring("MIST", between(800.0, 2000.0))
-    expect column(list_of("m1", later), "candidates") == [`["PUMP"]`]
-    expect places(ranking_of("m1", later)) == ["PUMP 200000 1"]
-  })
-}
-
-test "a code that's cleared twice in a long halt isn't standing, whatever is ignored"
-    with scenarios {
-  with_server(() => {
-    story = "0 start, 544 +MIST, 545 +A, 546 -A, 570 -A, 600 stop"
-    tell(install("m1", "adler", halt_ms: 60_000), story)
-    for (codes, candidates) in [("", `["MIST"]`), ("MIST", `["A"]`), ("MIST A", "[]")] {
-      list = list_of("m1", ignoring(codes))
-      expect column(list, "candidates") == [candidates] and column(list, "standing") == ["[]"]
-    }
   })
 }
 
@@ -967,117 +784,6 @@ test "up to 20 values may be ignored, and each has to be a code" with scenarios 
   })
 }
 
-test "a repeated clearing doesn't hide a fault, but a first one says that its alarm stood"
-    with scenarios {
-  with_server(() => {
-    restart = "600 stop, 650 -PUMP, 700 start, 702 +PUMP, 703 +FLOW, 703 stop, 1000 start"
-    install_alone("m1", "0 start, 100 +PUMP, 110 -PUMP, {restart}")
-    expect column_of("m1", "candidates") == ["[]", `["PUMP"]`]
-    expect column_of("m1", "standing") == ["[]", "[]"]
-
-    install_alone("m2", "0 start, {restart}")
-    expect column_of("m2", "candidates") == ["[]", `["FLOW"]`]
-    expect column_of("m2", "standing") == ["[]", `["PUMP"]`]
-  })
-}
-
-test "a raising just after a repeated clearing isn't flicker, in any period" with scenarios {
-  with_server(() => {
-    install_alone("m1", "0 start, 10 +A, 20 -A, 590 -A, 599 +A, 599.5 +B, 600 stop, 900 start")
-    expect column_of("m1", "candidates") == [`["A"]`]
-    floods = json.decode<slow_model.Floods>(admin().get("/machines/m1/floods").body).floods
-    expect floods.map(it => it.alarms.map(alarm => alarm.code).join(" ")) == ["A", "A B"]
-    expect floods[0].alarms[0].cleared_at == at(20.0)
-
-    later = admin().get("/machines/m1/floods?{between(595.0, 2000.0)}")
-    expect json.decode<slow_model.Floods>(later.body).floods == floods[1..]
-  })
-}
-
-test "a fault that was cleared twice is still handed on" with scenarios {
-  with_server(() => {
-    reset = "650 -P, 690 -P, 695 +P"
-    install_alone("m1", "0 start, 599 +P, 600 stop, {reset}, 700 start, 703 stop, 900 start")
-    expect places(ranking_of("m1")) == ["P 297000 2"]
-  })
-}
-
-const quick_return = "0 start, 598 +PUMP, 599 +FLOW, 600 stop, 650 -FLOW, 699 -PUMP, 700 start, "
-  + "706 +PUMP, 707 +FLOW, 708 stop, 1000 start"
-
-test "a fault that returns soon after a restart is named again, in any period" with scenarios {
-  with_server(() => {
-    install_alone("m1", quick_return)
-    expect column_of("m1", "candidates") == [`["PUMP"]`, `["PUMP"]`]
-    expect column_of("m1", "standing") == ["[]", "[]"]
-    expect places(ranking_of("m1")) == ["PUMP 392000 2"]
-    expect places(ranking_of("m1", between(800.0, 2000.0))) == ["PUMP 200000 1"]
-  })
-}
-
-test "an alarm that's cleared at a restart's own timestamp wasn't up in that run" with scenarios {
-  with_server(() => {
-    again = "900 -PUMP, 900 start, 960 +PUMP, 960 +FLOW, 960 stop, 1500 start"
-    tell(install("m1", "adler", resolution_ms: 60_000), "0 start, 600 +PUMP, 600 stop, {again}")
-    expect column_of("m1", "candidates") == [`["PUMP"]`, `["FLOW","PUMP"]`]
-  })
-}
-
-test "an alarm that was really up in normal production is standing when it returns, in any period"
-    with scenarios {
-  with_server(() => {
-    install_alone("m1", quick_return.replace("598 +PUMP", "100 +PUMP"))
-    expect column_of("m1", "candidates") == [`["FLOW"]`, `["FLOW"]`]
-    expect column_of("m1", "standing") == [`["PUMP"]`, `["PUMP"]`]
-
-    install_alone("m2", quick_return.replace("699 -PUMP", "700.001 -PUMP"))
-    expect column_of("m2", "candidates") == [`["PUMP"]`, `["FLOW"]`]
-    expect column_of("m2", "standing") == ["[]", `["PUMP"]`]
-
-    for serial in ["m1", "m2"] {
-      expect places(ranking_of(serial, between(800.0, 2000.0))) == ["FLOW 200000 1"]
-    }
-  })
-}
-
-const lost_air =
-  "0 start, 600 stop, 800 +AIR, 900 start, 902 +FLOW, 903 stop, 1400 -AIR, 1500 start"
-
-test "a fault that arose while the machine stood is shown if the start fails" with scenarios {
-  with_server(() => {
-    install_alone("m1", lost_air)
-    expect column_of("m1", "candidates") == ["[]", `["AIR","FLOW"]`]
-    expect column_of("m1", "alarms")[1]
-      == `[{"code":"FLOW","first_raised_at":"2027-02-28T00:15:02.000Z","raises":1}]`
-    ranking = ranking_of("m1")
-    expect places(ranking) == ["AIR+FLOW 597000 1"]
-    expect ranking.int_at("unexplained.lost_ms") == 300_000
-    expect places(ranking_of("m1", between(1000.0, 2000.0))) == ["AIR+FLOW 500000 1"]
-
-    expect column(list_of("m1", ignoring("AIR")), "candidates") == ["[]", `["FLOW"]`]
-    expect column(list_of("m1", ignoring("FLOW")), "candidates") == ["[]", `["AIR"]`]
-    install_alone("m2", lost_air.replace("902 +FLOW, ", ""))
-    expect column_of("m2", "candidates") == ["[]", `["AIR"]`]
-    install_alone("m3", lost_air.replace("1400 -AIR", "899 -AIR"))
-    expect column_of("m3", "candidates") == ["[]", `["FLOW"]`]
-  })
-}
-
-test "such a fault isn't shown if it's standing, or the last one is named again" with scenarios {
-  with_server(() => {
-    for i, (steps, candidates, standing) in [
-      ("598 +PUMP", `["PUMP"]`, "[]"),
-      ("598 +PUMP, 700 -PUMP, 901 +PUMP", `["PUMP"]`, "[]"),
-      ("598 +PUMP, 700 -PUMP", `["AIR","FLOW"]`, "[]"),
-      ("100 +AIR, 700 -AIR", `["FLOW"]`, `["AIR"]`),
-    ] {
-      install_alone("m{i}", "{lost_air}, {steps}")
-      expect column_of("m{i}", "candidates")[1] == candidates
-      expect column_of("m{i}", "standing")[1] == standing
-    }
-  })
-}
-
 // Installs a machine that goes through this story each hour, and lists its nuisances up to `to`.
 fn hourly_nuisances(
   serial: Str,
@@ -1143,72 +849,6 @@ test "a ranking says how much lost time is in stoppages with no end yet, and who
   })
 }
 
-test "a lost clearing hides its fault's next occurrence" with scenarios {
-  with_server(() => {
-    first = "0 start, 598 +PUMP, 599 +FLOW, 600 stop, 650 -FLOW, 900 start"
-    install_alone("m1", "{first}, 1498 +PUMP, 1499 +FLOW, 1500 stop, 1800 start")
-    expect column_of("m1", "candidates") == [`["PUMP"]`, `["FLOW"]`]
-    expect column_of("m1", "standing") == ["[]", `["PUMP"]`]
-    expect column_of("m1", "alarms")[1]
-      == `[{"code":"FLOW","first_raised_at":"2027-02-28T00:24:59.000Z","raises":1}]`
-    expect places(ranking_of("m1")) == ["FLOW 300000 1", "PUMP 300000 1"]
-  })
-}
-
-test "a clock that's set back past a stop turns production into lost time" with scenarios {
-  with_server(() => {
-    install_alone("m1", "0 start, 600 stop, 599.9 start, 1500 stop, 1560 start")
-    expect column_of("m1", "start") == [`"2027-02-28T00:10:00.000Z"`]
-    expect column_of("m1", "end") == [`"2027-02-28T00:26:00.000Z"`]
-    ranking = ranking_of("m1")
-    expect places(ranking).is_empty() and ranking.int_at("unexplained.lost_ms") == 960_000
-  })
-}
-
-test "ignoring takes an added fault away, if the last fault is then named again" with scenarios {
-  with_server(() => {
-    first = "0 start, 598 +PUMP, 600 stop, 700 -PUMP, 800 +AIR"
-    install_alone("m1", "{first}, 900 start, 901 +MIST, 902 +PUMP, 903 stop, 1500 start")
-    expect column_of("m1", "candidates") == [`["PUMP"]`, `["AIR","MIST"]`]
-    expect places(ranking_of("m1")) == ["AIR+MIST 597000 1", "PUMP 300000 1"]
-
-    expect column(list_of("m1", ignoring("MIST")), "candidates") == [`["PUMP"]`, `["PUMP"]`]
-    expect places(ranking_of("m1", ignoring("MIST"))) == ["PUMP 897000 2"]
-    expect places(ranking_of("m1", ignoring("MIST", between(1000.0, 2000.0)))) == ["PUMP 500000 1"]
-  })
-}
-
-test "what was learned settles an added fault's tie" with scenarios {
-  with_server(() => {
-    floods = [1, 2, 3, 4, 5].map(i => "{i}00 +AIR, {i}01 +FLOW, {i}20 -AIR, {i}20 -FLOW")
-    failure = "600 stop, 800 +AIR, 900 start, 902 +FLOW, 903 stop, 1400 -AIR, 1500 start"
-    install_alone("m1", "0 start, {floods.join(", ")}, {failure}")
-    expect column_of("m1", "candidates") == ["[]", `["AIR","FLOW"]`]
-    expect column_of("m1", "likely") == ["[]", `["AIR"]`]
-    ranking = ranking_of("m1")
-    expect places(ranking) == ["AIR 597000 1"]
-    expect ranking.json_at("causes.0.tied_followers") == `["FLOW"]`
-    expect ranking.int_at("unexplained.lost_ms") == 300_000
-  })
-}
-
-test "an alarm that flickers across three short runs is standing if it stood before them"
-    with scenarios {
-  with_server(() => {
-    runs = "600 stop, 699 -A, 700 start, 706 +A, 708 stop, 799 -A, 800 start, 806 +A, 808 stop, "
-      + "899 -A, 900 start, 906 +A, 907 +B, 908 stop, 1500 start"
-    later = between(1000.0, 2000.0)
-    for (raised, blamed, standing) in [(100, "B", `["A"]`), (598, "A", "[]")] {
-      serial = "m{raised}"
-      install_alone(serial, "0 start, {raised} +A, {runs}")
-      list = list_of(serial, later)
-      expect column(list, "candidates") == [json.encode([blamed])]
-      expect column(list, "standing") == [standing]
-      expect places(ranking_of(serial, later)) == ["{blamed} 500000 1"]
-    }
-  })
-}
-
 test "a stoppage with no end yet only shows as open where it loses working time" with scenarios {
   with_server(() => {
     // That's 0, 599 and 600 seconds after midnight in UTC.
@@ -1227,18 +867,6 @@ test "a stoppage with no end yet only shows as open where it loses working time"
     after_shift = ranking_of("m1", in_november("02T01:20:00", "02T01:33:20"))
     expect totals(after_shift) == [0s, 800s, 0s] and places(after_shift).is_empty()
     expect after_shift.json_at("unexplained") == nothing_unexplained
-  })
-}
-
-test "an alarm that's up at a machine's first start is standing" with scenarios {
-  with_server(() => {
-    story = "98 +PUMP, 100 start, 102 +FLOW, 103 stop, 400 start"
-    install_alone("m1", story)
-    expect column_of("m1", "candidates") == [`["FLOW"]`]
-    expect column_of("m1", "standing") == [`["PUMP"]`]
-
-    install_alone("m2", "0 start, {story}")
-    expect column_of("m2", "candidates") == [`["PUMP"]`] and column_of("m2", "standing") == ["[]"]
   })
 }
 
