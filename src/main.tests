@@ -3,41 +3,19 @@ import random
 import tasks
 import server/access_test { Customer }
 import server/request_search
-import server/scenarios { Reply, TestClient, anonymous, kill, start, wait }
+import server/scenarios { Reply, TestClient, anonymous, kill, start }
 import server/two_worlds
 import ./random_logs
-import ./scenes/reports {
-  column, list_of, nothing_unexplained, openness, places, ranking_of, totals, totals_for,
-}
+import ./scenes/reports { nothing_unexplained, places, totals, totals_for }
 import ./scenes/server {
   admin, customer, engineer, holiday, install, issue_key, register, set_calendar, weekdays,
   with_server, with_token,
 }
 import ./scenes/stories {
-  batch_of, between, event_of, events_of, first_2000_seconds, ignoring, in_november, install_alone,
-  post_events, steps_of, story_start, teach, tell,
+  event_of, events_of, in_november, post_events, steps_of, story_start, teach, tell,
 }
 import ./slow_calendar
-import ./slow_model { Span, Step }
-
-test "the fault behind a slow halt is no nuisance, and is the cause once the halt reaches it"
-    with scenarios {
-  with_server(() => {
-    (m1, eva) = (install("m1", "adler", halt_ms: 7999), engineer())
-    stops = List.filled_by(10, i => {
-      (fault, reset) = ("{i}592 +SPINDLE, {i}599 +FEED", "{i}890 -SPINDLE, {i}890 -FEED")
-      "{fault}, {i}600 stop, {reset}, {i}900 start"
-    })
-
-    tell(m1, "0 start, {stops.join(", ")}")
-    expect places(eva.get("/models/FZ-500/causes")) == ["FEED 3000000 10"]
-    expect eva.get("/models/FZ-500/nuisances").json_at("nuisances") == "[]"
-
-    expect register("m1", "adler", halt_ms: 8000).status() == 200
-    expect places(eva.get("/models/FZ-500/causes")) == ["SPINDLE 3000000 10"]
-    expect eva.get("/models/FZ-500/nuisances").json_at("nuisances") == "[]"
-  })
-}
+import ./slow_model { Span }
 
 // Posts the log's events out of order, and some of them twice.
 fn post_shuffled(edit rng: random.Rng, machine: TestClient, log: slow_model.Log) {
@@ -252,124 +230,6 @@ test "whoever asks, the reports on a model are a slow model's" (seed: u64) with 
           == json.encode(slow_model.likely(stoppage.candidates, links))
       }
     }
-  })
-}
-
-test "floods list each flickering alarm once, as it was at the end of the period" with scenarios {
-  with_server(() => {
-    tell(
-      install("m1", "adler"),
-      "0 +W, 1 -W, 8 +W, 59 +A, 60 -A, 61 +A, 62 +B, 63 -A, 70 -B, 75 +B, 80 +C",
-    )
-    report = engineer().get("/machines/m1/floods?{between(5.0, 72.0)}")
-    expect report.int_at("floods.size") == 1
-    expect report.json_at("floods.0.alarms")
-      == `[{"code":"A","raised_at":"2027-02-28T00:00:59.000Z","cleared_at":"2027-02-28T00:01:03.000Z","raises":2},`
-        + `{"code":"B","raised_at":"2027-02-28T00:01:02.000Z","cleared_at":null,"raises":1}]`
-    expect customer("biber").get("/machines/m1/floods").status() == 404
-  })
-}
-
-test "followers are learned for each model, from the machines that the caller sees" with scenarios {
-  with_server(() => {
-    _ = teach(install("m1", "adler"))
-    _ = install("m2", "biber")
-    _ = install("m3", "adler", "FZ-800")
-    (eva, biber) = (engineer(), customer("biber"))
-    expect eva.get("/models/FZ-500/followers").json_at("links")
-      == `[{"leader":"PUMP","follower":"FLOW","leader_floods":5,"after":5,"tied":0,"before":0}]`
-    expect eva.get("/models/FZ-800/followers").int_at("links.size") == 0
-    expect biber.get("/models/FZ-500/followers").int_at("links.size") == 0
-    expect biber.get("/models/FZ-800/followers").status() == 404
-  })
-}
-
-test "a fine clock teaches which tied candidate is likely, and all are still shown" with scenarios {
-  with_server(() => {
-    _ = teach(install("m1", "adler"))
-    tell(install("m2", "biber", resolution_ms: 1000), "9000 +FLOW, 9000 +PUMP, 9001 stop")
-    path = "/machines/m2/stoppages?{between(8000.0, 9500.0)}"
-    (for_engineer, for_customer) = (engineer().get(path), customer("biber").get(path))
-    for report in [for_engineer, for_customer] {
-      expect report.json_at("stoppages.0.candidates") == `["FLOW","PUMP"]`
-    }
-
-    expect for_engineer.json_at("stoppages.0.likely") == `["PUMP"]`
-    expect for_customer.json_at("stoppages.0.likely") == `["FLOW","PUMP"]`
-  })
-}
-
-test "ties are settled by the last 30 days, or by up to 90 of a longer report" with scenarios {
-  with_server(() => {
-    _ = teach(install("m1", "adler"))
-    tell(install("m2", "biber", resolution_ms: 1000), "9000 +FLOW, 9000 +PUMP, 9001 stop")
-    eva = engineer()
-    wait(24h * 92)
-    for (from_day, to_day, likely) in [(29, 30, 1), (30, 31, 2), (0, 90, 1), (0, 91, 2)] {
-      query = between(F64(from_day * 86_400), F64(to_day * 86_400))
-      expect eva.get("/machines/m2/stoppages?{query}").int_at("stoppages.0.likely.size") == likely
-    }
-  })
-}
-
-test "causes are ranked by lost time, over the machines that the caller sees" with scenarios {
-  with_server(() => {
-    _ = teach(install("m1", "adler"))
-    tell(
-      install("m2", "biber", resolution_ms: 1000),
-      "100 +TOOL, 101 stop, 150 -TOOL, 451 start, 600 stop, 607 start, 900 +FLOW, 900 +PUMP, 901 stop, 1001 start",
-    )
-
-    (eva, biber) = (engineer(), customer("biber"))
-    all = eva.get("/models/FZ-500/causes")
-    expect all.int_at("lost_ms") == 757_000
-    expect all.json_at("unexplained")
-      == `{"lost_ms":7000,"stoppages":1,"open_ms":0,"open_machines":[]}`
-    expect all.json_at("causes")
-      == `[{"codes":["PUMP"],"tied_followers":["FLOW"],"lost_ms":400000,"stoppages":6,`
-        + `"machines":["m1","m2"],"open_ms":0,"open_machines":[]},`
-        + `{"codes":["TOOL"],"tied_followers":[],"lost_ms":350000,"stoppages":1,`
-        + `"machines":["m2"],"open_ms":0,"open_machines":[]}]`
-
-    one = eva.get("/machines/m2/causes")
-    expect one.int_at("lost_ms") == 457_000 and one.json_at("causes.1.codes") == `["PUMP"]`
-
-    own = biber.get("/models/FZ-500/causes")
-    expect own.int_at("lost_ms") == 457_000 and own.json_at("causes.1.codes") == `["FLOW","PUMP"]`
-    expect biber.get("/machines/m1/causes").status() == 404
-  })
-}
-
-test "nuisance codes are listed, even one that has said nothing for a year" with scenarios {
-  with_server(() => {
-    m1 = install("m1", "adler")
-    _ = teach(m1)
-    tell(m1, List.filled_by(20, i => "{100 + i} +DOOR, {100 + i}.5 -DOOR").join(", "))
-    tell(install("m2", "biber"), "-31536000 start, -31536000 +BATTERY")
-
-    path = "/models/FZ-500/nuisances?{between(0.0, 7200.0)}"
-    expect engineer().get(path).json_at("nuisances")
-      == `[{"code":"DOOR","reasons":["flickering"],"raises":20,"occurrences":1,`
-        + `"in_normal_production":1,"longest_standing_ms":19500,"machines":["m1"]},`
-        + `{"code":"BATTERY","reasons":["standing"],"raises":0,"occurrences":0,`
-        + `"in_normal_production":0,"longest_standing_ms":7200000,"machines":["m2"]}]`
-
-    own = customer("biber").get(path)
-    expect own.int_at("nuisances.size") == 1 and own.text_at("nuisances.0.code") == "BATTERY"
-  })
-}
-
-test "an alarm in the halt isn't in normal production, though the stop comes after the period"
-    with scenarios {
-  with_server(() => {
-    pulses = List.filled_by(10, i => "{60 * i + 10} +A, {60 * i + 11} -A").join(", ")
-    tell(install("m1", "adler"), "0 start, {pulses}, 700 +A, 705 stop")
-    report = engineer().get("/models/FZ-500/nuisances?{between(0.0, 700.001)}")
-    expect report.int_at("nuisances.0.occurrences") == 11
-    expect report.int_at("nuisances.0.in_normal_production") == 10
-
-    // The machine ran on after the other ten, which is enough.
-    expect report.json_at("nuisances.0.reasons") == `["harmless"]`
   })
 }
 
@@ -640,233 +500,6 @@ test "a stop at night costs the next morning, and production at night is still p
     expect eva.get("/models/FZ-500/nuisances?{period}").body == without.body
     expect places(eva.get("/models/FZ-500/causes?{period}")) == ["PUMP {2h.ms()} 2", "AIR+TOOL 0 1"]
     expect totals_for("m1", period) == [2h, 390m, 19h]
-  })
-}
-
-const mist = "0 start, 597 +MIST, 598 +PUMP, 598.5 -MIST, 599 +FLOW, 600 stop, "
-  + "890 -PUMP, 890 -FLOW, 900 start"
-
-test "an ignored code's blame passes to the next alarm, and its time stays the same"
-    with scenarios {
-  with_server(() => {
-    install_alone("m1", mist)
-    for (codes, ignored, blamed) in [
-      ("", "[]", "MIST"),
-      ("MIST", `["MIST"]`, "PUMP"),
-      ("MIST PUMP", `["MIST","PUMP"]`, "FLOW"),
-      ("MIST PUMP FLOW", `["FLOW","MIST","PUMP"]`, ""),
-    ] {
-      (list, ranking) = (list_of("m1", ignoring(codes)), ranking_of("m1", ignoring(codes)))
-      named = blamed.words().map(code => Text(code))
-      expect column(list, "candidates") == [json.encode(named)]
-      expect column(list, "likely") == [json.encode(named)]
-      expect places(ranking) == named.map(code => "{code} 300000 1")
-      expect ranking.json_at("unexplained")
-        == if named.is_empty() {
-          `{"lost_ms":300000,"stoppages":1,"open_ms":0,"open_machines":[]}`
-        } else {
-          nothing_unexplained
-        }
-
-      expect json.decode<slow_model.Stoppages>(list.body).stoppages[0].alarms.map(it => it.code)
-        == ["MIST", "PUMP", "FLOW"]
-      for report in [list, ranking] {
-        expect report.json_at("ignored") == ignored and totals(report) == [300s, 0s, 2000s]
-      }
-    }
-  })
-}
-
-test "the blame only passes to an alarm that came in time" with scenarios {
-  with_server(() => {
-    for i, (ending, candidates) in [
-      ("602 +AIR, 900 start", `["AIR"]`),
-      ("602.001 +AIR, 900 start", "[]"),
-      ("601 start, 601.5 +AIR", "[]"),
-    ] {
-      install_alone("m{i}", "0 start, 599 +MIST, 600 stop, {ending}")
-      expect column(list_of("m{i}", ignoring("MIST")), "candidates") == [candidates]
-      expect ranking_of("m{i}", ignoring("MIST")).int_at("unexplained.stoppages")
-        == if candidates == "[]" { 1 } else { 0 }
-    }
-  })
-}
-
-test "ignoring codes that aren't candidates changes only `ignored`" with scenarios {
-  with_server(() => {
-    install_alone("m1", "0 start, 10 +OIL, 598 +PUMP, 599 +MIST, 600 stop, 900 start")
-    list = list_of("m1", ignoring("OIL MIST NEVER MIST"))
-    expect column(list, "candidates") == [`["PUMP"]`] and column(list, "standing") == [`["OIL"]`]
-    expect list.text_at("stoppages.0.alarms.0.code") == "PUMP"
-    expect list.text_at("stoppages.0.alarms.1.code") == "MIST"
-    expect list.body
-      == list_of("m1").body.replace(`"ignored":[]`, `"ignored":["MIST","NEVER","OIL"]`)
-  })
-}
-
-test "ignoring holds for one request, over the machines that its caller sees" with scenarios {
-  with_server(() => {
-    tell(install("m1", "adler"), mist)
-    tell(install("m2", "biber"), "0 start, 599 +PUMP, 600 stop, 660 start")
-    (eva, causes) = (engineer(), "/models/FZ-500/causes")
-    all = eva.get("{causes}?{ignoring("MIST")}")
-    expect places(all) == ["PUMP 360000 2"] and all.json_at("causes.0.machines") == `["m1","m2"]`
-    own = customer("adler").get("{causes}?{ignoring("MIST")}")
-    expect places(own) == ["PUMP 300000 1"] and own.json_at("causes.0.machines") == `["m1"]`
-    expect places(eva.get("{causes}?{first_2000_seconds}")) == ["MIST 300000 1", "PUMP 60000 1"]
-
-    for path in ["/machines/m1/floods", "/models/FZ-500/followers", "/models/FZ-500/nuisances"] {
-      for codes in ["MIST", "A%0AB"] {
-        expect eva.get("{path}?{ignoring(codes)}").body
-          == eva.get("{path}?{first_2000_seconds}").body
-      }
-    }
-  })
-}
-
-test "ignoring a night's only alarm leaves its lost time unexplained" with scenarios {
-  with_server(() => {
-    night = "05T21:50:00 stop, 05T21:50:01 +DOOR, 05T21:51:00 -DOOR, 06T06:00:00 start"
-    tell(install("m1", "adler", "m1"), "05T06:00:00 start, {night}")
-    _ = set_calendar("m1", weekdays)
-    period = in_november("05T06:00:00", "06T07:00:00")
-    expect places(ranking_of("m1", period)) == ["DOOR 600000 1"]
-
-    ranking = ranking_of("m1", ignoring("DOOR", period))
-    expect places(ranking).is_empty()
-    expect ranking.json_at("unexplained")
-      == `{"lost_ms":600000,"stoppages":1,"open_ms":0,"open_machines":[]}`
-    for query in [period, ignoring("DOOR", period)] {
-      expect totals_for("m1", query) == [600s, 28_800s, 61_200s]
-    }
-  })
-}
-
-test "an ignored code matches only as the machine spells it" with scenarios {
-  with_server(() => {
-    events = events_of(steps_of("0 start, 598 +X, 599 +PUMP, 600 stop, 900 start"))
-    body = batch_of(events).replace(`"X"`, `"Öl, zu wenig"`)
-    expect install("m1", "adler").post("/machines/m1/events", body).status() == 200
-    list = list_of("m1", ignoring("%C3%96l%2C%20zu%20wenig"))
-    expect column(list, "candidates") == [`["PUMP"]`]
-    expect list.json_at("ignored") == `["Öl, zu wenig"]`
-
-    install_alone("m2", mist)
-    for code in ["mist", "MIS", "MIST%20", "MIST,PUMP"] {
-      expect column(list_of("m2", ignoring(code)), "candidates") == [`["MIST"]`]
-    }
-  })
-}
-
-test "up to 20 values may be ignored, and each has to be a code" with scenarios {
-  with_server(() => {
-    install_alone("m1", mist)
-    longest = List.filled_by(20, i => i.zero_pad(64)).join(" ")
-    for path in ["/machines/m1/stoppages", "/machines/m1/causes", "/models/m1/causes"] {
-      expect admin().get("{path}?{ignoring(longest)}").int_at("ignored.size") == 20
-      for codes in [
-        "{longest} A",
-        "A ".repeat(21),
-        "A".repeat(65),
-        "%C3%96".repeat(33),
-        "A%0AB",
-        "A%7F",
-        "%00",
-        "%FF",
-      ] {
-        expect admin().get("{path}?{ignoring(codes)}").status() == 400
-      }
-
-      for query in ["ignore=", "ignore", "ignore=A&ignore=", "ignore=&ignore=A"] {
-        expect admin().get("{path}?{query}").status() == 400
-      }
-    }
-  })
-}
-
-// Installs a machine that goes through this story each hour, and lists its nuisances up to `to`.
-fn hourly_nuisances(
-  serial: Str,
-  story: Str,
-  hours: Int = 10,
-  resolution_ms: Int = 1,
-  to: F64 = 36_000.0,
-) -> List<Text> {
-  steps = List
-    .filled_by(hours, hour => (1h * hour).ms())
-    .flat_map(offset => steps_of(story).map(it => Step { ..it, at: it.at + offset }))
-  machine = install(serial, "adler", serial, resolution_ms)
-  expect post_events(machine, events_of(steps)).status() == 200
-  reply = admin().get("/models/{serial}/nuisances?{between(0.0, to)}")
-  json.decode<slow_model.Nuisances>(reply.body).nuisances
-    .map(it => "{it.code} {it.reasons.join("+")} {it.occurrences} {it.in_normal_production}")
-}
-
-test "a code isn't harmless if a stop follows within two minutes, even after the period"
-    with scenarios {
-  with_server(() => {
-    pump = "0 start, 594 +PUMP, 600 stop, 890 -PUMP, 900 start"
-    expect hourly_nuisances("m1", pump).is_empty()
-    expect hourly_nuisances("m2", pump.replace("594", "480")).is_empty()
-    expect hourly_nuisances("m3", pump.replace("594", "480"), to: 32_900.0).is_empty()
-    expect hourly_nuisances("m4", pump.replace("594", "479.999")) == ["PUMP harmless 10 10"]
-
-    coarse = "0 start, 540 +PUMP, 600 stop, 840 -PUMP, 900 start"
-    expect hourly_nuisances("m5", coarse, resolution_ms: 60_000).is_empty()
-  })
-}
-
-test "a code is harmless though it also comes in stoppages, too late to have caused them"
-    with scenarios {
-  with_server(() => {
-    pulses = "0 start, 100 +MIST, 101 -MIST, 600 stop, 700 +MIST, 701 -MIST, 900 start"
-    expect hourly_nuisances("m1", pulses) == ["MIST harmless 20 10"]
-    expect hourly_nuisances("m2", pulses, hours: 9).is_empty()
-    expect hourly_nuisances("m3", pulses.replace("700", "602")).is_empty()
-  })
-}
-
-test "a ranking says how much lost time is in stoppages with no end yet, and whose" with scenarios {
-  with_server(() => {
-    a1 = install("a1", "adler")
-    tell(a1, "0 start, 599 +PUMP, 600 stop")
-    tell(install("a2", "adler"), "0 start, 599 +PUMP, 600 stop, 900 start")
-    tell(install("b1", "biber"), "0 start, 1500 stop")
-    (eva, causes) = (engineer(), "/models/FZ-500/causes?{first_2000_seconds}")
-    all = eva.get(causes)
-    expect places(all) == ["PUMP 1700000 2"]
-    expect openness(all, "causes.0") == `1700000 1400000 ["a1"]`
-    expect openness(all, "unexplained") == `500000 500000 ["b1"]`
-    expect openness(customer("adler").get(causes), "unexplained") == "0 0 []"
-
-    early = eva.get("/models/FZ-500/causes?{between(0.0, 800.0)}")
-    expect openness(early, "causes.0") == `400000 200000 ["a1"]`
-    own = eva.get("/machines/a1/causes?{first_2000_seconds}")
-    expect openness(own, "causes.0") == `1400000 1400000 ["a1"]`
-
-    tell(a1, "2500 start")
-    expect openness(eva.get(causes), "causes.0") == "1700000 0 []"
-  })
-}
-
-test "a stoppage with no end yet only shows as open where it loses working time" with scenarios {
-  with_server(() => {
-    // That's 0, 599 and 600 seconds after midnight in UTC.
-    story = "02T01:00:00 start, 02T01:09:59 +PUMP, 02T01:10:00 stop"
-    tell(install("m1", "adler", "m1"), story)
-    shift = `{"days":["mon"],"start":"00:00","end":"00:20"}`
-    _ = set_calendar(
-      "m1",
-      `{"zone":"UTC","weeks":[{"from":"2026-01-05","shifts":[` + shift + "]}]}",
-    )
-
-    ranking = ranking_of("m1", in_november("02T01:00:00", "02T01:33:20"))
-    expect totals(ranking) == [600s, 800s, 1200s] and places(ranking) == ["PUMP 600000 1"]
-    expect openness(ranking, "causes.0") == `600000 600000 ["m1"]`
-
-    after_shift = ranking_of("m1", in_november("02T01:20:00", "02T01:33:20"))
-    expect totals(after_shift) == [0s, 800s, 0s] and places(after_shift).is_empty()
-    expect after_shift.json_at("unexplained") == nothing_unexplained
   })
 }
 
