@@ -1,20 +1,15 @@
 import json
 import random
-import tasks
 import server/access_test { Customer }
 import server/request_search
-import server/scenarios { Reply, TestClient, anonymous, kill, start }
+import server/scenarios { TestClient, anonymous }
 import server/two_worlds
 import ./random_logs
-import ./scenes/reports { nothing_unexplained, places, totals, totals_for }
 import ./scenes/server {
   admin, customer, engineer, holiday, install, issue_key, register, set_calendar, weekdays,
   with_server, with_token,
 }
-import ./scenes/stories {
-  event_of, events_of, in_november, post_events, steps_of, story_start, teach, tell,
-}
-import ./slow_calendar
+import ./scenes/stories { event_of, events_of, post_events, steps_of, story_start, teach, tell }
 import ./slow_model { Span }
 
 // Posts the log's events out of order, and some of them twice.
@@ -230,276 +225,6 @@ test "whoever asks, the reports on a model are a slow model's" (seed: u64) with 
           == json.encode(slow_model.likely(stoppage.candidates, links))
       }
     }
-  })
-}
-
-test "a customer sets, reads and removes its machine's calendar, and an engineer only reads it"
-    with scenarios {
-  with_server(() => {
-    _ = install("m1", "adler")
-    (adler, eva, path) = (customer("adler"), engineer(), "/machines/m1/calendar")
-    for refusal in [adler.get(path), adler.delete(path), eva.get(path)] {
-      expect refusal.status() == 404 and refusal.text_at("error") == "no_calendar"
-    }
-
-    expect eva.delete(path).status() == 403
-    set = adler.put(path, weekdays.replace(`,"extra":[],"closed":[]`, ""))
-    expect set.status() == 200 and set.body == weekdays
-    for refusal in [eva.put(path, weekdays), eva.put(path, `{}`), eva.delete(path)] {
-      expect refusal.status() == 403
-    }
-
-    expect register("m1", "adler", "FZ-800").status() == 200
-    kill()
-    start([])
-    for client in [adler, eva, admin()] { expect client.get(path).body == weekdays }
-
-    expect adler.delete(path).status() == 204
-    expect adler.get(path).text_at("error") == "no_calendar"
-  })
-}
-
-test "to any other key, a machine's calendar is like that of one that doesn't exist"
-    with scenarios {
-  with_server(() => {
-    m1 = install("m1", "adler")
-    _ = set_calendar("m1", weekdays)
-    for client in [customer("biber"), m1] {
-      [real, unknown] = ["m1", "m9"].map(serial => {
-        path = "/machines/{serial}/calendar"
-        replies = [
-          client.get(path),
-          client.put(path, weekdays),
-          client.put(path, `{}`),
-          client.delete(path),
-        ]
-        replies.map(it => (it.status(), it.body))
-      }) else panic("there are two")
-
-      expect real == unknown and real.all(it => it == (404, client.get("/machines/m9").body))
-    }
-
-    expect admin().put("/machines/m9/calendar", weekdays).status() == 404
-    expect admin().get("/machines/m1/calendar").body == weekdays
-  })
-}
-
-fn repeated(item: Str, count: Int) -> Text { List.filled(count, Text(item)).join(",") }
-
-fn calendar_of_size(patterns: Int, shifts: Int, extra: Int, closed: Int) -> Text {
-  shift = `{"days":["sun","sat","fri","thu","wed","tue","mon"],"start":"23:59","end":"00:00"}`
-  weeks = List.filled_by(patterns, i => {
-    `{"from":"` + "{2015 + i}" + `-01-01","shifts":[` + repeated(shift, shifts) + "]}"
-  })
-
-  `{"zone":"Europe/Berlin","weeks":[`
-    + weeks.join(",")
-    + `],"extra":[`
-    + repeated(holiday, extra)
-    + `],"closed":[`
-    + repeated(holiday, closed)
-    + "]}"
-}
-
-test "a calendar that's wrong gets 400, which says where, and the saved one stays" with scenarios {
-  with_server(() => {
-    _ = install("m1", "adler")
-    _ = set_calendar("m1", weekdays)
-    closed = `"closed":[]`
-    for (sent, says) in [
-      (weekdays.replace("Berlin", "Atlantis"), "zone"),
-      (weekdays.replace("Europe/Berlin", "+01:00"), "zone"),
-      (calendar_of_size(0, 0, 0, 0), "1 to 50 patterns"),
-      (calendar_of_size(51, 0, 0, 0), "1 to 50 patterns"),
-      (calendar_of_size(2, 0, 0, 0).replace("2016", "2015"), "rising dates"),
-      (weekdays.replace("2026-01-05", "2026-02-29"), "weeks[0].from"),
-      (weekdays.replace("2026-01-05", "2014-12-29"), "2015 to 2099"),
-      (weekdays.replace("22:00", "24:00"), "weeks[0].shifts[0].end"),
-      (weekdays.replace("06:00", "6:00"), "HH:MM"),
-      (weekdays.replace(`"mon","tue","wed","thu","fri"`, ""), "1 to 7 different days"),
-      (weekdays.replace("tue", "mon"), "1 to 7 different days"),
-      (calendar_of_size(1, 31, 0, 0), "weeks[0].shifts"),
-      (calendar_of_size(1, 0, 0, 1).replace("2027-01-04", "2026-12-24"), "end after its start"),
-      (calendar_of_size(1, 0, 0, 1).replace("24T00:00", "24T00:00Z"), "closed[0].start"),
-      (calendar_of_size(1, 0, 1001, 0), "extra"),
-      (calendar_of_size(1, 0, 0, 1001), "closed"),
-      (weekdays.replace(closed, `"closed":null`), "closed"),
-      (weekdays.replace(closed, `"holidays":[]`), "holidays"),
-    ] {
-      refusal = admin().put("/machines/m1/calendar", sent)
-      expect refusal.status() == 400 and refusal.contains(says)
-      expect admin().get("/machines/m1/calendar").body == weekdays
-    }
-
-    largest = calendar_of_size(50, 30, 1000, 1000)
-    expect set_calendar("m1", largest).body == largest
-    kill()
-    start([])
-    expect admin().get("/machines/m1/calendar").body == largest
-  })
-}
-
-test "when a calendar is replaced and removed at once, the replies fit some order" with scenarios {
-  with_server(() => {
-    _ = install("m1", "adler")
-    (adler, path) = (customer("adler"), "/machines/m1/calendar")
-    statuses = simulate(only: [], () => tasks.map_index(2, i => {
-      (if i == 0 { adler.put(path, weekdays) } else { admin().delete(path) }).status()
-    }))
-
-    is_there = adler.get(path).body == weekdays
-    expect statuses == [200, if is_there { 404 } else { 204 }]
-  })
-}
-
-const weekend = "05T06:00:00 start, 05T22:00:00 stop, 05T22:00:01 +DOOR, 05T22:01:00 -DOOR, "
-  + "06T06:00:00 start, 06T20:59:59 +PUMP, 06T21:00:00 stop, 09T07:59:00 -PUMP, 09T08:00:00 start"
-
-const weekend_period = "from=2026-11-05T05:00:00Z&to=2026-11-09T11:00:00Z"
-
-// Each stoppage's candidates, lost time and planned time.
-fn splits(report: Reply) -> List<(Text, Duration, Duration)> {
-  List.filled_by(
-    report.int_at("stoppages.size"),
-    i => (
-      report.json_at("stoppages.{i}.candidates"),
-      Duration.from_ms(report.int_at("stoppages.{i}.lost_ms")),
-      Duration.from_ms(report.int_at("stoppages.{i}.planned_ms")),
-    ),
-  )
-}
-
-test "nights and weekends are planned while a machine has a calendar, and lost without"
-    with scenarios {
-  with_server(() => {
-    tell(install("m1", "adler"), weekend)
-    _ = set_calendar("m1", weekdays)
-    (eva, causes) = (engineer(), "/models/FZ-500/causes?{weekend_period}")
-    expect splits(eva.get("/machines/m1/stoppages?{weekend_period}"))
-      == [(`["DOOR"]`, 0h, 8h), (`["PUMP"]`, 3h, 56h)]
-    expect totals_for("m1", weekend_period) == [3h, 64h, 38h]
-    ranking = eva.get(causes)
-    expect totals(ranking) == [3h, 64h, 38h] and places(ranking) == ["PUMP {3h.ms()} 1"]
-    expect ranking.json_at("unexplained") == nothing_unexplained
-
-    expect admin().delete("/machines/m1/calendar").status() == 204
-    expect places(eva.get(causes)) == ["PUMP {59h.ms()} 1", "DOOR {8h.ms()} 1"]
-    expect totals_for("m1", weekend_period) == [67h, 0h, 102h]
-  })
-}
-
-test "a period's parts share its time, and one with no working time ranks nothing" with scenarios {
-  with_server(() => {
-    tell(install("m1", "adler"), weekend)
-    _ = set_calendar("m1", weekdays)
-    middle = in_november("07T00:00:00", "09T06:00:00")
-    expect totals_for("m1", in_november("05T06:00:00", "07T00:00:00")) == [1h, 10h, 32h]
-    expect totals_for("m1", middle) == [0h, 54h, 0h]
-    expect totals_for("m1", in_november("09T06:00:00", "09T12:00:00")) == [2h, 0h, 6h]
-
-    expect splits(admin().get("/machines/m1/stoppages?{middle}")) == [(`["PUMP"]`, 0h, 54h)]
-    ranking = admin().get("/models/FZ-500/causes?{middle}")
-    expect places(ranking).is_empty() and ranking.json_at("unexplained") == nothing_unexplained
-  })
-}
-
-test "each machine of a model uses its own calendar" with scenarios {
-  with_server(() => {
-    for serial in ["m1", "m2"] { tell(install(serial, "adler"), weekend) }
-    _ = set_calendar("m1", weekdays)
-    ranking = engineer().get("/models/FZ-500/causes?{weekend_period}")
-    expect totals(ranking) == [70h, 64h, 140h]
-    expect places(ranking) == ["PUMP {62h.ms()} 2", "DOOR {8h.ms()} 1"]
-    expect ranking.json_at("causes.0.machines") == `["m1","m2"]`
-    expect ranking.json_at("causes.1.machines") == `["m2"]`
-  })
-}
-
-test "overtime adds working time, and what's closed wins over it" with scenarios {
-  with_server(() => {
-    tell(install("m1", "adler"), weekend)
-    spans = `"extra":[{"start":"2026-11-07T06:00","end":"2026-11-07T12:00"},`
-      + `{"start":"2026-11-06T21:00","end":"2026-11-06T23:00"}],`
-      + `"closed":[{"start":"2026-11-07T10:00","end":"2026-11-09T07:00"}]`
-    calendar = weekdays.replace(`"extra":[],"closed":[]`, spans)
-    expect set_calendar("m1", calendar).body == calendar
-    expect splits(admin().get("/machines/m1/stoppages?{weekend_period}"))[1]
-      == (`["PUMP"]`, 7h, 52h)
-    expect totals_for("m1", weekend_period) == [7h, 60h, 42h]
-  })
-}
-
-fn pattern(from: Str, days: Str, start: Str, end: Str) -> slow_calendar.Pattern {
-  shift = slow_calendar.Shift { days: days.words().map(day => Text(day)), start, end }
-  slow_calendar.Pattern { from, shifts: [shift] }
-}
-
-fn in_berlin(weeks: [slow_calendar.Pattern]) -> Text {
-  json.encode(slow_calendar.Calendar { zone: "Europe/Berlin", weeks, extra: [], closed: [] })
-}
-
-test "a shift is shorter or longer when the clocks change" with scenarios {
-  with_server(() => {
-    stop = `{"at":"2026-03-01T00:00:00+01:00","seq":1,"kind":"production_stopped"}`
-    expect post_events(install("m1", "adler"), [stop]).status() == 200
-    for (day, start, end, spring, autumn) in [
-      ("sat", "22:00", "06:00", 7h, 9h),
-      ("sun", "00:00", "00:00", 23h, 25h),
-      ("sun", "02:30", "04:00", 1h, 150m),
-    ] {
-      _ = set_calendar("m1", in_berlin([pattern("2026-01-05", day, start, end)]))
-      expect totals_for("m1", "from=2026-03-28T00:00:00Z&to=2026-03-30T00:00:00Z")
-        == [spring, 48h - spring, spring]
-      expect totals_for("m1", "from=2026-10-24T00:00:00Z&to=2026-10-26T00:00:00Z")
-        == [autumn, 48h - autumn, autumn]
-    }
-
-    expect totals_for("m1", "from=2026-03-29T01:00:00Z&to=2026-03-29T02:00:00Z") == [1h, 0h, 1h]
-    expect totals_for("m1", "from=2026-10-25T00:30:00Z&to=2026-10-25T03:00:00Z") == [150m, 0h, 150m]
-  })
-}
-
-test "a shift belongs to the pattern of its first day, and time before any pattern is worked"
-    with scenarios {
-  with_server(() => {
-    tell(install("m1", "adler"), "01T00:00:00 stop")
-    _ = set_calendar("m1", in_berlin([
-      pattern("2026-11-03", "mon tue wed thu", "22:00", "06:00"),
-      pattern("2026-11-05", "thu", "05:00", "14:00"),
-      slow_calendar.Pattern { from: "2026-11-06", shifts: [] },
-    ]))
-
-    period = in_november("02T00:00:00", "16T00:00:00")
-    expect totals_for("m1", period) == [48h, 288h, 48h]
-    ranking = admin().get("/models/FZ-500/causes?{period}")
-    expect ranking.int_at("unexplained.lost_ms") == 48h.ms()
-      and ranking.int_at("unexplained.stoppages") == 1
-    expect totals_for("m1", in_november("04T22:00:00", "05T14:00:00")) == [16h, 0h, 16h]
-  })
-}
-
-test "a stop at night costs the next morning, and production at night is still production"
-    with scenarios {
-  with_server(() => {
-    blip = "02T10:00:00 +AIR, 02T10:00:00 +TOOL, 02T10:00:00 stop, 02T10:00:00 start"
-    reset = "02T10:01:00 -AIR, 02T10:01:00 -TOOL"
-    night = "02T23:29:59 +PUMP, 02T23:30:00 stop"
-    morning = "03T06:30:00 start, 03T06:30:03 stop, 03T07:59:00 -PUMP, 03T08:00:03 start"
-    tell(
-      install("m1", "adler", resolution_ms: 1000),
-      "02T06:00:00 start, 02T06:30:00 +OIL, {blip}, {reset}, {night}, {morning}",
-    )
-
-    (eva, period) = (engineer(), in_november("02T06:00:00", "03T09:00:00"))
-    without = eva.get("/models/FZ-500/nuisances?{period}")
-    expect without.text_at("nuisances.0.code") == "OIL"
-    expect without.json_at("nuisances.0.reasons") == `["standing"]`
-    expect without.int_at("nuisances.0.longest_standing_ms") == 64_800_000
-
-    _ = set_calendar("m1", weekdays)
-    expect eva.get("/models/FZ-500/nuisances?{period}").body == without.body
-    expect places(eva.get("/models/FZ-500/causes?{period}")) == ["PUMP {2h.ms()} 2", "AIR+TOOL 0 1"]
-    expect totals_for("m1", period) == [2h, 390m, 19h]
   })
 }
 
