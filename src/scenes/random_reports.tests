@@ -1,16 +1,11 @@
+// Compares the reports on random logs with the slow model's, and with each other.
 import json
 import random
-import server/access_test { Customer }
-import server/request_search
-import server/scenarios { TestClient, anonymous }
-import server/two_worlds
-import ./random_logs
-import ./scenes/server {
-  admin, customer, engineer, holiday, install, issue_key, register, set_calendar, weekdays,
-  with_server, with_token,
-}
-import ./scenes/stories { event_of, events_of, post_events, steps_of, story_start, teach, tell }
-import ./slow_model { Span }
+import server/scenarios { TestClient }
+import ../random_logs
+import ./server { admin, customer, engineer, install, register, set_calendar, with_server }
+import ./stories { event_of, events_of, post_events, story_start }
+import ../slow_model { Span }
 
 // Posts the log's events out of order, and some of them twice.
 fn post_shuffled(edit rng: random.Rng, machine: TestClient, log: slow_model.Log) {
@@ -49,6 +44,29 @@ fn give_calendar(edit rng: random.Rng, serial: Str, log: slow_model.Log) -> slow
   planned = random_logs.with_calendar(edit rng, log)
   _ = set_calendar(serial, json.encode(planned.calendar else panic("it has one")))
   planned
+}
+
+// Every report on a machine that's the only one of its model.
+fn all_reports(serial: Str, period: Span) -> List<Text> {
+  paths = ["stoppages", "floods", "causes"].map(it => "/machines/{serial}/{it}")
+    + ["causes", "followers", "nuisances"].map(it => "/models/{serial}/{it}")
+  paths.map(path => {
+    reply = admin().get("{path}?{query_for(period, [])}")
+    expect reply.status() == 200
+    Text(reply.body)
+  })
+}
+
+// Each machine is registered wrongly, and corrected once it has posted its events.
+fn install_fleet(edit rng: random.Rng, fleet: [slow_model.Machine]) {
+  for machine in fleet {
+    post_shuffled(edit rng, install(machine.serial, machine.customer, "X", 3), machine.log)
+    corrected = register(
+      machine.serial, machine.customer, machine.model, machine.log.resolution_ms,
+      machine.log.halt_ms,
+    )
+    expect corrected.status() == 200
+  }
 }
 
 test "in any period, and however events arrive, a machine's reports are a slow model's" (seed: u64)
@@ -131,52 +149,6 @@ test "up to each raising of a warning, the nuisances are a slow model's" (seed: 
   })
 }
 
-// Every report on a machine that's the only one of its model.
-fn all_reports(serial: Str, period: Span) -> List<Text> {
-  paths = ["stoppages", "floods", "causes"].map(it => "/machines/{serial}/{it}")
-    + ["causes", "followers", "nuisances"].map(it => "/models/{serial}/{it}")
-  paths.map(path => {
-    reply = admin().get("{path}?{query_for(period, [])}")
-    expect reply.status() == 200
-    Text(reply.body)
-  })
-}
-
-test "clearing alarms that are already cleared changes no report" (seed: u64) with scenarios {
-  with_server(() => {
-    var rng = random.new(seed)
-    for drawn in random_logs.random_fleet(edit rng, story_start)[..2] {
-      (serial, log) = (drawn.serial, drawn.log)
-      machine = install(serial, "adler", serial, log.resolution_ms, log.halt_ms)
-      post_shuffled(edit rng, machine, log)
-      periods = List.filled_by(4, _ => random_logs.random_fleet_span(edit rng, [drawn]))
-      before = periods.map(it => all_reports(serial, it))
-
-      var repeats = List<Text>()
-      for _ in 0..40 {
-        for step in random_logs.repeated_clearings(edit rng, log) {
-          repeats.push(event_of(step, log.steps.size + repeats.size))
-        }
-      }
-
-      expect post_events(machine, repeats).int_at("added") == repeats.size
-      expect periods.map(it => all_reports(serial, it)) == before
-    }
-  })
-}
-
-// Each machine is registered wrongly, and corrected once it has posted its events.
-fn install_fleet(edit rng: random.Rng, fleet: [slow_model.Machine]) {
-  for machine in fleet {
-    post_shuffled(edit rng, install(machine.serial, machine.customer, "X", 3), machine.log)
-    corrected = register(
-      machine.serial, machine.customer, machine.model, machine.log.resolution_ms,
-      machine.log.halt_ms,
-    )
-    expect corrected.status() == 200
-  }
-}
-
 test "whoever asks, the reports on a model are a slow model's" (seed: u64) with scenarios {
   with_server(() => {
     var rng = random.new(seed)
@@ -228,102 +200,25 @@ test "whoever asks, the reports on a model are a slow model's" (seed: u64) with 
   })
 }
 
-// Stories begin in its shift. The access test knows a leak by a text that only one customer has, so
-// each customer's is in a zone of its own.
-fn small_calendar(name: Str) -> Text {
-  zone = if name == access_test.names[0] { "Europe/Lisbon" } else { "Africa/Abidjan" }
-  shift = `{"days":["sun"],"start":"00:00","end":"22:00"}`
-  `{"zone":"`
-    + zone
-    + `","weeks":[{"from":"2026-01-05","shifts":[`
-    + shift
-    + `]}],"extra":[`
-    + holiday
-    + `],"closed":[`
-    + holiday
-    + "]}"
-}
+test "clearing alarms that are already cleared changes no report" (seed: u64) with scenarios {
+  with_server(() => {
+    var rng = random.new(seed)
+    for drawn in random_logs.random_fleet(edit rng, story_start)[..2] {
+      (serial, log) = (drawn.serial, drawn.log)
+      machine = install(serial, "adler", serial, log.resolution_ms, log.halt_ms)
+      post_shuffled(edit rng, machine, log)
+      periods = List.filled_by(4, _ => random_logs.random_fleet_span(edit rng, [drawn]))
+      before = periods.map(it => all_reports(serial, it))
 
-// Each customer has a machine of the same model, with something to show in every report.
-fn set_up_customer(name: Str) -> Customer {
-  machine = install("{name}-mill", name)
-  floods = [1000, 2000, 3000, 4000, 5000].map(t => {
-    "{t} +{name}-fault, {t}.2 +FLOW, {t + 30} -{name}-fault, {t + 30} -FLOW"
-  })
+      var repeats = List<Text>()
+      for _ in 0..40 {
+        for step in random_logs.repeated_clearings(edit rng, log) {
+          repeats.push(event_of(step, log.steps.size + repeats.size))
+        }
+      }
 
-  // The access test restarts the server for variations on each request, and takes many minutes if
-  // one has more than a few events.
-  for event in events_of(
-    steps_of("1 +{name}-warning, 1001 stop, 1100 start, {floods.join(", ")}")
-  ) {
-    expect post_events(machine, [event]).status() == 200
-  }
-
-  owner = customer(name)
-  expect owner.put("/machines/{name}-mill/calendar", small_calendar(name)).status() == 200
-
-  spare = issue_key("customer", name)
-  revocation = admin().new_request("DELETE", "/keys/{spare.text_at("id")}", "")
-  Customer {
-    people: [owner, machine],
-    staff: [admin()],
-    staff_only: ["PUT /machines/:serial", "/keys/*"],
-    leavers: [(with_token("{name}-spare", spare.text_at("token")), revocation)],
-  }
-}
-
-// This finds each route by itself, including any that's added later.
-test "each route keeps customers apart" with scenarios {
-  set_time_limit(5m)
-  access_test.run(with_server, set_up_customer)
-}
-
-test "no sequence of requests breaks a rule or panics" (seed: request_search.Seed) with scenarios {
-  request_search.run(with_server, seed, set_up_customer)
-}
-
-// two_worlds can't make up a calendar, so the outsiders send one for each machine.
-fn put_calendars(outsiders: [TestClient]) {
-  for client in outsiders {
-    for serial in ["m1", "m2"] { _ = client.put("/machines/{serial}/calendar", weekdays) }
-  }
-}
-
-// Biber's tie is one that Adler's floods could settle.
-test "a customer can't tell whether another's machine has reported" with scenarios {
-  set_time_limit(5m)
-  two_worlds.run(with_server, worlds => {
-    (m1, m2) = (install("m1", "adler"), install("m2", "biber", resolution_ms: 1000))
-    tell(m2, "9000 +FLOW, 9000 +PUMP, 9001 stop, 9100 start")
-    outsiders = [customer("biber"), m2, anonymous()]
-    _ = worlds.secretly(owner: customer("adler"), outsiders, () => teach(m1))
-    put_calendars(outsiders)
-  })
-}
-
-test "a customer can't tell whether another has a machine, or of what model" with scenarios {
-  set_time_limit(5m)
-  two_worlds.run(with_server, worlds => {
-    m2 = install("m2", "biber")
-    tell(m2, "9000 +PUMP, 9001 stop, 9100 start")
-    outsiders = [customer("biber"), m2, anonymous()]
-    _ = worlds.secretly(
-      owner: customer("adler"),
-      outsiders,
-      () => register("m1", "adler", "FZ-800"),
-    )
-    put_calendars(outsiders)
-    worlds.also_get(["/machines/m1", "/machines/m1/causes", "/models/FZ-800/causes"])
-  })
-}
-
-test "a customer can't tell whether another has set a calendar" with scenarios {
-  set_time_limit(5m)
-  two_worlds.run(with_server, worlds => {
-    (m1, m2, adler) = (install("m1", "adler"), install("m2", "biber"), customer("adler"))
-    for machine in [m1, m2] { tell(machine, "9000 +PUMP, 9001 stop, 9100 start") }
-    outsiders = [customer("biber"), m1, m2, anonymous()]
-    _ = worlds.secretly(owner: adler, outsiders, () => adler.put("/machines/m1/calendar", weekdays))
-    for client in outsiders { _ = client.put("/machines/m1/calendar", weekdays) }
+      expect post_events(machine, repeats).int_at("added") == repeats.size
+      expect periods.map(it => all_reports(serial, it)) == before
+    }
   })
 }
