@@ -13,10 +13,8 @@ data Issued is Json { token: Text }
 data Event { at: Moment, seq: Int, kind: Text, code: Text? }
 data Batch is Json { events: List<Event> }
 data Receipt is Json { added: Int }
-data Cause { codes: List<Text>, lost_ms: Int }
+data Cause { codes: List<Text>, lost_ms: Int, open_ms: Int, open_machines: List<Text> }
 data Ranking is Json { lost_ms: Int, causes: List<Cause> }
-data OpenCause { codes: List<Text>, open_ms: Int, open_machines: List<Text> }
-data OpenRanking is Json { causes: List<OpenCause> }
 data Blame { candidates: List<Text>, likely: List<Text> }
 data Blames is Json { stoppages: List<Blame> }
 data Totals is Json { lost_ms: Int, planned_ms: Int, working_ms: Int }
@@ -74,6 +72,14 @@ fn month_of_events(resolution_ms: Int) -> List<Event> {
   events
 }
 
+// A ranking that gives all its time to one code, in stoppages that have ended.
+fn all_due_to(number: Int, lost_ms: Int) -> Ranking {
+  Ranking {
+    lost_ms,
+    causes: [Cause { codes: [code(number)], lost_ms, open_ms: 0, open_machines: [] }],
+  }
+}
+
 fn ignoring_20(path: Url) -> Url {
   var url = path
   for number in 0..20 { url = url.add_query_param("ignore", code(number)) }
@@ -86,8 +92,7 @@ fn check_ignoring(admin: web.Client) {
   reports: [(Url, Int); 2] = [("/machines/m1/causes", 1), ("/models/FZ-500/causes", machine_count)]
 
   for (path, machines) in reports {
-    lost_ms = machines * stoppages_each * lost_ms_each
-    expected = Ranking { lost_ms, causes: [Cause { codes: [code(20)], lost_ms }] }
+    expected = all_due_to(20, machines * stoppages_each * lost_ms_each)
     if admin.get_json<Ranking>(ignoring_20(path)) != expected {
       panic("an ignored code's time went astray")
     }
@@ -194,9 +199,10 @@ fn check_short_runs(admin: web.Client, url: Url) {
 
   install(admin, url, "short", "FZ-800", 1, events)
   to = Clock.now().round_down(1h)
-  expected = OpenCause { codes: [code(0)], open_ms: 1h.ms(), open_machines: ["short"] }
-  if admin.get_json<OpenRanking>("/models/FZ-800/causes?from={to - 1h}&to={to}").causes
-      != [expected] {
+  lost_ms = 1h.ms()
+  cause = Cause { codes: [code(0)], lost_ms, open_ms: lost_ms, open_machines: ["short"] }
+  if admin.get_json<Ranking>("/models/FZ-800/causes?from={to - 1h}&to={to}")
+      != Ranking { lost_ms, causes: [cause] } {
     panic("a fault that kept returning wasn't named")
   }
 }
@@ -220,8 +226,7 @@ fn main() {
   server = start()
 
   // The fine clocks settle the coarse ones' ties, so all the time goes to code 0.
-  lost_ms = machine_count * stoppages_each * lost_ms_each
-  expected = Ranking { lost_ms, causes: [Cause { codes: [code(0)], lost_ms }] }
+  expected = all_due_to(0, machine_count * stoppages_each * lost_ms_each)
   if admin.get_json<Ranking>("/models/FZ-500/causes") != expected { panic("the ranking is wrong") }
 
   if count(admin.get("/machines/m1/stoppages"), "stoppages") != stoppages_each {
