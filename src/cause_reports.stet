@@ -3,7 +3,6 @@ import json { Json }
 import server/http { Request, SignedIn }
 import server/verbs { Verbs }
 import ./access { Visible }
-import ./analysis/candidates { deadline }
 import ./analysis/downtime { blames_none_of, Downtime, downtime_in }
 import ./analysis/period { Period }
 import ./analysis/ranking { Cause, Loss, rank }
@@ -11,6 +10,7 @@ import ./analysis/working_time { WorkingTime }
 import ./ignoring { Ignoring }
 import ./learning { lessons_for }
 import ./names { Name }
+import ./reading
 import ./report_period { Asked }
 import ./state { database, State }
 
@@ -60,9 +60,6 @@ fn cause_reply(cause: Cause) -> CauseReply {
   }
 }
 
-// A stoppage may have begun long before the period, and may go on long after it. Only the alarms up
-// to its deadline bear on its cause, so one that began earlier is read apart from the rest, along
-// with the failed restarts on either side of it.
 fn downtimes_of(
   state: State,
   machine: Visible,
@@ -71,11 +68,7 @@ fn downtimes_of(
 ) -> List<Downtime> {
   claim every it in result { blames_none_of(it.losses, ignored) }
 
-  period = working.period
-  all = state.log.stoppages_to_explain(machine, period)
-  all.chunks_by(it => it.normal_until < period.from).map(stoppages => {
-    until = deadline(stoppages[stoppages.size - 1], machine.machine.resolution_ms)
-    history = state.log.history(machine, stoppages, until)
+  reading.map_histories_to_rank(state.log, machine, working.period, history => {
     downtime_in(machine.serial, history, working, ignored)
   })
 }

@@ -1,13 +1,12 @@
-// What the machines have reported. Only this module touches these tables, and each of its functions
-// asks for a permission from access.stet.
+// What the machines have reported. Only this module touches these tables, and each function that
+// adds or reads events asks for a permission from access.stet. reading.stet decides which events a
+// report needs.
 import error
 import server/saved_state { Tx }
 import server/store
 import ./access { Reporter, Visible }
-import ./analysis/alarms { Alarms, flicker_ms }
-import ./analysis/history { History }
-import ./analysis/period { HaltMs, Millis, Period }
-import ./analysis/stoppages { Stoppage, stoppages_of, Switch }
+import ./analysis/period { Millis }
+import ./analysis/stoppages { Switch }
 import ./names { Code }
 
 // These limit how fast one broken machine can fill the disk, or slow the reports on its model.
@@ -126,146 +125,59 @@ fn EventLog.count_intake(edit self, serial: Str, added: Int, now: Moment) {
   @intake.put(serial, Intake { day, events: so_far + added })
 }
 
-// Each stoppage of the period in full, and perhaps a few more on either side. Nothing that's worked
-// out is ever stored, so an event that arrives late counts just as if it had been on time.
-pub fn EventLog.stoppages(self, visible: Visible, period: Period) -> List<Stoppage> {
-  (serial, halt_ms) = (visible.serial, visible.machine.halt_ms)
-  switches =
-    @switches_before(serial, halt_ms, period.from) + @switches_from(serial, halt_ms, period)
-  stoppages_of(switches, halt_ms)
-}
+// Some of one machine's starts and stops, which are read only as they're asked for.
+pub type Switches { rows: store.Iter<EventKey, Happening, store.OnDisk, store.ByIndex<EventKey>> }
 
-// The period's stoppages, after any that led up to the first of them through failed restarts,
-// since those hand their candidates on to it.
-pub fn EventLog.stoppages_to_explain(self, visible: Visible, period: Period) -> List<Stoppage> {
-  all = @stoppages(visible, period)
-  first = all.first_where(it => it.is_in(period)) else return []
-  all.filter(it => it.normal_until >= first.normal_until and it.start < period.to)
-}
-
-// These stoppages, with the alarms up to `to` that it takes to explain them.
-pub fn EventLog.history(self, visible: Visible, stoppages: [Stoppage], to: Int?) -> History {
-  lead_up = @lead_up(visible, stoppages[0])
-  var history = History(visible.machine.resolution_ms, lead_up + stoppages, lead_up.size)
-  @replay_alarms(visible, history.stoppages[0].normal_until, to, (code, at, is_on) => {
-    if is_on { history.raise(code, at) } else { history.clear(code, at) }
-  })
-
-  history
-}
-
-// An alarm that flickers right across a spell of normal production is only standing if it was up in
-// an earlier one. So this goes back for as long as one has missed them all, and returns the
-// stoppage before each of those spells.
-fn EventLog.lead_up(self, visible: Visible, first: Stoppage) -> List<Stoppage> {
-  margin = flicker_ms + visible.machine.resolution_ms
-  var found = List<Stoppage>(), until = first.normal_until, unsettled = Set<Text>()
-  loop {
-    nearby = @stoppages(visible, Period { from: until - margin, to: until })
-    before = nearby.last_where(it => it.start < until) else break
-    restart = before.end else panic("there was normal production after it")
-    missing = @flickering_across(visible.serial, Period { from: restart, to: until }, margin)
-    unsettled = if found.is_empty() { missing } else { unsettled.intersection(missing) }
-    if unsettled.is_empty() { break }
-    found.push(before)
-    until = before.normal_until
+pub Switches is Iterator {
+  fn next(edit self) -> Switch? {
+    row = try @rows.next()
+    Switch { at: row.key().1, is_stop: row.value() is :stopped }
   }
-
-  found.reversed()
 }
 
-// The codes that were off for all of this spell, in a gap that may be shorter than `margin`.
-fn EventLog.flickering_across(self, serial: Str, spell: Period, margin: Int) -> Set<Text> {
-  var off = Set<Text>(), back = Set<Text>()
-  if spell.to - spell.from >= margin { return back }
-  rows = @events.all().under(serial).from((serial, spell.to - margin))
-  for row in rows.before((serial, spell.from + margin)) {
-    at = row.key().1
-    match row.value() {
-      :cleared(code) if at <= spell.from => _ = off.add(code)
-      :raised(code) if at < spell.to => _ = off.swap_remove(code)
-      :raised(code) if off.has(code) => _ = back.add(code)
-      else => {}
-    }
-  }
-
-  back
+// The newest comes first.
+pub fn EventLog.switches_before(self, visible: Visible, at: Millis) -> Switches {
+  serial = visible.serial
+  Switches { rows: @events.all_by(it => it.switches).under(serial).before((serial, at)).reversed() }
 }
 
-pub fn EventLog.alarms(self, visible: Visible, period: Period) -> Alarms {
-  var alarms = Alarms(visible.machine.resolution_ms)
-  @replay_alarms(visible, period.from, period.to, (code, at, is_on) => {
-    if is_on { alarms.raise(code, at) } else { alarms.clear(code, at) }
-  })
-
-  alarms
+// The oldest comes first.
+pub fn EventLog.switches_from(self, visible: Visible, at: Millis) -> Switches {
+  serial = visible.serial
+  Switches { rows: @events.all_by(it => it.switches).under(serial).from((serial, at)) }
 }
 
-// Passes on the raisings and clearings from `from` up to `to`, or to the end of the log. Of an
-// occurrence that began earlier, it only tells that it did.
-fn EventLog.replay_alarms(
+// Calls `visit` for each raising and clearing from `from` up to `to`, or to the end of the log, in
+// order. It's given the code, the time, and whether the alarm was raised.
+pub fn EventLog.each_alarm_between(
   self,
   visible: Visible,
   from: Int,
   to: Int?,
-  record: fn(Str, Millis, Bool),
+  visit: fn(Str, Millis, Bool),
 ) {
   serial = visible.serial
-
-  // At either edge, an alarm that has just cleared may turn out to be flickering. Only the events
-  // before a clearing can tell whether it has, or was cleared already.
-  margin = flicker_ms + visible.machine.resolution_ms
-  for event in @last_of_each_code(serial, before: from - margin) {
-    if event.what.code() is some(code) { record(code, event.at, event.what is :raised(_)) }
-  }
-
-  var rows = @events.all().under(serial).from((serial, from - margin))
-  if to is some(end) { rows = rows.before((serial, end + margin)) }
+  var rows = @events.all().under(serial).from((serial, from))
+  if to is some(end) { rows = rows.before((serial, end)) }
   for row in take rows {
     what = row.value()
-    if what.code() is some(code) { record(code, row.key().1, what is :raised(_)) }
+    if what.code() is some(code) { visit(code, row.key().1, what is :raised(_)) }
   }
 }
 
-// The starts and stops before `from`, back to the last run that had normal production.
-fn EventLog.switches_before(self, serial: Str, halt_ms: HaltMs, from: Millis) -> List<Switch> {
-  var switches = List<Switch>(), run_end = from
-  for row in @events.all_by(it => it.switches).under(serial).before((serial, from)).reversed() {
-    switch = Switch { at: row.key().1, is_stop: row.value() is :stopped }
-    switches.push(switch)
-    if switch.is_stop { run_end = switch.at } else if run_end - switch.at > halt_ms { break }
-  }
-
-  switches.reversed()
-}
-
-// The starts and stops in the period, and on to the next start. A stop that's soon after the period
-// is among them, since its halt began inside it.
-fn EventLog.switches_from(self, serial: Str, halt_ms: HaltMs, period: Period) -> List<Switch> {
-  var switches = List<Switch>()
-  for row in @events.all_by(it => it.switches).under(serial).from((serial, period.from)) {
-    switch = Switch { at: row.key().1, is_stop: row.value() is :stopped }
-    is_late = switch.at >= period.to + halt_ms
-    if is_late and switch.is_stop { continue }
-    switches.push(switch)
-    if is_late { break }
-  }
-
-  switches
-}
-
-// This says which alarms were up at that time, however long ago they began.
-fn EventLog.last_of_each_code(self, serial: Str, before: Int) -> List<Event> {
-  var events = List<Event>()
-  for (_, code) in @codes.all().under(serial).keys() {
+// The same, for just the last raising or clearing of each code before this time.
+pub fn EventLog.each_last_alarm(self, visible: Visible, before: Int, visit: fn(Str, Millis, Bool)) {
+  serial = visible.serial
+  var lasts = List<(Text, Millis, Bool)>()
+  for (_, code) in take @codes.all().under(serial).keys() {
     earlier = @events.all_by(it => it.by_code).under((serial, code)).before((serial, code, before))
     for row in earlier.reversed().limit(1) {
-      (_, at, seq) = row.key()
-      events.push(Event { at, seq, what: row.value() })
+      lasts.push((code, row.key().1, row.value() is :raised(_)))
     }
   }
 
-  events.sorted_by(event => event.at)
+  lasts.sort_by(it => it.1)
+  for (code, at, is_raised) in lasts { visit(code, at, is_raised) }
 }
 
 // The log's part of `State.rules`. `reporting` is the machine whose key made the change, if any.

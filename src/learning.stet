@@ -2,8 +2,9 @@
 import ./access { Visible }
 import ./analysis/followers { Evidence, Link }
 import ./analysis/lessons { Lessons }
-import ./analysis/nuisances { aftermath_ms, Nuisance, Survey }
+import ./analysis/nuisances { Nuisance, Survey }
 import ./analysis/period { Period }
+import ./reading
 import ./state { State }
 
 // One shift has too few floods to learn from, and a large model's year has too many for memory.
@@ -14,7 +15,9 @@ const max_learning_ms = 90 * day_ms
 // Only one machine's alarms are in memory at a time.
 pub fn learn_links(state: State, machines: [Visible], period: Period) -> List<Link> {
   var evidence = Evidence()
-  for machine in machines { evidence.add(state.log.alarms(machine, period), period) }
+  for machine in machines {
+    evidence.add(reading.alarms_in(state.log, machine, period), period)
+  }
 
   evidence.links()
 }
@@ -22,8 +25,8 @@ pub fn learn_links(state: State, machines: [Visible], period: Period) -> List<Li
 pub fn find_nuisances(state: State, machines: [Visible], period: Period) -> List<Nuisance> {
   var survey = Survey()
   for machine in machines {
-    stoppages = state.log.stoppages(machine, Period { ..period, to: period.to + aftermath_ms })
-    alarms = state.log.alarms(machine, period)
+    stoppages = reading.stoppages_with_aftermath(state.log, machine, period)
+    alarms = reading.alarms_in(state.log, machine, period)
     survey.add(machine.serial, alarms, stoppages, period)
   }
 

@@ -12,6 +12,7 @@ import ./analysis/working_time { WorkingTime }
 import ./ignoring { Ignoring }
 import ./learning { lessons_for }
 import ./names { Name }
+import ./reading
 import ./report_period { Asked }
 import ./state { database, State }
 
@@ -71,11 +72,9 @@ fn stoppage_reply(diagnosis: Diagnosis, lessons: Lessons, working: WorkingTime) 
   }
 }
 
-// A stoppage is described in full, so this reads all of its alarms, even outside the period.
 fn diagnose(state: State, machine: Visible, period: Period, ignored: [Text]) -> List<Diagnosis> {
-  stoppages = state.log.stoppages_to_explain(machine, period)
-  last = stoppages.last() else return []
-  diagnoses_in(state.log.history(machine, stoppages, last.end), period, ignored)
+  history = reading.history_to_list(state.log, machine, period) else return []
+  diagnoses_in(history, period, ignored)
 }
 
 fn list_stoppages(
@@ -138,7 +137,7 @@ fn list_floods(
   period = asked.period(Clock.now())
   database.read(request, state => {
     machine = access.viewer_for(state, caller).machine(state, serial)
-    alarms = state.log.alarms(machine, period)
+    alarms = reading.alarms_in(state.log, machine, period)
     raises = alarms.raise_counts(period)
     floods = floods_in(alarms, period).map(flood => {
       FloodReply {

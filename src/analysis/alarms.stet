@@ -2,7 +2,11 @@
 import ./period { Millis, Period, ResolutionMs }
 import ./signals { goes_on, is_in_order, last_of, Signal, since, traced_raises, TracedRaise }
 
-pub const flicker_ms = 10_000
+const flicker_ms = 10_000
+
+// An alarm flickers if it's back sooner than this, since it may then have been off for no more than
+// `flicker_ms`, for all that the machine's clock can tell.
+pub fn flicker_gap_ms(resolution_ms: ResolutionMs) -> Int { flicker_ms + resolution_ms }
 
 // An alarm from its raising to its final clearing, however often it flickered.
 pub data Occurrence {
@@ -132,15 +136,14 @@ pub fn Alarms.raise_counts(self, period: Period) -> List<Int> {
   counts
 }
 
-// The code's occurrence that's still up, or may have cleared within `flicker_ms`, for all that the
-// machine's clock can tell.
+// The code's occurrence that's still up, or would be flickering if it came back at this time.
 pub fn Alarms.ongoing(self, code: Str, at: Millis) -> Size? {
   claim result
     == if goes_on(@signals, code, at, @resolution_ms) { @latest_occurrence.get(code) } else { none }
 
   latest = try @latest_occurrence.get(code)
   cleared = @occurrences[latest].cleared else return latest
-  if at - cleared < flicker_ms + @resolution_ms { latest } else { none }
+  if at - cleared < flicker_gap_ms(@resolution_ms) { latest } else { none }
 }
 
 fn begin(
