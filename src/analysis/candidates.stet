@@ -1,9 +1,9 @@
 // Finds the alarms that could have started a stoppage.
-part candidates_proofs
+part candidates_proofs, candidates_lemmas
 
 import ./history { History }
 import ./period { Millis, ResolutionMs }
-import ./signals { raise_up_at, traced_raises, TracedRaise, is_raised_anew }
+import ./signals { is_raised_anew, raise_up_at, traced_raises, TracedRaise }
 import ./stoppages { Stoppage }
 
 // A controller may log the stop first, and its reason a moment later.
