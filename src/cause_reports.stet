@@ -5,7 +5,7 @@ import server/verbs { Verbs }
 import ./access { Visible }
 import ./analysis/downtime { blames_none_of, Downtime, downtime_in }
 import ./analysis/period { Period }
-import ./analysis/ranking { Cause, Loss, rank }
+import ./analysis/ranking { Cause, Cost, Loss, rank }
 import ./analysis/working_time { WorkingTime }
 import ./ignoring { Ignoring }
 import ./learning { lessons_for }
@@ -43,8 +43,8 @@ data CausesReply is Json {
 }
 
 fn cause_reply(cause: Cause) -> CauseReply {
-  claim result.codes == cause.codes and result.lost_ms == cause.lost_ms
-  claim result.open_ms == cause.open.ms
+  claim result.codes == cause.codes and result.lost_ms == cause.cost.lost_ms
+  claim result.open_ms == cause.cost.unended_ms
   claim every code: Text {
     result.tied_followers.has(code) == cause.tied_followers.has(code)
   }
@@ -52,11 +52,20 @@ fn cause_reply(cause: Cause) -> CauseReply {
   CauseReply {
     codes: cause.codes,
     tied_followers: cause.tied_followers.keys().sorted(),
-    lost_ms: cause.lost_ms,
-    stoppages: cause.stoppages,
+    lost_ms: cause.cost.lost_ms,
+    stoppages: cause.cost.stoppages,
     machines: cause.machines.keys().sorted(),
-    open_ms: cause.open.ms,
-    open_machines: cause.open.machines.keys().sorted(),
+    open_ms: cause.cost.unended_ms,
+    open_machines: cause.cost.unended_machines.keys().sorted(),
+  }
+}
+
+fn unexplained_reply(cost: Cost) -> Unexplained {
+  Unexplained {
+    lost_ms: cost.lost_ms,
+    stoppages: cost.stoppages,
+    open_ms: cost.unended_ms,
+    open_machines: cost.unended_machines.keys().sorted(),
   }
 }
 
@@ -112,16 +121,11 @@ fn ranked(
     from: Moment.from_ms(period.from),
     to: Moment.from_ms(period.to),
     ignored,
-    lost_ms: losses.sum(it => it.lost_ms),
+    lost_ms: losses.sum(it => it.cost.lost_ms),
     planned_ms,
     working_ms,
     causes: ranking.causes.map(cause => cause_reply(cause)),
-    unexplained: Unexplained {
-      lost_ms: ranking.unexplained_ms,
-      stoppages: ranking.unexplained_stoppages,
-      open_ms: ranking.unexplained_open.ms,
-      open_machines: ranking.unexplained_open.machines.keys().sorted(),
-    },
+    unexplained: unexplained_reply(ranking.unexplained),
   }
 }
 

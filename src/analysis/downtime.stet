@@ -1,7 +1,7 @@
 // Adds up one machine's stopped time, for a ranking.
 import ./handing_on { candidates_of_last, explain_each, groups_of }
 import ./history { History }
-import ./ranking { Loss }
+import ./ranking { Cost, Loss }
 import ./stoppages { Stoppage }
 import ./working_time { WorkingTime }
 
@@ -23,15 +23,16 @@ pub fn downtime_in(
   ignored: [Text],
 ) -> Downtime {
   spec groups = groups_of(history)
-  claim result.losses.sum(it => it.lost_ms) == history.to_explain().sum(it => it.lost_ms(working))
-  claim result.losses.sum(it => it.lost_ms) + result.planned_ms
+  claim result.losses.sum(it => it.cost.lost_ms)
+    == history.to_explain().sum(it => it.lost_ms(working))
+  claim result.losses.sum(it => it.cost.lost_ms) + result.planned_ms
     == history.to_explain().sum(it => it.stopped_ms(working.period))
-  claim result.losses.sum(it => it.stoppages)
+  claim result.losses.sum(it => it.cost.stoppages)
     == history.to_explain().count(it => it.is_ranked(working))
   claim blames_none_of(result.losses, ignored)
   claim every loss in result.losses {
     loss.serial == serial
-      and (loss.lost_ms, loss.stoppages)
+      and (loss.cost.lost_ms, loss.cost.stoppages)
         == share_of(loss.candidates, groups, history, working, ignored)
   }
 
@@ -43,26 +44,23 @@ pub fn downtime_in(
     }
 
     invariant every codes: List<Text> {
-      (losses.get(codes)?.lost_ms else 0, losses.get(codes)?.stoppages else 0)
+      (losses.get(codes)?.cost.lost_ms else 0, losses.get(codes)?.cost.stoppages else 0)
         == share_of(codes, groups[..done], history, working, ignored)
     }
 
-    invariant losses.values().sum(it => it.lost_ms)
+    invariant losses.values().sum(it => it.cost.lost_ms)
       == groups[..done].sum(group => group.sum(it => it.lost_ms(working)))
-    invariant losses.values().sum(it => it.stoppages)
+    invariant losses.values().sum(it => it.cost.stoppages)
       == groups[..done].sum(group => group.sum(it => if it.is_ranked(working) { 1 } else { 0 }))
 
     stoppage = alike[0]
     proof alike_stoppages_add_up(alike, stoppage, working)
     if not stoppage.is_ranked(working) { return }
-    lost_ms = alike.size * stoppage.lost_ms(working)
-    open_ms = if stoppage.end is none { lost_ms } else { 0 }
+    cost = cost_of(serial, stoppage, alike.size, working)
     if edit losses.get(candidates) is some(loss) {
-      loss.lost_ms += lost_ms
-      loss.open_ms += open_ms
-      loss.stoppages += alike.size
+      loss.cost.add(cost)
     } else {
-      losses[candidates] = Loss { serial, candidates, lost_ms, open_ms, stoppages: alike.size }
+      losses[candidates] = Loss { serial, candidates, cost }
     }
   })
 
@@ -72,6 +70,13 @@ pub fn downtime_in(
     losses: losses.values(),
     planned_ms: history.to_explain().sum(it => it.planned_ms(working)),
   }
+}
+
+// The cost of so many stoppages that are all like this one.
+fn cost_of(serial: Str, stoppage: Stoppage, count: Size, working: WorkingTime) -> Cost {
+  lost_ms = count * stoppage.lost_ms(working)
+  if stoppage.end is not none { return Cost { lost_ms, stoppages: count } }
+  Cost { lost_ms, stoppages: count, unended_ms: lost_ms, unended_machines: Set.of([Text(serial)]) }
 }
 
 // The lost time and the number of the ranked stoppages that have just these candidates.

@@ -1,25 +1,30 @@
 // Ranks likely first causes by the time that they cost.
 import ./lessons { Lessons }
 
-// A period's part of one stoppage, or of several that have the same candidates.
-pub data Loss {
-  serial: Text,
-  candidates: List<Text>,
-  lost_ms: Size,
-  open_ms: Size = 0,  // the part of that in a stoppage with no end yet
-  stoppages: Count = 1,
+// What some stoppages cost in a period.
+pub data Cost {
+  lost_ms: Size = 0,
+  stoppages: Size = 0,
+
+  // The part of `lost_ms` that's in stoppages with no end yet, and their machines, which may only
+  // have gone silent. Replies call these `open_ms` and `open_machines`.
+  unended_ms: Size = 0,
+  unended_machines: Set<Text> = Set(),
 }
 
-pub type Count = Int where it >= 1
+pub fn Cost.add(edit self, other: Cost) {
+  claim @lost_ms == old @lost_ms + other.lost_ms
+    and @stoppages == old @stoppages + other.stoppages
+    and @unended_ms == old @unended_ms + other.unended_ms
 
-// Time that's lost in stoppages with no end yet. Their machines may only have gone silent.
-pub data Open { ms: Int = 0, machines: Set<Text> = Set() }
-
-// A stoppage with no end is only ranked if it loses time, so this leaves out no machine.
-fn Open.add(edit self, loss: Loss) {
-  @ms += loss.open_ms
-  if loss.open_ms > 0 { @machines.add(loss.serial) }
+  @lost_ms += other.lost_ms
+  @stoppages += other.stoppages
+  @unended_ms += other.unended_ms
+  @unended_machines.add_all(other.unended_machines)
 }
+
+// One machine's stoppages that have the same candidates.
+pub data Loss { serial: Text, candidates: List<Text>, cost: Cost } where cost.stoppages >= 1
 
 // Codes that tie share one place in the ranking. Giving each the whole stoppage would count its
 // time twice, and splitting it would claim more than anyone knows.
@@ -27,17 +32,10 @@ pub data Cause {
   codes: List<Text>,
   tied_followers: Set<Text> = Set(),  // the other candidates of these stoppages
   machines: Set<Text> = Set(),
-  stoppages: Int = 0,
-  lost_ms: Int = 0,
-  open: Open = Open {},
+  cost: Cost = Cost {},
 }
 
-pub data Ranking {
-  causes: List<Cause>,
-  unexplained_stoppages: Int,
-  unexplained_ms: Int,
-  unexplained_open: Open,
-}
+pub data Ranking { causes: List<Cause>, unexplained: Cost }
 
 // A stoppage counts for the cause that's made up of just its likely candidates.
 spec fn counts_for(loss: Loss, codes: [Text], lessons: Lessons) -> Bool {
@@ -59,34 +57,30 @@ spec fn Cause.shows_only_candidates(self, losses: [Loss]) -> Bool {
   }
 }
 
-spec fn ms_for(losses: [Loss], codes: [Text], lessons: Lessons) -> Int {
-  losses.sum(it => if counts_for(it, codes, lessons) { it.lost_ms } else { 0 })
+// It's the cost of the losses that count for these codes, and of no others.
+spec fn Cost.is_due_to(self, codes: [Text], losses: [Loss], lessons: Lessons) -> Bool {
+  @lost_ms == losses.sum(it => if counts_for(it, codes, lessons) { it.cost.lost_ms } else { 0 })
+    and @stoppages
+      == losses.sum(it => if counts_for(it, codes, lessons) { it.cost.stoppages } else { 0 })
+    and @unended_ms
+      == losses.sum(it => if counts_for(it, codes, lessons) { it.cost.unended_ms } else { 0 })
 }
 
-spec fn open_ms_for(losses: [Loss], codes: [Text], lessons: Lessons) -> Int {
-  losses.sum(it => if counts_for(it, codes, lessons) { it.open_ms } else { 0 })
-}
-
-spec fn stoppages_for(losses: [Loss], codes: [Text], lessons: Lessons) -> Int {
-  losses.sum(it => if counts_for(it, codes, lessons) { it.stoppages } else { 0 })
+// It's the cost of the losses that have no candidates, and of no others.
+spec fn Cost.is_unexplained_in(self, losses: [Loss]) -> Bool {
+  @lost_ms == losses.sum(it => if it.candidates.is_empty() { it.cost.lost_ms } else { 0 })
+    and @stoppages == losses.sum(it => if it.candidates.is_empty() { it.cost.stoppages } else { 0 })
+    and @unended_ms
+      == losses.sum(it => if it.candidates.is_empty() { it.cost.unended_ms } else { 0 })
 }
 
 pub fn rank(losses: [Loss], lessons: Lessons) -> Ranking {
   // Each stoppage's time is counted exactly once.
-  claim result.causes.sum(it => it.lost_ms) + result.unexplained_ms == losses.sum(it => it.lost_ms)
-  claim result.unexplained_ms
-    == losses.sum(it => if it.candidates.is_empty() { it.lost_ms } else { 0 })
-  claim result.unexplained_stoppages
-    == losses.sum(it => if it.candidates.is_empty() { it.stoppages } else { 0 })
-  claim result.unexplained_open.ms
-    == losses.sum(it => if it.candidates.is_empty() { it.open_ms } else { 0 })
-
-  // A cause has the stoppages that count for it, and no others.
+  claim result.causes.sum(it => it.cost.lost_ms) + result.unexplained.lost_ms
+    == losses.sum(it => it.cost.lost_ms)
+  claim result.unexplained.is_unexplained_in(losses)
   claim every cause in result.causes {
-    cause.lost_ms == ms_for(losses, cause.codes, lessons)
-      and cause.open.ms == open_ms_for(losses, cause.codes, lessons)
-      and cause.stoppages == stoppages_for(losses, cause.codes, lessons)
-      and cause.stoppages > 0
+    cause.cost.is_due_to(cause.codes, losses, lessons) and cause.cost.stoppages > 0
   }
 
   // Every candidate of a stoppage is shown in the cause that has its time.
@@ -100,31 +94,17 @@ pub fn rank(losses: [Loss], lessons: Lessons) -> Ranking {
 
   // The costliest cause comes first.
   claim every i in 1..result.causes.size {
-    result.causes[i - 1].lost_ms >= result.causes[i].lost_ms
+    result.causes[i - 1].cost.lost_ms >= result.causes[i].cost.lost_ms
   }
 
-  var by_codes = Map<List<Text>, Cause>(), unexplained_stoppages = 0, unexplained_ms = 0
-  var unexplained_open = Open {}
+  var by_codes = Map<List<Text>, Cause>(), unexplained = Cost {}
   for done, loss in losses {
-    invariant by_codes.values().sum(it => it.lost_ms) + unexplained_ms
-      == losses[..done].sum(it => it.lost_ms)
-    invariant unexplained_ms
-      == losses[..done].sum(it => if it.candidates.is_empty() { it.lost_ms } else { 0 })
-    invariant unexplained_stoppages
-      == losses[..done].sum(it => if it.candidates.is_empty() { it.stoppages } else { 0 })
-    invariant unexplained_open.ms
-      == losses[..done].sum(it => if it.candidates.is_empty() { it.open_ms } else { 0 })
-    invariant every codes, cause in by_codes { cause.codes == codes and cause.stoppages > 0 }
+    invariant by_codes.values().sum(it => it.cost.lost_ms) + unexplained.lost_ms
+      == losses[..done].sum(it => it.cost.lost_ms)
+    invariant unexplained.is_unexplained_in(losses[..done])
+    invariant every codes, cause in by_codes { cause.codes == codes and cause.cost.stoppages > 0 }
     invariant every codes: List<Text> {
-      (by_codes.get(codes)?.lost_ms else 0) == ms_for(losses[..done], codes, lessons)
-    }
-
-    invariant every codes: List<Text> {
-      (by_codes.get(codes)?.stoppages else 0) == stoppages_for(losses[..done], codes, lessons)
-    }
-
-    invariant every codes: List<Text> {
-      (by_codes.get(codes)?.open.ms else 0) == open_ms_for(losses[..done], codes, lessons)
+      (by_codes.get(codes)?.cost else Cost {}).is_due_to(codes, losses[..done], lessons)
     }
 
     invariant every _, cause in by_codes { cause.shows_only_candidates(losses) }
@@ -134,9 +114,7 @@ pub fn rank(losses: [Loss], lessons: Lessons) -> Ranking {
     }
 
     if loss.candidates.is_empty() {
-      unexplained_stoppages += loss.stoppages
-      unexplained_ms += loss.lost_ms
-      unexplained_open.add(loss)
+      unexplained.add(loss.cost)
     } else {
       codes = lessons.likely(loss.candidates)
       by_codes.get_or_insert(codes, Cause { codes }).add(loss)
@@ -145,15 +123,15 @@ pub fn rank(losses: [Loss], lessons: Lessons) -> Ranking {
 
   var causes = by_codes.values()
   causes.sort_by(it => it.codes[..])
-  causes.sort_by(it => -it.lost_ms)
-  Ranking { causes, unexplained_stoppages, unexplained_ms, unexplained_open }
+  causes.sort_by(it => -it.cost.lost_ms)
+  Ranking { causes, unexplained }
 }
 
 fn Cause.add(edit self, loss: Loss) {
   claim @codes == old @codes
-    and @stoppages == old @stoppages + loss.stoppages
-    and @lost_ms == old @lost_ms + loss.lost_ms
-    and @open.ms == old @open.ms + loss.open_ms
+    and @cost.lost_ms == old @cost.lost_ms + loss.cost.lost_ms
+    and @cost.stoppages == old @cost.stoppages + loss.cost.stoppages
+    and @cost.unended_ms == old @cost.unended_ms + loss.cost.unended_ms
   claim every serial: Text {
     @machines.has(serial) == ((old @machines).has(serial) or serial == loss.serial)
   }
@@ -165,7 +143,5 @@ fn Cause.add(edit self, loss: Loss) {
 
   @tied_followers.add_all(Set.of(loss.candidates).difference(Set.of(@codes)))
   @machines.add(loss.serial)
-  @stoppages += loss.stoppages
-  @lost_ms += loss.lost_ms
-  @open.add(loss)
+  @cost.add(loss.cost)
 }
