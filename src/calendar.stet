@@ -89,11 +89,14 @@ pub fn Calendar.check_zone(self) {
 
 pub fn Calendar.working_time(self, period: Period) -> WorkingTime {
   clocks = tzdata.load(@zone) else panic("the zone was checked when the calendar was set")
-  var open = @shifts_around(period, clocks)
-  open.append(@extra.map(it => it.placed(clocks)))
+  var scheduled = @shifts_around(period, clocks)
+  scheduled.append(@extra.map(it => it.placed(clocks)))
   patterns_begin = moment_of(clocks, @weeks[0].from, Time { minutes: 0 })
-  if period.from < patterns_begin { open.push(Period { from: period.from, to: patterns_begin }) }
-  WorkingTime.of(period, open, closed: @closed.map(it => it.placed(clocks)))
+  if period.from < patterns_begin {
+    scheduled.push(Period { from: period.from, to: patterns_begin })
+  }
+
+  WorkingTime.of(period, scheduled, closed: @closed.map(it => it.placed(clocks)))
 }
 
 // Every shift that reaches into the period, and a few on either side. Local time is less than a day

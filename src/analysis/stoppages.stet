@@ -134,23 +134,23 @@ pub fn stoppages_of(switches: [Switch], halt_ms: HaltMs) -> List<Stoppage> {
   // A run that's no longer than the halt adds no normal production.
   claim every i in 1..result.size { result[i].follows(result[i - 1], halt_ms) }
 
-  var ended = List<Stoppage>(), open: Stoppage? = none, run_start: Millis? = none
+  var ended = List<Stoppage>(), unended: Stoppage? = none, run_start: Millis? = none
   for done, switch in switches {
-    invariant if open is some(it) { it.end is none and it.start <= switches[done - 1].at }
+    invariant if unended is some(it) { it.end is none and it.start <= switches[done - 1].at }
     invariant every it in ended {
       done > 0 and it.end is some(end) and it.start <= end <= switches[done - 1].at
     }
 
     invariant every at: Int {
-      ended.count(it => it.covers(at)) + (if open is some(it) and it.covers(at) { 1 } else { 0 })
+      ended.count(it => it.covers(at)) + (if unended is some(it) and it.covers(at) { 1 } else { 0 })
         == if is_stopped(switches[..done], at) { 1 } else { 0 }
     }
 
     invariant every it in ended { has_stop_at(switches, it.start) }
-    invariant if open is some(it) { has_stop_at(switches, it.start) }
+    invariant if unended is some(it) { has_stop_at(switches, it.start) }
     invariant every stop in switches[..done] {
       if stop.is_stop {
-        (open is some(it) and it.takes_in(stop.at)) or any it in ended { it.takes_in(stop.at) }
+        (unended is some(it) and it.takes_in(stop.at)) or any it in ended { it.takes_in(stop.at) }
       }
     }
 
@@ -158,28 +158,30 @@ pub fn stoppages_of(switches: [Switch], halt_ms: HaltMs) -> List<Stoppage> {
       is_abnormal(switches[..done], halt_ms, it.normal_until, it.start)
     }
 
-    invariant if open is some(it) {
+    invariant if unended is some(it) {
       is_abnormal(switches[..done], halt_ms, it.normal_until, it.start)
     }
 
     invariant every it in ended { it.was_normal_until(switches[..done], halt_ms) }
-    invariant if open is some(it) { it.was_normal_until(switches[..done], halt_ms) }
-    invariant if open is none {
+    invariant if unended is some(it) { it.was_normal_until(switches[..done], halt_ms) }
+    invariant if unended is none {
       every it in switches[..done] {
         if it.is_stop { run_start is some(at) and it.at <= at }
       }
     }
 
-    invariant (done == 0) == (open is none and run_start is none)
+    invariant (done == 0) == (unended is none and run_start is none)
     invariant if done > 0 { run_start == run_start_before(ended, ended.size, switches) }
     invariant every i, it in ended { it.ends_run(run_start_before(ended, i, switches), halt_ms) }
-    invariant if open is some(it) { it.ends_run(run_start, halt_ms) }
-    invariant if open is some(it) and ended.last() is some(before) { it.follows(before, halt_ms) }
+    invariant if unended is some(it) { it.ends_run(run_start, halt_ms) }
+    invariant if unended is some(it) and ended.last() is some(before) {
+      it.follows(before, halt_ms)
+    }
 
-    if open is some(stoppage) {
+    if unended is some(stoppage) {
       if switch.is_stop { continue }
       ended.push(Stoppage { ..stoppage, end: switch.at })
-      open = none
+      unended = none
       run_start = switch.at
     } else if switch.is_stop {
       // The moment before the halt is normal production, if the run had begun by then.
@@ -188,13 +190,13 @@ pub fn stoppages_of(switches: [Switch], halt_ms: HaltMs) -> List<Stoppage> {
         not is_stopped(switches[..done + 1], before_halt)
       }
 
-      open = begin(switch.at, halt_ms, run_start, ended.last()?.normal_until)
+      unended = begin(switch.at, halt_ms, run_start, ended.last()?.normal_until)
     } else if run_start is none {
       run_start = switch.at
     }
   }
 
-  if open is some(stoppage) { ended.push(stoppage) }
+  if unended is some(stoppage) { ended.push(stoppage) }
   ended
 }
 

@@ -19,14 +19,18 @@ pub spec fn is_in_any(spans: [Period], at: Int) -> Bool {
 pub spec fn WorkingTime.includes(self, at: Int) -> Bool { is_in_any(@spans, at) }
 
 // The spans may overlap, be in any order and reach outside the period.
-pub fn WorkingTime.of(period: Period, take open: List<Period>, closed: [Period]) -> WorkingTime {
+pub fn WorkingTime.of(
+  period: Period,
+  take scheduled: List<Period>,
+  closed: [Period],
+) -> WorkingTime {
   claim result.period == period
   claim every at: Int {
     result.includes(at)
-      == (period.has(at) and is_in_any(old open, at) and not is_in_any(closed, at))
+      == (period.has(at) and is_in_any(old scheduled, at) and not is_in_any(closed, at))
   }
 
-  var idle = gaps_in(period, open)
+  var idle = gaps_in(period, scheduled)
   idle.extend(closed)
   WorkingTime { period, spans: gaps_in(period, idle) }
 }

@@ -1,8 +1,8 @@
 fn span(from: Millis, to: Millis) -> Period { Period { from, to } }
 
 test "overlaps count once, and what's closed always wins" {
-  open: List<Period> = [span(30, 60), span(0, 15), span(35, 40), span(50, 70), span(90, 200)]
-  working = WorkingTime.of(span(10, 100), open, closed: [span(45, 55), span(80, 95)])
+  scheduled: List<Period> = [span(30, 60), span(0, 15), span(35, 40), span(50, 70), span(90, 200)]
+  working = WorkingTime.of(span(10, 100), scheduled, closed: [span(45, 55), span(80, 95)])
   expect working.spans == [span(10, 15), span(30, 45), span(55, 70), span(95, 100)]
   expect working.total_ms() == 40
   expect working.overlap_ms(12, 56) == 19 and working.overlap_ms(60, none) == 15
@@ -16,17 +16,17 @@ fn spanning(ends: (Tick, Tick)) -> Period { span(min(ends.0, ends.1), max(ends.0
 
 test "working time is what a count of its milliseconds finds" (
   edges: (Tick, Tick),
-  opened: List<(Tick, Tick)>,
+  shifts: List<(Tick, Tick)>,
   shut: List<(Tick, Tick)>,
   start: Tick,
   end: Tick?,
 ) {
-  (period, open, closed) =
-    (spanning(edges), opened.map(it => spanning(it)), shut.map(it => spanning(it)))
-  working = WorkingTime.of(period, open, closed)
+  (period, scheduled, closed) =
+    (spanning(edges), shifts.map(it => spanning(it)), shut.map(it => spanning(it)))
+  working = WorkingTime.of(period, scheduled, closed)
   ticks = List.filled_by(41, at => at)
   worked = ticks.filter(at => {
-    period.has(at) and open.any(it => it.has(at)) and not closed.any(it => it.has(at))
+    period.has(at) and scheduled.any(it => it.has(at)) and not closed.any(it => it.has(at))
   })
 
   expect ticks.filter(at => working.has(at)) == worked and working.total_ms() == worked.size
