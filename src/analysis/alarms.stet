@@ -136,6 +136,14 @@ pub fn Alarms.raise_counts(self, period: Period) -> List<Int> {
   counts
 }
 
+// When the code was last cleared, unless it's up or has never been heard of.
+pub fn Alarms.cleared_at(self, code: Str) -> Millis? {
+  claim result
+    == if last_of(@signals, code) is some(last) and not last.is_on { some(last.at) } else { none }
+
+  @occurrences[try @latest_occurrence.get(code)].cleared
+}
+
 // The code's occurrence that's still up, or would be flickering if it came back at this time.
 pub fn Alarms.ongoing(self, code: Str, at: Millis) -> Size? {
   claim result

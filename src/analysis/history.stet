@@ -52,8 +52,8 @@ proof fn is_covered_by_last_before(pulses: [Pulse], code: Text, at: Int, begun: 
 
 // When one code was up, and when it was off. The first three fields are of its latest occurrence.
 data Track {
-  since: Millis? = none,    // none if the first that was heard of it was its clearing
-  cleared: Millis? = none,  // none while it's up
+  since: Millis? = none,  // none if the first that was heard of it was its clearing
+  cleared: Millis?,       // none while it's up
 
   // Its start is unknown, or it was really up in normal production before one of its clearings.
   has_stood: Bool = true,
@@ -73,6 +73,7 @@ pub type History {
   pub readonly stoppages: List<Stoppage>,
   lead_up: Size,
 
+  // A reset may clear thousands of codes that were never raised, so only a raising begins a track.
   tracks: Map<Text, Track> = Map(),
 }
   claim are_in_turn(@stoppages) and @lead_up <= @stoppages.size
@@ -85,7 +86,10 @@ pub type History {
         and track.has_stood == has_stood(@alarms.signals, code, @alarms.resolution_ms, @stoppages)
         and track.is_up() == last.is_on
         and track.cleared == if last.is_on { none } else { some(last.at) }
-      (track, last) => track is none and last is none
+      (none, some(last)) => not last.is_on
+        and since(@alarms.signals, code, @alarms.resolution_ms) is none
+        and has_stood(@alarms.signals, code, @alarms.resolution_ms, @stoppages)
+      (track, none) => track is none
     }
   }
 
@@ -144,9 +148,9 @@ pub fn History.raise(edit self, code: Str, at: Millis) {
   require at >= @alarms.fed_until
   claim @signals() == (old self).signals() + [Signal { code, at, is_on: true }]
 
+  edit track = @tracks.get_or_insert_by(code, () => Track { cleared: @alarms.cleared_at(code) })
   is_new_occurrence = @alarms.ongoing(code, at) is none
   @alarms.raise(code, at)
-  edit track = @tracks.get_or_insert(code, Track {})
   if track.is_up() { return }
   prove are_in_sequence(track.absences, track.cleared else at)
   prove track.absences.is_empty() or (track.cleared is some(cleared) and cleared <= at)
@@ -171,13 +175,11 @@ pub fn History.clear(edit self, code: Str, at: Millis) {
   }
 
   @alarms.clear(code, at)
-  edit track = @tracks.get_or_insert(code, Track {})
-  if track.cleared is not none { return }
-  track.cleared = at
-  if edit track.pulses.last() is some(pulse) {
-    pulse.cleared = at
-    if meets_normal_production(@stoppages, pulse.raised, at) { track.has_stood = true }
-  }
+  edit track = @tracks.get(code) else return
+  edit pulse = track.pulses.last() else return
+  if pulse.cleared is not none { return }
+  (pulse.cleared, track.cleared) = (at, at)
+  if meets_normal_production(@stoppages, pulse.raised, at) { track.has_stood = true }
 }
 
 // Whether the code is ruled out for this stoppage, as one that was standing when normal production
