@@ -1,7 +1,30 @@
 # First Alarm in the Flood
 
-An HTTP service that condenses machine alarms into stoppages, learns which alarms merely follow
-others, and ranks the likely first causes by lost time.
+When a milling machine stops, it may raise fifty alarms in two seconds. This HTTP service tells a service
+engineer which of them probably came first, and ranks those causes by the production time that they cost.
+Machines post their alarms, starts and stops to it. It learns which alarms merely follow others, lists
+the codes that are only a nuisance, and shows each customer just its own machines.
+
+## Terms
+
+- A **stoppage** lasts from a stop to the next start, and a **run** from a start to the next stop.
+- The **halt** is the last `halt_ms` of a run, usually 5 seconds, in which the machine may already be
+  stopping. The rest of the run is **normal production**. A run that's no longer than the halt is a
+  **failed restart**.
+- A **tick** is the `resolution_ms` of a machine's clock. Two times that are less than a tick apart are **tied**.
+- An alarm **flickers** if it's raised again within 10 seconds of clearing. One **occurrence** of an alarm
+  takes in all its flicker.
+- An alarm is **standing** if it was already up in normal production. The machine ran with it, so it
+  isn't blamed.
+- A stoppage's **candidates** are the alarms that may have started it. They're the first alarm that isn't
+  standing, from the halt until 2 seconds after the stop, and any that are tied with it. A stoppage with
+  none is **unexplained**. A candidate that stays up through a failed restart is **handed on** to the
+  next stoppage.
+- A **flood** is a burst of alarms. A **follower** is a code that reliably comes after another in a model's
+  floods. Tied candidates are all shown, but the **likely** ones leave out those that merely follow.
+- Stopped time is **lost** if the machine was meant to be working, and otherwise it's **planned**.
+
+[NOTES.md](NOTES.md) has the rules that must always hold, and the finer points of these terms.
 
 ## Running it
 
@@ -12,7 +35,8 @@ It listens on `HOST` and `PORT` (127.0.0.1:8080), and keeps its data in the fold
 `ADMIN_TOKENS` is a comma-separated list of `name:token`. Put a proxy that ends TLS in front of it,
 and list the names that it's called by in `HOSTS`.
 
-Register a machine whose clock ticks in whole seconds, give it a key, and report a stoppage:
+In another terminal, register a machine whose clock ticks in whole seconds, give it a key, report a
+stoppage, and ask for the ranking of its model:
 
     url=http://127.0.0.1:8080
     admin='Authorization: Bearer [REDACTED]'
@@ -29,7 +53,8 @@ Register a machine whose clock ticks in whole seconds, give it a key, and report
       {"at": "2027-01-04T07:20:01Z", "seq": 6, "kind": "production_started"}]}'
     curl "$url/models/FZ-500/causes?to=2027-01-05T00:00:00Z" -H "$admin"
 
-OIL was standing, and the clock can't order the other two, so the ranking is:
+OIL had been up for 50 minutes of normal production, so it was standing. The clock can't order PUMP and
+FLOW, so they share the 20 minutes that were lost. The last reply, with line breaks added, is:
 
     {"from":"2026-12-06T00:00:00.000Z","to":"2027-01-05T00:00:00.000Z","ignored":[],
      "lost_ms":1200000,"planned_ms":0,"working_ms":2592000000,
@@ -66,8 +91,7 @@ Without `ignore`, MIST now gets the 20 minutes. With it, they go to the alarms t
 - It holds for that request alone, and changes no times or totals. `alarms` and `standing` still show
   ignored codes, and floods, followers and nuisances take no notice of it.
 - A code matches only as the machine spells it, so percent-encode it: a bare `+` is a space. It needn't
-  ever have been raised. More than 20 values get 400, and so does one that isn't 1 to 64 bytes of UTF-8,
-  or has a control character.
+  ever have been raised.
 
 ## Working hours
 
@@ -89,9 +113,7 @@ and send the old ones too.
   starts on. If its `end` isn't after its `start`, it ends the next day.
 - Working time is the shifts, `extra` and all time before the first pattern's date, less `closed`, which
   always wins. Overlaps count once. A start is included, and an end isn't.
-- A calendar has 1 to 50 patterns with rising dates, 0 to 30 shifts in each, and up to 1,000 spans each
-  in `extra` and `closed`, which may be left out. A shift has 1 to 7 different days. Times run from 00:00
-  to 23:59, and years from 2015 to 2099. A span ends after its start. Anything else gets 400.
+- `extra` and `closed` may be left out.
 
 Every `lost_ms` counts only stopped time that's working time, and `planned_ms` is the rest. The list of
 stoppages and the rankings total both, along with `working_ms`, the period's working time on the report's
@@ -111,7 +133,7 @@ and a customer sees only its own. An error is `{"error": code, "message": text}`
 | `PUT /machines/:serial` | administrator | Registers a machine, or corrects its `model`, `resolution_ms` or `halt_ms` |
 | `POST /keys` | administrator | Issues a key, whose `token` is shown once. `role` is `engineer`, `customer` or `machine`, and the last two need a `name` |
 | `GET /keys`, `DELETE /keys/:id` | administrator | Lists and revokes keys |
-| `POST /machines/:serial/events` | that machine | Saves up to 5,000 events in 1 MiB, all or none. They may be late, repeated or in any order |
+| `POST /machines/:serial/events` | that machine | Saves a batch of events, all or none. They may be late, repeated or in any order |
 | `GET /machines`, `GET /machines/:serial` | engineer, customer | The machines |
 | `PUT`, `DELETE /machines/:serial/calendar` | administrator, its customer | Replaces or removes a machine's calendar |
 | `GET /machines/:serial/calendar` | engineer, customer | The calendar, as it was sent. With none, this and `DELETE` get 404 `no_calendar` |
@@ -121,31 +143,64 @@ and a customer sees only its own. An error is `{"error": code, "message": text}`
 | `GET /models/:model/followers` | engineer, customer | Which code follows which, with the counts behind that |
 | `GET /models/:model/nuisances` | engineer, customer | Codes that are `flickering`, `harmless` or `standing` |
 
-A machine's `halt_ms` is how long it takes to halt, and so how far before a stop its cause is looked
-for. It's a whole number from 1,000 to 120,000. If it's left out, a new machine gets 5,000, and a known
-one keeps what it has.
+If a registration leaves out `halt_ms`, a new machine gets 5,000, and a known one keeps what it has.
 
 An event's `kind` is `alarm_raised` or `alarm_cleared`, with a `code`, or `production_stopped` or
-`production_started`. `seq` is its number in the machine's own log. A batch is refused whole, with 400,
-if an event is before 2015-01-01T00:00:00Z (`clock_behind`) or more than a day in the future
-(`clock_ahead`). A wrong date between those limits is taken at its word.
+`production_started`. `seq` is its number in the machine's own log.
 
-A report takes `from` and `to` (RFC 3339), and covers the last 30 days by default and 366 at most.
-[NOTES.md](NOTES.md) has the thresholds. Reports are worked out from the events on each request. For
-300 machines with 9 million events in the month, a model's ranking took 8 to 10 seconds on four cores, and
-one machine's stoppages took 10 ms, or 5 seconds if they had a tie to settle. A report that needs
-over 1 GiB or five minutes is refused. A shorter period usually helps, though settling a tie always reads
-30 days, and explaining a failed restart reads back to the last normal production. If an alarm's flicker
-has spanned the normal production of several short runs in a row, a report reads back through them all,
-which took 5 seconds for 100,000. About a week of events at one machine's daily limit can get its model's
-reports refused. So can repeated floods of thousands of made-up codes, or thousands of tied candidates
-that change a little with each of thousands of failed restarts. A machine's list of stoppages is refused
-if it would show millions of codes. Each failed restart takes time for each candidate that it hands on:
-100,000 restarts with 50 tied candidates took a ranking 2 seconds, and 20,000 with 10,000 took 74.
-Ignoring 20 of the longest codes adds about half to that. An ordinary calendar adds under half a
-millisecond for each machine to a year's ranking, and one that's at every limit about 3.
+A report takes `from` and `to` (RFC 3339), and covers the last 30 days by default.
 
-## Where the log can't settle it
+## Limits
+
+A request that breaks one of these is refused whole, with 400 unless the table gives another status.
+
+| What | Limit |
+|-|-|
+| A machine's clock and halt | `resolution_ms` is a whole number from 1 to 60,000, and `halt_ms` from 1,000 to 120,000. |
+| A machine's customer | It never changes (409). A machine that's registered to the wrong customer can't be moved or deleted, so register it again under another serial number. |
+| A code | It's 1 to 64 bytes of UTF-8 with no control character. Only ASCII's are forbidden, which are U+0000 to U+001F and U+007F. |
+| A batch | It has up to 5,000 events in 1 MiB (413). No event may have the time and `seq` of a different one (409). |
+| An event's time | It's from 2015-01-01T00:00:00Z (`clock_behind`) to a day in the future (`clock_ahead`). A wrong date between those is taken at its word. |
+| A machine's log | It may use 10,000 codes in all (409), and add a million events a day (429). A refused batch's stops aren't saved either. |
+| A calendar | It has 1 to 50 patterns with rising dates, 0 to 30 shifts in each, and up to 1,000 spans each in `extra` and `closed`. A shift has 1 to 7 different days. Times run from 00:00 to 23:59, and years from 2015 to 2099. A span ends after its start. |
+| `ignore` | It takes up to 20 codes, counting repeats. |
+| A report's period | It's 366 days at most. |
+| A report's memory | A report that needs over 1 GiB gets 507. |
+| A report's time | A report that takes over five minutes gets 504. |
+
+Reports are worked out from the events on each request. These times were measured on four cores:
+
+| Report | Time |
+|-|-|
+| A model's ranking, for 300 machines with 9 million events in the month | 8 to 10 s |
+| One of those machines' stoppages | 10 ms, or 5 s with a tie to settle |
+| An hour's ranking for 300 machines with a tie, once each has used 2,000 codes, or 10,000 | 19 s, or 93 s |
+| A report that reads back through 100,000 short runs | 5 s |
+| A ranking of 100,000 failed restarts that hand on 50 tied candidates | 2 s |
+| A ranking of 20,000 failed restarts that hand on 10,000 | 74 s, and half as much again with 20 of the longest codes ignored |
+| What a machine's calendar adds to a year's ranking | under 0.5 ms, or 3 ms if it's at every limit |
+
+A shorter period usually makes a report cheaper, but it doesn't help with these costs:
+- A model's reports slow with every code that its machines have ever used.
+- Settling a tie always reads at least 30 days of the model's alarms.
+- Explaining a failed restart reads back to the last normal production. If one alarm's flicker has spanned
+  the normal production of several short runs in a row, a report reads back through them all.
+
+About a week of events at one machine's daily limit can get its model's reports refused. So can repeated
+floods of thousands of made-up codes, or thousands of tied candidates that change a little with each of
+thousands of failed restarts. A report never leaves such a machine out, but an administrator can move it
+to a model of its own. A machine's list of stoppages is refused if it would show millions of codes.
+
+## Where the log can mislead
+
+**A lost clearing hides its fault's next occurrence.** Raising an alarm that's up changes nothing, so the
+alarm stands until its next clearing, and a follower may be blamed in its place.
+
+**A clock that's set back past a stop turns production into lost time.** The restart then seems to come
+before the stop, so the stoppage lasts until the start after that. No event can be removed to mend it.
+
+**Warnings that pulse can stop all learning on a machine.** If one of them occurs every 5 seconds, hours
+of alarms become one flood, which teaches next to nothing.
 
 **`harmless` only says that no stop came within two minutes.** It takes at least 10 occurrences that began
 while the machine ran and had no stop in the next 120 seconds, and they have to be 90% of the code's
@@ -167,122 +222,60 @@ stay up from before the restart until after the new stop, and not be standing or
   clears during the restart. If the run lasts longer than the halt, it's standing.
 - It isn't in that stoppage's `alarms`, since it was raised in the one before.
 
-## Coarse clocks
-
-Timestamps are taken at their word, and a coarse clock doesn't stretch the halt. With the usual halt,
-on a clock that ticks in minutes:
-- **A cause can be missed.** An alarm from the minute before the stop counts as standing, though it may
+**A coarse clock doesn't stretch the halt,** and its timestamps are taken at their word. With the usual
+halt, on a clock that ticks in minutes:
+- A cause can be missed. An alarm from the minute before the stop counts as standing, though it may
   have come a moment before it, and then its follower may be named. And on any clock whose tick is over
   2 seconds, a reason that's logged in the tick after the stop is missed.
-- **A bystander can be named.** An alarm from the stop's own minute is a candidate, though it may have
+- A bystander can be named. An alarm from the stop's own minute is a candidate, though it may have
   stood for most of that minute.
 
 A longer `halt_ms` reaches an earlier tick: 60,000 takes in the minute before. But it also lets more
 bystanders be named, since whatever is first raised in the halt can be.
 
-## What's proved, and what's tested
+## What's proved, and what's only tested
 
-The numbers are those of the rules in [NOTES.md](NOTES.md). The proofs cover the steps of a report one by
-one, and the whole report is only tested: see "Where the proofs stop", below.
+`stet prove --thorough` checks the proofs, and `stet test --thorough --scripts` runs the tests. The numbers
+are those of the rules in [NOTES.md](NOTES.md). The steps of a report are proved one by one, given a
+machine's events in order, and the report as a whole is only tested.
 
-Three of NOTES.md's terms matter here. *Normal production* is a run without its last `halt_ms`, which is its
-halt. A *failed restart* is a run that's no longer than the halt. An *occurrence* of an alarm takes in its
-flicker, and ends once the alarm has been off for 10 seconds and a tick of the clock.
+**These things are proved:**
+- **Time (1).** Every stopped millisecond is in exactly one stoppage, whatever the halt. It counts once, as
+  lost or as planned, however a calendar's spans overlap or the period is cut.
+- **Standing alarms (2).** An alarm that was up in normal production can only be named after it has been off
+  for 10 seconds. From a machine's first known start or stop on, it's never named if it was up just as normal
+  production last ended, however often it's reset.
+- **Ties (3).** From then on too, an alarm that came in time for a stoppage or was handed on, and isn't standing
+  or ignored, is named unless another such alarm came at least a tick earlier.
+- **Failed restarts.** A candidate that stays up through one is named again. A fault that arose while the
+  machine stood is added just as described above, and displaces nothing.
+- **Ignoring (7, 8).** An ignored code is never a candidate or shown in a cause, and ignoring changes no
+  stoppage's times. It takes away no other candidate, except after a failed restart, where it can change what's
+  handed on or whether a fault is added.
+- **Rankings.** Each ranked stoppage's lost time goes to the one cause that's made up of its likely candidates,
+  or is unexplained, and those add up to `lost_ms`. A cause shows all its stoppages' candidates and no other
+  code, and the costliest comes first. A candidate is left out of `likely` just when it follows one that
+  follows no other.
+- **Access (4).** Looking machines up gives a customer just its own, and refuses another's as if it didn't
+  exist. No route adds an event without its machine's key, changes a machine or a key without an
+  administrator, or changes a calendar without an administrator or its customer.
+- **Events (5, 9).** A batch adds its events and no others, one that's sent again is no conflict, and no route
+  edits or removes an event. A repeated clearing changes nothing that's known of an alarm.
 
-**Proved, given a machine's events in order,** for every halt, whatever is ignored and however many
-restarts fail:
-- (1, 7) Every stopped millisecond is in exactly one stoppage, and no other is in any. A period's
-  stoppages take up exactly as much of it as the machine was stopped for.
-- (1) Given a period's working time, each stopped millisecond in it counts exactly once: as lost if it's
-  working time, and otherwise as planned. Cutting the period in two changes neither sum, if the parts
-  have the working time of the whole.
-- (2) Only a *new* alarm is named: its occurrence began at a known time, and from then until the stop it
-  was never really up in normal production.
-- (2) An alarm that was up in normal production can only be named after it has been off for 10 seconds.
-  It's never named if it was up in normal production within 8 seconds of the stop, or just as normal
-  production last ended, however often it's reset. The second is proved from the machine's first known
-  start or stop on.
-- (3) A new alarm that came in time is named, unless another new one came at least a tick before it. "In
-  time" is in the halt, or up to 2 seconds after the stop and before the restart. A candidate that's
-  handed on counts as raised at the failed restart. Ignored codes don't count, and nor do standing alarms
-  that are back after a reset. This too is proved from the first known start or stop on.
-- A candidate that stays up through a failed restart is a candidate of the next stoppage too.
-- So is an alarm whose occurrence began in that stoppage, too late to be its candidate, and that stays up,
-  unless it's standing or ignored, or one of that stoppage's candidates is named again. Nothing else is
-  added to the usual candidates, and none of those is lost.
-- (11) Clearing an alarm that's already cleared changes no occurrence, no raising, and nothing that's known
-  of when an alarm was up.
-- (10) An ignored code is never a candidate, and no cause in a ranking shows it. Ignoring changes neither
-  which stoppages a period has, nor their lost and planned time.
-- Ignoring takes away no other candidate, and only adds one if it takes one away. **That can fail after a
-  failed restart,** if ignoring has changed what's handed on: the alarm that took the blame can then
-  displace the next stoppage's own candidates. And an added fault goes, if ignoring has a candidate of the
-  previous stoppage named again.
+**These things are only tested:**
+- Every whole report is compared with a slow model that reads the whole log, on random logs, clocks, halts
+  and calendars. That and the examples are all that check how much of the log a report reads (6), what's passed
+  from one proved step to the next, that a ranking takes in every machine, a reply's totals, and which of its
+  time is open. They're also all that check floods, the counts behind followers, nuisances, and a stoppage's
+  `standing` and `alarms`.
+- Other tests check signing in, reading requests and writing JSON, the limits on what's sent, and turning a
+  calendar's local times into moments.
+- No route shows a customer anything of another's, and no reply changes with what another does (4). How long
+  a reply takes isn't compared.
+- Acknowledged events survive crashes, power cuts, disk faults and posts that race (5), and data from earlier
+  releases still opens.
+- The halt changes no stoppage's start or end (7), and repeated clearings change no report (9).
+- A ranking's memory grows only in step with its events and the codes that it shows.
 
-**Proved, given when a calendar's shifts and spans begin and end,** however they overlap:
-- (1) Working time is just the part of the period that's open and not closed, and a machine's
-  `working_ms` counts each millisecond of it once. Without a calendar, it's the whole period.
-
-**Proved, given the stoppages, the working time and what was learned:**
-- (1) A ranking's causes and its unexplained time add up to its `lost_ms`.
-- (1) A stoppage is ranked just when it loses time in the period, or begins in the period's working time.
-  Its lost time goes to the one cause that's made up of its likely candidates, or is unexplained if it has
-  none. The rest of its stopped time is planned. The costliest cause comes first.
-- Given which lost time is open, a cause's `open_ms` adds up that of its own stoppages, and so does
-  that of `unexplained`. Finding which time is open, and `open_machines`, are only tested.
-- (3) That cause shows every candidate of the stoppage, in `codes` or `tied_followers`, and a ranking
-  shows no code that wasn't a candidate.
-- (8) A stoppage's entry in a reply has its whole `start` and `end`, and all its candidates, whatever
-  the working time. Its `lost_ms` and `planned_ms` add up to its part of the period.
-- A candidate is left out of `likely` just when it follows a candidate that follows no other.
-- Given the right counts, two codes never follow each other, and ties alone never make a follower.
-
-**Proved of access and of what's saved,** taking the store's word for its tables:
-- (4) Looking machines up, by serial number, by model or all at once, gives a customer's key just
-  that customer's, an engineer's all, and a machine's none. A lookup by serial number refuses another
-  customer's machine exactly as it does one that doesn't exist.
-- (4, 5) No route edits or removes an event, adds one without its machine's key, changes a machine or
-  a key without an administrator, or moves a machine to another customer. Each change is checked
-  for these as it runs, too.
-- (9) Only an administrator or the machine's own customer can change its calendar, and neither is ever
-  refused permission. Each change is checked for the first as it runs, too.
-- (5) Adding a batch to the log leaves it with its old events and the batch's, and no others. Events that
-  are all there already never count as a conflict, or against the limits on codes and on events a day.
-- An event is refused if it's from before 2015, is more than a day ahead, is an alarm with no code, or is
-  a start or stop with one. Any other passes this check, and keeps its time.
-
-**Where the proofs stop.** These jobs are only tested:
-- Signing in, reading a request and writing its JSON. That includes saving an event with the `kind`,
-  `code` and `seq` that were sent.
-- Reading the log for a report: the right machine's events, all those that bear on the period, and in
-  the order of `seq` where they share a timestamp. That their times are in order is checked on every call.
-- Passing the right things from one proved step to the next, such as the machine's own halt, the
-  stoppages that say when there was normal production, and the request's codes to ignore.
-- Gathering the stoppages into a reply. So it isn't proved that a ranking takes in every machine and
-  every stoppage, or that its `lost_ms`, `planned_ms` and `working_ms` are the right totals.
-- Turning a calendar's local dates and times into moments.
-
-When a stuck clock repeats a stoppage exactly, the proofs take it to have the same candidates.
-
-**Tested, and not proved:**
-- Every report as a whole, through the server, against a slow model that reads the whole log. Events are
-  shuffled and repeated, times lie on the thresholds or a millisecond off, clocks tick in up to a
-  minute, halts take 1 to 120 seconds, machines have a calendar or none, and codes are ignored or not.
-  This and some examples are all that check floods, the counts behind followers, nuisances, a stoppage's
-  `standing` and `alarms`, and (6) that its candidates are the same in every period, and (8) that a
-  calendar changes none of these. They're also all that check (10) that ignoring changes none of a reply's
-  totals, and nothing that's learned.
-- (11) That adding repeated clearings changes none of the six reports, through the server.
-- (1) That a calendar gives a period and its parts the right working time, against a slow model, around
-  the clock changes of a dozen zones.
-- (7) That the halt changes no stoppage's start or end.
-- That no route shows one customer anything of another's, and that no reply to a customer changes when
-  another's machine is registered, reports or is given a calendar. How long a reply takes isn't
-  compared.
-- That acknowledged events survive crashes, power cuts and disk faults, and posts that race.
-- That a ranking's memory only grows in step with its events and the codes that it shows, and that the
-  reports on a model don't read a long stoppage's alarms from outside their period, unless a restart
-  failed after it, or an alarm's flicker spans all the normal production after it.
-- That a valid new batch is accepted, and the limits on batches, codes, halts, periods, calendars and
-  `ignore`.
-- That data from before machines had a halt or a calendar still opens, and that its old dates still count.
+The proofs take the store's word for its tables. When a stuck clock repeats a stoppage exactly, they take it
+to have the same candidates.

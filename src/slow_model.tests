@@ -1,5 +1,6 @@
-// A slow, plain reading of NOTES.md, to compare the server with. It looks at a machine's whole log,
-// whatever the period, and shares no code or constant with the server. Times are in milliseconds.
+// A slow, plain reading of README.md and NOTES.md, to compare the server with. It looks at a
+// machine's whole log, whatever the period, and shares no code or constant with the server. Times
+// are in milliseconds.
 import json { Json }
 import ./slow_calendar { Calendar, minute_ms }
 
