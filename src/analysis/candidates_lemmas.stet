@@ -133,7 +133,6 @@ proof fn new_alarm_is_a_suspect(
 
   if raise.since is some(since) and since - stoppage.normal_until < 10_000 + history.tick() {
     spec (signals, tick, until) = (history.signals(), history.tick(), stoppage.normal_until)
-    has_an_origin(raise, stoppage, handed_on, history)
     origin = origin_of(raise, stoppage, history)
     prove until <= stoppage.halt_start
     prove every it in history.stoppages {

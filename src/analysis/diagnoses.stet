@@ -58,7 +58,7 @@ pub fn diagnoses_in(history: History, period: Period, ignored: [Text]) -> List<D
     spec before = found
     found.grow_by(alike.size, Diagnosis {
       stoppage,
-      candidates: candidates,
+      candidates,
       standing: ruled_out.keys().sorted(),
       raised: raised_in(stoppage, history.alarms),
     })

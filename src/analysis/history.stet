@@ -152,7 +152,6 @@ pub fn History.raise(edit self, code: Str, at: Millis) {
   is_new_occurrence = @alarms.ongoing(code, at) is none
   @alarms.raise(code, at)
   if track.is_up() { return }
-  prove are_in_sequence(track.absences, track.cleared else at)
   prove track.absences.is_empty() or (track.cleared is some(cleared) and cleared <= at)
   if is_new_occurrence { (track.since, track.has_stood) = (at, false) }
   if not track.has_stood {
